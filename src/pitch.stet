@@ -1,7 +1,9 @@
 // Pitches in equal temperament, written as in C4, F#5 or Bb3.
 
-// A pitch's MIDI number, from C0 to B9. The highest is still under half of the sample rate.
-pub type Pitch = Int where 12 <= it <= 131
+pub const highest = 131  // B9, which is still under half of the sample rate
+
+// A pitch's MIDI number, from C0 up.
+pub type Pitch = Int where 12 <= it <= highest
 
 const names: List<Text> = ["C", "C#", "D", "D#", "E", "F", "F#", "G", "G#", "A", "A#", "B"]
 
