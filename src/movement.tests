@@ -1,0 +1,98 @@
+import ./comb { Tooth }
+import ./tune { Note, Tune }
+
+fn pinned(notes: Str, teeth: Str) -> Cylinder {
+  cylinder.pin(tune.parse(notes), comb.parse(teeth), 80)
+}
+
+// Returns the time of each pluck in the first turn.
+fn pluck_times(barrel: Cylinder) -> List<Int> {
+  var movement = Movement(barrel, 600), times = List<Int>()
+  while movement.plays == 0 and movement.step() is some(step) {
+    for _ in step.plucked.from..step.plucked.to { times.push(movement.time) }
+  }
+
+  times
+}
+
+test "with no load, a fresh spring keeps the written tempo" {
+  times = pluck_times(pinned("- C4 C4 C4", "C4 load=0"))
+  expect times[1] - times[0] == 500 and times[2] - times[1] == 500
+}
+
+test "a heavy chord delays the notes after it" {
+  teeth = "C4 E4 G4 C5 E5 G5"
+  light = pluck_times(pinned("- C4 C4", teeth)).last() else panic("there are pins")
+  heavy = pluck_times(pinned("- C4+E4+G4+C5+E5+G5 C4", teeth)).last() else panic("there are pins")
+  expect 15 <= heavy - light <= 25
+}
+
+test "each lifted tooth pushes back by how far it's lifted" {
+  barrel = pinned("tempo 600\nC4:1/5 E4:2", "C4 load=20\nE4 load=8")
+
+  // C4 is half lifted, and E4 a quarter.
+  expect load(barrel, Span { from: 0, to: 2 }, 40_000_000) == 100_000 + 20_000
+}
+
+test "the tune winds down, and a heavier comb gets fewer plays" {
+  light = run_down(pinned("tempo 240\nC4+E4+G4 -", "C4 E4 G4 load=2"), 10)
+  heavy = run_down(pinned("tempo 240\nC4+E4+G4 -", "C4 E4 G4 load=40"), 10)
+  expect light.plays == 19 and light.last_play > light.first_play > 500
+  expect 0 < heavy.plays < light.plays
+}
+
+test "a chord that's too heavy for a full spring stops the box for good" {
+  barrel = pinned("C4 C4+E4+G4 C4", "C4 load=10\nE4 G4 load=100")
+  winding = run_down(barrel, 60)
+  expect winding.plays == 0 and 500_000_000 < winding.stopped_at < 580_000_000
+
+  var movement = Movement(barrel, 60)
+  while movement.step() is not none {}
+  expect movement.step() is none and movement.position == winding.stopped_at
+}
+
+// Small numbers, so that pins crowd each other and the end of the turn.
+type FewPitches = Int where 60 <= it <= 62
+type Brief = Int where 1 <= it <= 40
+
+test "each pin sounds once a turn, and no tooth is touched before it has recovered" (
+  notes: List<(FewPitches, u8)>,
+  teeth: [(FewPitches, Brief, Brief); 5],
+  lift: Brief,
+) {
+  song = Tune {
+    tempo: 600,
+    notes: notes
+      .map(((pitch, start)) => Note { pitch, start: Int(start) * 100, line: 1 })
+      .sorted_by(note => note.start),
+  }
+
+  steel = teeth.map(((pitch, recovery, load)) => Tooth { pitch, recovery, load })
+  barrel = cylinder.pin(song, steel, lift)
+  var movement = Movement(barrel, 1), turns = 0
+  var heard = List<Int>(), lifted = Set<Int>(), ready_at = [0; 5]
+  loop {
+    began = movement.time
+    step = movement.step() else break
+    for pin in barrel.pins[step.touched.from..step.touched.to] {
+      expect began >= ready_at[pin.tooth] and not lifted.has(pin.tooth)
+      lifted.add(pin.tooth)
+    }
+
+    for index in step.plucked.from..step.plucked.to {
+      tooth = barrel.pins[index].tooth
+      expect lifted.has(tooth)
+      _ = lifted.swap_remove(tooth)
+      ready_at[tooth] = movement.time + steel[tooth].recovery
+      heard.push(index)
+    }
+
+    if movement.plays > turns {
+      expect heard == List.filled_by(barrel.pins.size, index => index)
+      heard.clear()
+      turns += 1
+    }
+  }
+
+  expect run_down(barrel, 1).plays == turns
+}
