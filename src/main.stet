@@ -8,6 +8,8 @@ import system
 import ./chart
 import ./comb { Milliseconds }
 import ./cylinder
+import ./drive { Seconds }
+import ./movement
 import ./report
 import ./source { Mistake }
 import ./tune
@@ -18,10 +20,15 @@ data Options {
   comb: cli.File,
   out: cli.File,            // the folder to write to
   lift: Milliseconds = 80,  // how long a pin lifts its tooth, at the written tempo
+  spring: Seconds = 180,    // how long one winding would last, at the written tempo
 }
 
 Options is cli.Cli {
-  tune as "TUNE", comb as "COMB", out as "-o --out FOLDER", lift as "--lift MS"
+  tune as "TUNE",
+  comb as "COMB",
+  out as "-o --out FOLDER",
+  lift as "--lift MS",
+  spring as "--spring SECONDS"
 }
 
 data Failure { exit_code: u8, message: Text }
@@ -53,7 +60,8 @@ fn run(options: Options) {
   refuse_to_overwrite(options.comb.path(), folder)
 
   pinned = cylinder.pin(song, teeth, options.lift)
-  summary = report.pinning(song, pinned)
+  winding = movement.run_down(pinned, options.spring)
+  summary = report.pinning(song, pinned) + report.plays(pinned, winding)
 
   io.make_folders(folder)
   io.save("{folder}/pins.csv", chart.csv(song, pinned))

@@ -20,9 +20,13 @@ test "it writes the chart and the report" with scenarios {
       Unplaceable: 2
         F5 on beat 1 (line 3): the comb has no tooth of this pitch
         E5 on beat 2 1/2 (line 3): no tooth of this pitch would recover in time
+      Plays per winding: 5
+        The first takes 0.8 s, at 92% of the written tempo.
+        The last takes 1.1 s, at 69% of the written tempo.
+        It stops after 5.0 s, 21% of the way through turn 6.
 
       """
-    expect run_command("tune comb -o box") == CommandResult { stdout: expected }
+    expect run_command("tune comb -o box --spring 4") == CommandResult { stdout: expected }
     expect read_file("box/report.txt") == expected
     expect read_file("box/pins.csv") == """
       pin,tooth,pitch,degrees,beat,line
@@ -36,7 +40,15 @@ test "it writes the chart and the report" with scenarios {
 
 test "a shorter lift leaves room for a faster repeat" with scenarios {
   with_tool(() => {
-    expect run_command("tune comb -o box --lift 25").stdout.contains("Pins: 4\n")
+    expect run_command("tune comb -o box --spring 4 --lift 25").stdout.contains("Pins: 4\n")
+  })
+}
+
+test "a turn that the spring can't finish isn't a play" with scenarios {
+  with_tool(() => {
+    write_file("long", "C5:8")
+    expect run_command("long comb -o box --spring 2").stdout
+      .ends_with("Plays per winding: 0\n  It stops after 2.5 s, 49% of the way through turn 1.\n")
   })
 }
 
@@ -44,10 +56,12 @@ test "each kind of failure has its message and exit code" with scenarios {
   with_tool(() => {
     write_file("bad", "C5\nH5")
     write_file("empty", "")
-    expect run_command("tune bad -o box") == failure(1, "bad:2: 'H5' isn't a pitch, such as F#4")
-    expect run_command("empty comb -o box") == failure(1, "empty: the tune has no notes")
-    expect run_command("x comb -o box") == failure(2, "\"x\": no such file or folder")
+    expect run_command("tune bad -o box --spring 4")
+      == failure(1, "bad:2: 'H5' isn't a pitch, such as F#4")
+    expect run_command("empty comb -o box --spring 4") == failure(1, "empty: the tune has no notes")
+    expect run_command("x comb -o box --spring 4") == failure(2, "\"x\": no such file or folder")
     expect run_command("tune comb -o box --lift 0").exit_code == 2
+    expect run_command("tune comb -o box --spring 3601").exit_code == 2
     expect read_file("box/pins.csv") is none
     expect run_command("tune comb -o bad").exit_code == 3
   })

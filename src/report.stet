@@ -1,7 +1,8 @@
 // What the command tells the maker.
 
 import printf
-import ./cylinder { Cylinder, Reason }
+import ./cylinder { Cylinder, Reason, top_speed }
+import ./movement { Winding }
 import ./pitch
 import ./tune { Tune }
 
@@ -24,3 +25,26 @@ pub fn pinning(song: Tune, pinned: Cylinder) -> Text {
 
   text
 }
+
+// Says how many plays a winding gives, and how they slow down.
+pub fn plays(pinned: Cylinder, winding: Winding) -> Text {
+  var text = "Plays per winding: {winding.plays}\n"
+  if winding.plays >= 1 {
+    text.add("  The first {pace(pinned, winding.first_play)}.\n")
+  }
+
+  if winding.plays >= 2 { text.add("  The last {pace(pinned, winding.last_play)}.\n") }
+  done = winding.stopped_at.mul_div(100, pinned.circumference, :floor)
+    else panic("it stops within a turn")
+  text.add("  It stops after {seconds(winding.time)}, ")
+  text.add("{done}% of the way through turn {winding.plays + 1}.\n")
+  text
+}
+
+fn pace(pinned: Cylinder, milliseconds: Size) -> Text {
+  percent = pinned.circumference.mul_div(100, milliseconds * top_speed, :half_up)
+    else panic("a play takes some time")
+  "takes {seconds(milliseconds)}, at {percent}% of the written tempo"
+}
+
+fn seconds(milliseconds: Size) -> Text { "{(F64(milliseconds) / 1000.0).to_fixed(1)} s" }
