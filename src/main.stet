@@ -11,6 +11,7 @@ import ./cylinder
 import ./drive { Seconds }
 import ./movement
 import ./report
+import ./sound
 import ./source { Mistake }
 import ./tune
 
@@ -33,7 +34,7 @@ Options is cli.Cli {
 
 data Failure { exit_code: u8, message: Text }
 
-const output_names: List<Text> = ["pins.csv", "report.txt"]
+const output_names: List<Text> = ["pins.csv", "sound.wav", "report.txt"]
 
 fn read<T: Owned>(file: cli.File, parse: fn(Str) -> T fails Mistake) -> T {
   text = io.read_text(file.path()) catch e { fail Failure { exit_code: 2, message: "{e}" } }
@@ -62,8 +63,17 @@ fn run(options: Options) {
   pinned = cylinder.pin(song, teeth, options.lift)
   winding = movement.run_down(pinned, options.spring)
   summary = report.pinning(song, pinned) + report.plays(pinned, winding)
+  measured = sound.measure(pinned, options.spring)
+  header = sound.header(measured.samples) catch _ {
+    fail Failure { exit_code: 3, message: "the sound is too long for a WAV file: shorten --spring" }
+  }
 
   io.make_folders(folder)
+  io.save_with("{folder}/sound.wav", write => {
+    write(header)
+    sound.write_samples(pinned, options.spring, measured.peak, write)
+  })
+
   io.save("{folder}/pins.csv", chart.csv(song, pinned))
   io.save("{folder}/report.txt", summary)
   io.write_stdout(summary)

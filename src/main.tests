@@ -1,5 +1,5 @@
 // These tests run the real main on a simulated machine.
-import server/scenarios { CommandResult, read_file, run_command, write_file }
+import server/scenarios { CommandResult, read_file, read_file_bytes, run_command, write_file }
 
 const scrap = "title Scrap\ntempo 240\nC5+F5:1/2 C5:1/2 E5:1/2 E5:3/2\n"
 
@@ -38,6 +38,15 @@ test "it writes the chart and the report" with scenarios {
   })
 }
 
+test "it writes a WAV file of the length that its header gives" with scenarios {
+  with_tool(() => {
+    expect run_command("tune comb -o box --spring 1").exit_code == 0
+    wav = read_file_bytes("box/sound.wav") else panic("it was written")
+    expect wav.starts_with("RIFF") and wav.size > 96_000
+    expect wav.le32(4) == u32(wav.size - 8) and wav.le32(40) == u32(wav.size - 44)
+  })
+}
+
 test "a shorter lift leaves room for a faster repeat" with scenarios {
   with_tool(() => {
     expect run_command("tune comb -o box --spring 4 --lift 25").stdout.contains("Pins: 4\n")
@@ -69,7 +78,7 @@ test "each kind of failure has its message and exit code" with scenarios {
 
 test "an input is never overwritten" with scenarios {
   with_tool(() => {
-    name = each("pins.csv", "report.txt")
+    name = each("pins.csv", "sound.wav", "report.txt")
     write_file(name, "C5")
     refusal = failure(2, "writing {name} would overwrite an input")
     expect run_command("{name} comb -o .") == refusal

@@ -1,0 +1,67 @@
+import codec
+import ./comb
+import ./tune
+
+fn recorded(notes: Str, teeth: Str) -> List<Int> {
+  barrel = cylinder.pin(tune.parse(notes), comb.parse(teeth), 80)
+  measured = measure(barrel, 1)
+  var bytes = List<u8>()
+  write_samples(barrel, 1, measured.peak, piece => bytes.extend(piece))
+  expect bytes.size == 2 * measured.samples
+  List.filled_by(measured.samples, index => Int(i16.wrap(bytes.load_le16(2 * index))))
+}
+
+fn loudest(samples: [Int]) -> Int { samples.map(sample => sample.abs()).max() else 0 }
+
+test "the header, worked by hand" {
+  expect codec.hex(header(48))
+    == "52494646"
+      + "84000000"
+      + "57415645"
+      + "666d7420"
+      + "10000000"
+      + "0100"
+      + "0100"
+      + "80bb0000"
+      + "00770100"
+      + "0200"
+      + "1000"
+      + "64617461"
+      + "60000000"
+}
+
+test "a sound that's too long for a WAV file is refused" {
+  expect header(2_147_483_629).size == 44
+  expect header(2_147_483_630) fails TooLong {}
+}
+
+test "a single note and a huge chord both peak 1 dB under full scale" {
+  count = each(1, 40)
+  chord = List.filled(count, "A4").join("+")
+  expect loudest(recorded("{chord}:4", "{"A4 ".repeat(count)} load=0 ring=100")) == 29_200
+}
+
+test "a cylinder with no pins is silent" { expect loudest(recorded("C4", "D4")) == 0 }
+
+test "the last note rings on after the box has stopped" {
+  samples = recorded("A4:4", "A4 ring=1500")
+  expect samples.size > 2 * 48_000 and loudest(samples.last_items(480)) <= 2
+}
+
+test "a pin damps its tooth by 60 dB before it plucks it again" {
+  (notes, teeth) = ("A4 A4:4", "A4 ring=3000")
+  barrel = cylinder.pin(tune.parse(notes), comb.parse(teeth), 80)
+  var turning = Movement(barrel, 1), touches = List<Int>(), plucks = List<Int>()
+  while turning.step() is some(step) {
+    first_sample = (turning.time - 1) * 48
+    if step.touched.from < step.touched.to { touches.push(first_sample) }
+    if step.plucked.from < step.plucked.to { plucks.push(first_sample) }
+  }
+
+  samples = recorded(notes, teeth)
+  expect loudest(samples[..plucks[0]]) == 0
+  expect plucks.size == 2 and plucks.all(at => loudest(samples[at..at + 480]) == 29_200)
+  before_touch = loudest(samples[touches[1] - 110..touches[1]])
+  expect before_touch > 5000
+  expect loudest(samples[plucks[1] - 110..plucks[1]]) <= before_touch / 1000
+}
