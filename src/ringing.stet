@@ -21,6 +21,8 @@ const table_bits = 15
 const headroom_bits = 10
 pub const pluck_level = 1 << (2 * table_bits - headroom_bits)
 
+claim comb.max_teeth * pluck_level <= 1 << 30
+
 // A mode is dropped at 90 dB below a pluck, which is about the last bit of a 16-bit sample.
 const audible = 1 << (state_bits - 15)
 const highest_audible_hertz = 20_000.0
@@ -133,9 +135,12 @@ pub simd fn Ringing.next_block(edit self) -> Block {
 
     re = i16(mode.re >> (state_bits - table_bits))
     im = i16(mode.im >> (state_bits - table_bits))
+
+    // These sums never wrap, but testing that would take most of the time. A wave is a state's size
+    // times a table's, so it's under 2^30, and `headroom_bits` leaves room for the block's total.
     for k in 0..block_size {
-      wave = i32(re) * i32(moving.waves[2 * k]) + i32(im) * i32(moving.waves[2 * k + 1])
-      block[k] += wave >> headroom_bits
+      wave = i32(re) * i32(moving.waves[2 * k]) +% i32(im) * i32(moving.waves[2 * k + 1])
+      block[k] = block[k] +% (wave >> headroom_bits)
     }
 
     next_re = (Int(mode.re) * moving.turn_re - Int(mode.im) * moving.turn_im) >> state_bits
