@@ -8,6 +8,7 @@ import system
 import ./chart
 import ./comb { Milliseconds }
 import ./cylinder
+import ./drawing
 import ./drive { Seconds }
 import ./movement
 import ./report
@@ -34,7 +35,7 @@ Options is cli.Cli {
 
 data Failure { exit_code: u8, message: Text }
 
-const output_names: List<Text> = ["pins.csv", "sound.wav", "report.txt"]
+const output_names: List<Text> = ["pins.csv", "pins.svg", "sound.wav", "report.txt"]
 
 fn read<T: Owned>(file: cli.File, parse: fn(Str) -> T fails Mistake) -> T {
   text = io.read_text(file.path()) catch e { fail Failure { exit_code: 2, message: "{e}" } }
@@ -75,6 +76,7 @@ fn run(options: Options) {
   })
 
   io.save("{folder}/pins.csv", chart.csv(song, pinned))
+  io.save("{folder}/pins.svg", drawing.svg(song, pinned))
   io.save("{folder}/report.txt", summary)
   io.write_stdout(summary)
 }

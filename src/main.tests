@@ -28,6 +28,7 @@ test "it writes the chart and the report" with scenarios {
       """
     expect run_command("tune comb -o box --spring 4") == CommandResult { stdout: expected }
     expect read_file("box/report.txt") == expected
+    expect read_file("box/pins.svg")?.count("<circle") == 3
     expect read_file("box/pins.csv") == """
       pin,tooth,pitch,degrees,beat,line
       1,1,C5,0.0000,1,3
@@ -78,7 +79,7 @@ test "each kind of failure has its message and exit code" with scenarios {
 
 test "an input is never overwritten" with scenarios {
   with_tool(() => {
-    name = each("pins.csv", "sound.wav", "report.txt")
+    name = each("pins.csv", "pins.svg", "sound.wav", "report.txt")
     write_file(name, "C5")
     refusal = failure(2, "writing {name} would overwrite an input")
     expect run_command("{name} comb -o .") == refusal
