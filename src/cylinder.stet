@@ -23,13 +23,82 @@ pub type Cylinder {
   pub readonly pins: List<Pin>,  // in the order in which they reach the comb
   pub readonly unplaceable: List<Unplaceable>,
 }
+  // Every pin has a tooth, and lets it go within the turn.
+  claim @lift * top_speed <= @circumference
+  claim every pin in @pins {
+    pin.tooth < @comb.size and pin.at + @lift * top_speed <= @circumference
+  }
+  claim every i, a in @pins {
+    every j, b in @pins {
+      if i < j { a.at <= b.at }
+    }
+  }
+
+  // Even at top speed, a tooth has recovered from one pin before another touches it, whether that
+  // comes later in this turn or in the next.
+  claim every i, a in @pins {
+    every j, b in @pins {
+      if a.tooth == b.tooth {
+        next_touch = if i < j { b.at } else { b.at + @circumference }
+        next_touch - (a.at + @lift * top_speed) >= @comb[a.tooth].recovery * top_speed
+      }
+    }
+  }
+
+// Whether a pin at this place would leave the tooth too little time, before or after one of `pins`.
+pub spec fn is_busy(tooth: Int, at: Int, gap: Int, pins: [Pin], circumference: Int) -> Bool {
+  gap > circumference or any other in pins {
+    other.tooth == tooth and sharing.clash(at, other.at, gap, circumference)
+  }
+}
 
 // Returns where a moment of the tune falls on the cylinder.
 pub fn place_of(time: Ticks, tempo: Tempo) -> Distance {
+  claim result == time * 60_000_000_000 / (tempo * ticks_per_beat)
+
   Int(i128(time) * (60_000 * top_speed) / (tempo * ticks_per_beat))
 }
 
 pub fn pin(song: Tune, teeth: Comb, lift: Milliseconds) -> Cylinder {
+  require every i in 1..song.notes.size { song.notes[i - 1].start <= song.notes[i].start }
+
+  claim result.comb == teeth and result.lift == lift
+
+  // Every note is exactly one pin, or is listed once.
+  claim result.pins.size + result.unplaceable.size == song.notes.size
+  claim every note in 0..song.notes.size {
+    result.pins.count(each_pin => each_pin.note == note)
+        + result.unplaceable.count(missed => missed.note == note)
+      == 1
+  }
+
+  // A pin plays its note's pitch, at its note's time.
+  claim every each_pin in result.pins {
+    each_pin.note < song.notes.size
+      and teeth[each_pin.tooth].pitch == song.notes[each_pin.note].pitch
+      and each_pin.at == place_of(song.notes[each_pin.note].start, song.tempo)
+  }
+
+  // A note is only listed if every tooth of its pitch is busy, and its reason is the true one.
+  claim every missed in result.unplaceable {
+    missed.note < song.notes.size and every index, tooth in teeth {
+      if tooth.pitch == song.notes[missed.note].pitch {
+        is_busy(
+          index,
+          place_of(song.notes[missed.note].start, song.tempo),
+          (lift + tooth.recovery) * top_speed,
+          result.pins,
+          result.circumference,
+        )
+      }
+    }
+  }
+
+  claim every missed in result.unplaceable {
+    (missed.reason == :too_soon)
+      == any tooth in teeth { tooth.pitch == song.notes[missed.note].pitch }
+  }
+
   requests =
     song.notes.map(note => Request { pitch: note.pitch, at: place_of(note.start, song.tempo) })
 
@@ -44,6 +113,35 @@ pub fn pin(song: Tune, teeth: Comb, lift: Milliseconds) -> Cylinder {
   chosen = sharing.assign(requests, tracks, circumference)
   var pins = List<Pin>(), unplaceable = List<Unplaceable>()
   for note, request in requests {
+    invariant pins.size + unplaceable.size == note
+    invariant every each_pin in pins {
+      each_pin.note < note
+        and chosen[each_pin.note] == each_pin.tooth
+        and each_pin.at == requests[each_pin.note].at
+    }
+
+    invariant every i, a in pins {
+      every j, b in pins {
+        if i < j { a.note < b.note }
+      }
+    }
+
+    invariant every n in 0..note {
+      chosen[n] is none or any each_pin in pins { each_pin.note == n }
+    }
+
+    invariant every missed in unplaceable {
+      missed.note < note
+        and chosen[missed.note] is none
+        and (missed.reason == :too_soon)
+          == any tooth in teeth { tooth.pitch == requests[missed.note].pitch }
+    }
+
+    invariant every n in 0..requests.size {
+      pins.count(each_pin => each_pin.note == n) + unplaceable.count(missed => missed.note == n)
+        == Int(n < note)
+    }
+
     if chosen[note] is some(tooth) {
       pins.push(Pin { note, tooth, at: request.at })
     } else {

@@ -16,20 +16,136 @@ pub data Track { pitch: Pitch, gap: Distance }
 // The requests that got the first and the latest pin of a track.
 data Ends { first: Size, last: Size }
 
+pub spec fn is_in_order(requests: [Request]) -> Bool {
+  every i in 0..requests.size {
+    every j in i..requests.size { requests[i].at <= requests[j].at }
+  }
+}
+
+// Whether two places are less than `gap` apart, going either way around.
+pub spec fn clash(a: Int, b: Int, gap: Int, circumference: Int) -> Bool {
+  apart = if a < b { b - a } else { a - b }
+  apart < gap or circumference - apart < gap
+}
+
+// Each pin is on a track of its pitch, and a gap away from the others there and from itself.
+pub spec fn is_safe(
+  chosen: [Size?],
+  requests: [Request],
+  tracks: [Track],
+  circumference: Int,
+) -> Bool {
+  chosen.size == requests.size and every i in 0..requests.size {
+    if chosen[i] is some(t) {
+      t < tracks.size
+        and tracks[t].pitch == requests[i].pitch
+        and tracks[t].gap <= circumference
+        and every j in 0..requests.size {
+          if j != i and chosen[j] == t {
+            not clash(requests[i].at, requests[j].at, tracks[t].gap, circumference)
+          }
+        }
+    }
+  }
+}
+
+// No track of the request's pitch has room for it.
+pub spec fn is_crowded_out(
+  request: Request,
+  chosen: [Size?],
+  requests: [Request],
+  tracks: [Track],
+  circumference: Int,
+) -> Bool {
+  chosen.size == requests.size and every t, track in tracks {
+    if track.pitch == request.pitch and track.gap <= circumference {
+      any j in 0..requests.size {
+        chosen[j] == t and clash(request.at, requests[j].at, track.gap, circumference)
+      }
+    }
+  }
+}
+
+// Each track's ends are pins of that track, and all of its pins lie between them.
+spec fn are_ends(ends: [Ends?], chosen: [Size?], places: [Int]) -> Bool {
+  chosen.size == places.size
+    and (every t in 0..ends.size {
+      if ends[t] is some(pinned) {
+        pinned.first < chosen.size
+          and chosen[pinned.first] == t
+          and pinned.last < chosen.size
+          and chosen[pinned.last] == t
+      }
+    })
+    and every i in 0..chosen.size {
+      if chosen[i] is some(t) {
+        t < ends.size
+          and ends[t] is some(pinned)
+          and pinned.first < places.size
+          and pinned.last < places.size
+          and places[pinned.first] <= places[i] <= places[pinned.last]
+      }
+    }
+}
+
+spec fn has_room(track: Track, end: Ends?, place: Int, places: [Int], circumference: Int) -> Bool {
+  track.gap <= circumference
+    and if end is some(pinned) {
+      pinned.first < places.size
+        and pinned.last < places.size
+        and places[pinned.last] + track.gap
+          <= place
+          <= places[pinned.first] + circumference - track.gap
+    } else {
+      true
+    }
+}
+
 // Returns the track that each request gets, or none if no track has room for it.
 //
 // A pitch's requests are taken in order, going once around from the end of its longest silence. If
 // that silence is as long as the gap, the first pins can't get in the way of the last, and then
 // tracks with equal gaps take as many pins as any choice could.
 pub fn assign(requests: [Request], tracks: [Track], circumference: Distance) -> List<Size?> {
-  require every i in 1..requests.size { requests[i - 1].at <= requests[i].at }
-  require every request in requests { request.at < circumference }
+  proved require is_in_order(requests), every request in requests { request.at < circumference }
+
+  claim result.size == requests.size
+  claim is_safe(result, requests, tracks, circumference)
+  claim every i in 0..requests.size {
+    result[i] is not none or is_crowded_out(requests[i], result, requests, tracks, circumference)
+  }
 
   places = unroll(requests, circumference)
   var chosen = List<Size?>.filled(requests.size, none)
   var ends = List<Ends?>.filled(tracks.size, none)
   for lap in 0..2 {
+    invariant chosen.size == requests.size and ends.size == tracks.size
+    invariant is_safe(chosen, requests, tracks, circumference)
+    invariant are_ends(ends, chosen, places)
+    invariant every i in 0..requests.size {
+      if chosen[i] is not none { places[i] < lap * circumference }
+    }
+
+    invariant every i in 0..requests.size {
+      if chosen[i] is none and places[i] < lap * circumference {
+        is_crowded_out(requests[i], chosen, requests, tracks, circumference)
+      }
+    }
+
     for index, request in requests {
+      invariant chosen.size == requests.size and ends.size == tracks.size
+      invariant is_safe(chosen, requests, tracks, circumference)
+      invariant are_ends(ends, chosen, places)
+      invariant every i in 0..requests.size {
+        if chosen[i] is not none { places[i] < (lap + Int(i < index)) * circumference }
+      }
+
+      invariant every i in 0..requests.size {
+        if chosen[i] is none and places[i] < (lap + Int(i < index)) * circumference {
+          is_crowded_out(requests[i], chosen, requests, tracks, circumference)
+        }
+      }
+
       if places[index] != request.at + lap * circumference { continue }
       track =
         most_rested(request.pitch, places[index], tracks, ends, places, circumference) else continue
@@ -51,13 +167,27 @@ fn most_rested(
   places: [Int],
   circumference: Distance,
 ) -> Size? {
+  require ends.size == tracks.size
+
+  claim if result is some(t) {
+    t < tracks.size
+      and tracks[t].pitch == wanted
+      and has_room(tracks[t], ends[t], place, places, circumference)
+  }
+
+  claim if result is none {
+    every t, track in tracks {
+      track.pitch != wanted or not has_room(track, ends[t], place, places, circumference)
+    }
+  }
+
   var best: Size? = none, best_last = 0
   for index, track in tracks {
     if track.pitch != wanted or track.gap > circumference { continue }
     pinned = ends[index] else return index
     last = places[pinned.last]
-    has_room = last + track.gap <= place <= places[pinned.first] + circumference - track.gap
-    if has_room and (best is none or last < best_last) {
+    fits = last + track.gap <= place <= places[pinned.first] + circumference - track.gap
+    if fits and (best is none or last < best_last) {
       best = index
       best_last = last
     }
@@ -69,6 +199,19 @@ fn most_rested(
 // Returns each request's place, moved to a second lap if it comes before its pitch's starting
 // point.
 fn unroll(requests: [Request], circumference: Distance) -> List<Int> {
+  proved require every request in requests { request.at < circumference }
+
+  claim result.size == requests.size
+  claim every i, request in requests {
+    result[i] == request.at or result[i] == request.at + circumference
+  }
+
+  claim every i, a in requests {
+    every j, b in requests {
+      if a.pitch == b.pitch { result[i] - result[j] < circumference }
+    }
+  }
+
   starts = List.filled_by(pitch.highest + 1, each_pitch => {
     end_of_longest_silence(requests, each_pitch, circumference)
   })
