@@ -23,7 +23,7 @@ type Pull = Int where 0 <= it <= full_pull
 
 pub type Drive {
   travel: Size,  // how far the cylinder can turn before the spring is slack
-  unwound: Size = 0,
+  pub readonly unwound: Size = 0,
   pub readonly speed: Speed = 0,
 }
 
@@ -54,7 +54,16 @@ fn air_drag(speed: Speed) -> Int {
   (full_pull - friction) * speed * speed / (top_speed * top_speed)
 }
 
+// A heavier load or a weaker spring never makes the box faster.
+pub proof fn load_only_slows(speed: Speed, strong: Pull, weak: Pull, light: Size, heavy: Size) {
+  require weak <= strong, light <= heavy
+  claim next_speed(speed, weak, heavy) <= next_speed(speed, strong, light)
+}
+
 fn next_speed(speed: Speed, pull: Pull, load: Size) -> Speed {
+  // The air brake alone keeps the result a Speed. Nothing clamps it.
+  claim never panics
+
   gain = (pull - friction - air_drag(speed) - load).floor_div(inertia)
   if gain <= 0 and speed + gain < stall_speed { 0 } else { speed + gain }
 }

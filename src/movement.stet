@@ -12,6 +12,9 @@ pub data Span { from: Size, to: Size }
 // The pins that reached their teeth as a millisecond began, and those that let go during it.
 pub data Step { touched: Span, plucked: Span }
 
+// How often a pin has sounded since the box was started, and the time at which it last did.
+spec data Heard { times: Int, last: Int }
+
 pub type Movement {
   pub readonly barrel: read Cylinder,
   power: Drive,
@@ -22,23 +25,92 @@ pub type Movement {
   // How many pins have done each in this turn. Those in between are lifting their teeth.
   plucked: Size = 0,
   touched: Size = 0,
+
+  heard: ProofOnly<List<Heard>>,  // for each pin
 }
+  claim @plucked <= @touched <= @barrel.pins.size and @heard.size == @barrel.pins.size
+
+  // The plays are the complete turns in the distance that the spring has driven the cylinder.
+  claim @position < @barrel.circumference
+  claim @power.unwound == @plays * @barrel.circumference + @position
+
+  // Each pin has sounded once for each complete turn, and once more if it's past the comb in this
+  // one.
+  claim every i, pin in @barrel.pins {
+    @heard[i].times == @plays + Int(pin.at + @barrel.lift * top_speed <= @position)
+  }
+
+  claim every i, pin in @barrel.pins {
+    (i < @plucked) == (pin.at + @barrel.lift * top_speed <= @position)
+      and (i >= @touched or pin.at <= @position)
+  }
+
+  // Since a pin sounded, the cylinder hasn't gone further than it could at top speed.
+  claim every i, pin in @barrel.pins {
+    if @heard[i].times > 0 {
+      since = @position
+        + (if i < @plucked { 0 } else { @barrel.circumference })
+        - (pin.at + @barrel.lift * top_speed)
+      since < (@time - @heard[i].last + 1) * top_speed
+    }
+  }
 
 pub fn Movement.new(barrel: Cylinder, spring: Seconds) -> Movement {
-  Movement { barrel, power: Drive(spring) }
+  claim result.plays == 0 and every pin in result.heard { pin.times == 0 }
+
+  spec unheard = barrel.pins.map(_ => Heard { times: 0, last: 0 })
+  Movement { barrel, power: Drive(spring), heard: proof_only(unheard) }
 }
 
 // Runs for a millisecond, or returns none if the box has stopped.
 pub fn Movement.step(edit self) -> Step? {
+  // `heard` records exactly the plucks that are returned.
+  claim identical(@barrel, old @barrel) and @time == old @time + Int(result is not none)
+  claim every i in 0..@heard.size {
+    if result is some(step) and step.plucked.from <= i < step.plucked.to {
+      @heard[i].times == (old @heard)[i].times + 1 and @heard[i].last == @time
+    } else {
+      @heard[i] == (old @heard)[i]
+    }
+  }
+
+  // A pin is returned as touching before it's returned as plucking, and no pin is left out.
+  claim if result is some(step) {
+    step.touched.from == old @touched
+      and step.plucked.to <= step.touched.to <= @barrel.pins.size
+      and (@touched == step.touched.to or (@touched == 0 and step.touched.to == @barrel.pins.size))
+  }
+
+  // When a pin touches a tooth, its recovery time has passed since any pin last plucked it.
+  claim if result is some(step) {
+    every j in step.touched.from..step.touched.to {
+      tooth = @barrel.pins[j].tooth
+      every i, pin in @barrel.pins {
+        if pin.tooth == tooth and (old @heard)[i].times > 0 {
+          old @time - (old @heard)[i].last >= @barrel.comb[tooth].recovery
+        }
+      }
+    }
+  }
+
   pins = @barrel.pins
   var touched = @touched
-  while touched < pins.size and pins[touched].at <= @position { touched += 1 }
+  while touched < pins.size and pins[touched].at <= @position {
+    invariant @touched <= touched <= pins.size and every i in 0..touched { pins[i].at <= @position }
+
+    touched += 1
+  }
 
   if not @power.step(load(@barrel, Span { from: @plucked, to: touched }, @position)) { return none }
   position = @position + @power.speed
 
   var plucked = @plucked
-  while plucked < touched and @barrel.release_of(pins[plucked]) <= position { plucked += 1 }
+  while plucked < touched and @barrel.release_of(pins[plucked]) <= position {
+    invariant @plucked <= plucked <= touched
+    invariant every i in 0..plucked { pins[i].at + @barrel.lift * top_speed <= position }
+
+    plucked += 1
+  }
 
   step = Step {
     touched: Span { from: @touched, to: touched },
@@ -46,6 +118,16 @@ pub fn Movement.step(edit self) -> Step? {
   }
 
   @time += 1
+  @heard = proof_only(
+    range_list(0, pins.size).map(i => {
+      if @plucked <= i < plucked {
+        Heard { times: @heard[i].times + 1, last: @time }
+      } else {
+        @heard[i]
+      }
+    })
+  )
+
   if position < @barrel.circumference {
     (@position, @touched, @plucked) = (position, touched, plucked)
   } else {
