@@ -10,6 +10,9 @@ import ./pitch
 
 pub const sample_rate = 48_000
 pub const block_size = sample_rate / 1000
+const lanes = 16  // samples in a vector
+
+claim block_size % lanes == 0
 
 // A millisecond of sound. A tooth that has just been plucked swings by about `pluck_level`.
 pub type Block = [i32; block_size]
@@ -136,11 +139,22 @@ pub simd fn Ringing.next_block(edit self) -> Block {
     re = i16(mode.re >> (state_bits - table_bits))
     im = i16(mode.im >> (state_bits - table_bits))
 
+    // With the state in pairs like the table's, a row's products take one multiply-add instruction.
+    var state = [i16(0); 2 * lanes]
+    for k in 0..2 * lanes {
+      state[k] = if k % 2 == 0 { re } else { im }
+    }
+
     // These sums never wrap, but testing that would take most of the time. A wave is a state's size
     // times a table's, so it's under 2^30, and `headroom_bits` leaves room for the block's total.
-    for k in 0..block_size {
-      wave = i32(re) * i32(moving.waves[2 * k]) +% i32(im) * i32(moving.waves[2 * k + 1])
-      block[k] = block[k] +% (wave >> headroom_bits)
+    for row in 0..block_size / lanes {
+      var waves = [i16(0); 2 * lanes]
+      for k in 0..2 * lanes { waves[k] = moving.waves[2 * lanes * row + k] }
+      for k in 0..lanes {
+        wave =
+          i32(state[2 * k]) * i32(waves[2 * k]) +% i32(state[2 * k + 1]) * i32(waves[2 * k + 1])
+        block[lanes * row + k] = block[lanes * row + k] +% (wave >> headroom_bits)
+      }
     }
 
     next_re = (Int(mode.re) * moving.turn_re - Int(mode.im) * moving.turn_im) >> state_bits
