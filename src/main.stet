@@ -57,7 +57,10 @@ fn refuse_to_overwrite(input: Path, folder: Path) {
 fn run(options: Options) {
   song = read(options.tune, text => tune.parse(text))
   teeth = read(options.comb, text => comb.parse(text))
+
+  // The folder comes first, since a path such as new/.. leads nowhere until it's made.
   folder = options.out.path()
+  io.make_folders(folder)
   refuse_to_overwrite(options.tune.path(), folder)
   refuse_to_overwrite(options.comb.path(), folder)
 
@@ -69,7 +72,6 @@ fn run(options: Options) {
     fail Failure { exit_code: 3, message: "the sound is too long for a WAV file: shorten --spring" }
   }
 
-  io.make_folders(folder)
   io.save_with("{folder}/sound.wav", write => {
     write(header)
     sound.write_samples(pinned, options.spring, measured.peak, write)

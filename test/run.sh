@@ -1,20 +1,30 @@
 #!/bin/sh
 # Runs the built program, $PROGRAM, on real files. It starts in an empty folder.
 set -eu
+examples=$(dirname "$0")/../examples
 
-echo 'C5 E5 G5' > tune
-echo 'C5 E5' > comb
-"$PROGRAM" tune comb --out box > printed
+# The example in README.md.
+"$PROGRAM" "$examples/greensleeves.tune" "$examples/parlor.comb" --out box > printed
+diff - printed <<END
+Greensleeves
+Notes: 227
+Pins: 227
+Unplaceable: 0
+Plays per winding: 4
+  The first takes 35.3 s, at 97% of the written tempo.
+  The last takes 40.0 s, at 86% of the written tempo.
+  It stops after 182.2 s, 68% of the way through turn 5.
+END
 cmp printed box/report.txt
-grep -qx 'Pins: 2' printed
-grep -qx '2,2,E5,120.0000,2,1' box/pins.csv
+test "$(wc -l < box/pins.csv)" = 228
+test "$(grep -c '<circle' box/pins.svg)" = 227
+test "$(wc -c < box/sound.wav)" -gt $((182 * 96000))
 
-# An input isn't overwritten through a link.
-mkdir linked
-mv tune linked/pins.csv
-ln -s linked/pins.csv tune
-code=0
-"$PROGRAM" tune comb --out linked 2> error || code=$?
-test "$code" = 2
-grep -q 'would overwrite an input' error
-grep -qx 'C5 E5 G5' tune
+# An input isn't overwritten through a link, or through a folder that doesn't exist yet.
+echo 'C5 E5 G5' > pins.csv
+ln -s pins.csv tune
+for folder in . new/..; do
+  if "$PROGRAM" tune "$examples/parlor.comb" --out "$folder" 2> error; then exit 1; fi
+  grep -qx 'C5 E5 G5' pins.csv
+  if [ "$folder" = . ]; then grep -q 'would overwrite an input' error; fi
+done
