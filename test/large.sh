@@ -1,0 +1,22 @@
+#!/bin/sh
+# Plays the largest comb, with every tooth ringing at once, on a tune of 200,000 notes.
+# slow/largest.sh runs this with more notes and the longest spring.
+set -eu
+notes=${NOTES:-200000}
+spring=${SPRING:-20}
+
+awk -v notes="$notes" '
+  function pitch(n) { return names[n % 12 + 1] (2 + int(n % 60 / 12)) }
+  BEGIN {
+    split("C C# D D# E F F# G G# A A# B", names)
+    for (n = 0; n < 1000; n++) print pitch(n), "load=0 ring=60000 recovery=1" > "comb"
+    print "tempo 10000" > "tune"
+    for (n = 0; n < notes; n++) print pitch(7 * n) > "tune"
+  }'
+
+"$PROGRAM" tune comb --out box --spring "$spring" > printed
+grep -qx "Pins: $notes" printed
+grep -qx 'Plays per winding: 0' printed
+test "$(wc -l < box/pins.csv)" = $((notes + 1))
+test "$(cut -d, -f2 box/pins.csv | sort -u | wc -l)" = 1001
+test "$(wc -c < box/sound.wav)" -gt $((spring * 96000))
