@@ -13,3 +13,18 @@
 5. The box never runs faster than the written tempo. Heavy chords slow it, and it winds down and stops.
 6. The sound is in tune and never clips, and leaving out the teeth that have died away can't be heard.
 7. My tune and comb files are never overwritten.
+
+## Other rules
+- Each play is one turn, and the gearing is whatever makes a turn take the tune's length at the written tempo. So the spring is given in seconds and not in turns.
+- A pin's angle is where it first touches its tooth, rounded down to 0.0001°. The tune's first beat is at 0°.
+- If the tune's last note is shorter than the lift, the turn is lengthened so that its pin lets go within it.
+- The same pitch twice at once, in a chord or in two voices, is two notes, and needs two teeth.
+- Of the duplicate teeth that have room, a note gets the one that has rested longest. Each pitch's notes are placed in order from the end of its longest silence, and of two that clash, the later in that order is listed.
+- A tune has one tempo, wherever its line is. A length's divisor has to go into 20,160, as 1 to 10, 12, 16, 32 and 64 do.
+- A tune with no notes, or a comb with no teeth, is a mistake. A cylinder with no pins isn't, and is silent.
+- Reports spell black keys with a sharp, however the tune spelled them.
+- The box starts from rest, and stops for good once it's under 2% of the written tempo and not gaining. A chord that's heavy enough can stop it on a full spring.
+- A pin damps its tooth as it touches it. Teeth ring on after the box has stopped.
+- Every sound is scaled to the same peak, so two files' loudness can't be compared.
+- A sound that's too long for a WAV file, at about 12 hours, is refused with exit code 3.
+- Each output file replaces any old one whole, but a run that fails can leave some old and some new.
