@@ -2,4 +2,4 @@
 # The largest comb, a million beats and the longest spring, all at once. It takes a few minutes and
 # writes 600 MB. Run it in an empty folder, with the built program's path in PROGRAM.
 set -eu
-NOTES=1000000 SPRING=3600 sh "$(dirname "$0")/../test/large.sh"
+NOTES=1000000 SPRING=3600 RING=60000 sh "$(dirname "$0")/../test/large.sh"

@@ -1,15 +1,16 @@
 #!/bin/sh
 # Plays the largest comb, with every tooth ringing at once, on a tune of 200,000 notes.
-# slow/largest.sh runs this with more notes and the longest spring.
+# slow/largest.sh runs this with more notes, and the longest spring and ring.
 set -eu
 notes=${NOTES:-200000}
-spring=${SPRING:-20}
+spring=${SPRING:-7}
+ring=${RING:-5000}
 
-awk -v notes="$notes" '
+awk -v notes="$notes" -v ring="$ring" '
   function pitch(n) { return names[n % 12 + 1] (2 + int(n % 60 / 12)) }
   BEGIN {
     split("C C# D D# E F F# G G# A A# B", names)
-    for (n = 0; n < 1000; n++) print pitch(n), "load=0 ring=60000 recovery=1" > "comb"
+    for (n = 0; n < 1000; n++) print pitch(n), "load=0 recovery=1 ring=" ring > "comb"
     print "tempo 10000" > "tune"
     for (n = 0; n < notes; n++) print pitch(7 * n) > "tune"
   }'
