@@ -120,12 +120,6 @@ pub fn pin(song: Tune, teeth: Comb, lift: Milliseconds) -> Cylinder {
         and each_pin.at == requests[each_pin.note].at
     }
 
-    invariant every i, a in pins {
-      every j, b in pins {
-        if i < j { a.note < b.note }
-      }
-    }
-
     invariant every n in 0..note {
       chosen[n] is none or any each_pin in pins { each_pin.note == n }
     }
@@ -137,6 +131,7 @@ pub fn pin(song: Tune, teeth: Comb, lift: Milliseconds) -> Cylinder {
           == any tooth in teeth { tooth.pitch == requests[missed.note].pitch }
     }
 
+    // Each note so far is in one list or the other, and no later note is in either.
     invariant every n in 0..requests.size {
       pins.count(each_pin => each_pin.note == n) + unplaceable.count(missed => missed.note == n)
         == Int(n < note)

@@ -106,7 +106,6 @@ pub fn Movement.step(edit self) -> Step? {
 
   var plucked = @plucked
   while plucked < touched and @barrel.release_of(pins[plucked]) <= position {
-    invariant @plucked <= plucked <= touched
     invariant every i in 0..plucked { pins[i].at + @barrel.lift * top_speed <= position }
 
     plucked += 1

@@ -119,13 +119,10 @@ pub fn assign(requests: [Request], tracks: [Track], circumference: Distance) -> 
   var chosen = List<Size?>.filled(requests.size, none)
   var ends = List<Ends?>.filled(tracks.size, none)
   for lap in 0..2 {
-    invariant chosen.size == requests.size and ends.size == tracks.size
     invariant is_safe(chosen, requests, tracks, circumference)
     invariant are_ends(ends, chosen, places)
-    invariant every i in 0..requests.size {
-      if chosen[i] is not none { places[i] < lap * circumference }
-    }
 
+    // A request that was refused stays crowded out, since no pin is ever removed.
     invariant every i in 0..requests.size {
       if chosen[i] is none and places[i] < lap * circumference {
         is_crowded_out(requests[i], chosen, requests, tracks, circumference)
@@ -133,9 +130,10 @@ pub fn assign(requests: [Request], tracks: [Track], circumference: Distance) -> 
     }
 
     for index, request in requests {
-      invariant chosen.size == requests.size and ends.size == tracks.size
       invariant is_safe(chosen, requests, tracks, circumference)
       invariant are_ends(ends, chosen, places)
+
+      // Every pin so far is behind this request, so it only has to clear a track's two ends.
       invariant every i in 0..requests.size {
         if chosen[i] is not none { places[i] < (lap + Int(i < index)) * circumference }
       }
