@@ -16,7 +16,7 @@
 
 ## Other rules
 - Each play is one turn, and the gearing is whatever makes a turn take the tune's length at the written tempo. So the spring is given in seconds and not in turns.
-- A pin's angle is where it first touches its tooth, rounded down to 0.0001°. The tune's first beat is at 0°.
+- A pin's angle is where it first touches its tooth, to the nearest 0.0001°. The tune's first beat is at 0°.
 - If the tune's last note is shorter than the lift, the turn is lengthened so that its pin lets go within it.
 - The same pitch twice at once, in a chord or in two voices, is two notes, and needs two teeth.
 - Of the duplicate teeth that have room, a note gets the one that has rested longest. Each pitch's notes are placed in order from the end of its longest silence, and of two that clash, the later in that order is listed.

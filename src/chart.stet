@@ -11,7 +11,7 @@ pub fn csv(song: Tune, pinned: Cylinder) -> Text {
   var rows = "pin,tooth,pitch,degrees,beat,line\n"
   for index, pin in pinned.pins {
     note = song.notes[pin.note]
-    degrees = Degrees(360).mul_div(pin.at, pinned.circumference, :floor)
+    degrees = Degrees(360).mul_div(pin.at, pinned.circumference, :half_up)
       else panic("a pin is within the turn")
     rows.add("{index + 1},{pin.tooth + 1},{pitch.name(note.pitch)},{degrees},")
     rows.add("{tune.beat_name(note.start)},{note.line}\n")
