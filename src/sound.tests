@@ -1,9 +1,13 @@
 import codec
 import ./comb
+import ./plain
 import ./tune
 
 fn recorded(notes: Str, teeth: Str) -> List<Int> {
-  barrel = cylinder.pin(tune.parse(notes), comb.parse(teeth), 80)
+  samples_of(cylinder.pin(tune.parse(notes), comb.parse(teeth), 80))
+}
+
+fn samples_of(barrel: Cylinder) -> List<Int> {
   measured = measure(barrel, 1)
   var bytes = List<u8>()
   write_samples(barrel, 1, measured.peak, piece => bytes.extend(piece))
@@ -64,4 +68,9 @@ test "a pin damps its tooth by 60 dB before it plucks it again" {
   before_touch = loudest(samples[touches[1] - 110..touches[1]])
   expect before_touch > 5000
   expect loudest(samples[plucks[1] - 110..plucks[1]]) <= before_touch / 1000
+}
+
+test "the samples are exactly the plain version's" (_seed: u64) {
+  barrel = plain.any_cylinder()
+  expect samples_of(barrel) == plain.scaled(plain.mixed(barrel, 1))
 }
