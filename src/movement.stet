@@ -16,7 +16,7 @@ pub data Step { touched: Span, plucked: Span }
 spec data Heard { times: Int, last: Int }
 
 pub type Movement {
-  pub readonly barrel: read Cylinder,
+  pub readonly barrel: Cylinder,
   power: Drive,
   pub readonly time: Size = 0,      // milliseconds since it was started
   pub readonly plays: Size = 0,     // complete turns
@@ -55,7 +55,7 @@ pub type Movement {
     }
   }
 
-pub fn Movement.new(barrel: Cylinder, spring: Seconds) -> Movement {
+pub fn Movement.new(take barrel: Cylinder, spring: Seconds) -> Movement {
   claim result.plays == 0 and every pin in result.heard { pin.times == 0 }
 
   spec unheard = barrel.pins.map(_ => Heard { times: 0, last: 0 })

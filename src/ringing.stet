@@ -1,27 +1,33 @@
-// The sound of the comb, a millisecond at a time, in fixed point.
+// How each tooth of the comb rings, a millisecond at a time, in fixed point.
 //
 // A tooth vibrates in a few modes, each a fading sine wave. A mode's state is a complex number that
-// turns and shrinks once a millisecond. The samples in between are that number times a table, so
-// none of them waits for another, and they're computed in vectors.
+// turns and shrinks once a millisecond. The samples in between are that number times a table.
+//
+// A mode goes through the same states after every pluck, until a pin touches it. So they're worked
+// out here, once, and any part of a note can then be played without playing what came before.
 
 import math { tau }
-import ./comb { Comb, Milliseconds, Tooth }
+import ./comb { Milliseconds, Tooth }
+import ./cylinder { Cylinder }
 import ./pitch
 
 pub const sample_rate = 48_000
-pub const block_size = sample_rate / 1000
-const lanes = 16  // samples in a vector
+pub const block_size = sample_rate / 1000  // A block is a millisecond of sound.
+pub const lanes = 16                       // samples in a vector
+pub const rows = block_size / lanes
 
 claim block_size % lanes == 0
 
-// A millisecond of sound. A tooth that has just been plucked swings by about `pluck_level`.
-pub type Block = [i32; block_size]
+// The sound is mixed this many blocks at a time.
+pub const stretch = 64
 
 // A mode's state and its turn have 30 bits after the point, and the tables 15. Their product loses
 // 10 bits more, which leaves room to add up every mode of the largest comb in an i32.
 const state_bits = 30
 const table_bits = 15
-const headroom_bits = 10
+pub const headroom_bits = 10
+
+// A tooth that has just been plucked swings by about this much.
 pub const pluck_level = 1 << (2 * table_bits - headroom_bits)
 
 claim comb.max_teeth * pluck_level <= 1 << 30
@@ -29,6 +35,10 @@ claim comb.max_teeth * pluck_level <= 1 << 30
 // A mode is dropped at 90 dB below a pluck, which is about the last bit of a 16-bit sample.
 const audible = 1 << (state_bits - 15)
 const highest_audible_hertz = 20_000.0
+
+// This is 16 MB, or six times what a large comb needs. Modes that don't fit are stepped as they
+// play, which is slower and gives the same samples.
+const default_max_listed = 1 << 22
 
 // The modes of a bar that's clamped at one end. The upper ones aren't harmonics and die quickly,
 // which gives a music box its "ting".
@@ -38,133 +48,175 @@ table Partial | ratio: F64 | level: F64 | fades_faster: F64 {
   third       | 17.55      | 0.05       | 20.0
 }
 
-// How a mode moves in one millisecond.
-type Motion {
-  // A fading sine and cosine for each sample, side by side.
-  waves: [i16; 2 * block_size],
-  turn_re: i32,
-  turn_im: i32,
-}
+pub data State { re: i32, im: i32 }
 
-type Mode {
-  free: Motion,
-  damped: Motion,
-  plucked_re: i32,
-  re: i32 = 0,
-  im: i32 = 0,
-  is_damped: Bool = false,
-  is_audible: Bool = false,
+// A state's upper bits, which are all that its samples depend on.
+pub type Pair = [i16; 2]
+
+pub const at_rest: Pair = [0, 0]
+
+// A fading sine and cosine for each of a vector's samples, side by side.
+pub type Row = [i16; 2 * lanes]
+
+// How a mode moves in one millisecond.
+pub data Motion { waves: [Row; rows], turn: State }
+
+// No sample of the mode is louder than `level` from here on.
+pub data Checkpoint { state: State, level: u32 }
+
+pub data Mode {
+  free: u32,                      // This and `damped` are indexes into the motions.
+  damped: u32,                    // how it moves while a pin is touching it
+  life: Size,                     // the milliseconds for which it's audible, if no pin touches it
+  checkpoints: List<Checkpoint>,  // one for each stretch of its life
+  listed_at: Size?,               // where its states begin in the list of pairs
 }
 
 pub type Ringing {
-  modes: List<Mode>,
-  first_modes: List<Size>,    // Tooth t has the modes from first_modes[t] to first_modes[t + 1].
-  audible_modes: List<Size>,  // No other mode costs any time.
+  pub readonly motions: List<Motion> = [],
+  pub readonly modes: List<Mode> = [],
+  pub readonly modes_of_tooth: List<List<Size>> = [],
+
+  // Each mode's whole life, with a stretch of silence before and after it.
+  pub readonly pairs: List<Pair>,
 }
 
-// A tooth that a pin has touched falls silent in the time of the `lift`.
-pub fn Ringing.new(teeth: Comb, lift: Milliseconds) -> Ringing {
-  var modes = List<Mode>(), first_modes: List<Size> = [0]
-  for tooth in teeth {
-    modes.append(modes_of(tooth, lift))
-    first_modes.push(modes.size)
+// Teeth that sound the same share their modes, and a tooth with no pin has none.
+pub fn Ringing.new(barrel: Cylinder, max_listed: Size = default_max_listed) -> Ringing {
+  var is_pinned = List.filled(barrel.comb.size, false)
+  for pin in barrel.pins { is_pinned[pin.tooth] = true }
+  Ringing.of_teeth(barrel.comb, is_pinned, barrel.lift, max_listed)
+}
+
+fn Ringing.of_teeth(
+  teeth: [Tooth],
+  is_used: [Bool],
+  lift: Milliseconds,
+  max_listed: Size,
+) -> Ringing {
+  var ringing = Ringing { pairs: List.filled(stretch, at_rest) }
+  ringing.pairs.reserve(min(max_listed, teeth.sum(tooth => 2 * tooth.ring)))
+  var known = Map<(Int, Int), List<Size>>()
+  for index, tooth in teeth {
+    ringing.modes_of_tooth.push(
+      if is_used[index] {
+        known.get_or_insert_by(
+          (tooth.pitch, tooth.ring),
+          () => ringing.add_tooth(tooth, lift, max_listed),
+        )
+      } else {
+        []
+      }
+    )
   }
 
-  Ringing { modes, first_modes, audible_modes: [] }
+  ringing
 }
 
-fn modes_of(tooth: Tooth, lift: Milliseconds) -> List<Mode> {
-  var modes = List<Mode>()
+// Returns the tooth's modes. Once a pin has touched it, it falls silent in the time of the `lift`.
+fn Ringing.add_tooth(edit self, tooth: Tooth, lift: Milliseconds, max_listed: Size) -> List<Size> {
+  var added = List<Size>()
   for partial in Partial.all {
     hertz = pitch.hertz(tooth.pitch) * partial.ratio
     if hertz > highest_audible_hertz { break }
     ring = F64(tooth.ring) / partial.fades_faster
-    modes.push(Mode {
-      free: motion(hertz, ring),
-      damped: motion(hertz, min(ring, F64(lift))),
-      plucked_re: i32(fixed(partial.level, state_bits)),
-    })
+    added.push(@modes.size)
+    plucked = State { re: i32(fixed(partial.level, state_bits)), im: 0 }
+    @add_mode(plucked, motion(hertz, ring), motion(hertz, min(ring, F64(lift))), max_listed)
   }
 
-  modes
+  added
+}
+
+fn Ringing.add_mode(edit self, plucked: State, free: Motion, damped: Motion, max_listed: Size) {
+  first = @pairs.size
+  var state = plucked, life = 0, checkpoints = List<Checkpoint>()
+  while state.is_audible() {
+    if life % stretch == 0 { checkpoints.push(Checkpoint { state, level: state.level() }) }
+    if first + life < max_listed { @pairs.push(state.pair()) }
+    state = state.turned(free.turn)
+    life += 1
+  }
+
+  fits = first + life <= max_listed
+  if fits { @pairs.grow_by(stretch, at_rest) } else { @pairs.truncate(first) }
+  listed_at: Size? = if fits { first } else { none }
+  index = u32(@motions.size)
+  @motions.extend([free, damped])
+  @modes.push(Mode { free: index, damped: index + 1, life, checkpoints, listed_at })
 }
 
 // `ring` is the milliseconds that it takes to fade by 60 dB.
 fn motion(hertz: F64, ring: F64) -> Motion {
   angle = tau * hertz / F64(sample_rate)
   fade = F64(0.001).pow(1.0 / (ring * F64(block_size)))
-  var waves = [i16(0); 2 * block_size]
+  var waves = [[i16(0); 2 * lanes]; rows]
   for sample in 0..block_size {
     // The table's 1 is a step short of 2^15, to fit in an i16.
     size = fade.powi(sample) * (1.0 - 1.0 / F64(1 << table_bits))
-    waves[2 * sample] = i16(fixed(size * (angle * F64(sample)).sin(), table_bits))
-    waves[2 * sample + 1] = i16(fixed(size * (angle * F64(sample)).cos(), table_bits))
+    (row, lane) = (sample / lanes, sample % lanes)
+    waves[row][2 * lane] = i16(fixed(size * (angle * F64(sample)).sin(), table_bits))
+    waves[row][2 * lane + 1] = i16(fixed(size * (angle * F64(sample)).cos(), table_bits))
   }
 
   size = fade.powi(block_size)
-  Motion {
-    waves,
-    turn_re: i32(fixed(size * (angle * F64(block_size)).cos(), state_bits)),
-    turn_im: i32(fixed(size * (angle * F64(block_size)).sin(), state_bits)),
+  turn = State {
+    re: i32(fixed(size * (angle * F64(block_size)).cos(), state_bits)),
+    im: i32(fixed(size * (angle * F64(block_size)).sin(), state_bits)),
   }
+
+  Motion { waves, turn }
 }
 
 fn fixed(fraction: F64, bits: Int) -> Int {
   (fraction * F64(1 << bits)).round().to_int() else panic("a fraction is from -1 to 1")
 }
 
-pub fn Ringing.damp(edit self, tooth: Size) {
-  for edit mode in @modes[@first_modes[tooth]..@first_modes[tooth + 1]] { mode.is_damped = true }
-}
-
-// The pin has held the tooth still, so nothing is left of its last note.
-pub fn Ringing.pluck(edit self, tooth: Size) {
-  for index in @first_modes[tooth]..@first_modes[tooth + 1] {
-    edit mode = @modes[index]
-    if not mode.is_audible { @audible_modes.push(index) }
-    (mode.re, mode.im) = (mode.plucked_re, 0)
-    (mode.is_damped, mode.is_audible) = (false, true)
+// Returns the state a millisecond later. An audible state always shrinks: the slowest fade takes
+// more than 3 off its size, and rounding adds less than 2.
+pub fn State.turned(self, turn: State) -> State {
+  State {
+    re: i32((Int(@re) * turn.re - Int(@im) * turn.im) >> state_bits),
+    im: i32((Int(@re) * turn.im + Int(@im) * turn.re) >> state_bits),
   }
 }
 
-pub fn Ringing.is_silent(self) -> Bool { @audible_modes.is_empty() }
+fn State.size_squared(self) -> Int { Int(@re) * @re + Int(@im) * @im }
 
-pub simd fn Ringing.next_block(edit self) -> Block {
-  var block = [i32(0); block_size], kept = 0
-  for slot in 0..@audible_modes.size {
-    index = @audible_modes[slot]
-    edit mode = @modes[index]
-    moving = if mode.is_damped { mode.damped } else { mode.free }
+pub fn State.is_audible(self) -> Bool { @size_squared() >= audible * audible }
 
-    re = i16(mode.re >> (state_bits - table_bits))
-    im = i16(mode.im >> (state_bits - table_bits))
+pub fn State.pair(self) -> Pair {
+  [i16(@re >> (state_bits - table_bits)), i16(@im >> (state_bits - table_bits))]
+}
 
-    // With the state in pairs like the table's, a row's products take one multiply-add instruction.
-    var state = [i16(0); 2 * lanes]
-    for k in 0..2 * lanes {
-      state[k] = if k % 2 == 0 { re } else { im }
-    }
+// Returns a limit on the samples of this state and all later ones. Cutting a state to a pair can
+// add √2 steps of a pair to its size, which is under 46 in a sample, and two more roundings follow.
+fn State.level(self) -> u32 { u32((@size_squared().isqrt() >> headroom_bits) + 48) }
 
-    // These sums never wrap, but testing that would take most of the time. A wave is a state's size
-    // times a table's, so it's under 2^30, and `headroom_bits` leaves room for the block's total.
-    for row in 0..block_size / lanes {
-      var waves = [i16(0); 2 * lanes]
-      for k in 0..2 * lanes { waves[k] = moving.waves[2 * lanes * row + k] }
-      for k in 0..lanes {
-        wave =
-          i32(state[2 * k]) * i32(waves[2 * k]) +% i32(state[2 * k + 1]) * i32(waves[2 * k + 1])
-        block[lanes * row + k] = block[lanes * row + k] +% (wave >> headroom_bits)
+// Returns a mode's state at this many milliseconds after a pluck, if no pin has touched it.
+pub fn Ringing.state_at(self, mode: Mode, age: Size) -> State {
+  turn = @motions[mode.free].turn
+  var state = mode.checkpoints[age / stretch].state
+  for _ in 0..age % stretch { state = state.turned(turn) }
+  state
+}
+
+// Returns how long a tooth is audible after a pluck, if a pin touches it at the age `touched`.
+pub fn Ringing.life(self, tooth: Size, touched: Size) -> Size {
+  var longest = 0
+  for index in @modes_of_tooth[tooth] {
+    mode = @modes[index]
+    var life = min(mode.life, touched)
+    if touched < mode.life {
+      var state = @state_at(mode, touched)
+      while state.is_audible() {
+        state = state.turned(@motions[mode.damped].turn)
+        life += 1
       }
     }
 
-    next_re = (Int(mode.re) * moving.turn_re - Int(mode.im) * moving.turn_im) >> state_bits
-    next_im = (Int(mode.re) * moving.turn_im + Int(mode.im) * moving.turn_re) >> state_bits
-    (mode.re, mode.im) = (i32(next_re), i32(next_im))
-    mode.is_audible = next_re * next_re + next_im * next_im >= audible * audible
-    @audible_modes[kept] = index
-    kept += Int(mode.is_audible)
+    longest = max(longest, life)
   }
 
-  @audible_modes.truncate(kept)
-  block
+  longest
 }

@@ -5,13 +5,14 @@
 
 import ./cylinder { Cylinder }
 import ./drive { Seconds }
-import ./movement { Movement }
-import ./ringing { Block, Ringing, block_size, sample_rate }
+import ./mixer { Mixer, Samples, stretch_size }
+import ./ringing { Ringing, block_size, sample_rate, stretch }
+import ./score { Score }
 
 const loudest_sample = 29_200  // 1 dB under the most that 16 bits can hold
 const gain_bits = 32
 const bytes_per_sample = 2
-const blocks_per_write = 1024
+const bytes_per_write = 128 * 1024
 
 // What the first playing found.
 pub data Measured { samples: Size, peak: Size }
@@ -19,31 +20,33 @@ pub data Measured { samples: Size, peak: Size }
 // A WAV file's sizes have 32 bits, which is about 12 hours of sound.
 pub type TooLong {}
 
-// Passes on each millisecond of sound, until the box has stopped and the last tooth has died away.
-fn play<E>(barrel: Cylinder, spring: Seconds, hear: fn(Block) fails E) {
-  var turning = Movement(barrel, spring), teeth = Ringing(barrel.comb, barrel.lift)
-  while turning.step() is some(step) {
-    for pin in barrel.pins[step.touched.from..step.touched.to] { teeth.damp(pin.tooth) }
-    for pin in barrel.pins[step.plucked.from..step.plucked.to] { teeth.pluck(pin.tooth) }
-    hear(teeth.next_block())
+// Passes on each stretch of sound, and the number of its samples that come before the end.
+fn play<E>(barrel: Cylinder, spring: Seconds, hear: fn(Samples, Size) fails E) {
+  teeth = Ringing(barrel)
+  var playing = Score(barrel, spring), samples = [i32(0); stretch_size]
+  while playing.next(teeth) is some(passage) {
+    var mixing = Mixer(teeth, passage.plucks)
+    for start in passage.from..passage.to by stretch {
+      mixing.go_to(start)
+      mixing.mix(edit samples)
+      hear(samples, min(stretch, passage.to - start) * block_size)
+    }
   }
-
-  while not teeth.is_silent() { hear(teeth.next_block()) }
 }
 
 pub fn measure(barrel: Cylinder, spring: Seconds) -> Measured {
   var samples = 0, peak = 0
-  play(barrel, spring, block => {
-    samples += block_size
-    peak = max(peak, peak_of(block))
+  play(barrel, spring, (mixed, count) => {
+    samples += count
+    peak = max(peak, peak_of(mixed))
   })
 
   Measured { samples, peak }
 }
 
-simd fn peak_of(block: Block) -> Size {
+simd fn peak_of(samples: Samples) -> Size {
   var low = i32(0), high = i32(0)
-  for sample in block { (low, high) = (min(low, sample), max(high, sample)) }
+  for sample in samples { (low, high) = (min(low, sample), max(high, sample)) }
   max(-Int(low), Int(high))
 }
 
@@ -69,9 +72,9 @@ pub fn header(samples: Size) -> List<u8> {
 pub fn write_samples<E>(barrel: Cylinder, spring: Seconds, peak: Size, write: fn([u8]) fails E) {
   gain = if peak == 0 { 0 } else { (loudest_sample << gain_bits) / peak }
   var buffer = List<u8>()
-  play(barrel, spring, block => {
-    buffer.extend(encode(block, gain))
-    if buffer.size >= blocks_per_write * block_size * bytes_per_sample {
+  play(barrel, spring, (mixed, count) => {
+    buffer.extend(encode(mixed, gain)[..count * bytes_per_sample])
+    if buffer.size >= bytes_per_write {
       write(buffer)
       buffer.clear()
     }
@@ -80,10 +83,10 @@ pub fn write_samples<E>(barrel: Cylinder, spring: Seconds, peak: Size, write: fn
   write(buffer)
 }
 
-simd fn encode(block: Block, gain: Size) -> [u8; block_size * bytes_per_sample] {
-  var bytes = [u8(0); block_size * bytes_per_sample]
-  for k in 0..block_size {
-    scaled = i16((Int(block[k]) * gain + (1 << (gain_bits - 1))) >> gain_bits)
+simd fn encode(samples: Samples, gain: Size) -> [u8; stretch_size * bytes_per_sample] {
+  var bytes = [u8(0); stretch_size * bytes_per_sample]
+  for k in 0..stretch_size {
+    scaled = i16((Int(samples[k]) * gain + (1 << (gain_bits - 1))) >> gain_bits)
     bytes.store_le16(k * bytes_per_sample, u16.wrap(scaled))
   }
 

@@ -2,6 +2,7 @@ import codec
 import ./comb
 import ./plain
 import ./tune
+import ./movement
 
 fn recorded(notes: Str, teeth: Str) -> List<Int> {
   samples_of(cylinder.pin(tune.parse(notes), comb.parse(teeth), 80))
@@ -55,7 +56,7 @@ test "the last note rings on after the box has stopped" {
 test "a pin damps its tooth by 60 dB before it plucks it again" {
   (notes, teeth) = ("A4 A4:4", "A4 ring=3000")
   barrel = cylinder.pin(tune.parse(notes), comb.parse(teeth), 80)
-  var turning = Movement(barrel, 1), touches = List<Int>(), plucks = List<Int>()
+  var turning = movement.Movement(barrel, 1), touches = List<Int>(), plucks = List<Int>()
   while turning.step() is some(step) {
     first_sample = (turning.time - 1) * 48
     if step.touched.from < step.touched.to { touches.push(first_sample) }
