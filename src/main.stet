@@ -10,7 +10,6 @@ import ./comb { Milliseconds }
 import ./cylinder
 import ./drawing
 import ./drive { Seconds }
-import ./movement
 import ./report
 import ./sound
 import ./source { Mistake }
@@ -65,9 +64,8 @@ fn run(options: Options) {
   refuse_to_overwrite(options.comb.path(), folder)
 
   pinned = cylinder.pin(song, teeth, options.lift)
-  winding = movement.run_down(pinned, options.spring)
-  summary = report.pinning(song, pinned) + report.plays(pinned, winding)
   measured = sound.measure(pinned, options.spring)
+  summary = report.pinning(song, pinned) + report.plays(pinned, measured.winding)
   header = sound.header(measured.samples) catch _ {
     fail Failure { exit_code: 3, message: "the sound is too long for a WAV file: shorten --spring" }
   }

@@ -4,7 +4,8 @@
 // or repeat it.
 
 import ./cylinder { Cylinder, top_speed }
-import ./drive { Drive, Seconds, full_pull }
+import ./divisor { Divisor }
+import ./drive { Drive, Ramp, Seconds, full_pull }
 
 // The pins `from..to` of the cylinder.
 pub data Span { from: Size, to: Size }
@@ -18,6 +19,7 @@ spec data Heard { times: Int, last: Int }
 pub type Movement {
   pub readonly barrel: Cylinder,
   power: Drive,
+  load_scale: Divisor,
   pub readonly time: Size = 0,      // milliseconds since it was started
   pub readonly plays: Size = 0,     // complete turns
   pub readonly position: Size = 0,  // how far it is into the current turn
@@ -59,7 +61,8 @@ pub fn Movement.new(take barrel: Cylinder, spring: Seconds) -> Movement {
   claim result.plays == 0 and every pin in result.heard { pin.times == 0 }
 
   spec unheard = barrel.pins.map(_ => Heard { times: 0, last: 0 })
-  Movement { barrel, power: Drive(spring), heard: proof_only(unheard) }
+  load_scale = Divisor(100 * barrel.lift * top_speed / full_pull)
+  Movement { barrel, power: Drive(spring), load_scale, heard: proof_only(unheard) }
 }
 
 // Runs for a millisecond, or returns none if the box has stopped.
@@ -137,35 +140,59 @@ pub fn Movement.step(edit self) -> Step? {
   step
 }
 
-// A tooth is a spring too, so it pushes back in proportion to how far it has been lifted.
+// Runs for up to `max_steps` milliseconds, much faster than `step` does. It stops before any step
+// in which a pin would reach its tooth or let go, the turn would end, or the box would stall.
+pub fn Movement.run_quietly(edit self, max_steps: Size) {
+  claim identical(@barrel, old @barrel) and identical(@heard, old @heard) and @plays == old @plays
+  claim @touched == old @touched and @plucked == old @plucked
+  claim old @time <= @time <= old @time + max_steps
+
+  pins = @barrel.pins
+  var limit = @barrel.circumference
+  if @touched < pins.size { limit = min(limit, pins[@touched].at) }
+  if @plucked < pins.size { limit = min(limit, @barrel.release_of(pins[@plucked])) }
+  if limit - @position <= @power.speed { return }
+
+  lifting = Ramp {
+    total: total_load(@barrel, Span { from: @plucked, to: @touched }, @position),
+    slope: pins[@plucked..@touched].sum(pin => @barrel.comb[pin.tooth].load),
+    scale: @load_scale,
+  }
+
+  before = @power.unwound
+  steps = @power.run(lifting, max_steps, min(limit - @position, max_steps * top_speed + 1))
+  @time += steps
+  @position += @power.unwound - before
+}
+
 fn load(barrel: Cylinder, lifting: Span, position: Size) -> Size {
+  total_load(barrel, lifting, position) / (100 * barrel.lift * top_speed / full_pull)
+}
+
+// A tooth is a spring too, so it pushes back in proportion to how far it has been lifted.
+fn total_load(barrel: Cylinder, lifting: Span, position: Size) -> Size {
   var total = 0
   for pin in barrel.pins[lifting.from..lifting.to] {
     total += barrel.comb[pin.tooth].load * (position - pin.at)
   }
 
-  total / (100 * barrel.lift * top_speed / full_pull)
+  total
 }
 
 // What one winding comes to. Its times are in milliseconds, and a play's is 0 if there's no play.
 pub data Winding {
-  plays: Size,
-  first_play: Size,
-  last_play: Size,
-  time: Size,
-  stopped_at: Size,  // the position in the turn that wasn't finished
+  plays: Size = 0,
+  first_play: Size = 0,
+  last_play: Size = 0,
+  turn_began: Size = 0,
+  time: Size = 0,
+  stopped_at: Size = 0,  // the position in the turn that wasn't finished
 }
 
-pub fn run_down(barrel: Cylinder, spring: Seconds) -> Winding {
-  var movement = Movement(barrel, spring)
-  var plays = 0, first_play = 0, last_play = 0, turn_began = 0
-  while movement.step() is not none {
-    if movement.plays == plays { continue }
-    plays = movement.plays
-    last_play = movement.time - turn_began
-    turn_began = movement.time
-    if plays == 1 { first_play = last_play }
-  }
-
-  Winding { plays, first_play, last_play, time: movement.time, stopped_at: movement.position }
+// Brings it up to date. It has to be called whenever a turn ends, and when the box has stopped.
+pub fn Winding.follow(edit self, movement: Movement) {
+  (@time, @stopped_at) = (movement.time, movement.position)
+  if movement.plays == @plays { return }
+  (@plays, @last_play, @turn_began) = (movement.plays, @time - @turn_began, @time)
+  if @plays == 1 { @first_play = @last_play }
 }

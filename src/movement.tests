@@ -1,8 +1,16 @@
+import sim
 import ./comb { Tooth }
+import ./plain
 import ./tune { Note, Tune }
 
 fn pinned(notes: Str, teeth: Str) -> Cylinder {
   cylinder.pin(tune.parse(notes), comb.parse(teeth), 80)
+}
+
+fn run_down(barrel: Cylinder, spring: Seconds) -> Winding {
+  var movement = Movement(barrel, spring), winding = Winding {}
+  while movement.step() is not none { winding.follow(movement) }
+  winding
 }
 
 // Returns the time of each pluck in the first turn.
@@ -95,4 +103,22 @@ test "each pin sounds once a turn, and no tooth is touched before it has recover
   }
 
   expect run_down(barrel, 1).plays == turns
+}
+
+test "running quietly is the same as taking steps in which nothing happens" (spring: Seconds) {
+  barrel = plain.any_cylinder()
+  var fast = Movement(barrel, if spring % 2 == 0 { 1 } else { spring })
+  var slow = copy fast
+  while fast.time < 3000 {
+    fast.run_quietly(Sim.below(200))
+    while slow.time < fast.time {
+      step = slow.step() else panic("it hasn't stopped")
+      expect step.touched.from == step.touched.to and step.plucked.from == step.plucked.to
+    }
+
+    expect (fast.power, fast.plays, fast.position) == (slow.power, slow.plays, slow.position)
+    step = fast.step()
+    expect step == slow.step()
+    if step is none { break }
+  }
 }

@@ -3,7 +3,7 @@
 
 import ./cylinder { Cylinder }
 import ./drive { Seconds }
-import ./movement { Movement }
+import ./movement { Movement, Winding }
 import ./ringing { Ringing, stretch }
 
 // The time of something that hasn't happened by the end of a passage.
@@ -27,6 +27,7 @@ pub data Passage { from: Size, to: Size, plucks: List<Pluck> }
 
 pub type Score {
   turning: Movement,
+  pub readonly winding: Winding = Winding {},
   time: Size = 0,             // where the next passage begins
   carried: List<Pluck> = [],  // each tooth's last pluck before then
   end: Size? = none,          // when the last tooth dies away, which is known once the box stops
@@ -44,8 +45,11 @@ pub fn Score.next(edit self, teeth: Ringing) -> Passage? {
   for index, pluck in plucks { latest[pluck.tooth] = index }
 
   while @end is none and @turning.time < to {
+    @turning.run_quietly(to - 1 - @turning.time)
     now = @turning.time
-    step = @turning.step() else {
+    stepped = @turning.step()
+    @winding.follow(@turning)
+    step = stepped else {
       @end = max(now, silent_at(plucks, teeth))
       break
     }

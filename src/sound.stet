@@ -6,6 +6,7 @@
 import ./cylinder { Cylinder }
 import ./drive { Seconds }
 import ./mixer { Mixer, Samples, stretch_size }
+import ./movement { Winding }
 import ./ringing { Ringing, block_size, sample_rate, stretch }
 import ./score { Score }
 
@@ -15,13 +16,13 @@ const bytes_per_sample = 2
 const bytes_per_write = 128 * 1024
 
 // What the first playing found.
-pub data Measured { samples: Size, peak: Size }
+pub data Measured { samples: Size, peak: Size, winding: Winding }
 
 // A WAV file's sizes have 32 bits, which is about 12 hours of sound.
 pub type TooLong {}
 
 // Passes on each stretch of sound, and the number of its samples that come before the end.
-fn play<E>(barrel: Cylinder, spring: Seconds, hear: fn(Samples, Size) fails E) {
+fn play<E>(barrel: Cylinder, spring: Seconds, hear: fn(Samples, Size) fails E) -> Winding {
   teeth = Ringing(barrel)
   var playing = Score(barrel, spring), samples = [i32(0); stretch_size]
   while playing.next(teeth) is some(passage) {
@@ -32,16 +33,18 @@ fn play<E>(barrel: Cylinder, spring: Seconds, hear: fn(Samples, Size) fails E) {
       hear(samples, min(stretch, passage.to - start) * block_size)
     }
   }
+
+  playing.winding
 }
 
 pub fn measure(barrel: Cylinder, spring: Seconds) -> Measured {
   var samples = 0, peak = 0
-  play(barrel, spring, (mixed, count) => {
+  winding = play(barrel, spring, (mixed, count) => {
     samples += count
     peak = max(peak, peak_of(mixed))
   })
 
-  Measured { samples, peak }
+  Measured { samples, peak, winding }
 }
 
 simd fn peak_of(samples: Samples) -> Size {
@@ -72,7 +75,7 @@ pub fn header(samples: Size) -> List<u8> {
 pub fn write_samples<E>(barrel: Cylinder, spring: Seconds, peak: Size, write: fn([u8]) fails E) {
   gain = if peak == 0 { 0 } else { (loudest_sample << gain_bits) / peak }
   var buffer = List<u8>()
-  play(barrel, spring, (mixed, count) => {
+  _ = play(barrel, spring, (mixed, count) => {
     buffer.extend(encode(mixed, gain)[..count * bytes_per_sample])
     if buffer.size >= bytes_per_write {
       write(buffer)
