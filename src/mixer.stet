@@ -1,7 +1,10 @@
 // Adds up the modes that are audible in a stretch of a passage. No other mode costs any time.
 
+part peaks
+
 import ./ringing {
-  Motion, Pair, Ringing, Row, State, at_rest, block_size, headroom_bits, lanes, rows, stretch,
+  Motion, Pair, Ringing, Row, State, at_rest, block_size, headroom_bits, lanes, rows,
+  sketch_extra_bits, stretch, whole_error,
 }
 import ./score { Pluck, not_yet }
 
@@ -12,8 +15,16 @@ pub type Samples = [i32; stretch_size]
 // The blocks whose sums are kept in registers together.
 const tile = 8
 
+// A bit for each tile of a stretch.
+type Tiles = u8
+const all_tiles: Tiles = 0xff
+
+claim stretch == 8 * tile
+
 // The most that the levels of a group of voices may add up to, as `add_group` explains.
 const group_level = (1 << (31 - headroom_bits)) - 1
+
+data Moving { time: Size, state: State }
 
 // One mode of one note. It rings freely from `plucked`, and is damped from `touched` to `until`.
 type Strand {
@@ -22,9 +33,8 @@ type Strand {
   touched: Size,  // This is `until` if it dies away first.
   until: Size,
 
-  // Where its states aren't listed they're stepped, and that has got this far.
-  time: Size,
-  state: State,
+  // Its state at the start of the last stretch in which it was stepped while damped.
+  damped: Moving? = none,
 }
 
 // A strand's part in one stretch: a motion, and where its states begin in a list of pairs.
@@ -56,8 +66,6 @@ pub fn Mixer.go_to(edit self, start: Size) {
         plucked: pluck.at,
         touched: min(touched, dies),
         until: if touched < dies { pluck.ended } else { dies },
-        time: pluck.at,
-        state: mode.checkpoints[0].state,
       })
     }
 
@@ -67,21 +75,32 @@ pub fn Mixer.go_to(edit self, start: Size) {
   @strands.retain(strand => strand.until > start)
 }
 
-pub fn Mixer.mix(edit self, edit samples: Samples) {
+// Any tiles that are left out are silent.
+pub fn Mixer.mix(edit self, edit samples: Samples, tiles: Tiles = all_tiles) {
+  @clear_voices()
+  for index in 0..@strands.size { @add_voices(index) }
+  samples.fill(0)
+  add_all(@listed, @teeth.motions, @teeth.pairs, tiles, edit samples)
+  add_all(@stepped, @teeth.motions, @scratch, tiles, edit samples)
+}
+
+fn Mixer.clear_voices(edit self) {
   @listed.clear()
   @stepped.clear()
   @scratch.clear()
-  for index in 0..@strands.size { @add_voices(index) }
-  samples.fill(0)
-  add_all(@listed, @teeth.motions, @teeth.pairs, edit samples)
-  add_all(@stepped, @teeth.motions, @scratch, edit samples)
+}
+
+// Returns a limit on the strand's samples in this stretch.
+inline fn Mixer.level_of(self, strand: Strand) -> u32 {
+  age = min(@start, strand.touched - 1) - strand.plucked
+  @teeth.modes[strand.mode].checkpoints[max(age, 0) / stretch].level
 }
 
 inline fn Mixer.add_voices(edit self, index: Size) {
   strand = @strands[index]
   mode = @teeth.modes[strand.mode]
   age = @start - strand.plucked
-  level = mode.checkpoints[min(max(age, 0), mode.life - 1) / stretch].level
+  level = @level_of(strand)
   is_cut_short = strand.touched < min(@start + stretch, strand.plucked + mode.life)
   if not is_cut_short and mode.listed_at is some(first) {
     @listed.push(Voice { motion: mode.free, first: u32(first + age), level })
@@ -105,49 +124,52 @@ fn Mixer.add_stepped_voices(edit self, index: Size, level: u32) {
     if mode.listed_at is some(listed) {
       pairs.copy_from(teeth.pairs[listed + from - strand.plucked..listed + to - strand.plucked])
     } else {
-      if strand.time != from { strand.look_up(teeth, from) }
-      strand.step(teeth.motions[mode.free].turn, edit pairs)
+      step(teeth.state_at(mode, from - strand.plucked), teeth.motions[mode.free].turn, edit pairs)
     }
   }
 
   if strand.touched < min(end, strand.until) {
     turn = teeth.motions[mode.damped].turn
-    if strand.time < strand.touched { strand.look_up(teeth, strand.touched) }
-    strand.skip_to(turn, start)
-    if strand.until <= start { return }
+    var moving = strand.damped else Moving {
+      time: strand.touched,
+      state: teeth.state_at(mode, strand.touched - strand.plucked),
+    }
+
+    while moving.time < start and moving.state.is_audible() {
+      moving = Moving { time: moving.time + 1, state: moving.state.turned(turn) }
+    }
+
+    if not moving.state.is_audible() {
+      strand.until = moving.time
+      return
+    }
+
+    strand.damped = moving
     first = @scratch.size
     @stepped.push(Voice { motion: mode.damped, first: u32(first), level })
     @scratch.grow_by(stretch, at_rest)
-    strand.step(
-      turn,
-      edit @scratch[first + strand.time - start..first + min(end, strand.until) - start],
-    )
+    edit pairs = @scratch[first + moving.time - start..first + min(end, strand.until) - start]
+    step(moving.state, turn, edit pairs)
   }
 }
 
-fn Strand.look_up(edit self, teeth: Ringing, time: Size) {
-  (@time, @state) = (time, teeth.state_at(teeth.modes[@mode], time - @plucked))
-}
-
-fn Strand.skip_to(edit self, turn: State, time: Size) {
-  while @time < time and @state.is_audible() { (@time, @state) = (@time + 1, @state.turned(turn)) }
-  if not @state.is_audible() { @until = @time }
-}
-
-// Fills `pairs` with the strand's next states, and ends the strand if it dies away.
-fn Strand.step(edit self, turn: State, edit pairs: [Pair]) {
-  var state = @state, count = 0
-  while count < pairs.size and state.is_audible() {
-    pairs[count] = state.pair()
+// Fills `pairs` with the states from this one on, for as long as they're audible.
+fn step(first: State, turn: State, edit pairs: [Pair]) {
+  var state = first
+  for edit pair in pairs {
+    if not state.is_audible() { return }
+    pair = state.pair()
     state = state.turned(turn)
-    count += 1
   }
-
-  (@time, @state) = (@time + count, state)
-  if not state.is_audible() { @until = @time }
 }
 
-simd fn add_all(voices: [Voice], motions: [Motion], pairs: [Pair], edit samples: Samples) {
+simd fn add_all(
+  voices: [Voice],
+  motions: [Motion],
+  pairs: [Pair],
+  tiles: Tiles,
+  edit samples: Samples,
+) {
   var from = 0
   while from < voices.size {
     var to = from + 1, level = Int(voices[from].level)
@@ -157,8 +179,9 @@ simd fn add_all(voices: [Voice], motions: [Motion], pairs: [Pair], edit samples:
     }
 
     for block in 0..stretch by tile {
-      edit part = samples[block * block_size..(block + tile) * block_size]
-      add_group(voices[from..to], motions, pairs[block..], edit part)
+      if (tiles >> (block / tile)) & 1 == 0 { continue }
+      edit blocks = samples[block * block_size..(block + tile) * block_size]
+      add_group(voices[from..to], motions, pairs[block..], edit blocks)
     }
 
     from = to

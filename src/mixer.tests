@@ -140,3 +140,44 @@ test "any stretch is exactly the plain version's, whether its states are listed 
 
   expect end * block_size == expected.size
 }
+
+// Skipping a tile is only right if it has nothing louder. That's closest to false when the peak so
+// far is just under the tile's own.
+fn expect_no_peak_is_missed(teeth: Ringing, passage: score.Passage) {
+  var mixing = Mixer(teeth, passage.plucks), samples = [i32(0); stretch_size]
+  for start in passage.from..passage.to by stretch {
+    mixing.go_to(start)
+    mixing.mix(edit samples)
+    peaks = samples.chunks(tile * block_size).map(blocks => plain.peak(blocks.map(n => Int(n))))
+    for index, peak in peaks {
+      expect peak == 0 or (mixing.tiles_that_might_pass(peak - 1) >> index) & 1 == 1
+    }
+
+    loudest = plain.peak(peaks)
+    expect mixing.peak(max(loudest - 1, 0), edit samples) == loudest
+    expect mixing.peak(loudest + 1, edit samples) == loudest + 1
+  }
+}
+
+test "the sketch never hides a peak" (_seed: u64) {
+  barrel = plain.any_cylinder()
+  teeth = Ringing(barrel, sim.one_of([0, 1 << 20]))
+  var playing = Score(barrel, 1)
+  while playing.next(teeth) is some(passage) { expect_no_peak_is_missed(teeth, passage) }
+}
+
+test "the sketch never hides the peak of one tooth, at any pitch" {
+  for pitch in 12..=131 {
+    for (ring, lift) in [(1, 80), (60, 1), (3000, 80)] {
+      plucks: List<Pluck> = [Pluck { tooth: 0, at: 7, touched: 104 }]
+      teeth = ringing_of([Tooth { pitch, ring }], lift)
+      expect_no_peak_is_missed(teeth, score.Passage { from: 0, to: 3 * stretch, plucks })
+    }
+  }
+}
+
+test "the sketch doesn't overflow when the largest comb is plucked in unison" {
+  teeth = ringing_of(List.filled(comb.max_teeth, Tooth { pitch: 36, ring: 60_000 }), 80)
+  plucks = List.filled_by(comb.max_teeth, tooth => Pluck { tooth, at: 0 })
+  expect_no_peak_is_missed(teeth, score.Passage { from: 0, to: stretch, plucks })
+}

@@ -32,6 +32,15 @@ pub const pluck_level = 1 << (2 * table_bits - headroom_bits)
 
 claim comb.max_teeth * pluck_level <= 1 << 30
 
+// A sketch's table is coarse, so that a sum of products needs no shift. It then has this many bits
+// more than a sample.
+pub const sketch_extra_bits = 1
+const sketch_bits = table_bits - headroom_bits + sketch_extra_bits
+
+// A sketch's error is measured in these parts of its mode's level.
+pub const whole_error = 1 << error_bits
+const error_bits = 12
+
 // A mode is dropped at 90 dB below a pluck, which is about the last bit of a 16-bit sample.
 const audible = 1 << (state_bits - 15)
 const highest_audible_hertz = 20_000.0
@@ -58,15 +67,17 @@ pub const at_rest: Pair = [0, 0]
 // A fading sine and cosine for each of a vector's samples, side by side.
 pub type Row = [i16; 2 * lanes]
 
-// How a mode moves in one millisecond.
-pub data Motion { waves: [Row; rows], turn: State }
+// How a mode moves in one millisecond. `sketch` is the same wave as `waves`, at evenly spaced
+// points from the first sample to the last.
+pub data Motion { waves: [Row; rows], sketch: Row, turn: State }
 
 // No sample of the mode is louder than `level` from here on.
 pub data Checkpoint { state: State, level: u32 }
 
 pub data Mode {
-  free: u32,                      // This and `damped` are indexes into the motions.
-  damped: u32,                    // how it moves while a pin is touching it
+  free: u32,    // This and `damped` are indexes into the motions.
+  damped: u32,  // how it moves while a pin is touching it
+  sketch_error: Size,
   life: Size,                     // the milliseconds for which it's audible, if no pin touches it
   checkpoints: List<Checkpoint>,  // one for each stretch of its life
   listed_at: Size?,               // where its states begin in the list of pairs
@@ -122,13 +133,21 @@ fn Ringing.add_tooth(edit self, tooth: Tooth, lift: Milliseconds, max_listed: Si
     ring = F64(tooth.ring) / partial.fades_faster
     added.push(@modes.size)
     plucked = State { re: i32(fixed(partial.level, state_bits)), im: 0 }
-    @add_mode(plucked, motion(hertz, ring), motion(hertz, min(ring, F64(lift))), max_listed)
+    @add_mode(plucked, hertz, ring, min(ring, F64(lift)), max_listed)
   }
 
   added
 }
 
-fn Ringing.add_mode(edit self, plucked: State, free: Motion, damped: Motion, max_listed: Size) {
+fn Ringing.add_mode(
+  edit self,
+  plucked: State,
+  hertz: F64,
+  ring: F64,
+  damped_ring: F64,
+  max_listed: Size,
+) {
+  (free, damped) = (motion(hertz, ring), motion(hertz, damped_ring))
   first = @pairs.size
   var state = plucked, life = 0, checkpoints = List<Checkpoint>()
   while state.is_audible() {
@@ -143,7 +162,14 @@ fn Ringing.add_mode(edit self, plucked: State, free: Motion, damped: Motion, max
   listed_at: Size? = if fits { first } else { none }
   index = u32(@motions.size)
   @motions.extend([free, damped])
-  @modes.push(Mode { free: index, damped: index + 1, life, checkpoints, listed_at })
+  @modes.push(Mode {
+    free: index,
+    damped: index + 1,
+    sketch_error: sketch_error(hertz, damped_ring),
+    life,
+    checkpoints,
+    listed_at,
+  })
 }
 
 // `ring` is the milliseconds that it takes to fade by 60 dB.
@@ -159,13 +185,37 @@ fn motion(hertz: F64, ring: F64) -> Motion {
     waves[row][2 * lane + 1] = i16(fixed(size * (angle * F64(sample)).cos(), table_bits))
   }
 
+  var sketch = [i16(0); 2 * lanes]
+  for point in 0..lanes {
+    sample = F64(point) * sketch_gap
+    size = fade.pow(sample)
+    sketch[2 * point] = i16(fixed(size * (angle * sample).sin(), sketch_bits))
+    sketch[2 * point + 1] = i16(fixed(size * (angle * sample).cos(), sketch_bits))
+  }
+
   size = fade.powi(block_size)
   turn = State {
     re: i32(fixed(size * (angle * F64(block_size)).cos(), state_bits)),
     im: i32(fixed(size * (angle * F64(block_size)).sin(), state_bits)),
   }
 
-  Motion { waves, turn }
+  Motion { waves, sketch, turn }
+}
+
+const sketch_gap = F64(block_size - 1) / F64(lanes - 1)
+
+// Returns how far a sample can be from the line between the two points of the sketch around it.
+fn sketch_error(hertz: F64, ring: F64) -> Size {
+  angle = tau * hertz / F64(sample_rate)
+  fade = F64(1000).ln() / (ring * F64(block_size))
+
+  // A curve leaves its chord by at most its second derivative times gap^2 / 8.
+  bend = (angle * angle + fade * fade) * sketch_gap * sketch_gap / 8.0
+
+  // Each table is rounded by up to half a step in both sine and cosine, and the finer one's 1 is a
+  // step short.
+  rounding = 0.71 / F64(1 << sketch_bits) + 2.0 / F64(1 << table_bits)
+  fixed(bend + rounding, error_bits) + 1
 }
 
 fn fixed(fraction: F64, bits: Int) -> Int {

@@ -21,36 +21,19 @@ pub data Measured { samples: Size, peak: Size, winding: Winding }
 // A WAV file's sizes have 32 bits, which is about 12 hours of sound.
 pub type TooLong {}
 
-// Passes on each stretch of sound, and the number of its samples that come before the end.
-fn play<E>(barrel: Cylinder, spring: Seconds, hear: fn(Samples, Size) fails E) -> Winding {
+pub fn measure(barrel: Cylinder, spring: Seconds) -> Measured {
   teeth = Ringing(barrel)
-  var playing = Score(barrel, spring), samples = [i32(0); stretch_size]
+  var playing = Score(barrel, spring), samples = [i32(0); stretch_size], end = 0, peak = 0
   while playing.next(teeth) is some(passage) {
+    end = passage.to
     var mixing = Mixer(teeth, passage.plucks)
     for start in passage.from..passage.to by stretch {
       mixing.go_to(start)
-      mixing.mix(edit samples)
-      hear(samples, min(stretch, passage.to - start) * block_size)
+      peak = mixing.peak(peak, edit samples)
     }
   }
 
-  playing.winding
-}
-
-pub fn measure(barrel: Cylinder, spring: Seconds) -> Measured {
-  var samples = 0, peak = 0
-  winding = play(barrel, spring, (mixed, count) => {
-    samples += count
-    peak = max(peak, peak_of(mixed))
-  })
-
-  Measured { samples, peak, winding }
-}
-
-simd fn peak_of(samples: Samples) -> Size {
-  var low = i32(0), high = i32(0)
-  for sample in samples { (low, high) = (min(low, sample), max(high, sample)) }
-  max(-Int(low), Int(high))
+  Measured { samples: end * block_size, peak, winding: playing.winding }
 }
 
 pub fn header(samples: Size) -> List<u8> {
@@ -74,14 +57,21 @@ pub fn header(samples: Size) -> List<u8> {
 // Writes what follows the header. `peak` has to be what `measure` found for the same box.
 pub fn write_samples<E>(barrel: Cylinder, spring: Seconds, peak: Size, write: fn([u8]) fails E) {
   gain = if peak == 0 { 0 } else { (loudest_sample << gain_bits) / peak }
-  var buffer = List<u8>()
-  _ = play(barrel, spring, (mixed, count) => {
-    buffer.extend(encode(mixed, gain)[..count * bytes_per_sample])
-    if buffer.size >= bytes_per_write {
-      write(buffer)
-      buffer.clear()
+  teeth = Ringing(barrel)
+  var playing = Score(barrel, spring), samples = [i32(0); stretch_size], buffer = List<u8>()
+  while playing.next(teeth) is some(passage) {
+    var mixing = Mixer(teeth, passage.plucks)
+    for start in passage.from..passage.to by stretch {
+      mixing.go_to(start)
+      mixing.mix(edit samples)
+      count = min(stretch, passage.to - start) * block_size
+      buffer.extend(encode(samples, gain)[..count * bytes_per_sample])
+      if buffer.size >= bytes_per_write {
+        write(buffer)
+        buffer.clear()
+      }
     }
-  })
+  }
 
   write(buffer)
 }
