@@ -3,15 +3,18 @@
 // Only this module uses files. It exits with 1 for a mistake in the tune or the comb, with 2 for a
 // wrong option or a file that can't be read, and with 3 if its output couldn't be written.
 import cli
+import file_changes
 import io
 import system
+import tasks
 import ./chart
 import ./comb { Milliseconds }
-import ./cylinder
+import ./cylinder { Cylinder }
 import ./drawing
 import ./drive { Seconds }
 import ./report
-import ./sound
+import ./ringing { Ringing }
+import ./sound { Measured }
 import ./source { Mistake }
 import ./tune
 
@@ -53,6 +56,56 @@ fn refuse_to_overwrite(input: Path, folder: Path) {
   }
 }
 
+// Returns the folder, if `name` is free there or is an ordinary file. Anything else, such as a link
+// or a folder that can't be read, is left for an ordinary save to follow or refuse.
+fn open_unless_special(folder: Path, name: Str) -> io.Folder? {
+  opened = io.Folder.open_to_edit(folder) catch _ { return none }
+  found = opened.stat(name) catch _ { return none }
+  if found is some(stat) and stat.kind != :file { none } else { opened }
+}
+
+// Replaces sound.wav whole and durably, as `io.save` would, but from every core.
+fn save_sound(folder: Path, pinned: Cylinder, tones: Ringing, spring: Seconds, measured: Measured) {
+  header = sound.header(measured.samples) catch _ {
+    fail Failure { exit_code: 3, message: "the sound is too long for a WAV file: shorten --spring" }
+  }
+
+  path: Path = "{folder}/sound.wav"
+  opened = open_unless_special(folder, "sound.wav") else {
+    io.save_with(path, write => {
+      write(header)
+      sound.write_samples_in_order(pinned, tones, spring, measured.peak, write)
+    })
+
+    return
+  }
+
+  options = file_changes.SaveOptions { mode: 0o666 }
+  file_changes.with_uncommitted_file_in(opened, "sound.wav", options, pending => {
+    file = pending.file
+    {
+      file.write_at(0, header)
+
+      // The disk takes nearly as long as the mixing, so it's kept busy instead of left to the end.
+      sound.write_samples(
+        pinned,
+        tones,
+        spring,
+        measured.peak,
+        (at, bytes) => file.write_at(at, bytes),
+        () => {
+          file.sync()
+          tasks.sleep(1ms) == :woke
+        },
+      )
+    } catch reason {
+      fail io.error(path, reason)
+    }
+
+    pending.commit()
+  })
+}
+
 fn run(options: Options) {
   song = read(options.tune, text => tune.parse(text))
   teeth = read(options.comb, text => comb.parse(text))
@@ -64,17 +117,10 @@ fn run(options: Options) {
   refuse_to_overwrite(options.comb.path(), folder)
 
   pinned = cylinder.pin(song, teeth, options.lift)
-  measured = sound.measure(pinned, options.spring)
+  tones = Ringing(pinned)
+  measured = sound.measure(pinned, tones, options.spring)
   summary = report.pinning(song, pinned) + report.plays(pinned, measured.winding)
-  header = sound.header(measured.samples) catch _ {
-    fail Failure { exit_code: 3, message: "the sound is too long for a WAV file: shorten --spring" }
-  }
-
-  io.save_with("{folder}/sound.wav", write => {
-    write(header)
-    sound.write_samples(pinned, options.spring, measured.peak, write)
-  })
-
+  save_sound(folder, pinned, tones, options.spring, measured)
   io.save("{folder}/pins.csv", chart.csv(song, pinned))
   io.save("{folder}/pins.svg", drawing.svg(song, pinned))
   io.save("{folder}/report.txt", summary)

@@ -1,39 +1,73 @@
 // One winding as a WAV file: mono, 16 bits.
 //
 // The box is played twice, first to find the sound's length and its peak, and then to write it. So
-// it can be scaled never to clip, and none of it has to be kept in memory.
+// it can be scaled never to clip, and none of it has to be kept in memory. Each time, the cores
+// take its passages in turn.
 
+import cores
+import tasks
 import ./cylinder { Cylinder }
 import ./drive { Seconds }
 import ./mixer { Mixer, Samples, stretch_size }
 import ./movement { Winding }
 import ./ringing { Ringing, block_size, sample_rate, stretch }
-import ./score { Score }
+import ./score { Passage, Score }
 
 const loudest_sample = 29_200  // 1 dB under the most that 16 bits can hold
 const gain_bits = 32
 const bytes_per_sample = 2
+const header_size = 44
+
+// Writes end at multiples of this in the file, which lets the system use fewer, larger pages.
 const bytes_per_write = 128 * 1024
 
 // What the first playing found.
-pub data Measured { samples: Size, peak: Size, winding: Winding }
+pub data Measured { samples: Size = 0, peak: Size = 0, winding: Winding = Winding {} }
 
 // A WAV file's sizes have 32 bits, which is about 12 hours of sound.
 pub type TooLong {}
 
-pub fn measure(barrel: Cylinder, spring: Seconds) -> Measured {
-  teeth = Ringing(barrel)
-  var playing = Score(barrel, spring), samples = [i32(0); stretch_size], end = 0, peak = 0
-  while playing.next(teeth) is some(passage) {
-    end = passage.to
-    var mixing = Mixer(teeth, passage.plucks)
-    for start in passage.from..passage.to by stretch {
-      mixing.go_to(start)
-      peak = mixing.peak(peak, edit samples)
-    }
-  }
+// What the cores share as they play.
+type Playing { score: Score, found: Measured = Measured {}, is_over: Bool = false }
 
-  Measured { samples: end * block_size, peak, winding: playing.winding }
+fn Playing.next(edit self, teeth: Ringing) -> Passage? {
+  passage = @score.next(teeth)
+  if passage is some(dealt) { @found.samples = dealt.to * block_size } else { @is_over = true }
+  @found.winding = @score.winding
+  passage
+}
+
+// Returns the highest peak that any core has found.
+fn Playing.share_peak(edit self, peak: Size) -> Size {
+  @found.peak = max(@found.peak, peak)
+  @found.peak
+}
+
+fn Playing.measured(self) -> Measured { @found }
+fn Playing.has_ended(self) -> Bool { @is_over }
+
+locked port Passages = Playing { next, share_peak, measured, has_ended }
+
+// A short sound has too few passages to be worth many threads.
+fn cores_for(spring: Seconds) -> Int { min(min(cores.count(), 1 + spring / 8), cores.most_threads) }
+
+pub fn measure(barrel: Cylinder, teeth: Ringing, spring: Seconds) -> Measured {
+  with Passages = Playing { score: Score(barrel, spring) } {
+    cores.each(cores_for(spring), _ => {
+      var samples = [i32(0); stretch_size], peak = 0
+      while Passages.next(teeth) is some(passage) {
+        var mixing = Mixer(teeth, passage.plucks)
+        for start in passage.from..passage.to by stretch {
+          mixing.go_to(start)
+          peak = mixing.peak(peak, edit samples)
+        }
+
+        peak = Passages.share_peak(peak)
+      }
+    })
+
+    Passages.measured()
+  }
 }
 
 pub fn header(samples: Size) -> List<u8> {
@@ -54,34 +88,85 @@ pub fn header(samples: Size) -> List<u8> {
   bytes
 }
 
-// Writes what follows the header. `peak` has to be what `measure` found for the same box.
-pub fn write_samples<E>(barrel: Cylinder, spring: Seconds, peak: Size, write: fn([u8]) fails E) {
-  gain = if peak == 0 { 0 } else { (loudest_sample << gain_bits) / peak }
-  teeth = Ringing(barrel)
-  var playing = Score(barrel, spring), samples = [i32(0); stretch_size], buffer = List<u8>()
-  while playing.next(teeth) is some(passage) {
-    var mixing = Mixer(teeth, passage.plucks)
-    for start in passage.from..passage.to by stretch {
-      mixing.go_to(start)
-      mixing.mix(edit samples)
-      count = min(stretch, passage.to - start) * block_size
-      buffer.extend(encode(samples, gain)[..count * bytes_per_sample])
-      if buffer.size >= bytes_per_write {
-        write(buffer)
-        buffer.clear()
+// Writes what follows the header, in any order, by passing `write` places in the file and their
+// bytes. `peak` has to be what `measure` found for the same box.
+//
+// Until the last passage has begun, one more thread calls `meanwhile`, for as long as that returns
+// true.
+pub fn write_samples<E: Copy>(
+  barrel: Cylinder,
+  teeth: Ringing,
+  spring: Seconds,
+  peak: Size,
+  write: concurrent fn(Size, [u8]) fails E,
+  meanwhile: concurrent fn() -> Bool fails E,
+) {
+  mixers = cores_for(spring)
+  with Passages = Playing { score: Score(barrel, spring) } {
+    cores.each(if mixers == 1 { 1 } else { mixers + 1 }, core => {
+      if core == mixers {
+        while not Passages.has_ended() and meanwhile() {}
+        return
       }
+
+      var buffer = new_buffer()
+      while not tasks.is_canceled() and Passages.next(teeth) is some(passage) {
+        write_passage(passage, teeth, peak, edit buffer, write)
+      }
+    })
+  }
+}
+
+// Does the same on one core, for a file that has to be written from start to end.
+pub fn write_samples_in_order<E>(
+  barrel: Cylinder,
+  teeth: Ringing,
+  spring: Seconds,
+  peak: Size,
+  write: fn([u8]) fails E,
+) {
+  var playing = Score(barrel, spring), buffer = new_buffer()
+  while playing.next(teeth) is some(passage) {
+    write_passage(passage, teeth, peak, edit buffer, (_, bytes) => write(bytes))
+  }
+}
+
+fn new_buffer() -> List<u8> {
+  List.filled(bytes_per_write + stretch_size * bytes_per_sample, u8(0))
+}
+
+fn write_passage<E>(
+  passage: Passage,
+  teeth: Ringing,
+  peak: Size,
+  edit buffer: [u8],
+  write: fn(Size, [u8]) fails E,
+) {
+  gain = if peak == 0 { 0 } else { (loudest_sample << gain_bits) / peak }
+  var mixing = Mixer(teeth, passage.plucks), samples = [i32(0); stretch_size]
+  var at = header_size + passage.from * block_size * bytes_per_sample, filled = 0
+  for start in passage.from..passage.to by stretch {
+    mixing.go_to(start)
+    mixing.mix(edit samples)
+    encode(samples, gain, edit buffer[filled..filled + stretch_size * bytes_per_sample])
+    filled += min(stretch, passage.to - start) * block_size * bytes_per_sample
+
+    ready = bytes_per_write - at % bytes_per_write
+    if filled >= ready {
+      write(at, buffer[..ready])
+      buffer.copy_items(ready, 0, filled - ready)
+      (at, filled) = (at + ready, filled - ready)
     }
   }
 
-  write(buffer)
+  write(at, buffer[..filled])
 }
 
-simd fn encode(samples: Samples, gain: Size) -> [u8; stretch_size * bytes_per_sample] {
-  var bytes = [u8(0); stretch_size * bytes_per_sample]
+simd fn encode(samples: Samples, gain: Size, edit bytes: [u8]) {
+  require bytes.size == stretch_size * bytes_per_sample
+
   for k in 0..stretch_size {
     scaled = i16((Int(samples[k]) * gain + (1 << (gain_bits - 1))) >> gain_bits)
     bytes.store_le16(k * bytes_per_sample, u16.wrap(scaled))
   }
-
-  bytes
 }

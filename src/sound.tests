@@ -8,10 +8,35 @@ fn recorded(notes: Str, teeth: Str) -> List<Int> {
   samples_of(cylinder.pin(tune.parse(notes), comb.parse(teeth), 80))
 }
 
-fn samples_of(barrel: Cylinder) -> List<Int> {
-  measured = measure(barrel, 1)
+type Pieces { list: List<(Size, List<u8>)> = [] }
+
+fn Pieces.add(edit self, at: Size, bytes: [u8]) { @list.push((at, copy bytes)) }
+
+fn Pieces.in_order(self) -> List<(Size, List<u8>)> {
+  @list.sorted_by(((at, bytes)) => (at, bytes.size))
+}
+
+locked port Written = Pieces { add, in_order }
+
+fn samples_of(barrel: Cylinder, spring: Seconds = 1) -> List<Int> {
+  teeth = Ringing(barrel)
+  measured = measure(barrel, teeth, spring)
   var bytes = List<u8>()
-  write_samples(barrel, 1, measured.peak, piece => bytes.extend(piece))
+  with Written = Pieces {} {
+    write_samples(
+      barrel,
+      teeth,
+      spring,
+      measured.peak,
+      (at, piece) => Written.add(at, piece),
+      () => false,
+    )
+    for (at, piece) in Written.in_order() {
+      expect at == header(0).size + bytes.size
+      bytes.extend(piece)
+    }
+  }
+
   expect bytes.size == 2 * measured.samples
   List.filled_by(measured.samples, index => Int(i16.wrap(bytes.load_le16(2 * index))))
 }
@@ -73,5 +98,22 @@ test "a pin damps its tooth by 60 dB before it plucks it again" {
 
 test "the samples are exactly the plain version's" (_seed: u64) {
   barrel = plain.any_cylinder()
+  expect samples_of(barrel) == plain.scaled(plain.mixed(barrel, 1))
+}
+
+// In the second box, a pin is still damping its tooth as the first passage ends.
+test "several cores, each with its own passages, give the plain version's samples" {
+  set_time_limit(120s)
+  (notes, lift) = each(("tempo 300\nB7 A7+B7 -:2", 80), ("tempo 10\nB7", 3000))
+  barrel = cylinder.pin(tune.parse(notes), comb.parse("A7 B7 B7 ring=4000 load=1"), lift)
+  expect samples_of(barrel, 8) == plain.scaled(plain.mixed(barrel, 8))
+}
+
+test "a passage that's cut short by its many plucks loses none of them" {
+  teeth = comb.parse("{"B9 ".repeat(40)} ring=3 recovery=1 load=0")
+  barrel = cylinder.pin(tune.parse("tempo 10000\n{"B9+B9+B9+B9+B9:1/16 ".repeat(64)}"), teeth, 2)
+  var playing = Score(barrel, 1)
+  first = playing.next(Ringing(barrel)) else panic("it plays")
+  expect playing.next(Ringing(barrel)) is not none and first.to < 1000
   expect samples_of(barrel) == plain.scaled(plain.mixed(barrel, 1))
 }

@@ -20,6 +20,18 @@ test "$(wc -l < box/pins.csv)" = 228
 test "$(grep -c '<circle' box/pins.svg)" = 227
 test "$(wc -c < box/sound.wav)" -gt $((182 * 96000))
 
+# These are the bytes that the program wrote before it was tuned.
+test "$(cat box/* | cksum)" = '1943238689 18098238'
+
+# A link in the place of sound.wav is followed, and gets the same sound.
+mkdir linked
+ln -s real.wav linked/sound.wav
+for folder in linked short; do
+  "$PROGRAM" "$examples/greensleeves.tune" "$examples/parlor.comb" --out $folder --spring 9 > printed
+done
+test -L linked/sound.wav
+cmp linked/real.wav short/sound.wav
+
 # An input isn't overwritten through a link, or through a folder that doesn't exist yet.
 echo 'C5 E5 G5' > pins.csv
 ln -s pins.csv tune
