@@ -3,7 +3,7 @@
 part peaks
 
 import ./ringing {
-  Motion, Pair, Ringing, Row, State, at_rest, block_size, headroom_bits, lanes, rows,
+  Mode, Motion, Pair, Ringing, Row, State, at_rest, block_size, headroom_bits, lanes, rows,
   sketch_extra_bits, stretch, whole_error,
 }
 import ./score { Pluck, not_yet }
@@ -33,8 +33,33 @@ type Strand {
   touched: Size,  // This is `until` if it dies away first.
   until: Size,
 
-  // Its state at the start of the last stretch in which it was stepped while damped.
-  damped: Moving? = none,
+  // These are all that most stretches need, so they're kept at hand.
+  level: u32 = 0,  // a limit on its samples in this stretch
+  first_level: u32,
+  motion: u32,
+  sketch_error: u32,
+  pairs_offset: Int,   // Adding a time to this gives the place of its state in the ringing's pairs,
+  listed_before: Int,  // for a stretch that starts before this.
+
+  // How far its damped states had been stepped, before and after the last time that it was played.
+  began: Moving? = none,
+  reached: Moving? = none,
+}
+
+fn Strand.new(pluck: Pluck, index: Size, mode: Mode) -> Strand {
+  (dies, touched) = (pluck.at + mode.life, min(pluck.touched, pluck.ended))
+  listed_before = if touched < dies { touched - stretch + 1 } else { dies }
+  Strand {
+    mode: u32(index),
+    plucked: pluck.at,
+    touched: min(touched, dies),
+    until: if touched < dies { pluck.ended } else { dies },
+    first_level: u32(mode.first_checkpoint),
+    motion: mode.free,
+    sketch_error: u32(mode.sketch_error),
+    pairs_offset: (mode.listed_at else 0) - pluck.at,
+    listed_before: if mode.listed_at is none { 0 } else { listed_before },
+  }
 }
 
 // A strand's part in one stretch: a motion, and where its states begin in a list of pairs.
@@ -58,21 +83,22 @@ pub fn Mixer.go_to(edit self, start: Size) {
   @start = start
   while @waiting.first() is some(pluck) and pluck.at < start + stretch {
     for index in @teeth.modes_of_tooth[pluck.tooth] {
-      mode = @teeth.modes[index]
-      dies = pluck.at + mode.life
-      touched = min(pluck.touched, pluck.ended)
-      @strands.push(Strand {
-        mode: u32(index),
-        plucked: pluck.at,
-        touched: min(touched, dies),
-        until: if touched < dies { pluck.ended } else { dies },
-      })
+      @strands.push(Strand(pluck, index, @teeth.modes[index]))
     }
 
     @waiting = @waiting[1..]
   }
 
-  @strands.retain(strand => strand.until > start)
+  levels = @teeth.levels[..]
+  for index in reverse 0..@strands.size {
+    edit strand = @strands[index]
+    if strand.until <= start {
+      _ = @strands.swap_remove(index)
+    } else {
+      age = max(min(start, strand.touched - 1) - strand.plucked, 0)
+      strand.level = levels[strand.first_level + age / stretch]
+    }
+  }
 }
 
 // Any tiles that are left out are silent.
@@ -90,30 +116,21 @@ fn Mixer.clear_voices(edit self) {
   @scratch.clear()
 }
 
-// Returns a limit on the strand's samples in this stretch.
-inline fn Mixer.level_of(self, strand: Strand) -> u32 {
-  age = min(@start, strand.touched - 1) - strand.plucked
-  @teeth.modes[strand.mode].checkpoints[max(age, 0) / stretch].level
-}
-
 inline fn Mixer.add_voices(edit self, index: Size) {
   strand = @strands[index]
-  mode = @teeth.modes[strand.mode]
-  age = @start - strand.plucked
-  level = @level_of(strand)
-  is_cut_short = strand.touched < min(@start + stretch, strand.plucked + mode.life)
-  if not is_cut_short and mode.listed_at is some(first) {
-    @listed.push(Voice { motion: mode.free, first: u32(first + age), level })
+  if @start < strand.listed_before {
+    first = u32(strand.pairs_offset + @start)
+    @listed.push(Voice { motion: strand.motion, first, level: strand.level })
   } else {
-    @add_stepped_voices(index, level)
+    @add_stepped_voices(index)
   }
 }
 
 // Adds a voice for the part of the stretch before the strand is touched, and one for the rest.
-fn Mixer.add_stepped_voices(edit self, index: Size, level: u32) {
+fn Mixer.add_stepped_voices(edit self, index: Size) {
   (teeth, start, end) = (@teeth, @start, @start + stretch)
   edit strand = @strands[index]
-  mode = teeth.modes[strand.mode]
+  (mode, level) = (teeth.modes[strand.mode], strand.level)
 
   (from, to) = (max(start, strand.plucked), min(end, strand.touched))
   if from < to {
@@ -124,13 +141,18 @@ fn Mixer.add_stepped_voices(edit self, index: Size, level: u32) {
     if mode.listed_at is some(listed) {
       pairs.copy_from(teeth.pairs[listed + from - strand.plucked..listed + to - strand.plucked])
     } else {
-      step(teeth.state_at(mode, from - strand.plucked), teeth.motions[mode.free].turn, edit pairs)
+      _ = step(
+        teeth.state_at(mode, from - strand.plucked),
+        teeth.motions[mode.free].turn,
+        edit pairs,
+      )
     }
   }
 
   if strand.touched < min(end, strand.until) {
     turn = teeth.motions[mode.damped].turn
-    var moving = strand.damped else Moving {
+    if strand.reached is some(reached) and reached.time <= start { strand.began = reached }
+    var moving = strand.began else Moving {
       time: strand.touched,
       state: teeth.state_at(mode, strand.touched - strand.plucked),
     }
@@ -144,23 +166,29 @@ fn Mixer.add_stepped_voices(edit self, index: Size, level: u32) {
       return
     }
 
-    strand.damped = moving
+    strand.began = moving
     first = @scratch.size
     @stepped.push(Voice { motion: mode.damped, first: u32(first), level })
     @scratch.grow_by(stretch, at_rest)
     edit pairs = @scratch[first + moving.time - start..first + min(end, strand.until) - start]
-    step(moving.state, turn, edit pairs)
+    strand.reached = Moving {
+      time: moving.time + pairs.size,
+      state: step(moving.state, turn, edit pairs),
+    }
   }
 }
 
-// Fills `pairs` with the states from this one on, for as long as they're audible.
-fn step(first: State, turn: State, edit pairs: [Pair]) {
+// Fills `pairs` with the states from this one on, for as long as they're audible, and returns the
+// next.
+fn step(first: State, turn: State, edit pairs: [Pair]) -> State {
   var state = first
   for edit pair in pairs {
-    if not state.is_audible() { return }
+    if not state.is_audible() { break }
     pair = state.pair()
     state = state.turned(turn)
   }
+
+  state
 }
 
 simd fn add_all(

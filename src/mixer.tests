@@ -105,7 +105,7 @@ test "only the modes that can be heard are rung" {
   plucks = [Pluck { tooth: 7, at: 0, ended: 0 }, Pluck { tooth: 7, at: 0 }]
   var mixing = Mixer(teeth, plucks)
   mixing.go_to(0)
-  expect mixing.strands.map(strand => strand.mode) == [0, 1, 2]
+  expect mixing.strands.map(strand => strand.mode).sorted() == [0, 1, 2]
   mixing.go_to(50)
   expect mixing.strands.map(strand => strand.mode) == [0]
 }

@@ -19,8 +19,7 @@ fn Mixer.tiles_that_might_pass(edit self, known: Size) -> Tiles {
   quiet = known / (@strands.size + 1)
   var sketched = 0, doubt = 0
   for index in 0..@strands.size {
-    level = Int(@level_of(@strands[index]))
-    error = @teeth.modes[@strands[index].mode].sketch_error
+    (level, error) = (Int(@strands[index].level), Int(@strands[index].sketch_error))
     if level < quiet or error >= whole_error / 2 {
       doubt += level
     } else {

@@ -71,22 +71,24 @@ pub type Row = [i16; 2 * lanes]
 // points from the first sample to the last.
 pub data Motion { waves: [Row; rows], sketch: Row, turn: State }
 
-// No sample of the mode is louder than `level` from here on.
-pub data Checkpoint { state: State, level: u32 }
-
 pub data Mode {
   free: u32,    // This and `damped` are indexes into the motions.
   damped: u32,  // how it moves while a pin is touching it
   sketch_error: Size,
-  life: Size,                     // the milliseconds for which it's audible, if no pin touches it
-  checkpoints: List<Checkpoint>,  // one for each stretch of its life
-  listed_at: Size?,               // where its states begin in the list of pairs
+  life: Size,  // the milliseconds for which it's audible, if no pin touches it
+  first_checkpoint: Size,
+  listed_at: Size?,  // where its states begin in the list of pairs
 }
 
 pub type Ringing {
   pub readonly motions: List<Motion> = [],
   pub readonly modes: List<Mode> = [],
   pub readonly modes_of_tooth: List<List<Size>> = [],
+
+  // Each mode's state at the start of each stretch of its life, and a limit on its samples from
+  // there on.
+  pub readonly checkpoints: List<State> = [],
+  pub readonly levels: List<u32> = [],
 
   // Each mode's whole life, with a stretch of silence before and after it.
   pub readonly pairs: List<Pair>,
@@ -148,10 +150,14 @@ fn Ringing.add_mode(
   max_listed: Size,
 ) {
   (free, damped) = (motion(hertz, ring), motion(hertz, damped_ring))
-  first = @pairs.size
-  var state = plucked, life = 0, checkpoints = List<Checkpoint>()
+  (first, first_checkpoint) = (@pairs.size, @checkpoints.size)
+  var state = plucked, life = 0
   while state.is_audible() {
-    if life % stretch == 0 { checkpoints.push(Checkpoint { state, level: state.level() }) }
+    if life % stretch == 0 {
+      @checkpoints.push(state)
+      @levels.push(state.level())
+    }
+
     if first + life < max_listed { @pairs.push(state.pair()) }
     state = state.turned(free.turn)
     life += 1
@@ -167,7 +173,7 @@ fn Ringing.add_mode(
     damped: index + 1,
     sketch_error: sketch_error(hertz, damped_ring),
     life,
-    checkpoints,
+    first_checkpoint,
     listed_at,
   })
 }
@@ -246,7 +252,7 @@ fn State.level(self) -> u32 { u32((@size_squared().isqrt() >> headroom_bits) + 4
 // Returns a mode's state at this many milliseconds after a pluck, if no pin has touched it.
 pub fn Ringing.state_at(self, mode: Mode, age: Size) -> State {
   turn = @motions[mode.free].turn
-  var state = mode.checkpoints[age / stretch].state
+  var state = @checkpoints[mode.first_checkpoint + age / stretch]
   for _ in 0..age % stretch { state = state.turned(turn) }
   state
 }

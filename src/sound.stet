@@ -10,7 +10,7 @@ import ./cylinder { Cylinder }
 import ./drive { Seconds }
 import ./mixer { Mixer, Samples, stretch_size }
 import ./movement { Winding }
-import ./ringing { Ringing, block_size, sample_rate, stretch }
+import ./ringing { Ringing, block_size, lanes, sample_rate, stretch }
 import ./score { Passage, Score }
 
 const loudest_sample = 29_200  // 1 dB under the most that 16 bits can hold
@@ -165,8 +165,24 @@ fn write_passage<E>(
 simd fn encode(samples: Samples, gain: Size, edit bytes: [u8]) {
   require bytes.size == stretch_size * bytes_per_sample
 
-  for k in 0..stretch_size {
-    scaled = i16((Int(samples[k]) * gain + (1 << (gain_bits - 1))) >> gain_bits)
-    bytes.store_le16(k * bytes_per_sample, u16.wrap(scaled))
+  // Vectors multiply 32-bit numbers much faster, and only a very faint sound needs a larger gain.
+  narrow = i32.of(gain) else {
+    for k in 0..stretch_size { store(edit bytes, k, i32(scaled(samples[k], gain))) }
+    return
   }
+
+  for at in 0..stretch_size by lanes {
+    var row = [i32(0); lanes]
+    for k in 0..lanes { row[k] = samples[at + k] }
+    for k in 0..lanes { row[k] = i32(scaled(row[k], narrow)) }
+    for k in 0..lanes { store(edit bytes, at + k, row[k]) }
+  }
+}
+
+inline fn scaled(sample: i32, gain: Int) -> Int {
+  (Int(sample) * gain + (1 << (gain_bits - 1))) >> gain_bits
+}
+
+inline fn store(edit bytes: [u8], index: Size, sample: i32) {
+  bytes.store_le16(index * bytes_per_sample, u16.wrap(i16(sample)))
 }

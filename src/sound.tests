@@ -117,3 +117,9 @@ test "a passage that's cut short by its many plucks loses none of them" {
   expect playing.next(Ringing(barrel)) is not none and first.to < 1000
   expect samples_of(barrel) == plain.scaled(plain.mixed(barrel, 1))
 }
+
+test "a very faint sound is scaled like any other" {
+  barrel = cylinder.pin(tune.parse("C0:4"), comb.parse("C0 ring=1"), 80)
+  mixed = plain.mixed(barrel, 1)
+  expect 0 < plain.peak(mixed) < 50_000 and samples_of(barrel) == plain.scaled(mixed)
+}
