@@ -24,7 +24,8 @@ fn Layout.y(self, row: Int) -> Int { @bottom() - row * row_height - row_height /
 
 fn pixels(length: F64) -> Text { length.to_fixed(1) }
 
-pub fn svg(song: Tune, pinned: Cylinder) -> Text {
+// Passes the picture to `write` a piece at a time, since a long tune's is too large to keep.
+pub fn write_svg<E>(song: Tune, pinned: Cylinder, write: fn(Str) fails E) {
   // A pixel is 25 ms, unless that would make the picture cramped or too wide to open.
   layout = Layout {
     width: (pinned.circumference / (25 * top_speed)).clamp(720, 30_000),
@@ -34,21 +35,28 @@ pub fn svg(song: Tune, pinned: Cylinder) -> Text {
 
   (width, height) = (left + layout.width + margin, layout.bottom() + 2 * margin)
   title = printf.replace_control_chars(song.title else "Pin chart")
-  picture: Html = """
-    <svg xmlns="http://www.w3.org/2000/svg" width="{width}" height="{height}" font-family="sans-serif" font-size="11">
+  write("<svg xmlns=\"http://www.w3.org/2000/svg\" width=\"{width}\" height=\"{height}\" ")
+  write("font-family=\"sans-serif\" font-size=\"11\">\n")
+  background: Html = """
     <rect width="{width}" height="{height}" fill="#fffdf7"/>
     <text x="{left}" y="24" font-size="18">{title}</text>
     <text x="{left}" y="44" fill="#555555">A dot is a pin, and its tail is the tooth's lift and recovery. A red cross is an unplaceable note.</text>
     {teeth(layout, pinned)}
     {degrees(layout)}
-    <g fill="#c9a23f">{pinned.pins.flat_map(pin => tails(layout, pinned, pin))}</g>
-    <g fill="#22252b">{pinned.pins.map(pin => dot(layout, pin))}</g>
-    {pinned.unplaceable.map(missed => cross(layout, song, pinned, missed))}
-    </svg>
 
     """
 
-  picture.text()
+  write(background.text())
+  write("<g fill=\"#c9a23f\">")
+  for pin in pinned.pins {
+    for part in tails(layout, pinned, pin) { write(part.text()) }
+  }
+
+  write("</g>\n<g fill=\"#22252b\">")
+  for pin in pinned.pins { write(dot(layout, pin).text()) }
+  write("</g>\n")
+  for missed in pinned.unplaceable { write(cross(layout, song, pinned, missed).text()) }
+  write("\n</svg>\n")
 }
 
 // Draws the comb, with lower teeth longer, and the track that each tooth rides on.

@@ -2,7 +2,9 @@ import ./comb
 
 fn drawn(notes: Str, teeth: Str) -> Text {
   song = tune.parse(notes)
-  svg(song, cylinder.pin(song, comb.parse(teeth), 80))
+  var picture = ""
+  write_svg(song, cylinder.pin(song, comb.parse(teeth), 80), piece => picture.add(piece))
+  picture
 }
 
 test "a pin is a dot on its tooth's row, and an unplaceable note is a cross" {

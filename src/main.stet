@@ -12,9 +12,10 @@ import ./comb { Milliseconds }
 import ./cylinder { Cylinder }
 import ./drawing
 import ./drive { Seconds }
+import ./movement { Winding }
 import ./report
 import ./ringing { Ringing }
-import ./sound { Measured }
+import ./sound
 import ./source { Mistake }
 import ./tune
 
@@ -64,8 +65,16 @@ fn open_unless_special(folder: Path, name: Str) -> io.Folder? {
   if found is some(stat) and stat.kind != :file { none } else { opened }
 }
 
-// Replaces sound.wav whole and durably, as `io.save` would, but from every core.
-fn save_sound(folder: Path, pinned: Cylinder, tones: Ringing, spring: Seconds, measured: Measured) {
+// Replaces sound.wav whole and durably, as `io.save` would, but from every core. Once it's all
+// written, `afterward` runs while the disk catches up.
+fn save_sound(
+  folder: Path,
+  pinned: Cylinder,
+  spring: Seconds,
+  afterward: fn() fails io.Error,
+) -> Winding {
+  tones = Ringing(pinned)
+  measured = sound.measure(pinned, tones, spring)
   header = sound.header(measured.samples) catch _ {
     fail Failure { exit_code: 3, message: "the sound is too long for a WAV file: shorten --spring" }
   }
@@ -77,7 +86,8 @@ fn save_sound(folder: Path, pinned: Cylinder, tones: Ringing, spring: Seconds, m
       sound.write_samples_in_order(pinned, tones, spring, measured.peak, write)
     })
 
-    return
+    afterward()
+    return measured.winding
   }
 
   options = file_changes.SaveOptions { mode: 0o666 }
@@ -102,8 +112,10 @@ fn save_sound(folder: Path, pinned: Cylinder, tones: Ringing, spring: Seconds, m
       fail io.error(path, reason)
     }
 
-    pending.commit()
+    _ = tasks.all(() => afterward(), () => tasks.uncanceled(forever, () => pending.commit()))
   })
+
+  measured.winding
 }
 
 fn run(options: Options) {
@@ -117,12 +129,12 @@ fn run(options: Options) {
   refuse_to_overwrite(options.comb.path(), folder)
 
   pinned = cylinder.pin(song, teeth, options.lift)
-  tones = Ringing(pinned)
-  measured = sound.measure(pinned, tones, options.spring)
-  summary = report.pinning(song, pinned) + report.plays(pinned, measured.winding)
-  save_sound(folder, pinned, tones, options.spring, measured)
-  io.save("{folder}/pins.csv", chart.csv(song, pinned))
-  io.save("{folder}/pins.svg", drawing.svg(song, pinned))
+  winding = save_sound(folder, pinned, options.spring, () => {
+    io.save_with("{folder}/pins.csv", write => chart.write_csv(song, pinned, text => write(text)))
+    io.save_with("{folder}/pins.svg", write => drawing.write_svg(song, pinned, text => write(text)))
+  })
+
+  summary = report.pinning(song, pinned) + report.plays(pinned, winding)
   io.save("{folder}/report.txt", summary)
   io.write_stdout(summary)
 }

@@ -108,7 +108,11 @@ fn Ringing.of_teeth(
   max_listed: Size,
 ) -> Ringing {
   var ringing = Ringing { pairs: List.filled(stretch, at_rest) }
-  ringing.pairs.reserve(min(max_listed, teeth.sum(tooth => 2 * tooth.ring)))
+
+  // A tooth's modes last for under 1.8 times its ring between them. Growing would waste memory.
+  sounds = Set.of(teeth.map(tooth => (tooth.pitch, tooth.ring))).keys()
+  ringing.pairs.reserve(min(max_listed, sounds.sum(((_, ring)) => ring * 9 / 5 + 4 * stretch)))
+
   var known = Map<(Int, Int), List<Size>>()
   for index, tooth in teeth {
     ringing.modes_of_tooth.push(
