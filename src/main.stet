@@ -73,7 +73,7 @@ fn save_sound(
   spring: Seconds,
   afterward: fn() fails io.Error,
 ) -> Winding {
-  tones = Ringing(pinned)
+  tones = Ringing(pinned, spring)
   measured = sound.measure(pinned, tones, spring)
   header = sound.header(measured.samples) catch _ {
     fail Failure { exit_code: 3, message: "the sound is too long for a WAV file: shorten --spring" }

@@ -1,11 +1,9 @@
 import math { tau }
 import sim
 import ./comb { Milliseconds, Tooth }
-import ./cylinder
 import ./plain
 import ./ringing { pluck_level }
 import ./score { Score }
-import ./tune { Note, Tune }
 
 // One tooth's sound in floating point, as a share of a pluck. It drops nothing.
 // Times are in seconds since the pluck, and `damped` is how many of them a pin has been touching
@@ -24,10 +22,8 @@ fn float_sample(tooth: Tooth, lift: Int, time: F64, damped: F64) -> F64 {
   total
 }
 
-// Returns how the teeth ring, on a cylinder that has a pin for each.
 fn ringing_of(teeth: [Tooth], lift: Milliseconds) -> Ringing {
-  notes = teeth.map(tooth => Note { pitch: tooth.pitch, start: 0, line: 1 })
-  Ringing(cylinder.pin(Tune { tempo: 1, length: 100_000, notes }, copy teeth, lift))
+  Ringing.of_teeth(teeth, teeth.map(_ => true), lift)
 }
 
 fn mixed(teeth: Ringing, plucks: [Pluck], start: Size) -> Samples {
@@ -122,7 +118,7 @@ test "any stretch is exactly the plain version's, whether its states are listed 
 ) {
   barrel = plain.any_cylinder()
   expected = plain.mixed(barrel, 1)
-  teeth = Ringing(barrel, sim.one_of([0, 300, 1 << 20]))
+  teeth = Ringing(barrel, 1, sim.one_of([0, 300, 1 << 20]))
   var playing = Score(barrel, 1), samples = [i32(0); stretch_size], end = 0
   while playing.next(teeth) is some(passage) {
     expect passage.from == end
@@ -161,7 +157,7 @@ fn expect_no_peak_is_missed(teeth: Ringing, passage: score.Passage) {
 
 test "the sketch never hides a peak" (_seed: u64) {
   barrel = plain.any_cylinder()
-  teeth = Ringing(barrel, sim.one_of([0, 1 << 20]))
+  teeth = Ringing(barrel, 1, sim.one_of([0, 1 << 20]))
   var playing = Score(barrel, 1)
   while playing.next(teeth) is some(passage) { expect_no_peak_is_missed(teeth, passage) }
 }

@@ -179,6 +179,22 @@ fn total_load(barrel: Cylinder, lifting: Span, position: Size) -> Size {
   total
 }
 
+// Returns whether each tooth is plucked in a winding. The box may stop before it gets to some.
+pub fn teeth_heard(barrel: Cylinder, spring: Seconds) -> List<Bool> {
+  var unheard = Set.of(barrel.pins.map(pin => pin.tooth)), movement = Movement(barrel, spring)
+  var heard = List.filled(barrel.comb.size, false)
+  while not unheard.is_empty() and movement.step() is some(step) {
+    for pin in barrel.pins[step.plucked.from..step.plucked.to] {
+      if not heard[pin.tooth] { _ = unheard.swap_remove(pin.tooth) }
+      heard[pin.tooth] = true
+    }
+
+    movement.run_quietly(10_000)
+  }
+
+  heard
+}
+
 // What one winding comes to. Its times are in milliseconds, and a play's is 0 if there's no play.
 pub data Winding {
   plays: Size = 0,

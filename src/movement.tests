@@ -122,3 +122,9 @@ test "running quietly is the same as taking steps in which nothing happens" (spr
     if step is none { break }
   }
 }
+
+test "a tooth isn't heard if it has no pin, or if the box stops first" {
+  barrel = pinned("C4:8 E4", "C4 D4 E4")
+  expect teeth_heard(barrel, 1) == [true, false, false]
+  expect teeth_heard(barrel, 60) == [true, false, true]
+}

@@ -9,6 +9,8 @@
 import math { tau }
 import ./comb { Milliseconds, Tooth }
 import ./cylinder { Cylinder }
+import ./drive { Seconds }
+import ./movement
 import ./pitch
 
 pub const sample_rate = 48_000
@@ -94,18 +96,20 @@ pub type Ringing {
   pub readonly pairs: List<Pair>,
 }
 
-// Teeth that sound the same share their modes, and a tooth with no pin has none.
-pub fn Ringing.new(barrel: Cylinder, max_listed: Size = default_max_listed) -> Ringing {
-  var is_pinned = List.filled(barrel.comb.size, false)
-  for pin in barrel.pins { is_pinned[pin.tooth] = true }
-  Ringing.of_teeth(barrel.comb, is_pinned, barrel.lift, max_listed)
+// Teeth that sound the same share their modes, and a tooth that's never plucked has none.
+pub fn Ringing.new(
+  barrel: Cylinder,
+  spring: Seconds,
+  max_listed: Size = default_max_listed,
+) -> Ringing {
+  Ringing.of_teeth(barrel.comb, movement.teeth_heard(barrel, spring), barrel.lift, max_listed)
 }
 
-fn Ringing.of_teeth(
+pub fn Ringing.of_teeth(
   teeth: [Tooth],
   is_used: [Bool],
   lift: Milliseconds,
-  max_listed: Size,
+  max_listed: Size = default_max_listed,
 ) -> Ringing {
   var ringing = Ringing { pairs: List.filled(stretch, at_rest) }
 

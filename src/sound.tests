@@ -19,7 +19,7 @@ fn Pieces.in_order(self) -> List<(Size, List<u8>)> {
 locked port Written = Pieces { add, in_order }
 
 fn samples_of(barrel: Cylinder, spring: Seconds = 1) -> List<Int> {
-  teeth = Ringing(barrel)
+  teeth = Ringing(barrel, spring)
   measured = measure(barrel, teeth, spring)
   var bytes = List<u8>()
   with Written = Pieces {} {
@@ -113,8 +113,8 @@ test "a passage that's cut short by its many plucks loses none of them" {
   teeth = comb.parse("{"B9 ".repeat(40)} ring=3 recovery=1 load=0")
   barrel = cylinder.pin(tune.parse("tempo 10000\n{"B9+B9+B9+B9+B9:1/16 ".repeat(64)}"), teeth, 2)
   var playing = Score(barrel, 1)
-  first = playing.next(Ringing(barrel)) else panic("it plays")
-  expect playing.next(Ringing(barrel)) is not none and first.to < 1000
+  first = playing.next(Ringing(barrel, 1)) else panic("it plays")
+  expect playing.next(Ringing(barrel, 1)) is not none and first.to < 1000
   expect samples_of(barrel) == plain.scaled(plain.mixed(barrel, 1))
 }
 
