@@ -94,6 +94,8 @@ fn save_sound(
   file_changes.with_uncommitted_file_in(opened, "sound.wav", options, pending => {
     file = pending.file
     {
+      // This only makes the writes quicker, and they report any lack of space themselves.
+      _ = Disk.reserve(file, 0, sound.file_size(measured.samples))
       file.write_at(0, header)
 
       // The disk takes nearly as long as the mixing, so it's kept busy instead of left to the end.

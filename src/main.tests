@@ -87,3 +87,24 @@ test "an input is never overwritten" with scenarios {
     expect read_file(name) == "C5"
   })
 }
+
+test "a full disk is reported, and leaves the old sound" with scenarios {
+  with_tool(() => {
+    expect run_command("tune comb -o box --spring 1").exit_code == 0
+    before = read_file_bytes("box/sound.wav")
+    scenarios.main_host().edit_disk(disk => { disk.free_bytes = 300_000 })
+    result = run_command("tune comb -o box --spring 8")
+    expect result.exit_code == 3 and result.stderr.starts_with("musicbox: \"box/sound.wav\": ")
+    expect read_file_bytes("box/sound.wav") == before
+  })
+}
+
+test "the sound is replaced whole or not at all, whatever fails" with scenarios {
+  set_time_limit(120s)
+  with_tool(() => {
+    write_file("comb", "C5 ring=10")
+    expect run_command("tune comb -o box --spring 1 --lift 20").exit_code == 0
+    others: List<Text> = ["box/pins.csv", "box/pins.svg", "box/report.txt"]
+    scenarios.check_all_or_nothing("tune comb -o box --spring 8", ignored_files: others)
+  })
+}

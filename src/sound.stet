@@ -19,7 +19,7 @@ const bytes_per_sample = 2
 const header_size = 44
 
 // Writes end at multiples of this in the file, which lets the system use fewer, larger pages.
-const bytes_per_write = 128 * 1024
+const bytes_per_write = 256 * 1024
 
 // What the first playing found.
 pub data Measured { samples: Size = 0, peak: Size = 0, winding: Winding = Winding {} }
@@ -69,6 +69,8 @@ pub fn measure(barrel: Cylinder, teeth: Ringing, spring: Seconds) -> Measured {
     Passages.measured()
   }
 }
+
+pub fn file_size(samples: Size) -> Size { header_size + samples * bytes_per_sample }
 
 pub fn header(samples: Size) -> List<u8> {
   data_size = samples * bytes_per_sample
