@@ -1,7 +1,5 @@
 // Division by a number that stays the same, as a multiplication, which takes a third as long.
 
-import hint
-
 pub type Divisor { number: Int, reciprocal: u64, exact_below: Int }
 
 pub fn Divisor.new(number: Int) -> Divisor {
@@ -14,9 +12,8 @@ pub fn Divisor.new(number: Int) -> Divisor {
 }
 
 pub inline fn Divisor.into(self, dividend: Size) -> Int {
-  if dividend < @exact_below { return Int(u64(dividend).mul_high(@reciprocal)) }
-  hint.cold_path()
-  dividend / @number
+  if dividend >= @exact_below { return dividend / @number }
+  Int(u64(dividend).mul_high(@reciprocal))
 }
 
 test "it divides exactly, on both sides of a multiple" (dividend: Size, small: u16, scale: u8) {

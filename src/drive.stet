@@ -3,7 +3,6 @@
 // A force is in millionths of a full spring's pull. A speed is the distance that the cylinder turns
 // in one step.
 
-import hint
 import ./cylinder { top_speed }
 import ./divisor { Divisor }
 
@@ -62,10 +61,7 @@ pub fn Drive.run(edit self, load: Ramp, max_steps: Size, distance: Size) -> Size
   var now = @tension_at(unwound), next = @tension_at(unwound + speed)
   var later = @tension_at(unwound + 2 * speed)
   while steps < max_steps {
-    if @one_share.into(unwound) != now.share {
-      hint.cold_path()
-      now = @tension_at(unwound)
-    }
+    if @one_share.into(unwound) != now.share { now = @tension_at(unwound) }
 
     stepped = next_speed(speed, now.pull, load.scale.into(total))
     if stepped == 0 or unwound + stepped >= @unwound + distance { break }
