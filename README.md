@@ -5,7 +5,7 @@ Hear a music box's cylinder before you drill it. `musicbox` takes a tune and a c
     stet build -o tmp/musicbox
     tmp/musicbox examples/greensleeves.tune examples/parlor.comb --out tmp/box
 
-That takes about a tenth of a second, and prints:
+That takes about 20 ms, and prints:
 
     Greensleeves
     Notes: 227
@@ -55,6 +55,17 @@ Teeth are numbered from 1 in the order that they're listed, and there may be up 
 
 Two notes on one tooth have to be its recovery plus the lift apart, which is 180 ms by default. For a faster repeat, list the pitch more than once.
 
+## Speed
+The sound is mixed on every core, and `STET_CORES` sets how many. The files are the same on any number. On four cores with AVX-512, including the syncs:
+
+| Box | Time | Memory |
+|-|-|-|
+| Greensleeves, as above | 0.02 s | 5 MB |
+| 144 teeth and 3,600 notes with a half-hour spring, which writes 193 MB (test/load.sh) | 0.18 s | 8 MB |
+| 1,000 teeth all ringing and a million notes with a one-hour spring (slow/largest.sh) | 15 s | 140 MB |
+
+The second takes 0.36 s with only AVX2, and 0.67 s on one core. Memory grows with the ring times of the teeth that differ, to about 50 MB for 1,000 different teeth that each ring for a minute. If sound.wav is a link, it's written by one core.
+
 ## What's proved
 For every tune and comb, once they've been read:
 - Every note becomes exactly one pin, at its time and on a tooth of its pitch, or is listed once as unplaceable.
@@ -66,8 +77,10 @@ For every tune and comb, once they've been read:
 ## What's only tested
 - Reading the tune and the comb, and writing the pins, plucks and plays into the four files. That the notes are in order is checked on every run.
 - Duplicate teeth with the same recovery take as many notes as any choice could, if their pitch has one silence as long as the recovery plus the lift. Otherwise another choice might place more.
-- The spring and the air brake agree with a floating-point model, chords delay the tune, and the box stops.
-- The sound agrees with a floating-point model that drops nothing, to within 70 dB of a pluck. Its peak is 1 dB under full scale. The mixer's sums have no overflow check, and are tested with the largest comb in unison.
+- The spring and the air brake agree with a floating-point model, chords delay the tune, and the box stops. The quicker loop that runs between pins takes exactly the same steps.
+- The sound is exactly that of a plain version, which steps every audible tooth in every millisecond. It agrees with a floating-point model that drops nothing, to within 70 dB of a pluck.
+- Its peak is 1 dB under full scale. The search for the peak skips what's too quiet to hold it, and that each sample fits in 16 bits is checked as it's written. The mixer's sums have no overflow check, and are tested with the largest comb in unison.
+- sound.wav is replaced whole or not at all, if the disk fails or the power is cut.
 - The tune and comb files aren't overwritten, which is checked on every run.
 
 The spring's curve, the friction and the tone are plausible, but weren't measured from a real box.

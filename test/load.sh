@@ -1,8 +1,6 @@
 #!/bin/sh
 # A large cylinder box, played for a whole winding: 144 teeth, and 3,600 notes in four voices. This
 # is the load that the program is tuned on. The sums are of what it wrote before it was tuned.
-# Run it in an empty folder, with the built program's path in PROGRAM. It writes 200 MB, and takes
-# minutes on the development build that test/'s scripts get.
 set -eu
 
 awk '
