@@ -23,20 +23,55 @@ pub type Speed = Int where 0 <= it <= top_speed
 type Pull = Int where 0 <= it <= full_pull
 
 pub type Drive {
+  pub readonly spring: Seconds,
   travel: Size,        // how far the cylinder can turn before the spring is slack
   one_share: Divisor,  // a millionth of that
   pub readonly unwound: Size = 0,
   pub readonly speed: Speed = 0,
 }
+  claim @travel == @spring * 1000 * top_speed and @one_share.number * full_pull == @travel
+
+// A drive's state, for the claims.
+pub spec data Progress { speed: Int, unwound: Int }
+
+pub spec fn Drive.progress(self) -> Progress { Progress { speed: @speed, unwound: @unwound } }
+
+// The laws of one step, which both `step` and `run` are proved to follow.
+pub spec fn Progress.advanced(self, spring: Seconds, load: Int) -> Progress {
+  if @speed == 0 and @unwound > 0 { return self }
+  speed = speed_after(@speed, pull_after(@unwound / (spring * 1000)), load)
+  Progress { speed, unwound: @unwound + speed }
+}
+
+spec fn pull_after(share: Int) -> Int {
+  opaque
+
+  claim 0 <= result <= full_pull and (share < full_pull or result == 0)
+
+  if 0 <= share < full_pull { pull_at(share) } else { 0 }
+}
+
+spec fn speed_after(speed: Int, pull: Int, load: Int) -> Int {
+  opaque
+
+  drag = (full_pull - friction) * speed * speed / (top_speed * top_speed)
+  gain = (pull - friction - drag - load).floor_div(inertia)
+  if gain > 0 or speed + gain >= stall_speed { speed + gain } else { 0 }
+}
 
 // Returns a drive that's fully wound and at rest.
 pub fn Drive.new(spring: Seconds) -> Drive {
+  claim result.spring == spring and result.speed == 0 and result.unwound == 0
+
   travel = spring * 1000 * top_speed
-  Drive { travel, one_share: Divisor(travel / full_pull) }
+  Drive { spring, travel, one_share: Divisor(travel / full_pull) }
 }
 
 // Runs for a millisecond against the load of the lifted teeth. Returns false if it has stalled.
 pub fn Drive.step(edit self, load: Size) -> Bool {
+  claim @progress() == (old self).progress().advanced(@spring, load) and @spring == old @spring
+  claim result == (@speed > 0) and @unwound == old @unwound + @speed
+
   if @speed == 0 and @unwound > 0 { return false }  // Once it has stuck, it stays stuck.
   @speed = next_speed(@speed, spring_pull(@unwound, @travel), load)
   @unwound += @speed
@@ -46,10 +81,23 @@ pub fn Drive.step(edit self, load: Size) -> Bool {
 // A load of `scale.into(total)`, whose total grows by `slope` for each unit of distance.
 pub data Ramp { total: Size, slope: Size, scale: Divisor }
 
+// Where a drive is after this many steps against the ramp.
+pub spec fn Ramp.climbed(self, from: Progress, spring: Seconds, steps: Int) -> Progress {
+  if steps <= 0 { return from }
+  before = @climbed(from, spring, steps - 1)
+  before.advanced(spring, (@total + @slope * (before.unwound - from.unwound)) / @scale.number)
+}
+
 // Does what `step` would, for up to `max_steps` milliseconds, and returns how many it ran. It stops
 // before a step that would stall, or would bring it to `distance` from where it began.
 pub fn Drive.run(edit self, load: Ramp, max_steps: Size, distance: Size) -> Size {
-  claim result <= max_steps
+  claim result <= max_steps and @spring == old @spring
+  claim @progress() == load.climbed((old self).progress(), @spring, result)
+  claim every steps in 1..result + 1 {
+    passed = load.climbed((old self).progress(), @spring, steps)
+    passed.speed > 0 and old @unwound < passed.unwound < old @unwound + distance
+  }
+
   claim @unwound == old @unwound or old @unwound < @unwound < old @unwound + distance
   claim @unwound - old @unwound <= result * top_speed
 
@@ -61,10 +109,21 @@ pub fn Drive.run(edit self, load: Ramp, max_steps: Size, distance: Size) -> Size
   var now = @tension_at(unwound), next = @tension_at(unwound + speed)
   var later = @tension_at(unwound + 2 * speed)
   while steps < max_steps {
+    invariant speed > 0 and total == load.total + load.slope * (unwound - @unwound)
+    invariant Progress { speed, unwound } == load.climbed(@progress(), @spring, steps)
+    invariant every earlier in 1..steps + 1 {
+      passed = load.climbed(@progress(), @spring, earlier)
+      passed.speed > 0 and @unwound < passed.unwound < @unwound + distance
+    }
+
     if @one_share.into(unwound) != now.share { now = @tension_at(unwound) }
 
     stepped = next_speed(speed, now.pull, load.scale.into(total))
     if stepped == 0 or unwound + stepped >= @unwound + distance { break }
+
+    // This is the step that the laws give.
+    prove Progress { speed: stepped, unwound: unwound + stepped }
+      == Progress { speed, unwound }.advanced(@spring, total / load.scale.number)
     (speed, unwound, total) = (stepped, unwound + stepped, total + load.slope * stepped)
     (now, next, later) = (next, later, @tension_at(unwound + 2 * speed))
     steps += 1
@@ -75,9 +134,12 @@ pub fn Drive.run(edit self, load: Ramp, max_steps: Size, distance: Size) -> Size
 }
 
 // The spring's pull when this many millionths of it are unwound.
-data Tension { share: Size, pull: Pull }
+type Tension { share: Size, pull: Pull }
+  claim @pull == pull_after(@share)
 
 inline fn Drive.tension_at(self, unwound: Size) -> Tension {
+  claim result.share == unwound / @one_share.number
+
   share = @one_share.into(unwound)
   Tension { share, pull: pull_at(share) }
 }
@@ -108,6 +170,7 @@ pub proof fn load_only_slows(speed: Speed, strong: Pull, weak: Pull, light: Size
 fn next_speed(speed: Speed, pull: Pull, load: Size) -> Speed {
   // The air brake alone keeps the result a Speed. Nothing clamps it.
   claim never panics
+  claim result == speed_after(speed, pull, load)
 
   gain = (pull - friction - air_drag(speed) - load).floor_div(inertia)
   if gain <= 0 and speed + gain < stall_speed { 0 } else { speed + gain }
