@@ -36,6 +36,8 @@ pub spec data Progress { speed: Int, unwound: Int }
 
 pub spec fn Drive.progress(self) -> Progress { Progress { speed: @speed, unwound: @unwound } }
 
+pub spec fn Drive.is_stuck(self) -> Bool { @speed == 0 and @unwound > 0 }
+
 // The laws of one step, which both `step` and `run` are proved to follow.
 pub spec fn Progress.advanced(self, spring: Seconds, load: Int) -> Progress {
   if @speed == 0 and @unwound > 0 { return self }
@@ -70,6 +72,7 @@ pub fn Drive.new(spring: Seconds) -> Drive {
 // Runs for a millisecond against the load of the lifted teeth. Returns false if it has stalled.
 pub fn Drive.step(edit self, load: Size) -> Bool {
   claim @progress() == (old self).progress().advanced(@spring, load) and @spring == old @spring
+  claim if old @unwound == 0 and old @speed == 0 and load == 0 { result }
   claim result == (@speed > 0) and @unwound == old @unwound + @speed
 
   if @speed == 0 and @unwound > 0 { return false }  // Once it has stuck, it stays stuck.

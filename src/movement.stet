@@ -3,7 +3,8 @@
 // Pins are met by where the cylinder is, and never by the time, so no change of speed can skip one
 // or repeat it.
 
-import ./cylinder { Cylinder, top_speed }
+import ./course { Stage, lets_go, push, stage, total_push }
+import ./cylinder { Cylinder, Pin, top_speed }
 import ./divisor { Divisor }
 import ./drive { Drive, Ramp, Seconds, full_pull }
 
@@ -18,7 +19,7 @@ spec data Heard { times: Int, last: Int }
 
 pub type Movement {
   pub readonly barrel: Cylinder,
-  power: Drive,
+  pub readonly power: Drive,
   load_scale: Divisor,
   pub readonly time: Size = 0,      // milliseconds since it was started
   pub readonly plays: Size = 0,     // complete turns
@@ -31,6 +32,11 @@ pub type Movement {
   heard: ProofOnly<List<Heard>>,  // for each pin
 }
   claim @plucked <= @touched <= @barrel.pins.size and @heard.size == @barrel.pins.size
+  claim @load_scale.number == 100 * @barrel.lift * top_speed / full_pull
+
+  // It's on the winding's course. The step in which it stalls isn't counted in its time.
+  claim Stage { drive: @power.progress(), plays: @plays, position: @position }
+    == stage(@barrel, @power.spring, @time + Int(@power.is_stuck()))
 
   // The plays are the complete turns in the distance that the spring has driven the cylinder.
   claim @position < @barrel.circumference
@@ -58,6 +64,7 @@ pub type Movement {
   }
 
 pub fn Movement.new(take barrel: Cylinder, spring: Seconds) -> Movement {
+  claim result.barrel == barrel and result.power.spring == spring and result.time == 0
   claim result.plays == 0 and every pin in result.heard { pin.times == 0 }
 
   spec unheard = barrel.pins.map(_ => Heard { times: 0, last: 0 })
@@ -77,10 +84,18 @@ pub fn Movement.step(edit self) -> Step? {
     }
   }
 
+  // They're exactly the plucks that the course has in this millisecond.
+  claim @power.spring == old @power.spring and (result is none) == @power.is_stuck()
+  claim if result is some(step) {
+    every i, pin in @barrel.pins {
+      (step.plucked.from <= i < step.plucked.to) == lets_go(@barrel, @power.spring, pin, old @time)
+    }
+  }
+
   // A pin is returned as touching before it's returned as plucking, and no pin is left out.
   claim if result is some(step) {
     step.touched.from == old @touched
-      and step.plucked.to <= step.touched.to <= @barrel.pins.size
+      and step.plucked.from <= step.plucked.to <= step.touched.to <= @barrel.pins.size
       and (@touched == step.touched.to or (@touched == 0 and step.touched.to == @barrel.pins.size))
   }
 
@@ -104,6 +119,7 @@ pub fn Movement.step(edit self) -> Step? {
     touched += 1
   }
 
+  proof only_lifting_pins_push(@barrel, Span { from: @plucked, to: touched }, @position)
   if not @power.step(load(@barrel, Span { from: @plucked, to: touched }, @position)) { return none }
   position = @position + @power.speed
 
@@ -145,7 +161,12 @@ pub fn Movement.step(edit self) -> Step? {
 pub fn Movement.run_quietly(edit self, max_steps: Size) {
   claim identical(@barrel, old @barrel) and identical(@heard, old @heard) and @plays == old @plays
   claim @touched == old @touched and @plucked == old @plucked
-  claim old @time <= @time <= old @time + max_steps
+  claim old @time <= @time <= old @time + max_steps and @power.spring == old @power.spring
+
+  // The course has no pluck in the time that it passes over.
+  claim every time in old @time..@time {
+    every pin in @barrel.pins { not lets_go(@barrel, @power.spring, pin, time) }
+  }
 
   pins = @barrel.pins
   var limit = @barrel.circumference
@@ -160,7 +181,22 @@ pub fn Movement.run_quietly(edit self, max_steps: Size) {
   }
 
   before = @power.unwound
+  spec start = @power.progress()
   steps = @power.run(lifting, max_steps, min(limit - @position, max_steps * top_speed + 1))
+  prove every position in @position..limit {
+    total_push(@barrel, position) == lifting.total + lifting.slope * (position - @position)
+  } by {
+    only_lifting_pins_push(@barrel, Span { from: @plucked, to: @touched }, position)
+    push_grows_evenly(@barrel, pins[@plucked..@touched], @position, position)
+  }
+
+  prove every n in 0..steps + 1 {
+    passed = lifting.climbed(start, @power.spring, n)
+    steps == 0
+      or stage(@barrel, @power.spring, @time + n)
+        == Stage { drive: passed, plays: @plays, position: @position + passed.unwound - before }
+  }
+
   @time += steps
   @position += @power.unwound - before
 }
@@ -171,12 +207,48 @@ fn load(barrel: Cylinder, lifting: Span, position: Size) -> Size {
 
 // A tooth is a spring too, so it pushes back in proportion to how far it has been lifted.
 fn total_load(barrel: Cylinder, lifting: Span, position: Size) -> Size {
+  claim result == lifted_push(barrel, barrel.pins[lifting.from..lifting.to], position)
+
   var total = 0
-  for pin in barrel.pins[lifting.from..lifting.to] {
+  for done, pin in barrel.pins[lifting.from..lifting.to] {
+    invariant total == lifted_push(barrel, barrel.pins[lifting.from..lifting.to][..done], position)
+
     total += barrel.comb[pin.tooth].load * (position - pin.at)
   }
 
   total
+}
+
+spec fn load_of(barrel: Cylinder, pin: Pin) -> Int { barrel.comb.get(pin.tooth)?.load else 0 }
+
+spec fn lifted_push(barrel: Cylinder, pins: [Pin], position: Int) -> Int {
+  pins.sum(pin => load_of(barrel, pin) * (position - pin.at))
+}
+
+proof fn only_lifting_pins_push(barrel: Cylinder, lifting: Span, position: Int) {
+  require lifting.from <= lifting.to <= barrel.pins.size
+  require every i, pin in barrel.pins {
+    (lifting.from <= i < lifting.to) == (pin.at <= position < pin.at + barrel.lift * top_speed)
+  }
+
+  claim total_push(barrel, position)
+    == lifted_push(barrel, barrel.pins[lifting.from..lifting.to], position)
+
+  prove barrel.pins[..lifting.from].sum(pin => push(barrel, pin, position)) == 0
+  prove barrel.pins[lifting.to..].sum(pin => push(barrel, pin, position)) == 0
+
+  sum_same(
+    barrel.pins[lifting.from..lifting.to],
+    pin => push(barrel, pin, position),
+    pin => load_of(barrel, pin) * (position - pin.at),
+  )
+}
+
+proof fn push_grows_evenly(barrel: Cylinder, pins: [Pin], from: Int, to: Int) {
+  claim lifted_push(barrel, pins, to)
+    == lifted_push(barrel, pins, from) + pins.sum(pin => load_of(barrel, pin)) * (to - from)
+
+  if pins.size > 0 { push_grows_evenly(barrel, pins[..pins.size - 1], from, to) }
 }
 
 // Returns whether each tooth is plucked in a winding. The box may stop before it gets to some.

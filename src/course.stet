@@ -1,0 +1,56 @@
+// The course of one winding, as the claims describe it. None of this is built.
+//
+// It's a function of the cylinder, the spring and the time alone. Each playing of the box is proved
+// to follow it, whatever size of step it takes, so they all agree with each other.
+
+import ./cylinder { Cylinder, Pin, top_speed }
+import ./drive { Progress, Seconds, full_pull }
+
+// `position` is how far the cylinder is into the turn after `plays` complete ones.
+pub spec data Stage { drive: Progress, plays: Int, position: Int }
+
+// Where the box is after this many milliseconds.
+pub spec fn stage(barrel: Cylinder, spring: Seconds, time: Int) -> Stage {
+  if time <= 0 {
+    return Stage { drive: Progress { speed: 0, unwound: 0 }, plays: 0, position: 0 }
+  }
+
+  before = stage(barrel, spring, time - 1)
+  load = total_push(barrel, before.position) / (100 * barrel.lift * top_speed / full_pull)
+  drive = before.drive.advanced(spring, load)
+  position = before.position + drive.speed
+  if position < barrel.circumference {
+    Stage { drive, plays: before.plays, position }
+  } else {
+    Stage { drive, plays: before.plays + 1, position: position - barrel.circumference }
+  }
+}
+
+pub spec fn total_push(barrel: Cylinder, position: Int) -> Int {
+  claim result >= 0
+
+  barrel.pins.sum(pin => push(barrel, pin, position))
+}
+
+// A tooth pushes back on the pin that's lifting it, by its load times how far it has been lifted.
+pub spec fn push(barrel: Cylinder, pin: Pin, position: Int) -> Int {
+  claim result >= 0
+
+  is_lifting = pin.at <= position < pin.at + barrel.lift * top_speed
+  if is_lifting and pin.tooth < barrel.comb.size {
+    barrel.comb[pin.tooth].load * (position - pin.at)
+  } else {
+    0
+  }
+}
+
+// Whether the pin lets go of its tooth in the millisecond that begins at `time`.
+pub spec fn lets_go(barrel: Cylinder, spring: Seconds, pin: Pin, time: Int) -> Bool {
+  position = stage(barrel, spring, time).position
+  moved = stage(barrel, spring, time + 1).drive.speed
+  time >= 0 and position < pin.at + barrel.lift * top_speed <= position + moved
+}
+
+pub spec fn is_plucked(barrel: Cylinder, spring: Seconds, tooth: Int, time: Int) -> Bool {
+  any pin in barrel.pins { pin.tooth == tooth and lets_go(barrel, spring, pin, time) }
+}
