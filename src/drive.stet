@@ -81,6 +81,31 @@ pub fn Drive.step(edit self, load: Size) -> Bool {
   @speed > 0
 }
 
+// No winding lasts longer than this many milliseconds: the spring's travel at the slowest speed
+// that doesn't stick, with time to get up to that speed, and to coast once the spring is slack.
+pub spec fn longest_run(spring: Seconds) -> Int { spring * 50_000 + 21_000 }
+
+// What's true of a drive at this time, whatever loads it has met. It gains until it reaches the
+// stall speed, and never runs slower after that. Friction alone stops it once the spring is slack.
+pub spec fn Progress.is_running_down(self, spring: Seconds, time: Int) -> Bool {
+  claim if result and time >= longest_run(spring) { @speed == 0 and @unwound > 0 }
+
+  slack_by = stall_speed + spring * 1000 * top_speed / stall_speed
+  if time <= 0 { return @speed == 0 and @unwound == 0 }
+  if @speed == 0 { return @unwound > 0 }
+  min(time, stall_speed) <= @speed <= top_speed - max(time - slack_by, 0) * (friction / inertia)
+    and @unwound > max(time - stall_speed, 0) * stall_speed
+}
+
+pub proof fn keeps_running_down(before: Progress, spring: Seconds, time: Int, load: Int) {
+  require time >= 0, load >= 0, time > 0 or load == 0, before.is_running_down(spring, time)
+  claim before.advanced(spring, load).is_running_down(spring, time + 1)
+
+  share = before.unwound / (spring * 1000)
+  prove if before.unwound >= spring * 1000 * top_speed { share >= full_pull }
+  prove speed_after(before.speed, pull_after(share), load) <= top_speed
+}
+
 // A load of `scale.into(total)`, whose total grows by `slope` for each unit of distance.
 pub data Ramp { total: Size, slope: Size, scale: Divisor }
 

@@ -6,7 +6,7 @@
 import ./course { Stage, lets_go, push, stage, total_push }
 import ./cylinder { Cylinder, Pin, top_speed }
 import ./divisor { Divisor }
-import ./drive { Drive, Ramp, Seconds, full_pull }
+import ./drive { Drive, Ramp, Seconds, full_pull, longest_run }
 
 // The pins `from..to` of the cylinder.
 pub data Span { from: Size, to: Size }
@@ -37,6 +37,7 @@ pub type Movement {
   // It's on the winding's course. The step in which it stalls isn't counted in its time.
   claim Stage { drive: @power.progress(), plays: @plays, position: @position }
     == stage(@barrel, @power.spring, @time + Int(@power.is_stuck()))
+  claim @time < longest_run(@power.spring)
 
   // The plays are the complete turns in the distance that the spring has driven the cylinder.
   claim @position < @barrel.circumference
@@ -253,9 +254,14 @@ proof fn push_grows_evenly(barrel: Cylinder, pins: [Pin], from: Int, to: Int) {
 
 // Returns whether each tooth is plucked in a winding. The box may stop before it gets to some.
 pub fn teeth_heard(barrel: Cylinder, spring: Seconds) -> List<Bool> {
+  claim terminates
+
   var unheard = Set.of(barrel.pins.map(pin => pin.tooth)), movement = Movement(barrel, spring)
   var heard = List.filled(barrel.comb.size, false)
   while not unheard.is_empty() and movement.step() is some(step) {
+    invariant movement.power.spring == spring
+    decreases longest_run(spring) - movement.time
+
     for pin in barrel.pins[step.plucked.from..step.plucked.to] {
       if not heard[pin.tooth] { _ = unheard.swap_remove(pin.tooth) }
       heard[pin.tooth] = true
