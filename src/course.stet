@@ -83,3 +83,13 @@ pub proof fn sounds_once_a_turn(barrel: Cylinder, spring: Seconds, pin: Pin, tim
 
   if time > 0 { sounds_once_a_turn(barrel, spring, pin, time - 1) }
 }
+
+// Nothing is plucked once the box has stopped.
+pub proof fn stays_silent(barrel: Cylinder, spring: Seconds, time: Int) {
+  require time >= 0, stage(barrel, spring, time + 1).drive.speed == 0
+  claim every later: Int {
+    every pin in barrel.pins { later < time or not lets_go(barrel, spring, pin, later) }
+  } by {
+    if later >= time { stays_stopped(barrel, spring, time + 1, later + 1) }
+  }
+}

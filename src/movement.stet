@@ -3,7 +3,7 @@
 // Pins are met by where the cylinder is, and never by the time, so no change of speed can skip one
 // or repeat it.
 
-import ./course { Stage, lets_go, push, stage, total_push }
+import ./course { Stage, is_plucked, lets_go, push, stage, total_push }
 import ./cylinder { Cylinder, Pin, top_speed }
 import ./divisor { Divisor }
 import ./drive { Drive, Ramp, Seconds, full_pull, longest_run }
@@ -255,16 +255,45 @@ proof fn push_grows_evenly(barrel: Cylinder, pins: [Pin], from: Int, to: Int) {
 // Returns whether each tooth is plucked in a winding. The box may stop before it gets to some.
 pub fn teeth_heard(barrel: Cylinder, spring: Seconds) -> List<Bool> {
   claim terminates
+  claim result.size == barrel.comb.size
+  claim every tooth, is_heard in result {
+    is_heard == any time in 0..longest_run(spring) { is_plucked(barrel, spring, tooth, time) }
+  }
 
   var unheard = Set.of(barrel.pins.map(pin => pin.tooth)), movement = Movement(barrel, spring)
   var heard = List.filled(barrel.comb.size, false)
-  while not unheard.is_empty() and movement.step() is some(step) {
-    invariant movement.power.spring == spring
+  while not unheard.is_empty() {
+    invariant movement.power.spring == spring and movement.barrel == barrel
+    invariant heard.size == barrel.comb.size
+    invariant every pin in barrel.pins { heard[pin.tooth] or unheard.has(pin.tooth) }
+    invariant every tooth, is_heard in heard {
+      is_heard == any time in 0..movement.time { is_plucked(barrel, spring, tooth, time) }
+    }
+
     decreases longest_run(spring) - movement.time
 
-    for pin in barrel.pins[step.plucked.from..step.plucked.to] {
+    spec (now, before) = (movement.time, heard)
+    step = movement.step() else {
+      proof course.stays_silent(barrel, spring, now)
+      break
+    }
+
+    for done, pin in barrel.pins[step.plucked.from..step.plucked.to] {
+      invariant heard.size == barrel.comb.size
+      invariant every other in barrel.pins { heard[other.tooth] or unheard.has(other.tooth) }
+      invariant every tooth, is_heard in heard {
+        is_heard
+          == (before[tooth] or any i in step.plucked.from..step.plucked.from + done {
+            barrel.pins[i].tooth == tooth
+          })
+      }
+
       if not heard[pin.tooth] { _ = unheard.swap_remove(pin.tooth) }
       heard[pin.tooth] = true
+    }
+
+    prove every tooth, is_heard in heard {
+      is_heard == (before[tooth] or is_plucked(barrel, spring, tooth, now))
     }
 
     movement.run_quietly(10_000)
