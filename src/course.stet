@@ -59,6 +59,12 @@ pub spec fn is_plucked(barrel: Cylinder, spring: Seconds, tooth: Int, time: Int)
   any pin in barrel.pins { pin.tooth == tooth and lets_go(barrel, spring, pin, time) }
 }
 
+pub spec fn is_silent_from(barrel: Cylinder, spring: Seconds, time: Int) -> Bool {
+  every later: Int {
+    every pin in barrel.pins { later < time or not lets_go(barrel, spring, pin, later) }
+  }
+}
+
 // Once the box has stopped, it stays where it is.
 pub proof fn stays_stopped(barrel: Cylinder, spring: Seconds, time: Int, later: Int) {
   require 0 < time <= later, stage(barrel, spring, time).drive.speed == 0
@@ -87,7 +93,9 @@ pub proof fn sounds_once_a_turn(barrel: Cylinder, spring: Seconds, pin: Pin, tim
 // Nothing is plucked once the box has stopped.
 pub proof fn stays_silent(barrel: Cylinder, spring: Seconds, time: Int) {
   require time >= 0, stage(barrel, spring, time + 1).drive.speed == 0
-  claim every later: Int {
+  claim is_silent_from(barrel, spring, time)
+
+  prove every later: Int {
     every pin in barrel.pins { later < time or not lets_go(barrel, spring, pin, later) }
   } by {
     if later >= time { stays_stopped(barrel, spring, time + 1, later + 1) }

@@ -139,9 +139,9 @@ test "any stretch is exactly the plain version's, whether its states are listed 
 
 // Skipping a tile is only right if it has nothing louder. That's closest to false when the peak so
 // far is just under the tile's own.
-fn expect_no_peak_is_missed(teeth: Ringing, passage: score.Passage) {
-  var mixing = Mixer(teeth, passage.plucks), samples = [i32(0); stretch_size]
-  for start in passage.from..passage.to by stretch {
+fn expect_no_peak_is_missed(teeth: Ringing, plucks: [Pluck], from: Size, to: Size) {
+  var mixing = Mixer(teeth, plucks), samples = [i32(0); stretch_size]
+  for start in from..to by stretch {
     mixing.go_to(start)
     mixing.mix(edit samples)
     peaks = samples.chunks(tile * block_size).map(blocks => plain.peak(blocks.map(n => Int(n))))
@@ -159,7 +159,9 @@ test "the sketch never hides a peak" (_seed: u64) {
   barrel = plain.any_cylinder()
   teeth = Ringing(barrel, 1, sim.one_of([0, 1 << 20]))
   var playing = Score(barrel, 1)
-  while playing.next(teeth) is some(passage) { expect_no_peak_is_missed(teeth, passage) }
+  while playing.next(teeth) is some(passage) {
+    expect_no_peak_is_missed(teeth, passage.plucks, passage.from, passage.to)
+  }
 }
 
 test "the sketch never hides the peak of one tooth, at any pitch" {
@@ -167,7 +169,7 @@ test "the sketch never hides the peak of one tooth, at any pitch" {
     for (ring, lift) in [(1, 80), (60, 1), (3000, 80)] {
       plucks: List<Pluck> = [Pluck { tooth: 0, at: 7, touched: 104 }]
       teeth = ringing_of([Tooth { pitch, ring }], lift)
-      expect_no_peak_is_missed(teeth, score.Passage { from: 0, to: 3 * stretch, plucks })
+      expect_no_peak_is_missed(teeth, plucks, 0, 3 * stretch)
     }
   }
 }
@@ -175,5 +177,5 @@ test "the sketch never hides the peak of one tooth, at any pitch" {
 test "the sketch doesn't overflow when the largest comb is plucked in unison" {
   teeth = ringing_of(List.filled(comb.max_teeth, Tooth { pitch: 36, ring: 60_000 }), 80)
   plucks = List.filled_by(comb.max_teeth, tooth => Pluck { tooth, at: 0 })
-  expect_no_peak_is_missed(teeth, score.Passage { from: 0, to: stretch, plucks })
+  expect_no_peak_is_missed(teeth, plucks, 0, stretch)
 }

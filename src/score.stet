@@ -1,9 +1,11 @@
 // When each tooth is plucked and touched in one winding, cut into passages that can be played in
 // any order. Times are in milliseconds.
 
+import ./comb { max_teeth }
+import ./course { is_plucked, is_silent_from, lets_go }
 import ./cylinder { Cylinder }
 import ./drive { Seconds }
-import ./movement { Movement, Winding }
+import ./movement { Movement, Step, Winding }
 import ./ringing { Ringing, stretch }
 
 // The time of something that hasn't happened by the end of a passage.
@@ -21,57 +23,274 @@ pub data Pluck {
   ended: Size = not_yet,    // when that pin plucks it, and nothing is left of this note
 }
 
-// The plucks are in order, and begin with each tooth's last one before `from`. Only the winding's
-// last passage isn't a whole number of stretches.
-pub data Passage { from: Size, to: Size, plucks: List<Pluck> }
-
-pub type Score {
-  turning: Movement,
-  pub readonly winding: Winding = Winding {},
-  time: Size = 0,             // where the next passage begins
-  carried: List<Pluck> = [],  // each tooth's last pluck before then
-  end: Size? = none,          // when the last tooth dies away, which is known once the box stops
+// They're in order of time, and each note has ended by its tooth's next pluck. So none is there
+// twice.
+pub spec fn are_in_order(plucks: [Pluck]) -> Bool {
+  (every pluck in plucks {
+    pluck.tooth < max_teeth and pluck.at < min(pluck.touched, min(pluck.ended, not_yet))
+  })
+    and every j in 0..plucks.size {
+      every i in 0..j {
+        plucks[i].at <= plucks[j].at
+          and (plucks[i].tooth != plucks[j].tooth or plucks[i].ended <= plucks[j].at)
+      }
+    }
 }
 
+// Each is a pluck that the course has before `to`, and only another such pluck ends it.
+pub spec fn invents_none(plucks: [Pluck], barrel: Cylinder, spring: Seconds, to: Int) -> Bool {
+  every pluck in plucks {
+    pluck.tooth < barrel.comb.size
+      and pluck.at < to
+      and is_plucked(barrel, spring, pluck.tooth, pluck.at)
+      and (pluck.ended == not_yet
+        or (pluck.ended < to and is_plucked(barrel, spring, pluck.tooth, pluck.ended)))
+  }
+}
+
+// Each pluck that the course has before `to` is there, unless a later one replaced it before
+// `from`.
+pub spec fn loses_none(
+  plucks: [Pluck],
+  barrel: Cylinder,
+  spring: Seconds,
+  from: Int,
+  to: Int,
+) -> Bool {
+  every tooth in 0..barrel.comb.size {
+    every time in 0..to {
+      not is_plucked(barrel, spring, tooth, time) or accounts_for(plucks, tooth, time, from)
+    }
+  }
+}
+
+pub spec fn accounts_for(plucks: [Pluck], tooth: Int, time: Int, from: Int) -> Bool {
+  any pluck in plucks {
+    pluck.tooth == tooth and (pluck.at == time or time < pluck.at < from)
+  }
+}
+
+// The plucks begin with each tooth's last one before `from`. Only the winding's last passage isn't
+// a whole number of stretches.
+pub type Passage {
+  pub readonly from: Size,
+  pub readonly to: Size,
+  pub readonly plucks: List<Pluck>,
+}
+  claim @from < @to and are_in_order(@plucks)
+
+pub type Score {
+  pub readonly turning: Movement,
+  pub readonly winding: Winding = Winding {},
+  pub readonly time: Size = 0,  // where the next passage begins
+  carried: List<Pluck> = [],    // each tooth's last pluck before then
+  end: Size? = none,            // when the last tooth dies away, which is known once the box stops
+}
+  claim if @end is some(end) {
+    @turning.power.is_stuck() and @turning.time <= @time <= end
+  } else {
+    @turning.time == @time
+  }
+
+  claim are_in_order(@carried) and every pluck in @carried { pluck.ended == not_yet }
+  claim invents_none(@carried, @turning.barrel, @turning.power.spring, @turning.time)
+  claim loses_none(@carried, @turning.barrel, @turning.power.spring, @time, @turning.time)
+
 pub fn Score.new(barrel: Cylinder, spring: Seconds) -> Score {
+  claim result.turning.barrel == barrel and result.turning.power.spring == spring
+  claim result.time == 0
+
   Score { turning: Movement(barrel, spring) }
 }
 
 // Returns none once the box has stopped and the last tooth has died away.
 pub fn Score.next(edit self, teeth: Ringing) -> Passage? {
-  from = @time
-  var plucks = replace(edit @carried, []), to = from + longest_passage
-  var latest = List<Size?>.filled(@turning.barrel.comb.size, none)
-  for index, pluck in plucks { latest[pluck.tooth] = index }
+  spec barrel = old @turning.barrel
+  spec spring = old @turning.power.spring
+  claim @turning.barrel == barrel and @turning.power.spring == spring
 
+  // Each passage begins where the last one ended, and has exactly the plucks of that time.
+  claim if result is some(passage) {
+    passage.from == old @time
+      and passage.to == @time
+      and invents_none(passage.plucks, barrel, spring, passage.to)
+      and loses_none(passage.plucks, barrel, spring, passage.from, passage.to)
+  }
+
+  // There's another passage for as long as there's another pluck.
+  claim if result is none { @time == old @time and is_silent_from(barrel, spring, @time) }
+
+  from = @time
+  var ledger = Ledger(replace(edit @carried, []), @turning.barrel.comb.size)
+  var to = from + longest_passage
   while @end is none and @turning.time < to {
+    invariant @turning.barrel == barrel and @turning.power.spring == spring and @time == from
+    invariant ledger.latest.size == barrel.comb.size and from < to and @turning.time <= to
+    invariant if @end is some(end) {
+      @turning.power.is_stuck() and max(from, @turning.time) <= end
+    } else {
+      from <= @turning.time
+    }
+
+    invariant invents_none(ledger.plucks, barrel, spring, @turning.time)
+    invariant loses_none(ledger.plucks, barrel, spring, from, @turning.time)
+
     @turning.run_quietly(to - 1 - @turning.time)
     now = @turning.time
+    prove loses_none(ledger.plucks, barrel, spring, from, now)
     stepped = @turning.step()
     @winding.follow(@turning)
     step = stepped else {
-      @end = max(now, silent_at(plucks, teeth))
+      @end = max(now, silent_at(ledger.plucks, teeth))
       break
     }
 
-    pins = @turning.barrel.pins
-    for pin in pins[step.touched.from..step.touched.to] {
-      if latest[pin.tooth] is some(index) { plucks[index].touched = now }
-    }
-
-    for pin in pins[step.plucked.from..step.plucked.to] {
-      if latest[pin.tooth] is some(index) { plucks[index].ended = now }
-      latest[pin.tooth] = plucks.size
-      plucks.push(Pluck { tooth: pin.tooth, at: now })
-    }
-
-    if plucks.size >= crowded { to = @turning.time.round_up(stretch) }
+    ledger.record(@turning.barrel, @turning.power.spring, step, now)
+    if ledger.plucks.size >= crowded { to = @turning.time.round_up(stretch) }
   }
 
   @time = min(to, @end else to)
-  @carried = plucks.filter(pluck => pluck.ended == not_yet)
+  @carried = ledger.ringing()
+  proof carrying_loses_none(ledger.plucks, @carried, barrel, spring, from, @turning.time, @time)
+  prove if @end is not none { is_silent_from(barrel, spring, @turning.time) } by {
+    course.stays_silent(barrel, spring, @turning.time)
+  }
+
   if @time == from { return none }
-  Passage { from, to: @time, plucks }
+  Passage { from, to: @time, plucks: ledger.plucks }
+}
+
+// A passage's plucks so far, and where each tooth's latest one is among them.
+type Ledger { plucks: List<Pluck>, latest: List<Size?> }
+  claim are_in_order(@plucks) and @latest.size <= max_teeth
+  claim every tooth, found in @latest {
+    if found is some(index) { index < @plucks.size and @plucks[index].tooth == tooth }
+  }
+
+  claim every index, pluck in @plucks {
+    pluck.tooth < @latest.size
+      and @latest[pluck.tooth] is some(last)
+      and index <= last
+      and (pluck.ended == not_yet) == (index == last)
+  }
+
+fn Ledger.new(take carried: List<Pluck>, teeth: Size) -> Ledger {
+  proved require are_in_order(carried), teeth <= max_teeth
+  proved require every pluck in carried { pluck.tooth < teeth and pluck.ended == not_yet }
+  claim result.plucks == carried and result.latest.size == teeth
+
+  var latest = List<Size?>.filled(teeth, none)
+  for index, pluck in carried {
+    invariant latest.size == teeth and every i in 0..index { latest[carried[i].tooth] == i }
+    invariant every tooth, found in latest {
+      if found is some(i) { i < index and carried[i].tooth == tooth }
+    }
+
+    latest[pluck.tooth] = index
+  }
+
+  Ledger { plucks: carried, latest }
+}
+
+// Adds what happened in the millisecond that began at `now`.
+fn Ledger.record(edit self, barrel: Cylinder, spring: Seconds, step: Step, now: Size) {
+  proved require @latest.size == barrel.comb.size, invents_none(@plucks, barrel, spring, now)
+  proved require now < not_yet,
+    every i, pin in barrel.pins {
+      (step.plucked.from <= i < step.plucked.to) == lets_go(barrel, spring, pin, now)
+    }
+
+  claim @latest.size == old @latest.size and invents_none(@plucks, barrel, spring, now + 1)
+  claim keeps(old @plucks, @plucks)
+  claim every pin in barrel.pins {
+    not lets_go(barrel, spring, pin, now)
+      or any pluck in @plucks { pluck.tooth == pin.tooth and pluck.at == now }
+  }
+
+  for pin in barrel.pins[step.touched.from..step.touched.to] {
+    invariant @latest == old @latest and @plucks.size == old @plucks.size
+    invariant keeps(old @plucks, @plucks) and invents_none(@plucks, barrel, spring, now)
+
+    if @latest[pin.tooth] is some(index) { @plucks[index].touched = now }
+  }
+
+  spec first = @plucks.size
+  for done, pin in barrel.pins[step.plucked.from..step.plucked.to] {
+    invariant @latest.size == barrel.comb.size and @plucks.size == first + done
+    invariant keeps(old @plucks, @plucks) and invents_none(@plucks, barrel, spring, now + 1)
+    invariant every i in first..first + done {
+      @plucks[i].at == now and @plucks[i].tooth == barrel.pins[step.plucked.from + i - first].tooth
+    }
+
+    // Two pins of one tooth are too far apart to let go in the same millisecond.
+    prove lets_go(barrel, spring, pin, now)
+    prove every i in step.plucked.from..step.plucked.from + done {
+      lets_go(barrel, spring, barrel.pins[i], now) and barrel.pins[i].tooth != pin.tooth
+    }
+
+    @pluck(pin.tooth, now)
+  }
+
+  prove every i in step.plucked.from..step.plucked.to {
+    @plucks[first + i - step.plucked.from].tooth == barrel.pins[i].tooth
+  }
+}
+
+// The same teeth are plucked at the same times, and there may be more after them.
+spec fn keeps(before: [Pluck], after: [Pluck]) -> Bool {
+  before.size <= after.size
+    and every i, pluck in before { after[i].tooth == pluck.tooth and after[i].at == pluck.at }
+}
+
+fn Ledger.pluck(edit self, tooth: Size, now: Size) {
+  proved require now < not_yet
+  proved require every pluck in @plucks { pluck.at <= now - Int(pluck.tooth == tooth) }
+  proved require every pluck in @plucks { pluck.ended == not_yet or pluck.ended <= now }
+  claim @latest.size == old @latest.size and @plucks.size == old @plucks.size + 1
+  claim @plucks[old @plucks.size] == Pluck { tooth, at: now }
+  claim every i, pluck in old @plucks {
+    @plucks[i] == pluck or (pluck.tooth == tooth and @plucks[i] == Pluck { ..pluck, ended: now })
+  }
+
+  if @latest[tooth] is some(index) { @plucks[index].ended = now }
+  @latest[tooth] = @plucks.size
+  @plucks.push(Pluck { tooth, at: now })
+}
+
+// Returns each tooth's latest pluck.
+fn Ledger.ringing(self) -> List<Pluck> {
+  claim are_in_order(result)
+  claim every pluck in result { pluck.ended == not_yet and @plucks.has(pluck) }
+  claim every pluck in @plucks {
+    any last in result { last.tooth == pluck.tooth and last.at >= pluck.at }
+  }
+
+  prove every pluck in @plucks {
+    @latest[pluck.tooth] is some(last)
+      and @plucks[last].ended == not_yet
+      and @plucks[last].tooth == pluck.tooth
+      and @plucks[last].at >= pluck.at
+  }
+
+  @plucks.filter(pluck => pluck.ended == not_yet)
+}
+
+proof fn carrying_loses_none(
+  plucks: [Pluck],
+  carried: [Pluck],
+  barrel: Cylinder,
+  spring: Seconds,
+  from: Int,
+  to: Int,
+  next_from: Int,
+) {
+  require loses_none(plucks, barrel, spring, from, to)
+  require every last in carried { last.at < next_from }
+  require every pluck in plucks {
+    any last in carried { last.tooth == pluck.tooth and last.at >= pluck.at }
+  }
+
+  claim loses_none(carried, barrel, spring, next_from, to)
 }
 
 fn silent_at(plucks: [Pluck], teeth: Ringing) -> Size {
