@@ -3,6 +3,7 @@
 ## Open questions about the spec
 - **Where does a recovery time start and end?** It's taken to run from the pluck until the next pin first touches the tooth. So two notes on one tooth have to be the recovery time *plus the lift* apart, which is the safer reading.
 - **At what speed is it measured, when the speed varies?** At the fastest that the box can go, so that it holds at every speed. The tune's written tempo is taken to be that speed.
+- **Does the recovery time hold for the angles as they're printed?** Yes, to the nanosecond, and pins.csv takes more than four decimal places when it has to. The other way would be to keep four, and list as unplaceable some notes that come exactly on time. No allowance is made for the drill's own error.
 - **Does a turn that the spring can't finish count as a play?** No. It's heard, and the report says how far it got.
 
 ## Rules that must always hold
@@ -16,7 +17,7 @@
 
 ## Other rules
 - Each play is one turn, and the gearing is whatever makes a turn take the tune's length at the written tempo. So the spring is given in seconds and not in turns.
-- A pin's angle is where it first touches its tooth, to the nearest 0.0001°. The tune's first beat is at 0°.
+- A pin's angle is where it first touches its tooth, to the nearest 0.0001°. If that rounding would cut into a tooth's recovery, the whole table has as many more decimal places as it takes. The tune's first beat is at 0°.
 - If the tune's last note is shorter than the lift, the turn is lengthened so that its pin lets go within it.
 - The same pitch twice at once, in a chord or in two voices, is two notes, and needs two teeth.
 - Of the duplicate teeth that have room, a note gets the one that has rested longest. Each pitch's notes are placed in order from the end of its longest silence, and of two that clash, the later in that order is listed.

@@ -1,8 +1,59 @@
-import ./comb
+import sim
+import ./comb { Tooth }
+import ./tune { Note }
+
+// Returns each row's fields, without the heading.
+fn rows_of(song: Tune, pinned: Cylinder) -> List<List<Text>> {
+  var text = ""
+  write_csv(song, pinned, piece => text.add(piece))
+  text.lines()[1..].map(line => line.split(',').map(field => "{field}"))
+}
+
+fn degrees_of(notes: Str, teeth: Str) -> List<Text> {
+  song = tune.parse(notes)
+  rows_of(song, cylinder.pin(song, comb.parse(teeth), 80)).map(row => row[3])
+}
 
 test "a quarter of a turn is 90 degrees, even if a beat isn't a whole number of nanoseconds" {
   song = tune.parse("tempo 90\n- C4:3")
   var rows = ""
   write_csv(song, cylinder.pin(song, comb.parse("C4"), 80), piece => rows.add(piece))
   expect rows == "pin,tooth,pitch,degrees,beat,line\n1,1,C4,90.0000,2,2\n"
+}
+
+// Four places would drill D4's holes 139 ms apart, where it needs 180.
+test "a long tune gets the places that it needs to keep a fast repeat apart" {
+  expect degrees_of("C4:1000000\nvoice\n-:5/16 D4:3/8 D4", "C4 D4")
+    == ["0.00000", "0.00011", "0.00025"]
+}
+
+test "notes with no time to spare get more places, unless their angles are exact" {
+  expect degrees_of("tempo 600\nC4 C4 C4 C4 C4 C4 C4", "C4 recovery=20")[1..3]
+    == ["51.428571", "102.857143"]
+  expect degrees_of("tempo 600\nC4 C4 C4 C4 C4 C4 C4", "C4 recovery=19")[1] == "51.4286"
+  expect degrees_of("tempo 600\nC4 C4 C4 C4", "C4 recovery=20")[1] == "90.0000"
+}
+
+test "the longest turn at the slowest tempo keeps its teeth's time" {
+  expect degrees_of("tempo 1\nC4:1/64 C4:999998", "C4 recovery=857") == ["0.00000", "0.00001"]
+}
+
+// A beat is 10 ms, so a tooth's gap is often exactly the time between two of its notes.
+test "holes that are drilled from the printed table leave each tooth its time" (_seed: u64) {
+  teeth =
+    List.filled_by(3, _ => Tooth { pitch: 60 + Sim.below(2), recovery: 5 + 10 * Sim.below(3) })
+  beats = 12 + Sim.below(sim.one_of([10, 999_000]))
+  starts = List.filled_by(12, _ => sim.one_of([0, beats - 6]) + Sim.below(6)).sorted()
+  notes = starts.map(beat => Note { pitch: 60 + Sim.below(2), start: beat * 20_160, line: 1 })
+  song = Tune { tempo: 6000, length: beats * 20_160, notes }
+  rows = rows_of(song, cylinder.pin(song, teeth, 5))
+  for i, a in rows {
+    for j, b in rows {
+      if a[1] != b[1] { continue }
+      degrees = (b[3].to_float() else panic("an angle")) - (a[3].to_float() else panic("an angle"))
+      milliseconds = (degrees / 360.0 + if i < j { 0.0 } else { 1.0 }) * F64(beats * 10)
+      tooth = teeth[(a[1].to_int() else panic("a number")) - 1]
+      expect milliseconds > F64(5 + tooth.recovery) - 0.000_001_01
+    }
+  }
 }

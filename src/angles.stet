@@ -1,0 +1,153 @@
+// The pins' angles, rounded as they'll be drilled.
+//
+// Rounding can move two pins of one tooth closer together, so the chart takes more decimal places
+// when it has to. An angle is a whole number of steps, of which `turn` make 360 degrees.
+
+import ./cylinder { Cylinder, top_speed }
+import ./sharing { Distance }
+
+const usual_places = 4
+
+// A step is `1 / per_degree` of a degree.
+pub type Precision { pub readonly places: Size, pub readonly per_degree: Int }
+  claim @places >= usual_places and @per_degree == pow10(@places)
+
+pub spec fn nearest_step(at: Int, circumference: Int, turn: Int) -> Int {
+  if circumference <= 0 { 0 } else { (2 * at * turn + circumference) / (2 * circumference) }
+}
+
+// With its holes drilled at the rounded angles, every tooth has its lift and its recovery time
+// between any two of its pins, even at top speed and from one turn to the next.
+//
+// That's to the nanosecond, as the pins' own places are. It can't be exact, since no decimals could
+// space seven pins evenly.
+pub spec fn leaves_time(barrel: Cylinder, turn: Int) -> Bool {
+  every i, a in barrel.pins {
+    every j, b in barrel.pins {
+      if a.tooth == b.tooth {
+        apart = nearest_step(b.at, barrel.circumference, turn)
+          + (if i < j { 0 } else { turn })
+          - nearest_step(a.at, barrel.circumference, turn)
+        needed = (barrel.lift + barrel.comb[a.tooth].recovery) * top_speed
+        apart * barrel.circumference > (needed - 1) * turn
+      }
+    }
+  }
+}
+
+// Returns the fewest places, from the usual number up, that leave every tooth its time.
+pub fn Precision.for_pins(barrel: Cylinder) -> Precision {
+  claim leaves_time(barrel, 360 * result.per_degree)
+
+  var places: Size = usual_places, per_degree = 10_000
+  while 360 * per_degree < barrel.circumference {
+    invariant places >= usual_places and per_degree == pow10(places)
+
+    if check_gaps(barrel, 360 * per_degree) { return Precision { places, per_degree } }
+    (places, per_degree) = (places + 1, per_degree * 10)
+  }
+
+  proof fine_steps_leave_time(barrel, 360 * per_degree)
+  Precision { places, per_degree }
+}
+
+pub fn angle_of(at: Distance, circumference: Distance, turn: Int) -> Int {
+  require at < circumference, turn > 0
+  claim result == nearest_step(at, circumference, turn) and 0 <= result <= turn
+
+  turn.mul_div(at, circumference, :half_up) else panic("a pin is within the turn")
+}
+
+// The least and the greatest of a tooth's angles so far.
+data Spread { low: Int, high: Int }
+
+fn check_gaps(barrel: Cylinder, turn: Int) -> Bool {
+  require turn > 0
+  claim if result { leaves_time(barrel, turn) }
+
+  var spreads = List<Spread?>.filled(barrel.comb.size, none)
+  for index, pin in barrel.pins {
+    invariant spreads.size == barrel.comb.size
+    invariant every i in 0..index {
+      spreads[barrel.pins[i].tooth] is some(spread)
+        and spread.low <= angle_at(barrel, turn, i) <= spread.high
+    }
+
+    invariant every j in 0..index {
+      every i in 0..j { are_spaced(barrel, turn, i, j) }
+    }
+
+    angle = angle_of(pin.at, barrel.circumference, turn)
+    spread = spreads[pin.tooth] else {
+      spreads[pin.tooth] = Spread { low: angle, high: angle }
+      continue
+    }
+
+    apart = min(angle - spread.high, spread.low + turn - angle)
+    needed = (barrel.lift + barrel.comb[pin.tooth].recovery) * top_speed
+    if i128(apart) * barrel.circumference <= i128(needed - 1) * turn { return false }
+    prove every i in 0..index { are_spaced(barrel, turn, i, index) } by {
+      scaling_keeps_order(apart, angle - angle_at(barrel, turn, i), barrel.circumference)
+      scaling_keeps_order(apart, angle_at(barrel, turn, i) + turn - angle, barrel.circumference)
+    }
+
+    spreads[pin.tooth] = Spread { low: min(spread.low, angle), high: max(spread.high, angle) }
+  }
+
+  // A whole turn is no shorter for being rounded, so a pin still leaves time for itself.
+  prove every pin in barrel.pins {
+    needed = (barrel.lift + barrel.comb[pin.tooth].recovery) * top_speed
+    turn * barrel.circumference > (needed - 1) * turn
+  }
+
+  true
+}
+
+spec fn angle_at(barrel: Cylinder, turn: Int, index: Int) -> Int {
+  nearest_step(barrel.pins.get(index)?.at else 0, barrel.circumference, turn)
+}
+
+// Pin `i` and the later pin `j` leave each other time, going either way around.
+spec fn are_spaced(barrel: Cylinder, turn: Int, i: Int, j: Int) -> Bool {
+  if 0 <= i < j < barrel.pins.size and barrel.pins[i].tooth == barrel.pins[j].tooth {
+    needed = (barrel.lift + barrel.comb[barrel.pins[i].tooth].recovery) * top_speed
+    apart = angle_at(barrel, turn, j) - angle_at(barrel, turn, i)
+    apart * barrel.circumference > (needed - 1) * turn
+      and (turn - apart) * barrel.circumference > (needed - 1) * turn
+  } else {
+    true
+  }
+}
+
+// Rounding takes less than a step off a gap, which is harmless if a step is at most a nanosecond.
+proof fn fine_steps_leave_time(barrel: Cylinder, turn: Int) {
+  require turn >= barrel.circumference
+  claim leaves_time(barrel, turn)
+
+  prove every i, a in barrel.pins {
+    every j, b in barrel.pins {
+      if a.tooth == b.tooth {
+        apart = nearest_step(b.at, barrel.circumference, turn)
+          + (if i < j { 0 } else { turn })
+          - nearest_step(a.at, barrel.circumference, turn)
+        needed = (barrel.lift + barrel.comb[a.tooth].recovery) * top_speed
+        apart * barrel.circumference > (needed - 1) * turn
+      }
+    }
+  } by {
+    needed = (barrel.lift + barrel.comb[a.tooth].recovery) * top_speed
+    rounding_keeps_gap(a.at, b.at, Int(i >= j), needed, barrel.circumference, turn)
+  }
+}
+
+proof fn rounding_keeps_gap(a: Int, b: Int, laps: Int, gap: Int, circumference: Int, turn: Int) {
+  require a >= 0, b >= 0, turn >= circumference > 0, b + laps * circumference - a >= gap
+
+  spec from = nearest_step(a, circumference, turn)
+  spec to = nearest_step(b, circumference, turn)
+  claim (to + laps * turn - from) * circumference > (gap - 1) * turn
+
+  prove 2 * from * circumference <= 2 * a * turn + circumference
+  prove 2 * to * circumference > 2 * b * turn - circumference
+  mul_monotonic(gap, b + laps * circumference - a, turn)
+}
