@@ -7,20 +7,96 @@ import ./tune { Tune }
 
 // Writes a table with a row for each pin. Pins and teeth are numbered from 1.
 pub fn write_csv<E>(song: Tune, pinned: Cylinder, write: fn(Str) fails E) {
+  // The rows are those of the pins, once each and in order.
+  claim before write_row(_, _, index, _, _) { index == write_row.calls.size }
+  claim if succeeds { write_row.calls.size == pinned.pins.size }
+
+  // They all have the same precision, at which each tooth keeps its recovery time.
+  claim before write_row(_, barrel, _, precision, _) {
+    barrel == pinned
+      and precision == Precision.for_pins(pinned)
+      and angles.leaves_time(pinned, 360 * precision.per_degree)
+  }
+
   precision = Precision.for_pins(pinned)
   write("pin,tooth,pitch,degrees,beat,line\n")
-  for index, pin in pinned.pins {
-    note = song.notes[pin.note]
-    degrees = degrees_text(
-      angles.angle_of(pin.at, pinned.circumference, 360 * precision.per_degree),
-      precision,
+  for index in 0..pinned.pins.size { write_row(song, pinned, index, precision, write) }
+}
+
+fn write_row<E>(
+  song: Tune,
+  pinned: Cylinder,
+  index: Size,
+  precision: Precision,
+  write: fn(Str) fails E,
+) {
+  write(row(song, pinned, index, precision))
+}
+
+fn row(song: Tune, pinned: Cylinder, index: Size, precision: Precision) -> Text {
+  require index < pinned.pins.size
+
+  // Split at its commas and read back, it gives the pin's number, its tooth's and its angle.
+  spec fields = result.parts(',')
+  claim fields.size > 3
+    and fields[0].parse_digits(10) == index + 1
+    and fields[1].parse_digits(10) == pinned.pins[index].tooth + 1
+    and steps_in(fields[3], precision) == angles.nearest_step(
+      pinned.pins[index].at,
+      pinned.circumference,
+      360 * precision.per_degree,
     )
-    write("{index + 1},{pin.tooth + 1},{pitch.name(note.pitch)},{degrees},")
-    write("{tune.beat_name(note.start)},{note.line}\n")
-  }
+
+  pin = pinned.pins[index]
+  note = song.notes[pin.note]
+  angle = angles.angle_of(pin.at, pinned.circumference, 360 * precision.per_degree)
+  (name, degrees) = (pitch.name(note.pitch), degrees_text(angle, precision))
+  beat = tune.beat_name(note.start)
+  proof number_reads_back(index + 1, 0)
+  proof number_reads_back(pin.tooth + 1, 0)
+  proof splits_back(
+    decimal(index + 1),
+    decimal(pin.tooth + 1),
+    name,
+    degrees,
+    "{beat},{note.line}\n",
+  )
+  "{index + 1},{pin.tooth + 1},{name},{degrees},{beat},{note.line}\n"
+}
+
+proof fn splits_back(a: [u8], b: [u8], c: [u8], d: [u8], rest: [u8]) {
+  require not a.has(','), not b.has(','), not c.has(','), not d.has(',')
+  claim (a + [','] + b + [','] + c + [','] + d + [','] + rest).parts(',')
+    == [a, b, c, d] + rest.parts(',')
+
+  parts_join(a, ',', b)
+  parts_join(a + [','] + b, ',', c)
+  parts_join(a + [','] + b + [','] + c, ',', d)
+  parts_join(a + [','] + b + [','] + c + [','] + d, ',', rest)
+}
+
+// Reads an angle that has exactly the precision's places, as a number of its steps.
+spec fn steps_in(degrees: [u8], precision: Precision) -> Int? {
+  halves = degrees.parts('.')
+  if halves.size != 2 or halves[1].size != precision.places { return none }
+  (try halves[0].parse_digits(10)) * pow10(precision.places) + (try halves[1].parse_digits(10))
 }
 
 fn degrees_text(angle: Int, precision: Precision) -> Text {
-  fraction = angle % precision.per_degree
-  "{angle / precision.per_degree}.{fraction.zero_pad(precision.places)}"
+  require angle >= 0
+  claim steps_in(result, precision) == angle and not result.has(',')
+
+  (whole, fraction) = (angle / precision.per_degree, angle % precision.per_degree)
+  proof number_reads_back(whole, 0)
+  proof number_reads_back(fraction, precision.places)
+  proof has_few_digits(fraction, precision.places)
+  proof parts_join(decimal(whole), '.', zero_padded(fraction, precision.places))
+  "{whole}.{fraction.zero_pad(precision.places)}"
+}
+
+proof fn has_few_digits(number: Int, digits: Int) {
+  require digits >= 1, 0 <= number < pow10(digits)
+  claim decimal(number).size <= digits
+
+  if number >= 10 { has_few_digits(number / 10, digits - 1) }
 }

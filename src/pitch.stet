@@ -32,7 +32,11 @@ pub fn parse(word: Str) -> Pitch? {
 }
 
 // Black keys are always spelled with a sharp.
-pub fn name(pitch: Pitch) -> Text { "{names[pitch % 12]}{pitch / 12 - 1}" }
+pub fn name(pitch: Pitch) -> Text {
+  claim not result.has(',')  // It's a field of the drilling table.
+
+  "{names[pitch % 12]}{pitch / 12 - 1}"
+}
 
 pub fn hertz(pitch: Pitch) -> F64 { 440.0 * F64(2).pow(F64(pitch - 69) / 12.0) }
 
