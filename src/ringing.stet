@@ -6,6 +6,8 @@
 // A mode goes through the same states after every pluck, until a pin touches it. So they're worked
 // out here, once, and any part of a note can then be played without playing what came before.
 
+part fading
+
 import math { tau }
 import ./comb { Milliseconds, Tooth }
 import ./cylinder { Cylinder }
@@ -45,6 +47,10 @@ const error_bits = 12
 
 // A mode is dropped at 90 dB below a pluck, which is about the last bit of a 16-bit sample.
 const audible = 1 << (state_bits - 15)
+
+// The most of its size that a state may keep in a millisecond. The longest ring keeps a little
+// less.
+const slowest_fade = (1 << state_bits) - (1 << 16)
 const highest_audible_hertz = 20_000.0
 
 // This is 16 MB, or six times what a large comb needs. Modes that don't fit are stepped as they
@@ -71,7 +77,14 @@ pub type Row = [i16; 2 * lanes]
 
 // How a mode moves in one millisecond. `sketch` is the same wave as `waves`, at evenly spaced
 // points from the first sample to the last.
-pub data Motion { waves: [Row; rows], sketch: Row, turn: State }
+//
+// Its numbers come from floating point, so what the proofs need of them is checked as it's made.
+pub type Motion {
+  pub readonly waves: [Row; rows],
+  pub readonly sketch: Row,
+  pub readonly turn: State,
+}
+  claim @turn.fades()
 
 pub data Mode {
   free: u32,    // This and `damped` are indexes into the motions.
@@ -157,10 +170,15 @@ fn Ringing.add_mode(
   damped_ring: F64,
   max_listed: Size,
 ) {
+  claim terminates
+
   (free, damped) = (motion(hertz, ring), motion(hertz, damped_ring))
   (first, first_checkpoint) = (@pairs.size, @checkpoints.size)
   var state = plucked, life = 0
   while state.is_audible() {
+    decreases state.point().size_squared()
+
+    proof shrinks(state.point(), free.turn)
     if life % stretch == 0 {
       @checkpoints.push(state)
       @levels.push(state.level())
@@ -213,6 +231,7 @@ fn motion(hertz: F64, ring: F64) -> Motion {
     im: i32(fixed(size * (angle * F64(block_size)).sin(), state_bits)),
   }
 
+  if turn.size_squared() > slowest_fade * slowest_fade { panic("every mode fades") }
   Motion { waves, sketch, turn }
 }
 
@@ -236,18 +255,27 @@ fn fixed(fraction: F64, bits: Int) -> Int {
   (fraction * F64(1 << bits)).round().to_int() else panic("a fraction is from -1 to 1")
 }
 
-// Returns the state a millisecond later. An audible state always shrinks: the slowest fade takes
-// more than 3 off its size, and rounding adds less than 2.
+// Returns the state a millisecond later.
 pub fn State.turned(self, turn: State) -> State {
+  claim result.point() == @point().turned(turn)
+
   State {
     re: i32((Int(@re) * turn.re - Int(@im) * turn.im) >> state_bits),
     im: i32((Int(@re) * turn.im + Int(@im) * turn.re) >> state_bits),
   }
 }
 
-fn State.size_squared(self) -> Int { Int(@re) * @re + Int(@im) * @im }
+fn State.size_squared(self) -> Int {
+  claim result == @point().size_squared()
 
-pub fn State.is_audible(self) -> Bool { @size_squared() >= audible * audible }
+  Int(@re) * @re + Int(@im) * @im
+}
+
+pub fn State.is_audible(self) -> Bool {
+  claim result == @point().is_audible()
+
+  @size_squared() >= audible * audible
+}
 
 pub fn State.pair(self) -> Pair {
   [i16(@re >> (state_bits - table_bits)), i16(@im >> (state_bits - table_bits))]
@@ -267,14 +295,20 @@ pub fn Ringing.state_at(self, mode: Mode, age: Size) -> State {
 
 // Returns how long a tooth is audible after a pluck, if a pin touches it at the age `touched`.
 pub fn Ringing.life(self, tooth: Size, touched: Size) -> Size {
+  claim terminates
+
   var longest = 0
   for index in @modes_of_tooth[tooth] {
     mode = @modes[index]
     var life = min(mode.life, touched)
     if touched < mode.life {
+      turn = @motions[mode.damped].turn
       var state = @state_at(mode, touched)
       while state.is_audible() {
-        state = state.turned(@motions[mode.damped].turn)
+        decreases state.point().size_squared()
+
+        proof shrinks(state.point(), turn)
+        state = state.turned(turn)
         life += 1
       }
     }

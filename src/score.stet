@@ -4,7 +4,7 @@
 import ./comb { max_teeth }
 import ./course { is_plucked, is_silent_from, lets_go }
 import ./cylinder { Cylinder }
-import ./drive { Seconds }
+import ./drive { Seconds, longest_run }
 import ./movement { Movement, Step, Winding }
 import ./ringing { Ringing, stretch }
 
@@ -117,6 +117,11 @@ pub fn Score.next(edit self, teeth: Ringing) -> Passage? {
       and loses_none(passage.plucks, barrel, spring, passage.from, passage.to)
   }
 
+  // The passages come to an end, since each takes some time and the sound's end never moves.
+  claim terminates
+  claim if old @end is not none { @end == old @end }
+  claim @end is not none or @time < longest_run(spring)
+
   // There's another passage for as long as there's another pluck.
   claim if result is none { @time == old @time and is_silent_from(barrel, spring, @time) }
 
@@ -132,8 +137,11 @@ pub fn Score.next(edit self, teeth: Ringing) -> Passage? {
       from <= @turning.time
     }
 
+    invariant @end == old @end
     invariant invents_none(ledger.plucks, barrel, spring, @turning.time)
     invariant loses_none(ledger.plucks, barrel, spring, from, @turning.time)
+
+    decreases longest_run(spring) - @turning.time
 
     @turning.run_quietly(to - 1 - @turning.time)
     now = @turning.time
