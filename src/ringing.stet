@@ -10,8 +10,9 @@ part fading
 
 import math { tau }
 import ./comb { Milliseconds, Tooth }
+import ./course { is_plucked }
 import ./cylinder { Cylinder }
-import ./drive { Seconds }
+import ./drive { Seconds, longest_run }
 import ./movement
 import ./pitch
 
@@ -59,11 +60,13 @@ const default_max_listed = 1 << 22
 
 // The modes of a bar that's clamped at one end. The upper ones aren't harmonics and die quickly,
 // which gives a music box its "ting".
-table Partial | ratio: F64 | level: F64 | fades_faster: F64 {
-  first       | 1.0        | 0.75       | 1.0
-  second      | 6.267      | 0.2        | 5.0
-  third       | 17.55      | 0.05       | 20.0
+table Partial | ratio: F64 | percent: Int | fades_faster: F64 {
+  first       | 1.0        | 75           | 1.0
+  second      | 6.267      | 20           | 5.0
+  third       | 17.55      | 5            | 20.0
 }
+
+fn Partial.plucked_size(self) -> Int { ((@percent << state_bits) + 50) / 100 }
 
 pub data State { re: i32, im: i32 }
 
@@ -87,6 +90,7 @@ pub type Motion {
   claim @turn.fades()
 
 pub data Mode {
+  plucked: State,
   free: u32,    // This and `damped` are indexes into the motions.
   damped: u32,  // how it moves while a pin is touching it
   sketch_error: Size,
@@ -108,6 +112,24 @@ pub type Ringing {
   // Each mode's whole life, with a stretch of silence before and after it.
   pub readonly pairs: List<Pair>,
 }
+  // The lists have just the states that stepping each mode from its pluck would give.
+  claim every mode in @modes {
+    mode.has_life(@motions)
+      and mode.has_checkpoints(@motions, @checkpoints)
+      and mode.has_pairs(@motions, @pairs)
+  }
+
+  claim are_levels(@levels, @checkpoints)
+  claim @pairs.size >= stretch
+    and every i in @pairs.size - stretch..@pairs.size { @pairs[i] == at_rest }
+  claim every indexes in @modes_of_tooth { are_partials(indexes, @modes) }
+
+// They're one tooth's modes, and share one pluck between them.
+spec fn are_partials(indexes: [Size], modes: [Mode]) -> Bool {
+  indexes.size <= Partial.all.size and every rank, index in indexes {
+    index < modes.size and modes[index].plucked.re == Partial.all[rank].plucked_size()
+  }
+}
 
 // Teeth that sound the same share their modes, and a tooth that's never plucked has none.
 pub fn Ringing.new(
@@ -115,6 +137,14 @@ pub fn Ringing.new(
   spring: Seconds,
   max_listed: Size = default_max_listed,
 ) -> Ringing {
+  // Every tooth that the winding plucks has a sound.
+  claim result.modes_of_tooth.size == barrel.comb.size
+  claim every tooth, indexes in result.modes_of_tooth {
+    every time in 0..longest_run(spring) {
+      not is_plucked(barrel, spring, tooth, time) or not indexes.is_empty()
+    }
+  }
+
   Ringing.of_teeth(barrel.comb, movement.teeth_heard(barrel, spring), barrel.lift, max_listed)
 }
 
@@ -124,6 +154,9 @@ pub fn Ringing.of_teeth(
   lift: Milliseconds,
   max_listed: Size = default_max_listed,
 ) -> Ringing {
+  claim result.modes_of_tooth.size == teeth.size
+  claim every index, modes in result.modes_of_tooth { is_used.get(index) == not modes.is_empty() }
+
   var ringing = Ringing { pairs: List.filled(stretch, at_rest) }
 
   // A tooth's modes last for under 1.8 times its ring between them. Growing would waste memory.
@@ -132,6 +165,12 @@ pub fn Ringing.of_teeth(
 
   var known = Map<(Int, Int), List<Size>>()
   for index, tooth in teeth {
+    invariant ringing.modes_of_tooth.size == index
+    invariant every i, modes in ringing.modes_of_tooth { is_used.get(i) == not modes.is_empty() }
+    invariant every _, modes in known {
+      not modes.is_empty() and are_partials(modes, ringing.modes)
+    }
+
     ringing.modes_of_tooth.push(
       if is_used[index] {
         known.get_or_insert_by(
@@ -149,13 +188,19 @@ pub fn Ringing.of_teeth(
 
 // Returns the tooth's modes. Once a pin has touched it, it falls silent in the time of the `lift`.
 fn Ringing.add_tooth(edit self, tooth: Tooth, lift: Milliseconds, max_listed: Size) -> List<Size> {
+  claim not result.is_empty() and are_partials(result, @modes)
+  claim (old @modes).is_prefix_of(@modes) and @modes_of_tooth == old @modes_of_tooth
+
   var added = List<Size>()
-  for partial in Partial.all {
+  for rank, partial in Partial.all {
+    invariant added.size == rank and are_partials(added, @modes)
+    invariant (old @modes).is_prefix_of(@modes) and @modes_of_tooth == old @modes_of_tooth
+
     hertz = pitch.hertz(tooth.pitch) * partial.ratio
-    if hertz > highest_audible_hertz { break }
+    if rank > 0 and hertz > highest_audible_hertz { break }
     ring = F64(tooth.ring) / partial.fades_faster
     added.push(@modes.size)
-    plucked = State { re: i32(fixed(partial.level, state_bits)), im: 0 }
+    plucked = State { re: i32(partial.plucked_size()), im: 0 }
     @add_mode(plucked, hertz, ring, min(ring, F64(lift)), max_listed)
   }
 
@@ -170,38 +215,90 @@ fn Ringing.add_mode(
   damped_ring: F64,
   max_listed: Size,
 ) {
+  proved require audible <= plucked.re <= 1 << state_bits, plucked.im == 0
   claim terminates
+  claim @modes.size == old @modes.size + 1 and (old @modes).is_prefix_of(@modes)
+  claim @modes[old @modes.size].plucked == plucked and @modes_of_tooth == old @modes_of_tooth
 
   (free, damped) = (motion(hertz, ring), motion(hertz, damped_ring))
   (first, first_checkpoint) = (@pairs.size, @checkpoints.size)
-  var state = plucked, life = 0
-  while state.is_audible() {
-    decreases state.point().size_squared()
-
-    proof shrinks(state.point(), free.turn)
-    if life % stretch == 0 {
-      @checkpoints.push(state)
-      @levels.push(state.level())
-    }
-
-    if first + life < max_listed { @pairs.push(state.pair()) }
-    state = state.turned(free.turn)
-    life += 1
-  }
-
+  life = list_states(plucked, free.turn, max_listed, edit @checkpoints, edit @levels, edit @pairs)
   fits = first + life <= max_listed
   if fits { @pairs.grow_by(stretch, at_rest) } else { @pairs.truncate(first) }
   listed_at: Size? = if fits { first } else { none }
   index = u32(@motions.size)
   @motions.extend([free, damped])
-  @modes.push(Mode {
+  mode = Mode {
+    plucked,
     free: index,
     damped: index + 1,
     sketch_error: sketch_error(hertz, damped_ring),
     life,
     first_checkpoint,
     listed_at,
-  })
+  }
+
+  prove every age in life..life + stretch {
+    not plucked.point().after(free.turn, age).is_audible()
+  } by {
+    never_grows(plucked.point(), free.turn, life, age)
+  }
+
+  prove mode.has_life(@motions) and mode.has_checkpoints(@motions, @checkpoints)
+  prove mode.has_pairs(@motions, @pairs)
+  prove every earlier in @modes {
+    earlier.has_life(@motions)
+      and earlier.has_checkpoints(@motions, @checkpoints)
+      and earlier.has_pairs(@motions, @pairs)
+  }
+
+  @modes.push(mode)
+}
+
+// Steps a mode for as long as it's audible, and returns how long that is. It adds the states to the
+// lists, but no pairs beyond `max_listed`.
+fn list_states(
+  plucked: State,
+  turn: State,
+  max_listed: Size,
+  edit checkpoints: List<State>,
+  edit levels: List<u32>,
+  edit pairs: List<Pair>,
+) -> Size {
+  proved require turn.fades(), plucked.point().is_audible(), are_levels(levels, checkpoints)
+  claim terminates
+  claim result > 0 and plucked.point().after(turn, result - 1).is_audible()
+  claim not plucked.point().after(turn, result).is_audible() and are_levels(levels, checkpoints)
+  claim lists_checkpoints(plucked, turn, result, old checkpoints, checkpoints)
+  claim lists_pairs(
+    plucked,
+    turn,
+    min(result, max(max_listed - old pairs.size, 0)),
+    old pairs,
+    pairs,
+  )
+
+  first = pairs.size
+  var state = plucked, life: Size = 0
+  while state.is_audible() {
+    invariant state.point() == plucked.point().after(turn, life) and are_levels(levels, checkpoints)
+    invariant plucked.point().after(turn, life - 1).is_audible()
+    invariant lists_checkpoints(plucked, turn, life, old checkpoints, checkpoints)
+    invariant lists_pairs(plucked, turn, min(life, max(max_listed - first, 0)), old pairs, pairs)
+    decreases state.point().size_squared()
+
+    proof shrinks(state.point(), turn)
+    if life % stretch == 0 {
+      checkpoints.push(state)
+      levels.push(state.level())
+    }
+
+    if first + life < max_listed { pairs.push(state.pair()) }
+    state = state.turned(turn)
+    life += 1
+  }
+
+  life
 }
 
 // `ring` is the milliseconds that it takes to fade by 60 dB.
@@ -278,18 +375,43 @@ pub fn State.is_audible(self) -> Bool {
 }
 
 pub fn State.pair(self) -> Pair {
+  claim if @point().is_audible() { point_of(result) == @point().heard() }
+
   [i16(@re >> (state_bits - table_bits)), i16(@im >> (state_bits - table_bits))]
 }
 
 // Returns a limit on the samples of this state and all later ones. Cutting a state to a pair can
 // add √2 steps of a pair to its size, which is under 46 in a sample, and two more roundings follow.
-fn State.level(self) -> u32 { u32((@size_squared().isqrt() >> headroom_bits) + 48) }
+fn State.level(self) -> u32 {
+  claim @point().is_under(result)
+  claim @point().size_squared() > 1 << 60 or result <= pluck_level + 48
+
+  size = @size_squared().isqrt()
+  proof product_grows(size + 1, size + 1, ((size >> 10) + 1) << 10, ((size >> 10) + 1) << 10)
+  proof product_grows((1 << 30) + 1, (1 << 30) + 1, size, size)
+  u32((size >> headroom_bits) + 48)
+}
 
 // Returns a mode's state at this many milliseconds after a pluck, if no pin has touched it.
 pub fn Ringing.state_at(self, mode: Mode, age: Size) -> State {
+  claim if @modes.has(mode) and age < mode.life { result.point() == mode.state(@motions, age) }
+
   turn = @motions[mode.free].turn
   var state = @checkpoints[mode.first_checkpoint + age / stretch]
-  for _ in 0..age % stretch { state = state.turned(turn) }
+  for done in 0..age % stretch {
+    spec reached = age - age % stretch + done
+
+    invariant if @modes.has(mode) and age < mode.life {
+      state.point() == mode.state(@motions, reached)
+    }
+
+    prove if @modes.has(mode) and age < mode.life { state.point().is_audible() } by {
+      never_grows(mode.plucked.point(), turn, reached, mode.life - 1)
+    }
+
+    state = state.turned(turn)
+  }
+
   state
 }
 
