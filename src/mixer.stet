@@ -1,10 +1,10 @@
 // Adds up the modes that are audible in a stretch of a passage. No other mode costs any time.
 
-part peaks
+part peaks, sums
 
 import ./ringing {
-  Mode, Motion, Pair, Ringing, Row, State, at_rest, block_size, headroom_bits, lanes, rows,
-  sketch_extra_bits, stretch, whole_error,
+  Mode, Motion, Pair, Ringing, Row, State, at_rest, block_size, entry, headroom_bits, lanes,
+  point_of, rows, sketch_extra_bits, stretch, whole_error,
 }
 import ./score { Pluck, not_yet }
 
@@ -14,6 +14,7 @@ pub type Samples = [i32; stretch_size]
 
 // The blocks whose sums are kept in registers together.
 const tile = 8
+const tile_size = tile * block_size
 
 // A bit for each tile of a stretch.
 type Tiles = u8
@@ -61,9 +62,6 @@ fn Strand.new(pluck: Pluck, index: Size, mode: Mode) -> Strand {
     listed_before: if mode.listed_at is none { 0 } else { listed_before },
   }
 }
-
-// A strand's part in one stretch: a motion, and where its states begin in a list of pairs.
-data Voice { motion: u32, first: u32, level: u32 }
 
 pub type Mixer {
   teeth: read Ringing,
@@ -189,77 +187,4 @@ fn step(first: State, turn: State, edit pairs: [Pair]) -> State {
   }
 
   state
-}
-
-simd fn add_all(
-  voices: [Voice],
-  motions: [Motion],
-  pairs: [Pair],
-  tiles: Tiles,
-  edit samples: Samples,
-) {
-  var from = 0
-  while from < voices.size {
-    var to = from + 1, level = Int(voices[from].level)
-    while to < voices.size and level + voices[to].level <= group_level {
-      level += voices[to].level
-      to += 1
-    }
-
-    for block in 0..stretch by tile {
-      if (tiles >> (block / tile)) & 1 == 0 { continue }
-      edit blocks = samples[block * block_size..(block + tile) * block_size]
-      add_group(voices[from..to], motions, pairs[block..], edit blocks)
-    }
-
-    from = to
-  }
-}
-
-// Each wave has to lose its low bits before it's added. Clearing them in the running sum comes to
-// the same, and takes two instructions where multiplying, shifting and adding take three. But the
-// sum then has less room, so only voices whose levels are within `group_level` can share one.
-//
-// Those levels and `headroom_bits` keep these sums from wrapping, and testing them would take most
-// of the time.
-inline fn add_group(voices: [Voice], motions: [Motion], pairs: [Pair], edit samples: [i32]) {
-  require samples.size == tile * block_size
-
-  var sums = [[[i32(0); lanes]; rows]; tile]
-  for voice in voices {
-    waves = motions[voice.motion].waves
-    states = pairs[Int(voice.first)..Int(voice.first) + tile]
-    pairs.prefetch(Int(voice.first) + stretch)
-    for block in 0..tile {
-      state = spread(states[block])
-      for row in 0..rows {
-        for k in 0..lanes {
-          sum = sums[block][row][k] +% wave(state, waves[row], k)
-          sums[block][row][k] = sum & -(1 << headroom_bits)
-        }
-      }
-    }
-  }
-
-  for block in 0..tile {
-    for row in 0..rows {
-      for k in 0..lanes {
-        at = block * block_size + row * lanes + k
-        samples[at] = samples[at] +% (sums[block][row][k] >> headroom_bits)
-      }
-    }
-  }
-}
-
-// With the state in pairs like the table's, a row's products take one multiply-add instruction.
-inline fn spread(pair: Pair) -> Row {
-  var row = [i16(0); 2 * lanes]
-  for k in 0..2 * lanes { row[k] = pair[k % 2] }
-  row
-}
-
-inline fn wave(state: Row, waves: Row, k: Size) -> i32 {
-  require k < lanes
-
-  i32(state[2 * k]) * i32(waves[2 * k]) +% i32(state[2 * k + 1]) * i32(waves[2 * k + 1])
 }

@@ -6,7 +6,7 @@
 // A mode goes through the same states after every pluck, until a pin touches it. So they're worked
 // out here, once, and any part of a note can then be played without playing what came before.
 
-part fading
+part fading, tone
 
 import math { tau }
 import ./comb { Milliseconds, Tooth }
@@ -88,6 +88,22 @@ pub type Motion {
   pub readonly turn: State,
 }
   claim @turn.fades()
+  claim every row in @waves { is_bounded(row, 1 << table_bits) }
+
+spec fn is_bounded(row: Row, size: Int) -> Bool {
+  every lane in 0..lanes { entry(row, lane).size_squared() <= size * size }
+}
+
+fn check_bounded(row: Row, size: u16) {
+  claim is_bounded(row, size)
+
+  for lane in 0..lanes {
+    invariant every done in 0..lane { entry(row, done).size_squared() <= size * size }
+
+    (sine, cosine) = (Int(row[2 * lane]), Int(row[2 * lane + 1]))
+    if sine * sine + cosine * cosine > Int(size) * size { panic("a table is no larger than 1") }
+  }
+}
 
 pub data Mode {
   plucked: State,
@@ -329,6 +345,7 @@ fn motion(hertz: F64, ring: F64) -> Motion {
   }
 
   if turn.size_squared() > slowest_fade * slowest_fade { panic("every mode fades") }
+  for row in waves { check_bounded(row, 1 << table_bits) }
   Motion { waves, sketch, turn }
 }
 

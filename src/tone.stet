@@ -1,0 +1,99 @@
+// What a state adds to the sound, and how large that can be, for the claims. None of this is built.
+part of ringing
+
+// A block's samples are numbered from 0, and the points of its sketch follow them.
+pub const taps = block_size + lanes
+
+pub spec fn Point.dot(self, other: Point) -> Int {
+  opaque
+
+  @re * other.re + @im * other.im
+}
+
+pub spec fn entry(row: Row, lane: Int) -> Point {
+  if 0 <= lane < lanes {
+    Point { re: row[2 * lane], im: row[2 * lane + 1] }
+  } else {
+    Point { re: 0, im: 0 }
+  }
+}
+
+// What a mode adds to one sample of a block, or to one point of its sketch.
+pub spec fn Motion.tone(self, pair: Point, tap: Int) -> Int {
+  opaque
+
+  claim pair != Point { re: 0, im: 0 } or result == 0
+
+  if 0 <= tap < block_size {
+    pair.dot(entry(@waves[tap / lanes], tap % lanes)) >> headroom_bits
+  } else {
+    pair.dot(entry(@sketch, tap - block_size))
+  }
+}
+
+// No sample that's made from this pair is larger than `level`.
+pub spec fn Point.is_within(self, level: Int) -> Bool {
+  opaque
+
+  level >= 0 and @size_squared() << headroom_bits <= level * level
+}
+
+pub proof fn rest_is_within(level: Int) {
+  require level >= 0
+  claim Point { re: 0, im: 0 }.is_within(level)
+}
+
+pub proof fn heard_is_within(state: Point, larger: Point, level: Int) {
+  require larger.is_under(level), state.size_squared() <= larger.size_squared()
+  claim state.heard().is_within(level)
+
+  if state.is_audible() {
+    (pair, size) = (state.heard(), (level - 47) << headroom_bits)
+    cut = Point { re: state.re - (pair.re << 15), im: state.im - (pair.im << 15) }
+    product_grows(cut.re, cut.re, 1 << 15, 1 << 15)
+    product_grows(cut.im, cut.im, 1 << 15, 1 << 15)
+    dot_is_bounded(state, cut, size, 47 << headroom_bits)
+    prove pair.size_squared() << 30
+      == state.size_squared() - 2 * state.dot(cut) + cut.size_squared()
+  }
+}
+
+// The Cauchy-Schwarz inequality.
+proof fn dot_is_bounded(a: Point, b: Point, a_size: Int, b_size: Int) {
+  require a_size >= 0, a.size_squared() <= a_size * a_size
+  require b_size >= 0, b.size_squared() <= b_size * b_size
+  claim -a_size * b_size <= a.dot(b) <= a_size * b_size
+
+  cross = a.re * b.im - a.im * b.re
+  prove a.dot(b) * a.dot(b) + cross * cross == a.size_squared() * b.size_squared()
+  product_grows(a.size_squared(), b.size_squared(), a_size * a_size, b_size * b_size)
+  square_is_positive(cross)
+  root_is_bounded(a.dot(b), a_size * b_size)
+}
+
+proof fn square_is_positive(n: Int) { claim n * n >= 0 }
+
+proof fn root_is_bounded(n: Int, limit: Int) {
+  require limit >= 0, n * n <= limit * limit
+  claim -limit <= n <= limit
+
+  product_grows(limit + 1, limit + 1, n, n)
+  product_grows(limit + 1, limit + 1, -n, -n)
+}
+
+proof fn pair_dot_is_bounded(pair: Point, other: Point, level: Int, size: Int) {
+  require pair.is_within(level), size >= 0, other.size_squared() <= size * size
+  claim -level * size <= 32 * pair.dot(other) <= level * size
+
+  scaled = Point { re: 32 * pair.re, im: 32 * pair.im }
+  prove scaled.size_squared() == 1024 * pair.size_squared()
+    and scaled.dot(other) == 32 * pair.dot(other)
+  dot_is_bounded(scaled, other, level, size)
+}
+
+pub proof fn sample_is_bounded(motion: Motion, pair: Point, level: Int, tap: Int) {
+  require pair.is_within(level), 0 <= tap < block_size
+  claim -level <= motion.tone(pair, tap) <= level
+
+  pair_dot_is_bounded(pair, entry(motion.waves[tap / lanes], tap % lanes), level, 1 << table_bits)
+}
