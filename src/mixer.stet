@@ -1,12 +1,13 @@
 // Adds up the modes that are audible in a stretch of a passage. No other mode costs any time.
 
-part peaks, sums
+part peaks, strands, sums
 
+import ./notes { Note, chord, notes_of, sample_of, silence }
 import ./ringing {
-  Mode, Motion, Pair, Ringing, Row, State, at_rest, block_size, entry, headroom_bits, lanes,
-  point_of, rows, sketch_extra_bits, stretch, whole_error,
+  Motion, Pair, Point, Ringing, Row, State, at_rest, block_size, entry, headroom_bits, lanes,
+  point_of, rows, sketch_extra_bits, stretch, taps, whole_error,
 }
-import ./score { Pluck, not_yet }
+import ./score { Pluck, are_in_order, not_yet }
 
 pub const stretch_size = stretch * block_size
 
@@ -25,166 +26,370 @@ claim stretch == 8 * tile
 // The most that the levels of a group of voices may add up to, as `add_group` explains.
 const group_level = (1 << (31 - headroom_bits)) - 1
 
-data Moving { time: Size, state: State }
-
-// One mode of one note. It rings freely from `plucked`, and is damped from `touched` to `until`.
-type Strand {
-  mode: u32,
-  plucked: Size,
-  touched: Size,  // This is `until` if it dies away first.
-  until: Size,
-
-  // These are all that most stretches need, so they're kept at hand.
-  level: u32 = 0,  // a limit on its samples in this stretch
-  first_level: u32,
-  motion: u32,
-  sketch_error: u32,
-  pairs_offset: Int,   // Adding a time to this gives the place of its state in the ringing's pairs,
-  listed_before: Int,  // for a stretch that starts before this.
-
-  // How far its damped states had been stepped, before and after the last time that it was played.
-  began: Moving? = none,
-  reached: Moving? = none,
-}
-
-fn Strand.new(pluck: Pluck, index: Size, mode: Mode) -> Strand {
-  (dies, touched) = (pluck.at + mode.life, min(pluck.touched, pluck.ended))
-  listed_before = if touched < dies { touched - stretch + 1 } else { dies }
-  Strand {
-    mode: u32(index),
-    plucked: pluck.at,
-    touched: min(touched, dies),
-    until: if touched < dies { pluck.ended } else { dies },
-    first_level: u32(mode.first_checkpoint),
-    motion: mode.free,
-    sketch_error: u32(mode.sketch_error),
-    pairs_offset: (mode.listed_at else 0) - pluck.at,
-    listed_before: if mode.listed_at is none { 0 } else { listed_before },
-  }
-}
-
 pub type Mixer {
-  teeth: read Ringing,
+  pub readonly teeth: read Ringing,
+  pub readonly plucks: ProofOnly<List<Pluck>>,
   waiting: [Pluck],
-  start: Size = 0,
+  pub readonly start: Size = 0,
   strands: List<Strand> = [],
+  notes: ProofOnly<List<Note>> = proof_only([]),  // what each strand plays
 
   listed: List<Voice> = [],   // Their states are in the ringing's pairs.
   stepped: List<Voice> = [],  // Theirs are in `scratch`.
   scratch: List<Pair> = [],
 }
+  claim are_in_order(@plucks) and are_in_order(@waiting)
+  claim keep_their_levels(@listed, @teeth.pairs) and keep_their_levels(@stepped, @scratch)
+  claim @notes.size == @strands.size
+    and every i, strand in @strands { strand.is_ready(@teeth, @notes[i], @start) }
 
-pub fn Mixer.new(teeth: Ringing, plucks: [Pluck]) -> Mixer { Mixer { teeth, waiting: plucks } }
+  // From here on, the strands and the plucks that are waiting make up the whole sound.
+  claim make_up(@teeth, @notes, @waiting, @plucks, @start)
+
+spec fn Strand.is_ready(self, teeth: Ringing, note: Note, start: Int) -> Bool {
+  @plays(teeth, note, start)
+    and keeps_level(teeth, note, start, @level)
+    and start < note.pluck.ended
+}
+
+spec fn make_up(
+  teeth: Ringing,
+  playing: [Note],
+  waiting: [Pluck],
+  all: [Pluck],
+  start: Int,
+) -> Bool {
+  every time in start..1 << 60 {
+    every tap in 0..block_size {
+      chord(teeth, playing, time, tap) + sample_of(teeth, waiting, time, tap)
+        == sample_of(teeth, all, time, tap)
+    }
+  }
+}
+
+// Every pluck before the end of the stretch has been taken up.
+pub spec fn Mixer.has_arrived(self) -> Bool {
+  every pluck in @waiting { pluck.at >= @start + stretch }
+}
+
+pub spec fn Mixer.is_where(self, before: Mixer) -> Bool {
+  identical(@teeth, before.teeth)
+    and @plucks == before.plucks
+    and @start == before.start
+    and @waiting == before.waiting
+    and @notes == before.notes
+}
+
+// What the plucks give for this sample of the stretch.
+pub spec fn Mixer.sample(self, at: Int) -> Int {
+  sample_of(@teeth, @plucks, @start + at / block_size, at % block_size)
+}
+
+pub fn Mixer.new(teeth: Ringing, plucks: [Pluck]) -> Mixer {
+  proved require are_in_order(plucks)
+  claim identical(result.teeth, teeth) and result.plucks == plucks and result.start == 0
+
+  Mixer { teeth, plucks: proof_only(plucks), waiting: plucks }
+}
 
 // Moves on to the stretch that begins at this time.
 pub fn Mixer.go_to(edit self, start: Size) {
+  proved require start >= @start
+  claim @start == start and @has_arrived()
+  claim identical(@teeth, old @teeth) and @plucks == old @plucks
+
   @start = start
   while @waiting.first() is some(pluck) and pluck.at < start + stretch {
-    for index in @teeth.modes_of_tooth[pluck.tooth] {
-      @strands.push(Strand(pluck, index, @teeth.modes[index]))
-    }
+    invariant are_in_order(@waiting) and all_play(@strands, @notes, @teeth, start)
+    invariant make_up(@teeth, @notes, @waiting, @plucks, start)
 
+    spec before = @notes
+    add_strands(edit @strands, @notes, pluck, @teeth, start)
+    @notes = proof_only(@notes + notes_of(@teeth, pluck))
+    proof taking_up_keeps_sound(@teeth, before, @waiting, @plucks, start)
     @waiting = @waiting[1..]
   }
 
-  levels = @teeth.levels[..]
   for index in reverse 0..@strands.size {
+    invariant index <= @strands.size and all_play(@strands, @notes, @teeth, start)
+    invariant every i in index..@strands.size {
+      keeps_level(@teeth, @notes[i], start, @strands[i].level) and start < @notes[i].pluck.ended
+    }
+
+    invariant make_up(@teeth, @notes, @waiting, @plucks, start)
+
     edit strand = @strands[index]
     if strand.until <= start {
+      proof is_silent_after(@teeth, @notes[index], strand.until, 1 << 60)
+      proof dropping_keeps_sound(@teeth, @notes, index, @waiting, @plucks, start)
       _ = @strands.swap_remove(index)
+      @notes = proof_only(@notes.swap_removed(index))
     } else {
-      age = max(min(start, strand.touched - 1) - strand.plucked, 0)
-      strand.level = levels[strand.first_level + age / stretch]
+      strand.level = strand.level_at(@teeth, proof_only(@notes[index]), start)
     }
   }
+}
+
+spec fn all_play(strands: [Strand], playing: [Note], teeth: Ringing, start: Int) -> Bool {
+  playing.size == strands.size
+    and every i, strand in strands { strand.plays(teeth, playing[i], start) }
+}
+
+// Adds a strand for each mode of the pluck's tooth.
+fn add_strands(
+  edit strands: List<Strand>,
+  playing: ProofOnly<List<Note>>,
+  pluck: Pluck,
+  teeth: Ringing,
+  start: Size,
+) {
+  proved require all_play(strands, playing, teeth, start)
+  proved require pluck.at < min(min(pluck.touched, pluck.ended), start + stretch)
+  claim all_play(strands, playing + notes_of(teeth, pluck), teeth, start)
+
+  for done, index in teeth.modes_of_tooth[pluck.tooth] {
+    invariant strands.size == playing.size + done
+    invariant every i, strand in strands {
+      strand.plays(teeth, (playing + notes_of(teeth, pluck))[i], start)
+    }
+
+    strands.push(Strand(pluck, index, teeth))
+  }
+}
+
+proof fn taking_up_keeps_sound(
+  teeth: Ringing,
+  playing: [Note],
+  waiting: [Pluck],
+  all: [Pluck],
+  start: Int,
+) {
+  require waiting.size > 0, make_up(teeth, playing, waiting, all, start)
+  claim make_up(teeth, playing + notes_of(teeth, waiting[0]), waiting[1..], all, start)
+}
+
+proof fn dropping_keeps_sound(
+  teeth: Ringing,
+  playing: [Note],
+  index: Int,
+  waiting: [Pluck],
+  all: [Pluck],
+  start: Int,
+) {
+  require 0 <= index < playing.size, make_up(teeth, playing, waiting, all, start)
+  require every time in start..1 << 60 { not playing[index].state(teeth, time).is_audible() }
+  claim make_up(teeth, playing.swap_removed(index), waiting, all, start)
 }
 
 // Any tiles that are left out are silent.
 pub fn Mixer.mix(edit self, edit samples: Samples, tiles: Tiles = all_tiles) {
+  proved require @has_arrived()
+  claim @is_where(old self)
+
+  // Each sample is the exact sum of every mode of every pluck.
+  claim every at, sample in samples {
+    sample == if has_tile(tiles, at / tile_size) { @sample(at) } else { 0 }
+  }
+
   @clear_voices()
-  for index in 0..@strands.size { @add_voices(index) }
+  for index in 0..@strands.size {
+    invariant @is_where(old self) and @voices_play(@notes[..index])
+
+    @add_voices(index)
+    prove @notes[..index + 1] == @notes[..index] + [@notes[index]]
+  }
+
   samples.fill(0)
   add_all(@listed, @teeth.motions, @teeth.pairs, tiles, edit samples)
   add_all(@stepped, @teeth.motions, @scratch, tiles, edit samples)
+  prove every at in 0..stretch_size {
+    @sample(at) == @voices_tone(at / block_size, at % block_size)
+      and -(1 << 31) < @sample(at) < 1 << 31
+  } by {
+    notes.samples_fit(@teeth, @plucks, @start + at / block_size, at % block_size)
+    strands_are_the_sound(self, at)
+  }
+}
+
+proof fn strands_are_the_sound(mixing: Mixer, at: Int) {
+  require mixing.has_arrived(), 0 <= at < stretch_size
+
+  spec time = mixing.start + at / block_size
+  claim mixing.sample(at) == chord(mixing.teeth, mixing.notes, time, at % block_size)
+
+  prove every pluck in mixing.waiting {
+    chord(mixing.teeth, notes_of(mixing.teeth, pluck), time, at % block_size) == 0
+  } by {
+    prove every note in notes_of(mixing.teeth, pluck) {
+      note.tone(mixing.teeth, time, at % block_size) == 0
+    }
+  }
+
+  prove sample_of(mixing.teeth, mixing.waiting, time, at % block_size) == 0
+}
+
+spec fn Mixer.voices_tone(self, block: Int, tap: Int) -> Int {
+  tone_of(@listed, @teeth.motions, @teeth.pairs, block, tap)
+    + tone_of(@stepped, @teeth.motions, @scratch, block, tap)
+}
+
+spec fn Mixer.voices_play(self, playing: [Note]) -> Bool {
+  every block in 0..stretch {
+    every tap in 0..taps {
+      @voices_tone(block, tap) == chord(@teeth, playing, @start + block, tap)
+    }
+  }
 }
 
 fn Mixer.clear_voices(edit self) {
+  claim @is_where(old self) and @voices_play([])
+
   @listed.clear()
   @stepped.clear()
   @scratch.clear()
 }
 
+spec fn Mixer.has_gained(self, before: Mixer, note: Note) -> Bool {
+  @is_where(before) and every block in 0..stretch {
+    every tap in 0..taps {
+      @voices_tone(block, tap)
+        == before.voices_tone(block, tap) + note.tone(@teeth, @start + block, tap)
+    }
+  }
+}
+
 inline fn Mixer.add_voices(edit self, index: Size) {
+  require index < @strands.size
+  claim @has_gained(old self, @notes[index])
+
   strand = @strands[index]
   if @start < strand.listed_before {
     first = u32(strand.pairs_offset + @start)
-    @listed.push(Voice { motion: strand.motion, first, level: strand.level })
+    voice = Voice { motion: strand.motion, first, level: strand.level }
+    proof listed_voice_plays(strand, @teeth, @notes[index], @start, voice)
+    @listed.push(voice)
   } else {
     @add_stepped_voices(index)
   }
 }
 
-// Adds a voice for the part of the stretch before the strand is touched, and one for the rest.
-fn Mixer.add_stepped_voices(edit self, index: Size) {
-  (teeth, start, end) = (@teeth, @start, @start + stretch)
-  edit strand = @strands[index]
-  (mode, level) = (teeth.modes[strand.mode], strand.level)
-
-  (from, to) = (max(start, strand.plucked), min(end, strand.touched))
-  if from < to {
-    first = @scratch.size
-    @stepped.push(Voice { motion: mode.free, first: u32(first), level })
-    @scratch.grow_by(stretch, at_rest)
-    edit pairs = @scratch[first + from - start..first + to - start]
-    if mode.listed_at is some(listed) {
-      pairs.copy_from(teeth.pairs[listed + from - strand.plucked..listed + to - strand.plucked])
-    } else {
-      _ = step(
-        teeth.state_at(mode, from - strand.plucked),
-        teeth.motions[mode.free].turn,
-        edit pairs,
-      )
+proof fn listed_voice_plays(strand: Strand, teeth: Ringing, note: Note, start: Int, voice: Voice) {
+  require strand.is_ready(teeth, note, start), 0 <= start < strand.listed_before
+  require voice.motion == strand.motion, voice.level == strand.level
+  require voice.first == strand.pairs_offset + start
+  claim keep_their_levels([voice], teeth.pairs)
+  claim every block in 0..stretch {
+    every tap in 0..taps {
+      voice.tone(teeth.motions, teeth.pairs, block, tap) == note.tone(teeth, start + block, tap)
     }
   }
 
-  if strand.touched < min(end, strand.until) {
-    turn = teeth.motions[mode.damped].turn
-    if strand.reached is some(reached) and reached.time <= start { strand.began = reached }
-    var moving = strand.began else Moving {
-      time: strand.touched,
-      state: teeth.state_at(mode, strand.touched - strand.plucked),
-    }
+  prove voice.first + stretch <= teeth.pairs.size
 
-    while moving.time < start and moving.state.is_audible() {
-      moving = Moving { time: moving.time + 1, state: moving.state.turned(turn) }
-    }
-
-    if not moving.state.is_audible() {
-      strand.until = moving.time
-      return
-    }
-
-    strand.began = moving
-    first = @scratch.size
-    @stepped.push(Voice { motion: mode.damped, first: u32(first), level })
-    @scratch.grow_by(stretch, at_rest)
-    edit pairs = @scratch[first + moving.time - start..first + min(end, strand.until) - start]
-    strand.reached = Moving {
-      time: moving.time + pairs.size,
-      state: step(moving.state, turn, edit pairs),
-    }
+  is_silent_after(teeth, note, strand.until, start + stretch)
+  prove every i in voice.first..voice.first + stretch {
+    time = start + i - voice.first
+    point_of(teeth.pairs[i]) == note.state(teeth, time).heard()
+      and (time < note.pluck.touched or not note.state(teeth, time).is_audible())
+  } by {
+    ringing.is_heard_for_life(teeth, note.mode, start + i - voice.first - note.pluck.at)
   }
 }
 
-// Fills `pairs` with the states from this one on, for as long as they're audible, and returns the
-// next.
-fn step(first: State, turn: State, edit pairs: [Pair]) -> State {
-  var state = first
-  for edit pair in pairs {
-    if not state.is_audible() { break }
-    pair = state.pair()
-    state = state.turned(turn)
+// Adds a voice for the part of the stretch before the strand is touched, and one for the rest.
+fn Mixer.add_stepped_voices(edit self, index: Size) {
+  require index < @strands.size
+  claim @has_gained(old self, @notes[index])
+
+  teeth = @teeth
+  spec note = @notes[index]
+  edit strand = @strands[index]
+  (mode, level) = (teeth.modes[strand.mode], strand.level)
+  free = strand.free_part(teeth, proof_only(note), @start)
+  damped = strand.damped_part(teeth, proof_only(note), @start)
+  proof parts_play(strand, teeth, note, @start, free, damped)
+  @add_stepped_voice(mode.free, level, free)
+  @add_stepped_voice(mode.damped, level, damped)
+}
+
+spec fn part_tone(part: Pairs?, motions: [Motion], motion: Int, block: Int, tap: Int) -> Int {
+  if part is some(pairs) and 0 <= block < stretch and 0 <= motion < motions.size {
+    motions[motion].tone(point_of(pairs[block]), tap)
+  } else {
+    0
+  }
+}
+
+spec fn stays_within(part: Pairs?, level: Int) -> Bool {
+  level <= group_level
+    and if part is some(pairs) {
+      every pair in pairs { point_of(pair).is_within(level) }
+    } else {
+      true
+    }
+}
+
+proof fn parts_play(
+  strand: Strand,
+  teeth: Ringing,
+  note: Note,
+  start: Int,
+  free: Pairs?,
+  damped: Pairs?,
+) {
+  require strand.is_ready(teeth, note, start)
+  require are_part(free, teeth, note, start, start, strand.touched)
+  require are_part(damped, teeth, note, start, strand.touched, start + stretch)
+
+  spec mode = teeth.modes[note.mode]
+  claim stays_within(free, strand.level) and stays_within(damped, strand.level)
+  claim every block in 0..stretch {
+    every tap in 0..taps {
+      part_tone(free, teeth.motions, mode.free, block, tap)
+          + part_tone(damped, teeth.motions, mode.damped, block, tap)
+        == note.tone(teeth, start + block, tap)
+    }
   }
 
-  state
+  ringing.rest_is_within(strand.level)
+  is_silent_after(teeth, note, strand.until, start + stretch)
+  prove strand.touched == note.pluck.touched or strand.touched == strand.until
+}
+
+fn Mixer.add_stepped_voice(edit self, motion: u32, level: u32, part: Pairs?) {
+  proved require stays_within(part, level)
+  claim @is_where(old self)
+  claim every block in 0..stretch {
+    every tap in 0..taps {
+      @voices_tone(block, tap)
+        == (old self).voices_tone(block, tap) + part_tone(part, @teeth.motions, motion, block, tap)
+    }
+  }
+
+  pairs = part else return
+  proof more_pairs_change_nothing(@stepped, @teeth.motions, @scratch, pairs)
+  @stepped.push(Voice { motion, first: u32(@scratch.size), level })
+  @scratch.extend(pairs)
+}
+
+proof fn more_pairs_change_nothing(
+  voices: [Voice],
+  motions: [Motion],
+  pairs: [Pair],
+  more: [Pair],
+) {
+  require keep_their_levels(voices, pairs)
+  claim keep_their_levels(voices, pairs + more)
+  claim every block in 0..stretch {
+    every tap in 0..taps {
+      tone_of(voices, motions, pairs + more, block, tap)
+        == tone_of(voices, motions, pairs, block, tap)
+    }
+  } by {
+    sum_same(
+      voices,
+      voice => voice.tone(motions, pairs + more, block, tap),
+      voice => voice.tone(motions, pairs, block, tap),
+    )
+  }
 }

@@ -6,6 +6,9 @@ part of mixer
 
 // Returns the stretch's largest sample, ignoring the sign, or `known` if that's larger.
 pub fn Mixer.peak(edit self, known: Size, edit samples: Samples) -> Size {
+  proved require @has_arrived()
+  claim @is_where(old self)
+
   tiles = @tiles_that_might_pass(known)
   if tiles == 0 { return known }
   @mix(edit samples, tiles)
@@ -13,12 +16,16 @@ pub fn Mixer.peak(edit self, known: Size, edit samples: Samples) -> Size {
 }
 
 fn Mixer.tiles_that_might_pass(edit self, known: Size) -> Tiles {
+  claim @is_where(old self)
+
   @clear_voices()
 
   // Any choice here gives the same peak. This one balances the sketch's time against the mixing's.
   quiet = known / (@strands.size + 1)
   var sketched = 0, doubt = 0
   for index in 0..@strands.size {
+    invariant @is_where(old self)
+
     (level, error) = (Int(@strands[index].level), Int(@strands[index].sketch_error))
     if level < quiet or error >= whole_error / 2 {
       doubt += level

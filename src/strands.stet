@@ -1,0 +1,255 @@
+// One mode of one note, as the mixer follows it from stretch to stretch.
+part of mixer
+
+data Moving { time: Size, state: State }
+
+// It rings freely from `plucked`, and is damped from `touched` to `until`.
+type Strand {
+  mode: u32,
+  plucked: Size,
+  touched: Size,  // This is `until` if it dies away first.
+  until: Size,
+
+  // These are all that most stretches need, so they're kept at hand.
+  level: u32 = 0,  // a limit on its samples in this stretch
+  first_level: u32,
+  motion: u32,
+  sketch_error: u32,
+  pairs_offset: Int,   // Adding a time to this gives the place of its state in the ringing's pairs,
+  listed_before: Int,  // for a stretch that starts before this.
+
+  // How far its damped states had been stepped, before and after the last time that it was played.
+  began: Moving? = none,
+  reached: Moving? = none,
+}
+
+// Its numbers are this note's, for the stretch that begins at `start`.
+spec fn Strand.plays(self, teeth: Ringing, note: Note, start: Int) -> Bool {
+  mode = teeth.modes.get(note.mode) else return false
+  (dies, touched) = (note.pluck.at + mode.life, min(note.pluck.touched, note.pluck.ended))
+  @mode == note.mode
+    and @plucked == note.pluck.at
+    and @plucked < min(touched, start + stretch)
+    and @touched == min(touched, dies)
+    and @touched <= @until <= note.pluck.ended
+    and (touched < dies or @until == dies)
+    and not note.state(teeth, @until).is_audible()
+    and @first_level == mode.first_checkpoint
+    and @motion == mode.free
+    and @sketch_error == mode.sketch_error
+    and @pairs_offset == (mode.listed_at else 0) - @plucked
+    and (@listed_before <= 0 or mode.listed_at is not none)
+    and (@listed_before <= max(touched - stretch + 1, 0) or touched >= dies)
+    and @listed_before <= dies
+    and (if @began is some(moving) {
+      moving.time <= max(start, @touched) and @has_passed(teeth, moving)
+    } else {
+      true
+    })
+    and if @reached is some(moving) { @has_passed(teeth, moving) } else { true }
+}
+
+spec fn Strand.has_passed(self, teeth: Ringing, moving: Moving) -> Bool {
+  moving.time >= @touched and moving.state.point() == @damped_state(teeth, moving.time)
+}
+
+spec fn Strand.damped_state(self, teeth: Ringing, time: Int) -> Point {
+  mode = teeth.modes.get(@mode) else return silence()
+  mode.state(teeth.motions, @touched - @plucked)
+    .after(teeth.motions[mode.damped].turn, time - @touched)
+}
+
+// The note stays within `level` for the whole of the stretch that begins at `start`.
+spec fn keeps_level(teeth: Ringing, note: Note, start: Int, level: Int) -> Bool {
+  opaque
+
+  level <= group_level
+    and every time in start..start + stretch { note.state(teeth, time).heard().is_within(level) }
+}
+
+fn Strand.new(pluck: Pluck, index: Size, teeth: Ringing) -> Strand {
+  proved require pluck.at < min(pluck.touched, pluck.ended)
+  claim result.plays(teeth, Note { mode: index, pluck }, pluck.at - stretch + 1)
+
+  mode = teeth.modes[index]
+  (dies, touched) = (pluck.at + mode.life, min(pluck.touched, pluck.ended))
+  listed_before = if touched < dies { touched - stretch + 1 } else { dies }
+  Strand {
+    mode: u32(index),
+    plucked: pluck.at,
+    touched: min(touched, dies),
+    until: if touched < dies { pluck.ended } else { dies },
+    first_level: u32(mode.first_checkpoint),
+    motion: mode.free,
+    sketch_error: u32(mode.sketch_error),
+    pairs_offset: (mode.listed_at else 0) - pluck.at,
+    listed_before: if mode.listed_at is none { 0 } else { listed_before },
+  }
+}
+
+// Returns a limit on its samples from `start` on.
+inline fn Strand.level_at(self, teeth: Ringing, note: ProofOnly<Note>, start: Size) -> u32 {
+  proved require @plays(teeth, note, start)
+  claim keeps_level(teeth, note, start, result)
+
+  age = max(min(start, @touched - 1) - @plucked, 0)
+  proof checkpoint_limits(teeth, note, start, age / stretch)
+  teeth.levels[@first_level + age / stretch]
+}
+
+proof fn checkpoint_limits(teeth: Ringing, note: Note, start: Int, stretches: Int) {
+  require 0 <= note.mode < teeth.modes.size
+
+  spec mode = teeth.modes[note.mode]
+  spec since = note.pluck.at + stretches * stretch
+
+  require 0 <= stretches * stretch < mode.life, since <= max(start, note.pluck.at)
+  require since < min(note.pluck.touched, note.pluck.ended)
+
+  claim mode.first_checkpoint + stretches < teeth.levels.size
+    and keeps_level(teeth, note, start, teeth.levels[mode.first_checkpoint + stretches])
+
+  index = mode.first_checkpoint + stretches
+  prove index < teeth.checkpoints.size
+    and teeth.checkpoints[index].point() == note.state(teeth, since)
+  notes.only_fades(teeth, note, note.pluck.at, since)
+  product_grows(mode.plucked.re, mode.plucked.re, 1 << 30, 1 << 30)
+  prove mode.plucked.point().size_squared() <= 1 << 60
+  prove every time in start..start + stretch {
+    note.state(teeth, time).heard().is_within(teeth.levels[index])
+  } by {
+    if time >= since { notes.only_fades(teeth, note, since, time) }
+    ringing.heard_is_within(note.state(teeth, time), note.state(teeth, since), teeth.levels[index])
+  }
+}
+
+// A state for each block of a stretch.
+type Pairs = [Pair; stretch]
+
+// They're the note's states from `from` to `to`, and at rest in the rest of the stretch.
+spec fn are_part(
+  pairs: Pairs?,
+  teeth: Ringing,
+  note: Note,
+  start: Int,
+  from: Int,
+  to: Int,
+) -> Bool {
+  every block in 0..stretch {
+    pair = if pairs is some(listed) { point_of(listed[block]) } else { silence() }
+    pair
+      == if from <= start + block < to {
+        note.state(teeth, start + block).heard()
+      } else {
+        silence()
+      }
+  }
+}
+
+// Returns the part of the stretch before it's touched, if there is one.
+fn Strand.free_part(self, teeth: Ringing, note: ProofOnly<Note>, start: Size) -> Pairs? {
+  proved require @plays(teeth, note, start)
+  claim are_part(result, teeth, note, start, start, @touched)
+
+  (from, to) = (max(start, @plucked), min(start + stretch, @touched))
+  if from >= to { return none }
+  mode = teeth.modes[@mode]
+  var pairs = [at_rest; stretch]
+  if mode.listed_at is some(listed) {
+    pairs[from - start..to - start].copy_from(
+      teeth.pairs[listed + from - @plucked..listed + to - @plucked]
+    )
+  } else {
+    turn = teeth.motions[mode.free].turn
+    _ = step(teeth.state_at(mode, from - @plucked), turn, edit pairs[from - start..to - start])
+    prove every time in from..to {
+      point_of(pairs[time - start]) == mode.state(teeth.motions, time - @plucked).heard()
+    } by {
+      ringing.goes_on_from(mode.plucked.point(), turn, from - @plucked, time - from)
+    }
+  }
+
+  prove every block in from - start..to - start {
+    point_of(pairs[block]) == note.state(teeth, start + block).heard()
+  }
+
+  pairs
+}
+
+// Returns the rest of the stretch, if it can still be heard then.
+fn Strand.damped_part(edit self, teeth: Ringing, note: ProofOnly<Note>, start: Size) -> Pairs? {
+  proved require @plays(teeth, note, start), start < note.pluck.ended
+  claim @plays(teeth, note, start) and @level == old @level and @touched == old @touched
+  claim are_part(result, teeth, note, start, @touched, start + stretch)
+
+  end = min(start + stretch, @until)
+  proof is_silent_after(teeth, note, @until, start + stretch)
+  if @touched >= end { return none }
+  mode = teeth.modes[@mode]
+  turn = teeth.motions[mode.damped].turn
+  if @reached is some(reached) and reached.time <= start { @began = reached }
+  var moving = @began
+    else Moving { time: @touched, state: teeth.state_at(mode, @touched - @plucked) }
+  while moving.time < start and moving.state.is_audible() {
+    invariant moving.time <= max(start, @touched) and @has_passed(teeth, moving)
+
+    moving = Moving { time: moving.time + 1, state: moving.state.turned(turn) }
+  }
+
+  prove moving.state.point() == note.state(teeth, moving.time)
+  if not moving.state.is_audible() {
+    proof is_silent_after(teeth, note, moving.time, start + stretch)
+    @until = moving.time
+    return none
+  }
+
+  @began = moving
+  var pairs = [at_rest; stretch]
+  reached = step(moving.state, turn, edit pairs[moving.time - start..end - start])
+  prove every time in moving.time..end + 1 {
+    moving.state.point().after(turn, time - moving.time) == @damped_state(teeth, time)
+  } by {
+    untouched = mode.state(teeth.motions, @touched - @plucked)
+    ringing.goes_on_from(untouched, turn, moving.time - @touched, time - moving.time)
+  }
+
+  prove every block in moving.time - start..end - start {
+    point_of(pairs[block]) == note.state(teeth, start + block).heard()
+  }
+
+  @reached = Moving { time: end, state: reached }
+  pairs
+}
+
+proof fn is_silent_after(teeth: Ringing, note: Note, from: Int, to: Int) {
+  require note.pluck.at <= from, note.pluck.at < note.pluck.touched
+  require not note.state(teeth, from).is_audible()
+  claim every time in from..to { not note.state(teeth, time).is_audible() } by {
+    notes.only_fades(teeth, note, from, time)
+  }
+}
+
+// Fills `pairs` with the states from this one on, for as long as they're audible, and returns the
+// next.
+fn step(first: State, turn: State, edit pairs: [Pair]) -> State {
+  proved require every pair in pairs { pair == at_rest }
+  claim result.point() == first.point().after(turn, pairs.size)
+  claim every age, pair in pairs { point_of(pair) == first.point().after(turn, age).heard() }
+
+  var state = first
+  for age in 0..pairs.size {
+    invariant state.point() == first.point().after(turn, age)
+    invariant every i in 0..age { point_of(pairs[i]) == first.point().after(turn, i).heard() }
+    invariant every i in age..pairs.size { pairs[i] == at_rest }
+
+    if not state.is_audible() {
+      prove every later in age..pairs.size + 1 { first.point().after(turn, later) == state.point() }
+      break
+    }
+
+    pairs[age] = state.pair()
+    state = state.turned(turn)
+  }
+
+  state
+}
