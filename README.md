@@ -72,14 +72,22 @@ For every tune and comb, once they've been read:
 - A note is only listed if no tooth of its pitch has room for it beside the pins that were placed. The reason that's recorded for it is the true one.
 - Pins are far enough apart for their tooth to recover at the written tempo, including from one turn to the next, and the box never runs faster than that. As it plays, no pin touches a tooth before its recovery time has passed since the last pluck.
 - Each pin plucks exactly once in each complete turn, however the speed varies.
-- At any step, a heavier load or a weaker spring never makes the box faster.
+- The quick loop that runs between pins takes exactly the steps that single ones would, with the same pull and load. At any step, a heavier load or a weaker spring never makes the box faster.
+- The box always stops, within 50 times the spring's seconds and 21 s more, and every tooth dies away.
+- pins.csv has one row for each pin, in order, which reads back as that pin's number, its tooth's number and its angle to the nearest step. Holes that are drilled at those angles leave every tooth its lift and recovery, to the nanosecond.
+- The passages that the sound is mixed from follow on from each other, and have every pluck of the winding once, on its tooth and in its millisecond, and no other. Every tooth that's plucked is given a sound.
+- Each mixed sample is the exact sum of every audible mode of every pluck in its passage, so no overflow spoils it, even with the largest comb.
+
+These are about runs that don't panic. The teeth's tables come from floating point, so what the proofs need of them is checked on every run: that each mode fades, and that no entry is too large.
 
 ## What's only tested
-- Reading the tune and the comb, and writing the pins, plucks and plays into the four files. That the notes are in order is checked on every run.
+- Reading the tune and the comb. That the notes are in order is checked on every run.
+- Writing pins.svg and report.txt, the pitch, beat and line in pins.csv, and handing its rows to the file.
 - Duplicate teeth with the same recovery take as many notes as any choice could, if their pitch has one silence as long as the recovery plus the lift. Otherwise another choice might place more.
-- The spring and the air brake agree with a floating-point model, chords delay the tune, and the box stops. The quicker loop that runs between pins takes exactly the same steps.
-- The sound is exactly that of a plain version, which steps every audible tooth in every millisecond. It agrees with a floating-point model that drops nothing, to within 70 dB of a pluck.
-- Its peak is 1 dB under full scale. The search for the peak skips what's too quiet to hold it, and that each sample fits in 16 bits is checked as it's written. The mixer's sums have no overflow check, and are tested with the largest comb in unison.
+- The spring and the air brake agree with a floating-point model, and chords delay the tune.
+- Each tooth has the tables of its own pitch and ring, is damped from the moment that a pin touches it, and is heard to its end. The sound is exactly that of a plain version, which steps every audible tooth in every millisecond. It agrees with a floating-point model that drops nothing, to within 70 dB of a pluck.
+- The search for the peak, and the scaling to 1 dB under full scale. That each sample fits in 16 bits is checked as it's written.
+- Sharing the passages among the cores, and putting their bytes in their places in sound.wav.
 - sound.wav is replaced whole or not at all, if the disk fails or the power is cut.
 - The tune and comb files aren't overwritten, which is checked on every run.
 
