@@ -42,9 +42,15 @@ claim comb.max_teeth * pluck_level <= 1 << 30
 pub const sketch_extra_bits = 1
 const sketch_bits = table_bits - headroom_bits + sketch_extra_bits
 
+pub const sketch_size = (1 << sketch_bits) + 1  // its table's 1, with room for rounding
+
 // A sketch's error is measured in these parts of its mode's level.
 pub const whole_error = 1 << error_bits
 const error_bits = 12
+
+// The steps from a block's first sample to its last, over which a sketch's points are spread.
+pub const spans = block_size - 1
+const stray_per_error = spans << (table_bits - error_bits)
 
 // A mode is dropped at 90 dB below a pluck, which is about the last bit of a 16-bit sample.
 const audible = 1 << (state_bits - 15)
@@ -89,6 +95,7 @@ pub type Motion {
 }
   claim @turn.fades()
   claim every row in @waves { is_bounded(row, 1 << table_bits) }
+  claim is_bounded(@sketch, sketch_size)
 
 spec fn is_bounded(row: Row, size: Int) -> Bool {
   every lane in 0..lanes { entry(row, lane).size_squared() <= size * size }
@@ -135,6 +142,7 @@ pub type Ringing {
       and mode.has_pairs(@motions, @pairs)
   }
 
+  claim every mode in @modes { mode.is_sketched(@motions) }
   claim are_levels(@levels, @checkpoints)
   claim @pairs.size >= stretch
     and every i in @pairs.size - stretch..@pairs.size { @pairs[i] == at_rest }
@@ -244,11 +252,14 @@ fn Ringing.add_mode(
   listed_at: Size? = if fits { first } else { none }
   index = u32(@motions.size)
   @motions.extend([free, damped])
+  (free_error, damped_error) = (sketch_error(free), sketch_error(damped))
+  proof more_error_is_safe(free, free_error, max(free_error, damped_error))
+  proof more_error_is_safe(damped, damped_error, max(free_error, damped_error))
   mode = Mode {
     plucked,
     free: index,
     damped: index + 1,
-    sketch_error: sketch_error(hertz, damped_ring),
+    sketch_error: max(free_error, damped_error),
     life,
     first_checkpoint,
     listed_at,
@@ -268,6 +279,7 @@ fn Ringing.add_mode(
       and earlier.has_pairs(@motions, @pairs)
   }
 
+  prove mode.is_sketched(@motions) and every earlier in @modes { earlier.is_sketched(@motions) }
   @modes.push(mode)
 }
 
@@ -346,23 +358,43 @@ fn motion(hertz: F64, ring: F64) -> Motion {
 
   if turn.size_squared() > slowest_fade * slowest_fade { panic("every mode fades") }
   for row in waves { check_bounded(row, 1 << table_bits) }
+  check_bounded(sketch, sketch_size)
   Motion { waves, sketch, turn }
 }
 
-const sketch_gap = F64(block_size - 1) / F64(lanes - 1)
+const sketch_gap = F64(spans) / F64(lanes - 1)
 
 // Returns how far a sample can be from the line between the two points of the sketch around it.
-fn sketch_error(hertz: F64, ring: F64) -> Size {
-  angle = tau * hertz / F64(sample_rate)
-  fade = F64(1000).ln() / (ring * F64(block_size))
+// It's measured on the tables themselves, so it takes in their rounding.
+fn sketch_error(moving: Motion) -> Size {
+  claim moving.strays_within(result)
 
-  // A curve leaves its chord by at most its second derivative times gap^2 / 8.
-  bend = (angle * angle + fade * fade) * sketch_gap * sketch_gap / 8.0
+  var worst = 0
+  for sample in 0..block_size {
+    invariant worst >= 0 and every done in 0..sample { moving.stray(done).size_squared() <= worst }
 
-  // Each table is rounded by up to half a step in both sine and cosine, and the finer one's 1 is a
-  // step short.
-  rounding = 0.71 / F64(1 << sketch_bits) + 2.0 / F64(1 << table_bits)
-  fixed(bend + rounding, error_bits) + 1
+    (re, im) = (stray(moving, sample, 0), stray(moving, sample, 1))
+    prove moving.stray(sample) == Point { re, im }
+    worst = max(worst, re * re + im * im)
+  }
+
+  root = worst.isqrt()
+  error = root / stray_per_error + 1
+  proof product_grows(root + 1, root + 1, error * stray_per_error, error * stray_per_error)
+  error
+}
+
+// `half` is 0 for the sine and 1 for the cosine.
+fn stray(moving: Motion, sample: Size, half: Size) -> Int {
+  require sample < block_size, half < 2
+  claim result == if half == 0 { moving.stray(sample).re } else { moving.stray(sample).im }
+
+  point = min(sample * (lanes - 1) / spans, lanes - 2)
+  past = sample * (lanes - 1) - point * spans
+  line = (spans - past) * Int(moving.sketch[2 * point + half])
+    + past * Int(moving.sketch[2 * point + 2 + half])
+  spans * Int(moving.waves[sample / lanes][2 * (sample % lanes) + half])
+    - (line << (table_bits - sketch_bits))
 }
 
 fn fixed(fraction: F64, bits: Int) -> Int {

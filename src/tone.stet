@@ -97,3 +97,104 @@ pub proof fn sample_is_bounded(motion: Motion, pair: Point, level: Int, tap: Int
 
   pair_dot_is_bounded(pair, entry(motion.waves[tap / lanes], tap % lanes), level, 1 << table_bits)
 }
+
+// A sample lies between this point of the sketch and the next.
+pub spec fn point_before(sample: Int) -> Int { min(sample * (lanes - 1) / spans, lanes - 2) }
+
+// The line between those two points' values, at the sample, times `spans`.
+pub spec fn between(sample: Int, before: Int, after: Int) -> Int {
+  opaque
+
+  past = sample * (lanes - 1) - point_before(sample) * spans
+  (spans - past) * before + past * after
+}
+
+// How far the table is from the sketch's line at this sample, times `spans`.
+spec fn Motion.stray(self, sample: Int) -> Point {
+  if not 0 <= sample < block_size { return Point { re: 0, im: 0 } }
+  exact = entry(@waves[sample / lanes], sample % lanes)
+  (before, after) = (entry(@sketch, point_before(sample)), entry(@sketch, point_before(sample) + 1))
+  Point {
+    re: spans * exact.re - (between(sample, before.re, after.re) << (table_bits - sketch_bits)),
+    im: spans * exact.im - (between(sample, before.im, after.im) << (table_bits - sketch_bits)),
+  }
+}
+
+pub spec fn Motion.strays_within(self, error: Int) -> Bool {
+  opaque
+
+  error >= 0 and every sample in 0..block_size {
+    @stray(sample).size_squared() <= (error * stray_per_error) * (error * stray_per_error)
+  }
+}
+
+spec fn Mode.is_sketched(self, motions: [Motion]) -> Bool {
+  @free < motions.size
+    and @damped < motions.size
+    and motions[@free].strays_within(@sketch_error)
+    and motions[@damped].strays_within(@sketch_error)
+}
+
+proof fn more_error_is_safe(moving: Motion, error: Int, larger: Int) {
+  require moving.strays_within(error), error <= larger
+  claim moving.strays_within(larger)
+
+  product_grows(
+    error * stray_per_error,
+    error * stray_per_error,
+    larger * stray_per_error,
+    larger * stray_per_error,
+  )
+}
+
+// A sample is within `limit` of the line through these two points of a sketch.
+pub spec fn is_near(sample: Int, value: Int, before: Int, after: Int, limit: Int) -> Bool {
+  -2 * spans * limit <= 2 * spans * value - between(sample, before, after) <= 2 * spans * limit
+}
+
+pub proof fn sketch_is_near(moving: Motion, pair: Point, level: Int, error: Int, sample: Int) {
+  require pair.is_within(level), moving.strays_within(error), 0 <= sample < block_size
+
+  spec tap = block_size + point_before(sample)
+  claim is_near(
+    sample,
+    moving.tone(pair, sample),
+    moving.tone(pair, tap),
+    moving.tone(pair, tap + 1),
+    level * error / whole_error + 2,
+  )
+
+  exact = entry(moving.waves[sample / lanes], sample % lanes)
+  (before, after) =
+    (entry(moving.sketch, tap - block_size), entry(moving.sketch, tap - block_size + 1))
+  pair_dot_is_bounded(pair, moving.stray(sample), level, error * stray_per_error)
+  dot_is_linear(pair, exact, before, after, moving.stray(sample), sample)
+  prove moving.tone(pair, tap) == pair.dot(before) and moving.tone(pair, tap + 1) == pair.dot(after)
+  prove moving.tone(pair, sample) == pair.dot(exact) >> headroom_bits
+  mul_nonnegative(level, error)
+}
+
+proof fn dot_is_linear(
+  pair: Point,
+  exact: Point,
+  before: Point,
+  after: Point,
+  off: Point,
+  sample: Int,
+) {
+  require off.re == spans * exact.re - 512 * between(sample, before.re, after.re)
+  require off.im == spans * exact.im - 512 * between(sample, before.im, after.im)
+  claim pair.dot(off)
+    == spans * pair.dot(exact) - 512 * between(sample, pair.dot(before), pair.dot(after))
+
+  prove between(sample, pair.dot(before), pair.dot(after))
+    == pair.re * between(sample, before.re, after.re)
+      + pair.im * between(sample, before.im, after.im)
+}
+
+pub proof fn sketch_is_bounded(moving: Motion, pair: Point, level: Int, tap: Int) {
+  require pair.is_within(level), block_size <= tap < taps
+  claim -level * sketch_size <= 32 * moving.tone(pair, tap) <= level * sketch_size
+
+  pair_dot_is_bounded(pair, entry(moving.sketch, tap - block_size), level, sketch_size)
+}
