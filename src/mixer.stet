@@ -5,7 +5,7 @@ part peaks, strands, sums
 import ./notes { Note, chord, notes_of, sample_of, silence }
 import ./ringing {
   Motion, Pair, Point, Ringing, Row, State, at_rest, block_size, entry, headroom_bits, lanes,
-  point_of, rows, sketch_extra_bits, stretch, taps, whole_error,
+  point_of, rows, sketch_extra_bits, sketch_size, stretch, taps, whole_error,
 }
 import ./score { Pluck, are_in_order, not_yet }
 

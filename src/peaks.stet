@@ -4,10 +4,15 @@
 // the sketch leaves out has a limit, so a tile only has to be mixed if it might hold a new peak.
 part of mixer
 
+// Voices whose levels add up to no more than this can't make a sketch's sums wrap.
+const sketch_level = 32 * ((1 << 31) - 1) / sketch_size
+
 // Returns the stretch's largest sample, ignoring the sign, or `known` if that's larger.
 pub fn Mixer.peak(edit self, known: Size, edit samples: Samples) -> Size {
   proved require @has_arrived()
-  claim @is_where(old self)
+  claim @is_where(old self) and result >= known
+  claim every at in 0..stretch_size { -result <= @sample(at) <= result }
+  claim result == known or any at in 0..stretch_size { @sample(at).abs() == result }
 
   tiles = @tiles_that_might_pass(known)
   if tiles == 0 { return known }
@@ -16,29 +21,244 @@ pub fn Mixer.peak(edit self, known: Size, edit samples: Samples) -> Size {
 }
 
 fn Mixer.tiles_that_might_pass(edit self, known: Size) -> Tiles {
+  proved require @has_arrived()
   claim @is_where(old self)
+  claim every at in 0..stretch_size {
+    has_tile(result, at / tile_size) or -known <= @sample(at) <= known
+  }
 
   @clear_voices()
 
   // Any choice here gives the same peak. This one balances the sketch's time against the mixing's.
   quiet = known / (@strands.size + 1)
   var sketched = 0, doubt = 0
+  proof nothing_is_sketched(self)
   for index in 0..@strands.size {
-    invariant @is_where(old self)
+    invariant @is_where(old self) and @sketches(index, sketched, doubt)
 
     (level, error) = (Int(@strands[index].level), Int(@strands[index].sketch_error))
     if level < quiet or error >= whole_error / 2 {
+      proof leaving_out_adds_doubt(self, index, sketched, doubt)
       doubt += level
     } else {
+      spec before = self
       @add_voices(index)
+      proof sketching_adds_doubt(before, self, index, sketched, doubt)
       sketched += level
-      doubt += level * error / whole_error + 3  // for rounding this, the sample and the sketch
+      doubt += level * error / whole_error + 2  // for rounding this and the sample
     }
   }
 
-  if sketched + doubt <= known { return 0 }
-  if doubt >= known { return all_tiles }
-  passing_tiles(@listed, @stepped, @scratch, @teeth, known - doubt)
+  prove @notes[..@strands.size] == @notes
+  tiles = if sketched + doubt <= known {
+    u8(0)
+  } else if doubt >= known or sketched > sketch_level {
+    all_tiles
+  } else {
+    passing_tiles(@listed, @stepped, @scratch, @teeth, known - doubt)
+  }
+
+  prove every at in 0..stretch_size {
+    has_tile(tiles, at / tile_size) or -known <= @sample(at) <= known
+  } by {
+    strands_are_the_sound(self, at)
+    if not has_tile(tiles, at / tile_size) {
+      quiet_sketch_is_quiet(self, sketched, doubt, known, at / block_size, at % block_size)
+    }
+  }
+
+  tiles
+}
+
+// The voices are a sketch of the first `count` notes. Their levels come to `sketched`, and every
+// sample is within `doubt` of the line through the sketch's points.
+spec fn Mixer.sketches(self, count: Int, sketched: Int, doubt: Int) -> Bool {
+  0 <= count <= @notes.size and sketched >= 0 and doubt >= 0 and every block in 0..stretch {
+    (every tap in 0..block_size { @is_sketched_at(count, sketched, doubt, block, tap) })
+      and every tap in block_size..taps {
+        -sketched * sketch_size <= 32 * @voices_tone(block, tap) <= sketched * sketch_size
+      }
+  }
+}
+
+spec fn Mixer.is_sketched_at(
+  self,
+  count: Int,
+  sketched: Int,
+  doubt: Int,
+  block: Int,
+  tap: Int,
+) -> Bool {
+  opaque
+
+  if not 0 <= count <= @notes.size { return false }
+  value = chord(@teeth, @notes[..count], @start + block, tap)
+  point = block_size + ringing.point_before(tap)
+  -(sketched + doubt) <= value <= sketched + doubt
+    and ringing.is_near(
+      tap,
+      value,
+      @voices_tone(block, point),
+      @voices_tone(block, point + 1),
+      doubt,
+    )
+}
+
+proof fn nothing_is_sketched(mixing: Mixer) {
+  require mixing.voices_play([])
+  claim mixing.sketches(0, 0, 0)
+
+  prove every block in 0..stretch {
+    every tap in 0..block_size { mixing.is_sketched_at(0, 0, 0, block, tap) }
+  } by {
+    point = block_size + ringing.point_before(tap)
+    prove mixing.voices_tone(block, point) == 0 and mixing.voices_tone(block, point + 1) == 0
+    between_adds(tap, 0, 0, 0, 0)
+  }
+}
+
+proof fn leaving_out_adds_doubt(mixing: Mixer, index: Int, sketched: Int, doubt: Int) {
+  require 0 <= index < mixing.strands.size, mixing.sketches(index, sketched, doubt)
+
+  spec more = doubt + mixing.strands[index].level
+  claim mixing.sketches(index + 1, sketched, more)
+
+  prove mixing.notes[..index + 1] == mixing.notes[..index] + [mixing.notes[index]]
+  prove every block in 0..stretch {
+    every tap in 0..block_size { mixing.is_sketched_at(index + 1, sketched, more, block, tap) }
+  } by {
+    prove mixing.is_sketched_at(index, sketched, doubt, block, tap)
+    note_is_near(mixing.teeth, mixing.notes[index], mixing.strands[index], mixing.start, block, tap)
+  }
+}
+
+proof fn sketching_adds_doubt(before: Mixer, after: Mixer, index: Int, sketched: Int, doubt: Int) {
+  require 0 <= index < before.strands.size, before.sketches(index, sketched, doubt)
+  require after.has_gained(before, before.notes[index])
+
+  spec strand = before.strands[index]
+  spec more = doubt + Int(strand.level) * strand.sketch_error / whole_error + 2
+  claim after.sketches(index + 1, sketched + strand.level, more)
+
+  (teeth, note, start) = (before.teeth, before.notes[index], before.start)
+  prove before.notes[..index + 1] == before.notes[..index] + [note]
+  prove every block in 0..stretch {
+    every tap in 0..block_size {
+      after.is_sketched_at(index + 1, sketched + strand.level, more, block, tap)
+    }
+  } by {
+    point = block_size + ringing.point_before(tap)
+    (low, high) =
+      (note.tone(teeth, start + block, point), note.tone(teeth, start + block, point + 1))
+    prove before.is_sketched_at(index, sketched, doubt, block, tap)
+    note_is_near(teeth, note, strand, start, block, tap)
+    prove after.voices_tone(block, point) == before.voices_tone(block, point) + low
+    prove after.voices_tone(block, point + 1) == before.voices_tone(block, point + 1) + high
+    between_adds(
+      tap,
+      before.voices_tone(block, point),
+      before.voices_tone(block, point + 1),
+      low,
+      high,
+    )
+  }
+
+  prove every block in 0..stretch {
+    every tap in block_size..taps {
+      limit = Int(strand.level) * sketch_size
+      -limit <= 32 * note.tone(teeth, start + block, tap) <= limit
+    }
+  } by {
+    pair = note.state(teeth, start + block).heard()
+    ringing.sketch_is_bounded(teeth.motions[teeth.modes[note.mode].free], pair, strand.level, tap)
+    ringing.sketch_is_bounded(teeth.motions[teeth.modes[note.mode].damped], pair, strand.level, tap)
+  }
+}
+
+proof fn note_is_near(
+  teeth: Ringing,
+  note: Note,
+  strand: Strand,
+  start: Int,
+  block: Int,
+  tap: Int,
+) {
+  require strand.is_ready(teeth, note, start), 0 <= block < stretch, 0 <= tap < block_size
+
+  spec time = start + block
+  spec point = block_size + ringing.point_before(tap)
+  claim -Int(strand.level) <= note.tone(teeth, time, tap) <= strand.level
+  claim ringing.is_near(
+    tap,
+    note.tone(teeth, time, tap),
+    note.tone(teeth, time, point),
+    note.tone(teeth, time, point + 1),
+    Int(strand.level) * strand.sketch_error / whole_error + 2,
+  )
+
+  mode = teeth.modes[note.mode]
+  moving = teeth.motions[if time < note.pluck.touched { mode.free } else { mode.damped }]
+  pair = note.state(teeth, time).heard()
+  ringing.sample_is_bounded(moving, pair, strand.level, tap)
+  ringing.sketch_is_near(moving, pair, strand.level, strand.sketch_error, tap)
+}
+
+proof fn between_adds(tap: Int, a: Int, b: Int, more_a: Int, more_b: Int) {
+  claim ringing.between(tap, a + more_a, b + more_b)
+    == ringing.between(tap, a, b) + ringing.between(tap, more_a, more_b)
+}
+
+proof fn between_is_bounded(tap: Int, a: Int, b: Int, limit: Int) {
+  require 0 <= tap < block_size, -limit <= a <= limit, -limit <= b <= limit
+  claim -ringing.spans * limit <= ringing.between(tap, a, b) <= ringing.spans * limit
+
+  past = tap * (lanes - 1) - ringing.point_before(tap) * ringing.spans
+  mul_monotonic(-limit, a, ringing.spans - past)
+  mul_monotonic(a, limit, ringing.spans - past)
+  mul_monotonic(-limit, b, past)
+  mul_monotonic(b, limit, past)
+}
+
+proof fn quiet_sketch_is_quiet(
+  mixing: Mixer,
+  sketched: Int,
+  doubt: Int,
+  known: Int,
+  block: Int,
+  tap: Int,
+) {
+  require 0 <= block < stretch, 0 <= tap < block_size
+  require mixing.is_sketched_at(mixing.notes.size, sketched, doubt, block, tap)
+
+  spec point = block_size + ringing.point_before(tap)
+  spec limit = 2 * (known - doubt) + 1
+
+  require sketched + doubt <= known
+    or (-limit <= mixing.voices_tone(block, point) <= limit
+      and -limit <= mixing.voices_tone(block, point + 1) <= limit)
+
+  claim -known <= chord(mixing.teeth, mixing.notes, mixing.start + block, tap) <= known
+
+  if sketched + doubt > known {
+    between_is_bounded(
+      tap,
+      mixing.voices_tone(block, point),
+      mixing.voices_tone(block, point + 1),
+      limit,
+    )
+  }
+}
+
+spec fn sketch_of(
+  listed: [Voice],
+  stepped: [Voice],
+  scratch: [Pair],
+  teeth: Ringing,
+  block: Int,
+  tap: Int,
+) -> Int {
+  tone_of(listed, teeth.motions, teeth.pairs, block, tap)
+    + tone_of(stepped, teeth.motions, scratch, block, tap)
 }
 
 // Returns the tiles in which the sketch of these voices goes above `limit`.
@@ -49,24 +269,34 @@ simd fn passing_tiles(
   teeth: Ringing,
   limit: Size,
 ) -> Tiles {
-  var tiles: Tiles = 0
-  for block in 0..stretch by 2 * tile {
-    var sums = [[i32(0); lanes]; 2 * tile]
-    add_sketches(listed, teeth.motions, teeth.pairs[block..], edit sums)
-    add_sketches(stepped, teeth.motions, scratch[min(block, scratch.size)..], edit sums)
-    for half in 0..2 {
-      var highs = [i32(0); lanes], lows = [i32(0); lanes]
-      for at in 0..tile {
-        for k in 0..lanes {
-          highs[k] = max(highs[k], sums[half * tile + at][k])
-          lows[k] = min(lows[k], sums[half * tile + at][k])
-        }
-      }
+  proved require every block in 0..stretch {
+    every tap in block_size..taps {
+      -(1 << 31) < sketch_of(listed, stepped, scratch, teeth, block, tap) < 1 << 31
+    }
+  }
 
-      var high = i32(0), low = i32(0)
-      for k in 0..lanes { (low, high) = (min(low, lows[k]), max(high, highs[k])) }
-      if max(Int(high), -Int(low)) >> sketch_extra_bits > limit {
-        tiles |= u8(1) << (block / tile + half)
+  claim are_marked(listed, stepped, scratch, teeth, limit, result, stretch)
+
+  var tiles: Tiles = 0
+  for pass in 0..stretch / (2 * tile) {
+    invariant are_marked(listed, stepped, scratch, teeth, limit, tiles, pass * 2 * tile)
+
+    from = pass * 2 * tile
+    var sums = [[i32(0); lanes]; 2 * tile]
+    add_sketches(listed, teeth.motions, teeth.pairs, from, edit sums)
+    add_sketches(stepped, teeth.motions, scratch, from, edit sums)
+    prove every block in from..from + 2 * tile {
+      every tap in block_size..taps {
+        sums[block - from][tap - block_size]
+          == sketch_of(listed, stepped, scratch, teeth, block, tap)
+      }
+    }
+
+    for half in 0..2 {
+      invariant are_marked(listed, stepped, scratch, teeth, limit, tiles, from + half * tile)
+
+      if largest_in(sums, half * tile) >> sketch_extra_bits > limit {
+        tiles = with_tile(tiles, 2 * pass + half)
       }
     }
   }
@@ -74,26 +304,159 @@ simd fn passing_tiles(
   tiles
 }
 
-// A sketch's table has few enough bits that the largest comb can't make these sums wrap.
+// Up to the block `end`, each tile that isn't one of `tiles` has a sketch that's within `limit`.
+spec fn are_marked(
+  listed: [Voice],
+  stepped: [Voice],
+  scratch: [Pair],
+  teeth: Ringing,
+  limit: Int,
+  tiles: Tiles,
+  end: Int,
+) -> Bool {
+  every block in 0..end {
+    every tap in block_size..taps {
+      has_tile(tiles, block / tile)
+        or -(2 * limit + 1)
+          <= sketch_of(listed, stepped, scratch, teeth, block, tap)
+          <= 2 * limit + 1
+    }
+  }
+}
+
+inline fn with_tile(tiles: Tiles, index: Size) -> Tiles {
+  require index < 8
+  claim every other in 0..8 {
+    has_tile(result, other) == (other == index or has_tile(tiles, other))
+  }
+
+  tiles | (u8(1) << index)
+}
+
+type Sketch = [[i32; lanes]; 2 * tile]
+
+// Returns the largest sum, ignoring the sign, in the tile that begins at the block `from`.
+inline fn largest_in(sums: Sketch, from: Size) -> Int {
+  require from <= tile
+  claim every block in from..from + tile {
+    every k in 0..lanes { -result <= sums[block][k] <= result }
+  }
+
+  var highs = [i32(0); lanes], lows = [i32(0); lanes]
+  for at in 0..tile {
+    invariant every block in from..from + at {
+      every k in 0..lanes { lows[k] <= sums[block][k] <= highs[k] }
+    }
+
+    for k in 0..lanes {
+      invariant every block in from..from + at {
+        every lane in 0..lanes { lows[lane] <= sums[block][lane] <= highs[lane] }
+      }
+
+      invariant every lane in 0..k { lows[lane] <= sums[from + at][lane] <= highs[lane] }
+
+      highs[k] = max(highs[k], sums[from + at][k])
+      lows[k] = min(lows[k], sums[from + at][k])
+    }
+  }
+
+  var high = i32(0), low = i32(0)
+  for k in 0..lanes {
+    invariant every lane in 0..k { low <= lows[lane] and highs[lane] <= high }
+
+    (low, high) = (min(low, lows[k]), max(high, highs[k]))
+  }
+
+  max(Int(high), -Int(low))
+}
+
 inline fn add_sketches(
   voices: [Voice],
   motions: [Motion],
   pairs: [Pair],
-  edit sums: [[i32; lanes]; 2 * tile],
+  from: Size,
+  edit sums: Sketch,
 ) {
-  for voice in voices {
-    sketch = motions[voice.motion].sketch
-    states = pairs[Int(voice.first)..Int(voice.first) + 2 * tile]
-    pairs.prefetch(Int(voice.first) + stretch)
-    for block in 0..2 * tile {
-      state = spread(states[block])
-      for k in 0..lanes { sums[block][k] = sums[block][k] +% wave(state, sketch, k) }
+  claim every block in 0..2 * tile {
+    every k in 0..lanes {
+      are_congruent(
+        sums[block][k],
+        (old sums)[block][k] + tone_of(voices, motions, pairs, from + block, block_size + k),
+      )
+    }
+  }
+
+  for done, voice in voices {
+    invariant every block in 0..2 * tile {
+      every k in 0..lanes {
+        are_congruent(
+          sums[block][k],
+          (old sums)[block][k]
+            + tone_of(voices[..done], motions, pairs, from + block, block_size + k),
+        )
+      }
+    }
+
+    first = Int(voice.first) + from
+    pairs.prefetch(first + stretch)
+    add_sketch(motions[voice.motion], pairs[first..first + 2 * tile], edit sums)
+  }
+}
+
+inline fn add_sketch(motion: Motion, states: [Pair], edit sums: Sketch) {
+  require states.size == 2 * tile
+  claim every block in 0..2 * tile {
+    has_points(motion, states[block], (old sums)[block], sums[block], lanes)
+  }
+
+  for block in 0..2 * tile {
+    invariant every b in 0..block { has_points(motion, states[b], (old sums)[b], sums[b], lanes) }
+    invariant every b in block..2 * tile { sums[b] == (old sums)[b] }
+
+    add_points(motion, states[block], edit sums[block])
+  }
+}
+
+inline fn add_points(motion: Motion, pair: Pair, edit sums: [i32; lanes]) {
+  claim has_points(motion, pair, old sums, sums, lanes)
+
+  state = spread(pair)
+  for k in 0..lanes {
+    invariant has_points(motion, pair, old sums, sums, k)
+
+    prove motion.tone(point_of(pair), block_size + k)
+      == entry(state, k).dot(entry(motion.sketch, k))
+    sums[k] = sums[k] +% wave(state, motion.sketch, k)
+  }
+}
+
+spec fn has_points(
+  motion: Motion,
+  pair: Pair,
+  before: [i32; lanes],
+  after: [i32; lanes],
+  done: Int,
+) -> Bool {
+  every k in 0..lanes {
+    if k < done {
+      are_congruent(after[k], before[k] + motion.tone(point_of(pair), block_size + k))
+    } else {
+      after[k] == before[k]
     }
   }
 }
 
 simd fn peak_of(samples: Samples) -> Size {
+  claim every sample in samples { -result <= sample <= result }
+  claim result == 0 or any sample in samples { Int(sample).abs() == result }
+
   var low = i32(0), high = i32(0)
-  for sample in samples { (low, high) = (min(low, sample), max(high, sample)) }
+  for done, sample in samples {
+    invariant low <= 0 <= high and every i in 0..done { low <= samples[i] <= high }
+    invariant (low == 0 or samples.has(low)) and (high == 0 or samples.has(high))
+
+    (low, high) = (min(low, sample), max(high, sample))
+  }
+
   max(-Int(low), Int(high))
 }
