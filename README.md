@@ -77,6 +77,7 @@ For every tune and comb, once they've been read:
 - pins.csv has one row for each pin, in order, which reads back as that pin's number, its tooth's number and its angle to the nearest step. Holes that are drilled at those angles leave every tooth its lift and recovery, to the nanosecond.
 - The passages that the sound is mixed from follow on from each other, and have every pluck of the winding once, on its tooth and in its millisecond, and no other. Every tooth that's plucked is given a sound.
 - Each mixed sample is the exact sum of every audible mode of every pluck in its passage, so no overflow spoils it, even with the largest comb.
+- The search for the peak misses no sample of a passage, though it mixes very little of it. No sample that's within the peak is scaled beyond 1 dB under full scale.
 
 These are about runs that don't panic. The teeth's tables come from floating point, so what the proofs need of them is checked on every run: that each mode fades, and that no entry is too large.
 
@@ -86,8 +87,7 @@ These are about runs that don't panic. The teeth's tables come from floating poi
 - Duplicate teeth with the same recovery take as many notes as any choice could, if their pitch has one silence as long as the recovery plus the lift. Otherwise another choice might place more.
 - The spring and the air brake agree with a floating-point model, and chords delay the tune.
 - Each tooth has the tables of its own pitch and ring, is damped from the moment that a pin touches it, and is heard to its end. The sound is exactly that of a plain version, which steps every audible tooth in every millisecond. It agrees with a floating-point model that drops nothing, to within 70 dB of a pluck.
-- The search for the peak, and the scaling to 1 dB under full scale. That each sample fits in 16 bits is checked as it's written.
-- Sharing the passages among the cores, and putting their bytes in their places in sound.wav.
+- Sharing the passages among the cores, taking the highest of their peaks, scaling every sample by it, and putting the bytes in their places in sound.wav. So "never clips" is proved up to there, and that each sample fits in 16 bits is still checked as it's written.
 - sound.wav is replaced whole or not at all, if the disk fails or the power is cut.
 - The tune and comb files aren't overwritten, which is checked on every run.
 

@@ -179,3 +179,10 @@ test "the sketch doesn't overflow when the largest comb is plucked in unison" {
   plucks = List.filled_by(comb.max_teeth, tooth => Pluck { tooth, at: 0 })
   expect_no_peak_is_missed(teeth, plucks, 0, stretch)
 }
+
+test "no peak is missed when the largest comb is plucked twice in a stretch, too loud to sketch" {
+  teeth = ringing_of(List.filled(comb.max_teeth, Tooth { pitch: 36, ring: 60_000 }), 80)
+  first = List.filled_by(comb.max_teeth, tooth => Pluck { tooth, at: 0, touched: 20, ended: 30 })
+  second = List.filled_by(comb.max_teeth, tooth => Pluck { tooth, at: 30 })
+  expect_no_peak_is_missed(teeth, first + second, 0, stretch)
+}

@@ -10,6 +10,7 @@ import ./cylinder { Cylinder }
 import ./drive { Seconds }
 import ./mixer { Mixer, Samples, stretch_size }
 import ./movement { Winding }
+import ./notes { sample_of }
 import ./ringing { Ringing, block_size, lanes, sample_rate, stretch }
 import ./score { Passage, Score }
 
@@ -56,17 +57,42 @@ pub fn measure(barrel: Cylinder, teeth: Ringing, spring: Seconds) -> Measured {
     cores.each(cores_for(spring), _ => {
       var samples = [i32(0); stretch_size], peak = 0
       while Passages.next(teeth) is some(passage) {
-        var mixing = Mixer(teeth, passage.plucks)
-        for start in passage.from..passage.to by stretch {
-          mixing.go_to(start)
-          peak = mixing.peak(peak, edit samples)
-        }
-
-        peak = Passages.share_peak(peak)
+        peak = Passages.share_peak(peak_in(passage, teeth, peak, edit samples))
       }
     })
 
     Passages.measured()
+  }
+}
+
+// Returns the passage's largest sample, ignoring the sign, or `known` if that's larger.
+fn peak_in(passage: Passage, teeth: Ringing, known: Size, edit samples: Samples) -> Size {
+  claim result >= known and stays_under(passage, teeth, result, passage.to)
+
+  var mixing = Mixer(teeth, passage.plucks), peak = known, start = passage.from
+  while start < passage.to {
+    invariant identical(mixing.teeth, teeth) and mixing.plucks == passage.plucks
+    invariant mixing.start <= start and peak >= known and stays_under(passage, teeth, peak, start)
+
+    mixing.go_to(start)
+    peak = mixing.peak(peak, edit samples)
+    prove every time in start..start + stretch {
+      every tap in 0..block_size {
+        sample_of(teeth, passage.plucks, time, tap)
+            == mixing.sample((time - start) * block_size + tap)
+          and -peak <= sample_of(teeth, passage.plucks, time, tap) <= peak
+      }
+    }
+
+    start += stretch
+  }
+
+  peak
+}
+
+spec fn stays_under(passage: Passage, teeth: Ringing, peak: Int, end: Int) -> Bool {
+  every time in passage.from..end {
+    every tap in 0..block_size { -peak <= sample_of(teeth, passage.plucks, time, tap) <= peak }
   }
 }
 
@@ -144,7 +170,7 @@ fn write_passage<E>(
   edit buffer: [u8],
   write: fn(Size, [u8]) fails E,
 ) {
-  gain = if peak == 0 { 0 } else { (loudest_sample << gain_bits) / peak }
+  gain = gain_for(peak)
   var mixing = Mixer(teeth, passage.plucks), samples = [i32(0); stretch_size]
   var at = header_size + passage.from * block_size * bytes_per_sample, filled = 0
   for start in passage.from..passage.to by stretch {
@@ -162,6 +188,20 @@ fn write_passage<E>(
   }
 
   write(at, buffer[..filled])
+}
+
+fn gain_for(peak: Size) -> Size {
+  if peak == 0 { 0 } else { (loudest_sample << gain_bits) / peak }
+}
+
+// No sample that's within the peak is scaled beyond 29,200, where 16 bits would clip at 32,767.
+pub proof fn never_clips(sample: i32, peak: Size) {
+  require -peak <= sample <= peak
+  claim -29_200 <= scaled(sample, gain_for(peak)) <= 29_200
+
+  mul_monotonic(sample, peak, gain_for(peak))
+  mul_monotonic(-peak, sample, gain_for(peak))
+  prove peak * gain_for(peak) <= loudest_sample << gain_bits
 }
 
 simd fn encode(samples: Samples, gain: Size, edit bytes: [u8]) {
