@@ -1,6 +1,6 @@
 // Adds up the modes that are audible in a stretch of a passage. No other mode costs any time.
 
-part peaks, strands, sums
+part doubt, peaks, strands, sums
 
 import ./notes { Note, chord, notes_of, sample_of, silence }
 import ./ringing {

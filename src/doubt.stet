@@ -1,0 +1,181 @@
+// Why a sketch and its doubt bound every sample, for the claims. None of this is built.
+part of mixer
+
+// The voices are a sketch of the first `count` notes. Their levels come to `sketched`, and every
+// sample is within `doubt` of the line through the sketch's points.
+spec fn Mixer.sketches(self, count: Int, sketched: Int, doubt: Int) -> Bool {
+  0 <= count <= @notes.size and sketched >= 0 and doubt >= 0 and every block in 0..stretch {
+    (every tap in 0..block_size { @is_sketched_at(count, sketched, doubt, block, tap) })
+      and every tap in block_size..taps {
+        -sketched * sketch_size <= 32 * @voices_tone(block, tap) <= sketched * sketch_size
+      }
+  }
+}
+
+spec fn Mixer.is_sketched_at(
+  self,
+  count: Int,
+  sketched: Int,
+  doubt: Int,
+  block: Int,
+  tap: Int,
+) -> Bool {
+  opaque
+
+  if not 0 <= count <= @notes.size { return false }
+  value = chord(@teeth, @notes[..count], @start + block, tap)
+  point = block_size + ringing.point_before(tap)
+  -(sketched + doubt) <= value <= sketched + doubt
+    and ringing.is_near(
+      tap,
+      value,
+      @voices_tone(block, point),
+      @voices_tone(block, point + 1),
+      doubt,
+    )
+}
+
+proof fn nothing_is_sketched(mixing: Mixer) {
+  require mixing.voices_play([])
+  claim mixing.sketches(0, 0, 0)
+
+  prove every block in 0..stretch {
+    every tap in 0..block_size { mixing.is_sketched_at(0, 0, 0, block, tap) }
+  } by {
+    point = block_size + ringing.point_before(tap)
+    prove mixing.voices_tone(block, point) == 0 and mixing.voices_tone(block, point + 1) == 0
+    between_adds(tap, 0, 0, 0, 0)
+  }
+}
+
+proof fn leaving_out_adds_doubt(mixing: Mixer, index: Int, sketched: Int, doubt: Int) {
+  require 0 <= index < mixing.strands.size, mixing.sketches(index, sketched, doubt)
+
+  spec more = doubt + mixing.strands[index].level
+  claim mixing.sketches(index + 1, sketched, more)
+
+  prove mixing.notes[..index + 1] == mixing.notes[..index] + [mixing.notes[index]]
+  prove every block in 0..stretch {
+    every tap in 0..block_size { mixing.is_sketched_at(index + 1, sketched, more, block, tap) }
+  } by {
+    prove mixing.is_sketched_at(index, sketched, doubt, block, tap)
+    note_is_near(mixing.teeth, mixing.notes[index], mixing.strands[index], mixing.start, block, tap)
+  }
+}
+
+proof fn sketching_adds_doubt(before: Mixer, after: Mixer, index: Int, sketched: Int, doubt: Int) {
+  require 0 <= index < before.strands.size, before.sketches(index, sketched, doubt)
+  require after.has_gained(before, before.notes[index])
+
+  spec strand = before.strands[index]
+  spec more = doubt + Int(strand.level) * strand.sketch_error / whole_error + 2
+  claim after.sketches(index + 1, sketched + strand.level, more)
+
+  (teeth, note, start) = (before.teeth, before.notes[index], before.start)
+  prove before.notes[..index + 1] == before.notes[..index] + [note]
+  prove every block in 0..stretch {
+    every tap in 0..block_size {
+      after.is_sketched_at(index + 1, sketched + strand.level, more, block, tap)
+    }
+  } by {
+    point = block_size + ringing.point_before(tap)
+    (low, high) =
+      (note.tone(teeth, start + block, point), note.tone(teeth, start + block, point + 1))
+    prove before.is_sketched_at(index, sketched, doubt, block, tap)
+    note_is_near(teeth, note, strand, start, block, tap)
+    prove after.voices_tone(block, point) == before.voices_tone(block, point) + low
+    prove after.voices_tone(block, point + 1) == before.voices_tone(block, point + 1) + high
+    between_adds(
+      tap,
+      before.voices_tone(block, point),
+      before.voices_tone(block, point + 1),
+      low,
+      high,
+    )
+  }
+
+  prove every block in 0..stretch {
+    every tap in block_size..taps {
+      limit = Int(strand.level) * sketch_size
+      -limit <= 32 * note.tone(teeth, start + block, tap) <= limit
+    }
+  } by {
+    pair = note.state(teeth, start + block).heard()
+    ringing.sketch_is_bounded(teeth.motions[teeth.modes[note.mode].free], pair, strand.level, tap)
+    ringing.sketch_is_bounded(teeth.motions[teeth.modes[note.mode].damped], pair, strand.level, tap)
+  }
+}
+
+proof fn note_is_near(
+  teeth: Ringing,
+  note: Note,
+  strand: Strand,
+  start: Int,
+  block: Int,
+  tap: Int,
+) {
+  require strand.is_ready(teeth, note, start), 0 <= block < stretch, 0 <= tap < block_size
+
+  spec time = start + block
+  spec point = block_size + ringing.point_before(tap)
+  claim -Int(strand.level) <= note.tone(teeth, time, tap) <= strand.level
+  claim ringing.is_near(
+    tap,
+    note.tone(teeth, time, tap),
+    note.tone(teeth, time, point),
+    note.tone(teeth, time, point + 1),
+    Int(strand.level) * strand.sketch_error / whole_error + 2,
+  )
+
+  mode = teeth.modes[note.mode]
+  moving = teeth.motions[if time < note.pluck.touched { mode.free } else { mode.damped }]
+  pair = note.state(teeth, time).heard()
+  ringing.sample_is_bounded(moving, pair, strand.level, tap)
+  ringing.sketch_is_near(moving, pair, strand.level, strand.sketch_error, tap)
+}
+
+proof fn between_adds(tap: Int, a: Int, b: Int, more_a: Int, more_b: Int) {
+  claim ringing.between(tap, a + more_a, b + more_b)
+    == ringing.between(tap, a, b) + ringing.between(tap, more_a, more_b)
+}
+
+proof fn between_is_bounded(tap: Int, a: Int, b: Int, limit: Int) {
+  require 0 <= tap < block_size, -limit <= a <= limit, -limit <= b <= limit
+  claim -ringing.spans * limit <= ringing.between(tap, a, b) <= ringing.spans * limit
+
+  past = tap * (lanes - 1) - ringing.point_before(tap) * ringing.spans
+  mul_monotonic(-limit, a, ringing.spans - past)
+  mul_monotonic(a, limit, ringing.spans - past)
+  mul_monotonic(-limit, b, past)
+  mul_monotonic(b, limit, past)
+}
+
+proof fn quiet_sketch_is_quiet(
+  mixing: Mixer,
+  sketched: Int,
+  doubt: Int,
+  known: Int,
+  block: Int,
+  tap: Int,
+) {
+  require 0 <= block < stretch, 0 <= tap < block_size
+  require mixing.is_sketched_at(mixing.notes.size, sketched, doubt, block, tap)
+
+  spec point = block_size + ringing.point_before(tap)
+  spec limit = 2 * (known - doubt) + 1
+
+  require sketched + doubt <= known
+    or (-limit <= mixing.voices_tone(block, point) <= limit
+      and -limit <= mixing.voices_tone(block, point + 1) <= limit)
+
+  claim -known <= chord(mixing.teeth, mixing.notes, mixing.start + block, tap) <= known
+
+  if sketched + doubt > known {
+    between_is_bounded(
+      tap,
+      mixing.voices_tone(block, point),
+      mixing.voices_tone(block, point + 1),
+      limit,
+    )
+  }
+}
