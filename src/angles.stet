@@ -47,7 +47,9 @@ pub fn Precision.for_pins(barrel: Cylinder) -> Precision {
     (places, per_degree) = (places + 1, per_degree * 10)
   }
 
-  proof fine_steps_leave_time(barrel, 360 * per_degree)
+  // Rounding takes less than a step off a gap, which is harmless once a step is a nanosecond or
+  // less.
+  prove leaves_time(barrel, 360 * per_degree)
   Precision { places, per_degree }
 }
 
@@ -67,7 +69,6 @@ fn check_gaps(barrel: Cylinder, turn: Int) -> Bool {
 
   var spreads = List<Spread?>.filled(barrel.comb.size, none)
   for index, pin in barrel.pins {
-    invariant spreads.size == barrel.comb.size
     invariant every i in 0..index {
       spreads[barrel.pins[i].tooth] is some(spread)
         and spread.low <= angle_at(barrel, turn, i) <= spread.high
@@ -117,37 +118,4 @@ spec fn are_spaced(barrel: Cylinder, turn: Int, i: Int, j: Int) -> Bool {
   } else {
     true
   }
-}
-
-// Rounding takes less than a step off a gap, which is harmless if a step is at most a nanosecond.
-proof fn fine_steps_leave_time(barrel: Cylinder, turn: Int) {
-  require turn >= barrel.circumference
-  claim leaves_time(barrel, turn)
-
-  prove every i, a in barrel.pins {
-    every j, b in barrel.pins {
-      if a.tooth == b.tooth {
-        apart = nearest_step(b.at, barrel.circumference, turn)
-          + (if i < j { 0 } else { turn })
-          - nearest_step(a.at, barrel.circumference, turn)
-        needed = (barrel.lift + barrel.comb[a.tooth].recovery) * top_speed
-        apart * barrel.circumference > (needed - 1) * turn
-      }
-    }
-  } by {
-    needed = (barrel.lift + barrel.comb[a.tooth].recovery) * top_speed
-    rounding_keeps_gap(a.at, b.at, Int(i >= j), needed, barrel.circumference, turn)
-  }
-}
-
-proof fn rounding_keeps_gap(a: Int, b: Int, laps: Int, gap: Int, circumference: Int, turn: Int) {
-  require a >= 0, b >= 0, turn >= circumference > 0, b + laps * circumference - a >= gap
-
-  spec from = nearest_step(a, circumference, turn)
-  spec to = nearest_step(b, circumference, turn)
-  claim (to + laps * turn - from) * circumference > (gap - 1) * turn
-
-  prove 2 * from * circumference <= 2 * a * turn + circumference
-  prove 2 * to * circumference > 2 * b * turn - circumference
-  mul_monotonic(gap, b + laps * circumference - a, turn)
 }

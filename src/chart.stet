@@ -68,11 +68,6 @@ proof fn splits_back(a: [u8], b: [u8], c: [u8], d: [u8], rest: [u8]) {
   require not a.has(','), not b.has(','), not c.has(','), not d.has(',')
   claim (a + [','] + b + [','] + c + [','] + d + [','] + rest).parts(',')
     == [a, b, c, d] + rest.parts(',')
-
-  parts_join(a, ',', b)
-  parts_join(a + [','] + b, ',', c)
-  parts_join(a + [','] + b + [','] + c, ',', d)
-  parts_join(a + [','] + b + [','] + c + [','] + d, ',', rest)
 }
 
 // Reads an angle that has exactly the precision's places, as a number of its steps.
@@ -87,16 +82,7 @@ fn degrees_text(angle: Int, precision: Precision) -> Text {
   claim steps_in(result, precision) == angle and not result.has(',')
 
   (whole, fraction) = (angle / precision.per_degree, angle % precision.per_degree)
-  proof number_reads_back(whole, 0)
   proof number_reads_back(fraction, precision.places)
-  proof has_few_digits(fraction, precision.places)
   proof parts_join(decimal(whole), '.', zero_padded(fraction, precision.places))
   "{whole}.{fraction.zero_pad(precision.places)}"
-}
-
-proof fn has_few_digits(number: Int, digits: Int) {
-  require digits >= 1, 0 <= number < pow10(digits)
-  claim decimal(number).size <= digits
-
-  if number >= 10 { has_few_digits(number / 10, digits - 1) }
 }

@@ -18,7 +18,6 @@ pub inline fn Divisor.into(self, dividend: Size) -> Int {
   claim result == dividend / @number
 
   if dividend >= @exact_below { return dividend / @number }
-  proof mul_monotonic(dividend, @exact_below, @number)
   proof reciprocal_divides(dividend, @number, @reciprocal)
   Int(u64(dividend).mul_high(@reciprocal))
 }
@@ -30,10 +29,7 @@ proof fn reciprocal_divides(dividend: Int, number: Int, reciprocal: Int) {
 
   (quotient, excess) = (dividend / number, reciprocal * number - (1 << 64))
   prove 0 <= dividend * excess <= dividend * number
-  prove dividend * reciprocal * number == dividend * (1 << 64) + dividend * excess
-  prove quotient * number <= dividend < (quotient + 1) * number
   prove quotient * (1 << 64) <= dividend * reciprocal
-  prove dividend * reciprocal < (quotient + 1) * (1 << 64)
 }
 
 test "it divides exactly, on both sides of a multiple" (dividend: Size, small: u16, scale: u8) {

@@ -44,7 +44,6 @@ proof fn nothing_is_sketched(mixing: Mixer) {
   } by {
     point = block_size + ringing.point_before(tap)
     prove mixing.voices_tone(block, point) == 0 and mixing.voices_tone(block, point + 1) == 0
-    between_adds(tap, 0, 0, 0, 0)
   }
 }
 
@@ -54,7 +53,6 @@ proof fn leaving_out_adds_doubt(mixing: Mixer, index: Int, sketched: Int, doubt:
   spec more = doubt + mixing.strands[index].level
   claim mixing.sketches(index + 1, sketched, more)
 
-  prove mixing.notes[..index + 1] == mixing.notes[..index] + [mixing.notes[index]]
   prove every block in 0..stretch {
     every tap in 0..block_size { mixing.is_sketched_at(index + 1, sketched, more, block, tap) }
   } by {
@@ -81,7 +79,6 @@ proof fn sketching_adds_doubt(before: Mixer, after: Mixer, index: Int, sketched:
     point = block_size + ringing.point_before(tap)
     (low, high) =
       (note.tone(teeth, start + block, point), note.tone(teeth, start + block, point + 1))
-    prove before.is_sketched_at(index, sketched, doubt, block, tap)
     note_is_near(teeth, note, strand, start, block, tap)
     prove after.voices_tone(block, point) == before.voices_tone(block, point) + low
     prove after.voices_tone(block, point + 1) == before.voices_tone(block, point + 1) + high
@@ -102,7 +99,6 @@ proof fn sketching_adds_doubt(before: Mixer, after: Mixer, index: Int, sketched:
   } by {
     pair = note.state(teeth, start + block).heard()
     ringing.sketch_is_bounded(teeth.motions[teeth.modes[note.mode].free], pair, strand.level, tap)
-    ringing.sketch_is_bounded(teeth.motions[teeth.modes[note.mode].damped], pair, strand.level, tap)
   }
 }
 
@@ -139,17 +135,6 @@ proof fn between_adds(tap: Int, a: Int, b: Int, more_a: Int, more_b: Int) {
     == ringing.between(tap, a, b) + ringing.between(tap, more_a, more_b)
 }
 
-proof fn between_is_bounded(tap: Int, a: Int, b: Int, limit: Int) {
-  require 0 <= tap < block_size, -limit <= a <= limit, -limit <= b <= limit
-  claim -ringing.spans * limit <= ringing.between(tap, a, b) <= ringing.spans * limit
-
-  past = tap * (lanes - 1) - ringing.point_before(tap) * ringing.spans
-  mul_monotonic(-limit, a, ringing.spans - past)
-  mul_monotonic(a, limit, ringing.spans - past)
-  mul_monotonic(-limit, b, past)
-  mul_monotonic(b, limit, past)
-}
-
 proof fn quiet_sketch_is_quiet(
   mixing: Mixer,
   sketched: Int,
@@ -169,13 +154,4 @@ proof fn quiet_sketch_is_quiet(
       and -limit <= mixing.voices_tone(block, point + 1) <= limit)
 
   claim -known <= chord(mixing.teeth, mixing.notes, mixing.start + block, tap) <= known
-
-  if sketched + doubt > known {
-    between_is_bounded(
-      tap,
-      mixing.voices_tone(block, point),
-      mixing.voices_tone(block, point + 1),
-      limit,
-    )
-  }
 }

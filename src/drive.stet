@@ -103,7 +103,6 @@ pub proof fn keeps_running_down(before: Progress, spring: Seconds, time: Int, lo
 
   share = before.unwound / (spring * 1000)
   prove if before.unwound >= spring * 1000 * top_speed { share >= full_pull }
-  prove speed_after(before.speed, pull_after(share), load) <= top_speed
 }
 
 // A load of `scale.into(total)`, whose total grows by `slope` for each unit of distance.

@@ -40,22 +40,15 @@ pub proof fn shrinks(state: Point, turn: State) {
   claim state.turned(turn).size_squared() < state.size_squared()
 
   (re, im) = (state.re * turn.re - state.im * turn.im, state.re * turn.im + state.im * turn.re)
-  prove re * re + im * im == state.size_squared() * turn.point().size_squared()
   mul_monotonic(turn.point().size_squared(), slowest_fade * slowest_fade, state.size_squared())
   rounding_adds_little(re, re >> state_bits)
   rounding_adds_little(im, im >> state_bits)
-  prove state.turned(turn).size_squared()
-    == (re >> state_bits) * (re >> state_bits) + (im >> state_bits) * (im >> state_bits)
 }
 
 // (x - e)^2 is at most (1 + 1/n) x^2 + (1 + n) e^2, here with n = 2^14.
 proof fn rounding_adds_little(exact: Int, rounded: Int) {
   require 0 <= exact - rounded * (1 << 30) < 1 << 30
   claim rounded * rounded * (1 << 74) <= 16_385 * (exact * exact + (1 << 74))
-
-  error = exact - rounded * (1 << 30)
-  prove rounded * rounded * (1 << 74) + (exact + 16_384 * error) * (exact + 16_384 * error)
-    == 16_385 * (exact * exact + 16_384 * (error * error))
 }
 
 pub proof fn never_grows(state: Point, turn: State, time: Int, later: Int) {
@@ -131,11 +124,7 @@ pub proof fn is_heard_for_life(teeth: Ringing, index: Int, age: Int) {
   claim mode.state(teeth.motions, age).is_audible() == (0 <= age < mode.life)
 
   turn = teeth.motions[mode.free].turn
-  if age < mode.life {
-    never_grows(mode.plucked.point(), turn, age, mode.life - 1)
-  } else {
-    never_grows(mode.plucked.point(), turn, mode.life, age)
-  }
+  if age < mode.life { never_grows(mode.plucked.point(), turn, age, mode.life - 1) }
 }
 
 spec fn lists_checkpoints(

@@ -101,12 +101,9 @@ pub fn Mixer.go_to(edit self, start: Size) {
   @start = start
   while @waiting.first() is some(pluck) and pluck.at < start + stretch {
     invariant are_in_order(@waiting) and all_play(@strands, @notes, @teeth, start)
-    invariant make_up(@teeth, @notes, @waiting, @plucks, start)
 
-    spec before = @notes
     add_strands(edit @strands, @notes, pluck, @teeth, start)
     @notes = proof_only(@notes + notes_of(@teeth, pluck))
-    proof taking_up_keeps_sound(@teeth, before, @waiting, @plucks, start)
     @waiting = @waiting[1..]
   }
 
@@ -155,17 +152,6 @@ fn add_strands(
 
     strands.push(Strand(pluck, index, teeth))
   }
-}
-
-proof fn taking_up_keeps_sound(
-  teeth: Ringing,
-  playing: [Note],
-  waiting: [Pluck],
-  all: [Pluck],
-  start: Int,
-) {
-  require waiting.size > 0, make_up(teeth, playing, waiting, all, start)
-  claim make_up(teeth, playing + notes_of(teeth, waiting[0]), waiting[1..], all, start)
 }
 
 proof fn dropping_keeps_sound(
@@ -219,13 +205,7 @@ proof fn strands_are_the_sound(mixing: Mixer, at: Int) {
 
   prove every pluck in mixing.waiting {
     chord(mixing.teeth, notes_of(mixing.teeth, pluck), time, at % block_size) == 0
-  } by {
-    prove every note in notes_of(mixing.teeth, pluck) {
-      note.tone(mixing.teeth, time, at % block_size) == 0
-    }
   }
-
-  prove sample_of(mixing.teeth, mixing.waiting, time, at % block_size) == 0
 }
 
 spec fn Mixer.voices_tone(self, block: Int, tap: Int) -> Int {
@@ -284,9 +264,6 @@ proof fn listed_voice_plays(strand: Strand, teeth: Ringing, note: Note, start: I
     }
   }
 
-  prove voice.first + stretch <= teeth.pairs.size
-
-  is_silent_after(teeth, note, strand.until, start + stretch)
   prove every i in voice.first..voice.first + stretch {
     time = start + i - voice.first
     point_of(teeth.pairs[i]) == note.state(teeth, time).heard()
@@ -351,9 +328,7 @@ proof fn parts_play(
     }
   }
 
-  ringing.rest_is_within(strand.level)
   is_silent_after(teeth, note, strand.until, start + stretch)
-  prove strand.touched == note.pluck.touched or strand.touched == strand.until
 }
 
 fn Mixer.add_stepped_voice(edit self, motion: u32, level: u32, part: Pairs?) {
@@ -367,29 +342,6 @@ fn Mixer.add_stepped_voice(edit self, motion: u32, level: u32, part: Pairs?) {
   }
 
   pairs = part else return
-  proof more_pairs_change_nothing(@stepped, @teeth.motions, @scratch, pairs)
   @stepped.push(Voice { motion, first: u32(@scratch.size), level })
   @scratch.extend(pairs)
-}
-
-proof fn more_pairs_change_nothing(
-  voices: [Voice],
-  motions: [Motion],
-  pairs: [Pair],
-  more: [Pair],
-) {
-  require keep_their_levels(voices, pairs)
-  claim keep_their_levels(voices, pairs + more)
-  claim every block in 0..stretch {
-    every tap in 0..taps {
-      tone_of(voices, motions, pairs + more, block, tap)
-        == tone_of(voices, motions, pairs, block, tap)
-    }
-  } by {
-    sum_same(
-      voices,
-      voice => voice.tone(motions, pairs + more, block, tap),
-      voice => voice.tone(motions, pairs, block, tap),
-    )
-  }
 }

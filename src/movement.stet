@@ -235,9 +235,6 @@ proof fn only_lifting_pins_push(barrel: Cylinder, lifting: Span, position: Int) 
   claim total_push(barrel, position)
     == lifted_push(barrel, barrel.pins[lifting.from..lifting.to], position)
 
-  prove barrel.pins[..lifting.from].sum(pin => push(barrel, pin, position)) == 0
-  prove barrel.pins[lifting.to..].sum(pin => push(barrel, pin, position)) == 0
-
   sum_same(
     barrel.pins[lifting.from..lifting.to],
     pin => push(barrel, pin, position),
@@ -263,8 +260,6 @@ pub fn teeth_heard(barrel: Cylinder, spring: Seconds) -> List<Bool> {
   var unheard = Set.of(barrel.pins.map(pin => pin.tooth)), movement = Movement(barrel, spring)
   var heard = List.filled(barrel.comb.size, false)
   while not unheard.is_empty() {
-    invariant movement.power.spring == spring and movement.barrel == barrel
-    invariant heard.size == barrel.comb.size
     invariant every pin in barrel.pins { heard[pin.tooth] or unheard.has(pin.tooth) }
     invariant every tooth, is_heard in heard {
       is_heard == any time in 0..movement.time { is_plucked(barrel, spring, tooth, time) }
@@ -279,8 +274,6 @@ pub fn teeth_heard(barrel: Cylinder, spring: Seconds) -> List<Bool> {
     }
 
     for done, pin in barrel.pins[step.plucked.from..step.plucked.to] {
-      invariant heard.size == barrel.comb.size
-      invariant every other in barrel.pins { heard[other.tooth] or unheard.has(other.tooth) }
       invariant every tooth, is_heard in heard {
         is_heard
           == (before[tooth] or any i in step.plucked.from..step.plucked.from + done {
@@ -290,10 +283,6 @@ pub fn teeth_heard(barrel: Cylinder, spring: Seconds) -> List<Bool> {
 
       if not heard[pin.tooth] { _ = unheard.swap_remove(pin.tooth) }
       heard[pin.tooth] = true
-    }
-
-    prove every tooth, is_heard in heard {
-      is_heard == (before[tooth] or is_plucked(barrel, spring, tooth, now))
     }
 
     movement.run_quietly(10_000)

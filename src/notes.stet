@@ -121,8 +121,6 @@ proof fn note_is_bounded(teeth: Ringing, note: Note, time: Int, tap: Int) {
   claim -level <= note.tone(teeth, time, tap) <= level
 
   only_fades(teeth, note, note.pluck.at, time)
-  size = (level - 47) << headroom_bits
-  product_grows(mode.plucked.re + 1, mode.plucked.re + 1, size, size)
   ringing.heard_is_within(note.state(teeth, time), mode.plucked.point(), level)
   motion = if time < note.pluck.touched { mode.free } else { mode.damped }
   ringing.sample_is_bounded(teeth.motions[motion], note.state(teeth, time).heard(), level, tap)

@@ -34,6 +34,7 @@ fn Mixer.tiles_that_might_pass(edit self, known: Size) -> Tiles {
   var sketched = 0, doubt = 0
   proof nothing_is_sketched(self)
   for index in 0..@strands.size {
+    // Each note so far is either in the sketch or allowed for in the doubt.
     invariant @is_where(old self) and @sketches(index, sketched, doubt)
 
     (level, error) = (Int(@strands[index].level), Int(@strands[index].sketch_error))
@@ -49,7 +50,6 @@ fn Mixer.tiles_that_might_pass(edit self, known: Size) -> Tiles {
     }
   }
 
-  prove @notes[..@strands.size] == @notes
   tiles = if sketched + doubt <= known {
     u8(0)
   } else if doubt >= known or sketched > sketch_level {
@@ -100,18 +100,10 @@ simd fn passing_tiles(
 
   var tiles: Tiles = 0
   for pass in 0..stretch / (2 * tile) {
-    invariant are_marked(listed, stepped, scratch, teeth, limit, tiles, pass * 2 * tile)
-
     from = pass * 2 * tile
     var sums = [[i32(0); lanes]; 2 * tile]
     add_sketches(listed, teeth.motions, teeth.pairs, from, edit sums)
     add_sketches(stepped, teeth.motions, scratch, from, edit sums)
-    prove every block in from..from + 2 * tile {
-      every tap in block_size..taps {
-        sums[block - from][tap - block_size]
-          == sketch_of(listed, stepped, scratch, teeth, block, tap)
-      }
-    }
 
     for half in 0..2 {
       invariant are_marked(listed, stepped, scratch, teeth, limit, tiles, from + half * tile)
@@ -170,23 +162,13 @@ inline fn largest_in(sums: Sketch, from: Size) -> Int {
     }
 
     for k in 0..lanes {
-      invariant every block in from..from + at {
-        every lane in 0..lanes { lows[lane] <= sums[block][lane] <= highs[lane] }
-      }
-
-      invariant every lane in 0..k { lows[lane] <= sums[from + at][lane] <= highs[lane] }
-
       highs[k] = max(highs[k], sums[from + at][k])
       lows[k] = min(lows[k], sums[from + at][k])
     }
   }
 
   var high = i32(0), low = i32(0)
-  for k in 0..lanes {
-    invariant every lane in 0..k { low <= lows[lane] and highs[lane] <= high }
-
-    (low, high) = (min(low, lows[k]), max(high, highs[k]))
-  }
+  for k in 0..lanes { (low, high) = (min(low, lows[k]), max(high, highs[k])) }
 
   max(Int(high), -Int(low))
 }
@@ -230,12 +212,7 @@ inline fn add_sketch(motion: Motion, states: [Pair], edit sums: Sketch) {
     has_points(motion, states[block], (old sums)[block], sums[block], lanes)
   }
 
-  for block in 0..2 * tile {
-    invariant every b in 0..block { has_points(motion, states[b], (old sums)[b], sums[b], lanes) }
-    invariant every b in block..2 * tile { sums[b] == (old sums)[b] }
-
-    add_points(motion, states[block], edit sums[block])
-  }
+  for block in 0..2 * tile { add_points(motion, states[block], edit sums[block]) }
 }
 
 inline fn add_points(motion: Motion, pair: Pair, edit sums: [i32; lanes]) {
@@ -243,8 +220,6 @@ inline fn add_points(motion: Motion, pair: Pair, edit sums: [i32; lanes]) {
 
   state = spread(pair)
   for k in 0..lanes {
-    invariant has_points(motion, pair, old sums, sums, k)
-
     prove motion.tone(point_of(pair), block_size + k)
       == entry(state, k).dot(entry(motion.sketch, k))
     sums[k] = sums[k] +% wave(state, motion.sketch, k)
@@ -272,12 +247,7 @@ simd fn peak_of(samples: Samples) -> Size {
   claim result == 0 or any sample in samples { Int(sample).abs() == result }
 
   var low = i32(0), high = i32(0)
-  for done, sample in samples {
-    invariant low <= 0 <= high and every i in 0..done { low <= samples[i] <= high }
-    invariant (low == 0 or samples.has(low)) and (high == 0 or samples.has(high))
-
-    (low, high) = (min(low, sample), max(high, sample))
-  }
+  for sample in samples { (low, high) = (min(low, sample), max(high, sample)) }
 
   max(-Int(low), Int(high))
 }

@@ -105,8 +105,6 @@ fn check_bounded(row: Row, size: u16) {
   claim is_bounded(row, size)
 
   for lane in 0..lanes {
-    invariant every done in 0..lane { entry(row, done).size_squared() <= size * size }
-
     (sine, cosine) = (Int(row[2 * lane]), Int(row[2 * lane + 1]))
     if sine * sine + cosine * cosine > Int(size) * size { panic("a table is no larger than 1") }
   }
@@ -190,7 +188,6 @@ pub fn Ringing.of_teeth(
   var known = Map<(Int, Int), List<Size>>()
   for index, tooth in teeth {
     invariant ringing.modes_of_tooth.size == index
-    invariant every i, modes in ringing.modes_of_tooth { is_used.get(i) == not modes.is_empty() }
     invariant every _, modes in known {
       not modes.is_empty() and are_partials(modes, ringing.modes)
     }
@@ -217,9 +214,6 @@ fn Ringing.add_tooth(edit self, tooth: Tooth, lift: Milliseconds, max_listed: Si
 
   var added = List<Size>()
   for rank, partial in Partial.all {
-    invariant added.size == rank and are_partials(added, @modes)
-    invariant (old @modes).is_prefix_of(@modes) and @modes_of_tooth == old @modes_of_tooth
-
     hertz = pitch.hertz(tooth.pitch) * partial.ratio
     if rank > 0 and hertz > highest_audible_hertz { break }
     ring = F64(tooth.ring) / partial.fades_faster
@@ -265,11 +259,7 @@ fn Ringing.add_mode(
     listed_at,
   }
 
-  prove every age in life..life + stretch {
-    not plucked.point().after(free.turn, age).is_audible()
-  } by {
-    never_grows(plucked.point(), free.turn, life, age)
-  }
+  prove every age in life..life + stretch { not plucked.point().after(free.turn, age).is_audible() }
 
   prove mode.has_life(@motions) and mode.has_checkpoints(@motions, @checkpoints)
   prove mode.has_pairs(@motions, @pairs)
@@ -279,7 +269,6 @@ fn Ringing.add_mode(
       and earlier.has_pairs(@motions, @pairs)
   }
 
-  prove mode.is_sketched(@motions) and every earlier in @modes { earlier.is_sketched(@motions) }
   @modes.push(mode)
 }
 
@@ -374,13 +363,11 @@ fn sketch_error(moving: Motion) -> Size {
     invariant worst >= 0 and every done in 0..sample { moving.stray(done).size_squared() <= worst }
 
     (re, im) = (stray(moving, sample, 0), stray(moving, sample, 1))
-    prove moving.stray(sample) == Point { re, im }
     worst = max(worst, re * re + im * im)
   }
 
   root = worst.isqrt()
   error = root / stray_per_error + 1
-  proof product_grows(root + 1, root + 1, error * stray_per_error, error * stray_per_error)
   error
 }
 
@@ -436,8 +423,6 @@ fn State.level(self) -> u32 {
   claim @point().size_squared() > 1 << 60 or result <= pluck_level + 48
 
   size = @size_squared().isqrt()
-  proof product_grows(size + 1, size + 1, ((size >> 10) + 1) << 10, ((size >> 10) + 1) << 10)
-  proof product_grows((1 << 30) + 1, (1 << 30) + 1, size, size)
   u32((size >> headroom_bits) + 48)
 }
 

@@ -129,7 +129,6 @@ pub fn Score.next(edit self, teeth: Ringing) -> Passage? {
   var ledger = Ledger(replace(edit @carried, []), @turning.barrel.comb.size)
   var to = from + longest_passage
   while @end is none and @turning.time < to {
-    invariant @turning.barrel == barrel and @turning.power.spring == spring and @time == from
     invariant ledger.latest.size == barrel.comb.size and from < to and @turning.time <= to
     invariant if @end is some(end) {
       @turning.power.is_stuck() and max(from, @turning.time) <= end
@@ -137,7 +136,6 @@ pub fn Score.next(edit self, teeth: Ringing) -> Passage? {
       from <= @turning.time
     }
 
-    invariant @end == old @end
     invariant invents_none(ledger.plucks, barrel, spring, @turning.time)
     invariant loses_none(ledger.plucks, barrel, spring, from, @turning.time)
 
@@ -188,14 +186,7 @@ fn Ledger.new(take carried: List<Pluck>, teeth: Size) -> Ledger {
   claim result.plucks == carried and result.latest.size == teeth
 
   var latest = List<Size?>.filled(teeth, none)
-  for index, pluck in carried {
-    invariant latest.size == teeth and every i in 0..index { latest[carried[i].tooth] == i }
-    invariant every tooth, found in latest {
-      if found is some(i) { i < index and carried[i].tooth == tooth }
-    }
-
-    latest[pluck.tooth] = index
-  }
+  for index, pluck in carried { latest[pluck.tooth] = index }
 
   Ledger { plucks: carried, latest }
 }
@@ -216,7 +207,6 @@ fn Ledger.record(edit self, barrel: Cylinder, spring: Seconds, step: Step, now: 
   }
 
   for pin in barrel.pins[step.touched.from..step.touched.to] {
-    invariant @latest == old @latest and @plucks.size == old @plucks.size
     invariant keeps(old @plucks, @plucks) and invents_none(@plucks, barrel, spring, now)
 
     if @latest[pin.tooth] is some(index) { @plucks[index].touched = now }
@@ -225,7 +215,6 @@ fn Ledger.record(edit self, barrel: Cylinder, spring: Seconds, step: Step, now: 
   spec first = @plucks.size
   for done, pin in barrel.pins[step.plucked.from..step.plucked.to] {
     invariant @latest.size == barrel.comb.size and @plucks.size == first + done
-    invariant keeps(old @plucks, @plucks) and invents_none(@plucks, barrel, spring, now + 1)
     invariant every i in first..first + done {
       @plucks[i].at == now and @plucks[i].tooth == barrel.pins[step.plucked.from + i - first].tooth
     }
@@ -237,10 +226,6 @@ fn Ledger.record(edit self, barrel: Cylinder, spring: Seconds, step: Step, now: 
     }
 
     @pluck(pin.tooth, now)
-  }
-
-  prove every i in step.plucked.from..step.plucked.to {
-    @plucks[first + i - step.plucked.from].tooth == barrel.pins[i].tooth
   }
 }
 
@@ -271,13 +256,6 @@ fn Ledger.ringing(self) -> List<Pluck> {
   claim every pluck in result { pluck.ended == not_yet and @plucks.has(pluck) }
   claim every pluck in @plucks {
     any last in result { last.tooth == pluck.tooth and last.at >= pluck.at }
-  }
-
-  prove every pluck in @plucks {
-    @latest[pluck.tooth] is some(last)
-      and @plucks[last].ended == not_yet
-      and @plucks[last].tooth == pluck.tooth
-      and @plucks[last].at >= pluck.at
   }
 
   @plucks.filter(pluck => pluck.ended == not_yet)

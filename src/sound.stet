@@ -71,9 +71,6 @@ fn peak_in(passage: Passage, teeth: Ringing, known: Size, edit samples: Samples)
 
   var mixing = Mixer(teeth, passage.plucks), peak = known, start = passage.from
   while start < passage.to {
-    invariant identical(mixing.teeth, teeth) and mixing.plucks == passage.plucks
-    invariant mixing.start <= start and peak >= known and stays_under(passage, teeth, peak, start)
-
     mixing.go_to(start)
     peak = mixing.peak(peak, edit samples)
     prove every time in start..start + stretch {
@@ -198,10 +195,6 @@ fn gain_for(peak: Size) -> Size {
 pub proof fn never_clips(sample: i32, peak: Size) {
   require -peak <= sample <= peak
   claim -29_200 <= scaled(sample, gain_for(peak)) <= 29_200
-
-  mul_monotonic(sample, peak, gain_for(peak))
-  mul_monotonic(-peak, sample, gain_for(peak))
-  prove peak * gain_for(peak) <= loudest_sample << gain_bits
 }
 
 simd fn encode(samples: Samples, gain: Size, edit bytes: [u8]) {

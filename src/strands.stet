@@ -110,11 +110,8 @@ proof fn checkpoint_limits(teeth: Ringing, note: Note, start: Int, stretches: In
     and keeps_level(teeth, note, start, teeth.levels[mode.first_checkpoint + stretches])
 
   index = mode.first_checkpoint + stretches
-  prove index < teeth.checkpoints.size
-    and teeth.checkpoints[index].point() == note.state(teeth, since)
   notes.only_fades(teeth, note, note.pluck.at, since)
   product_grows(mode.plucked.re, mode.plucked.re, 1 << 30, 1 << 30)
-  prove mode.plucked.point().size_squared() <= 1 << 60
   prove every time in start..start + stretch {
     note.state(teeth, time).heard().is_within(teeth.levels[index])
   } by {
@@ -169,10 +166,6 @@ fn Strand.free_part(self, teeth: Ringing, note: ProofOnly<Note>, start: Size) ->
     }
   }
 
-  prove every block in from - start..to - start {
-    point_of(pairs[block]) == note.state(teeth, start + block).heard()
-  }
-
   pairs
 }
 
@@ -224,9 +217,7 @@ fn Strand.damped_part(edit self, teeth: Ringing, note: ProofOnly<Note>, start: S
 proof fn is_silent_after(teeth: Ringing, note: Note, from: Int, to: Int) {
   require note.pluck.at <= from, note.pluck.at < note.pluck.touched
   require not note.state(teeth, from).is_audible()
-  claim every time in from..to { not note.state(teeth, time).is_audible() } by {
-    notes.only_fades(teeth, note, from, time)
-  }
+  claim every time in from..to { not note.state(teeth, time).is_audible() }
 }
 
 // Fills `pairs` with the states from this one on, for as long as they're audible, and returns the
@@ -239,8 +230,6 @@ fn step(first: State, turn: State, edit pairs: [Pair]) -> State {
   var state = first
   for age in 0..pairs.size {
     invariant state.point() == first.point().after(turn, age)
-    invariant every i in 0..age { point_of(pairs[i]) == first.point().after(turn, i).heard() }
-    invariant every i in age..pairs.size { pairs[i] == at_rest }
 
     if not state.is_audible() {
       prove every later in age..pairs.size + 1 { first.point().after(turn, later) == state.point() }

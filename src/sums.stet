@@ -49,7 +49,6 @@ simd fn add_all(
 
   var from = 0
   while from < voices.size {
-    invariant 0 <= from <= voices.size
     invariant every at in 0..stretch_size {
       has_added(voices[..from], motions, pairs, tiles, at, (old samples)[at], samples[at])
     }
@@ -75,12 +74,6 @@ simd fn add_all(
       if (tiles >> index) & 1 == 0 { continue }
       edit blocks = samples[index * tile_size..(index + 1) * tile_size]
       add_group(voices[from..to], motions, pairs, index * tile, edit blocks)
-    }
-
-    prove every at in 0..stretch_size {
-      tone_of(voices[..to], motions, pairs, at / block_size, at % block_size)
-        == tone_of(voices[..from], motions, pairs, at / block_size, at % block_size)
-          + tone_of(voices[from..to], motions, pairs, at / block_size, at % block_size)
     }
 
     from = to
@@ -174,18 +167,7 @@ inline fn add_voice(motion: Motion, states: [Pair], edit sums: Sums) {
     }
   }
 
-  for block in 0..tile {
-    invariant every b in block..tile { sums[b] == (old sums)[b] }
-    invariant every b in 0..block {
-      every row in 0..rows {
-        every k in 0..lanes {
-          is_added(motion, states[b], row * lanes + k, (old sums)[b][row][k], sums[b][row][k])
-        }
-      }
-    }
-
-    add_block(motion, states[block], edit sums[block])
-  }
+  for block in 0..tile { add_block(motion, states[block], edit sums[block]) }
 }
 
 inline fn add_block(motion: Motion, pair: Pair, edit sums: [[i32; lanes]; rows]) {
@@ -198,25 +180,17 @@ inline fn add_block(motion: Motion, pair: Pair, edit sums: [[i32; lanes]; rows])
   state = spread(pair)
   for row in 0..rows {
     invariant every r in row..rows { sums[r] == (old sums)[r] }
-    invariant every r in 0..row {
-      every k in 0..lanes {
-        is_added(motion, pair, r * lanes + k, (old sums)[r][k], sums[r][k])
-      }
-    }
 
     spec before = sums
     for k in 0..lanes {
-      invariant every r in 0..rows { r == row or sums[r] == before[r] }
       invariant every lane in k..lanes { sums[row][lane] == before[row][lane] }
       invariant every lane in 0..k {
         is_added(motion, pair, row * lanes + lane, before[row][lane], sums[row][lane])
       }
 
       sum = sums[row][k] +% wave(state, motion.waves[row], k)
-      prove entry(state, k) == point_of(pair)
       prove motion.tone(point_of(pair), row * lanes + k)
         == point_of(pair).dot(entry(motion.waves[row], k)) >> headroom_bits
-      prove sum & -(1 << headroom_bits) == (sum >> headroom_bits) * (1 << headroom_bits)
       sums[row][k] = sum & -(1 << headroom_bits)
     }
   }
@@ -237,13 +211,8 @@ inline fn add_sums(sums: Sums, edit samples: [i32]) {
     invariant has_sums(sums, old samples, samples, block * block_size)
 
     for row in 0..rows {
-      invariant has_sums(sums, old samples, samples, block * block_size + row * lanes)
-
       for k in 0..lanes {
-        invariant has_sums(sums, old samples, samples, block * block_size + row * lanes + k)
-
         at = block * block_size + row * lanes + k
-        prove sum_at(sums, at) == sums[block][row][k] >> headroom_bits
         samples[at] = samples[at] +% (sums[block][row][k] >> headroom_bits)
       }
     }

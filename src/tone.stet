@@ -50,11 +50,7 @@ pub proof fn heard_is_within(state: Point, larger: Point, level: Int) {
   if state.is_audible() {
     (pair, size) = (state.heard(), (level - 47) << headroom_bits)
     cut = Point { re: state.re - (pair.re << 15), im: state.im - (pair.im << 15) }
-    product_grows(cut.re, cut.re, 1 << 15, 1 << 15)
-    product_grows(cut.im, cut.im, 1 << 15, 1 << 15)
     dot_is_bounded(state, cut, size, 47 << headroom_bits)
-    prove pair.size_squared() << 30
-      == state.size_squared() - 2 * state.dot(cut) + cut.size_squared()
   }
 }
 
@@ -67,18 +63,12 @@ proof fn dot_is_bounded(a: Point, b: Point, a_size: Int, b_size: Int) {
   cross = a.re * b.im - a.im * b.re
   prove a.dot(b) * a.dot(b) + cross * cross == a.size_squared() * b.size_squared()
   product_grows(a.size_squared(), b.size_squared(), a_size * a_size, b_size * b_size)
-  square_is_positive(cross)
   root_is_bounded(a.dot(b), a_size * b_size)
 }
-
-proof fn square_is_positive(n: Int) { claim n * n >= 0 }
 
 proof fn root_is_bounded(n: Int, limit: Int) {
   require limit >= 0, n * n <= limit * limit
   claim -limit <= n <= limit
-
-  product_grows(limit + 1, limit + 1, n, n)
-  product_grows(limit + 1, limit + 1, -n, -n)
 }
 
 proof fn pair_dot_is_bounded(pair: Point, other: Point, level: Int, size: Int) {
@@ -86,8 +76,6 @@ proof fn pair_dot_is_bounded(pair: Point, other: Point, level: Int, size: Int) {
   claim -level * size <= 32 * pair.dot(other) <= level * size
 
   scaled = Point { re: 32 * pair.re, im: 32 * pair.im }
-  prove scaled.size_squared() == 1024 * pair.size_squared()
-    and scaled.dot(other) == 32 * pair.dot(other)
   dot_is_bounded(scaled, other, level, size)
 }
 
@@ -138,13 +126,6 @@ spec fn Mode.is_sketched(self, motions: [Motion]) -> Bool {
 proof fn more_error_is_safe(moving: Motion, error: Int, larger: Int) {
   require moving.strays_within(error), error <= larger
   claim moving.strays_within(larger)
-
-  product_grows(
-    error * stray_per_error,
-    error * stray_per_error,
-    larger * stray_per_error,
-    larger * stray_per_error,
-  )
 }
 
 // A sample is within `limit` of the line through these two points of a sketch.
@@ -169,9 +150,6 @@ pub proof fn sketch_is_near(moving: Motion, pair: Point, level: Int, error: Int,
     (entry(moving.sketch, tap - block_size), entry(moving.sketch, tap - block_size + 1))
   pair_dot_is_bounded(pair, moving.stray(sample), level, error * stray_per_error)
   dot_is_linear(pair, exact, before, after, moving.stray(sample), sample)
-  prove moving.tone(pair, tap) == pair.dot(before) and moving.tone(pair, tap + 1) == pair.dot(after)
-  prove moving.tone(pair, sample) == pair.dot(exact) >> headroom_bits
-  mul_nonnegative(level, error)
 }
 
 proof fn dot_is_linear(
@@ -186,10 +164,6 @@ proof fn dot_is_linear(
   require off.im == spans * exact.im - 512 * between(sample, before.im, after.im)
   claim pair.dot(off)
     == spans * pair.dot(exact) - 512 * between(sample, pair.dot(before), pair.dot(after))
-
-  prove between(sample, pair.dot(before), pair.dot(after))
-    == pair.re * between(sample, before.re, after.re)
-      + pair.im * between(sample, before.im, after.im)
 }
 
 pub proof fn sketch_is_bounded(moving: Motion, pair: Point, level: Int, tap: Int) {
