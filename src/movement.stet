@@ -196,10 +196,49 @@ pub fn Movement.run_quietly(edit self, max_steps: Size) {
     steps == 0
       or stage(@barrel, @power.spring, @time + n)
         == Stage { drive: passed, plays: @plays, position: @position + passed.unwound - before }
+  } by {
+    if steps > 0 {
+      ramp_keeps_course(@barrel, @power.spring, @time, lifting, limit, n)
+    }
   }
 
   @time += steps
   @position += @power.unwound - before
+}
+
+// Climbing a ramp follows the course, for as long as the ramp's load is the teeth's.
+proof fn ramp_keeps_course(
+  barrel: Cylinder,
+  spring: Seconds,
+  time: Int,
+  ramp: Ramp,
+  limit: Int,
+  steps: Int,
+) {
+  spec from = stage(barrel, spring, time)
+
+  require time >= 0, steps >= 0, from.position < limit <= barrel.circumference
+  require ramp.scale.number == 100 * barrel.lift * top_speed / full_pull
+  require every position in from.position..limit {
+    total_push(barrel, position) == ramp.total + ramp.slope * (position - from.position)
+  }
+
+  require every n in 1..steps + 1 {
+    0 < ramp.climbed(from.drive, spring, n).unwound - from.drive.unwound < limit - from.position
+  }
+
+  spec drive_now = ramp.climbed(from.drive, spring, steps)
+  spec position_now = from.position + drive_now.unwound - from.drive.unwound
+  claim stage(barrel, spring, time + steps)
+    == Stage { drive: drive_now, plays: from.plays, position: position_now }
+
+  if steps > 0 {
+    ramp_keeps_course(barrel, spring, time, ramp, limit, steps - 1)
+    before = ramp.climbed(from.drive, spring, steps - 1)
+    moved = before.unwound - from.drive.unwound
+    prove total_push(barrel, from.position + moved) == ramp.total + ramp.slope * moved
+    prove stage(barrel, spring, time + steps).drive == drive_now
+  }
 }
 
 fn load(barrel: Cylinder, lifting: Span, position: Size) -> Size {

@@ -38,11 +38,6 @@ pub spec fn Point.is_within(self, level: Int) -> Bool {
   level >= 0 and @size_squared() << headroom_bits <= level * level
 }
 
-pub proof fn rest_is_within(level: Int) {
-  require level >= 0
-  claim Point { re: 0, im: 0 }.is_within(level)
-}
-
 pub proof fn heard_is_within(state: Point, larger: Point, level: Int) {
   require larger.is_under(level), state.size_squared() <= larger.size_squared()
   claim state.heard().is_within(level)
