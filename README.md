@@ -89,6 +89,6 @@ These are about runs that don't panic. The teeth's tables come from floating poi
 - Each tooth has the tables of its own pitch and ring, is damped from the moment that a pin touches it, and is heard to its end. The sound is exactly that of a plain version, which steps every audible tooth in every millisecond. It agrees with a floating-point model that drops nothing, to within 70 dB of a pluck.
 - Sharing the passages among the cores, taking the highest of their peaks, scaling every sample by it, and putting the bytes in their places in sound.wav. So "never clips" is proved up to there, and that each sample fits in 16 bits is still checked as it's written.
 - sound.wav is replaced whole or not at all, if the disk fails or the power is cut.
-- The tune and comb files aren't overwritten, which is checked on every run.
+- The tune and comb files aren't overwritten, which is checked on every run. It's proved that the check comes before any file is written, but not that it knows every output's name.
 
 The spring's curve, the friction and the tone are plausible, but weren't measured from a real box.

@@ -120,7 +120,22 @@ fn save_sound(
   measured.winding
 }
 
+spec fn has_checked_inputs(options: Options, folder: Path) -> Bool {
+  (any refuse_to_overwrite(input, checked) returned _ {
+    input == options.tune.path() and checked == folder
+  })
+    and any refuse_to_overwrite(input, checked) returned _ {
+      input == options.comb.path() and checked == folder
+    }
+}
+
 fn run(options: Options) {
+  // No file is written until both inputs have been checked against the outputs in that folder.
+  claim before save_sound(folder, _, _, _) { has_checked_inputs(options, folder) }
+  claim before io.save(_, _, _) { has_checked_inputs(options, options.out.path()) }
+  claim before io.save_with(_, _, _) { has_checked_inputs(options, options.out.path()) }
+  claim never uses files except [files.read, io.make_folders, save_sound, io.save, io.save_with]
+
   song = read(options.tune, text => tune.parse(text))
   teeth = read(options.comb, text => comb.parse(text))
 
