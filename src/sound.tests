@@ -4,8 +4,8 @@ import ./plain
 import ./tune
 import ./movement
 
-fn recorded(notes: Str, teeth: Str) -> List<Int> {
-  samples_of(cylinder.pin(tune.parse(notes), comb.parse(teeth), 80))
+fn recorded(notes: Str, teeth: Str, lift: comb.Milliseconds = 80) -> List<Int> {
+  samples_of(cylinder.pin(tune.parse(notes), comb.parse(teeth), lift))
 }
 
 type Pieces { list: List<(Size, List<u8>)> = [] }
@@ -94,6 +94,13 @@ test "a pin damps its tooth by 60 dB before it plucks it again" {
   before_touch = loudest(samples[touches[1] - 110..touches[1]])
   expect before_touch > 5000
   expect loudest(samples[plucks[1] - 110..plucks[1]]) <= before_touch / 1000
+}
+
+// The chord stops the box in the very millisecond in which A4's second pin reaches it.
+test "a pin that stops the box still damps its tooth" {
+  chord = List.filled(200, "C4").join("+")
+  samples = recorded("tempo 240\nA4:2 A4+{chord}", "A4 ring=3000\n{"C4 ".repeat(200)} load=100", 1)
+  expect samples.size < 48_000
 }
 
 test "the samples are exactly the plain version's" (_seed: u64) {
