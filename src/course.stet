@@ -59,6 +59,14 @@ pub spec fn is_plucked(barrel: Cylinder, spring: Seconds, tooth: Int, time: Int)
   any pin in barrel.pins { pin.tooth == tooth and lets_go(barrel, spring, pin, time) }
 }
 
+// Whether a pin is against the tooth as the millisecond `time` begins.
+pub spec fn is_held(barrel: Cylinder, spring: Seconds, tooth: Int, time: Int) -> Bool {
+  position = stage(barrel, spring, time).position
+  any pin in barrel.pins {
+    pin.tooth == tooth and pin.at <= position < pin.at + barrel.lift * top_speed
+  }
+}
+
 pub spec fn is_silent_from(barrel: Cylinder, spring: Seconds, time: Int) -> Bool {
   every later: Int {
     every pin in barrel.pins { later < time or not lets_go(barrel, spring, pin, later) }

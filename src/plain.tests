@@ -79,13 +79,16 @@ fn add_millisecond(edit modes: [Mode], edit samples: List<Int>) {
 pub fn mixed(barrel: Cylinder, spring: Seconds) -> List<Int> {
   var turning = Movement(barrel, spring), modes = modes_of(barrel.comb, barrel.lift)
   var samples = List<Int>()
-  while turning.step() is some(step) {
-    for pin in barrel.pins[step.touched.from..step.touched.to] {
+  loop {
+    // A tooth is damped by where the cylinder is, whether or not it goes any further.
+    for pin in barrel.pins {
+      if not pin.at <= turning.position < pin.at + barrel.lift * 1_000_000 { continue }
       for edit mode in modes {
         if mode.tooth == pin.tooth { mode.is_damped = true }
       }
     }
 
+    step = turning.step() else break
     for pin in barrel.pins[step.plucked.from..step.plucked.to] {
       for edit mode in modes {
         if mode.tooth != pin.tooth { continue }

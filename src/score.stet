@@ -2,7 +2,7 @@
 // any order. Times are in milliseconds.
 
 import ./comb { max_teeth }
-import ./course { is_plucked, is_silent_from, lets_go }
+import ./course { is_held, is_plucked, is_silent_from, lets_go }
 import ./cylinder { Cylinder }
 import ./drive { Seconds, longest_run }
 import ./movement { Movement, Step, Winding }
@@ -70,6 +70,16 @@ pub spec fn accounts_for(plucks: [Pluck], tooth: Int, time: Int, from: Int) -> B
   }
 }
 
+// As far as `to`, each note rings freely until a pin is against its tooth, and is damped from then.
+pub spec fn damps_on_time(plucks: [Pluck], barrel: Cylinder, spring: Seconds, to: Int) -> Bool {
+  every pluck in plucks {
+    (pluck.touched == not_yet or is_held(barrel, spring, pluck.tooth, pluck.touched))
+      and every time in pluck.at + 1..min(pluck.touched, to) {
+        not is_held(barrel, spring, pluck.tooth, time)
+      }
+  }
+}
+
 // The plucks begin with each tooth's last one before `from`. Only the winding's last passage isn't
 // a whole number of stretches.
 pub type Passage {
@@ -116,6 +126,8 @@ pub fn Score.next(edit self, teeth: Ringing) -> Passage? {
       and invents_none(passage.plucks, barrel, spring, passage.to)
       and loses_none(passage.plucks, barrel, spring, passage.from, passage.to)
   }
+
+  claim if result is some(passage) { damps_on_time(passage.plucks, barrel, spring, passage.to) }
 
   // The passages come to an end, since each takes some time and the sound's end never moves.
   claim terminates
