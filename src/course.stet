@@ -73,6 +73,12 @@ pub spec fn is_silent_from(barrel: Cylinder, spring: Seconds, time: Int) -> Bool
   }
 }
 
+// No pin both reaches its tooth and lets it go within one millisecond.
+pub proof fn is_held_to_be_plucked(barrel: Cylinder, spring: Seconds, tooth: Int, time: Int) {
+  require is_plucked(barrel, spring, tooth, time)
+  claim is_held(barrel, spring, tooth, time)
+}
+
 // Once the box has stopped, it stays where it is.
 pub proof fn stays_stopped(barrel: Cylinder, spring: Seconds, time: Int, later: Int) {
   require 0 < time <= later, stage(barrel, spring, time).drive.speed == 0

@@ -3,16 +3,13 @@
 // Pins are met by where the cylinder is, and never by the time, so no change of speed can skip one
 // or repeat it.
 
-import ./course { Stage, is_plucked, lets_go, push, stage, total_push }
+import ./course { Stage, is_held, is_plucked, lets_go, push, stage, total_push }
 import ./cylinder { Cylinder, Pin, top_speed }
 import ./divisor { Divisor }
 import ./drive { Drive, Ramp, Seconds, full_pull, longest_run }
 
 // The pins `from..to` of the cylinder.
 pub data Span { from: Size, to: Size }
-
-// The pins that reached their teeth as a millisecond began, and those that let go during it.
-pub data Step { touched: Span, plucked: Span }
 
 // How often a pin has sounded since the box was started, and the time at which it last did.
 spec data Heard { times: Int, last: Int }
@@ -27,7 +24,7 @@ pub type Movement {
 
   // How many pins have done each in this turn. Those in between are lifting their teeth.
   plucked: Size = 0,
-  touched: Size = 0,
+  touched: Size,
 
   heard: ProofOnly<List<Heard>>,  // for each pin
 }
@@ -51,7 +48,7 @@ pub type Movement {
 
   claim every i, pin in @barrel.pins {
     (i < @plucked) == (pin.at + @barrel.lift * top_speed <= @position)
-      and (i >= @touched or pin.at <= @position)
+      and (i < @touched) == (pin.at <= @position)
   }
 
   // Since a pin sounded, the cylinder hasn't gone further than it could at top speed.
@@ -70,15 +67,47 @@ pub fn Movement.new(take barrel: Cylinder, spring: Seconds) -> Movement {
 
   spec unheard = barrel.pins.map(_ => Heard { times: 0, last: 0 })
   load_scale = Divisor(100 * barrel.lift * top_speed / full_pull)
-  Movement { barrel, power: Drive(spring), load_scale, heard: proof_only(unheard) }
+  touched = count_reached(barrel, 0, 0)
+  Movement { barrel, power: Drive(spring), load_scale, touched, heard: proof_only(unheard) }
 }
 
-// Runs for a millisecond, or returns none if the box has stopped.
-pub fn Movement.step(edit self) -> Step? {
+// Returns how many pins have reached the comb at this position, given that the first `known` have.
+fn count_reached(barrel: Cylinder, known: Size, position: Size) -> Size {
+  proved require known <= barrel.pins.size, every i in 0..known { barrel.pins[i].at <= position }
+  claim known <= result <= barrel.pins.size
+  claim every i, pin in barrel.pins { (i < result) == (pin.at <= position) }
+
+  var reached = known
+  while reached < barrel.pins.size and barrel.pins[reached].at <= position { reached += 1 }
+  reached
+}
+
+// Returns the pins that are against their teeth, whether or not the box has stopped.
+pub fn Movement.lifting(self) -> Span {
+  claim result.from <= result.to <= @barrel.pins.size
+  claim every i, pin in @barrel.pins {
+    (result.from <= i < result.to) == (pin.at <= @position < pin.at + @barrel.lift * top_speed)
+  }
+
+  // While a pin touches a tooth, its recovery time has passed since any pin last plucked it.
+  claim every j in result.from..result.to {
+    tooth = @barrel.pins[j].tooth
+    every i, pin in @barrel.pins {
+      if pin.tooth == tooth and @heard[i].times > 0 {
+        @time - @heard[i].last >= @barrel.comb[tooth].recovery
+      }
+    }
+  }
+
+  Span { from: @plucked, to: @touched }
+}
+
+// Runs for a millisecond, and returns the pins that let go, or none if the box has stopped.
+pub fn Movement.step(edit self) -> Span? {
   // `heard` records exactly the plucks that are returned.
   claim identical(@barrel, old @barrel) and @time == old @time + Int(result is not none)
   claim every i in 0..@heard.size {
-    if result is some(step) and step.plucked.from <= i < step.plucked.to {
+    if result is some(plucks) and plucks.from <= i < plucks.to {
       @heard[i].times == (old @heard)[i].times + 1 and @heard[i].last == @time
     } else {
       @heard[i] == (old @heard)[i]
@@ -87,55 +116,28 @@ pub fn Movement.step(edit self) -> Step? {
 
   // They're exactly the plucks that the course has in this millisecond.
   claim @power.spring == old @power.spring and (result is none) == @power.is_stuck()
-  claim if result is some(step) {
+  claim if result is some(plucks) {
     every i, pin in @barrel.pins {
-      (step.plucked.from <= i < step.plucked.to) == lets_go(@barrel, @power.spring, pin, old @time)
+      (plucks.from <= i < plucks.to) == lets_go(@barrel, @power.spring, pin, old @time)
     }
   }
 
-  // A pin is returned as touching before it's returned as plucking, and no pin is left out.
-  claim if result is some(step) {
-    step.touched.from == old @touched
-      and step.plucked.from <= step.plucked.to <= step.touched.to <= @barrel.pins.size
-      and (@touched == step.touched.to or (@touched == 0 and step.touched.to == @barrel.pins.size))
-  }
-
-  // When a pin touches a tooth, its recovery time has passed since any pin last plucked it.
-  claim if result is some(step) {
-    every j in step.touched.from..step.touched.to {
-      tooth = @barrel.pins[j].tooth
-      every i, pin in @barrel.pins {
-        if pin.tooth == tooth and (old @heard)[i].times > 0 {
-          old @time - (old @heard)[i].last >= @barrel.comb[tooth].recovery
-        }
-      }
-    }
-  }
+  claim if result is some(plucks) { plucks.from <= plucks.to <= @barrel.pins.size }
 
   pins = @barrel.pins
-  var touched = @touched
-  while touched < pins.size and pins[touched].at <= @position {
-    invariant @touched <= touched <= pins.size and every i in 0..touched { pins[i].at <= @position }
-
-    touched += 1
-  }
-
-  proof only_lifting_pins_push(@barrel, Span { from: @plucked, to: touched }, @position)
-  if not @power.step(load(@barrel, Span { from: @plucked, to: touched }, @position)) { return none }
+  proof only_lifting_pins_push(@barrel, @lifting(), @position)
+  pushed = load(@barrel, @lifting(), @position)
+  if not @power.step(pushed) { return none }
   position = @position + @power.speed
 
   var plucked = @plucked
-  while plucked < touched and @barrel.release_of(pins[plucked]) <= position {
+  while plucked < @touched and @barrel.release_of(pins[plucked]) <= position {
     invariant every i in 0..plucked { pins[i].at + @barrel.lift * top_speed <= position }
 
     plucked += 1
   }
 
-  step = Step {
-    touched: Span { from: @touched, to: touched },
-    plucked: Span { from: @plucked, to: plucked },
-  }
-
+  plucks = Span { from: @plucked, to: plucked }
   @time += 1
   @heard = proof_only(
     range_list(0, pins.size).map(i => {
@@ -148,13 +150,14 @@ pub fn Movement.step(edit self) -> Step? {
   )
 
   if position < @barrel.circumference {
-    (@position, @touched, @plucked) = (position, touched, plucked)
+    (@position, @plucked) = (position, plucked)
   } else {
     (@position, @touched, @plucked) = (position - @barrel.circumference, 0, 0)
     @plays += 1
   }
 
-  step
+  @touched = count_reached(@barrel, @touched, @position)
+  plucks
 }
 
 // Runs for up to `max_steps` milliseconds, much faster than `step` does. It stops before any step
@@ -167,6 +170,14 @@ pub fn Movement.run_quietly(edit self, max_steps: Size) {
   // The course has no pluck in the time that it passes over.
   claim every time in old @time..@time {
     every pin in @barrel.pins { not lets_go(@barrel, @power.spring, pin, time) }
+  }
+
+  // The same teeth are held throughout.
+  claim every time in old @time..@time + 1 {
+    every tooth in 0..@barrel.comb.size {
+      is_held(@barrel, @power.spring, tooth, time)
+        == is_held(@barrel, @power.spring, tooth, old @time)
+    }
   }
 
   pins = @barrel.pins
@@ -307,17 +318,16 @@ pub fn teeth_heard(barrel: Cylinder, spring: Seconds) -> List<Bool> {
     decreases longest_run(spring) - movement.time
 
     spec (now, before) = (movement.time, heard)
-    step = movement.step() else {
+    plucks = movement.step() else {
       proof course.stays_silent(barrel, spring, now)
       break
     }
 
-    for done, pin in barrel.pins[step.plucked.from..step.plucked.to] {
+    for done, pin in barrel.pins[plucks.from..plucks.to] {
       invariant every tooth, is_heard in heard {
         is_heard
-          == (before[tooth] or any i in step.plucked.from..step.plucked.from + done {
-            barrel.pins[i].tooth == tooth
-          })
+          == (before[tooth]
+            or any i in plucks.from..plucks.from + done { barrel.pins[i].tooth == tooth })
       }
 
       if not heard[pin.tooth] { _ = unheard.swap_remove(pin.tooth) }

@@ -16,8 +16,8 @@ fn run_down(barrel: Cylinder, spring: Seconds) -> Winding {
 // Returns the time of each pluck in the first turn.
 fn pluck_times(barrel: Cylinder) -> List<Int> {
   var movement = Movement(barrel, 600), times = List<Int>()
-  while movement.plays == 0 and movement.step() is some(step) {
-    for _ in step.plucked.from..step.plucked.to { times.push(movement.time) }
+  while movement.plays == 0 and movement.step() is some(plucked) {
+    for _ in plucked.from..plucked.to { times.push(movement.time) }
   }
 
   times
@@ -78,16 +78,17 @@ test "each pin sounds once a turn, and no tooth is touched before it has recover
   steel = teeth.map(((pitch, recovery, load)) => Tooth { pitch, recovery, load })
   barrel = cylinder.pin(song, steel, lift)
   var movement = Movement(barrel, 1), turns = 0
-  var heard = List<Int>(), lifted = Set<Int>(), ready_at = [0; 5]
+  var heard = List<Int>(), ready_at = [0; 5]
   loop {
-    began = movement.time
-    step = movement.step() else break
-    for pin in barrel.pins[step.touched.from..step.touched.to] {
-      expect began >= ready_at[pin.tooth] and not lifted.has(pin.tooth)
+    var lifted = Set<Int>()
+    lifting = movement.lifting()
+    for pin in barrel.pins[lifting.from..lifting.to] {
+      expect movement.time >= ready_at[pin.tooth] and not lifted.has(pin.tooth)
       lifted.add(pin.tooth)
     }
 
-    for index in step.plucked.from..step.plucked.to {
+    plucked = movement.step() else break
+    for index in plucked.from..plucked.to {
       tooth = barrel.pins[index].tooth
       expect lifted.has(tooth)
       _ = lifted.swap_remove(tooth)
@@ -111,9 +112,10 @@ test "running quietly is the same as taking steps in which nothing happens" (spr
   var slow = copy fast
   while fast.time < 3000 {
     fast.run_quietly(Sim.below(200))
+    expect slow.lifting() == fast.lifting()
     while slow.time < fast.time {
-      step = slow.step() else panic("it hasn't stopped")
-      expect step.touched.from == step.touched.to and step.plucked.from == step.plucked.to
+      plucked = slow.step() else panic("it hasn't stopped")
+      expect plucked.from == plucked.to and slow.lifting() == fast.lifting()
     }
 
     expect (fast.power, fast.plays, fast.position) == (slow.power, slow.plays, slow.position)

@@ -88,8 +88,8 @@ pub fn mixed(barrel: Cylinder, spring: Seconds) -> List<Int> {
       }
     }
 
-    step = turning.step() else break
-    for pin in barrel.pins[step.plucked.from..step.plucked.to] {
+    plucked = turning.step() else break
+    for pin in barrel.pins[plucked.from..plucked.to] {
       for edit mode in modes {
         if mode.tooth != pin.tooth { continue }
         (mode.re, mode.im, mode.is_damped, mode.is_audible) = (mode.plucked_re, 0, false, true)

@@ -5,7 +5,7 @@ import ./comb { max_teeth }
 import ./course { is_held, is_plucked, is_silent_from, lets_go }
 import ./cylinder { Cylinder }
 import ./drive { Seconds, longest_run }
-import ./movement { Movement, Step, Winding }
+import ./movement { Movement, Span, Winding }
 import ./ringing { Ringing, stretch }
 
 // The time of something that hasn't happened by the end of a passage.
@@ -105,6 +105,7 @@ pub type Score {
   claim are_in_order(@carried) and every pluck in @carried { pluck.ended == not_yet }
   claim invents_none(@carried, @turning.barrel, @turning.power.spring, @turning.time)
   claim loses_none(@carried, @turning.barrel, @turning.power.spring, @time, @turning.time)
+  claim damps_on_time(@carried, @turning.barrel, @turning.power.spring, @turning.time + 1)
 
 pub fn Score.new(barrel: Cylinder, spring: Seconds) -> Score {
   claim result.turning.barrel == barrel and result.turning.power.spring == spring
@@ -150,20 +151,23 @@ pub fn Score.next(edit self, teeth: Ringing) -> Passage? {
 
     invariant invents_none(ledger.plucks, barrel, spring, @turning.time)
     invariant loses_none(ledger.plucks, barrel, spring, from, @turning.time)
+    invariant damps_on_time(ledger.plucks, barrel, spring, @turning.time + 1)
 
     decreases longest_run(spring) - @turning.time
 
     @turning.run_quietly(to - 1 - @turning.time)
     now = @turning.time
     prove loses_none(ledger.plucks, barrel, spring, from, now)
+    prove damps_on_time(ledger.plucks, barrel, spring, now + 1)
     stepped = @turning.step()
     @winding.follow(@turning)
-    step = stepped else {
+    plucks = stepped else {
       @end = max(now, silent_at(ledger.plucks, teeth))
       break
     }
 
-    ledger.record(@turning.barrel, @turning.power.spring, step, now)
+    ledger.record(@turning.barrel, @turning.power.spring, plucks, now)
+    ledger.damp(@turning)
     if ledger.plucks.size >= crowded { to = @turning.time.round_up(stretch) }
   }
 
@@ -172,6 +176,12 @@ pub fn Score.next(edit self, teeth: Ringing) -> Passage? {
   proof carrying_loses_none(ledger.plucks, @carried, barrel, spring, from, @turning.time, @time)
   prove if @end is not none { is_silent_from(barrel, spring, @turning.time) } by {
     course.stays_silent(barrel, spring, @turning.time)
+  }
+
+  prove damps_on_time(ledger.plucks, barrel, spring, @time) by {
+    if @end is not none {
+      stopping_damps_no_more(ledger.plucks, barrel, spring, @turning.time, @time)
+    }
   }
 
   if @time == from { return none }
@@ -203,41 +213,76 @@ fn Ledger.new(take carried: List<Pluck>, teeth: Size) -> Ledger {
   Ledger { plucks: carried, latest }
 }
 
-// Adds what happened in the millisecond that began at `now`.
-fn Ledger.record(edit self, barrel: Cylinder, spring: Seconds, step: Step, now: Size) {
+// Adds the plucks of the millisecond that began at `now`.
+fn Ledger.record(edit self, barrel: Cylinder, spring: Seconds, plucked: Span, now: Size) {
   proved require @latest.size == barrel.comb.size, invents_none(@plucks, barrel, spring, now)
+  proved require damps_on_time(@plucks, barrel, spring, now + 1)
   proved require now < not_yet,
     every i, pin in barrel.pins {
-      (step.plucked.from <= i < step.plucked.to) == lets_go(barrel, spring, pin, now)
+      (plucked.from <= i < plucked.to) == lets_go(barrel, spring, pin, now)
     }
 
   claim @latest.size == old @latest.size and invents_none(@plucks, barrel, spring, now + 1)
-  claim keeps(old @plucks, @plucks)
+  claim keeps(old @plucks, @plucks) and damps_on_time(@plucks, barrel, spring, now + 1)
   claim every pin in barrel.pins {
     not lets_go(barrel, spring, pin, now)
       or any pluck in @plucks { pluck.tooth == pin.tooth and pluck.at == now }
   }
 
-  for pin in barrel.pins[step.touched.from..step.touched.to] {
-    invariant keeps(old @plucks, @plucks) and invents_none(@plucks, barrel, spring, now)
-
-    if @latest[pin.tooth] is some(index) { @plucks[index].touched = now }
-  }
-
   spec first = @plucks.size
-  for done, pin in barrel.pins[step.plucked.from..step.plucked.to] {
+  for done, pin in barrel.pins[plucked.from..plucked.to] {
     invariant @latest.size == barrel.comb.size and @plucks.size == first + done
+    invariant damps_on_time(@plucks, barrel, spring, now + 1)
     invariant every i in first..first + done {
-      @plucks[i].at == now and @plucks[i].tooth == barrel.pins[step.plucked.from + i - first].tooth
+      @plucks[i].at == now and @plucks[i].tooth == barrel.pins[plucked.from + i - first].tooth
     }
 
     // Two pins of one tooth are too far apart to let go in the same millisecond.
     prove lets_go(barrel, spring, pin, now)
-    prove every i in step.plucked.from..step.plucked.from + done {
+    prove every i in plucked.from..plucked.from + done {
       lets_go(barrel, spring, barrel.pins[i], now) and barrel.pins[i].tooth != pin.tooth
     }
 
     @pluck(pin.tooth, now)
+  }
+}
+
+// Damps the notes whose teeth now have a pin against them.
+fn Ledger.damp(edit self, turning: Movement) {
+  spec barrel = turning.barrel
+  spec spring = turning.power.spring
+
+  proved require @latest.size == barrel.comb.size, not turning.power.is_stuck()
+  proved require invents_none(@plucks, barrel, spring, turning.time)
+  proved require damps_on_time(@plucks, barrel, spring, turning.time)
+  claim @latest == old @latest and keeps(old @plucks, @plucks)
+  claim invents_none(@plucks, barrel, spring, turning.time)
+  claim damps_on_time(@plucks, barrel, spring, turning.time + 1)
+
+  (lifting, now) = (turning.lifting(), turning.time)
+
+  // A note that has ended was damped first, by the pin that ended it.
+  prove every pluck in @plucks { pluck.ended == not_yet or pluck.touched < now } by {
+    if pluck.ended != not_yet {
+      course.is_held_to_be_plucked(barrel, spring, pluck.tooth, pluck.ended)
+    }
+  }
+
+  for done, pin in turning.barrel.pins[lifting.from..lifting.to] {
+    invariant @latest == old @latest and @plucks.size == old @plucks.size
+    invariant every i, pluck in old @plucks {
+      @plucks[i] == pluck
+        or (@plucks[i] == Pluck { ..pluck, touched: now }
+          and now < pluck.touched
+          and is_held(barrel, spring, pluck.tooth, now))
+    }
+
+    invariant every i in lifting.from..lifting.from + done {
+      every pluck in @plucks { pluck.tooth != barrel.pins[i].tooth or pluck.touched <= now }
+    }
+
+    index = @latest[pin.tooth] else continue
+    @plucks[index].touched = min(@plucks[index].touched, now)
   }
 }
 
@@ -289,6 +334,25 @@ proof fn carrying_loses_none(
   }
 
   claim loses_none(carried, barrel, spring, next_from, to)
+}
+
+proof fn stopping_damps_no_more(
+  plucks: [Pluck],
+  barrel: Cylinder,
+  spring: Seconds,
+  time: Int,
+  to: Int,
+) {
+  require time >= 0, course.stage(barrel, spring, time + 1).drive.speed == 0
+  require damps_on_time(plucks, barrel, spring, time + 1)
+  require every pluck in plucks { pluck.at < time }
+  claim damps_on_time(plucks, barrel, spring, to)
+
+  prove every later in time..to {
+    course.stage(barrel, spring, later).position == course.stage(barrel, spring, time).position
+  } by {
+    if later > time { course.stays_stopped(barrel, spring, time + 1, later) }
+  }
 }
 
 fn silent_at(plucks: [Pluck], teeth: Ringing) -> Size {

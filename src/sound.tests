@@ -82,10 +82,11 @@ test "a pin damps its tooth by 60 dB before it plucks it again" {
   (notes, teeth) = ("A4 A4:4", "A4 ring=3000")
   barrel = cylinder.pin(tune.parse(notes), comb.parse(teeth), 80)
   var turning = movement.Movement(barrel, 1), touches = List<Int>(), plucks = List<Int>()
-  while turning.step() is some(step) {
-    first_sample = (turning.time - 1) * 48
-    if step.touched.from < step.touched.to { touches.push(first_sample) }
-    if step.plucked.from < step.plucked.to { plucks.push(first_sample) }
+  loop {
+    (first_sample, lifting) = (turning.time * 48, turning.lifting())
+    if lifting.from < lifting.to and touches.size == plucks.size { touches.push(first_sample) }
+    plucked = turning.step() else break
+    if plucked.from < plucked.to { plucks.push(first_sample) }
   }
 
   samples = recorded(notes, teeth)
