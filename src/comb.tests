@@ -12,6 +12,10 @@ test "settings apply to the teeth on their own line" {
   ]
 }
 
+test "settings keep to their own line, in a file whose lines end with CR" {
+  expect parse("C4 recovery=900\rD4\r").map(tooth => tooth.recovery) == [900, 100]
+}
+
 test "a mistake says what's wrong, and where" {
   expect mistake_in("// empty") == (none, "the comb has no teeth")
   expect mistake_in("A4\n\nH4") == (3, "'H4' isn't a pitch, such as F#4")

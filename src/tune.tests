@@ -14,6 +14,10 @@ test "voices are merged in order of time, and the longest sets the length" {
   expect tune.title == "A scrap" and tune.tempo == 90 and tune.length == 5 * ticks_per_beat
 }
 
+test "a comment or a title ends with its line, in a file whose lines end with CR" {
+  expect outline(parse("C4 // first\rD4\rtitle Scrap\rE4\r")) == "C4 on 1, D4 on 2, E4 on 3"
+}
+
 test "triplets add up exactly" {
   expect outline(parse("C4:1/3 C4:1/3 C4:1/3 D4")) == "C4 on 1, C4 on 1 1/3, C4 on 1 2/3, D4 on 2"
 }
