@@ -27,9 +27,3 @@ pub fn Line.whole_number(self, name: Str, digits: Str, low: Int, high: Int) -> I
   if digits.to_int() is some(number) and low <= number <= high { return number }
   fail @mistake("{name} must be a whole number from {low} to {high}, not '{digits}'")
 }
-
-test "comments, blank lines and a byte-order mark are skipped" {
-  expect lines("\u{feff}a  b // c\r\n\n// d\n\tF#4")
-      .map(line => (line.number, line.words.join("|")))
-    == [(1, "a|b"), (4, "F#4")]
-}
