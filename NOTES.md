@@ -21,6 +21,7 @@
 - If the tune's last note is shorter than the lift, the turn is lengthened so that its pin lets go within it.
 - The same pitch twice at once, in a chord or in two voices, is two notes, and needs two teeth.
 - Of the duplicate teeth that have room, a note gets the one that has rested longest. Each pitch's notes are placed in order from the end of its longest silence, and of two that clash, the later in that order is listed.
+- A line of a tune or a comb ends with LF, CR LF, CR or one of Unicode's line breaks (U+0085, U+2028 and U+2029).
 - A tune has one tempo, wherever its line is. A length's divisor has to go into 20,160, as 1 to 10, 12, 16, 32 and 64 do.
 - A tune with no notes, or a comb with no teeth, is a mistake. A cylinder with no pins isn't, and is silent.
 - Reports spell black keys with a sharp, however the tune spelled them.

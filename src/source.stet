@@ -7,15 +7,31 @@ pub data Mistake { line: Size?, message: Text }
 
 // Returns the lines that have any words, numbered from 1.
 pub fn lines(text: Str) -> List<Line> {
-  var found = List<Line>()
-  for index, line in text.trim_prefix("\u{feff}").lines() {
+  var found = List<Line>(), rest = text.trim_prefix("\u{feff}"), number = 0
+  while not rest.is_empty() {
+    (line, after) = cut_line(rest)
+    (rest, number) = (after, number + 1)
     (content, _) = line.cut_text("//")
-    if not content.is_blank() {
-      found.push(Line { number: index + 1, words: content.words().list() })
-    }
+    if not content.is_blank() { found.push(Line { number, words: content.words().list() }) }
   }
 
   found
+}
+
+// Returns the first line and what follows it. A line ends wherever an editor might show it ending,
+// or else a comment would swallow the notes below it.
+fn cut_line(text: Str) -> (Str, Str) {
+  var end = 0
+  for c in text.chars {
+    if c is '\n' | '\r' | '\u{85}' | '\u{2028}' | '\u{2029}' {
+      ending = if text[end..].starts_with("\r\n") { 2 } else { c.utf8_size() }
+      return (text[..end], text[end + ending..])
+    }
+
+    end += c.utf8_size()
+  }
+
+  (text, "")
 }
 
 pub fn Line.mistake(self, message: Str) -> Mistake { Mistake { line: @number, message } }
