@@ -1,3 +1,4 @@
+import xml
 import ./comb
 
 fn drawn(notes: Str, teeth: Str) -> Text {
@@ -24,4 +25,11 @@ test "a recovery that runs over the end carries on at the start" {
 test "a title can't break the picture" {
   picture = drawn("title <b> & \u{1}\nC4", "C4")
   expect picture.contains("&lt;b&gt; &amp;") and not picture.contains("\u{1}")
+}
+
+test "the picture is well-formed XML, whatever is in its title" (title: Text) {
+  song = Tune { ..tune.parse("C4 D4"), title: title + each("", "\u{fffe}", "\u{ffff}") }
+  var picture = ""
+  write_svg(song, cylinder.pin(song, comb.parse("C4"), 80), piece => picture.add(piece))
+  _ = xml.read_all(picture, xml.Limits {})
 }
