@@ -46,7 +46,7 @@ pub fn write_svg<E>(song: Tune, pinned: Cylinder, write: fn(Str) fails E) {
 
     """
 
-  write(background.text())
+  write(background.xml())
   write("<g fill=\"#c9a23f\">")
   for pin in pinned.pins {
     for part in tails(layout, pinned, pin) { write(part.text()) }
