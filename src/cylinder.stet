@@ -64,6 +64,18 @@ pub fn pin(song: Tune, teeth: Comb, lift: Milliseconds) -> Cylinder {
 
   claim result.comb == teeth and result.lift == lift
 
+  // A turn is as long as the tune, and only longer if its last note needs the room to be lifted.
+  claim result.circumference >= place_of(song.length, song.tempo)
+  claim every note in song.notes {
+    place_of(note.start, song.tempo) + lift * top_speed <= result.circumference
+  }
+
+  claim result.circumference == place_of(song.length, song.tempo)
+    or song.notes.is_empty()
+    or any note in song.notes {
+      place_of(note.start, song.tempo) + lift * top_speed == result.circumference
+    }
+
   // Every note is exactly one pin, or is listed once.
   claim result.pins.size + result.unplaceable.size == song.notes.size
   claim every note in 0..song.notes.size {
