@@ -350,8 +350,14 @@ pub data Winding {
   stopped_at: Size = 0,  // the position in the turn that wasn't finished
 }
 
+pub spec fn Winding.is_that_of(self, movement: Movement) -> Bool {
+  @plays == movement.plays and @stopped_at == movement.position and @time == movement.time
+}
+
 // Brings it up to date. It has to be called whenever a turn ends, and when the box has stopped.
 pub fn Winding.follow(edit self, movement: Movement) {
+  claim @is_that_of(movement)
+
   (@time, @stopped_at) = (movement.time, movement.position)
   if movement.plays == @plays { return }
   (@plays, @last_play, @turn_began) = (movement.plays, @time - @turn_began, @time)

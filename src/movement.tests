@@ -59,6 +59,54 @@ test "a chord that's too heavy for a full spring stops the box for good" {
   expect movement.step() is none and movement.position == winding.stopped_at
 }
 
+// The laws in floating point, in milliseconds and with finer steps. It only shares the pins' places
+// with the program, and returns the time of each pluck in the first turn.
+fn plain_pluck_times(barrel: Cylinder) -> List<F64> {
+  var speed = 0.0, position = 0.0, time = 0.0, times = List<F64>()
+  while times.size < barrel.pins.size {
+    var force = 1.0 - position / 600_000.0 / 4.0 - 0.15 - 0.85 * speed * speed
+    for pin in barrel.pins[times.size..] {
+      lifted = (position - F64(pin.at) / 1e6) / 80.0
+      if lifted >= 1.0 {
+        times.push(time)
+      } else if lifted > 0.0 {
+        force -= lifted * F64(barrel.comb[pin.tooth].load) / 100.0
+      }
+    }
+
+    speed += force / 60.0 * 0.1
+    position += speed * 0.1
+    time += 0.1
+  }
+
+  times
+}
+
+// Four of these can't stop the box.
+type Load = Int where 0 <= it <= 20
+
+test "chords drag the tempo as they do in a floating-point model" (
+  loads: [Load; 4],
+  chords: [[Bool; 4]; 5],
+) {
+  teeth = List.filled_by(4, index => Tooth { pitch: 60 + index, load: loads[index] })
+  var notes = List<Note>()
+  for beat, chord in chords {
+    for index, tooth in teeth {
+      if chord[index] {
+        notes.push(Note { pitch: tooth.pitch, start: beat * 20_160, line: 1 })
+      }
+    }
+  }
+
+  barrel = cylinder.pin(Tune { tempo: 300, length: 5 * 20_160, notes }, teeth, 80)
+  times = pluck_times(barrel)
+  expect times.size == notes.size
+  for index, expected in plain_pluck_times(barrel) {
+    expect (F64(times[index]) - expected).abs() < 3.0
+  }
+}
+
 // Small numbers, so that pins crowd each other and the end of the turn.
 type FewPitches = Int where 60 <= it <= 62
 type Brief = Int where 1 <= it <= 40

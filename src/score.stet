@@ -97,7 +97,7 @@ pub type Score {
   end: Size? = none,            // when the last tooth dies away, which is known once the box stops
 }
   claim if @end is some(end) {
-    @turning.power.is_stuck() and @turning.time <= @time <= end
+    @turning.power.is_stuck() and @turning.time <= @time <= end and @winding.is_that_of(@turning)
   } else {
     @turning.time == @time
   }
@@ -138,13 +138,21 @@ pub fn Score.next(edit self, teeth: Ringing) -> Passage? {
   // There's another passage for as long as there's another pluck.
   claim if result is none { @time == old @time and is_silent_from(barrel, spring, @time) }
 
+  // By then, the plays are the turns that the box completed before it stopped for good.
+  claim if result is none {
+    last = course.stage(barrel, spring, @winding.time + 1)
+    last.drive.speed == 0 and @winding.plays == last.plays and @winding.stopped_at == last.position
+  }
+
   from = @time
   var ledger = Ledger(replace(edit @carried, []), @turning.barrel.comb.size)
   var to = from + longest_passage
   while @end is none and @turning.time < to {
     invariant ledger.latest.size == barrel.comb.size and from < to and @turning.time <= to
     invariant if @end is some(end) {
-      @turning.power.is_stuck() and max(from, @turning.time) <= end
+      @turning.power.is_stuck()
+        and max(from, @turning.time) <= end
+        and @winding.is_that_of(@turning)
     } else {
       from <= @turning.time
     }
