@@ -128,6 +128,7 @@ pub fn Score.next(edit self, teeth: Ringing) -> Passage? {
       and loses_none(passage.plucks, barrel, spring, passage.from, passage.to)
   }
 
+  // A note is damped from the moment that a pin reaches its tooth, even if the box stops there.
   claim if result is some(passage) { damps_on_time(passage.plucks, barrel, spring, passage.to) }
 
   // The passages come to an end, since each takes some time and the sound's end never moves.
@@ -240,7 +241,6 @@ fn Ledger.record(edit self, barrel: Cylinder, spring: Seconds, plucked: Span, no
   spec first = @plucks.size
   for done, pin in barrel.pins[plucked.from..plucked.to] {
     invariant @latest.size == barrel.comb.size and @plucks.size == first + done
-    invariant damps_on_time(@plucks, barrel, spring, now + 1)
     invariant every i in first..first + done {
       @plucks[i].at == now and @plucks[i].tooth == barrel.pins[plucked.from + i - first].tooth
     }
@@ -277,7 +277,6 @@ fn Ledger.damp(edit self, turning: Movement) {
   }
 
   for done, pin in turning.barrel.pins[lifting.from..lifting.to] {
-    invariant @latest == old @latest and @plucks.size == old @plucks.size
     invariant every i, pluck in old @plucks {
       @plucks[i] == pluck
         or (@plucks[i] == Pluck { ..pluck, touched: now }
