@@ -4,6 +4,11 @@
 - **Where does a recovery time start and end?** It's taken to run from the pluck until the next pin first touches the tooth. So two notes on one tooth have to be the recovery time *plus the lift* apart, which is the safer reading.
 - **At what speed is it measured, when the speed varies?** At the fastest that the box can go, so that it holds at every speed. The tune's written tempo is taken to be that speed.
 - **Does the recovery time hold for the angles as they're printed?** Yes, to the nanosecond, and pins.csv takes more than four decimal places when it has to. The other way would be to keep four, and list as unplaceable some notes that come exactly on time. No allowance is made for the drill's own error.
+- **Does "unplaceable" mean that no pinning could fit the note?** It's taken to mean that no tooth has room beside the pins that were chosen, and the choice isn't always the best. The other way is to search for the best, which would move pins on existing charts, and can be slow when recoveries differ. Two cases lose a note that could be placed:
+  - Duplicates with different recoveries. `C4 C4 C4 -:4` at tempo 600 fits teeth of recovery 100 and 200 listed in that order, and loses a note in the other.
+  - A repeat that goes right round the cylinder. Nine `C4`s at tempo 1,000 fit three C4 teeth or five, and lose a note on four.
+- **May a pin's lift run over the end of the turn?** No. If the last note is shorter than the lift, the turn is lengthened, even if that note is unplaceable, and the report doesn't say so. So a tune that ends in a fast run hesitates as it repeats, by up to the lift. The other way is to keep the tune's length, and let that pin go early in the next turn.
+- **Does `//` begin a comment in the middle of a word?** Yes. So the slip `C4:1//2` drops the rest of its line without a word, and a title ends at `//`. The other way is to require a space before it, which would refuse `C4// note`.
 - **Does a turn that the spring can't finish count as a play?** No. It's heard, and the report says how far it got.
 
 ## Rules that must always hold
@@ -18,15 +23,17 @@
 ## Other rules
 - Each play is one turn, and the gearing is whatever makes a turn take the tune's length at the written tempo. So the spring is given in seconds and not in turns.
 - A pin's angle is where it first touches its tooth, to the nearest 0.0001°. If that rounding would cut into a tooth's recovery, the whole table has as many more decimal places as it takes. The tune's first beat is at 0°.
-- If the tune's last note is shorter than the lift, the turn is lengthened so that its pin lets go within it.
 - The same pitch twice at once, in a chord or in two voices, is two notes, and needs two teeth.
 - Of the duplicate teeth that have room, a note gets the one that has rested longest. Each pitch's notes are placed in order from the end of its longest silence, and of two that clash, the later in that order is listed.
 - A line of a tune or a comb ends with LF, CR LF, CR or one of Unicode's line breaks (U+0085, U+2028 and U+2029).
-- A tune has one tempo, wherever its line is. A length's divisor has to go into 20,160, as 1 to 10, 12, 16, 32 and 64 do.
+- A tune has one tempo, wherever its line is. A length's divisor, in lowest terms, has to go into 20,160, as 1 to 10, 12, 16, 32 and 64 do.
 - A tune with no notes, or a comb with no teeth, is a mistake. A cylinder with no pins isn't, and is silent.
 - Reports spell black keys with a sharp, however the tune spelled them.
 - The box starts from rest, and stops for good once it's under 2% of the written tempo and not gaining. A chord that's heavy enough can stop it on a full spring.
+- The load is worked out once a millisecond, so a chord's drag is only rough with a lift of a few milliseconds.
 - A pin damps its tooth as it touches it. Teeth ring on after the box has stopped.
 - Every sound is scaled to the same peak, so two files' loudness can't be compared.
 - A sound that's too long for a WAV file, at about 12 hours, is refused with exit code 3.
 - Each output file replaces any old one whole, but a run that fails can leave some old and some new.
+- A run that's interrupted can leave a hidden file as large as the sound. The next run in that folder removes it.
+- An output may be a link, but one that leads out of the output folder is refused with exit code 3.

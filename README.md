@@ -38,7 +38,7 @@ It exits with 0 even if some notes are unplaceable, with 1 for a mistake in the 
     voice                           // back to the start, for a part that plays along
     C3:2 | G3:2
 
-Pitches run from C0 to B9, as in `F#4` or `Bb3`, and C4 is middle C. A length is in beats, and is 1 if it's left out. It only says when the next note comes, since a tooth rings as long as it likes. A `|` is ignored. One turn of the cylinder plays the whole tune, which may have up to a million beats, at a tempo of up to 10,000.
+Pitches run from C0 to B9, as in `F#4` or `Bb3`, and C4 is middle C. A length is in beats, and is 1 if it's left out. It only says when the next note comes, since a tooth rings as long as it likes. A `|` is ignored, and so is the rest of a line after `//`. One turn of the cylinder plays the whole tune, which may have up to a million beats, at a tempo of up to 10,000.
 
 ## A comb
 
@@ -69,13 +69,14 @@ The second takes 0.36 s with only AVX2, and 0.67 s on one core. Memory grows wit
 ## What's proved
 For every tune and comb, once they've been read:
 - Every note becomes exactly one pin, at its time and on a tooth of its pitch, or is listed once as unplaceable.
+- A turn is as long as the tune, or just long enough for its last note to be lifted.
 - A note is only listed if no tooth of its pitch has room for it beside the pins that were placed. The reason that's recorded for it is the true one.
 - Pins are far enough apart for their tooth to recover at the written tempo, including from one turn to the next, and the box never runs faster than that. As it plays, no pin touches a tooth before its recovery time has passed since the last pluck.
-- Each pin plucks exactly once in each complete turn, however the speed varies.
+- Each pin plucks exactly once in each complete turn, however the speed varies. The plays that are counted are the turns that the box completes before it stops.
 - The quick loop that runs between pins takes exactly the steps that single ones would, with the same pull and load. At any step, a heavier load or a weaker spring never makes the box faster.
 - The box always stops, within 50 times the spring's seconds and 21 s more, and every tooth dies away.
 - pins.csv has one row for each pin, in order, which reads back as that pin's number, its tooth's number and its angle to the nearest step. Holes that are drilled at those angles leave every tooth its lift and recovery, to the nanosecond.
-- The passages that the sound is mixed from follow on from each other, and have every pluck of the winding once, on its tooth and in its millisecond, and no other. Every tooth that's plucked is given a sound.
+- The passages that the sound is mixed from follow on from each other, and have every pluck of the winding once, on its tooth and in its millisecond, and no other. In them, each note rings freely until a pin reaches its tooth and is damped from then, even if the box stops there. Every tooth that's plucked is given a sound.
 - Each mixed sample is the exact sum of every audible mode of every pluck in its passage, so no overflow spoils it, even with the largest comb.
 - The search for the peak misses no sample of a passage, though it mixes very little of it. No sample that's within the peak is scaled beyond 1 dB under full scale.
 
@@ -83,10 +84,11 @@ These are about runs that don't panic. The teeth's tables come from floating poi
 
 ## What's only tested
 - Reading the tune and the comb. That the notes are in order is checked on every run.
-- Writing pins.svg and report.txt, the pitch, beat and line in pins.csv, and handing its rows to the file.
-- Duplicate teeth with the same recovery take as many notes as any choice could, if their pitch has one silence as long as the recovery plus the lift. Otherwise another choice might place more.
-- The spring and the air brake agree with a floating-point model, and chords delay the tune.
-- Each tooth has the tables of its own pitch and ring, is damped from the moment that a pin touches it, and is heard to its end. The sound is exactly that of a plain version, which steps every audible tooth in every millisecond. It agrees with a floating-point model that drops nothing, to within 70 dB of a pluck.
+- Writing pins.svg and report.txt, passing the count of plays to the report, and timing the first and last play.
+- The pitch, beat and line in pins.csv, and handing its rows to the file.
+- Duplicate teeth with the same recovery take as many notes as any choice could, if their pitch has one silence as long as the recovery plus the lift. Otherwise, or if their recoveries differ, another choice might place more.
+- The spring, the air brake and the drag of chords agree with a floating-point model.
+- Each tooth has the tables of its own pitch and ring, fades by 60 dB in the lift once it's damped, and is heard to its end. The sound is exactly that of a plain version, which steps every audible tooth in every millisecond. It agrees with a floating-point model that drops nothing, to within 70 dB of a pluck.
 - Sharing the passages among the cores, taking the highest of their peaks, scaling every sample by it, and putting the bytes in their places in sound.wav. So "never clips" is proved up to there, and that each sample fits in 16 bits is still checked as it's written.
 - sound.wav is replaced whole or not at all, if the disk fails or the power is cut.
 - The tune and comb files aren't overwritten, which is checked on every run. It's proved that the check comes before any file is written, but not that it knows every output's name.
