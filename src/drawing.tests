@@ -1,4 +1,3 @@
-import xml
 import ./comb
 
 fn drawn(notes: Str, teeth: Str) -> Text {
@@ -27,9 +26,19 @@ test "a title can't break the picture" {
   expect picture.contains("&lt;b&gt; &amp;") and not picture.contains("\u{1}")
 }
 
-test "the picture is well-formed XML, whatever is in its title" (title: Text) {
+test "no title puts anything in the picture that XML forbids" (title: Text) {
   song = Tune { ..tune.parse("C4 D4"), title: title + each("", "\u{fffe}", "\u{ffff}") }
   var picture = ""
   write_svg(song, cylinder.pin(song, comb.parse("C4"), 80), piece => picture.add(piece))
-  _ = xml.read_all(picture, xml.Limits {})
+
+  // These are the characters that XML 1.0 allows.
+  for c in picture.chars {
+    expect Int(c) is 9 | 10 | 13 | 0x20..=0xd7ff | 0xe000..=0xfffd | 0x10000..=0x10ffff
+  }
+
+  // The title adds no markup, and names no entity that XML lacks.
+  untitled = drawn("C4 D4", "C4")
+  expect picture.count("<") == untitled.count("<") and picture.count(">") == untitled.count(">")
+  entities = ["&amp;", "&lt;", "&gt;", "&quot;", "&#39;"]
+  expect picture.count("&") == entities.sum(entity => picture.count(entity))
 }
