@@ -40,3 +40,12 @@ for folder in . new/..; do
   grep -qx 'C5 E5 G5' pins.csv
   if [ "$folder" = . ]; then grep -q 'would overwrite an input' error; fi
 done
+
+# It doesn't report success when one output has replaced another through a link.
+mkdir crossed
+ln -s report.txt crossed/pins.csv
+status=0
+"$PROGRAM" tune "$examples/parlor.comb" --out crossed --spring 1 > printed 2> error || status=$?
+test $status = 3
+test ! -s printed
+grep -qx 'musicbox: pins.csv and report.txt lead to the same file' error
