@@ -1,4 +1,7 @@
 // These tests run the real main on a simulated machine.
+import file_details
+import random
+import sim
 import server/scenarios { CommandResult, read_file, read_file_bytes, run_command, write_file }
 
 const scrap = "title Scrap\ntempo 240\nC5+F5:1/2 C5:1/2 E5:1/2 E5:3/2\n"
@@ -85,6 +88,37 @@ test "an input is never overwritten" with scenarios {
     expect run_command("{name} comb -o .") == refusal
     expect run_command("tune ./{name} -o .") == refusal
     expect read_file(name) == "C5"
+  })
+}
+
+// Unlike `read_file`, this follows links.
+fn contents_of(folder: Path, name: Str) -> List<u8> {
+  scenarios.main_host().run_function(() => io.read("{folder}/{name}") catch e { panic("{e}") })
+}
+
+fn link(target: Str, at: Path) {
+  scenarios.main_host().run_function(() => {
+    file_details.make_symlink(system.any_path(target), at) catch e { panic("{e}") }
+  })
+}
+
+test "it succeeds exactly when no link makes it lose an output" (seed: u64) with scenarios {
+  with_tool(() => {
+    write_file("comb", "C5 ring=10")
+    expect run_command("tune comb -o plain --spring 1").exit_code == 0
+
+    // Each output is an ordinary file, or a link to a later one, an old file or a missing one.
+    var rng = random.new(seed), names = ["pins.csv", "pins.svg", "sound.wav", "report.txt"]
+    rng.shuffle(edit names)
+    write_file("box/old", "")
+    for index, name in names {
+      target = sim.one_of(names[index..] + ["old", "missing"])
+      if target != name { link(target, "box/{name}") }
+    }
+
+    result = run_command("tune comb -o box --spring 1")
+    has_all = names.all(name => contents_of("box", name) == contents_of("plain", name))
+    expect result.exit_code == if has_all { 0 } else { 3 }
   })
 }
 
