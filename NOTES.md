@@ -36,4 +36,4 @@
 - A sound that's too long for a WAV file, at about 12 hours, is refused with exit code 3.
 - Each output file replaces any old one whole, but a run that fails can leave some old and some new.
 - A run that's interrupted can leave a hidden file as large as the sound. The next run in that folder removes it.
-- An output may be a link, but one that leads out of the output folder is refused with exit code 3.
+- An output may be a link, but one that leads out of the output folder is refused with exit code 3. Two outputs that lead to the same file also give 3, but only once one has replaced the other.

@@ -57,6 +57,18 @@ fn refuse_to_overwrite(input: Path, folder: Path) {
   }
 }
 
+// Links can make one output replace another. A link may lead nowhere until its target is written,
+// so this has to come last.
+fn check_outputs_differ(folder: Path) {
+  for index, name in output_names {
+    for earlier in output_names[..index] {
+      if io.is_same_file("{folder}/{earlier}", "{folder}/{name}") {
+        fail Failure { exit_code: 3, message: "{earlier} and {name} lead to the same file" }
+      }
+    }
+  }
+}
+
 // Returns the folder, if `name` is free there or is an ordinary file. Anything else, such as a link
 // or a folder that can't be read, is left for an ordinary save to follow or refuse.
 fn open_unless_special(folder: Path, name: Str) -> io.Folder? {
@@ -153,6 +165,7 @@ fn run(options: Options) {
 
   summary = report.pinning(song, pinned) + report.plays(pinned, winding)
   io.save("{folder}/report.txt", summary)
+  check_outputs_differ(folder)
   io.write_stdout(summary)
 }
 
