@@ -80,14 +80,19 @@ test "each kind of failure has its message and exit code" with scenarios {
   })
 }
 
+// The names come from a real run, so an output that the check doesn't know of would be tried too.
 test "an input is never overwritten" with scenarios {
   with_tool(() => {
-    name = each("pins.csv", "pins.svg", "sound.wav", "report.txt")
-    write_file(name, "C5")
-    refusal = failure(2, "writing {name} would overwrite an input")
-    expect run_command("{name} comb -o .") == refusal
-    expect run_command("tune ./{name} -o .") == refusal
-    expect read_file(name) == "C5"
+    expect run_command("tune comb -o box --spring 1").exit_code == 0
+    names = scenarios.main_host().run_function(() => io.list_names("box") catch e { panic("{e}") })
+    expect names.size >= 4
+    for name in names {
+      write_file(name, "C5")
+      refusal = failure(2, "writing {name} would overwrite an input")
+      expect run_command("{name} comb -o .") == refusal
+      expect run_command("tune ./{name} -o .") == refusal
+      expect read_file(name) == "C5"
+    }
   })
 }
 
