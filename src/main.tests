@@ -42,6 +42,50 @@ test "it writes the chart and the report" with scenarios {
   })
 }
 
+// Returns the text of a tune, and each of its notes as the report would name it.
+fn any_tune() -> (Text, List<Text>) {
+  var lines: List<Text> = ["tempo 600"], notes = List<Text>()
+  for _ in 0..=Sim.below(3) {
+    lines.push("voice")
+    var half_beats = 0
+    for step in 0..=Sim.below(sim.one_of([4, 100])) {
+      chord = List.filled_by(Sim.below(3) + Int(step == 0), _ => sim.one_of(["C5", "E5", "F#5"]))
+      length = 1 + Sim.below(3)
+      lines.push("{if chord.is_empty() { "-" } else { chord.join("+") }}:{length}/2")
+      beat = "{1 + half_beats / 2}{if half_beats % 2 == 1 { " 1/2" } else { "" }}"
+      for name in chord { notes.push("{name} on beat {beat} (line {lines.size})") }
+      half_beats += length
+    }
+  }
+
+  (lines.join("\n"), notes)
+}
+
+// The proofs begin after the tune is read, and end before the report is written.
+test "each note in the tune's file is in the chart or the report, once" (_seed: u64)
+    with scenarios {
+  with_tool(() => {
+    (text, notes) = any_tune()
+    write_file("tune", text)
+    write_file("comb", "C5 C5 E5 ring=10")
+    expect run_command("tune comb -o box --spring 1").exit_code == 0
+
+    var found = List<Text>()
+    table_text = read_file("box/pins.csv") else panic("it was written")
+    for row in table_text.lines()[1..] {
+      fields = row.split(',').list()
+      found.push("{fields[2]} on beat {fields[4]} (line {fields[5]})")
+    }
+
+    summary = read_file("box/report.txt") else panic("it was written")
+    for line in summary.lines() {
+      if line.contains(" on beat ") { found.push(line.cut(':').0.trim()) }
+    }
+
+    expect found.sorted() == notes.sorted()
+  })
+}
+
 test "it writes a WAV file of the length that its header gives" with scenarios {
   with_tool(() => {
     expect run_command("tune comb -o box --spring 1").exit_code == 0

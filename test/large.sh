@@ -21,3 +21,8 @@ grep -qx 'Plays per winding: 0' printed
 test "$(wc -l < box/pins.csv)" = $((notes + 1))
 test "$(cut -d, -f2 box/pins.csv | sort -u | wc -l)" = 1001
 test "$(wc -c < box/sound.wav)" -gt $((spring * 96000))
+
+# With no tooth for any of them, every note is listed.
+echo C0 > comb
+"$PROGRAM" tune comb --out unpinned --spring 1 > printed
+test "$(grep -c 'no tooth of this pitch$' unpinned/report.txt)" = "$notes"
