@@ -191,3 +191,12 @@ test "the sound is replaced whole or not at all, whatever fails" with scenarios 
     scenarios.check_all_or_nothing("tune comb -o box --spring 8", ignored_files: others)
   })
 }
+
+// It pauses one run before each of its file operations in turn, while the other runs.
+test "two runs into one folder end as if one had followed the other" with scenarios {
+  with_tool(() => {
+    write_file("comb", "C5 E5 ring=10")
+    write_file("other", "E5 C5")
+    scenarios.check_concurrent("tune comb -o box --spring 1", "other comb -o box --spring 1")
+  })
+}
