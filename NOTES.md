@@ -35,5 +35,6 @@
 - Every sound is scaled to the same peak, so two files' loudness can't be compared.
 - A sound that's too long for a WAV file, at about 12 hours, is refused with exit code 3.
 - Each output file replaces any old one whole, but a run that fails can leave some old and some new.
+- Runs that write to one folder take turns. On a disk that has no locks, or in a folder that can't be read, they don't wait, and may mix their files.
 - A run that's interrupted can leave a hidden file as large as the sound. The next run in that folder removes it.
 - An output may be a link, but one that leads out of the output folder is refused with exit code 3. Two outputs that lead to the same file also give 3, but only once one has replaced the other.

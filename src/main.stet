@@ -69,6 +69,12 @@ fn check_outputs_differ(folder: Path) {
   }
 }
 
+// Waits for any other run that's writing to the folder, since their files mustn't be mixed. Returns
+// none for a folder that can't be locked, which may still be one that can be written.
+fn take_turn(folder: Path) -> io.Lock? {
+  io.lock("{folder}/") catch io.Error { reason: :unsupported | :denied, .. } { return none }
+}
+
 // Returns the folder, if `name` is free there or is an ordinary file. Anything else, such as a link
 // or a folder that can't be read, is left for an ordinary save to follow or refuse.
 fn open_unless_special(folder: Path, name: Str) -> io.Folder? {
@@ -146,7 +152,14 @@ fn run(options: Options) {
   claim before save_sound(folder, _, _, _) { has_checked_inputs(options, folder) }
   claim before io.save(_, _, _) { has_checked_inputs(options, options.out.path()) }
   claim before io.save_with(_, _, _) { has_checked_inputs(options, options.out.path()) }
-  claim never uses files except [files.read, io.make_folders, save_sound, io.save, io.save_with]
+  claim never uses files except [
+    files.read,
+    io.make_folders,
+    io.lock,
+    save_sound,
+    io.save,
+    io.save_with,
+  ]
 
   song = read(options.tune, text => tune.parse(text))
   teeth = read(options.comb, text => comb.parse(text))
@@ -154,6 +167,7 @@ fn run(options: Options) {
   // The folder comes first, since a path such as new/.. leads nowhere until it's made.
   folder = options.out.path()
   io.make_folders(folder)
+  turn = take_turn(folder)
   refuse_to_overwrite(options.tune.path(), folder)
   refuse_to_overwrite(options.comb.path(), folder)
 
@@ -166,6 +180,7 @@ fn run(options: Options) {
   summary = report.pinning(song, pinned) + report.plays(pinned, winding)
   io.save("{folder}/report.txt", summary)
   check_outputs_differ(folder)
+  _ = take turn  // Printing can wait on a pager, which shouldn't hold up the next run.
   io.write_stdout(summary)
 }
 

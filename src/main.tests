@@ -200,3 +200,18 @@ test "two runs into one folder end as if one had followed the other" with scenar
     scenarios.check_concurrent("tune comb -o box --spring 1", "other comb -o box --spring 1")
   })
 }
+
+test "a folder that can't be locked is still written" with scenarios {
+  with_tool(() => {
+    write_file("box/report.txt", "old")
+    match each("no locks", "write only") {
+      "no locks" => scenarios.main_host().edit_disk(disk => { disk.has_flock = false })
+      else => scenarios.main_host().run_function(() => {
+        file_details.chmod("box", 0o300) catch e { panic("{e}") }
+      })
+    }
+
+    result = run_command("tune comb -o box --spring 1")
+    expect result.exit_code == 0 and read_file("box/report.txt") == result.stdout
+  })
+}
