@@ -9,6 +9,7 @@
   - A repeat that goes right round the cylinder. Nine `C4`s at tempo 1,000 fit three C4 teeth or five, and lose a note on four.
 - **May a pin's lift run over the end of the turn?** No. If the last note is shorter than the lift, the turn is lengthened, even if that note is unplaceable, and the report doesn't say so. So a tune that ends in a fast run hesitates as it repeats, by up to the lift. The other way is to keep the tune's length, and let that pin go early in the next turn.
 - **Does `//` begin a comment in the middle of a word?** Yes. So the slip `C4:1//2` drops the rest of its line without a word, and a title ends at `//`. The other way is to require a space before it, which would refuse `C4// note`.
+- **Must the four files be replaced together?** No. Each replaces any old one whole, but a run that fails or is killed can leave a new chart beside an old sound, and only its exit code says so. The other way is to remove the old files first, so that a failed run would lose them.
 - **Does a turn that the spring can't finish count as a play?** No. It's heard, and the report says how far it got.
 
 ## Rules that must always hold
@@ -34,7 +35,6 @@
 - A pin damps its tooth as it touches it. Teeth ring on after the box has stopped.
 - Every sound is scaled to the same peak, so two files' loudness can't be compared.
 - A sound that's too long for a WAV file, at about 12 hours, is refused with exit code 3.
-- Each output file replaces any old one whole, but a run that fails can leave some old and some new.
 - Runs that write to one folder take turns. On a disk that has no locks, or in a folder that can't be read, they don't wait, and may mix their files.
 - A run that's interrupted can leave a hidden file as large as the sound. The next run in that folder removes it.
 - An output may be a link, but one that leads out of the output folder is refused with exit code 3. Two outputs that lead to the same file also give 3, but only once one has replaced the other.

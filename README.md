@@ -84,13 +84,14 @@ These are about runs that don't panic. The teeth's tables come from floating poi
 
 ## What's only tested
 - Reading the tune and the comb. That the notes are in order is checked on every run.
-- Writing pins.svg and report.txt, passing the count of plays to the report, and timing the first and last play.
+- Writing pins.svg, and report.txt with its list of unplaceable notes. Also passing the count of plays to the report, and timing the first and last play.
 - The pitch, beat and line in pins.csv, and handing its rows to the file.
 - Duplicate teeth with the same recovery take as many notes as any choice could, if their pitch has one silence as long as the recovery plus the lift. Otherwise, or if their recoveries differ, another choice might place more.
 - The spring, the air brake and the drag of chords agree with a floating-point model.
 - Each tooth has the tables of its own pitch and ring, fades by 60 dB in the lift once it's damped, and is heard to its end. The sound is exactly that of a plain version, which steps every audible tooth in every millisecond. It agrees with a floating-point model that drops nothing, to within 70 dB of a pluck.
 - Sharing the passages among the cores, taking the highest of their peaks, scaling every sample by it, and putting the bytes in their places in sound.wav. So "never clips" is proved up to there, and that each sample fits in 16 bits is still checked as it's written.
 - sound.wav is replaced whole or not at all, if the disk fails or the power is cut.
+- Two runs into one folder take turns, and a run doesn't succeed if links have made one output replace another.
 - The tune and comb files aren't overwritten, which is checked on every run. It's proved that the check comes before any file is written, but not that it knows every output's name.
 
 The spring's curve, the friction and the tone are plausible, but weren't measured from a real box.
