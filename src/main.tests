@@ -124,6 +124,46 @@ test "each kind of failure has its message and exit code" with scenarios {
   })
 }
 
+test "a doubled slash in a word is a mistake, and nothing is written" with scenarios {
+  with_tool(() => {
+    write_file("slip", "C4:1//2 D4 E4 F4\nG4\n")
+    expect run_command("slip comb -o box --spring 4")
+      == failure(1, "slip:1: a length's divisor must be a whole number from 1 to 20160, not '/2'")
+    write_file("slip", "C4// note")
+    expect run_command("slip comb -o box --spring 4")
+      == failure(1, "slip:1: 'C4//' isn't a note, a chord or a rest, such as F#4, C4+E4 or -")
+    write_file("slip", "C4\ntempo 90//slow")
+    expect run_command("slip comb -o box --spring 4")
+      == failure(1, "slip:2: the tempo must be a whole number from 1 to 10000, not '90//slow'")
+    write_file("slip", "C4\nD4 recovery=250//bass\n")
+    expect run_command("tune slip -o box --spring 4")
+      == failure(1, "slip:2: recovery must be a whole number from 1 to 60000, not '250//bass'")
+    expect not scenarios.main_host().run_function(() => io.exists("box") catch e { panic("{e}") })
+  })
+}
+
+test "a comment begins at the start of a word, and a title keeps its other slashes" with scenarios {
+  with_tool(() => {
+    write_file(
+      "tune",
+      "//first\ntitle Air//Reprise // draft\ntempo 240\t// brisk\nC4:1 //2 D4\n  //E4\nG4:2\n",
+    )
+    write_file("comb", "C4 G4 //A4\n")
+    expected = """
+      Air//Reprise
+      Notes: 2
+      Pins: 2
+      Unplaceable: 0
+      Plays per winding: 5
+        The first takes 0.8 s, at 92% of the written tempo.
+        The last takes 1.1 s, at 69% of the written tempo.
+        It stops after 5.1 s, 23% of the way through turn 6.
+
+      """
+    expect run_command("tune comb -o box --spring 4") == CommandResult { stdout: expected }
+  })
+}
+
 // The names come from a real run, so an output that the check doesn't know of would be tried too.
 test "an input is never overwritten" with scenarios {
   with_tool(() => {
