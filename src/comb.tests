@@ -32,4 +32,20 @@ test "the largest comb" {
   expect mistake_in("A4 ".repeat(1001)) == (none, "the comb has more than 1000 teeth")
 }
 
+test "no slip of a key or two in a word loses a tooth, unless the comb is refused" {
+  words = ["C4", "recovery=250", "F#4", "G4"]
+  for index, word in words {
+    for at in 1..=word.size {
+      for key in '!'..='~' {
+        for count in 1..=2 {
+          var slipped = words.map(written => "{written}")
+          slipped[index].insert(at, "{Char(key)}".repeat(count))
+          teeth = parse(slipped.join(" ")) catch _ { continue }
+          expect teeth.size == 3
+        }
+      }
+    }
+  }
+}
+
 test "no text makes the reader panic" (text: Text) { _ = mistake_in("A4 {text}") }

@@ -18,3 +18,29 @@ test "each line that an editor shows is read by itself, however it ends" (_seed:
 
   expect lines(text).map(line => (line.number, line.words.join("|"))) == expected
 }
+
+// It has slashes anywhere, except for two at its start.
+fn any_word() -> Text {
+  first = sim.one_of(["C4", "é", "/x", "|"])
+  rest = List.filled_by(Sim.below(4), _ => sim.one_of(["/", "//", ":1", "é", "=", "+", "\u{200b}"]))
+  first + rest.join("")
+}
+
+test "every word before a comment is read whole, and none after it" (_seed: u64) {
+  words = List.filled_by(Sim.below(5), _ => any_word())
+  spaces = [" ", "\t", "\u{c}", " \t "]
+  var text = sim.one_of(["", " ", "\t"]) + words.join(sim.one_of(spaces))
+  if Sim.below(2) == 0 {
+    if not words.is_empty() { text.add(sim.one_of(spaces)) }
+    text.add("//" + sim.one_of(["", "/", "2 D4", " a//b // c"]))
+  }
+
+  expect lines(text).map(line => line.words.join(" "))
+    == if words.is_empty() { [] } else { [words.join(" ")] }
+}
+
+test "a comment may follow any kind of white space, or be all that shows on its line" {
+  space = each("\u{a0}", "\u{b}", "\u{2003}", "\u{3000}")
+  expect lines("title Air{space}// draft").map(line => line.words.join("|")) == ["title|Air{space}"]
+  expect lines("\n{each(space, "\u{feff}", " \u{200b}")}// C4").is_empty()
+}

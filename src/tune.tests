@@ -38,6 +38,22 @@ test "a mistake says what's wrong, and where" {
   expect mistake_in("voice C4") == (1, "'voice' goes on a line of its own")
 }
 
+test "no slip of a key or two in a word loses a note, unless the tune is refused" {
+  words = ["C4:1/2", "-:2", "|", "D4+F#4", "G4"]
+  for index, word in words {
+    for at in 1..=word.size {
+      for key in '!'..='~' {
+        for count in 1..=2 {
+          var slipped = words.map(written => "{written}")
+          slipped[index].insert(at, "{Char(key)}".repeat(count))
+          tune = parse(slipped.join(" ")) catch _ { continue }
+          expect tune.notes.size == 4
+        }
+      }
+    }
+  }
+}
+
 test "no text makes the reader panic" (text: Text, above: Int, below: Int) {
   _ = mistake_in(text)
   _ = mistake_in("C4:{above}/{below} {text}")
