@@ -8,7 +8,6 @@
   - Duplicates with different recoveries. `C4 C4 C4 -:4` at tempo 600 fits teeth of recovery 100 and 200 listed in that order, and loses a note in the other.
   - A repeat that goes right round the cylinder. Nine `C4`s at tempo 1,000 fit three C4 teeth or five, and lose a note on four.
 - **May a pin's lift run over the end of the turn?** No. If the last note is shorter than the lift, the turn is lengthened, even if that note is unplaceable, and the report doesn't say so. So a tune that ends in a fast run hesitates as it repeats, by up to the lift. The other way is to keep the tune's length, and let that pin go early in the next turn.
-- **Does `//` begin a comment in the middle of a word?** Yes. So the slip `C4:1//2` drops the rest of its line without a word, and a title ends at `//`. The other way is to require a space before it, which would refuse `C4// note`.
 - **Must the four files be replaced together?** No. Each replaces any old one whole, but a run that fails or is killed can leave a new chart beside an old sound, and only its exit code says so. The other way is to remove the old files first, so that a failed run would lose them.
 - **Does a turn that the spring can't finish count as a play?** No. It's heard, and the report says how far it got.
 
@@ -20,6 +19,7 @@
 5. The box never runs faster than the written tempo. Heavy chords slow it, and it winds down and stops.
 6. The sound is in tune and never clips, and leaving out the teeth that have died away can't be heard.
 7. My tune and comb files are never overwritten.
+8. Every note or tooth that I write before a comment is read, or the file is refused.
 
 ## Other rules
 - Each play is one turn, and the gearing is whatever makes a turn take the tune's length at the written tempo. So the spring is given in seconds and not in turns.
@@ -27,6 +27,7 @@
 - The same pitch twice at once, in a chord or in two voices, is two notes, and needs two teeth.
 - Of the duplicate teeth that have room, a note gets the one that has rested longest. Each pitch's notes are placed in order from the end of its longest silence, and of two that clash, the later in that order is listed.
 - A line of a tune or a comb ends with LF, CR LF, CR or one of Unicode's line breaks (U+0085, U+2028 and U+2029).
+- A comment may follow any of Unicode's spaces, such as a no-break space, though only ASCII's spaces separate words. At the start of a line, it may follow zero-width characters too.
 - A tune has one tempo, wherever its line is. A length's divisor, in lowest terms, has to go into 20,160, as 1 to 10, 12, 16, 32 and 64 do.
 - A tune with no notes, or a comb with no teeth, is a mistake. A cylinder with no pins isn't, and is silent.
 - Reports spell black keys with a sharp, however the tune spelled them.

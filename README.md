@@ -38,7 +38,9 @@ It exits with 0 even if some notes are unplaceable, with 1 for a mistake in the 
     voice                           // back to the start, for a part that plays along
     C3:2 | G3:2
 
-Pitches run from C0 to B9, as in `F#4` or `Bb3`, and C4 is middle C. A length is in beats, and is 1 if it's left out. It only says when the next note comes, since a tooth rings as long as it likes. A `|` is ignored, and so is the rest of a line after `//`. One turn of the cylinder plays the whole tune, which may have up to a million beats, at a tempo of up to 10,000.
+Pitches run from C0 to B9, as in `F#4` or `Bb3`, and C4 is middle C. A length is in beats, and is 1 if it's left out. It only says when the next note comes, since a tooth rings as long as it likes. A `|` is ignored. One turn of the cylinder plays the whole tune, which may have up to a million beats, at a tempo of up to 10,000.
+
+In tunes and combs alike, `//` begins a comment only at the start of a word: first on its line, or after white space. The comment runs to the end of the line. Anywhere else the slashes are part of their word, so `C4:1//2` and `C4// note` are mistakes, and `title Air//Reprise // draft` is `Air//Reprise`.
 
 ## A comb
 
@@ -83,7 +85,7 @@ For every tune and comb, once they've been read:
 These are about runs that don't panic. The teeth's tables come from floating point, so what the proofs need of them is checked on every run: that each mode fades, and that no entry is too large.
 
 ## What's only tested
-- Reading the tune and the comb. That the notes are in order is checked on every run.
+- Reading the tune and the comb, where every note or tooth before a comment is read or the file is refused. That the notes are in order is checked on every run.
 - Writing pins.svg, and report.txt with its list of unplaceable notes. Also passing the count of plays to the report, and timing the first and last play.
 - The pitch, beat and line in pins.csv, and handing its rows to the file.
 - Duplicate teeth with the same recovery take as many notes as any choice could, if their pitch has one silence as long as the recovery plus the lift. Otherwise, or if their recoveries differ, another choice might place more.

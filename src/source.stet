@@ -11,7 +11,7 @@ pub fn lines(text: Str) -> List<Line> {
   while not rest.is_empty() {
     (line, after) = cut_line(rest)
     (rest, number) = (after, number + 1)
-    (content, _) = line.cut_text("//")
+    content = before_comment(line)
     if not content.is_blank() { found.push(Line { number, words: content.words().list() }) }
   }
 
@@ -32,6 +32,20 @@ fn cut_line(text: Str) -> (Str, Str) {
   }
 
   (text, "")
+}
+
+// A comment begins at a `//` that's the first thing to show on its line, or follows white space.
+// Anywhere else the slashes stay in their word, so a slip such as C4:1//2 can't hide any notes.
+fn before_comment(line: Str) -> Str {
+  var end = 0, is_blank_so_far = true, follows_space = false
+  for c in line.chars {
+    if (is_blank_so_far or follows_space) and line[end..].starts_with("//") { return line[..end] }
+    is_blank_so_far = is_blank_so_far and line[end..end + c.utf8_size()].is_blank()
+    follows_space = c.is_space()
+    end += c.utf8_size()
+  }
+
+  line
 }
 
 pub fn Line.mistake(self, message: Str) -> Mistake { Mistake { line: @number, message } }
