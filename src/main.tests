@@ -109,6 +109,91 @@ test "a turn that the spring can't finish isn't a play" with scenarios {
   })
 }
 
+// Expects this report both printed and saved.
+fn expect_report(tune_text: Str, lift: Int, expected: Str) {
+  with_tool(() => {
+    write_file("tune", tune_text)
+    write_file("comb", "C4 D4 E4 F4 G4 A4 B4\n")
+    expect run_command("tune comb -o box --spring 4 --lift {lift}")
+      == CommandResult { stdout: expected }
+    expect read_file("box/report.txt") == expected
+  })
+}
+
+test "the report says how much longer the turn is than the tune" with scenarios {
+  expected = """
+    Notes: 7
+    Pins: 7
+    Unplaceable: 0
+    The turn is 43 ms longer than the tune, to leave room for the last lift.
+    Plays per winding: 3
+      The first takes 1.3 s, at 93% of the written tempo.
+      The last takes 1.7 s, at 74% of the written tempo.
+      It stops after 5.2 s, 16% of the way through turn 4.
+
+    """
+  expect_report("tempo 200\nC4 D4 E4 F4:1/2 G4:1/4 A4:1/8 B4:1/8\n", 80, expected)
+}
+
+test "the turn is longer even if its last note is unplaceable" with scenarios {
+  expected = """
+    Notes: 3
+    Pins: 2
+    Unplaceable: 1
+      C5 on beat 2 7/8 (line 2): the comb has no tooth of this pitch
+    The turn is 18 ms longer than the tune, to leave room for the last lift.
+    Plays per winding: 3
+      The first takes 1.1 s, at 93% of the written tempo.
+      The last takes 1.2 s, at 88% of the written tempo.
+      It stops after 5.0 s, 86% of the way through turn 4.
+
+    """
+  expect_report("tempo 120\nC4 E4:7/8 C5:1/8\n", 80, expected)
+}
+
+test "the turn isn't longer if the last lift ends exactly with the tune" with scenarios {
+  expected = """
+    Notes: 2
+    Pins: 2
+    Unplaceable: 0
+    Plays per winding: 5
+      The first takes 0.8 s, at 92% of the written tempo.
+      The last takes 1.2 s, at 63% of the written tempo.
+      It stops after 4.9 s, 7% of the way through turn 6.
+
+    """
+  expect_report("tempo 90\nC4 D4:3/20\n", 100, expected)
+}
+
+test "the last lift may be in any voice, and a whole millisecond isn't rounded up" with scenarios {
+  expected = """
+    Notes: 3
+    Pins: 3
+    Unplaceable: 0
+    The turn is 75 ms longer than the tune, to leave room for the last lift.
+    Plays per winding: 3
+      The first takes 1.3 s, at 93% of the written tempo.
+      The last takes 1.5 s, at 79% of the written tempo.
+      It stops after 4.7 s, 16% of the way through turn 4.
+
+    """
+  expect_report("tempo 120\nC4:2 G4:1/8\nvoice\nE4:9/4\n", 200, expected)
+}
+
+test "the turn isn't longer if a rest leaves room for the last lift" with scenarios {
+  expected = """
+    Notes: 3
+    Pins: 3
+    Unplaceable: 0
+    Plays per winding: 5
+      The first takes 0.8 s, at 92% of the written tempo.
+      The last takes 0.9 s, at 76% of the written tempo.
+      It stops after 4.9 s, 48% of the way through turn 6.
+
+    """
+  expect_report("tempo 200\nC4 D4 E4:1/8 -:1/4\n", 80, expected)
+}
+
 test "each kind of failure has its message and exit code" with scenarios {
   with_tool(() => {
     write_file("bad", "C5\nH5")
