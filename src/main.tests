@@ -194,6 +194,54 @@ test "the turn isn't longer if a rest leaves room for the last lift" with scenar
   expect_report("tempo 200\nC4 D4 E4:1/8 -:1/4\n", 80, expected)
 }
 
+// Returns a tune's voices, and the 420ths of a beat from the start of its last note to its end.
+fn any_ending() -> (Text, Int) {
+  var text = "", last_start = 0, end = 0
+  for _ in 0..=Sim.below(3) {
+    text.add("voice\n")
+    var now = 0
+    for step in 0..=Sim.below(4) {
+      // The comb has no F5.
+      word = if step == 0 { "C5" } else { sim.one_of(["C5", "C5+E5", "F5", "-"]) }
+      length = 1 + Sim.below(sim.one_of([4, 420]))
+      text.add("{word}:{length}/420\n")
+      if word != "-" { last_start = max(last_start, now) }
+      now += length
+    }
+
+    end = max(end, now)
+  }
+
+  (text, end - last_start)
+}
+
+// The expected answer is worked out in exact fractions, apart from the cylinder's nanoseconds.
+test "the report gives the turn's extra time exactly when it has any" (_seed: u64) with scenarios {
+  with_tool(() => {
+    (voices, tail) = any_ending()
+    tempo = sim.one_of([120, 200, 1000, 1 + Sim.below(10_000)])
+    (parts_per_ms, tail_parts) = (tempo * 420, tail * 60_000)
+    close = tail_parts / parts_per_ms + Sim.below(4) - 1
+    lift = sim.one_of([close.clamp(1, 60_000), 1 + Sim.below(60_000)])
+    extra_parts = lift * parts_per_ms - tail_parts
+    var expected = List<Text>()
+    if extra_parts > 0 {
+      extra = extra_parts.ceil_div(parts_per_ms)
+      expected.push("The turn is {extra} ms longer than the tune, to leave room for the last lift.")
+    }
+
+    write_file("tune", "tempo {tempo}\n{voices}")
+    write_file("comb", "C5 E5 ring=10")
+    result = run_command("tune comb -o box --spring 1 --lift {lift}")
+    expect result.exit_code == 0 and read_file("box/report.txt") == result.stdout
+    expect result.stdout.lines().filter(line => line.contains("longer")).join("\n")
+      == expected.join("\n")
+    for line in expected {
+      expect result.stdout.contains("\n{line}\nPlays per winding: ")
+    }
+  })
+}
+
 test "each kind of failure has its message and exit code" with scenarios {
   with_tool(() => {
     write_file("bad", "C5\nH5")
