@@ -7,7 +7,6 @@
 - **Does "unplaceable" mean that no pinning could fit the note?** It's taken to mean that no tooth has room beside the pins that were chosen, and the choice isn't always the best. The other way is to search for the best, which would move pins on existing charts, and can be slow when recoveries differ. Two cases lose a note that could be placed:
   - Duplicates with different recoveries. `C4 C4 C4 -:4` at tempo 600 fits teeth of recovery 100 and 200 listed in that order, and loses a note in the other.
   - A repeat that goes right round the cylinder. Nine `C4`s at tempo 1,000 fit three C4 teeth or five, and lose a note on four.
-- **May a pin's lift run over the end of the turn?** No. If the last note is shorter than the lift, the turn is lengthened, even if that note is unplaceable, and the report doesn't say so. So a tune that ends in a fast run hesitates as it repeats, by up to the lift. The other way is to keep the tune's length, and let that pin go early in the next turn.
 - **Must the four files be replaced together?** No. Each replaces any old one whole, but a run that fails or is killed can leave a new chart beside an old sound, and only its exit code says so. The other way is to remove the old files first, so that a failed run would lose them.
 - **Does a turn that the spring can't finish count as a play?** No. It's heard, and the report says how far it got.
 
@@ -20,9 +19,10 @@
 6. The sound is in tune and never clips, and leaving out the teeth that have died away can't be heard.
 7. My tune and comb files are never overwritten.
 8. Every note or tooth that I write before a comment is read, or the file is refused.
+9. The report says that the turn is longer than the tune exactly when it is, and by how much.
 
 ## Other rules
-- Each play is one turn, and the gearing is whatever makes a turn take the tune's length at the written tempo. So the spring is given in seconds and not in turns.
+- Each play is one turn, and the gearing is whatever makes a turn take the tune's length at the written tempo, with any time that's added for the last lift. So the spring is given in seconds and not in turns.
 - A pin's angle is where it first touches its tooth, to the nearest 0.0001°. If that rounding would cut into a tooth's recovery, the whole table has as many more decimal places as it takes. The tune's first beat is at 0°.
 - The same pitch twice at once, in a chord or in two voices, is two notes, and needs two teeth.
 - Of the duplicate teeth that have room, a note gets the one that has rested longest. Each pitch's notes are placed in order from the end of its longest silence, and of two that clash, the later in that order is listed.

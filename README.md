@@ -42,6 +42,10 @@ Pitches run from C0 to B9, as in `F#4` or `Bb3`, and C4 is middle C. A length is
 
 In tunes and combs alike, `//` begins a comment only at the start of a word: first on its line, or after white space. The comment runs to the end of the line. Anywhere else the slashes are part of their word, so `C4:1//2` and `C4// note` are mistakes, and `title Air//Reprise // draft` is `Air//Reprise`.
 
+If the last note starts less than a lift before the tune ends, the turn is lengthened to fit that lift, even if the note is unplaceable. The holes move, and the box hesitates at each repeat. The report then gives the difference at the written tempo, rounded up to a whole millisecond, just before the plays per winding:
+
+    The turn is 43 ms longer than the tune, to leave room for the last lift.
+
 ## A comb
 
     C3 G3 recovery=250 ring=6000 load=12

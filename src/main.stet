@@ -177,7 +177,8 @@ fn run(options: Options) {
     io.save_with("{folder}/pins.svg", write => drawing.write_svg(song, pinned, text => write(text)))
   })
 
-  summary = report.pinning(song, pinned) + report.plays(pinned, winding)
+  summary =
+    report.pinning(song, pinned) + report.lengthening(song, pinned) + report.plays(pinned, winding)
   io.save("{folder}/report.txt", summary)
   check_outputs_differ(folder)
   _ = take turn  // Printing can wait on a pager, which shouldn't hold up the next run.

@@ -26,6 +26,13 @@ pub fn pinning(song: Tune, pinned: Cylinder) -> Text {
   text
 }
 
+// Says how much longer the turn is than the tune, if it's longer at all.
+pub fn lengthening(song: Tune, pinned: Cylinder) -> Text {
+  extra = (pinned.circumference - cylinder.place_of(song.length, song.tempo)).ceil_div(top_speed)
+  if extra == 0 { return "" }
+  "The turn is {extra} ms longer than the tune, to leave room for the last lift.\n"
+}
+
 // Says how many plays a winding gives, and how they slow down.
 pub fn plays(pinned: Cylinder, winding: Winding) -> Text {
   var text = "Plays per winding: {winding.plays}\n"
