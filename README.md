@@ -76,6 +76,7 @@ The second takes 0.36 s with only AVX2, and 0.67 s on one core. Memory grows wit
 For every tune and comb, once they've been read:
 - Every note becomes exactly one pin, at its time and on a tooth of its pitch, or is listed once as unplaceable.
 - A turn is as long as the tune, or just long enough for its last note to be lifted.
+- The line about a longer turn is made exactly when the turn is longer than the tune. Its number is the exact difference, rounded up to a whole millisecond.
 - A note is only listed if no tooth of its pitch has room for it beside the pins that were placed. The reason that's recorded for it is the true one.
 - Pins are far enough apart for their tooth to recover at the written tempo, including from one turn to the next, and the box never runs faster than that. As it plays, no pin touches a tooth before its recovery time has passed since the last pluck.
 - Each pin plucks exactly once in each complete turn, however the speed varies. The plays that are counted are the turns that the box completes before it stops.
@@ -90,7 +91,7 @@ These are about runs that don't panic. The teeth's tables come from floating poi
 
 ## What's only tested
 - Reading the tune and the comb, where every note or tooth before a comment is read or the file is refused. That the notes are in order is checked on every run.
-- Writing pins.svg, and report.txt with its list of unplaceable notes. Also passing the count of plays to the report, and timing the first and last play.
+- Writing pins.svg, and report.txt with its list of unplaceable notes. Also putting the line about a longer turn in the report, passing the count of plays to it, and timing the first and last play.
 - The pitch, beat and line in pins.csv, and handing its rows to the file.
 - Duplicate teeth with the same recovery take as many notes as any choice could, if their pitch has one silence as long as the recovery plus the lift. Otherwise, or if their recoveries differ, another choice might place more.
 - The spring, the air brake and the drag of chords agree with a floating-point model.

@@ -162,3 +162,48 @@ pub fn pin(song: Tune, teeth: Comb, lift: Milliseconds) -> Cylinder {
 
 // Returns where the pin lets its tooth go.
 pub fn Cylinder.release_of(self, lifting: Pin) -> Int { lifting.at + @lift * top_speed }
+
+// Returns how many milliseconds longer a turn is than its tune, rounded up.
+pub fn Cylinder.extra_time(self, song: Tune) -> Int {
+  (@circumference - place_of(song.length, song.tempo)).ceil_div(top_speed)
+}
+
+// How many whole milliseconds lie between two moments of a tune, by exact fractions.
+spec fn whole_ms_between(start: Int, end: Int, tempo: Int) -> Int {
+  require tempo > 0
+
+  ((end - start) * 60_000).floor_div(tempo * ticks_per_beat)
+}
+
+// The extra time is what's left of the last lift when the tune ends, rounded up.
+pub proof fn extra_time_is_exact(song: Tune, teeth: Comb, lift: Milliseconds) {
+  require song.notes.size > 0
+  require every i in 1..song.notes.size { song.notes[i - 1].start <= song.notes[i].start }
+
+  spec last = song.notes[song.notes.size - 1].start
+  claim pin(song, teeth, lift).extra_time(song)
+    == max(lift - whole_ms_between(last, song.length, song.tempo), 0)
+
+  prove every note in song.notes { note.start <= last }
+  prove every note in song.notes {
+    place_of(note.start, song.tempo) <= place_of(last, song.tempo)
+  }
+
+  rounding_keeps_whole_ms(last, song.length, song.tempo)
+}
+
+// Places are rounded to the nanosecond. That never gains or loses a millisecond, since a time that
+// isn't a whole one is at least 1/420,000 ms away from it, even at the fastest tempo.
+proof fn rounding_keeps_whole_ms(start: Ticks, end: Ticks, tempo: Tempo) {
+  spec whole = whole_ms_between(start, end, tempo)
+  claim whole * top_speed <= place_of(end, tempo) - place_of(start, tempo) < (whole + 1) * top_speed
+
+  prove whole * tempo * 42 <= (end - start) * 125 < (whole + 1) * tempo * 42
+  prove (end - start) * 125 + 1 <= (whole + 1) * tempo * 42
+  prove place_of(start, tempo) * tempo * 42
+    <= start * 125 * top_speed
+    < (place_of(start, tempo) + 1) * tempo * 42
+  prove place_of(end, tempo) * tempo * 42
+    <= end * 125 * top_speed
+    < (place_of(end, tempo) + 1) * tempo * 42
+}

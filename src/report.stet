@@ -28,7 +28,14 @@ pub fn pinning(song: Tune, pinned: Cylinder) -> Text {
 
 // Says how much longer the turn is than the tune, if it's longer at all.
 pub fn lengthening(song: Tune, pinned: Cylinder) -> Text {
-  extra = (pinned.circumference - cylinder.place_of(song.length, song.tempo)).ceil_div(top_speed)
+  spec beyond = pinned.circumference - cylinder.place_of(song.length, song.tempo)
+  claim if beyond >= 0 { result.is_empty() == (beyond == 0) }
+  claim if beyond > 0 {
+    result
+      == "The turn is {pinned.extra_time(song)} ms longer than the tune, to leave room for the last lift.\n"
+  }
+
+  extra = pinned.extra_time(song)
   if extra == 0 { return "" }
   "The turn is {extra} ms longer than the tune, to leave room for the last lift.\n"
 }
