@@ -184,11 +184,6 @@ pub proof fn extra_time_is_exact(song: Tune, teeth: Comb, lift: Milliseconds) {
   claim pin(song, teeth, lift).extra_time(song)
     == max(lift - whole_ms_between(last, song.length, song.tempo), 0)
 
-  prove every note in song.notes { note.start <= last }
-  prove every note in song.notes {
-    place_of(note.start, song.tempo) <= place_of(last, song.tempo)
-  }
-
   rounding_keeps_whole_ms(last, song.length, song.tempo)
 }
 
@@ -198,11 +193,8 @@ proof fn rounding_keeps_whole_ms(start: Ticks, end: Ticks, tempo: Tempo) {
   spec whole = whole_ms_between(start, end, tempo)
   claim whole * top_speed <= place_of(end, tempo) - place_of(start, tempo) < (whole + 1) * top_speed
 
+  // In lowest terms, a tick lasts 125 / (42 * tempo) ms.
   prove whole * tempo * 42 <= (end - start) * 125 < (whole + 1) * tempo * 42
-  prove (end - start) * 125 + 1 <= (whole + 1) * tempo * 42
-  prove place_of(start, tempo) * tempo * 42
-    <= start * 125 * top_speed
-    < (place_of(start, tempo) + 1) * tempo * 42
   prove place_of(end, tempo) * tempo * 42
     <= end * 125 * top_speed
     < (place_of(end, tempo) + 1) * tempo * 42
