@@ -1,14 +1,7 @@
 # Notes
 
 ## Open questions about the spec
-- **Where does a recovery time start and end?** It's taken to run from the pluck until the next pin first touches the tooth. So two notes on one tooth have to be the recovery time *plus the lift* apart, which is the safer reading.
-- **At what speed is it measured, when the speed varies?** At the fastest that the box can go, so that it holds at every speed. The tune's written tempo is taken to be that speed.
-- **Does the recovery time hold for the angles as they're printed?** Yes, to the nanosecond, and pins.csv takes more than four decimal places when it has to. The other way would be to keep four, and list as unplaceable some notes that come exactly on time. No allowance is made for the drill's own error.
-- **Does "unplaceable" mean that no pinning could fit the note?** It's taken to mean that no tooth has room beside the pins that were chosen, and the choice isn't always the best. The other way is to search for the best, which would move pins on existing charts, and can be slow when recoveries differ. Two cases lose a note that could be placed:
-  - Duplicates with different recoveries. `C4 C4 C4 -:4` at tempo 600 fits teeth of recovery 100 and 200 listed in that order, and loses a note in the other.
-  - A repeat that goes right round the cylinder. Nine `C4`s at tempo 1,000 fit three C4 teeth or five, and lose a note on four.
-- **Must the four files be replaced together?** No. Each replaces any old one whole, but a run that fails or is killed can leave a new chart beside an old sound, and only its exit code says so. The other way is to remove the old files first, so that a failed run would lose them.
-- **Does a turn that the spring can't finish count as a play?** No. It's heard, and the report says how far it got.
+None.
 
 ## Rules that must always hold
 1. No tooth is touched again before its recovery time has passed, even where the tune's end meets its start.
@@ -23,9 +16,12 @@
 
 ## Other rules
 - Each play is one turn, and the gearing is whatever makes a turn take the tune's length at the written tempo, with any time that's added for the last lift. So the spring is given in seconds and not in turns.
+- A turn that the spring can't finish isn't a play. It's heard, and the report says how far it got.
+- Recovery runs from the pluck until the next pin first touches the tooth, at the written tempo. It holds for the angles as they're printed, with no allowance for the drill's own error.
 - A pin's angle is where it first touches its tooth, to the nearest 0.0001°. If that rounding would cut into a tooth's recovery, the whole table has as many more decimal places as it takes. The tune's first beat is at 0°.
 - The same pitch twice at once, in a chord or in two voices, is two notes, and needs two teeth.
 - Of the duplicate teeth that have room, a note gets the one that has rested longest. Each pitch's notes are placed in order from the end of its longest silence, and of two that clash, the later in that order is listed.
+- Sharing doesn't search for the best pinning, so it can list a note that another choice would place. README.md gives the limit.
 - A line of a tune or a comb ends with LF, CR LF, CR or one of Unicode's line breaks (U+0085, U+2028 and U+2029).
 - A comment may follow any of Unicode's spaces, such as a no-break space, though only ASCII's spaces separate words. At the start of a line, it may follow zero-width characters too.
 - A tune has one tempo, wherever its line is. A length's divisor, in lowest terms, has to go into 20,160, as 1 to 10, 12, 16, 32 and 64 do.
@@ -36,6 +32,7 @@
 - A pin damps its tooth as it touches it. Teeth ring on after the box has stopped.
 - Every sound is scaled to the same peak, so two files' loudness can't be compared.
 - A sound that's too long for a WAV file, at about 12 hours, is refused with exit code 3.
+- The four files aren't replaced together. Each replaces any old one whole, but a run that fails or is killed can leave a new chart beside an old sound, and only its exit code says so.
 - Runs that write to one folder take turns. On a disk that has no locks, or in a folder that can't be read, they don't wait, and may mix their files.
 - A run that's interrupted can leave a hidden file as large as the sound. The next run in that folder removes it.
 - An output may be a link, but one that leads out of the output folder is refused with exit code 3. Two outputs that lead to the same file also give 3, but only once one has replaced the other.
