@@ -13,12 +13,18 @@ None.
 7. My tune and comb files are never overwritten.
 8. Every note or tooth that I write before a comment is read, or the file is refused.
 9. The report says that the turn is longer than the tune exactly when it is, and by how much.
+10. Wherever each hole lands within the error, any two have the wall between them, and every tooth has its lift and recovery.
+11. The template shows exactly the table's holes.
+12. At the reported smallest diameter, or any larger, size costs me no note.
 
 ## Other rules
 - Each play is one turn, and the gearing is whatever makes a turn take the tune's length at the written tempo, with any time that's added for the last lift. So the spring is given in seconds and not in turns.
 - A turn that the spring can't finish isn't a play. It's heard, and the report says how far it got.
-- Recovery runs from the pluck until the next pin first touches the tooth, at the written tempo. It holds for the angles as they're printed, with no allowance for the drill's own error.
+- Recovery runs from the pluck until the next pin first touches the tooth, at the written tempo. It holds for the angles as they're printed. Only a run with sizes allows for the drill's own error.
 - A pin's angle is where it first touches its tooth, to the nearest 0.0001°. If that rounding would cut into a tooth's recovery, the whole table has as many more decimal places as it takes. The tune's first beat is at 0°.
+- With sizes, distances on the surface are exact fractions of the rounded circumference. `around` is rounded from the exact place, and not from the printed angle, so a pin at the very end of the turn can have the whole circumference.
+- The wall is measured on the surface. Holes that are drilled toward the axis come closer below it.
+- A note that's unplaceable without sizes can get a pin with them, in the room that a lost note leaves.
 - The same pitch twice at once, in a chord or in two voices, is two notes, and needs two teeth.
 - Of the duplicate teeth that have room, a note gets the one that has rested longest. Each pitch's notes are placed in order from the end of its longest silence, and of two that clash, the later in that order is listed.
 - Sharing doesn't search for the best pinning, so it can list a note that another choice would place. README.md gives the limit.
@@ -32,7 +38,9 @@ None.
 - A pin damps its tooth as it touches it. Teeth ring on after the box has stopped.
 - Every sound is scaled to the same peak, so two files' loudness can't be compared.
 - A sound that's too long for a WAV file, at about 12 hours, is refused with exit code 3.
-- The four files aren't replaced together. Each replaces any old one whole, but a run that fails or is killed can leave a new chart beside an old sound, and only its exit code says so.
+- The files aren't replaced together. Each replaces any old one whole, but a run that fails or is killed can leave a new chart beside an old sound, and only its exit code says so.
 - Runs that write to one folder take turns. On a disk that has no locks, or in a folder that can't be read, they don't wait, and may mix their files.
 - A run that's interrupted can leave a hidden file as large as the sound. The next run in that folder removes it.
 - An output may be a link, but one that leads out of the output folder is refused with exit code 3. Two outputs that lead to the same file also give 3, but only once one has replaced the other.
+- A run without sizes removes template.svg last, so one that fails earlier leaves it. If it's a link, only the link goes, and a folder of that name is left. If another output was a link to it, that output is lost, and the run exits with 3.
+- The template's page is as large as its outline and labels need, and isn't split into sheets. A hole that crosses the seam is drawn whole at both ends, and one that only touches it is drawn once.
