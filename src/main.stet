@@ -15,6 +15,7 @@ import ./drive { Seconds }
 import ./movement { Winding }
 import ./report
 import ./ringing { Ringing }
+import ./sizes { Sizes }
 import ./sound
 import ./source { Mistake }
 import ./tune
@@ -23,9 +24,14 @@ import ./tune
 data Options {
   tune: cli.File,
   comb: cli.File,
-  out: cli.File,            // the folder to write to
-  lift: Milliseconds = 80,  // how long a pin lifts its tooth, at the written tempo
-  spring: Seconds = 180,    // how long one winding would last, at the written tempo
+  out: cli.File,              // the folder to write to
+  lift: Milliseconds = 80,    // how long a pin lifts its tooth, at the written tempo
+  spring: Seconds = 180,      // how long one winding would last, at the written tempo
+  diameter: sizes.Diameter?,  // the cylinder's diameter, to fit the pins to it
+  spacing: sizes.Spacing?,    // between neighboring teeth's centers
+  hole: sizes.Hole?,          // the drill's diameter
+  wall: sizes.Wall?,          // the least metal between holes, or 0.1
+  error: sizes.Error?,        // how far a hole may land from its exact place, or 0.02
 }
 
 Options is cli.Cli {
@@ -33,12 +39,37 @@ Options is cli.Cli {
   comb as "COMB",
   out as "-o --out FOLDER",
   lift as "--lift MS",
-  spring as "--spring SECONDS"
+  spring as "--spring SECONDS",
+  diameter as "--diameter MM",
+  spacing as "--spacing MM",
+  hole as "--hole MM",
+  wall as "--wall MM",
+  error as "--error MM"
 }
 
 data Failure { exit_code: u8, message: Text }
 
 const output_names: List<Text> = ["pins.csv", "pins.svg", "sound.wav", "report.txt"]
+
+// Returns none if no size was given.
+fn Options.given_sizes(self) -> Sizes? {
+  var missing = List<Text>()
+  if @diameter is none { missing.push("--diameter") }
+  if @spacing is none { missing.push("--spacing") }
+  if @hole is none { missing.push("--hole") }
+  if missing.size == 3 and @wall is none and @error is none { return none }
+  (some(diameter), some(spacing), some(hole)) = (@diameter, @spacing, @hole)
+    else fail Failure { exit_code: 2, message: "the sizes also need {missing.join(" and ")}" }
+
+  (wall, error) = (@wall else sizes.usual_wall, @error else sizes.usual_error)
+  least = sizes.least_spacing(hole, wall, error)
+  if spacing < least {
+    message = "--spacing must be at least {least}, which is the hole, the wall and twice the error"
+    fail Failure { exit_code: 2, message }
+  }
+
+  Sizes { diameter, spacing, hole, wall, error }
+}
 
 fn read<T: Owned>(file: cli.File, parse: fn(Str) -> T fails Mistake) -> T {
   text = io.read_text(file.path()) catch e { fail Failure { exit_code: 2, message: "{e}" } }
@@ -161,6 +192,7 @@ fn run(options: Options) {
     io.save_with,
   ]
 
+  given_sizes = options.given_sizes()
   song = read(options.tune, text => tune.parse(text))
   teeth = read(options.comb, text => comb.parse(text))
 
@@ -177,8 +209,9 @@ fn run(options: Options) {
     io.save_with("{folder}/pins.svg", write => drawing.write_svg(song, pinned, text => write(text)))
   })
 
-  summary =
-    report.pinning(song, pinned) + report.lengthening(song, pinned) + report.plays(pinned, winding)
+  var summary = report.pinning(song, pinned)
+  if given_sizes is some(given) { summary += report.cylinder_size(pinned, given) }
+  summary += report.lengthening(song, pinned) + report.plays(pinned, winding)
   io.save("{folder}/report.txt", summary)
   check_outputs_differ(folder)
   _ = take turn  // Printing can wait on a pager, which shouldn't hold up the next run.

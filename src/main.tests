@@ -257,6 +257,60 @@ test "each kind of failure has its message and exit code" with scenarios {
   })
 }
 
+const some_sizes = "--diameter 50 --spacing 2.5 --hole 0.8"
+
+fn exists(path: Path) -> Bool {
+  scenarios.main_host().run_function(() => io.exists(path) catch e { panic("{e}") })
+}
+
+test "the report gives the cylinder's size after the unplaceable notes" with scenarios {
+  with_tool(() => {
+    expect run_command("tune comb -o box --spring 1 {some_sizes}").stdout
+      .contains("in time\nCylinder: 157.080 mm around and 10.000 mm long\n")
+  })
+}
+
+test "a missing or wrong size is named, and nothing is written" with scenarios {
+  with_tool(() => {
+    for (options, name) in [
+      ("--diameter 50 --spacing 2", "--hole"),
+      ("--diameter 50 --hole 1", "--spacing"),
+      ("--spacing 2 --hole 1", "--diameter"),
+      ("--wall 0.1", "--diameter and --spacing and --hole"),
+      ("--error 0.02", "--diameter and --spacing and --hole"),
+      ("--diameter 50 --spacing 0.939 --hole 0.8", "--spacing"),
+      ("--diameter 50 --spacing 2 --hole 1 --wall 0.5 --error 0.251", "--spacing"),
+      ("--diameter 4.999 --spacing 2 --hole 1", "--diameter"),
+      ("--diameter 1000.001 --spacing 2 --hole 1", "--diameter"),
+      ("--diameter 50.0001 --spacing 2 --hole 1", "--diameter"),
+      ("--diameter wide --spacing 2 --hole 1", "--diameter"),
+      ("--diameter 50 --spacing 0.099 --hole 0.05 --wall 0.001 --error 0.001", "--spacing"),
+      ("--diameter 50 --spacing 50.001 --hole 1", "--spacing"),
+      ("--diameter 50 --spacing 50 --hole 0.049", "--hole"),
+      ("--diameter 50 --spacing 50 --hole 10.001", "--hole"),
+      ("--diameter 50 --spacing 50 --hole 1 --wall 0", "--wall"),
+      ("--diameter 50 --spacing 50 --hole 1 --wall 10.001", "--wall"),
+      ("--diameter 50 --spacing 50 --hole 1 --error 0", "--error"),
+      ("--diameter 50 --spacing 50 --hole 1 --error 1.001", "--error"),
+    ] {
+      result = run_command("tune comb -o box {options}")
+      expect result.exit_code == 2 and result.stdout == "" and result.stderr.contains(name)
+      expect not exists("box")
+    }
+  })
+}
+
+test "sizes at their limits are accepted" with scenarios {
+  with_tool(() => {
+    options = each(
+      "--diameter 5 --spacing 0.1 --hole 0.05 --wall 0.001 --error 0.001",
+      "--diameter 1000 --spacing 50 --hole 10 --wall 10 --error 1",
+      "--diameter 50 --spacing 0.94 --hole 0.8",
+    )
+    expect run_command("tune comb -o box --spring 1 {options}").exit_code == 0
+  })
+}
+
 test "a doubled slash in a word is a mistake, and nothing is written" with scenarios {
   with_tool(() => {
     write_file("slip", "C4:1//2 D4 E4 F4\nG4\n")
@@ -271,7 +325,7 @@ test "a doubled slash in a word is a mistake, and nothing is written" with scena
     write_file("slip", "C4\nD4 recovery=250//bass\n")
     expect run_command("tune slip -o box --spring 4")
       == failure(1, "slip:2: recovery must be a whole number from 1 to 60000, not '250//bass'")
-    expect not scenarios.main_host().run_function(() => io.exists("box") catch e { panic("{e}") })
+    expect not exists("box")
   })
 }
 

@@ -4,6 +4,7 @@ import printf
 import ./cylinder { Cylinder, Reason, top_speed }
 import ./movement { Winding }
 import ./pitch
+import ./sizes { Sizes }
 import ./tune { Tune }
 
 table explain(reason: Reason) -> Str {
@@ -24,6 +25,10 @@ pub fn pinning(song: Tune, pinned: Cylinder) -> Text {
   }
 
   text
+}
+
+pub fn cylinder_size(pinned: Cylinder, given: Sizes) -> Text {
+  "Cylinder: {given.circumference()} mm around and {given.length(pinned.comb.size)} mm long\n"
 }
 
 // Says how much longer the turn is than the tune, if it's longer at all.
