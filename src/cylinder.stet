@@ -122,7 +122,8 @@ pub fn pin(song: Tune, teeth: Comb, lift: Milliseconds) -> Cylinder {
   tracks =
     teeth.map(tooth => Track { pitch: tooth.pitch, gap: (lift + tooth.recovery) * top_speed })
 
-  chosen = sharing.assign(requests, tracks, circumference)
+  starts = sharing.best_starts(requests, circumference)
+  chosen = sharing.assign(requests, starts, tracks, circumference)
   var pins = List<Pin>(), unplaceable = List<Unplaceable>()
   for note, request in requests {
     invariant pins.size + unplaceable.size == note

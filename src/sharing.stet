@@ -103,10 +103,13 @@ spec fn has_room(track: Track, end: Ends?, place: Int, places: [Int], circumfere
 
 // Returns the track that each request gets, or none if no track has room for it.
 //
-// A pitch's requests are taken in order, going once around from the end of its longest silence. If
-// that silence is as long as the gap, the first pins can't get in the way of the last, and then
-// tracks with equal gaps take as many pins as any choice could.
-pub fn assign(requests: [Request], tracks: [Track], circumference: Distance) -> List<Size?> {
+// A pitch's requests are taken in order, going once around from the one that `starts` names for it.
+pub fn assign(
+  requests: [Request],
+  starts: [Size?],
+  tracks: [Track],
+  circumference: Distance,
+) -> List<Size?> {
   proved require is_in_order(requests), every request in requests { request.at < circumference }
 
   claim result.size == requests.size
@@ -115,7 +118,7 @@ pub fn assign(requests: [Request], tracks: [Track], circumference: Distance) -> 
     result[i] is not none or is_crowded_out(requests[i], result, requests, tracks, circumference)
   }
 
-  places = unroll(requests, circumference)
+  places = unroll(requests, starts, circumference)
   var chosen = List<Size?>.filled(requests.size, none)
   var ends = List<Ends?>.filled(tracks.size, none)
   for lap in 0..2 {
@@ -196,7 +199,7 @@ fn most_rested(
 
 // Returns each request's place, moved to a second lap if it comes before its pitch's starting
 // point.
-fn unroll(requests: [Request], circumference: Distance) -> List<Int> {
+fn unroll(requests: [Request], starts: [Size?], circumference: Distance) -> List<Int> {
   proved require every request in requests { request.at < circumference }
 
   claim result.size == requests.size
@@ -210,24 +213,31 @@ fn unroll(requests: [Request], circumference: Distance) -> List<Int> {
     }
   }
 
-  starts = List.filled_by(pitch.highest + 1, each_pitch => {
-    end_of_longest_silence(requests, each_pitch, circumference)
-  })
-
+  seams = starts.map(start => if start is some(index) { requests[index].at } else { 0 })
   requests.map(request => {
-    if request.at < starts[request.pitch] { request.at + circumference } else { request.at }
+    if request.at < seams[request.pitch] { request.at + circumference } else { request.at }
   })
 }
 
-fn end_of_longest_silence(requests: [Request], wanted: Int, circumference: Distance) -> Distance {
-  last = requests.last_where(request => request.pitch == wanted) else return 0
+// Returns, for each pitch, the request that ends its longest silence.
+//
+// If that silence is as long as the gap, the first pins from there can't get in the way of the
+// last, and then tracks with equal gaps take as many pins as any choice could.
+pub fn best_starts(requests: [Request], circumference: Distance) -> List<Size?> {
+  List.filled_by(pitch.highest + 1, each_pitch => {
+    end_of_longest_silence(requests, each_pitch, circumference)
+  })
+}
+
+fn end_of_longest_silence(requests: [Request], wanted: Int, circumference: Distance) -> Size? {
+  last = try requests.last_where(request => request.pitch == wanted)
   var previous = last.at - circumference, longest = 0
-  var end: Distance = 0
-  for request in requests {
+  var end: Size? = none
+  for index, request in requests {
     if request.pitch != wanted { continue }
     if request.at - previous > longest {
       longest = request.at - previous
-      end = request.at
+      end = index
     }
 
     previous = request.at

@@ -1,9 +1,7 @@
 fn assign_one_pitch(places: [Int], gaps: [Int], circumference: Int) -> List<Size?> {
-  assign(
-    places.map(at => Request { pitch: 60, at }),
-    gaps.map(gap => Track { pitch: 60, gap }),
-    circumference,
-  )
+  requests = places.map(at => Request { pitch: 60, at })
+  tracks = gaps.map(gap => Track { pitch: 60, gap })
+  assign(requests, best_starts(requests, circumference), tracks, circumference)
 }
 
 test "twin teeth take turns at a repeat that's too fast for one" {
@@ -42,7 +40,7 @@ test "a request gets a track of its pitch with room, unless there's none" (
 ) {
   requests = wishes.map(((pitch, at)) => Request { pitch, at }).sorted_by(request => request.at)
   tracks = teeth.map(((pitch, gap)) => Track { pitch, gap })
-  chosen = assign(requests, tracks, 24)
+  chosen = assign(requests, best_starts(requests, 24), tracks, 24)
   for index, request in requests {
     for number, track in tracks {
       var has_room = track.pitch == request.pitch and track.gap <= 24
