@@ -2,9 +2,12 @@
 //
 // A pin touches its tooth at `at`, lifts it over the length of the lift, and then lets it go, which
 // plucks it. Lengths are measured by how long they take to pass at top speed, in nanoseconds.
+part fitting
 
 import ./comb { Comb, Milliseconds }
 import ./sharing { Distance, Request, Track }
+import ./sizes { Sizes }
+import ./surface { Surface }
 import ./tune { Tempo, Ticks, Tune, ticks_per_beat }
 
 // How far the cylinder turns in a millisecond at the written tempo. It never goes faster.
@@ -13,7 +16,7 @@ pub const top_speed = 1_000_000
 // `note` is an index into the tune's notes, and `tooth` into the comb.
 pub data Pin { note: Size, tooth: Size, at: Distance }
 
-pub type Reason = no_tooth | too_soon
+pub type Reason = no_tooth | too_soon | too_small
 pub data Unplaceable { note: Size, reason: Reason }
 
 pub type Cylinder {
@@ -111,8 +114,7 @@ pub fn pin(song: Tune, teeth: Comb, lift: Milliseconds) -> Cylinder {
       == any tooth in teeth { tooth.pitch == song.notes[missed.note].pitch }
   }
 
-  requests =
-    song.notes.map(note => Request { pitch: note.pitch, at: place_of(note.start, song.tempo) })
+  requests = requests_of(song)
 
   // The last pin has to let go within the turn, even if its note is shorter than the lift.
   last_pluck = (requests.last()?.at else 0) + lift * top_speed
@@ -124,13 +126,32 @@ pub fn pin(song: Tune, teeth: Comb, lift: Milliseconds) -> Cylinder {
 
   starts = sharing.best_starts(requests, circumference)
   chosen = sharing.assign(requests, starts, tracks, circumference)
+  (pins, unplaceable) = sort_out(song, chosen, note => {
+    if teeth.any(tooth => tooth.pitch == song.notes[note].pitch) { :too_soon } else { :no_tooth }
+  })
+
+  Cylinder { comb: teeth, lift, circumference, pins, unplaceable }
+}
+
+fn requests_of(song: Tune) -> List<Request> {
+  song.notes.map(note => Request { pitch: note.pitch, at: place_of(note.start, song.tempo) })
+}
+
+// Makes a pin of each note that was given a tooth, and lists the others.
+fn sort_out(
+  song: Tune,
+  chosen: [Size?],
+  reason_for: fn(Size) -> Reason,
+) -> (List<Pin>, List<Unplaceable>) {
+  require chosen.size == song.notes.size
+
   var pins = List<Pin>(), unplaceable = List<Unplaceable>()
-  for note, request in requests {
+  for note, choice in chosen {
     invariant pins.size + unplaceable.size == note
     invariant every each_pin in pins {
       each_pin.note < note
         and chosen[each_pin.note] == each_pin.tooth
-        and each_pin.at == requests[each_pin.note].at
+        and each_pin.at == place_of(song.notes[each_pin.note].start, song.tempo)
     }
 
     invariant every n in 0..note {
@@ -140,25 +161,23 @@ pub fn pin(song: Tune, teeth: Comb, lift: Milliseconds) -> Cylinder {
     invariant every missed in unplaceable {
       missed.note < note
         and chosen[missed.note] is none
-        and (missed.reason == :too_soon)
-          == any tooth in teeth { tooth.pitch == requests[missed.note].pitch }
+        and missed.reason == reason_for(missed.note)
     }
 
     // Each note so far is in one list or the other, and no later note is in either.
-    invariant every n in 0..requests.size {
+    invariant every n in 0..chosen.size {
       pins.count(each_pin => each_pin.note == n) + unplaceable.count(missed => missed.note == n)
         == Int(n < note)
     }
 
-    if chosen[note] is some(tooth) {
-      pins.push(Pin { note, tooth, at: request.at })
+    if choice is some(tooth) {
+      pins.push(Pin { note, tooth, at: place_of(song.notes[note].start, song.tempo) })
     } else {
-      has_tooth = teeth.any(tooth => tooth.pitch == request.pitch)
-      unplaceable.push(Unplaceable { note, reason: if has_tooth { :too_soon } else { :no_tooth } })
+      unplaceable.push(Unplaceable { note, reason: reason_for(note) })
     }
   }
 
-  Cylinder { comb: teeth, lift, circumference, pins, unplaceable }
+  (pins, unplaceable)
 }
 
 // Returns where the pin lets its tooth go.

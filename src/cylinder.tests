@@ -1,3 +1,6 @@
+import sim
+import ./sizes { Millimeters }
+
 // At this tempo a beat is 100 ms, which is a lift of 40 ms and a recovery of 60 ms.
 fn pinned(notes: Str, teeth: Str) -> Cylinder {
   pin(tune.parse("tempo 600\n{notes}"), comb.parse(teeth), 40)
@@ -37,4 +40,132 @@ test "the turn is lengthened if the last pin wouldn't let go in it" {
 test "the longest tune fits at the slowest tempo" {
   cylinder = pin(tune.parse("tempo 1\n-:999999 C4"), comb.parse("C4"), 60_000)
   expect cylinder.circumference == 1_000_000 * 60_000 * top_speed and cylinder.pins.size == 1
+}
+
+fn sized(diameter: sizes.Diameter, hole: sizes.Hole) -> Sizes {
+  Sizes { diameter, spacing: 50, hole, wall: 0.1, error: 0.02 }
+}
+
+fn fitted(notes: Str, teeth: Str, given: Sizes) -> Cylinder {
+  song = tune.parse(notes)
+  fit(song, pin(song, comb.parse(teeth), 80), given)
+}
+
+// Half a beat is 1.309 mm. At most of these tempos it isn't a whole number of nanoseconds.
+test "exactly enough room is enough, at any tempo and across the seam" {
+  notes = each("C5:1/2 C5:119/2", "C5:119/2 C5:1/2", "-:1/7 C5:1/2 C5:1/2 C5:412/7")
+  song = "tempo {each(70, 90, 110, 120, 130)}\n{notes}"
+  expect fitted(song, "C5", sized(50, 1.169)).unplaceable.is_empty()
+  expect fitted(song, "C5", sized(50, 1.17)).unplaceable.map(missed => missed.reason)
+    == [:too_small]
+
+  // It's still enough when another tooth's pins have to be shared again.
+  expect fitted("{song}\nvoice\nE5:2/5 E5:2/5", "C5 E5 recovery=1", sized(50, 1.169)).pins.size
+    == tune.parse(song).notes.size + 1
+}
+
+test "a lone pin needs room from itself" {
+  given = Sizes { diameter: 5, spacing: 50, hole: 10, wall: 5.668, error: 0.02 }
+  expect fitted("C5", "C5", given).pins.size == 1
+  expect fitted("C5", "C5", Sizes { ..given, wall: 5.669 }).pins.is_empty()
+}
+
+test "a note keeps the reason that it has without sizes, or takes the room that another left" {
+  // The third note is too soon after the second, which the cylinder is too small for.
+  notes = "C5:1/2 C5:1/4 C5:1/8 C5+D5:473/8"
+  expect fitted(notes, "C5", sized(50, 1.5)).pins.map(each_pin => each_pin.note) == [0, 2]
+  expect fitted(notes, "C5", sized(50, 1.5)).unplaceable == [
+    Unplaceable { note: 1, reason: :too_small },
+    Unplaceable { note: 3, reason: :too_small },
+    Unplaceable { note: 4, reason: :no_tooth },
+  ]
+
+  expect fitted(notes, "C5", sized(50, 3)).unplaceable[1]
+    == Unplaceable { note: 2, reason: :too_soon }
+}
+
+// The silences are equal, but for rounding, which starts the sharing from the second note.
+test "a tie between silences goes as it does without sizes" {
+  notes = "tempo 90\n- C5:2 C5"
+  expect fitted(notes, "C5 C5", sized(5, 8)).pins == fitted(notes, "C5 C5", sized(50, 8)).pins
+  expect fitted(notes, "C5", sized(5, 8)).pins.map(each_pin => each_pin.note) == [1]
+}
+
+// Returns a crowded tune, its pins without sizes, and sizes that may or may not fit them.
+fn any_box() -> (Tune, Cylinder, Sizes) {
+  step = sim.one_of([20_160, 6720, 2880, 1 + Sim.below(20_160)])
+  steps = 1 + Sim.below(sim.one_of([6, 60, 600]))
+  starts = List.filled_by(1 + Sim.below(12), _ => Sim.below(steps)).sorted()
+  song = Tune {
+    tempo: sim.one_of([90, 120, 10_000, 1 + Sim.below(600)]),
+    length: steps * step,
+    notes: starts.map(start => tune.Note {
+      pitch: 60 + Sim.below(2),
+      start: start * step,
+      line: 1,
+    }),
+  }
+
+  teeth = List.filled_by(1 + Sim.below(4), _ => {
+    comb.Tooth { pitch: 60 + Sim.below(2), recovery: 1 + Sim.below(sim.one_of([5, 500])) }
+  })
+
+  given = Sizes {
+    diameter: Millimeters.units(5000 + Sim.below(sim.one_of([1000, 50_000, 995_001]))),
+    spacing: 50,
+    hole: Millimeters.units(50 + Sim.below(sim.one_of([1000, 9951]))),
+    wall: Millimeters.units(1 + Sim.below(sim.one_of([200, 10_000]))),
+    error: Millimeters.units(1 + Sim.below(sim.one_of([30, 1000]))),
+  }
+
+  (song, pin(song, teeth, 1 + Sim.below(100)), given)
+}
+
+// The ticket's rule, in fractions of its own: a tick is 60,000 units, and a millisecond is the
+// ticks in a minute. Each pitch goes around from `starts`, and a note gets the most rested tooth
+// that's clear of every pin so far.
+fn plain_fit(song: Tune, teeth: Comb, lift: Int, given: Sizes, starts: [Size?]) -> List<Size?> {
+  ms = song.tempo * 20_160
+  places = song.notes.map(note => note.start * 60_000)
+  turn = max(song.length * 60_000, places[places.size - 1] + lift * ms)
+  around = i128(given.circumference().units)
+  var chosen = List<Size?>.filled(places.size, none), done = List<Int>()
+  order = List.filled_by(places.size, note => note).sorted_by(note => {
+    (places[note] - places[starts[song.notes[note].pitch] else 0]).floor_mod(turn)
+  })
+
+  for note in order {
+    var best: (Int, Size)? = none
+    for number, tooth in teeth {
+      if tooth.pitch != song.notes[note].pitch { continue }
+      since = done
+        .filter(other => chosen[other] == number)
+        .map(other => (places[note] - places[other]).floor_mod(turn))
+      nearest = since.map(apart => min(apart, turn - apart)).min() else turn
+      left = around * nearest - i128(2 * given.error.units) * turn
+      if left < i128((given.hole + given.wall).units) * turn { continue }
+      if left < around * (lift + tooth.recovery) * ms { continue }
+      rested = since.min() else turn
+      if rested > (best?.0 else -1) { best = (rested, number) }
+    }
+
+    chosen[note] = best?.1
+    done.push(note)
+  }
+
+  chosen
+}
+
+test "the pins that fit are those of a plain version, and so are the reasons" (_seed: u64) {
+  (song, unsized, given) = any_box()
+  starts = sharing.best_starts(requests_of(song), unsized.circumference)
+  expected = plain_fit(song, unsized.comb, unsized.lift, given, starts)
+  barrel = fit(song, unsized, given)
+  expect barrel.circumference == unsized.circumference
+  for note, tooth in expected {
+    expect barrel.pins.first_where(placed => placed.note == note)?.tooth == tooth
+    reason = unsized.unplaceable.first_where(missed => missed.note == note)?.reason else :too_small
+    expect barrel.unplaceable.filter(missed => missed.note == note).map(missed => missed.reason)
+      == if tooth is none { [reason] } else { [] }
+  }
 }

@@ -203,7 +203,8 @@ fn run(options: Options) {
   refuse_to_overwrite(options.tune.path(), folder)
   refuse_to_overwrite(options.comb.path(), folder)
 
-  pinned = cylinder.pin(song, teeth, options.lift)
+  unsized = cylinder.pin(song, teeth, options.lift)
+  pinned = if given_sizes is some(given) { cylinder.fit(song, unsized, given) } else { unsized }
   winding = save_sound(folder, pinned, options.spring, () => {
     io.save_with("{folder}/pins.csv", write => chart.write_csv(song, pinned, text => write(text)))
     io.save_with("{folder}/pins.svg", write => drawing.write_svg(song, pinned, text => write(text)))

@@ -442,3 +442,18 @@ test "a folder that can't be locked is still written" with scenarios {
     expect result.exit_code == 0 and read_file("box/report.txt") == result.stdout
   })
 }
+
+test "the picture, the sound and the plays are those of the pins that fit" with scenarios {
+  with_tool(() => {
+    write_file("comb", "C5 ring=300 load=60")
+    write_file("tune", "C5:1/2 C5:7/2")
+    write_file("fewer", "C5:4")
+    sized = run_command("tune comb -o box --spring 4 --diameter 5 --spacing 3 --hole 2").stdout
+    plain = run_command("fewer comb -o plain --spring 4").stdout
+    expect sized.contains("  C5 on beat 1 1/2 (line 1): the cylinder is too small for its hole\n")
+    expect sized.cut_text("Plays").1 == plain.cut_text("Plays").1
+    expect read_file_bytes("box/sound.wav") == read_file_bytes("plain/sound.wav")
+    picture = read_file("box/pins.svg") else panic("it was written")
+    expect picture.count("<circle") == 1 and picture.count("<path") == 1
+  })
+}

@@ -8,8 +8,9 @@ import ./sizes { Sizes }
 import ./tune { Tune }
 
 table explain(reason: Reason) -> Str {
-  :no_tooth => "the comb has no tooth of this pitch"
-  :too_soon => "no tooth of this pitch would recover in time"
+  :no_tooth  => "the comb has no tooth of this pitch"
+  :too_soon  => "no tooth of this pitch would recover in time"
+  :too_small => "the cylinder is too small for its hole"
 }
 
 // Counts the notes and pins, and lists every unplaceable note.
