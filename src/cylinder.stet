@@ -6,7 +6,7 @@ part fitting
 
 import ./comb { Comb, Milliseconds }
 import ./sharing { Distance, Request, Track }
-import ./sizes { Sizes }
+import ./sizes { Diameter, Millimeters, Sizes }
 import ./surface { Surface }
 import ./tune { Tempo, Ticks, Tune, ticks_per_beat }
 

@@ -1,5 +1,4 @@
 import sim
-import ./sizes { Millimeters }
 
 // At this tempo a beat is 100 ms, which is a lift of 40 ms and a recovery of 60 ms.
 fn pinned(notes: Str, teeth: Str) -> Cylinder {
@@ -42,7 +41,7 @@ test "the longest tune fits at the slowest tempo" {
   expect cylinder.circumference == 1_000_000 * 60_000 * top_speed and cylinder.pins.size == 1
 }
 
-fn sized(diameter: sizes.Diameter, hole: sizes.Hole) -> Sizes {
+fn sized(diameter: Diameter, hole: sizes.Hole) -> Sizes {
   Sizes { diameter, spacing: 50, hole, wall: 0.1, error: 0.02 }
 }
 
@@ -168,4 +167,36 @@ test "the pins that fit are those of a plain version, and so are the reasons" (_
     expect barrel.unplaceable.filter(missed => missed.note == note).map(missed => missed.reason)
       == if tooth is none { [reason] } else { [] }
   }
+}
+
+test "the pins are as they are without sizes from the smallest diameter up, and not below" (
+  _seed: u64,
+) {
+  (song, unsized, given) = any_box()
+  smallest = smallest_diameter(song, unsized, given)
+  starts = sharing.best_starts(requests_of(song), unsized.circumference)
+  teeth = List.filled_by(song.notes.size, note => {
+    unsized.pins.first_where(placed => placed.note == note)?.tooth
+  })
+
+  least = smallest?.units else 1_000_100
+  expect least % 100 == 0
+  for micrometers in [5000, least - 100, least, least + 1, least + Sim.below(9999), 1_000_000] {
+    diameter = Diameter.of(Millimeters.units(micrometers)) else continue
+    tried = Sizes { ..given, diameter }
+    is_large_enough = micrometers >= least
+    expect (fit(song, unsized, tried).pins == unsized.pins) == is_large_enough
+    expect (plain_fit(song, unsized.comb, unsized.lift, tried, starts) == teeth) == is_large_enough
+  }
+}
+
+test "the smallest diameter may be the first or the last that's allowed" {
+  song = tune.parse("C5:1 C5:3140")
+  unsized = pin(song, comb.parse("C5"), 80)
+  expect smallest_diameter(song, unsized, sized(50, 0.86)) == 999.9
+  expect smallest_diameter(song, unsized, sized(50, 0.861)) is none
+
+  tight = tune.parse("C5:1 C5:14275/4")
+  expect smallest_diameter(tight, pin(tight, comb.parse("C5"), 80), sized(50, 0.74)) == 1000
+  expect smallest_diameter(song, pin(song, comb.parse("D5"), 80), sized(50, 10)) == 5
 }

@@ -53,3 +53,21 @@ pub fn fit(song: Tune, take unsized: Cylinder, given: Sizes) -> Cylinder {
   (pins, unplaceable) = sort_out(song, chosen, note => reasons[note])
   Cylinder { ..unsized, pins, unplaceable }
 }
+
+// Returns the least diameter, in steps of 0.1, at which the other sizes leave these pins as they
+// are.
+pub fn smallest_diameter(song: Tune, unsized: Cylinder, given: Sizes) -> Diameter? {
+  // A larger cylinder never has less room, so the steps can be halved. `high` starts past the last.
+  var low = 50, high = 10_001
+  while low < high {
+    middle = (low + high) / 2
+    tried = Sizes { ..given, diameter: Millimeters.units(100 * middle) }
+    if check_room(song, unsized, Surface(song, unsized.lift, tried)) {
+      high = middle
+    } else {
+      low = middle + 1
+    }
+  }
+
+  Diameter.of(Millimeters.units(100 * low))
+}

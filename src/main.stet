@@ -203,16 +203,22 @@ fn run(options: Options) {
   refuse_to_overwrite(options.tune.path(), folder)
   refuse_to_overwrite(options.comb.path(), folder)
 
-  unsized = cylinder.pin(song, teeth, options.lift)
-  pinned = if given_sizes is some(given) { cylinder.fit(song, unsized, given) } else { unsized }
+  var pinned = cylinder.pin(song, teeth, options.lift), size_lines = ""
+  if given_sizes is some(given) {
+    smallest = cylinder.smallest_diameter(song, pinned, given)
+    size_lines = report.cylinder_size(given, teeth.size, smallest)
+    pinned = cylinder.fit(song, pinned, given)
+  }
+
   winding = save_sound(folder, pinned, options.spring, () => {
     io.save_with("{folder}/pins.csv", write => chart.write_csv(song, pinned, text => write(text)))
     io.save_with("{folder}/pins.svg", write => drawing.write_svg(song, pinned, text => write(text)))
   })
 
-  var summary = report.pinning(song, pinned)
-  if given_sizes is some(given) { summary += report.cylinder_size(pinned, given) }
-  summary += report.lengthening(song, pinned) + report.plays(pinned, winding)
+  summary = report.pinning(song, pinned)
+    + size_lines
+    + report.lengthening(song, pinned)
+    + report.plays(pinned, winding)
   io.save("{folder}/report.txt", summary)
   check_outputs_differ(folder)
   _ = take turn  // Printing can wait on a pager, which shouldn't hold up the next run.

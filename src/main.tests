@@ -270,6 +270,124 @@ test "the report gives the cylinder's size after the unplaceable notes" with sce
   })
 }
 
+// Expects this report both printed and saved.
+fn expect_sized_report(tune_text: Str, comb_text: Str, options: Str, expected: Str) {
+  with_tool(() => {
+    write_file("tune", tune_text)
+    write_file("comb", comb_text)
+    expect run_command("tune comb --out box {options}") == CommandResult { stdout: expected }
+    expect read_file("box/report.txt") == expected
+  })
+}
+
+test "a cylinder with room to spare keeps every pin" with scenarios {
+  expected = """
+    Notes: 4
+    Pins: 4
+    Unplaceable: 0
+    Cylinder: 157.080 mm around and 10.000 mm long
+    Smallest diameter that fits every pin: 5.0 mm
+    Plays per winding: 2
+      The first takes 2.1 s, at 94% of the written tempo.
+      The last takes 2.3 s, at 88% of the written tempo.
+      It stops after 6.3 s, 45% of the way through turn 3.
+
+    """
+  options = "--spring 5 --diameter 50 --spacing 2.5 --hole 0.8"
+  expect_sized_report("C4 E4 G4 E4\n", "C4 E4 G4\n", options, expected)
+}
+
+test "a hole with exactly enough room keeps its pin" with scenarios {
+  expected = """
+    Notes: 2
+    Pins: 2
+    Unplaceable: 0
+    Cylinder: 157.080 mm around and 2.618 mm long
+    Smallest diameter that fits every pin: 50.0 mm
+    Plays per winding: 2
+      The first takes 31.1 s, at 97% of the written tempo.
+      The last takes 34.8 s, at 86% of the written tempo.
+      It stops after 86.1 s, 27% of the way through turn 3.
+
+    """
+  options = "--spring 70 --diameter 50 --spacing 1.309 --hole 1.169"
+  expect_sized_report("C5:1/2 C5:119/2\n", "C5\n", options, expected)
+}
+
+test "a hole that's a micrometer too large loses its pin" with scenarios {
+  expected = """
+    Notes: 2
+    Pins: 1
+    Unplaceable: 1
+      C5 on beat 1 1/2 (line 1): the cylinder is too small for its hole
+    Cylinder: 157.080 mm around and 4.000 mm long
+    Smallest diameter that fits every pin: 50.1 mm
+    Plays per winding: 2
+      The first takes 31.1 s, at 97% of the written tempo.
+      The last takes 34.8 s, at 86% of the written tempo.
+      It stops after 86.1 s, 27% of the way through turn 3.
+
+    """
+  options = "--spring 70 --diameter 50 --spacing 2 --hole 1.17"
+  expect_sized_report("C5:1/2 C5:119/2\n", "C5\n", options, expected)
+}
+
+test "a note that's unplaceable without sizes keeps its reason" with scenarios {
+  expected = """
+    Notes: 6
+    Pins: 4
+    Unplaceable: 2
+      F4 on beat 3 (line 1): the comb has no tooth of this pitch
+      E4 on beat 4 1/4 (line 1): no tooth of this pitch would recover in time
+    Cylinder: 62.832 mm around and 8.000 mm long
+    Smallest diameter that fits every pin: 17.2 mm
+    Plays per winding: 2
+      The first takes 31.1 s, at 97% of the written tempo.
+      The last takes 34.8 s, at 86% of the written tempo.
+      It stops after 86.1 s, 27% of the way through turn 3.
+
+    """
+  options = "--spring 70 --diameter 20 --spacing 2 --hole 0.6 --wall 0.2 --error 0.05"
+  expect_sized_report("A5:1/2 A5:1/2 A5 F4 E4:1/4 E4:227/4\n", "E4 A5 A5\n", options, expected)
+}
+
+test "holes need room across the seam" with scenarios {
+  expected = """
+    Notes: 3
+    Pins: 2
+    Unplaceable: 1
+      C5 on beat 1 (line 1): the cylinder is too small for its hole
+    Cylinder: 79.796 mm around and 6.000 mm long
+    Smallest diameter that fits every pin: 28.3 mm
+    Plays per winding: 2
+      The first takes 31.1 s, at 97% of the written tempo.
+      The last takes 34.8 s, at 86% of the written tempo.
+      It stops after 86.1 s, 27% of the way through turn 3.
+
+    """
+  options = "--spring 70 --diameter 25.4 --spacing 2 --hole 0.6"
+  expect_sized_report("C5:59/2 E5:30 C5:1/2\n", "C5 E5\n", options, expected)
+}
+
+test "no diameter fits a tooth that has no time to spare for the error" with scenarios {
+  expected = """
+    Notes: 3
+    Pins: 2
+    Unplaceable: 1
+      C5 on beat 1 1/2 (line 1): the cylinder is too small for its hole
+    Cylinder: 314.159 mm around and 6.000 mm long
+    Smallest diameter that fits every pin: over 1000 mm
+    The turn is 18 ms longer than the tune, to leave room for the last lift.
+    Plays per winding: 3
+      The first takes 1.1 s, at 93% of the written tempo.
+      The last takes 1.2 s, at 88% of the written tempo.
+      It stops after 5.0 s, 86% of the way through turn 4.
+
+    """
+  options = "--spring 4 --diameter 100 --spacing 2 --hole 0.3 --error 0.001"
+  expect_sized_report("C5:1/2 C5:11/8 E5:1/8\n", "C5 recovery=170\nE5\n", options, expected)
+}
+
 test "a missing or wrong size is named, and nothing is written" with scenarios {
   with_tool(() => {
     for (options, name) in [

@@ -4,7 +4,7 @@ import printf
 import ./cylinder { Cylinder, Reason, top_speed }
 import ./movement { Winding }
 import ./pitch
-import ./sizes { Sizes }
+import ./sizes { Diameter, Sizes }
 import ./tune { Tune }
 
 table explain(reason: Reason) -> Str {
@@ -28,8 +28,11 @@ pub fn pinning(song: Tune, pinned: Cylinder) -> Text {
   text
 }
 
-pub fn cylinder_size(pinned: Cylinder, given: Sizes) -> Text {
-  "Cylinder: {given.circumference()} mm around and {given.length(pinned.comb.size)} mm long\n"
+// Says how large the cylinder is, and how small it could be.
+pub fn cylinder_size(given: Sizes, teeth: Size, smallest: Diameter?) -> Text {
+  least = if smallest is some(diameter) { F64(diameter).to_fixed(1) } else { "over 1000" }
+  "Cylinder: {given.circumference()} mm around and {given.length(teeth)} mm long\n"
+    + "Smallest diameter that fits every pin: {least} mm\n"
 }
 
 // Says how much longer the turn is than the tune, if it's longer at all.
