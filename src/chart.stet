@@ -3,24 +3,26 @@
 import ./angles { Precision }
 import ./cylinder { Cylinder }
 import ./pitch
+import ./surface { Surface }
 import ./tune { Tune }
 
-// Writes a table with a row for each pin. Pins and teeth are numbered from 1.
-pub fn write_csv<E>(song: Tune, pinned: Cylinder, write: fn(Str) fails E) {
+// Writes a table with a row for each pin. Pins and teeth are numbered from 1. A cylinder of a real
+// size also gets each hole's place on its surface.
+pub fn write_csv<E>(song: Tune, pinned: Cylinder, face: Surface?, write: fn(Str) fails E) {
   // The rows are those of the pins, once each and in order.
-  claim before write_row(_, _, index, _, _) { index == write_row.calls.size }
+  claim before write_row(_, _, index, _, _, _) { index == write_row.calls.size }
   claim if succeeds { write_row.calls.size == pinned.pins.size }
 
   // They all have the same precision, at which each tooth keeps its recovery time.
-  claim before write_row(_, barrel, _, precision, _) {
+  claim before write_row(_, barrel, _, precision, _, _) {
     barrel == pinned
       and precision == Precision.for_pins(pinned)
       and angles.leaves_time(pinned, 360 * precision.per_degree)
   }
 
   precision = Precision.for_pins(pinned)
-  write("pin,tooth,pitch,degrees,beat,line\n")
-  for index in 0..pinned.pins.size { write_row(song, pinned, index, precision, write) }
+  write("pin,tooth,pitch,degrees,beat,line{if face is none { "" } else { ",around,along" }}\n")
+  for index in 0..pinned.pins.size { write_row(song, pinned, index, precision, face, write) }
 }
 
 fn write_row<E>(
@@ -28,12 +30,13 @@ fn write_row<E>(
   pinned: Cylinder,
   index: Size,
   precision: Precision,
+  face: Surface?,
   write: fn(Str) fails E,
 ) {
-  write(row(song, pinned, index, precision))
+  write(row(song, pinned, index, precision, face))
 }
 
-fn row(song: Tune, pinned: Cylinder, index: Size, precision: Precision) -> Text {
+fn row(song: Tune, pinned: Cylinder, index: Size, precision: Precision, face: Surface?) -> Text {
   require index < pinned.pins.size
 
   // Split at its commas and read back, it gives the pin's number, its tooth's and its angle.
@@ -52,6 +55,8 @@ fn row(song: Tune, pinned: Cylinder, index: Size, precision: Precision) -> Text 
   angle = angles.angle_of(pin.at, pinned.circumference, 360 * precision.per_degree)
   (name, degrees) = (pitch.name(note.pitch), degrees_text(angle, precision))
   beat = tune.beat_name(note.start)
+  spot = face.map(real => real.spot(note.start, pin.tooth))
+  lengths = if spot is some(at) { ",{at.around},{at.along}" } else { "" }
   proof number_reads_back(index + 1, 0)
   proof number_reads_back(pin.tooth + 1, 0)
   proof splits_back(
@@ -59,9 +64,9 @@ fn row(song: Tune, pinned: Cylinder, index: Size, precision: Precision) -> Text 
     decimal(pin.tooth + 1),
     name,
     degrees,
-    "{beat},{note.line}\n",
+    "{beat},{note.line}{lengths}\n",
   )
-  "{index + 1},{pin.tooth + 1},{name},{degrees},{beat},{note.line}\n"
+  "{index + 1},{pin.tooth + 1},{name},{degrees},{beat},{note.line}{lengths}\n"
 }
 
 proof fn splits_back(a: [u8], b: [u8], c: [u8], d: [u8], rest: [u8]) {

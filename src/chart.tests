@@ -1,11 +1,12 @@
 import sim
 import ./comb { Tooth }
+import ./sizes { Sizes }
 import ./tune { Note }
 
 // Returns each row's fields, without the heading.
-fn rows_of(song: Tune, pinned: Cylinder) -> List<List<Text>> {
+fn rows_of(song: Tune, pinned: Cylinder, face: Surface? = none) -> List<List<Text>> {
   var text = ""
-  write_csv(song, pinned, piece => text.add(piece))
+  write_csv(song, pinned, face, piece => text.add(piece))
   text.lines()[1..].map(line => line.split(',').map(field => "{field}"))
 }
 
@@ -17,7 +18,7 @@ fn degrees_of(notes: Str, teeth: Str) -> List<Text> {
 test "a quarter of a turn is 90 degrees, even if a beat isn't a whole number of nanoseconds" {
   song = tune.parse("tempo 90\n- C4:3")
   var rows = ""
-  write_csv(song, cylinder.pin(song, comb.parse("C4"), 80), piece => rows.add(piece))
+  write_csv(song, cylinder.pin(song, comb.parse("C4"), 80), none, piece => rows.add(piece))
   expect rows == "pin,tooth,pitch,degrees,beat,line\n1,1,C4,90.0000,2,2\n"
 }
 
@@ -56,4 +57,25 @@ test "holes that are drilled from the printed table leave each tooth its time" (
       expect milliseconds > F64(5 + tooth.recovery) - 0.000_001_01
     }
   }
+}
+
+// The cylinder is 157.080 mm around.
+fn arounds_of(notes: Str) -> List<Text> {
+  song = tune.parse(notes)
+  given = Sizes { diameter: 50, spacing: 2.5, hole: 0.8, wall: 0.1, error: 0.02 }
+  pinned = cylinder.fit(song, cylinder.pin(song, comb.parse("C4 D4"), 80), given)
+  rows_of(song, pinned, Surface(song, 80, given)).map(row => row[6])
+}
+
+// A sixteenth of the way is 9.8175 mm.
+test "half a micrometer rounds up, even if a beat isn't a whole number of nanoseconds" {
+  expect arounds_of("tempo {each(70, 90, 110, 120)}\nC4 D4:15") == ["0.000", "9.818"]
+}
+
+test "a hole's place is a share of the turn, with any time that's added for the last lift" {
+  expect arounds_of("C4 D4:1/10") == ["0.000", "135.414"]
+}
+
+test "the last hole of the longest turn rounds to the whole circumference" {
+  expect arounds_of("tempo 1\n-:999999 C4") == ["157.080"]
 }

@@ -18,6 +18,7 @@ import ./ringing { Ringing }
 import ./sizes { Sizes }
 import ./sound
 import ./source { Mistake }
+import ./surface { Surface }
 import ./tune
 
 // Pins a music box's cylinder for a tune, and plays it until the spring runs down.
@@ -210,8 +211,12 @@ fn run(options: Options) {
     pinned = cylinder.fit(song, pinned, given)
   }
 
+  face = given_sizes.map(given => Surface(song, options.lift, given))
   winding = save_sound(folder, pinned, options.spring, () => {
-    io.save_with("{folder}/pins.csv", write => chart.write_csv(song, pinned, text => write(text)))
+    io.save_with(
+      "{folder}/pins.csv",
+      write => chart.write_csv(song, pinned, face, text => write(text)),
+    )
     io.save_with("{folder}/pins.svg", write => drawing.write_svg(song, pinned, text => write(text)))
   })
 

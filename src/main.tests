@@ -388,6 +388,22 @@ test "no diameter fits a tooth that has no time to spare for the error" with sce
   expect_sized_report("C5:1/2 C5:11/8 E5:1/8\n", "C5 recovery=170\nE5\n", options, expected)
 }
 
+test "with sizes, the table gives each hole's place in millimeters" with scenarios {
+  with_tool(() => {
+    write_file("tune", "C4 E4 G4 E4\n")
+    write_file("comb", "C4 E4 G4\n")
+    expect run_command("tune comb -o box --spring 1 {some_sizes}").exit_code == 0
+    expect read_file("box/pins.csv") == """
+      pin,tooth,pitch,degrees,beat,line,around,along
+      1,1,C4,0.0000,1,1,0.000,2.500
+      2,2,E4,90.0000,2,1,39.270,5.000
+      3,3,G4,180.0000,3,1,78.540,7.500
+      4,2,E4,270.0000,4,1,117.810,5.000
+
+      """
+  })
+}
+
 test "a missing or wrong size is named, and nothing is written" with scenarios {
   with_tool(() => {
     for (options, name) in [

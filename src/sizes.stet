@@ -31,5 +31,6 @@ pub fn Sizes.circumference(self) -> Millimeters {
   Millimeters.units(Int((i128(@diameter.units) * scaled_pi + pi_scale / 2) / pi_scale))
 }
 
-// The teeth are a spacing in from each end.
+// The teeth are a spacing in from each end. `tooth` is an index into the comb.
+pub fn Sizes.along(self, tooth: Size) -> Millimeters { @spacing * (tooth + 1) }
 pub fn Sizes.length(self, teeth: Size) -> Millimeters { @spacing * (teeth + 1) }

@@ -5,7 +5,7 @@
 
 import ./comb { Milliseconds, Tooth }
 import ./sharing { Distance }
-import ./sizes { Sizes }
+import ./sizes { Millimeters, Sizes }
 import ./tune { Tempo, Ticks, Tune }
 
 pub fn parts_in(time: Ticks) -> Distance { 125 * time }
@@ -43,4 +43,14 @@ pub fn Surface.gap(self, tooth: Tooth) -> Distance {
   for_error = 2 * @sizes.error.units * @turn
   busy = (@lift + tooth.recovery) * parts_per_ms(@tempo)
   max(for_wall.ceil_div(around), busy + for_error.ceil_div(around))
+}
+
+// Where a hole is drilled. Both the table and the template get their places here.
+pub data Spot { around: Millimeters, along: Millimeters }
+
+// `tooth` is an index into the comb.
+pub fn Surface.spot(self, time: Ticks, tooth: Size) -> Spot {
+  around = @sizes.circumference().mul_div(parts_in(time), @turn, :half_up)
+    else panic("a pin is within the turn")
+  Spot { around, along: @sizes.along(tooth) }
 }
