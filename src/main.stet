@@ -19,6 +19,7 @@ import ./sizes { Sizes }
 import ./sound
 import ./source { Mistake }
 import ./surface { Surface }
+import ./template
 import ./tune
 
 // Pins a music box's cylinder for a tune, and plays it until the spring runs down.
@@ -50,7 +51,8 @@ Options is cli.Cli {
 
 data Failure { exit_code: u8, message: Text }
 
-const output_names: List<Text> = ["pins.csv", "pins.svg", "sound.wav", "report.txt"]
+const usual_outputs: List<Text> = ["pins.csv", "pins.svg", "sound.wav", "report.txt"]
+const output_names: List<Text> = usual_outputs + ["template.svg"]
 
 // Returns none if no size was given.
 fn Options.given_sizes(self) -> Sizes? {
@@ -97,6 +99,20 @@ fn check_outputs_differ(folder: Path) {
       if io.is_same_file("{folder}/{earlier}", "{folder}/{name}") {
         fail Failure { exit_code: 3, message: "{earlier} and {name} lead to the same file" }
       }
+    }
+  }
+}
+
+// An earlier run's template would show holes that aren't in the new table.
+fn remove_stale_template(folder: Path) {
+  path: Path = "{folder}/template.svg"
+  if not io.exists(path) or io.stat(path)?.kind == :folder { return }
+  io.remove(path)
+
+  // An output that was a link to it has gone with it.
+  for name in usual_outputs {
+    if io.stat("{folder}/{name}") is none {
+      fail Failure { exit_code: 3, message: "{name} and template.svg lead to the same file" }
     }
   }
 }
@@ -180,10 +196,12 @@ spec fn has_checked_inputs(options: Options, folder: Path) -> Bool {
 }
 
 fn run(options: Options) {
-  // No file is written until both inputs have been checked against the outputs in that folder.
+  // No file is written or removed until both inputs have been checked against the outputs in that
+  // folder.
   claim before save_sound(folder, _, _, _) { has_checked_inputs(options, folder) }
   claim before io.save(_, _, _) { has_checked_inputs(options, options.out.path()) }
   claim before io.save_with(_, _, _) { has_checked_inputs(options, options.out.path()) }
+  claim before remove_stale_template(folder) { has_checked_inputs(options, folder) }
   claim never uses files except [
     files.read,
     io.make_folders,
@@ -191,6 +209,7 @@ fn run(options: Options) {
     save_sound,
     io.save,
     io.save_with,
+    remove_stale_template,
   ]
 
   given_sizes = options.given_sizes()
@@ -218,6 +237,12 @@ fn run(options: Options) {
       write => chart.write_csv(song, pinned, face, text => write(text)),
     )
     io.save_with("{folder}/pins.svg", write => drawing.write_svg(song, pinned, text => write(text)))
+    if face is some(real) {
+      io.save_with(
+        "{folder}/template.svg",
+        write => template.write_svg(song, pinned, real, text => write(text)),
+      )
+    }
   })
 
   summary = report.pinning(song, pinned)
@@ -225,6 +250,7 @@ fn run(options: Options) {
     + report.lengthening(song, pinned)
     + report.plays(pinned, winding)
   io.save("{folder}/report.txt", summary)
+  if face is none { remove_stale_template(folder) }
   check_outputs_differ(folder)
   _ = take turn  // Printing can wait on a pager, which shouldn't hold up the next run.
   io.write_stdout(summary)

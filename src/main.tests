@@ -488,22 +488,29 @@ test "a comment begins at the start of a word, and a title keeps its other slash
 // The names come from a real run, so an output that the check doesn't know of would be tried too.
 test "an input is never overwritten" with scenarios {
   with_tool(() => {
-    expect run_command("tune comb -o box --spring 1").exit_code == 0
+    expect run_command("tune comb -o box --spring 1 {some_sizes}").exit_code == 0
     names = scenarios.main_host().run_function(() => io.list_names("box") catch e { panic("{e}") })
-    expect names.size >= 4
+    expect names.size >= 5
     for name in names {
       write_file(name, "C5")
       refusal = failure(2, "writing {name} would overwrite an input")
       expect run_command("{name} comb -o .") == refusal
       expect run_command("tune ./{name} -o .") == refusal
+      expect run_command("{name} comb -o . {some_sizes}") == refusal
+      expect run_command("tune ./{name} -o . {some_sizes}") == refusal
       expect read_file(name) == "C5"
     }
   })
 }
 
 // Unlike `read_file`, this follows links.
-fn contents_of(folder: Path, name: Str) -> List<u8> {
-  scenarios.main_host().run_function(() => io.read("{folder}/{name}") catch e { panic("{e}") })
+fn contents_of(folder: Path, name: Str) -> List<u8>? {
+  scenarios.main_host().run_function(() => {
+    io.read("{folder}/{name}") catch e {
+      if e.reason is :missing { return none }
+      panic("{e}")
+    }
+  })
 }
 
 fn link(target: Str, at: Path) {
@@ -515,10 +522,13 @@ fn link(target: Str, at: Path) {
 test "it succeeds exactly when no link makes it lose an output" (seed: u64) with scenarios {
   with_tool(() => {
     write_file("comb", "C5 ring=10")
-    expect run_command("tune comb -o plain --spring 1").exit_code == 0
+    options = sim.one_of(["--spring 1", "--spring 1 {some_sizes}"])
+    expect run_command("tune comb -o plain {options}").exit_code == 0
+    is_sized = options.contains("--diameter")
 
     // Each output is an ordinary file, or a link to a later one, an old file or a missing one.
-    var rng = random.new(seed), names = ["pins.csv", "pins.svg", "sound.wav", "report.txt"]
+    var rng = random.new(seed)
+    var names = ["pins.csv", "pins.svg", "sound.wav", "report.txt", "template.svg"]
     rng.shuffle(edit names)
     write_file("box/old", "")
     for index, name in names {
@@ -526,9 +536,38 @@ test "it succeeds exactly when no link makes it lose an output" (seed: u64) with
       if target != name { link(target, "box/{name}") }
     }
 
-    result = run_command("tune comb -o box --spring 1")
+    result = run_command("tune comb -o box {options}")
     has_all = names.all(name => contents_of("box", name) == contents_of("plain", name))
     expect result.exit_code == if has_all { 0 } else { 3 }
+    expect exists("box/template.svg") == is_sized
+  })
+}
+
+test "a run without sizes removes the template, unless it fails" with scenarios {
+  with_tool(() => {
+    expect run_command("tune comb -o box --spring 1 {some_sizes}").exit_code == 0
+    picture = read_file("box/template.svg")
+    expect picture?.count("<circle") == 4  // The first of the three pins is on the seam.
+
+    write_file("bad", "H5")
+    expect run_command("bad comb -o box --spring 1").exit_code == 1
+    expect run_command("tune comb -o box --spring 1 --wall 1").exit_code == 2
+    scenarios.main_host().edit_disk(disk => { disk.free_bytes = 300_000 })
+    expect run_command("tune comb -o box --spring 8").exit_code == 3
+    expect read_file("box/template.svg") == picture
+
+    scenarios.main_host().edit_disk(disk => { disk.free_bytes = 30_000_000 })
+    expect run_command("tune comb -o box --spring 1").exit_code == 0
+    expect not exists("box/template.svg")
+  })
+}
+
+test "a folder in the template's place isn't removed or replaced" with scenarios {
+  with_tool(() => {
+    write_file("box/template.svg/mine", "C5")
+    expect run_command("box/template.svg/mine comb -o box --spring 1").exit_code == 0
+    expect run_command("tune comb -o box --spring 1 {some_sizes}").exit_code == 3
+    expect read_file("box/template.svg/mine") == "C5"
   })
 }
 
@@ -562,9 +601,18 @@ test "two runs into one folder end as if one had followed the other" with scenar
   })
 }
 
+test "a run with sizes and one without leave the template of whichever came last" with scenarios {
+  with_tool(() => {
+    write_file("comb", "C5 E5 ring=10")
+    command = "tune comb -o box --spring 1"
+    scenarios.check_concurrent("{command} {some_sizes}", command)
+  })
+}
+
 test "a folder that can't be locked is still written" with scenarios {
   with_tool(() => {
     write_file("box/report.txt", "old")
+    write_file("box/template.svg", "old")
     match each("no locks", "write only") {
       "no locks" => scenarios.main_host().edit_disk(disk => { disk.has_flock = false })
       else => scenarios.main_host().run_function(() => {
@@ -574,6 +622,7 @@ test "a folder that can't be locked is still written" with scenarios {
 
     result = run_command("tune comb -o box --spring 1")
     expect result.exit_code == 0 and read_file("box/report.txt") == result.stdout
+    expect not exists("box/template.svg")
   })
 }
 
