@@ -119,6 +119,7 @@ pub fn assign(
   }
 
   places = unroll(requests, starts, circumference)
+  tuned = List.filled_by(pitch.highest + 1, each_pitch => tracks_of(each_pitch, tracks))
   var chosen = List<Size?>.filled(requests.size, none)
   var ends = List<Ends?>.filled(tracks.size, none)
   for lap in 0..2 {
@@ -148,8 +149,8 @@ pub fn assign(
       }
 
       if places[index] != request.at + lap * circumference { continue }
-      track =
-        most_rested(request.pitch, places[index], tracks, ends, places, circumference) else continue
+      track = most_rested(tuned[request.pitch], places[index], tracks, ends, places, circumference)
+        else continue
       chosen[index] = track
       ends[track] = Ends { first: ends[track]?.first else index, last: index }
     }
@@ -158,10 +159,22 @@ pub fn assign(
   chosen
 }
 
-// Of the tracks that have room at `place`, returns the one whose tooth has rested longest, so that
-// the latest note is left to ring.
+fn tracks_of(wanted: Int, tracks: [Track]) -> List<Size> {
+  claim every t in result { t < tracks.size and tracks[t].pitch == wanted }
+  claim every t, track in tracks { track.pitch != wanted or result.has(t) }
+
+  var found = List<Size>()
+  for index, track in tracks {
+    if track.pitch == wanted { found.push(index) }
+  }
+
+  found
+}
+
+// Of the candidates that have room at `place`, returns the one whose tooth has rested longest, so
+// that the latest note is left to ring.
 fn most_rested(
-  wanted: Pitch,
+  candidates: [Size],
   place: Int,
   tracks: [Track],
   ends: [Ends?],
@@ -172,19 +185,20 @@ fn most_rested(
 
   claim if result is some(t) {
     t < tracks.size
-      and tracks[t].pitch == wanted
+      and candidates.has(t)
       and has_room(tracks[t], ends[t], place, places, circumference)
   }
 
   claim if result is none {
-    every t, track in tracks {
-      track.pitch != wanted or not has_room(track, ends[t], place, places, circumference)
+    every t in candidates {
+      t < tracks.size and not has_room(tracks[t], ends[t], place, places, circumference)
     }
   }
 
   var best: Size? = none, best_last = 0
-  for index, track in tracks {
-    if track.pitch != wanted or track.gap > circumference { continue }
+  for index in candidates {
+    track = tracks[index]
+    if track.gap > circumference { continue }
     pinned = ends[index] else return index
     last = places[pinned.last]
     fits = last + track.gap <= place <= places[pinned.first] + circumference - track.gap
