@@ -22,6 +22,16 @@ test "$(wc -l < box/pins.csv)" = $((notes + 1))
 test "$(cut -d, -f2 box/pins.csv | sort -u | wc -l)" = 1001
 test "$(wc -c < box/sound.wav)" -gt $((spring * 96000))
 
+# The same on the largest cylinder, with a drill that's too wide for some of its notes.
+"$PROGRAM" tune comb --out sized --spring "$spring" --diameter 1000 --spacing 25 --hole 10 \
+  --wall 10 > printed
+grep -qx 'Cylinder: 3141.593 mm around and 25025.000 mm long' printed
+grep -qx 'Smallest diameter that fits every pin: over 1000 mm' printed
+lost=$(grep -c 'too small for its hole$' printed)
+test "$(wc -l < sized/pins.csv)" = $((notes - lost + 1))
+on_seam=$(awk -F, 'NR > 1 && ($7 < 5 || $7 > 3136.593)' sized/pins.csv | wc -l)
+test "$(grep -c '<circle' sized/template.svg)" = $((notes - lost + on_seam))
+
 # With no tooth for any of them, every note is listed.
 echo C0 > comb
 "$PROGRAM" tune comb --out unpinned --spring 1 > printed

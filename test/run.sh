@@ -23,6 +23,26 @@ test "$(wc -c < box/sound.wav)" -gt $((182 * 96000))
 # These are the bytes that the program wrote before it was tuned.
 test "$(cat box/* | cksum)" = '1943238689 18098238'
 
+# On a small cylinder it loses notes, and at the smallest diameter that's reported it doesn't.
+drill() {
+  "$PROGRAM" "$examples/greensleeves.tune" "$examples/parlor.comb" --out sized \
+    --diameter "$1" --spacing 2 --hole 0.6 > printed
+}
+drill 25
+grep -qx 'Cylinder: 78.540 mm around and 60.000 mm long' printed
+grep -qx 'Smallest diameter that fits every pin: 34.0 mm' printed
+drill 33.9
+grep -q 'too small for its hole' printed
+drill 34
+cut -d, -f1-6 sized/pins.csv | cmp - box/pins.csv
+cmp sized/pins.svg box/pins.svg
+cmp sized/sound.wav box/sound.wav
+test "$(grep -c '<circle' sized/template.svg)" = 229  # The two pins at 0° show at both ends.
+
+# A run without sizes leaves just what it would in an empty folder.
+"$PROGRAM" "$examples/greensleeves.tune" "$examples/parlor.comb" --out sized > printed
+diff -r box sized
+
 # A link in the place of sound.wav is followed, and gets the same sound.
 mkdir linked
 ln -s real.wav linked/sound.wav
