@@ -2,7 +2,7 @@
 //
 // A pin touches its tooth at `at`, lifts it over the length of the lift, and then lets it go, which
 // plucks it. Lengths are measured by how long they take to pass at top speed, in nanoseconds.
-part fitting
+part fitting, room
 
 import ./comb { Comb, Milliseconds }
 import ./sharing { Distance, Request, Track }
@@ -114,6 +114,8 @@ pub fn pin(song: Tune, teeth: Comb, lift: Milliseconds) -> Cylinder {
       == any tooth in teeth { tooth.pitch == song.notes[missed.note].pitch }
   }
 
+  claim is_unsized(song, result)  // That's the part of all this that fitting relies on.
+
   requests = requests_of(song)
 
   // The last pin has to let go within the turn, even if its note is shorter than the lift.
@@ -152,6 +154,12 @@ fn sort_out(
       each_pin.note < note
         and chosen[each_pin.note] == each_pin.tooth
         and each_pin.at == place_of(song.notes[each_pin.note].start, song.tempo)
+    }
+
+    invariant every i, a in pins {
+      every j, b in pins {
+        if i < j { a.note < b.note }
+      }
     }
 
     invariant every n in 0..note {

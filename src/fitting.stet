@@ -1,46 +1,185 @@
 // Fits the pins to a cylinder of a real size.
 part of cylinder
 
-// Returns a pin's exact place, in the surface's parts.
-spec fn parts_to(song: Tune, placed: Pin) -> Int {
-  surface.parts_in(song.notes.get(placed.note)?.start else 0)
+// Returns a note's exact place, in the surface's parts.
+pub spec fn parts_to(song: Tune, note: Int) -> Int {
+  surface.parts_in(song.notes.get(note)?.start else 0)
+}
+
+// Pin `j` is far enough after pin `i`, in this turn if it's the later one, and otherwise in the
+// next.
+spec fn are_clear(song: Tune, barrel: Cylinder, face: Surface, i: Int, j: Int) -> Bool {
+  if barrel.pins.get(i) is some(a) and barrel.pins.get(j) is some(b) and a.tooth == b.tooth {
+    apart = parts_to(song, b.note) + (if i < j { 0 } else { face.turn }) - parts_to(song, a.note)
+    face.is_enough(apart, barrel.comb[a.tooth])
+  } else {
+    true
+  }
 }
 
 // Any two pins of a tooth are far enough apart, either way around, and so is each from itself.
 pub spec fn has_room(song: Tune, barrel: Cylinder, face: Surface) -> Bool {
-  every i, a in barrel.pins {
-    every j, b in barrel.pins {
-      if a.tooth == b.tooth {
-        apart = parts_to(song, b) + (if i < j { 0 } else { face.turn }) - parts_to(song, a)
-        face.is_enough(apart, barrel.comb[a.tooth])
-      }
-    }
+  every i in 0..barrel.pins.size {
+    every j in 0..barrel.pins.size { are_clear(song, barrel, face, i, j) }
   }
 }
 
-// The places of a tooth's first pin and its latest.
-data Reach { first: Int, last: Int }
+// Whether a pin for this note would be too close to itself, or to one of the tooth's pins.
+spec fn lacks_room(
+  song: Tune,
+  pins: [Pin],
+  face: Surface,
+  note: Int,
+  tooth: Int,
+  gap: Int,
+) -> Bool {
+  gap > face.turn or any other in pins {
+    other.tooth == tooth
+      and sharing.clash(parts_to(song, note), parts_to(song, other.note), gap, face.turn)
+  }
+}
+
+// A tooth's first pin and its latest.
+data Reach { first: Size, last: Size }
 
 fn check_room(song: Tune, barrel: Cylinder, face: Surface) -> Bool {
+  proved require follows(song, barrel.pins)
+  claim result == has_room(song, barrel, face)
+
   gaps = barrel.comb.map(tooth => face.gap(tooth))
   var reaches = List<Reach?>.filled(barrel.comb.size, none)
-  for placed in barrel.pins {
-    (at, gap) = (surface.parts_in(song.notes[placed.note].start), gaps[placed.tooth])
-    if reaches[placed.tooth] is some(reach) and at - reach.last < gap { return false }
-    first = reaches[placed.tooth]?.first else at
-    if first + face.turn - at < gap { return false }
-    reaches[placed.tooth] = Reach { first, last: at }
+  for index, placed in barrel.pins {
+    invariant every tooth, reach in reaches {
+      if reach is some(ends) {
+        ends.first < index
+          and barrel.pins[ends.first].tooth == tooth
+          and ends.last < index
+          and barrel.pins[ends.last].tooth == tooth
+      }
+    }
+
+    invariant every i in 0..index {
+      reaches[barrel.pins[i].tooth] is some(ends) and ends.first <= i <= ends.last
+    }
+
+    invariant every i in 0..index {
+      every j in 0..index { are_clear(song, barrel, face, i, j) }
+    }
+
+    (at, gap) = (exact_place(song, placed), gaps[placed.tooth])
+    if reaches[placed.tooth] is some(ends)
+        and at - exact_place(song, barrel.pins[ends.last]) < gap {
+      prove not are_clear(song, barrel, face, ends.last, index)
+      return false
+    }
+
+    first = reaches[placed.tooth]?.first else index
+    if exact_place(song, barrel.pins[first]) + face.turn - at < gap {
+      prove not are_clear(song, barrel, face, index, first)
+      return false
+    }
+
+    reaches[placed.tooth] = Reach { first, last: index }
   }
 
   true
 }
 
-// Pins the tune again, with room for the holes. `unsized` is what `pin` made of it.
+fn exact_place(song: Tune, placed: Pin) -> Distance {
+  surface.parts_in(song.notes[placed.note].start)
+}
+
+// The pins are those of some of the tune's notes, in order.
+spec fn follows(song: Tune, pins: [Pin]) -> Bool {
+  every i, a in pins {
+    a.note < song.notes.size and every j, b in pins {
+      if i < j { parts_to(song, a.note) <= parts_to(song, b.note) }
+    }
+  }
+}
+
+// Every note is exactly one pin, at its time and on a tooth of its pitch, or is listed once.
+spec fn accounts_for(song: Tune, barrel: Cylinder) -> Bool {
+  barrel.pins.size + barrel.unplaceable.size == song.notes.size
+    and (every note in 0..song.notes.size {
+      barrel.pins.count(each_pin => each_pin.note == note)
+          + barrel.unplaceable.count(missed => missed.note == note)
+        == 1
+    })
+    and every each_pin in barrel.pins {
+      each_pin.note < song.notes.size
+        and barrel.comb[each_pin.tooth].pitch == song.notes[each_pin.note].pitch
+        and each_pin.at == place_of(song.notes[each_pin.note].start, song.tempo)
+    }
+}
+
+spec fn turn_of(song: Tune, lift: Int) -> Int {
+  last_pluck = place_of(song.notes.last()?.start else 0, song.tempo) + lift * top_speed
+  max(place_of(song.length, song.tempo), last_pluck)
+}
+
+// What `pin` makes of a tune.
+pub spec fn is_unsized(song: Tune, barrel: Cylinder) -> Bool {
+  (every i in 1..song.notes.size { song.notes[i - 1].start <= song.notes[i].start })
+    and barrel.circumference == turn_of(song, barrel.lift)
+    and accounts_for(song, barrel)
+    and follows(song, barrel.pins)
+    and every missed in barrel.unplaceable {
+      missed.note < song.notes.size
+        and missed.reason != :too_small
+        and every index, tooth in barrel.comb {
+          if tooth.pitch == song.notes[missed.note].pitch {
+            at = place_of(song.notes[missed.note].start, song.tempo)
+            is_busy(
+              index,
+              at,
+              (barrel.lift + tooth.recovery) * top_speed,
+              barrel.pins,
+              barrel.circumference,
+            )
+          }
+        }
+    }
+}
+
+// Pins the tune again, with room for the holes.
 pub fn fit(song: Tune, take unsized: Cylinder, given: Sizes) -> Cylinder {
+  proved require is_unsized(song, unsized)
+
+  spec before = old unsized
+  spec real = Surface(song, before.lift, given)
+  claim result.comb == before.comb and result.lift == before.lift
+  claim result.circumference == before.circumference
+  claim has_room(song, result, real)
+  claim if has_room(song, before, real) { result == before }
+
+  claim accounts_for(song, result)
+
+  // A note is only listed if no tooth of its pitch has room for it.
+  claim every missed in result.unplaceable {
+    missed.note < song.notes.size and every index, tooth in result.comb {
+      if tooth.pitch == song.notes[missed.note].pitch {
+        lacks_room(song, result.pins, real, missed.note, index, real.gap(tooth))
+      }
+    }
+  }
+
+  // The cylinder is blamed for just the notes that have a pin without sizes.
+  claim every missed in result.unplaceable {
+    if missed.reason == :too_small {
+      before.pins.count(each_pin => each_pin.note == missed.note) == 1
+    } else {
+      before.unplaceable.has(missed)
+    }
+  }
+
   face = Surface(song, unsized.lift, given)
 
   // Sharing would choose the same pins again, since wider gaps only take away its other choices.
-  if check_room(song, unsized, face) { return unsized }
+  if check_room(song, unsized, face) {
+    proof stays_listed(song, unsized, given)
+    return unsized
+  }
 
   // The silences are compared in nanoseconds, so that a tie goes as it does without sizes.
   starts = sharing.best_starts(requests_of(song), unsized.circumference)
@@ -49,22 +188,101 @@ pub fn fit(song: Tune, take unsized: Cylinder, given: Sizes) -> Cylinder {
   chosen = sharing.assign(requests, starts, tracks, face.turn)
 
   var reasons = List<Reason>.filled(song.notes.size, :too_small)
-  for missed in unsized.unplaceable { reasons[missed.note] = missed.reason }
+  for index, missed in unsized.unplaceable {
+    invariant every note in 0..song.notes.size {
+      if reasons[note] == :too_small {
+        every k in 0..index { unsized.unplaceable[k].note != note }
+      } else {
+        any k in 0..index {
+          unsized.unplaceable[k] == Unplaceable { note, reason: reasons[note] }
+        }
+      }
+    }
+
+    reasons[missed.note] = missed.reason
+  }
+
+  prove every note in 0..song.notes.size {
+    if reasons[note] == :too_small {
+      unsized.unplaceable.count(missed => missed.note == note) == 0
+        and unsized.pins.count(each_pin => each_pin.note == note) == 1
+    }
+  }
+
   (pins, unplaceable) = sort_out(song, chosen, note => reasons[note])
+  prove every a in pins {
+    every b in pins {
+      room_leaves_time(song, unsized.lift, given, unsized.comb[a.tooth], a.note, b.note)
+    }
+  } by {
+    rounding_keeps_room(song, unsized.lift, given, unsized.comb[a.tooth], a.note, b.note)
+  }
+
+  prove every missed in unplaceable {
+    sharing.is_crowded_out(requests[missed.note], chosen, requests, tracks, face.turn)
+  }
+
+  prove every note in 0..song.notes.size { requests[note].at == parts_to(song, note) }
+  prove every index, tooth in unsized.comb {
+    tracks[index] == Track { pitch: tooth.pitch, gap: face.gap(tooth) }
+  }
+
+  prove every note in 0..song.notes.size {
+    if chosen[note] is some(tooth) {
+      any other in pins { other.note == note and other.tooth == tooth }
+    }
+  }
+
   Cylinder { ..unsized, pins, unplaceable }
+}
+
+pub spec fn fits_at(song: Tune, barrel: Cylinder, given: Sizes, diameter: Diameter) -> Bool {
+  has_room(song, barrel, Surface(song, barrel.lift, Sizes { ..given, diameter }))
 }
 
 // Returns the least diameter, in steps of 0.1, at which the other sizes leave these pins as they
 // are.
 pub fn smallest_diameter(song: Tune, unsized: Cylinder, given: Sizes) -> Diameter? {
+  proved require follows(song, unsized.pins)
+
+  claim if result is some(least) { least.units % 100 == 0 }
+  claim every diameter: Diameter {
+    if result is some(least) and diameter >= least {
+      fits_at(song, unsized, given, diameter)
+    } else {
+      diameter.units % 100 != 0 or not fits_at(song, unsized, given, diameter)
+    }
+  }
+
   // A larger cylinder never has less room, so the steps can be halved. `high` starts past the last.
   var low = 50, high = 10_001
   while low < high {
+    invariant 50 <= low <= high <= 10_001
+    invariant every diameter: Diameter {
+      if diameter.units >= 100 * high { fits_at(song, unsized, given, diameter) }
+    }
+
+    invariant every diameter: Diameter {
+      if diameter.units <= 100 * (low - 1) { not fits_at(song, unsized, given, diameter) }
+    }
+
     middle = (low + high) / 2
     tried = Sizes { ..given, diameter: Millimeters.units(100 * middle) }
     if check_room(song, unsized, Surface(song, unsized.lift, tried)) {
+      prove every diameter: Diameter {
+        if diameter >= tried.diameter { fits_at(song, unsized, given, diameter) }
+      } by {
+        room_grows(song, unsized, given, tried.diameter, diameter)
+      }
+
       high = middle
     } else {
+      prove every diameter: Diameter {
+        if diameter <= tried.diameter { not fits_at(song, unsized, given, diameter) }
+      } by {
+        room_grows(song, unsized, given, diameter, tried.diameter)
+      }
+
       low = middle + 1
     }
   }

@@ -66,6 +66,13 @@ pub spec fn is_crowded_out(
   }
 }
 
+// There's an entry for each pitch, and it names one of the requests or none.
+pub spec fn are_starts(starts: [Size?], requests: Int) -> Bool {
+  starts.size > pitch.highest and every start in starts {
+    if start is some(index) { index < requests }
+  }
+}
+
 // Each track's ends are pins of that track, and all of its pins lie between them.
 spec fn are_ends(ends: [Ends?], chosen: [Size?], places: [Int]) -> Bool {
   chosen.size == places.size
@@ -111,6 +118,7 @@ pub fn assign(
   circumference: Distance,
 ) -> List<Size?> {
   proved require is_in_order(requests), every request in requests { request.at < circumference }
+  proved require are_starts(starts, requests.size)
 
   claim result.size == requests.size
   claim is_safe(result, requests, tracks, circumference)
@@ -215,6 +223,7 @@ fn most_rested(
 // point.
 fn unroll(requests: [Request], starts: [Size?], circumference: Distance) -> List<Int> {
   proved require every request in requests { request.at < circumference }
+  proved require are_starts(starts, requests.size)
 
   claim result.size == requests.size
   claim every i, request in requests {
@@ -238,12 +247,16 @@ fn unroll(requests: [Request], starts: [Size?], circumference: Distance) -> List
 // If that silence is as long as the gap, the first pins from there can't get in the way of the
 // last, and then tracks with equal gaps take as many pins as any choice could.
 pub fn best_starts(requests: [Request], circumference: Distance) -> List<Size?> {
+  claim are_starts(result, requests.size)
+
   List.filled_by(pitch.highest + 1, each_pitch => {
     end_of_longest_silence(requests, each_pitch, circumference)
   })
 }
 
 fn end_of_longest_silence(requests: [Request], wanted: Int, circumference: Distance) -> Size? {
+  claim if result is some(index) { index < requests.size }
+
   last = try requests.last_where(request => request.pitch == wanted)
   var previous = last.at - circumference, longest = 0
   var end: Size? = none

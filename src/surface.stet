@@ -45,11 +45,33 @@ pub fn Surface.gap(self, tooth: Tooth) -> Distance {
   max(for_wall.ceil_div(around), busy + for_error.ceil_div(around))
 }
 
+pub proof fn enough_grows(narrow: Surface, wide: Surface, apart: Int, tooth: Tooth) {
+  require narrow.sizes.diameter <= wide.sizes.diameter
+  require narrow.turn == wide.turn, narrow.tempo == wide.tempo, narrow.lift == wide.lift
+  require wide.sizes == Sizes { ..narrow.sizes, diameter: wide.sizes.diameter }
+  claim if narrow.is_enough(apart, tooth) { wide.is_enough(apart, tooth) }
+
+  spec (small, large) = (narrow.sizes.circumference().units, wide.sizes.circumference().units)
+  spec busy = (narrow.lift + tooth.recovery) * parts_per_ms(narrow.tempo)
+  if narrow.is_enough(apart, tooth) {
+    prove 0 < small <= large
+    scaling_keeps_order(apart, busy, small)
+    prove apart > busy
+    mul_monotonic(small, large, apart)
+    mul_monotonic(small, large, apart - busy)
+  }
+}
+
 // Where a hole is drilled. Both the table and the template get their places here.
 pub data Spot { around: Millimeters, along: Millimeters }
 
 // `tooth` is an index into the comb.
 pub fn Surface.spot(self, time: Ticks, tooth: Size) -> Spot {
+  // It's the nearest micrometer, with halves rounded up, and so is within even the least error.
+  spec off = result.around.units * @turn - parts_in(time) * @sizes.circumference().units
+  claim -@turn < 2 * off <= @turn
+  claim result.along.units == (tooth + 1) * @sizes.spacing.units
+
   around = @sizes.circumference().mul_div(parts_in(time), @turn, :half_up)
     else panic("a pin is within the turn")
   Spot { around, along: @sizes.along(tooth) }
