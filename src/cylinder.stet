@@ -132,6 +132,17 @@ pub fn pin(song: Tune, teeth: Comb, lift: Milliseconds) -> Cylinder {
     if teeth.any(tooth => tooth.pitch == song.notes[note].pitch) { :too_soon } else { :no_tooth }
   })
 
+  // Each track that sharing chose has its pin, so a note that was crowded out finds its teeth busy.
+  prove every note, request in requests {
+    if chosen[note] is some(tooth) {
+      any other in pins { other.tooth == tooth and other.at == request.at }
+    }
+  }
+
+  prove every missed in unplaceable {
+    sharing.is_crowded_out(requests[missed.note], chosen, requests, tracks, circumference)
+  }
+
   Cylinder { comb: teeth, lift, circumference, pins, unplaceable }
 }
 

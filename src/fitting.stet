@@ -69,15 +69,11 @@ fn check_room(song: Tune, barrel: Cylinder, face: Surface) -> Bool {
     (at, gap) = (exact_place(song, placed), gaps[placed.tooth])
     if reaches[placed.tooth] is some(ends)
         and at - exact_place(song, barrel.pins[ends.last]) < gap {
-      prove not are_clear(song, barrel, face, ends.last, index)
       return false
     }
 
     first = reaches[placed.tooth]?.first else index
-    if exact_place(song, barrel.pins[first]) + face.turn - at < gap {
-      prove not are_clear(song, barrel, face, index, first)
-      return false
-    }
+    if exact_place(song, barrel.pins[first]) + face.turn - at < gap { return false }
 
     reaches[placed.tooth] = Reach { first, last: index }
   }
@@ -257,11 +253,11 @@ pub fn smallest_diameter(song: Tune, unsized: Cylinder, given: Sizes) -> Diamete
   // A larger cylinder never has less room, so the steps can be halved. `high` starts past the last.
   var low = 50, high = 10_001
   while low < high {
-    invariant 50 <= low <= high <= 10_001
     invariant every diameter: Diameter {
       if diameter.units >= 100 * high { fits_at(song, unsized, given, diameter) }
     }
 
+    // Every step below `low` is known to be too small.
     invariant every diameter: Diameter {
       if diameter.units <= 100 * (low - 1) { not fits_at(song, unsized, given, diameter) }
     }

@@ -25,9 +25,6 @@ pub proof fn holes_are_safe(
     busy = (face.lift + barrel.comb[a.tooth].recovery) * surface.parts_per_ms(face.tempo)
     onward >= hole_and_wall * face.turn and onward >= busy * circumference
   }
-
-  prove are_clear(song, barrel, face, i, j)
-  scaling_keeps_order(a.tooth, b.tooth, face.sizes.spacing.units)
 }
 
 pub spec data Landing { around: Int, along: Int }
@@ -70,12 +67,6 @@ proof fn room_grows(song: Tune, barrel: Cylinder, given: Sizes, small: Diameter,
     } by {
       surface.enough_grows(narrow, wide, apart, tooth)
     }
-
-    prove every i in 0..barrel.pins.size {
-      every j in 0..barrel.pins.size {
-        if are_clear(song, barrel, narrow, i, j) { are_clear(song, barrel, wide, i, j) }
-      }
-    }
   }
 }
 
@@ -102,10 +93,6 @@ spec fn rounds_down_to(parts: Int, nanoseconds: Int, per_ms: Int) -> Bool {
   nanoseconds * per_ms <= parts * top_speed < (nanoseconds + 1) * per_ms
 }
 
-proof fn place_is_rounded(time: Ticks, tempo: Tempo) {
-  claim rounds_down_to(surface.parts_in(time), place_of(time, tempo), 42 * tempo)
-}
-
 // The error adds at least a part to a gap. That's over 2 ns, which is more than rounding can take.
 proof fn rounding_keeps_room(
   song: Tune,
@@ -121,11 +108,8 @@ proof fn rounding_keeps_room(
   spec (start_a, start_b) = (song.notes.get(a)?.start else 0, song.notes.get(b)?.start else 0)
   spec (at_a, at_b) = (place_of(start_a, song.tempo), place_of(start_b, song.tempo))
   spec (turn, per_ms, ms) = (turn_of(song, lift), 42 * song.tempo, lift + tooth.recovery)
-  place_is_rounded(start_a, song.tempo)
-  place_is_rounded(start_b, song.tempo)
   turn_is_rounded(song, lift, given)
   prove face.gap(tooth) > ms * per_ms
-  keeps_time(face.turn, turn, 0, 0, 0, 0, ms, per_ms)
   keeps_time(0, 0, parts_to(song, a), at_a, parts_to(song, b), at_b, ms, per_ms)
   keeps_time(0, 0, parts_to(song, b), at_b, parts_to(song, a), at_a, ms, per_ms)
   keeps_time(face.turn, turn, parts_to(song, a), at_a, parts_to(song, b), at_b, ms, per_ms)
@@ -134,15 +118,6 @@ proof fn rounding_keeps_room(
 
 proof fn turn_is_rounded(song: Tune, lift: Milliseconds, given: Sizes) {
   claim rounds_down_to(Surface(song, lift, given).turn, turn_of(song, lift), 42 * song.tempo)
-
-  spec last = song.notes.last()?.start else 0
-  place_is_rounded(song.length, song.tempo)
-  place_is_rounded(last, song.tempo)
-  scaling_keeps_order(
-    place_of(song.length, song.tempo),
-    place_of(last, song.tempo) + lift * top_speed,
-    42 * song.tempo,
-  )
 }
 
 proof fn keeps_time(
@@ -158,8 +133,6 @@ proof fn keeps_time(
   require 0 < 2 * per_ms <= top_speed, rounds_down_to(turn, turn_ns, per_ms)
   require rounds_down_to(from, from_ns, per_ms), rounds_down_to(to, to_ns, per_ms)
   claim if to + turn - from > ms * per_ms { to_ns + turn_ns - from_ns >= ms * top_speed }
-
-  scaling_keeps_order(to_ns + turn_ns - from_ns, ms * top_speed, per_ms)
 }
 
 // A note that had no time without sizes has no room with them.

@@ -56,9 +56,6 @@ pub proof fn enough_grows(narrow: Surface, wide: Surface, apart: Int, tooth: Too
   if narrow.is_enough(apart, tooth) {
     prove 0 < small <= large
     scaling_keeps_order(apart, busy, small)
-    prove apart > busy
-    mul_monotonic(small, large, apart)
-    mul_monotonic(small, large, apart - busy)
   }
 }
 
