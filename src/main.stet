@@ -201,7 +201,7 @@ fn run(options: Options) {
   claim before save_sound(folder, _, _, _) { has_checked_inputs(options, folder) }
   claim before io.save(_, _, _) { has_checked_inputs(options, options.out.path()) }
   claim before io.save_with(_, _, _) { has_checked_inputs(options, options.out.path()) }
-  claim before remove_stale_template(folder) { has_checked_inputs(options, folder) }
+  claim before io.remove(_, _) { has_checked_inputs(options, options.out.path()) }
   claim never uses files except [
     files.read,
     io.make_folders,
@@ -209,7 +209,7 @@ fn run(options: Options) {
     save_sound,
     io.save,
     io.save_with,
-    remove_stale_template,
+    io.remove,
   ]
 
   given_sizes = options.given_sizes()
