@@ -4,6 +4,7 @@
 // wrong option or a file that can't be read, and with 3 if its output couldn't be written.
 import cli
 import file_changes
+import file_trees
 import io
 import system
 import tasks
@@ -103,8 +104,20 @@ fn check_outputs_differ(folder: Path) {
   }
 }
 
+// A run that's killed can leave part of its template, hidden, for the next save of it to remove.
+// A run without sizes makes no such save.
+fn remove_unfinished_templates(folder: Path) {
+  names = io.list_names(folder) catch io.Error { reason: :denied, .. } { return }
+  for name in names {
+    if name.starts_with(".template.svg.") and file_trees.is_unfinished(name) {
+      io.remove("{folder}/{name}")
+    }
+  }
+}
+
 // An earlier run's template would show holes that aren't in the new table.
 fn remove_stale_template(folder: Path) {
+  remove_unfinished_templates(folder)
   path: Path = "{folder}/template.svg"
   if not io.exists(path) or io.stat(path)?.kind == :folder { return }
   io.remove(path)

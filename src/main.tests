@@ -562,6 +562,16 @@ test "a run without sizes removes the template, unless it fails" with scenarios 
   })
 }
 
+test "a run without sizes removes what a killed run left of its template" with scenarios {
+  with_tool(() => {
+    write_file("box/.template.svg.cbb143941ea06723.saving~", "<svg")
+    write_file("box/.template.svg.swp", "mine")
+    expect run_command("tune comb -o box --spring 1").exit_code == 0
+    expect not exists("box/.template.svg.cbb143941ea06723.saving~")
+    expect exists("box/.template.svg.swp")
+  })
+}
+
 test "a folder in the template's place isn't removed or replaced" with scenarios {
   with_tool(() => {
     write_file("box/template.svg/mine", "C5")
