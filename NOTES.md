@@ -40,7 +40,7 @@ None.
 - A sound that's too long for a WAV file, at about 12 hours, is refused with exit code 3.
 - The files aren't replaced together. Each replaces any old one whole, but a run that fails or is killed can leave a new chart beside an old sound, and only its exit code says so.
 - Runs that write to one folder take turns. On a disk that has no locks, or in a folder that can't be read, they don't wait, and may mix their files.
-- A run that's interrupted can leave a hidden file as large as the sound. The next run in that folder removes it.
+- A run that's interrupted can leave a hidden file as large as the sound or the template. The next run in that folder removes it.
 - An output may be a link, but one that leads out of the output folder is refused with exit code 3. Two outputs that lead to the same file also give 3, but only once one has replaced the other.
 - A run without sizes removes template.svg last, so one that fails earlier leaves it. If it's a link, only the link goes, and a folder of that name is left. If another output was a link to it, that output is lost, and the run exits with 3.
 - The template's page is as large as its outline and labels need, and isn't split into sheets. A hole that crosses the seam is drawn whole at both ends, and one that only touches it is drawn once.

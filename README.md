@@ -22,6 +22,7 @@ That takes about 20 ms, and prints:
 | pins.svg | The cylinder unrolled, with a cross for each unplaceable note |
 | sound.wav | One whole winding, in 16 bits at 48 kHz |
 | report.txt | What it printed, which lists each unplaceable note and the reason |
+| template.svg | A template to drill by, if you give the cylinder's sizes. A run without them removes it |
 
 | Option | Means | Default | Up to |
 |-|-|-|-|
@@ -61,6 +62,32 @@ Teeth are numbered from 1 in the order that they're listed, and there may be up 
 
 Two notes on one tooth have to be its recovery plus the lift apart, which is 180 ms by default. For a faster repeat, list the pitch more than once.
 
+## A real cylinder
+Give the sizes, in millimeters with up to three decimals, and the pins are fitted to them:
+
+    tmp/musicbox examples/greensleeves.tune examples/parlor.comb --out tmp/box --diameter 25 --spacing 2 --hole 0.6
+
+| Option | Means | Range | Default |
+|-|-|-|-|
+| `--diameter` | The cylinder's diameter | 5 to 1000 | |
+| `--spacing` | Between neighboring teeth's centers | 0.1 to 50 | |
+| `--hole` | The drill's diameter | 0.05 to 10 | |
+| `--wall` | The least metal between holes | 0.001 to 10 | 0.1 |
+| `--error` | How far a hole may land from its exact place, including the table's rounding | 0.001 to 1 | 0.02 |
+
+Giving any of them requires the first three, and the spacing must be at least hole + wall + twice the error. The circumference is π times the diameter, to the nearest 0.001 mm. The length is the spacing times one more than the number of teeth.
+
+Take the distance around the surface between two pins of one tooth, either way, or from a lone pin round to itself. Less twice the error, it must be at least hole + wall, and at least the surface that passes in that tooth's lift and recovery. Exactly enough is enough. The turn takes the same time, and the picture, sound and plays follow the pins that were placed. A note that would have had a pin without sizes is listed with `the cylinder is too small for its hole`, as eight are here. After them, the report says:
+
+    Cylinder: 78.540 mm around and 60.000 mm long
+    Smallest diameter that fits every pin: 34.0 mm
+
+That's the least diameter, in steps of 0.1, at which the other sizes give exactly the pins that a run without sizes gives. If there's none, the line ends `over 1000 mm`.
+
+pins.csv gains two last columns, in millimeters with halves rounded up. `around` is measured from 0°, and `along` is the tooth's number times the spacing.
+
+Print template.svg at 100%, check its 50 mm bar, and cut along the outline. `around` runs right and `along` runs up. Each pin is a circle as wide as its hole, with a cross on its center, and one that crosses the seam shows at both ends. Each tooth's number and pitch are level with its row, and take turns in several columns if the teeth are under 2.5 mm apart.
+
 ## Speed
 The sound is mixed on every core, and `STET_CORES` sets how many. The files are the same on any number. On four cores with AVX-512, including the syncs:
 
@@ -70,7 +97,7 @@ The sound is mixed on every core, and `STET_CORES` sets how many. The files are 
 | 144 teeth and 3,600 notes with a half-hour spring, which writes 193 MB (test/load.sh) | 0.18 s | 8 MB |
 | 1,000 teeth all ringing and a million notes with a one-hour spring (slow/largest.sh) | 15 s | 140 MB |
 
-The second takes 0.36 s with only AVX2, and 0.67 s on one core. Memory grows with the ring times of the teeth that differ, to about 50 MB for 1,000 different teeth that each ring for a minute. If sound.wav is a link, it's written by one core.
+Giving sizes makes little difference to these. The second takes 0.36 s with only AVX2, and 0.67 s on one core. Memory grows with the ring times of the teeth that differ, to about 50 MB for 1,000 different teeth that each ring for a minute. If sound.wav is a link, it's written by one core.
 
 ## What's proved
 For every tune and comb, once they've been read:
@@ -87,18 +114,26 @@ For every tune and comb, once they've been read:
 - Each mixed sample is the exact sum of every audible mode of every pluck in its passage, so no overflow spoils it, even with the largest comb.
 - The search for the peak misses no sample of a passage, though it mixes very little of it. No sample that's within the peak is scaled beyond 1 dB under full scale.
 
+With sizes, and for the circumference that's reported:
+- Every note is still exactly one pin or is listed once, and is only listed if no tooth of its pitch has room for its hole. The cylinder is blamed for just those that have a pin without sizes, and the others keep their reasons.
+- Wherever each hole lands within the error, any two have the wall between them on the surface, and every tooth has its lift and recovery.
+- At the smallest diameter that's found, or any larger, the pins are exactly those of a run without sizes. At every smaller step of 0.1 they aren't.
+- The place that's worked out for a hole is the nearest 0.001 mm around, with halves rounded up, and is exact along.
+
 These are about runs that don't panic. The teeth's tables come from floating point, so what the proofs need of them is checked on every run: that each mode fades, and that no entry is too large.
 
 ## What's only tested
 - Reading the tune and the comb, where every note or tooth before a comment is read or the file is refused. That the notes are in order is checked on every run.
 - Writing pins.svg, and report.txt with its list of unplaceable notes. Also putting the line about a longer turn in the report, passing the count of plays to it, and timing the first and last play.
 - The pitch, beat and line in pins.csv, and handing its rows to the file.
-- Duplicate teeth with the same recovery take as many notes as any choice could, if their pitch has one silence as long as the recovery plus the lift. Otherwise, or if their recoveries differ, another choice might place more.
+- Reading the sizes, and that the circumference is the nearest 0.001 mm, which is tried for every diameter. With sizes, the choice among duplicate teeth agrees with a plain version. Printing the report's two lines, and the table's `around` and `along`.
+- The template has exactly the table's holes, which is read back from both. Its labels don't overlap and aren't cut off, in a monospace font no larger than DejaVu Sans Mono. A stale template is removed.
+- Duplicate teeth with the same recovery take as many notes as any choice could, if their pitch has one silence as long as the recovery plus the lift. With sizes, the silence has to be as long as a hole's room. Otherwise, or if their recoveries differ, another choice might place more.
 - The spring, the air brake and the drag of chords agree with a floating-point model.
 - Each tooth has the tables of its own pitch and ring, fades by 60 dB in the lift once it's damped, and is heard to its end. The sound is exactly that of a plain version, which steps every audible tooth in every millisecond. It agrees with a floating-point model that drops nothing, to within 70 dB of a pluck.
 - Sharing the passages among the cores, taking the highest of their peaks, scaling every sample by it, and putting the bytes in their places in sound.wav. So "never clips" is proved up to there, and that each sample fits in 16 bits is still checked as it's written.
 - sound.wav is replaced whole or not at all, if the disk fails or the power is cut.
 - Two runs into one folder take turns, and a run doesn't succeed if links have made one output replace another.
-- The tune and comb files aren't overwritten, which is checked on every run. It's proved that the check comes before any file is written, but not that it knows every output's name.
+- The tune and comb files aren't overwritten, which is checked on every run. It's proved that the check comes before any file is written or removed, but not that it knows every output's name.
 
 The spring's curve, the friction and the tone are plausible, but weren't measured from a real box.
