@@ -1,7 +1,7 @@
 # Notes
 
 ## Open questions about the spec
-None.
+- What should happen when the divisions bring two notes too close for their tooth? The ticket doesn't say. Rule 1 holds, so the note goes to a duplicate tooth, or is listed with `no tooth of this pitch would recover in time`. It's never moved to a farther division, and the report doesn't say whether the divisions were the cause.
 
 ## Rules that must always hold
 1. No tooth is touched again before its recovery time has passed, even where the tune's end meets its start.
@@ -16,6 +16,8 @@ None.
 10. Wherever each hole lands within the error, any two have the wall between them, and every tooth has its lift and recovery.
 11. The template shows exactly the table's holes.
 12. At the reported smallest diameter, or any larger, size costs me no note.
+13. With divisions, every pin is exactly on one, and what I hear is the cylinder that the table tells me to drill.
+14. Without `--divisions`, every file is as it was before there were divisions.
 
 ## Other rules
 - Each play is one turn, and the gearing is whatever makes a turn take the tune's length at the written tempo, with any time that's added for the last lift. So the spring is given in seconds and not in turns.
@@ -25,6 +27,10 @@ None.
 - With sizes, distances on the surface are exact fractions of the rounded circumference. `around` is rounded from the exact place, and not from the printed angle, so a pin at the very end of the turn can have the whole circumference.
 - The wall is measured on the surface. Holes that are drilled toward the axis come closer below it.
 - A note that's unplaceable without sizes can get a pin with them, in the room that a lost note leaves.
+- With divisions, each note's pin goes on the nearest one that leaves room for its lift before the turn ends, or the later of two. A late note never goes round to division 0. The turn takes the same time.
+- With divisions, the rules on recovery, sharing and room are about the pins as moved, in exact fractions, so exactly enough is enough. A note that's unplaceable without divisions can get a pin with them.
+- With divisions and sizes, a hole's exact place is its division, and "a run without sizes" is one with the same divisions.
+- With divisions, `degrees` and `around` are rounded from the division's exact place, with halves rounded up. An unplaceable note's cross stays where the note was written.
 - The same pitch twice at once, in a chord or in two voices, is two notes, and needs two teeth.
 - Of the duplicate teeth that have room, a note gets the one that has rested longest. Each pitch's notes are placed in order from the end of its longest silence, and of two that clash, the later in that order is listed.
 - Sharing doesn't search for the best pinning, so it can list a note that another choice would place. README.md gives the limit.
