@@ -55,7 +55,7 @@ fn row(song: Tune, pinned: Cylinder, index: Size, precision: Precision, face: Su
   angle = angles.angle_of(pin.at, pinned.circumference, 360 * precision.per_degree)
   (name, degrees) = (pitch.name(note.pitch), degrees_text(angle, precision))
   beat = tune.beat_name(note.start)
-  spot = face.map(real => real.spot(note.start, pin.tooth))
+  spot = face.map(real => real.spot(pin.place, pin.tooth))
   lengths = if spot is some(at) { ",{at.around},{at.along}" } else { "" }
   proof number_reads_back(index + 1, 0)
   proof number_reads_back(pin.tooth + 1, 0)

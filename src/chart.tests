@@ -64,7 +64,7 @@ fn arounds_of(notes: Str) -> List<Text> {
   song = tune.parse(notes)
   given = Sizes { diameter: 50, spacing: 2.5, hole: 0.8, wall: 0.1, error: 0.02 }
   pinned = cylinder.fit(song, cylinder.pin(song, comb.parse("C4 D4"), 80), given)
-  rows_of(song, pinned, Surface(song, 80, given)).map(row => row[6])
+  rows_of(song, pinned, pinned.surface(given)).map(row => row[6])
 }
 
 // A sixteenth of the way is 9.8175 mm.

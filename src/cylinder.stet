@@ -9,12 +9,14 @@ import ./sharing { Distance, Request, Track }
 import ./sizes { Diameter, Millimeters, Sizes }
 import ./surface { Surface }
 import ./tune { Tempo, Ticks, Tune, ticks_per_beat }
+import ./turn { Turn }
 
 // How far the cylinder turns in a millisecond at the written tempo. It never goes faster.
 pub const top_speed = 1_000_000
 
-// `note` is an index into the tune's notes, and `tooth` into the comb.
-pub data Pin { note: Size, tooth: Size, at: Distance }
+// `note` is an index into the tune's notes, and `tooth` into the comb. `place` is exact, in the
+// turn's parts, and `at` is the same place in nanoseconds.
+pub data Pin { note: Size, tooth: Size, place: Distance, at: Distance }
 
 pub type Reason = no_tooth | too_soon | too_small
 pub data Unplaceable { note: Size, reason: Reason }
@@ -22,6 +24,7 @@ pub data Unplaceable { note: Size, reason: Reason }
 pub type Cylinder {
   pub readonly comb: Comb,
   pub readonly lift: Milliseconds,
+  pub readonly turn: Turn,
   pub readonly circumference: Distance,
   pub readonly pins: List<Pin>,  // in the order in which they reach the comb
   pub readonly unplaceable: List<Unplaceable>,
@@ -33,9 +36,13 @@ pub type Cylinder {
   }
   claim every i, a in @pins {
     every j, b in @pins {
-      if i < j { a.at <= b.at }
+      if i < j { a.at <= b.at and a.place <= b.place }
     }
   }
+
+  // The box is played from the exact places, rounded down to the nanosecond.
+  claim @turn.lift == @lift and @circumference == @turn.nanoseconds(@turn.length)
+  claim every pin in @pins { pin.at == @turn.nanoseconds(pin.place) }
 
   // Even at top speed, a tooth has recovered from one pin before another touches it, whether that
   // comes later in this turn or in the next.
@@ -116,11 +123,8 @@ pub fn pin(song: Tune, teeth: Comb, lift: Milliseconds) -> Cylinder {
 
   claim is_unsized(song, result)  // That's the part of all this that fitting relies on.
 
-  requests = requests_of(song)
-
-  // The last pin has to let go within the turn, even if its note is shorter than the lift.
-  last_pluck = (requests.last()?.at else 0) + lift * top_speed
-  circumference = max(place_of(song.length, song.tempo), last_pluck)
+  turn = Turn(song, lift)
+  (requests, circumference) = (requests_of(song, turn), turn.nanoseconds(turn.length))
 
   // A tooth is lifted, is plucked, and only then starts to recover.
   tracks =
@@ -128,7 +132,7 @@ pub fn pin(song: Tune, teeth: Comb, lift: Milliseconds) -> Cylinder {
 
   starts = sharing.best_starts(requests, circumference)
   chosen = sharing.assign(requests, starts, tracks, circumference)
-  (pins, unplaceable) = sort_out(song, chosen, note => {
+  (pins, unplaceable) = sort_out(song, turn, chosen, note => {
     if teeth.any(tooth => tooth.pitch == song.notes[note].pitch) { :too_soon } else { :no_tooth }
   })
 
@@ -143,16 +147,20 @@ pub fn pin(song: Tune, teeth: Comb, lift: Milliseconds) -> Cylinder {
     sharing.is_crowded_out(requests[missed.note], chosen, requests, tracks, circumference)
   }
 
-  Cylinder { comb: teeth, lift, circumference, pins, unplaceable }
+  Cylinder { comb: teeth, lift, turn, circumference, pins, unplaceable }
 }
 
-fn requests_of(song: Tune) -> List<Request> {
-  song.notes.map(note => Request { pitch: note.pitch, at: place_of(note.start, song.tempo) })
+fn requests_of(song: Tune, turn: Turn) -> List<Request> {
+  song.notes.map(note => Request {
+    pitch: note.pitch,
+    at: turn.nanoseconds(turn.place(note.start)),
+  })
 }
 
 // Makes a pin of each note that was given a tooth, and lists the others.
 fn sort_out(
   song: Tune,
+  turn: Turn,
   chosen: [Size?],
   reason_for: fn(Size) -> Reason,
 ) -> (List<Pin>, List<Unplaceable>) {
@@ -164,7 +172,8 @@ fn sort_out(
     invariant every each_pin in pins {
       each_pin.note < note
         and chosen[each_pin.note] == each_pin.tooth
-        and each_pin.at == place_of(song.notes[each_pin.note].start, song.tempo)
+        and each_pin.place == turn.place(song.notes[each_pin.note].start)
+        and each_pin.at == turn.nanoseconds(each_pin.place)
     }
 
     invariant every i, a in pins {
@@ -190,7 +199,8 @@ fn sort_out(
     }
 
     if choice is some(tooth) {
-      pins.push(Pin { note, tooth, at: place_of(song.notes[note].start, song.tempo) })
+      place = turn.place(song.notes[note].start)
+      pins.push(Pin { note, tooth, place, at: turn.nanoseconds(place) })
     } else {
       unplaceable.push(Unplaceable { note, reason: reason_for(note) })
     }
@@ -198,6 +208,8 @@ fn sort_out(
 
   (pins, unplaceable)
 }
+
+pub fn Cylinder.surface(self, given: Sizes) -> Surface { Surface { sizes: given, turn: @turn } }
 
 // Returns where the pin lets its tooth go.
 pub fn Cylinder.release_of(self, lifting: Pin) -> Int { lifting.at + @lift * top_speed }

@@ -8,10 +8,11 @@ fn pinned(notes: Str, teeth: Str) -> Cylinder {
 test "each note is a pin or is listed, with the reason" {
   cylinder = pinned("C4+D4:1/2 C4:1/2 C4+E4:2", "E4 C4 recovery=60")
   expect cylinder.circumference == 300_000_000
+  beat = 100 * cylinder.turn.per_ms
   expect cylinder.pins == [
-    Pin { note: 0, tooth: 1, at: 0 },
-    Pin { note: 3, tooth: 1, at: 100_000_000 },
-    Pin { note: 4, tooth: 0, at: 100_000_000 },
+    Pin { note: 0, tooth: 1, place: 0, at: 0 },
+    Pin { note: 3, tooth: 1, place: beat, at: 100_000_000 },
+    Pin { note: 4, tooth: 0, place: beat, at: 100_000_000 },
   ]
 
   expect cylinder.unplaceable
@@ -157,7 +158,7 @@ fn plain_fit(song: Tune, teeth: Comb, lift: Int, given: Sizes, starts: [Size?]) 
 
 test "the pins that fit are those of a plain version, and so are the reasons" (_seed: u64) {
   (song, unsized, given) = any_box()
-  starts = sharing.best_starts(requests_of(song), unsized.circumference)
+  starts = sharing.best_starts(requests_of(song, unsized.turn), unsized.circumference)
   expected = plain_fit(song, unsized.comb, unsized.lift, given, starts)
   barrel = fit(song, unsized, given)
   expect barrel.circumference == unsized.circumference
@@ -173,8 +174,8 @@ test "the pins are as they are without sizes from the smallest diameter up, and 
   _seed: u64,
 ) {
   (song, unsized, given) = any_box()
-  smallest = smallest_diameter(song, unsized, given)
-  starts = sharing.best_starts(requests_of(song), unsized.circumference)
+  smallest = smallest_diameter(unsized, given)
+  starts = sharing.best_starts(requests_of(song, unsized.turn), unsized.circumference)
   teeth = List.filled_by(song.notes.size, note => {
     unsized.pins.first_where(placed => placed.note == note)?.tooth
   })
@@ -193,10 +194,10 @@ test "the pins are as they are without sizes from the smallest diameter up, and 
 test "the smallest diameter may be the first or the last that's allowed" {
   song = tune.parse("C5:1 C5:3140")
   unsized = pin(song, comb.parse("C5"), 80)
-  expect smallest_diameter(song, unsized, sized(50, 0.86)) == 999.9
-  expect smallest_diameter(song, unsized, sized(50, 0.861)) is none
+  expect smallest_diameter(unsized, sized(50, 0.86)) == 999.9
+  expect smallest_diameter(unsized, sized(50, 0.861)) is none
 
   tight = tune.parse("C5:1 C5:14275/4")
-  expect smallest_diameter(tight, pin(tight, comb.parse("C5"), 80), sized(50, 0.74)) == 1000
-  expect smallest_diameter(song, pin(song, comb.parse("D5"), 80), sized(50, 10)) == 5
+  expect smallest_diameter(pin(tight, comb.parse("C5"), 80), sized(50, 0.74)) == 1000
+  expect smallest_diameter(pin(song, comb.parse("D5"), 80), sized(50, 10)) == 5
 }

@@ -1,16 +1,11 @@
 // Fits the pins to a cylinder of a real size.
 part of cylinder
 
-// Returns a note's exact place, in the surface's parts.
-pub spec fn parts_to(song: Tune, note: Int) -> Int {
-  surface.parts_in(song.notes.get(note)?.start else 0)
-}
-
 // Pin `j` is far enough after pin `i`, in this turn if it's the later one, and otherwise in the
 // next.
-spec fn are_clear(song: Tune, barrel: Cylinder, face: Surface, i: Int, j: Int) -> Bool {
+spec fn are_clear(barrel: Cylinder, face: Surface, i: Int, j: Int) -> Bool {
   if barrel.pins.get(i) is some(a) and barrel.pins.get(j) is some(b) and a.tooth == b.tooth {
-    apart = parts_to(song, b.note) + (if i < j { 0 } else { face.turn }) - parts_to(song, a.note)
+    apart = b.place + (if i < j { 0 } else { face.turn.length }) - a.place
     face.is_enough(apart, barrel.comb[a.tooth])
   } else {
     true
@@ -18,33 +13,25 @@ spec fn are_clear(song: Tune, barrel: Cylinder, face: Surface, i: Int, j: Int) -
 }
 
 // Any two pins of a tooth are far enough apart, either way around, and so is each from itself.
-pub spec fn has_room(song: Tune, barrel: Cylinder, face: Surface) -> Bool {
+pub spec fn has_room(barrel: Cylinder, face: Surface) -> Bool {
   every i in 0..barrel.pins.size {
-    every j in 0..barrel.pins.size { are_clear(song, barrel, face, i, j) }
+    every j in 0..barrel.pins.size { are_clear(barrel, face, i, j) }
   }
 }
 
 // Whether a pin for this note would be too close to itself, or to one of the tooth's pins.
-spec fn lacks_room(
-  song: Tune,
-  pins: [Pin],
-  face: Surface,
-  note: Int,
-  tooth: Int,
-  gap: Int,
-) -> Bool {
-  gap > face.turn or any other in pins {
-    other.tooth == tooth
-      and sharing.clash(parts_to(song, note), parts_to(song, other.note), gap, face.turn)
+spec fn lacks_room(song: Tune, barrel: Cylinder, note: Int, tooth: Int, gap: Int) -> Bool {
+  place = barrel.turn.place(song.notes.get(note)?.start else 0)
+  gap > barrel.turn.length or any other in barrel.pins {
+    other.tooth == tooth and sharing.clash(place, other.place, gap, barrel.turn.length)
   }
 }
 
 // A tooth's first pin and its latest.
 data Reach { first: Size, last: Size }
 
-fn check_room(song: Tune, barrel: Cylinder, face: Surface) -> Bool {
-  proved require follows(song, barrel.pins)
-  claim result == has_room(song, barrel, face)
+fn check_room(barrel: Cylinder, face: Surface) -> Bool {
+  claim result == has_room(barrel, face)
 
   gaps = barrel.comb.map(tooth => face.gap(tooth))
   var reaches = List<Reach?>.filled(barrel.comb.size, none)
@@ -63,35 +50,21 @@ fn check_room(song: Tune, barrel: Cylinder, face: Surface) -> Bool {
     }
 
     invariant every i in 0..index {
-      every j in 0..index { are_clear(song, barrel, face, i, j) }
+      every j in 0..index { are_clear(barrel, face, i, j) }
     }
 
-    (at, gap) = (exact_place(song, placed), gaps[placed.tooth])
-    if reaches[placed.tooth] is some(ends)
-        and at - exact_place(song, barrel.pins[ends.last]) < gap {
+    (at, gap) = (placed.place, gaps[placed.tooth])
+    if reaches[placed.tooth] is some(ends) and at - barrel.pins[ends.last].place < gap {
       return false
     }
 
     first = reaches[placed.tooth]?.first else index
-    if exact_place(song, barrel.pins[first]) + face.turn - at < gap { return false }
+    if barrel.pins[first].place + face.turn.length - at < gap { return false }
 
     reaches[placed.tooth] = Reach { first, last: index }
   }
 
   true
-}
-
-fn exact_place(song: Tune, placed: Pin) -> Distance {
-  surface.parts_in(song.notes[placed.note].start)
-}
-
-// The pins are those of some of the tune's notes, in order.
-spec fn follows(song: Tune, pins: [Pin]) -> Bool {
-  every i, a in pins {
-    a.note < song.notes.size and every j, b in pins {
-      if i < j { parts_to(song, a.note) <= parts_to(song, b.note) }
-    }
-  }
 }
 
 // Every note is exactly one pin, at its time and on a tooth of its pitch, or is listed once.
@@ -105,21 +78,15 @@ spec fn accounts_for(song: Tune, barrel: Cylinder) -> Bool {
     and every each_pin in barrel.pins {
       each_pin.note < song.notes.size
         and barrel.comb[each_pin.tooth].pitch == song.notes[each_pin.note].pitch
-        and each_pin.at == place_of(song.notes[each_pin.note].start, song.tempo)
+        and each_pin.place == barrel.turn.place(song.notes[each_pin.note].start)
     }
-}
-
-spec fn turn_of(song: Tune, lift: Int) -> Int {
-  last_pluck = place_of(song.notes.last()?.start else 0, song.tempo) + lift * top_speed
-  max(place_of(song.length, song.tempo), last_pluck)
 }
 
 // What `pin` makes of a tune.
 pub spec fn is_unsized(song: Tune, barrel: Cylinder) -> Bool {
   (every i in 1..song.notes.size { song.notes[i - 1].start <= song.notes[i].start })
-    and barrel.circumference == turn_of(song, barrel.lift)
+    and barrel.turn == Turn(song, barrel.lift)
     and accounts_for(song, barrel)
-    and follows(song, barrel.pins)
     and every missed in barrel.unplaceable {
       missed.note < song.notes.size
         and missed.reason != :too_small
@@ -143,11 +110,11 @@ pub fn fit(song: Tune, take unsized: Cylinder, given: Sizes) -> Cylinder {
   proved require is_unsized(song, unsized)
 
   spec before = old unsized
-  spec real = Surface(song, before.lift, given)
+  spec real = before.surface(given)
   claim result.comb == before.comb and result.lift == before.lift
-  claim result.circumference == before.circumference
-  claim has_room(song, result, real)
-  claim if has_room(song, before, real) { result == before }
+  claim result.turn == before.turn and result.circumference == before.circumference
+  claim has_room(result, real)
+  claim if has_room(before, real) { result == before }
 
   claim accounts_for(song, result)
 
@@ -155,7 +122,7 @@ pub fn fit(song: Tune, take unsized: Cylinder, given: Sizes) -> Cylinder {
   claim every missed in result.unplaceable {
     missed.note < song.notes.size and every index, tooth in result.comb {
       if tooth.pitch == song.notes[missed.note].pitch {
-        lacks_room(song, result.pins, real, missed.note, index, real.gap(tooth))
+        lacks_room(song, result, missed.note, index, real.gap(tooth))
       }
     }
   }
@@ -169,19 +136,19 @@ pub fn fit(song: Tune, take unsized: Cylinder, given: Sizes) -> Cylinder {
     }
   }
 
-  face = Surface(song, unsized.lift, given)
+  face = unsized.surface(given)
 
   // Sharing would choose the same pins again, since wider gaps only take away its other choices.
-  if check_room(song, unsized, face) {
+  if check_room(unsized, face) {
     proof stays_listed(song, unsized, given)
     return unsized
   }
 
   // The silences are compared in nanoseconds, so that a tie goes as it does without sizes.
-  starts = sharing.best_starts(requests_of(song), unsized.circumference)
-  requests = song.notes.map(note => Request { pitch: note.pitch, at: surface.parts_in(note.start) })
+  starts = sharing.best_starts(requests_of(song, face.turn), unsized.circumference)
+  requests = song.notes.map(note => Request { pitch: note.pitch, at: face.turn.place(note.start) })
   tracks = unsized.comb.map(tooth => Track { pitch: tooth.pitch, gap: face.gap(tooth) })
-  chosen = sharing.assign(requests, starts, tracks, face.turn)
+  chosen = sharing.assign(requests, starts, tracks, face.turn.length)
 
   var reasons = List<Reason>.filled(song.notes.size, :too_small)
   for index, missed in unsized.unplaceable {
@@ -205,20 +172,19 @@ pub fn fit(song: Tune, take unsized: Cylinder, given: Sizes) -> Cylinder {
     }
   }
 
-  (pins, unplaceable) = sort_out(song, chosen, note => reasons[note])
+  (pins, unplaceable) = sort_out(song, face.turn, chosen, note => reasons[note])
   prove every a in pins {
     every b in pins {
-      room_leaves_time(song, unsized.lift, given, unsized.comb[a.tooth], a.note, b.note)
+      room_leaves_time(face, unsized.comb[a.tooth], a.place, b.place)
     }
   } by {
-    rounding_keeps_room(song, unsized.lift, given, unsized.comb[a.tooth], a.note, b.note)
+    rounding_keeps_room(face, unsized.comb[a.tooth], a.place, b.place)
   }
 
   prove every missed in unplaceable {
-    sharing.is_crowded_out(requests[missed.note], chosen, requests, tracks, face.turn)
+    sharing.is_crowded_out(requests[missed.note], chosen, requests, tracks, face.turn.length)
   }
 
-  prove every note in 0..song.notes.size { requests[note].at == parts_to(song, note) }
   prove every index, tooth in unsized.comb {
     tracks[index] == Track { pitch: tooth.pitch, gap: face.gap(tooth) }
   }
@@ -232,21 +198,19 @@ pub fn fit(song: Tune, take unsized: Cylinder, given: Sizes) -> Cylinder {
   Cylinder { ..unsized, pins, unplaceable }
 }
 
-pub spec fn fits_at(song: Tune, barrel: Cylinder, given: Sizes, diameter: Diameter) -> Bool {
-  has_room(song, barrel, Surface(song, barrel.lift, Sizes { ..given, diameter }))
+pub spec fn fits_at(barrel: Cylinder, given: Sizes, diameter: Diameter) -> Bool {
+  has_room(barrel, barrel.surface(Sizes { ..given, diameter }))
 }
 
 // Returns the least diameter, in steps of 0.1, at which the other sizes leave these pins as they
 // are.
-pub fn smallest_diameter(song: Tune, unsized: Cylinder, given: Sizes) -> Diameter? {
-  proved require follows(song, unsized.pins)
-
+pub fn smallest_diameter(unsized: Cylinder, given: Sizes) -> Diameter? {
   claim if result is some(least) { least.units % 100 == 0 }
   claim every diameter: Diameter {
     if result is some(least) and diameter >= least {
-      fits_at(song, unsized, given, diameter)
+      fits_at(unsized, given, diameter)
     } else {
-      diameter.units % 100 != 0 or not fits_at(song, unsized, given, diameter)
+      diameter.units % 100 != 0 or not fits_at(unsized, given, diameter)
     }
   }
 
@@ -254,29 +218,29 @@ pub fn smallest_diameter(song: Tune, unsized: Cylinder, given: Sizes) -> Diamete
   var low = 50, high = 10_001
   while low < high {
     invariant every diameter: Diameter {
-      if diameter.units >= 100 * high { fits_at(song, unsized, given, diameter) }
+      if diameter.units >= 100 * high { fits_at(unsized, given, diameter) }
     }
 
     // Every step below `low` is known to be too small.
     invariant every diameter: Diameter {
-      if diameter.units <= 100 * (low - 1) { not fits_at(song, unsized, given, diameter) }
+      if diameter.units <= 100 * (low - 1) { not fits_at(unsized, given, diameter) }
     }
 
     middle = (low + high) / 2
     tried = Sizes { ..given, diameter: Millimeters.units(100 * middle) }
-    if check_room(song, unsized, Surface(song, unsized.lift, tried)) {
+    if check_room(unsized, unsized.surface(tried)) {
       prove every diameter: Diameter {
-        if diameter >= tried.diameter { fits_at(song, unsized, given, diameter) }
+        if diameter >= tried.diameter { fits_at(unsized, given, diameter) }
       } by {
-        room_grows(song, unsized, given, tried.diameter, diameter)
+        room_grows(unsized, given, tried.diameter, diameter)
       }
 
       high = middle
     } else {
       prove every diameter: Diameter {
-        if diameter <= tried.diameter { not fits_at(song, unsized, given, diameter) }
+        if diameter <= tried.diameter { not fits_at(unsized, given, diameter) }
       } by {
-        room_grows(song, unsized, given, diameter, tried.diameter)
+        room_grows(unsized, given, diameter, tried.diameter)
       }
 
       low = middle + 1

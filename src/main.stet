@@ -19,7 +19,6 @@ import ./ringing { Ringing }
 import ./sizes { Sizes }
 import ./sound
 import ./source { Mistake }
-import ./surface { Surface }
 import ./template
 import ./tune
 
@@ -238,12 +237,12 @@ fn run(options: Options) {
 
   var pinned = cylinder.pin(song, teeth, options.lift), size_lines = ""
   if given_sizes is some(given) {
-    smallest = cylinder.smallest_diameter(song, pinned, given)
+    smallest = cylinder.smallest_diameter(pinned, given)
     size_lines = report.cylinder_size(given, teeth.size, smallest)
     pinned = cylinder.fit(song, pinned, given)
   }
 
-  face = given_sizes.map(given => Surface(song, options.lift, given))
+  face = given_sizes.map(given => pinned.surface(given))
   winding = save_sound(folder, pinned, options.spring, () => {
     io.save_with(
       "{folder}/pins.csv",

@@ -82,9 +82,7 @@ pub fn write_svg<E>(song: Tune, pinned: Cylinder, face: Surface, write: fn(Str) 
   write(background.xml())
   stroke = min(layout.hole.div(10, :up), 0.08)
   write("<g fill=\"none\" stroke=\"black\" stroke-width=\"{stroke}\">\n")
-  for pin in pinned.pins {
-    write_hole(layout, face.spot(song.notes[pin.note].start, pin.tooth), write)
-  }
+  for pin in pinned.pins { write_hole(layout, face.spot(pin.place, pin.tooth), write) }
 
   write("</g>\n</svg>\n")
 }

@@ -4,7 +4,7 @@ import ./chart
 // Returns the template and the table.
 fn outputs(song: Tune, teeth: Str, given: Sizes) -> (Text, Text) {
   pinned = cylinder.fit(song, cylinder.pin(song, comb.parse(teeth), 80), given)
-  face = Surface(song, 80, given)
+  face = pinned.surface(given)
   var picture = "", rows = ""
   write_svg(song, pinned, face, piece => picture.add(piece))
   chart.write_csv(song, pinned, face, piece => rows.add(piece))
