@@ -2,14 +2,14 @@
 //
 // A pin touches its tooth at `at`, lifts it over the length of the lift, and then lets it go, which
 // plucks it. Lengths are measured by how long they take to pass at top speed, in nanoseconds.
-part fitting, room
+part dividing, fitting, room
 
 import ./comb { Comb, Milliseconds }
 import ./sharing { Distance, Request, Track }
 import ./sizes { Diameter, Millimeters, Sizes }
 import ./surface { Surface }
 import ./tune { Tempo, Ticks, Tune, ticks_per_beat }
-import ./turn { Turn }
+import ./turn { Divisions, Turn }
 
 // How far the cylinder turns in a millisecond at the written tempo. It never goes faster.
 pub const top_speed = 1_000_000
@@ -45,12 +45,26 @@ pub type Cylinder {
   claim every pin in @pins { pin.at == @turn.nanoseconds(pin.place) }
 
   // Even at top speed, a tooth has recovered from one pin before another touches it, whether that
-  // comes later in this turn or in the next.
+  // comes later in this turn or in the next. On divisions that's exact, as below, and rounding both
+  // the places and the turn can take a nanosecond off it across the seam.
   claim every i, a in @pins {
     every j, b in @pins {
       if a.tooth == b.tooth {
-        next_touch = if i < j { b.at } else { b.at + @circumference }
+        rounding = Int(@turn.divisions is not none)
+        next_touch = if i < j { b.at } else { b.at + @circumference + rounding }
         next_touch - (a.at + @lift * top_speed) >= @comb[a.tooth].recovery * top_speed
+      }
+    }
+  }
+
+  // With divisions, every pin is exactly on one, and its tooth has its lift and recovery there.
+  claim if @turn.divisions is not none {
+    every i, a in @pins {
+      a.place % @turn.per_division == 0 and every j, b in @pins {
+        if a.tooth == b.tooth {
+          next_touch = if i < j { b.place } else { b.place + @turn.length }
+          next_touch - a.place >= (@lift + @comb[a.tooth].recovery) * @turn.per_ms
+        }
       }
     }
   }
@@ -132,9 +146,8 @@ pub fn pin(song: Tune, teeth: Comb, lift: Milliseconds) -> Cylinder {
 
   starts = sharing.best_starts(requests, circumference)
   chosen = sharing.assign(requests, starts, tracks, circumference)
-  (pins, unplaceable) = sort_out(song, turn, chosen, note => {
-    if teeth.any(tooth => tooth.pitch == song.notes[note].pitch) { :too_soon } else { :no_tooth }
-  })
+  (pins, unplaceable) =
+    sort_out(song, turn, chosen, note => unsized_reason(song.notes[note], teeth))
 
   // Each track that sharing chose has its pin, so a note that was crowded out finds its teeth busy.
   prove every note, request in requests {
@@ -155,6 +168,18 @@ fn requests_of(song: Tune, turn: Turn) -> List<Request> {
     pitch: note.pitch,
     at: turn.nanoseconds(turn.place(note.start)),
   })
+}
+
+// Shares the notes by their exact places. The tracks' gaps are in the turn's parts.
+fn share_exactly(song: Tune, turn: Turn, tracks: [Track]) -> List<Size?> {
+  // The silences are compared in nanoseconds, so that a tie goes as it does in `pin`.
+  starts = sharing.best_starts(requests_of(song, turn), turn.nanoseconds(turn.length))
+  requests = song.notes.map(note => Request { pitch: note.pitch, at: turn.place(note.start) })
+  sharing.assign(requests, starts, tracks, turn.length)
+}
+
+fn unsized_reason(missed: tune.Note, teeth: Comb) -> Reason {
+  if teeth.any(tooth => tooth.pitch == missed.pitch) { :too_soon } else { :no_tooth }
 }
 
 // Makes a pin of each note that was given a tooth, and lists the others.

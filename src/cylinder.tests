@@ -92,7 +92,7 @@ test "a tie between silences goes as it does without sizes" {
 }
 
 // Returns a crowded tune, its pins without sizes, and sizes that may or may not fit them.
-fn any_box() -> (Tune, Cylinder, Sizes) {
+fn any_box(divisions: Divisions?) -> (Tune, Cylinder, Sizes) {
   step = sim.one_of([20_160, 6720, 2880, 1 + Sim.below(20_160)])
   steps = 1 + Sim.below(sim.one_of([6, 60, 600]))
   starts = List.filled_by(1 + Sim.below(12), _ => Sim.below(steps)).sorted()
@@ -118,17 +118,43 @@ fn any_box() -> (Tune, Cylinder, Sizes) {
     error: Millimeters.units(1 + Sim.below(sim.one_of([30, 1000]))),
   }
 
-  (song, pin(song, teeth, 1 + Sim.below(100)), given)
+  lift = 1 + Sim.below(100)
+  count = divisions else return (song, pin(song, teeth, lift), given)
+  (song, pin_on_divisions(song, teeth, lift, count), given)
 }
 
-// The ticket's rule, in fractions of its own: a tick is 60,000 units, and a millisecond is the
-// ticks in a minute. Each pitch goes around from `starts`, and a note gets the most rested tooth
+fn any_divisions() -> Divisions { 2 + Sim.below(sim.one_of([6, 60, 1000])) }
+
+// The notes' places and the turn, in fractions of the tests' own: a tick is 60,000 units for each
+// division, and a millisecond is the ticks in a minute for each.
+data Plain { places: List<Int>, turn: Int, ms: Int }
+
+// With divisions, it tries every one of them for each note.
+fn plain_places(song: Tune, lift: Int, divisions: Divisions?) -> Plain {
+  count = divisions else 1
+  (tick, ms) = (60_000 * count, song.tempo * 20_160 * count)
+  written = song.notes.map(note => note.start * tick)
+  turn = max(song.length * tick, written[written.size - 1] + lift * ms)
+  if divisions is none { return Plain { places: written, turn, ms } }
+  stops = List.filled_by(count, n => n * (turn / count)).filter(stop => stop + lift * ms <= turn)
+  places = written.map(at => {
+    stops.min_by(stop => ((stop - at).abs(), -stop)) else panic("division 0 has room")
+  })
+
+  Plain { places, turn, ms }
+}
+
+// The tickets' rules. Each pitch goes around from `starts`, and a note gets the most rested tooth
 // that's clear of every pin so far.
-fn plain_fit(song: Tune, teeth: Comb, lift: Int, given: Sizes, starts: [Size?]) -> List<Size?> {
-  ms = song.tempo * 20_160
-  places = song.notes.map(note => note.start * 60_000)
-  turn = max(song.length * 60_000, places[places.size - 1] + lift * ms)
-  around = i128(given.circumference().units)
+fn plain_fit(
+  song: Tune,
+  teeth: Comb,
+  lift: Int,
+  divisions: Divisions?,
+  given: Sizes?,
+  starts: [Size?],
+) -> List<Size?> {
+  Plain { places, turn, ms } = plain_places(song, lift, divisions)
   var chosen = List<Size?>.filled(places.size, none), done = List<Int>()
   order = List.filled_by(places.size, note => note).sorted_by(note => {
     (places[note] - places[starts[song.notes[note].pitch] else 0]).floor_mod(turn)
@@ -142,9 +168,14 @@ fn plain_fit(song: Tune, teeth: Comb, lift: Int, given: Sizes, starts: [Size?]) 
         .filter(other => chosen[other] == number)
         .map(other => (places[note] - places[other]).floor_mod(turn))
       nearest = since.map(apart => min(apart, turn - apart)).min() else turn
-      left = around * nearest - i128(2 * given.error.units) * turn
-      if left < i128((given.hole + given.wall).units) * turn { continue }
-      if left < around * (lift + tooth.recovery) * ms { continue }
+      if nearest < (lift + tooth.recovery) * ms { continue }
+      if given is some(real) {
+        around = i128(real.circumference().units)
+        left = around * nearest - i128(2 * real.error.units) * turn
+        if left < i128((real.hole + real.wall).units) * turn { continue }
+        if left < around * (lift + tooth.recovery) * ms { continue }
+      }
+
       rested = since.min() else turn
       if rested > (best?.0 else -1) { best = (rested, number) }
     }
@@ -157,9 +188,9 @@ fn plain_fit(song: Tune, teeth: Comb, lift: Int, given: Sizes, starts: [Size?]) 
 }
 
 test "the pins that fit are those of a plain version, and so are the reasons" (_seed: u64) {
-  (song, unsized, given) = any_box()
+  (song, unsized, given) = any_box(each(none, any_divisions()))
   starts = sharing.best_starts(requests_of(song, unsized.turn), unsized.circumference)
-  expected = plain_fit(song, unsized.comb, unsized.lift, given, starts)
+  expected = plain_fit(song, unsized.comb, unsized.lift, unsized.turn.divisions, given, starts)
   barrel = fit(song, unsized, given)
   expect barrel.circumference == unsized.circumference
   for note, tooth in expected {
@@ -173,7 +204,7 @@ test "the pins that fit are those of a plain version, and so are the reasons" (_
 test "the pins are as they are without sizes from the smallest diameter up, and not below" (
   _seed: u64,
 ) {
-  (song, unsized, given) = any_box()
+  (song, unsized, given) = any_box(each(none, any_divisions()))
   smallest = smallest_diameter(unsized, given)
   starts = sharing.best_starts(requests_of(song, unsized.turn), unsized.circumference)
   teeth = List.filled_by(song.notes.size, note => {
@@ -187,7 +218,9 @@ test "the pins are as they are without sizes from the smallest diameter up, and 
     tried = Sizes { ..given, diameter }
     is_large_enough = micrometers >= least
     expect (fit(song, unsized, tried).pins == unsized.pins) == is_large_enough
-    expect (plain_fit(song, unsized.comb, unsized.lift, tried, starts) == teeth) == is_large_enough
+    expect (plain_fit(song, unsized.comb, unsized.lift, unsized.turn.divisions, tried, starts)
+        == teeth)
+      == is_large_enough
   }
 }
 
@@ -200,4 +233,76 @@ test "the smallest diameter may be the first or the last that's allowed" {
   tight = tune.parse("C5:1 C5:14275/4")
   expect smallest_diameter(pin(tight, comb.parse("C5"), 80), sized(50, 0.74)) == 1000
   expect smallest_diameter(pin(song, comb.parse("D5"), 80), sized(50, 10)) == 5
+}
+
+fn divided(notes: Str, teeth: Str, divisions: Divisions) -> Cylinder {
+  pin_on_divisions(tune.parse(notes), comb.parse(teeth), 80, divisions)
+}
+
+// Returns each pin's note, tooth and division.
+fn holes_of(barrel: Cylinder) -> List<(Int, Int, Int)> {
+  barrel.pins.map(placed => {
+    (placed.note, placed.tooth, barrel.turn.division_at(placed.place) else panic("it's divided"))
+  })
+}
+
+test "two notes that move onto one division need two teeth" {
+  notes = "-:1/2 C4:1/2 C4:3"
+  expect pin(tune.parse(notes), comb.parse("C4"), 80).unplaceable.is_empty()
+  expect divided(notes, "C4", 4).unplaceable == [Unplaceable { note: 1, reason: :too_soon }]
+  expect holes_of(divided(notes, "C4 C4", 4)) == [(0, 0, 1), (1, 1, 1)]
+}
+
+// A division is 125 ms. As written, each pair has time for its tooth.
+test "a repeat that moves too close for its tooth is listed, even across the seam" {
+  expect holes_of(divided("-:1/8 C4:2/5 C4:139/40", "C4", 16)) == [(0, 0, 1)]
+  expect holes_of(divided("-:1/10 C4:37/10 C4:1/5", "C4 recovery=70", 16)) == [(1, 0, 15)]
+}
+
+test "a repeat that's too fast as written gets its pin if the divisions part it" {
+  notes = "-:3/8 C4:1/4 C4:27/8"
+  expect pin(tune.parse(notes), comb.parse("C4"), 80).pins.size == 1
+  expect holes_of(divided(notes, "C4", 4)) == [(0, 0, 0), (1, 0, 1)]
+}
+
+// Three divisions are 200 ms, though neither one of them nor the turn is a whole nanosecond.
+test "exactly enough time is enough, at every division and across the seam" {
+  first = each(0..40)
+  starts = [first, (first + 3) % 40].sorted()
+  notes = starts.map(tenths => tune.Note { pitch: 60, start: tenths * 2016, line: 1 })
+  song = Tune { tempo: 90, length: 4 * 20_160, notes }
+  expect pin_on_divisions(song, comb.parse("C4 recovery=150"), 50, 40).pins.size == 2
+  expect pin_on_divisions(song, comb.parse("C4 recovery=151"), 50, 40).pins.size == 1
+}
+
+test "the pins on divisions are those of a plain version, and so are the reasons" (_seed: u64) {
+  divisions = any_divisions()
+  (song, barrel, _) = any_box(divisions)
+  starts = sharing.best_starts(requests_of(song, barrel.turn), barrel.circumference)
+  Plain { places, turn, ms } = plain_places(song, barrel.lift, divisions)
+  var holes = List<(Int, Int, Int)>(), listed = List<Unplaceable>()
+  for note, choice in plain_fit(song, barrel.comb, barrel.lift, divisions, none, starts) {
+    if choice is some(tooth) {
+      holes.push((note, tooth, places[note] / (turn / divisions)))
+    } else {
+      has_tooth = barrel.comb.map(tooth => tooth.pitch).has(song.notes[note].pitch)
+      listed.push(Unplaceable { note, reason: if has_tooth { :too_soon } else { :no_tooth } })
+    }
+  }
+
+  expect holes_of(barrel) == holes and barrel.unplaceable == listed
+  expect barrel.circumference == pin(song, barrel.comb, barrel.lift).circumference
+  for placed in barrel.pins {
+    expect placed.at == i128(places[placed.note]) * top_speed / ms
+  }
+}
+
+// A division is 1.309 mm, which is just what these holes need. As written, they'd have more.
+test "holes need their room where they've moved to" {
+  song = tune.parse("C5:2/3 C5:178/3")
+  unsized = pin_on_divisions(song, comb.parse("C5"), 80, 120)
+  expect fit(song, unsized, sized(50, 1.169)).unplaceable.is_empty()
+  expect fit(song, unsized, sized(50, 1.17)).unplaceable
+    == [Unplaceable { note: 1, reason: :too_small }]
+  expect smallest_diameter(unsized, sized(50, 1.17)) == 50.1
 }

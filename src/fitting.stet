@@ -82,27 +82,32 @@ spec fn accounts_for(song: Tune, barrel: Cylinder) -> Bool {
     }
 }
 
-// What `pin` makes of a tune.
+// What `pin` or `pin_on_divisions` makes of a tune.
 pub spec fn is_unsized(song: Tune, barrel: Cylinder) -> Bool {
   (every i in 1..song.notes.size { song.notes[i - 1].start <= song.notes[i].start })
-    and barrel.turn == Turn(song, barrel.lift)
+    and barrel.turn == Turn(song, barrel.lift, barrel.turn.divisions)
     and accounts_for(song, barrel)
     and every missed in barrel.unplaceable {
       missed.note < song.notes.size
         and missed.reason != :too_small
         and every index, tooth in barrel.comb {
           if tooth.pitch == song.notes[missed.note].pitch {
-            at = place_of(song.notes[missed.note].start, song.tempo)
-            is_busy(
-              index,
-              at,
-              (barrel.lift + tooth.recovery) * top_speed,
-              barrel.pins,
-              barrel.circumference,
-            )
+            lacks_time(song, barrel, missed.note, index)
           }
         }
     }
+}
+
+// Whether a pin for this note would leave the tooth too little time. That's judged in nanoseconds
+// without divisions, and exactly with them.
+spec fn lacks_time(song: Tune, barrel: Cylinder, note: Int, tooth: Int) -> Bool {
+  needed = barrel.lift + (barrel.comb.get(tooth)?.recovery else 0)
+  if barrel.turn.divisions is none {
+    at = place_of(song.notes.get(note)?.start else 0, song.tempo)
+    is_busy(tooth, at, needed * top_speed, barrel.pins, barrel.circumference)
+  } else {
+    lacks_room(song, barrel, note, tooth, needed * barrel.turn.per_ms)
+  }
 }
 
 // Pins the tune again, with room for the holes.
@@ -144,11 +149,8 @@ pub fn fit(song: Tune, take unsized: Cylinder, given: Sizes) -> Cylinder {
     return unsized
   }
 
-  // The silences are compared in nanoseconds, so that a tie goes as it does without sizes.
-  starts = sharing.best_starts(requests_of(song, face.turn), unsized.circumference)
-  requests = song.notes.map(note => Request { pitch: note.pitch, at: face.turn.place(note.start) })
   tracks = unsized.comb.map(tooth => Track { pitch: tooth.pitch, gap: face.gap(tooth) })
-  chosen = sharing.assign(requests, starts, tracks, face.turn.length)
+  chosen = share_exactly(song, face.turn, tracks)
 
   var reasons = List<Reason>.filled(song.notes.size, :too_small)
   for index, missed in unsized.unplaceable {
@@ -179,10 +181,6 @@ pub fn fit(song: Tune, take unsized: Cylinder, given: Sizes) -> Cylinder {
     }
   } by {
     rounding_keeps_room(face, unsized.comb[a.tooth], a.place, b.place)
-  }
-
-  prove every missed in unplaceable {
-    sharing.is_crowded_out(requests[missed.note], chosen, requests, tracks, face.turn.length)
   }
 
   prove every index, tooth in unsized.comb {

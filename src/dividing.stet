@@ -1,0 +1,41 @@
+// Pins a cylinder whose holes have to be on a dividing head's divisions.
+part of cylinder
+
+// The notes move first, and are shared afterward, since moving can bring two of them too close for
+// one tooth, or far enough apart.
+pub fn pin_on_divisions(
+  song: Tune,
+  teeth: Comb,
+  lift: Milliseconds,
+  divisions: Divisions,
+) -> Cylinder {
+  require every i in 1..song.notes.size { song.notes[i - 1].start <= song.notes[i].start }
+
+  claim result.comb == teeth and result.lift == lift and result.turn == Turn(song, lift, divisions)
+  claim accounts_for(song, result)
+
+  // A note is only listed if every tooth of its pitch is busy at its division, and its reason is
+  // the true one.
+  claim every missed in result.unplaceable {
+    missed.note < song.notes.size and every index, tooth in teeth {
+      if tooth.pitch == song.notes[missed.note].pitch {
+        lacks_room(song, result, missed.note, index, (lift + tooth.recovery) * result.turn.per_ms)
+      }
+    }
+  }
+
+  claim every missed in result.unplaceable {
+    (missed.reason == :too_soon)
+      == any tooth in teeth { tooth.pitch == song.notes[missed.note].pitch }
+  }
+
+  claim is_unsized(song, result)
+
+  turn = Turn(song, lift, divisions)
+  tracks = teeth.map(tooth => Track { pitch: tooth.pitch, gap: turn.busy(tooth) })
+  chosen = share_exactly(song, turn, tracks)
+  (pins, unplaceable) =
+    sort_out(song, turn, chosen, note => unsized_reason(song.notes[note], teeth))
+  circumference = turn.nanoseconds(turn.length)
+  Cylinder { comb: teeth, lift, turn, circumference, pins, unplaceable }
+}
