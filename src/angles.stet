@@ -3,8 +3,7 @@
 // Rounding can move two pins of one tooth closer together, so the chart takes more decimal places
 // when it has to. An angle is a whole number of steps, of which `turn` make 360 degrees.
 
-import ./cylinder { Cylinder, top_speed }
-import ./sharing { Distance }
+import ./cylinder { Cylinder, Pin, top_speed }
 
 const usual_places = 4
 
@@ -16,6 +15,15 @@ pub spec fn nearest_step(at: Int, circumference: Int, turn: Int) -> Int {
   if circumference <= 0 { 0 } else { (2 * at * turn + circumference) / (2 * circumference) }
 }
 
+// With divisions, a pin's angle is rounded from its division, and not from its nanosecond.
+pub spec fn step_of(barrel: Cylinder, pin: Pin, turn: Int) -> Int {
+  if barrel.turn.divisions is none {
+    nearest_step(pin.at, barrel.circumference, turn)
+  } else {
+    nearest_step(pin.place, barrel.turn.length, turn)
+  }
+}
+
 // With its holes drilled at the rounded angles, every tooth has its lift and its recovery time
 // between any two of its pins, even at top speed and from one turn to the next.
 //
@@ -25,9 +33,7 @@ pub spec fn leaves_time(barrel: Cylinder, turn: Int) -> Bool {
   every i, a in barrel.pins {
     every j, b in barrel.pins {
       if a.tooth == b.tooth {
-        apart = nearest_step(b.at, barrel.circumference, turn)
-          + (if i < j { 0 } else { turn })
-          - nearest_step(a.at, barrel.circumference, turn)
+        apart = step_of(barrel, b, turn) + (if i < j { 0 } else { turn }) - step_of(barrel, a, turn)
         needed = (barrel.lift + barrel.comb[a.tooth].recovery) * top_speed
         apart * barrel.circumference > (needed - 1) * turn
       }
@@ -40,24 +46,30 @@ pub fn Precision.for_pins(barrel: Cylinder) -> Precision {
   claim leaves_time(barrel, 360 * result.per_degree)
 
   var places: Size = usual_places, per_degree = 10_000
-  while 360 * per_degree < barrel.circumference {
+  while 360 * per_degree < 2 * barrel.circumference {
     invariant places >= usual_places and per_degree == pow10(places)
 
     if check_gaps(barrel, 360 * per_degree) { return Precision { places, per_degree } }
     (places, per_degree) = (places + 1, per_degree * 10)
   }
 
-  // Rounding takes less than a step off a gap, which is harmless once a step is a nanosecond or
-  // less.
+  // Rounding takes less than a step off a gap, which is harmless once a step is half a nanosecond
+  // or less.
   prove leaves_time(barrel, 360 * per_degree)
   Precision { places, per_degree }
 }
 
-pub fn angle_of(at: Distance, circumference: Distance, turn: Int) -> Int {
-  require at < circumference, turn > 0
-  claim result == nearest_step(at, circumference, turn) and 0 <= result <= turn
+pub fn angle_of(barrel: Cylinder, pin: Pin, turn: Int) -> Int {
+  require pin.at < barrel.circumference, pin.place < barrel.turn.length, turn > 0
+  claim result == step_of(barrel, pin, turn) and 0 <= result <= turn
 
-  turn.mul_div(at, circumference, :half_up) else panic("a pin is within the turn")
+  (at, whole) = if barrel.turn.divisions is none {
+    (pin.at, barrel.circumference)
+  } else {
+    (pin.place, barrel.turn.length)
+  }
+
+  turn.mul_div(at, whole, :half_up) else panic("a pin is within the turn")
 }
 
 // The least and the greatest of a tooth's angles so far.
@@ -78,7 +90,7 @@ fn check_gaps(barrel: Cylinder, turn: Int) -> Bool {
       every i in 0..j { are_spaced(barrel, turn, i, j) }
     }
 
-    angle = angle_of(pin.at, barrel.circumference, turn)
+    angle = angle_of(barrel, pin, turn)
     spread = spreads[pin.tooth] else {
       spreads[pin.tooth] = Spread { low: angle, high: angle }
       continue
@@ -105,7 +117,7 @@ fn check_gaps(barrel: Cylinder, turn: Int) -> Bool {
 }
 
 spec fn angle_at(barrel: Cylinder, turn: Int, index: Int) -> Int {
-  nearest_step(barrel.pins.get(index)?.at else 0, barrel.circumference, turn)
+  if barrel.pins.get(index) is some(pin) { step_of(barrel, pin, turn) } else { 0 }
 }
 
 // Pin `i` and the later pin `j` leave each other time, going either way around.

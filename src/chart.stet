@@ -7,7 +7,7 @@ import ./surface { Surface }
 import ./tune { Tune }
 
 // Writes a table with a row for each pin. Pins and teeth are numbered from 1. A cylinder of a real
-// size also gets each hole's place on its surface.
+// size also gets each hole's place on its surface, and one with divisions gets each pin's.
 pub fn write_csv<E>(song: Tune, pinned: Cylinder, face: Surface?, write: fn(Str) fails E) {
   // The rows are those of the pins, once each and in order.
   claim before write_row(_, _, index, _, _, _) { index == write_row.calls.size }
@@ -21,7 +21,9 @@ pub fn write_csv<E>(song: Tune, pinned: Cylinder, face: Surface?, write: fn(Str)
   }
 
   precision = Precision.for_pins(pinned)
-  write("pin,tooth,pitch,degrees,beat,line{if face is none { "" } else { ",around,along" }}\n")
+  lengths = if face is none { "" } else { ",around,along" }
+  division = if pinned.turn.divisions is none { "" } else { ",division" }
+  write("pin,tooth,pitch,degrees,beat,line{lengths}{division}\n")
   for index in 0..pinned.pins.size { write_row(song, pinned, index, precision, face, write) }
 }
 
@@ -44,19 +46,22 @@ fn row(song: Tune, pinned: Cylinder, index: Size, precision: Precision, face: Su
   claim fields.size > 3
     and fields[0].parse_digits(10) == index + 1
     and fields[1].parse_digits(10) == pinned.pins[index].tooth + 1
-    and steps_in(fields[3], precision) == angles.nearest_step(
-      pinned.pins[index].at,
-      pinned.circumference,
-      360 * precision.per_degree,
-    )
+    and steps_in(fields[3], precision)
+      == angles.step_of(pinned, pinned.pins[index], 360 * precision.per_degree)
+
+  // With divisions, it ends with the number of the one that the pin is on.
+  claim if pinned.turn.divisions is not none {
+    result.ends_with(",{pinned.pins[index].place / pinned.turn.per_division}\n")
+  }
 
   pin = pinned.pins[index]
   note = song.notes[pin.note]
-  angle = angles.angle_of(pin.at, pinned.circumference, 360 * precision.per_degree)
+  angle = angles.angle_of(pinned, pin, 360 * precision.per_degree)
   (name, degrees) = (pitch.name(note.pitch), degrees_text(angle, precision))
   beat = tune.beat_name(note.start)
   spot = face.map(real => real.spot(pin.place, pin.tooth))
   lengths = if spot is some(at) { ",{at.around},{at.along}" } else { "" }
+  division = if pinned.turn.division_at(pin.place) is some(number) { ",{number}" } else { "" }
   proof number_reads_back(index + 1, 0)
   proof number_reads_back(pin.tooth + 1, 0)
   proof splits_back(
@@ -64,9 +69,9 @@ fn row(song: Tune, pinned: Cylinder, index: Size, precision: Precision, face: Su
     decimal(pin.tooth + 1),
     name,
     degrees,
-    "{beat},{note.line}{lengths}\n",
+    "{beat},{note.line}{lengths}{division}\n",
   )
-  "{index + 1},{pin.tooth + 1},{name},{degrees},{beat},{note.line}{lengths}\n"
+  "{index + 1},{pin.tooth + 1},{name},{degrees},{beat},{note.line}{lengths}{division}\n"
 }
 
 proof fn splits_back(a: [u8], b: [u8], c: [u8], d: [u8], rest: [u8]) {

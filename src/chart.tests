@@ -2,6 +2,7 @@ import sim
 import ./comb { Tooth }
 import ./sizes { Sizes }
 import ./tune { Note }
+import ./turn { Divisions }
 
 // Returns each row's fields, without the heading.
 fn rows_of(song: Tune, pinned: Cylinder, face: Surface? = none) -> List<List<Text>> {
@@ -47,7 +48,9 @@ test "holes that are drilled from the printed table leave each tooth its time" (
   starts = List.filled_by(12, _ => sim.one_of([0, beats - 6]) + Sim.below(6)).sorted()
   notes = starts.map(beat => Note { pitch: 60 + Sim.below(2), start: beat * 20_160, line: 1 })
   song = Tune { tempo: 6000, length: beats * 20_160, notes }
-  rows = rows_of(song, cylinder.pin(song, teeth, 5))
+  divisions = sim.one_of([min(beats, 100_000), 2 + Sim.below(sim.one_of([50, 99_999]))])
+  pinned = each(cylinder.pin(song, teeth, 5), cylinder.pin_on_divisions(song, teeth, 5, divisions))
+  rows = rows_of(song, pinned)
   for i, a in rows {
     for j, b in rows {
       if a[1] != b[1] { continue }
@@ -78,4 +81,30 @@ test "a hole's place is a share of the turn, with any time that's added for the 
 
 test "the last hole of the longest turn rounds to the whole circumference" {
   expect arounds_of("tempo 1\n-:999999 C4") == ["157.080"]
+}
+
+fn divided_rows(notes: Str, teeth: Str, lift: Int, divisions: Divisions) -> List<List<Text>> {
+  song = tune.parse(notes)
+  rows_of(song, cylinder.pin_on_divisions(song, comb.parse(teeth), lift, divisions))
+}
+
+// One of 256 divisions is 1.40625 degrees.
+test "half a step rounds up, even if a division isn't a whole number of nanoseconds" {
+  expect divided_rows("tempo {each(70, 90, 110, 120)}\n-:1/60 C4:239/60", "C4", 80, 256)
+    == [["1", "1", "C4", "1.4063", "1 1/60", "2", "1"]]
+}
+
+// The turn takes 6 ms or a little more, so a nanosecond is over half a step.
+test "an angle is its division's, however short the turn" (divisions: Divisions, seventh: u8) {
+  before = 1 + seventh % 5
+  row = divided_rows("tempo 9999\n-:{before}/7 C4:{7 - before}/7", "C4 recovery=1", 1, divisions)[0]
+  division = row[6].to_int() else panic("a number")
+  expect row[3].replace(".", "").to_int() == (7_200_000 * division + divisions) / (2 * divisions)
+}
+
+test "pins that move to where they have no time to spare get more places" {
+  notes = "tempo 600\nC4:9/8 C4 C4:39/8"
+  expect degrees_of(notes, "C4 C4 recovery=20")[1] == "57.8571"
+  expect divided_rows(notes, "C4 recovery=20", 80, 7).map(row => row[3])
+    == ["0.000000", "51.428571", "102.857143"]
 }
