@@ -39,3 +39,24 @@ pub fn pin_on_divisions(
   circumference = turn.nanoseconds(turn.length)
   Cylinder { comb: teeth, lift, turn, circumference, pins, unplaceable }
 }
+
+// How many parts a pin lies from its note's exact place, early or late.
+pub spec fn move_of(song: Tune, turn: Turn, placed: Pin) -> Int {
+  written = (song.notes.get(placed.note)?.start else 0) * turn.per_tick
+  max(placed.place - written, written - placed.place)
+}
+
+// Returns the farthest that any pin has moved, in milliseconds, rounded up.
+pub fn Cylinder.farthest_move(self, song: Tune) -> Int {
+  claim every placed in @pins { move_of(song, @turn, placed) <= result * @turn.per_ms }
+  claim result == 0
+    or any placed in @pins { move_of(song, @turn, placed) > (result - 1) * @turn.per_ms }
+
+  var farthest = 0
+  for placed in @pins {
+    written = song.notes[placed.note].start * @turn.per_tick
+    farthest = max(farthest, (placed.place - written).abs())
+  }
+
+  farthest.ceil_div(@turn.per_ms)
+}

@@ -21,6 +21,7 @@ import ./sound
 import ./source { Mistake }
 import ./template
 import ./tune
+import ./turn { Divisions }
 
 // Pins a music box's cylinder for a tune, and plays it until the spring runs down.
 data Options {
@@ -34,6 +35,7 @@ data Options {
   hole: sizes.Hole?,          // the drill's diameter
   wall: sizes.Wall?,          // the least metal between holes, or 0.1
   error: sizes.Error?,        // how far a hole may land from its exact place, or 0.02
+  divisions: Divisions?,      // how many stops the dividing head has, to put the pins on them
 }
 
 Options is cli.Cli {
@@ -46,7 +48,8 @@ Options is cli.Cli {
   spacing as "--spacing MM",
   hole as "--hole MM",
   wall as "--wall MM",
-  error as "--error MM"
+  error as "--error MM",
+  divisions as "--divisions N"
 }
 
 data Failure { exit_code: u8, message: Text }
@@ -235,7 +238,13 @@ fn run(options: Options) {
   refuse_to_overwrite(options.tune.path(), folder)
   refuse_to_overwrite(options.comb.path(), folder)
 
-  var pinned = cylinder.pin(song, teeth, options.lift), size_lines = ""
+  var pinned = if options.divisions is some(divisions) {
+    cylinder.pin_on_divisions(song, teeth, options.lift, divisions)
+  } else {
+    cylinder.pin(song, teeth, options.lift)
+  }
+
+  var size_lines = ""
   if given_sizes is some(given) {
     smallest = cylinder.smallest_diameter(pinned, given)
     size_lines = report.cylinder_size(given, teeth.size, smallest)
@@ -259,6 +268,7 @@ fn run(options: Options) {
 
   summary = report.pinning(song, pinned)
     + size_lines
+    + report.dividing(song, pinned)
     + report.lengthening(song, pinned)
     + report.plays(pinned, winding)
   io.save("{folder}/report.txt", summary)

@@ -35,6 +35,12 @@ pub fn cylinder_size(given: Sizes, teeth: Size, smallest: Diameter?) -> Text {
     + "Smallest diameter that fits every pin: {least} mm\n"
 }
 
+// Says how far the divisions have moved the pins, if there are any divisions.
+pub fn dividing(song: Tune, pinned: Cylinder) -> Text {
+  divisions = pinned.turn.divisions else return ""
+  "Divisions: {divisions}, and no pin moves more than {pinned.farthest_move(song)} ms\n"
+}
+
 // Says how much longer the turn is than the tune, if it's longer at all.
 pub fn lengthening(song: Tune, pinned: Cylinder) -> Text {
   spec beyond = pinned.circumference - cylinder.place_of(song.length, song.tempo)
