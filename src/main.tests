@@ -812,3 +812,39 @@ test "wrong divisions are named, and nothing is written" with scenarios {
     expect run_command("tune comb -o box --spring 1 --divisions {each(2, 100_000)}").exit_code == 0
   })
 }
+
+// Returns a tune of this many beats that has a note just where each of the table's holes is.
+fn tune_from_table(rows: Str, tempo: Int, beats: Int, divisions: Int) -> Text {
+  var text = "tempo {tempo}\n-:{beats}\n"
+  for row in rows.lines()[1..] {
+    fields = row.split(',').list()
+    division = fields[6].to_int() else panic("a number")
+    rest = if division == 0 { "" } else { "-:{division * beats}/{divisions}" }
+    text.add("voice\n{rest} {fields[2]}:1/{divisions}\n")
+  }
+
+  text
+}
+
+fn dots_in(folder: Str) -> List<Text> {
+  picture = read_file("{folder}/pins.svg") else panic("it was written")
+  picture.split('<').filter(tag => tag.starts_with("circle")).map(tag => "{tag}").sorted()
+}
+
+test "the sound, the plays and the dots are those of the table's divisions" (_seed: u64)
+    with scenarios {
+  with_tool(() => {
+    (tempo, divisions) = (sim.one_of([240, 270, 330]), sim.one_of([2, 7, 12, 45, 360]))
+    words = List.filled_by(6, _ => "{sim.one_of(["C5", "E5", "G5+C5"])}:{1 + Sim.below(3)}/7")
+    write_file("tune", "tempo {tempo}\n{words.join(" ")}\nvoice\n-:3")
+    write_file("comb", "C5 E5 G5 recovery=101 ring=50 load=20")
+    divided = run_command("tune comb -o box --spring 2 --divisions {divisions}").stdout
+    rows = read_file("box/pins.csv") else panic("it was written")
+    write_file("drilled", tune_from_table(rows, tempo, 3, divisions))
+    plain = run_command("drilled comb -o plain --spring 2").stdout
+    expect plain.contains("Unplaceable: 0\nPlays")
+    expect divided.cut_text("Plays").1 == plain.cut_text("Plays").1
+    expect read_file_bytes("box/sound.wav") == read_file_bytes("plain/sound.wav")
+    expect dots_in("box") == dots_in("plain")
+  })
+}

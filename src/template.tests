@@ -1,9 +1,16 @@
 import sim
 import ./chart
+import ./turn { Divisions }
 
 // Returns the template and the table.
-fn outputs(song: Tune, teeth: Str, given: Sizes) -> (Text, Text) {
-  pinned = cylinder.fit(song, cylinder.pin(song, comb.parse(teeth), 80), given)
+fn outputs(song: Tune, teeth: Str, given: Sizes, divisions: Divisions? = none) -> (Text, Text) {
+  unsized = if divisions is some(count) {
+    cylinder.pin_on_divisions(song, comb.parse(teeth), 80, count)
+  } else {
+    cylinder.pin(song, comb.parse(teeth), 80)
+  }
+
+  pinned = cylinder.fit(song, unsized, given)
   face = pinned.surface(given)
   var picture = "", rows = ""
   write_svg(song, pinned, face, piece => picture.add(piece))
@@ -84,7 +91,8 @@ fn any_tune() -> Tune {
 
 test "the template shows exactly the table's holes, each with a cross" (_seed: u64) {
   given = any_sizes()
-  (picture, rows) = outputs(any_tune(), "C4 C#4 C4 E4", given)
+  divisions: Divisions? = each(none, 2 + Sim.below(sim.one_of([30, 99_999])))
+  (picture, rows) = outputs(any_tune(), "C4 C#4 C4 E4", given, divisions)
   (hole, around) = (length("{given.hole}"), length("{given.circumference()}"))
   var expected = List<(Length, Length)>()
   for row in rows.lines()[1..] {

@@ -32,6 +32,14 @@ test "$(wc -l < sized/pins.csv)" = $((notes - lost + 1))
 on_seam=$(awk -F, 'NR > 1 && ($7 < 5 || $7 > 3136.593)' sized/pins.csv | wc -l)
 test "$(grep -c '<circle' sized/template.svg)" = $((notes - lost + on_seam))
 
+# The most divisions, with the same sizes. Each pin is on its division, and each note is somewhere.
+"$PROGRAM" tune comb --out divided --spring "$spring" --diameter 1000 --spacing 25 --hole 10 \
+  --wall 10 --divisions 100000 > printed
+grep -q '^Divisions: 100000, and no pin moves more than ' printed
+lost=$(grep -c ' on beat ' printed)
+on_divisions=$(awk -F, 'NR > 1 && $4 == sprintf("%.4f", $9 * 0.0036)' divided/pins.csv | wc -l)
+test "$on_divisions" = $((notes - lost))
+
 # With no tooth for any of them, every note is listed.
 echo C0 > comb
 "$PROGRAM" tune comb --out unpinned --spring 1 > printed

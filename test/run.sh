@@ -43,6 +43,23 @@ test "$(grep -c '<circle' sized/template.svg)" = 229  # The two pins at 0° show
 "$PROGRAM" "$examples/greensleeves.tune" "$examples/parlor.comb" --out sized > printed
 diff -r box sized
 
+# On 360 divisions every angle is a whole degree, and two B3s are 286 ms apart where they need 330.
+divide() {
+  "$PROGRAM" "$examples/greensleeves.tune" "$examples/parlor.comb" --out divided \
+    --divisions "$1" > printed
+}
+divide 360
+grep -qx 'Divisions: 360, and no pin moves more than 48 ms' printed
+test "$(awk -F, '$4 == $7 ".0000"' divided/pins.csv | wc -l)" = 226
+grep -qx '  B3 on beat 68 (line 24): no tooth of this pitch would recover in time' printed
+
+# On 576 no pin moves, so it sounds as it did.
+divide 576
+grep -qx 'Divisions: 576, and no pin moves more than 0 ms' printed
+cut -d, -f1-6 divided/pins.csv | cmp - box/pins.csv
+cmp divided/pins.svg box/pins.svg
+cmp divided/sound.wav box/sound.wav
+
 # A link in the place of sound.wav is followed, and gets the same sound.
 mkdir linked
 ln -s real.wav linked/sound.wav
