@@ -4,6 +4,7 @@
 // when it has to. An angle is a whole number of steps, of which `turn` make 360 degrees.
 
 import ./cylinder { Cylinder, Pin, top_speed }
+import ./turn { rounding_keeps_time, rounds_down }
 
 const usual_places = 4
 
@@ -55,7 +56,7 @@ pub fn Precision.for_pins(barrel: Cylinder) -> Precision {
 
   // Rounding takes less than a step off a gap, which is harmless once a step is half a nanosecond
   // or less.
-  prove leaves_time(barrel, 360 * per_degree)
+  prove leaves_time(barrel, 360 * per_degree) by { fine_steps_leave_time(barrel, 360 * per_degree) }
   Precision { places, per_degree }
 }
 
@@ -130,4 +131,82 @@ spec fn are_spaced(barrel: Cylinder, turn: Int, i: Int, j: Int) -> Bool {
   } else {
     true
   }
+}
+
+proof fn fine_steps_leave_time(barrel: Cylinder, turn: Int) {
+  require turn >= 2 * barrel.circumference
+  claim leaves_time(barrel, turn)
+
+  if barrel.turn.divisions is not none {
+    prove every j in 0..barrel.pins.size {
+      every i in 0..j { are_spaced(barrel, turn, i, j) }
+    } by {
+      divisions_stay_spaced(barrel, turn, i, j)
+    }
+
+    prove every pin in barrel.pins {
+      needed = (barrel.lift + barrel.comb[pin.tooth].recovery) * top_speed
+      turn * barrel.circumference > (needed - 1) * turn
+    } by {
+      spec ms = barrel.lift + barrel.comb[pin.tooth].recovery
+      prove barrel.turn.rounded(0) == 0
+      rounding_keeps_time(barrel.turn, 0, barrel.turn.length, ms)
+      scaling_keeps_order(ms * top_speed - 1, barrel.circumference, turn)
+    }
+  }
+}
+
+proof fn divisions_stay_spaced(barrel: Cylinder, turn: Int, i: Int, j: Int) {
+  require turn >= 2 * barrel.circumference, barrel.turn.divisions is not none
+  require 0 <= i < j < barrel.pins.size
+  claim are_spaced(barrel, turn, i, j)
+
+  spec (a, b, length) = (barrel.pins[i], barrel.pins[j], barrel.turn.length)
+  if a.tooth == b.tooth {
+    spec ms = barrel.lift + barrel.comb[a.tooth].recovery
+    spec (parts, steps) =
+      (ms * barrel.turn.per_ms, step_of(barrel, b, turn) - step_of(barrel, a, turn))
+    prove b.place - a.place >= parts and a.place + length - b.place >= parts
+    step_is_nearest(a.place, length, turn)
+    step_is_nearest(b.place, length, turn)
+    scaling_keeps_order(parts, b.place - a.place, turn)
+    scaling_keeps_order(parts, a.place + length - b.place, turn)
+    rounds_down(barrel.turn, length)
+    share_rounds(ms, barrel.turn.per_ms, length, barrel.circumference)
+    steps_leave_time(steps, turn, parts, length, ms * top_speed, barrel.circumference)
+    steps_leave_time(turn - steps, turn, parts, length, ms * top_speed, barrel.circumference)
+  }
+}
+
+proof fn step_is_nearest(at: Int, whole: Int, turn: Int) {
+  require at >= 0, whole > 0, turn > 0
+  claim -whole < 2 * (nearest_step(at, whole, turn) * whole - at * turn) <= whole
+}
+
+// The turn was rounded down by under a nanosecond, so a gap of at most half of it loses under half
+// of one.
+proof fn share_rounds(ms: Int, per_ms: Int, length: Int, circumference: Int) {
+  require ms > 0, per_ms > 0, 2 * ms * per_ms <= length
+  require length * top_speed < (circumference + 1) * per_ms
+  claim 2 * ms * per_ms * circumference > (2 * ms * top_speed - 1) * length
+
+  scaling_keeps_order(length * top_speed, (circumference + 1) * per_ms, ms)
+}
+
+// Rounding the angles takes under a step, which is at most the other half.
+proof fn steps_leave_time(
+  steps: Int,
+  turn: Int,
+  parts: Int,
+  length: Int,
+  needed: Int,
+  circumference: Int,
+) {
+  require length > 0, turn >= 2 * circumference > 0, (steps + 1) * length > parts * turn
+  require 2 * parts * circumference > (2 * needed - 1) * length
+  claim steps * circumference > (needed - 1) * turn
+
+  scaling_keeps_order(parts * turn, (steps + 1) * length, circumference)
+  scaling_keeps_order((2 * needed - 1) * length, 2 * parts * circumference, turn)
+  scaling_keeps_order((2 * needed - 1) * turn, 2 * (steps + 1) * circumference, length)
 }

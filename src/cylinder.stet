@@ -9,7 +9,9 @@ import ./sharing { Distance, Request, Track }
 import ./sizes { Diameter, Millimeters, Sizes }
 import ./surface { Surface }
 import ./tune { Tempo, Ticks, Tune, ticks_per_beat }
-import ./turn { Divisions, Turn }
+import ./turn {
+  Divisions, Turn, lasts_as_written, rounding_keeps_time, suits_its_tune, undivided_is_written,
+}
 
 // How far the cylinder turns in a millisecond at the written tempo. It never goes faster.
 pub const top_speed = 1_000_000
@@ -41,8 +43,8 @@ pub type Cylinder {
   }
 
   // The box is played from the exact places, rounded down to the nanosecond.
-  claim @turn.lift == @lift and @circumference == @turn.nanoseconds(@turn.length)
-  claim every pin in @pins { pin.at == @turn.nanoseconds(pin.place) }
+  claim @turn.lift == @lift and @circumference == @turn.rounded(@turn.length)
+  claim every pin in @pins { pin.at == @turn.rounded(pin.place) }
 
   // Even at top speed, a tooth has recovered from one pin before another touches it, whether that
   // comes later in this turn or in the next. On divisions that's exact, as below, and rounding both
@@ -60,7 +62,7 @@ pub type Cylinder {
   // With divisions, every pin is exactly on one, and its tooth has its lift and recovery there.
   claim if @turn.divisions is not none {
     every i, a in @pins {
-      a.place % @turn.per_division == 0 and every j, b in @pins {
+      @turn.is_division(a.place) and every j, b in @pins {
         if a.tooth == b.tooth {
           next_touch = if i < j { b.place } else { b.place + @turn.length }
           next_touch - a.place >= (@lift + @comb[a.tooth].recovery) * @turn.per_ms
@@ -86,7 +88,7 @@ pub fn place_of(time: Ticks, tempo: Tempo) -> Distance {
 pub fn pin(song: Tune, teeth: Comb, lift: Milliseconds) -> Cylinder {
   require every i in 1..song.notes.size { song.notes[i - 1].start <= song.notes[i].start }
 
-  claim result.comb == teeth and result.lift == lift
+  claim result.comb == teeth and result.lift == lift and result.turn == Turn(song, lift)
 
   // A turn is as long as the tune, and only longer if its last note needs the room to be lifted.
   claim result.circumference >= place_of(song.length, song.tempo)
@@ -139,6 +141,9 @@ pub fn pin(song: Tune, teeth: Comb, lift: Milliseconds) -> Cylinder {
 
   turn = Turn(song, lift)
   (requests, circumference) = (requests_of(song, turn), turn.nanoseconds(turn.length))
+  proof suits_its_tune(song, lift, none)
+  proof lasts_as_written(song, lift, none)
+  proof notes_fall_as_written(song, lift)
 
   // A tooth is lifted, is plucked, and only then starts to recover.
   tracks =
@@ -164,18 +169,82 @@ pub fn pin(song: Tune, teeth: Comb, lift: Milliseconds) -> Cylinder {
 }
 
 fn requests_of(song: Tune, turn: Turn) -> List<Request> {
+  claim result.size == song.notes.size and every i, note in song.notes {
+    result[i].pitch == note.pitch and result[i].at == turn.rounded(turn.place(note.start))
+  }
+
   song.notes.map(note => Request {
     pitch: note.pitch,
     at: turn.nanoseconds(turn.place(note.start)),
   })
 }
 
-// Shares the notes by their exact places. The tracks' gaps are in the turn's parts.
-fn share_exactly(song: Tune, turn: Turn, tracks: [Track]) -> List<Size?> {
+// Shares the notes by their exact places. `gaps` has the fewest parts between each tooth's pins.
+fn pin_exactly(
+  song: Tune,
+  teeth: Comb,
+  turn: Turn,
+  gaps: [Distance],
+  reason_for: fn(Size) -> Reason,
+) -> Cylinder {
+  proved require turn.suits(song), gaps.size == teeth.size
+  proved require every index, tooth in teeth {
+    gaps[index] >= (turn.lift + tooth.recovery) * turn.per_ms + Int(turn.divisions is none)
+  }
+
+  claim result.comb == teeth and result.turn == turn
+  claim accounts_for(song, result)
+  claim are_apart(result.pins, gaps, turn)
+  claim every missed in result.unplaceable {
+    missed.note < song.notes.size
+      and missed.reason == reason_for(missed.note)
+      and every index, tooth in teeth {
+        if tooth.pitch == song.notes[missed.note].pitch {
+          lacks_room(song, result, missed.note, index, gaps[index])
+        }
+      }
+  }
+
   // The silences are compared in nanoseconds, so that a tie goes as it does in `pin`.
-  starts = sharing.best_starts(requests_of(song, turn), turn.nanoseconds(turn.length))
+  circumference = turn.nanoseconds(turn.length)
+  starts = sharing.best_starts(requests_of(song, turn), circumference)
   requests = song.notes.map(note => Request { pitch: note.pitch, at: turn.place(note.start) })
-  sharing.assign(requests, starts, tracks, turn.length)
+  tracks =
+    List.filled_by(teeth.size, tooth => Track { pitch: teeth[tooth].pitch, gap: gaps[tooth] })
+  chosen = sharing.assign(requests, starts, tracks, turn.length)
+  (pins, unplaceable) = sort_out(song, turn, chosen, reason_for)
+  prove every each_pin in pins {
+    each_pin.tooth < teeth.size and each_pin.place == requests[each_pin.note].at
+  }
+
+  prove are_apart(pins, gaps, turn)
+  proof rounding_keeps_pins(teeth, turn, gaps, pins)
+  prove every note, request in requests {
+    if chosen[note] is some(tooth) {
+      any other in pins { other.tooth == tooth and other.place == request.at }
+    }
+  }
+
+  prove every missed in unplaceable {
+    sharing.is_crowded_out(requests[missed.note], chosen, requests, tracks, turn.length)
+  }
+
+  prove every index, tooth in teeth {
+    tracks[index] == Track { pitch: tooth.pitch, gap: gaps[index] }
+  }
+
+  Cylinder { comb: teeth, lift: turn.lift, turn, circumference, pins, unplaceable }
+}
+
+// Any two pins of a tooth are its gap apart, either way around, and so is each from itself.
+spec fn are_apart(pins: [Pin], gaps: [Distance], turn: Turn) -> Bool {
+  every i, a in pins {
+    a.tooth < gaps.size and every j, b in pins {
+      if a.tooth == b.tooth {
+        b.place + (if i < j { 0 } else { turn.length }) - a.place >= gaps[a.tooth]
+      }
+    }
+  }
 }
 
 fn unsized_reason(missed: tune.Note, teeth: Comb) -> Reason {
@@ -198,7 +267,7 @@ fn sort_out(
       each_pin.note < note
         and chosen[each_pin.note] == each_pin.tooth
         and each_pin.place == turn.place(song.notes[each_pin.note].start)
-        and each_pin.at == turn.nanoseconds(each_pin.place)
+        and each_pin.at == turn.rounded(each_pin.place)
     }
 
     invariant every i, a in pins {

@@ -32,12 +32,9 @@ pub fn pin_on_divisions(
   claim is_unsized(song, result)
 
   turn = Turn(song, lift, divisions)
-  tracks = teeth.map(tooth => Track { pitch: tooth.pitch, gap: turn.busy(tooth) })
-  chosen = share_exactly(song, turn, tracks)
-  (pins, unplaceable) =
-    sort_out(song, turn, chosen, note => unsized_reason(song.notes[note], teeth))
-  circumference = turn.nanoseconds(turn.length)
-  Cylinder { comb: teeth, lift, turn, circumference, pins, unplaceable }
+  proof suits_its_tune(song, lift, divisions)
+  gaps = teeth.map(tooth => turn.busy(tooth))
+  pin_exactly(song, teeth, turn, gaps, note => unsized_reason(song.notes[note], teeth))
 }
 
 // How many parts a pin lies from its note's exact place, early or late.

@@ -30,6 +30,7 @@ pub type Drive {
   pub readonly speed: Speed = 0,
 }
   claim @travel == @spring * 1000 * top_speed and @one_share.number * full_pull == @travel
+  claim @speed < top_speed  // It comes ever closer, but the air brake keeps it from getting there.
 
 // A drive's state, for the claims.
 pub spec data Progress { speed: Int, unwound: Int }
@@ -136,7 +137,7 @@ pub fn Drive.run(edit self, load: Ramp, max_steps: Size, distance: Size) -> Size
   var now = @tension_at(unwound), next = @tension_at(unwound + speed)
   var later = @tension_at(unwound + 2 * speed)
   while steps < max_steps {
-    invariant speed > 0 and total == load.total + load.slope * (unwound - @unwound)
+    invariant 0 < speed < top_speed and total == load.total + load.slope * (unwound - @unwound)
     invariant Progress { speed, unwound } == load.climbed(@progress(), @spring, steps)
     invariant every earlier in 1..steps + 1 {
       passed = load.climbed(@progress(), @spring, earlier)
@@ -198,6 +199,7 @@ fn next_speed(speed: Speed, pull: Pull, load: Size) -> Speed {
   // The air brake alone keeps the result a Speed. Nothing clamps it.
   claim never panics
   claim result == speed_after(speed, pull, load)
+  claim if speed < top_speed { result < top_speed }
 
   gain = (pull - friction - air_drag(speed) - load).floor_div(inertia)
   if gain <= 0 and speed + gain < stall_speed { 0 } else { speed + gain }

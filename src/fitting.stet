@@ -149,9 +149,6 @@ pub fn fit(song: Tune, take unsized: Cylinder, given: Sizes) -> Cylinder {
     return unsized
   }
 
-  tracks = unsized.comb.map(tooth => Track { pitch: tooth.pitch, gap: face.gap(tooth) })
-  chosen = share_exactly(song, face.turn, tracks)
-
   var reasons = List<Reason>.filled(song.notes.size, :too_small)
   for index, missed in unsized.unplaceable {
     invariant every note in 0..song.notes.size {
@@ -174,26 +171,9 @@ pub fn fit(song: Tune, take unsized: Cylinder, given: Sizes) -> Cylinder {
     }
   }
 
-  (pins, unplaceable) = sort_out(song, face.turn, chosen, note => reasons[note])
-  prove every a in pins {
-    every b in pins {
-      room_leaves_time(face, unsized.comb[a.tooth], a.place, b.place)
-    }
-  } by {
-    rounding_keeps_room(face, unsized.comb[a.tooth], a.place, b.place)
-  }
-
-  prove every index, tooth in unsized.comb {
-    tracks[index] == Track { pitch: tooth.pitch, gap: face.gap(tooth) }
-  }
-
-  prove every note in 0..song.notes.size {
-    if chosen[note] is some(tooth) {
-      any other in pins { other.note == note and other.tooth == tooth }
-    }
-  }
-
-  Cylinder { ..unsized, pins, unplaceable }
+  proof suits_its_tune(song, unsized.lift, unsized.turn.divisions)
+  gaps = unsized.comb.map(tooth => face.gap(tooth))
+  pin_exactly(song, unsized.comb, unsized.turn, gaps, note => reasons[note])
 }
 
 pub spec fn fits_at(barrel: Cylinder, given: Sizes, diameter: Diameter) -> Bool {

@@ -51,13 +51,14 @@ pub type Movement {
       and (i < @touched) == (pin.at <= @position)
   }
 
-  // Since a pin sounded, the cylinder hasn't gone further than it could at top speed.
+  // Since a pin sounded, the cylinder hasn't gone further than it could at top speed. It has a
+  // nanosecond to spare, which covers the rounding of pins on divisions.
   claim every i, pin in @barrel.pins {
     if @heard[i].times > 0 {
       since = @position
         + (if i < @plucked { 0 } else { @barrel.circumference })
         - (pin.at + @barrel.lift * top_speed)
-      since < (@time - @heard[i].last + 1) * top_speed
+      since + 1 < (@time - @heard[i].last + 1) * top_speed
     }
   }
 

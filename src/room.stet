@@ -68,48 +68,73 @@ proof fn room_grows(barrel: Cylinder, given: Sizes, small: Diameter, large: Diam
   }
 }
 
-// Two places that have room on the surface also have their tooth's time, in nanoseconds.
-spec fn room_leaves_time(face: Surface, tooth: comb.Tooth, a: Distance, b: Distance) -> Bool {
-  (turn, gap, needed) = (face.turn, face.gap(tooth), (face.turn.lift + tooth.recovery) * top_speed)
-  circumference = turn.nanoseconds(turn.length)
-  (if gap <= turn.length { needed <= circumference })
-    and if not sharing.clash(a, b, gap, turn.length) {
-      not sharing.clash(turn.nanoseconds(a), turn.nanoseconds(b), needed, circumference)
+// Pins that have their teeth's time exactly still have it in nanoseconds.
+proof fn rounding_keeps_pins(teeth: Comb, turn: Turn, gaps: [Distance], pins: [Pin]) {
+  require gaps.size == teeth.size, are_apart(pins, gaps, turn)
+  require every index, tooth in teeth {
+    gaps[index] >= (turn.lift + tooth.recovery) * turn.per_ms + Int(turn.divisions is none)
+  }
+
+  require every a in pins {
+    a.at == turn.rounded(a.place) and a.place + turn.lift * turn.per_ms <= turn.length
+  }
+
+  spec circumference = turn.rounded(turn.length)
+  claim turn.lift * top_speed <= circumference
+  claim every a in pins { a.at + turn.lift * top_speed <= circumference }
+  claim every a in pins {
+    every b in pins {
+      if a.place <= b.place { a.at <= b.at }
     }
+  }
+
+  claim every i, a in pins {
+    every j, b in pins {
+      if a.tooth == b.tooth {
+        next_touch = if i < j {
+          b.at
+        } else {
+          b.at + circumference + Int(turn.divisions is not none)
+        }
+
+        next_touch - a.at >= (turn.lift + teeth[a.tooth].recovery) * top_speed
+      }
+    }
+  }
+
+  prove turn.rounded(0) == 0
+  rounding_keeps_time(turn, 0, turn.length, turn.lift)
+  prove every a in pins { a.at + turn.lift * top_speed <= circumference } by {
+    rounding_keeps_time(turn, a.place, turn.length, turn.lift)
+  }
+
+  prove every a in pins {
+    every b in pins {
+      turn.keeps_time(a.place, b.place, turn.lift + teeth[a.tooth].recovery)
+    }
+  } by {
+    rounding_keeps_time(turn, a.place, b.place, turn.lift + teeth[a.tooth].recovery)
+  }
 }
 
-spec fn rounds_down_to(parts: Int, nanoseconds: Int, per_ms: Int) -> Bool {
-  nanoseconds * per_ms <= parts * top_speed < (nanoseconds + 1) * per_ms
-}
+// Without divisions, the notes are where they were written, in order and with room to be lifted.
+proof fn notes_fall_as_written(song: Tune, lift: Milliseconds) {
+  spec turn = Turn(song, lift)
 
-// The error adds at least a part to a gap. That's over 2 ns, which is more than rounding can take.
-proof fn rounding_keeps_room(face: Surface, tooth: comb.Tooth, a: Distance, b: Distance) {
-  claim room_leaves_time(face, tooth, a, b)
+  require turn.suits(song)
 
-  spec turn = face.turn
-  spec (at_a, at_b, whole) =
-    (turn.nanoseconds(a), turn.nanoseconds(b), turn.nanoseconds(turn.length))
-  spec ms = turn.lift + tooth.recovery
-  prove face.gap(tooth) > ms * turn.per_ms
-  keeps_time(0, 0, a, at_a, b, at_b, ms, turn.per_ms)
-  keeps_time(0, 0, b, at_b, a, at_a, ms, turn.per_ms)
-  keeps_time(turn.length, whole, a, at_a, b, at_b, ms, turn.per_ms)
-  keeps_time(turn.length, whole, b, at_b, a, at_a, ms, turn.per_ms)
-}
+  claim every note in song.notes {
+    turn.rounded(turn.place(note.start)) == place_of(note.start, song.tempo)
+      and place_of(note.start, song.tempo) + lift * top_speed <= turn.rounded(turn.length)
+  }
 
-proof fn keeps_time(
-  turn: Int,
-  turn_ns: Int,
-  from: Int,
-  from_ns: Int,
-  to: Int,
-  to_ns: Int,
-  ms: Int,
-  per_ms: Int,
-) {
-  require 0 < 2 * per_ms <= top_speed, rounds_down_to(turn, turn_ns, per_ms)
-  require rounds_down_to(from, from_ns, per_ms), rounds_down_to(to, to_ns, per_ms)
-  claim if to + turn - from > ms * per_ms { to_ns + turn_ns - from_ns >= ms * top_speed }
+  prove every note in song.notes {
+    turn.rounded(turn.place(note.start)) == place_of(note.start, song.tempo)
+      and place_of(note.start, song.tempo) + lift * top_speed <= turn.rounded(turn.length)
+  } by {
+    undivided_is_written(song, lift, note.start)
+    rounding_keeps_time(turn, turn.place(note.start), turn.length, lift)
+  }
 }
 
 // A note that had no time without sizes has no room with them.
@@ -138,18 +163,24 @@ proof fn stays_listed(song: Tune, unsized: Cylinder, given: Sizes) {
 
 proof fn busy_lacks_room(song: Tune, barrel: Cylinder, given: Sizes, note: Size, index: Size) {
   require note < song.notes.size, index < barrel.comb.size
-  require barrel.turn == Turn(song, barrel.lift)
+  require barrel.turn == Turn(song, barrel.lift, barrel.turn.divisions)
 
-  spec (face, tooth) = (barrel.surface(given), barrel.comb[index])
-  spec place = barrel.turn.place(song.notes[note].start)
-  spec (at, needed) =
-    (place_of(song.notes[note].start, song.tempo), (barrel.lift + tooth.recovery) * top_speed)
-  claim if is_busy(index, at, needed, barrel.pins, barrel.circumference) {
-    lacks_room(song, barrel, note, index, face.gap(tooth))
-  }
+  spec (turn, tooth) = (barrel.turn, barrel.comb[index])
+  spec gap = barrel.surface(given).gap(tooth)
+  claim if lacks_time(song, barrel, note, index) { lacks_room(song, barrel, note, index, gap) }
 
-  rounding_keeps_room(face, tooth, place, place)
-  prove every other in barrel.pins { room_leaves_time(face, tooth, place, other.place) } by {
-    rounding_keeps_room(face, tooth, place, other.place)
+  spec (place, ms) = (turn.place(song.notes[note].start), barrel.lift + tooth.recovery)
+  prove gap > ms * turn.per_ms
+  if turn.divisions is none {
+    undivided_is_written(song, barrel.lift, song.notes[note].start)
+    rounding_keeps_time(turn, place, place, ms)
+    prove every other in barrel.pins {
+      if sharing.clash(turn.rounded(place), other.at, ms * top_speed, barrel.circumference) {
+        sharing.clash(place, other.place, gap, turn.length)
+      }
+    } by {
+      rounding_keeps_time(turn, place, other.place, ms)
+      rounding_keeps_time(turn, other.place, place, ms)
+    }
   }
 }

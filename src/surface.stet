@@ -20,6 +20,8 @@ pub spec fn Surface.is_enough(self, apart: Int, tooth: Tooth) -> Bool {
 // Returns the fewest parts that may lie between two pins of a tooth.
 pub fn Surface.gap(self, tooth: Tooth) -> Distance {
   claim every apart: Int { (apart >= result) == @is_enough(apart, tooth) }
+  claim result > (@turn.lift + tooth.recovery) * @turn.per_ms
+  claim never panics
 
   for_wall = @parts_for(sizes.least_spacing(@sizes.hole, @sizes.wall, @sizes.error))
   max(for_wall, @turn.busy(tooth) + @parts_for(@sizes.error * 2))

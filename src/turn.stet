@@ -12,16 +12,19 @@ import ./tune { Ticks, Tune }
 pub type Divisions = Int where 2 <= it <= 100_000
 
 pub type Parts = Int where 1 <= it <= 1 << 59
+pub type TickParts = Int where 1 <= it <= 1 << 24
+pub type MillisecondParts = Int where 1 <= it <= 1 << 36
 
 pub type Turn {
   pub readonly lift: Milliseconds,
   pub readonly divisions: Divisions?,
-  pub readonly per_tick: Parts,
-  pub readonly per_ms: Parts,
+  pub readonly per_tick: TickParts,
+  pub readonly per_ms: MillisecondParts,
   pub readonly per_division: Parts,  // or the whole turn, if it isn't divided
   pub readonly length: Parts,
 }
   claim @lift * @per_ms <= @length and @length == (@divisions else 1) * @per_division
+  claim if @divisions is none { 2 * @per_ms <= top_speed }
 
 // A turn is as long as the tune, or as long as its last note needs to be lifted.
 pub fn Turn.new(song: Tune, lift: Milliseconds, divisions: Divisions? = none) -> Turn {
@@ -36,31 +39,40 @@ pub fn Turn.new(song: Tune, lift: Milliseconds, divisions: Divisions? = none) ->
 
 // Returns where the pin goes for a note that starts at this time.
 pub fn Turn.place(self, time: Ticks) -> Distance {
+  claim never panics
+  claim if @divisions is none { result == time * @per_tick } else { @is_division(result) }
+  claim if @divisions is not none { result + @lift * @per_ms <= @length }
+
   written = time * @per_tick
   if @divisions is none { written } else { @nearest_division(written) * @per_division }
 }
 
+pub spec fn Turn.is_division(self, place: Int) -> Bool {
+  opaque
+
+  place % @per_division == 0
+}
+
 // Returns the nearest of the divisions that leave room for a lift, or the later of two.
 fn Turn.nearest_division(self, written: Distance) -> Size {
-  claim @has_lift_room(result)
-  claim every other: Size {
-    if @has_lift_room(other) and other != result {
-      (ours, theirs) = (@distance(result, written), @distance(other, written))
-      ours < theirs or (ours == theirs and other < result)
-    }
-  }
-
   last = (@length - @lift * @per_ms) / @per_division
   min((2 * written + @per_division) / (2 * @per_division), last)
 }
 
-spec fn Turn.has_lift_room(self, division: Int) -> Bool {
-  division * @per_division + @lift * @per_ms <= @length
+// No other division that leaves room for a lift is nearer to the note, or as near and later.
+pub proof fn place_is_nearest(turn: Turn, time: Ticks, division: Size) {
+  spec (written, chosen, other) =
+    (time * turn.per_tick, turn.place(time), division * turn.per_division)
+
+  require turn.divisions is not none, other + turn.lift * turn.per_ms <= turn.length
+
+  claim distance(chosen, written) <= distance(other, written)
+  claim if distance(chosen, written) == distance(other, written) { chosen >= other }
+
+  scaling_keeps_order(division, turn.nearest_division(written), turn.per_division)
 }
 
-spec fn Turn.distance(self, division: Int, place: Int) -> Int {
-  max(division * @per_division - place, place - division * @per_division)
-}
+spec fn distance(a: Int, b: Int) -> Int { max(a - b, b - a) }
 
 // Returns the number of the division that's at a pin's place, if the turn has any.
 pub fn Turn.division_at(self, place: Distance) -> Size? {
@@ -70,7 +82,122 @@ pub fn Turn.division_at(self, place: Distance) -> Size? {
 // Returns the parts that pass while a tooth is lifted and recovers.
 pub fn Turn.busy(self, tooth: Tooth) -> Distance { (@lift + tooth.recovery) * @per_ms }
 
+pub spec fn Turn.rounded(self, parts: Int) -> Int {
+  opaque
+
+  (parts * top_speed).floor_div(@per_ms)
+}
+
 // Returns how long these parts take at the written tempo, rounded down.
 pub fn Turn.nanoseconds(self, parts: Distance) -> Distance {
+  claim result == @rounded(parts)
+
   Int(i128(parts) * top_speed / @per_ms)
+}
+
+// Each note has room for its lift, and none has moved past another.
+pub spec fn Turn.suits(self, song: Tune) -> Bool {
+  every i, a in song.notes {
+    @place(a.start) + @lift * @per_ms <= @length and every j, b in song.notes {
+      if i <= j { @place(a.start) <= @place(b.start) }
+    }
+  }
+}
+
+pub proof fn suits_its_tune(song: Tune, lift: Milliseconds, divisions: Divisions?) {
+  require every i in 1..song.notes.size { song.notes[i - 1].start <= song.notes[i].start }
+
+  spec turn = Turn(song, lift, divisions)
+  claim turn.suits(song)
+
+  prove every i, a in song.notes {
+    every j, b in song.notes {
+      if i <= j { a.start <= b.start }
+    }
+  }
+
+  prove every a in song.notes {
+    every b in song.notes {
+      if a.start <= b.start { turn.place(a.start) <= turn.place(b.start) }
+    }
+  } by {
+    keeps_order(turn, a.start, b.start)
+  }
+
+  if divisions is none { prove turn.per_tick == 125 }
+}
+
+proof fn keeps_order(turn: Turn, a: Ticks, b: Ticks) {
+  claim if a <= b { turn.place(a) <= turn.place(b) }
+
+  scaling_keeps_order(a, b, turn.per_tick)
+  spec (first, second) =
+    (turn.nearest_division(a * turn.per_tick), turn.nearest_division(b * turn.per_tick))
+  prove if a <= b { first <= second }
+  scaling_keeps_order(first, second, turn.per_division)
+}
+
+// Rounding keeps the whole milliseconds between two places in a turn. Across the seam it can take a
+// nanosecond, which is less than a part unless there are divisions.
+pub spec fn Turn.keeps_time(self, from: Int, to: Int, ms: Int) -> Bool {
+  (onward, around) =
+    (@rounded(to) - @rounded(from), @rounded(to) + @rounded(@length) - @rounded(from))
+  (if to >= from { onward >= 0 })
+    and (if to - from >= ms * @per_ms { onward >= ms * top_speed })
+    and (if to + @length - from >= ms * @per_ms { around + 1 >= ms * top_speed })
+    and if to + @length - from > ms * @per_ms and @divisions is none { around >= ms * top_speed }
+}
+
+pub proof fn rounding_keeps_time(turn: Turn, from: Int, to: Int, ms: Int) {
+  claim turn.keeps_time(from, to, ms)
+
+  spec (a, b, whole) = (turn.rounded(from), turn.rounded(to), turn.rounded(turn.length))
+  rounds_down(turn, from)
+  rounds_down(turn, to)
+  rounds_down(turn, turn.length)
+  scaling_keeps_order(b + 1, a, turn.per_ms)
+  scaling_keeps_order(b + 1 - a, ms * top_speed, turn.per_ms)
+  scaling_keeps_order(b + whole + 2 - a, ms * top_speed, turn.per_ms)
+  scaling_keeps_order(b + whole + 1 - a, ms * top_speed, turn.per_ms)
+}
+
+pub proof fn rounds_down(turn: Turn, parts: Int) {
+  spec nanoseconds = turn.rounded(parts)
+  claim nanoseconds * turn.per_ms <= parts * top_speed < (nanoseconds + 1) * turn.per_ms
+}
+
+// Without divisions, a note's place rounds to where it falls on the cylinder.
+pub proof fn undivided_is_written(song: Tune, lift: Milliseconds, time: Ticks) {
+  spec turn = Turn(song, lift)
+  claim turn.rounded(turn.place(time)) == cylinder.place_of(time, song.tempo)
+
+  prove turn.per_tick == 125 and turn.per_ms == 42 * song.tempo
+  rounds_down(turn, 125 * time)
+}
+
+// With or without them, it takes the same time.
+pub proof fn lasts_as_written(song: Tune, lift: Milliseconds, divisions: Divisions?) {
+  spec turn = Turn(song, lift, divisions)
+  spec last = song.notes.last()?.start else 0
+  claim turn.rounded(turn.length) == max(
+    cylinder.place_of(song.length, song.tempo),
+    cylinder.place_of(last, song.tempo) + lift * top_speed,
+  )
+
+  spec (whole, count) = (Turn(song, lift), divisions else 1)
+  prove turn.length == whole.length * count and turn.per_ms == whole.per_ms * count
+  rounds_down(whole, whole.length)
+  rounds_down(turn, turn.length)
+  prove turn.rounded(turn.length) == whole.rounded(whole.length)
+  undivided_is_written(song, lift, song.length)
+  undivided_is_written(song, lift, last)
+  spec (start, end) = (whole.place(last), whole.place(song.length))
+  prove whole.length == max(end, start + lift * whole.per_ms)
+  prove whole.rounded(start + lift * whole.per_ms) == whole.rounded(start) + lift * top_speed by {
+    rounding_keeps_time(whole, start, start + lift * whole.per_ms, lift)
+    rounding_keeps_time(whole, start + lift * whole.per_ms, start, -lift)
+  }
+
+  rounding_keeps_time(whole, end, whole.length, 0)
+  rounding_keeps_time(whole, start + lift * whole.per_ms, whole.length, 0)
 }
