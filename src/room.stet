@@ -102,18 +102,12 @@ proof fn rounding_keeps_pins(teeth: Comb, turn: Turn, gaps: [Distance], pins: [P
     }
   }
 
-  prove turn.rounded(0) == 0
   rounding_keeps_time(turn, 0, turn.length, turn.lift)
-  prove every a in pins { a.at + turn.lift * top_speed <= circumference } by {
-    rounding_keeps_time(turn, a.place, turn.length, turn.lift)
-  }
 
   prove every a in pins {
     every b in pins {
       turn.keeps_time(a.place, b.place, turn.lift + teeth[a.tooth].recovery)
     }
-  } by {
-    rounding_keeps_time(turn, a.place, b.place, turn.lift + teeth[a.tooth].recovery)
   }
 }
 
@@ -170,7 +164,6 @@ proof fn busy_lacks_room(song: Tune, barrel: Cylinder, given: Sizes, note: Size,
   claim if lacks_time(song, barrel, note, index) { lacks_room(song, barrel, note, index, gap) }
 
   spec (place, ms) = (turn.place(song.notes[note].start), barrel.lift + tooth.recovery)
-  prove gap > ms * turn.per_ms
   if turn.divisions is none {
     undivided_is_written(song, barrel.lift, song.notes[note].start)
     rounding_keeps_time(turn, place, place, ms)

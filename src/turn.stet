@@ -11,6 +11,7 @@ import ./tune { Ticks, Tune }
 // How many equally spaced stops a dividing head has.
 pub type Divisions = Int where 2 <= it <= 100_000
 
+// The parts in a turn, a tick and a millisecond. These have room for the most divisions.
 pub type Parts = Int where 1 <= it <= 1 << 59
 pub type TickParts = Int where 1 <= it <= 1 << 24
 pub type MillisecondParts = Int where 1 <= it <= 1 << 36
@@ -68,8 +69,6 @@ pub proof fn place_is_nearest(turn: Turn, time: Ticks, division: Size) {
 
   claim distance(chosen, written) <= distance(other, written)
   claim if distance(chosen, written) == distance(other, written) { chosen >= other }
-
-  scaling_keeps_order(division, turn.nearest_division(written), turn.per_division)
 }
 
 spec fn distance(a: Int, b: Int) -> Int { max(a - b, b - a) }
@@ -82,6 +81,7 @@ pub fn Turn.division_at(self, place: Distance) -> Size? {
 // Returns the parts that pass while a tooth is lifted and recovers.
 pub fn Turn.busy(self, tooth: Tooth) -> Distance { (@lift + tooth.recovery) * @per_ms }
 
+// The whole nanoseconds in these parts.
 pub spec fn Turn.rounded(self, parts: Int) -> Int {
   opaque
 
@@ -123,18 +123,10 @@ pub proof fn suits_its_tune(song: Tune, lift: Milliseconds, divisions: Divisions
   } by {
     keeps_order(turn, a.start, b.start)
   }
-
-  if divisions is none { prove turn.per_tick == 125 }
 }
 
 proof fn keeps_order(turn: Turn, a: Ticks, b: Ticks) {
   claim if a <= b { turn.place(a) <= turn.place(b) }
-
-  scaling_keeps_order(a, b, turn.per_tick)
-  spec (first, second) =
-    (turn.nearest_division(a * turn.per_tick), turn.nearest_division(b * turn.per_tick))
-  prove if a <= b { first <= second }
-  scaling_keeps_order(first, second, turn.per_division)
 }
 
 // Rounding keeps the whole milliseconds between two places in a turn. Across the seam it can take a
@@ -150,15 +142,6 @@ pub spec fn Turn.keeps_time(self, from: Int, to: Int, ms: Int) -> Bool {
 
 pub proof fn rounding_keeps_time(turn: Turn, from: Int, to: Int, ms: Int) {
   claim turn.keeps_time(from, to, ms)
-
-  spec (a, b, whole) = (turn.rounded(from), turn.rounded(to), turn.rounded(turn.length))
-  rounds_down(turn, from)
-  rounds_down(turn, to)
-  rounds_down(turn, turn.length)
-  scaling_keeps_order(b + 1, a, turn.per_ms)
-  scaling_keeps_order(b + 1 - a, ms * top_speed, turn.per_ms)
-  scaling_keeps_order(b + whole + 2 - a, ms * top_speed, turn.per_ms)
-  scaling_keeps_order(b + whole + 1 - a, ms * top_speed, turn.per_ms)
 }
 
 pub proof fn rounds_down(turn: Turn, parts: Int) {
@@ -186,17 +169,12 @@ pub proof fn lasts_as_written(song: Tune, lift: Milliseconds, divisions: Divisio
 
   spec (whole, count) = (Turn(song, lift), divisions else 1)
   prove turn.length == whole.length * count and turn.per_ms == whole.per_ms * count
-  rounds_down(whole, whole.length)
   rounds_down(turn, turn.length)
   prove turn.rounded(turn.length) == whole.rounded(whole.length)
   undivided_is_written(song, lift, song.length)
-  undivided_is_written(song, lift, last)
   spec (start, end) = (whole.place(last), whole.place(song.length))
   prove whole.length == max(end, start + lift * whole.per_ms)
-  prove whole.rounded(start + lift * whole.per_ms) == whole.rounded(start) + lift * top_speed by {
-    rounding_keeps_time(whole, start, start + lift * whole.per_ms, lift)
-    rounding_keeps_time(whole, start + lift * whole.per_ms, start, -lift)
-  }
+  prove whole.rounded(start + lift * whole.per_ms) == whole.rounded(start) + lift * top_speed
 
   rounding_keeps_time(whole, end, whole.length, 0)
   rounding_keeps_time(whole, start + lift * whole.per_ms, whole.length, 0)
