@@ -28,6 +28,7 @@ That takes about 20 ms, and prints:
 |-|-|-|-|
 | `--spring SECONDS` | How long a winding would last at the written tempo | 180 | 3,600 |
 | `--lift MS` | How long a pin lifts its tooth before it lets go, at the written tempo | 80 | 60,000 |
+| `--divisions N` | How many stops your dividing head has, to put every pin on one | | 100,000 |
 
 It exits with 0 even if some notes are unplaceable, with 1 for a mistake in the tune or the comb, with 2 for a wrong option or an unreadable file, and with 3 if it can't write.
 
@@ -88,6 +89,20 @@ pins.csv gains two last columns, in millimeters with halves rounded up. `around`
 
 Print template.svg at 100%, check its 50 mm bar, and cut along the outline. `around` runs right and `along` runs up. Each pin is a circle as wide as its hole, with a cross on its center, and one that crosses the seam shows at both ends. Each tooth's number and pitch are level with its row, and take turns in several columns if the teeth are under 2.5 mm apart.
 
+## A dividing head
+Give `--divisions`, from 2 to 100,000, with or without sizes:
+
+    tmp/musicbox examples/greensleeves.tune examples/parlor.comb --out tmp/box --divisions 360
+
+Division 0 is at 0°. Each pin goes on the division that's nearest its note's exact place, among those that leave room for its lift before the turn ends, and a tie goes to the later one. The turn takes the same time. The table's `degrees` and `around`, the picture's dots, the template, the sound and the plays follow the pins as moved, while `beat` and `line` give the note as it was written. pins.csv gains a last column, `division`.
+
+The teeth are shared out after the notes have moved. So a repeat that moves too close for its tooth goes to a duplicate, or is listed, as one is here. After the unplaceable notes and any lines on size, the report says how far the farthest pin is from its note, early or late, at the written tempo and rounded up:
+
+      B3 on beat 68 (line 24): no tooth of this pitch would recover in time
+    Divisions: 360, and no pin moves more than 48 ms
+
+With sizes, the holes need their room on the divisions, and the smallest diameter is the one for these divisions.
+
 ## Speed
 The sound is mixed on every core, and `STET_CORES` sets how many. The files are the same on any number. On four cores with AVX-512, including the syncs:
 
@@ -97,11 +112,11 @@ The sound is mixed on every core, and `STET_CORES` sets how many. The files are 
 | 144 teeth and 3,600 notes with a half-hour spring, which writes 193 MB (test/load.sh) | 0.18 s | 8 MB |
 | 1,000 teeth all ringing and a million notes with a one-hour spring (slow/largest.sh) | 15 s | 140 MB |
 
-Giving sizes makes little difference to these. The second takes 0.36 s with only AVX2, and 0.67 s on one core. Memory grows with the ring times of the teeth that differ, to about 50 MB for 1,000 different teeth that each ring for a minute. If sound.wav is a link, it's written by one core.
+Giving sizes or divisions makes little difference to these. The second takes 0.36 s with only AVX2, and 0.67 s on one core. Memory grows with the ring times of the teeth that differ, to about 50 MB for 1,000 different teeth that each ring for a minute. If sound.wav is a link, it's written by one core.
 
 ## What's proved
 For every tune and comb, once they've been read:
-- Every note becomes exactly one pin, at its time and on a tooth of its pitch, or is listed once as unplaceable.
+- Every note becomes exactly one pin, at its time or on its division, and on a tooth of its pitch, or is listed once as unplaceable.
 - A turn is as long as the tune, or just long enough for its last note to be lifted.
 - The line about a longer turn is made exactly when the turn is longer than the tune. Its number is the exact difference, rounded up to a whole millisecond.
 - A note is only listed if no tooth of its pitch has room for it beside the pins that were placed. The reason that's recorded for it is the true one.
@@ -120,6 +135,13 @@ With sizes, and for the circumference that's reported:
 - At the smallest diameter that's found, or any larger, the pins are exactly those of a run without sizes. At every smaller step of 0.1 they aren't.
 - The place that's worked out for a hole is the nearest 0.001 mm around, with halves rounded up, and is exact along.
 
+With divisions, all of that holds for the pins as moved, and a run without sizes means one with the same divisions. Also:
+- Every pin is exactly on a division that leaves room for its lift. No other such division is nearer to its note, or as near and later.
+- The turn takes the same time as without them, to the nanosecond.
+- Each tooth has its lift and recovery between its divisions, in exact fractions, and a note is only listed if no tooth would.
+- The place that a pin is played from is its division's, rounded down to the nanosecond. Its row in pins.csv has that division's angle, and ends with its number.
+- The farthest move that's worked out is that of the pins, rounded up to a whole millisecond.
+
 These are about runs that don't panic. The teeth's tables come from floating point, so what the proofs need of them is checked on every run: that each mode fades, and that no entry is too large.
 
 ## What's only tested
@@ -127,6 +149,8 @@ These are about runs that don't panic. The teeth's tables come from floating poi
 - Writing pins.svg, and report.txt with its list of unplaceable notes. Also putting the line about a longer turn in the report, passing the count of plays to it, and timing the first and last play.
 - The pitch, beat and line in pins.csv, and handing its rows to the file.
 - Reading the sizes, and that the circumference is the nearest 0.001 mm, which is tried for every diameter. With sizes, the choice among duplicate teeth agrees with a plain version. Printing the report's two lines, and the table's `around` and `along`.
+- Reading `--divisions`, and printing the report's line on them. That the files all come from the same pins: the sound, the plays and the dots are those of a tune that's written out from the table. The choice among duplicate teeth agrees with a plain version.
+- Without `--divisions`, the files of two boxes have the checksums that they had before.
 - The template has exactly the table's holes, which is read back from both. Its labels don't overlap and aren't cut off, in a monospace font no larger than DejaVu Sans Mono. A stale template is removed.
 - Duplicate teeth with the same recovery take as many notes as any choice could, if their pitch has one silence as long as the recovery plus the lift. With sizes, the silence has to be as long as a hole's room. Otherwise, or if their recoveries differ, another choice might place more.
 - The spring, the air brake and the drag of chords agree with a floating-point model.
