@@ -115,34 +115,41 @@ The sound is mixed on every core, and `STET_CORES` sets how many. The files are 
 Giving sizes or divisions makes little difference to these. The second takes 0.36 s with only AVX2, and 0.67 s on one core. Memory grows with the ring times of the teeth that differ, to about 50 MB for 1,000 different teeth that each ring for a minute. If sound.wav is a link, it's written by one core.
 
 ## What's proved
-For every tune and comb, once they've been read:
-- Every note becomes exactly one pin, at its time or on its division, and on a tooth of its pitch, or is listed once as unplaceable.
-- A turn is as long as the tune, or just long enough for its last note to be lifted.
-- The line about a longer turn is made exactly when the turn is longer than the tune. Its number is the exact difference, rounded up to a whole millisecond.
-- A note is only listed if no tooth of its pitch has room for it beside the pins that were placed. The reason that's recorded for it is the true one.
-- Pins are far enough apart for their tooth to recover at the written tempo, including from one turn to the next, and the box never runs faster than that. As it plays, no pin touches a tooth before its recovery time has passed since the last pluck.
+These hold for every tune and comb, once they've been read, in any run that doesn't panic. They're about what the program works out. That the command takes your options, and writes every file from those same pins, is only tested.
+
+The pins:
+- Every note becomes exactly one pin, at its time and on a tooth of its pitch, or is listed once as unplaceable.
+- A note is only listed if no tooth of its pitch has room for it beside the pins that were placed, and its reason says truly whether the comb has that pitch. Without divisions, that's proved for times rounded down to the nanosecond. So a repeat that's exactly on time from one turn to the next can still be listed, which is a bug (see REVIEWS.md).
+- Every tooth has its lift and recovery between its pins at the written tempo, including from one turn to the next.
+- A turn is as long as the tune, or just long enough for its last note to be lifted. The line about a longer turn is made exactly when it's longer, and gives the difference, rounded up to a whole millisecond.
+- pins.csv has one row for each pin, in order, with its number, its tooth and its angle to the nearest last digit. Holes that are drilled exactly at those angles leave every tooth its lift and recovery, to the nanosecond.
+
+The playing:
+- The box never runs faster than the written tempo, and no pin touches a tooth before it has recovered from its last pluck.
 - Each pin plucks exactly once in each complete turn, however the speed varies. The plays that are counted are the turns that the box completes before it stops.
-- The quick loop that runs between pins takes exactly the steps that single ones would, with the same pull and load. At any step, a heavier load or a weaker spring never makes the box faster.
-- The box always stops, within 50 times the spring's seconds and 21 s more, and every tooth dies away.
-- pins.csv has one row for each pin, in order, which reads back as that pin's number, its tooth's number and its angle to the nearest step. Holes that are drilled at those angles leave every tooth its lift and recovery, to the nanosecond.
-- The passages that the sound is mixed from follow on from each other, and have every pluck of the winding once, on its tooth and in its millisecond, and no other. In them, each note rings freely until a pin reaches its tooth and is damped from then, even if the box stops there. Every tooth that's plucked is given a sound.
-- Each mixed sample is the exact sum of every audible mode of every pluck in its passage, so no overflow spoils it, even with the largest comb.
-- The search for the peak misses no sample of a passage, though it mixes very little of it. No sample that's within the peak is scaled beyond 1 dB under full scale.
+- At any moment, a heavier load or a weaker spring never makes the box faster. The shortcut that the program takes between pins doesn't change how it runs.
+- The box always stops, within 50 times `--spring` and 21 s more.
+
+The sound, which is mixed in short passages:
+- The passages follow on from each other. They have every pluck of the winding once, on its tooth and in its millisecond, and no other.
+- Every tooth that's plucked is given a sound. It rings freely until a pin reaches it, and is damped from then, even if the box stops there. In the end it dies away.
+- Each sample is the exact sum of all that's still audible, with no overflow, even on the largest comb.
+- Each passage's loudest sample is found, and scaling by that or a louder one keeps the passage at least 1 dB under clipping.
+
+Each tooth's tone is worked out in floating point, so two things that these rely on are checked on every run: that it fades, and that it isn't too loud.
 
 With sizes, and for the circumference that's reported:
 - Every note is still exactly one pin or is listed once, and is only listed if no tooth of its pitch has room for its hole. The cylinder is blamed for just those that have a pin without sizes, and the others keep their reasons.
-- Wherever each hole lands within the error, any two have the wall between them on the surface, and every tooth has its lift and recovery.
+- Wherever each hole lands within the error, every tooth has its lift and recovery, and any two holes have the wall between them on the unrolled surface. Nothing is proved about the metal below it, where holes that are drilled toward the axis come closer and can meet.
 - At the smallest diameter that's found, or any larger, the pins are exactly those of a run without sizes. At every smaller step of 0.1 they aren't.
-- The place that's worked out for a hole is the nearest 0.001 mm around, with halves rounded up, and is exact along.
+- A hole's `around` is worked out to the nearest 0.001 mm, with halves rounded up, and its `along` is exact.
 
 With divisions, all of that holds for the pins as moved, and a run without sizes means one with the same divisions. Also:
-- Every pin is exactly on a division that leaves room for its lift. No other such division is nearer to its note, or as near and later.
+- Every pin is exactly on the division nearest its note, among those that leave room for its lift. A tie goes to the later one.
 - The turn takes the same time as without them, to the nanosecond.
-- Each tooth has its lift and recovery between its divisions, in exact fractions, and a note is only listed if no tooth would.
-- The place that a pin is played from is its division's, rounded down to the nanosecond. Its row in pins.csv has that division's angle, and ends with its number.
-- The farthest move that's worked out is that of the pins, rounded up to a whole millisecond.
-
-These are about runs that don't panic. The teeth's tables come from floating point, so what the proofs need of them is checked on every run: that each mode fades, and that no entry is too large.
+- Lift and recovery are judged in exact fractions, so exactly enough time is enough.
+- Each pin is played from its division, to the nanosecond. Its row in pins.csv has that division's angle, and ends with its number.
+- The farthest that any pin moves is worked out correctly, and rounded up to a whole millisecond.
 
 ## What's only tested
 - Reading the tune and the comb, where every note or tooth before a comment is read or the file is refused. That the notes are in order is checked on every run.
@@ -154,8 +161,8 @@ These are about runs that don't panic. The teeth's tables come from floating poi
 - The template has exactly the table's holes, which is read back from both. Its labels don't overlap and aren't cut off, in a monospace font no larger than DejaVu Sans Mono. A stale template is removed.
 - Duplicate teeth with the same recovery take as many notes as any choice could, if their pitch has one silence as long as the recovery plus the lift. With sizes, the silence has to be as long as a hole's room. Otherwise, or if their recoveries differ, another choice might place more.
 - The spring, the air brake and the drag of chords agree with a floating-point model.
-- Each tooth has the tables of its own pitch and ring, fades by 60 dB in the lift once it's damped, and is heard to its end. The sound is exactly that of a plain version, which steps every audible tooth in every millisecond. It agrees with a floating-point model that drops nothing, to within 70 dB of a pluck.
-- Sharing the passages among the cores, taking the highest of their peaks, scaling every sample by it, and putting the bytes in their places in sound.wav. So "never clips" is proved up to there, and that each sample fits in 16 bits is still checked as it's written.
+- Each tooth sounds at its own pitch for its own ring time, fades by 60 dB in the lift once it's damped, and is heard to its end. The sound is exactly that of a plain version, which steps every audible tooth in every millisecond. It agrees with a floating-point model that drops nothing, to within 70 dB of a pluck.
+- Sharing the passages among the cores, taking the highest of their peaks, scaling every sample by it, and putting the bytes in their places in sound.wav. So it's only tested that the whole file never clips, though each sample is checked to fit in 16 bits as it's written.
 - sound.wav is replaced whole or not at all, if the disk fails or the power is cut.
 - Two runs into one folder take turns, and a run doesn't succeed if links have made one output replace another.
 - The tune and comb files aren't overwritten, which is checked on every run. It's proved that the check comes before any file is written or removed, but not that it knows every output's name.
