@@ -1,5 +1,39 @@
 # Reviews
 
+## 2027-01-07, a second look, at db5443a
+One new bug, which needs the output folder to be moved during a run. The first review's bug, below, is still there.
+
+### Bug: moving the output folder during a run pairs each table with another tune's sound
+With `C5 E5 G5` in scrap.tune, and the two files from examples/:
+
+    musicbox scrap.tune parlor.comb --out box
+    musicbox greensleeves.tune parlor.comb --out box --spring 3600 &
+    until ls -A box | grep -q saving; do :; done   # it has begun its sound
+    mv box kept
+    musicbox scrap.tune parlor.comb --out box --spring 5
+    wait
+
+**The right answer** is that each folder has one run's files, or that the run which was disturbed fails. NOTES.md says that runs into one folder take turns, and that the exit code says so when a chart is left beside another run's sound.
+
+**The program** exited with 0 every time, in three tries out of three. box has Greensleeves' table and report beside the scrap's sound. kept has the scrap's table and report, but Greensleeves' sound has replaced its own.
+
+If nothing makes a new box, the run exits with 3, though it still replaces the sound in kept. The move has to come while the sound is written, which here takes under a quarter of a second, so it's only likely with a large box or a slow disk.
+
+### For the owner to decide
+These follow the tickets or NOTES.md, but could mislead a maker.
+1. **A repeat on a duplicate tooth can cancel the note that's ringing.** With `-:2 F4:1/4 F4:7/4` on `F4 F4` and `--spring 3`, the sound falls by 6 dB at the second pluck, and that note is 11 dB quieter than the first. On one tooth, `F4 recovery=40`, the two are equally loud. From C4 to B6, the second note ranges from 11 dB quieter to 5 dB louder. Duplicates are in perfect tune, which real teeth won't be. Should they differ a little?
+2. **One more tooth can cost a note.** Nine of `C4:1/6` all get pins on three C4 teeth, but on four the last is listed, with `no tooth of this pitch would recover in time`. That's within the accepted limit on sharing, since there's no silence. But README.md's advice for a fast repeat is to add a tooth.
+3. **A chord on the first beat can stop a box that could play the tune,** since the box always starts from rest at 0°. On `C4 E4 G4 load=43`, `C4+E4+G4:4 -:1` gets 0 plays, and the same cylinder begun a beat earlier, `-:1 C4+E4+G4:4`, gets 20. The report only says `It stops after 0.2 s`. Should it say when a chord has stopped the box?
+4. **Once it's cut out, the template doesn't show which way up it goes.** Every label is outside the outline, as the ticket asked, and nothing marks 0° or the direction of turning. Wrapped upside down, it gives the tune backward and on the wrong teeth. Should there be a mark inside?
+
+### What was tried, and held
+- 6,000 random boxes, half of them with extreme tempos, lifts, rings and loads, played again from pins.csv by a separate model with the same laws and a floating-point tone. The plays and times in each report agreed. Every sample was within 12 steps of 16 bits, or within 70 dB of a pluck in a very faint sound.
+- README.md's promise that equal duplicates take as many notes as any choice could, against a full search of 1,117 tunes, with and without sizes and divisions. The one miss was the first review's bug.
+- Both pictures, drawn by a rough renderer with DejaVu's letters, for two boxes. They read well, though pins.svg cuts off a title of more than about 75 letters on a short tune.
+- About 1,500 runs in which system calls failed with a disk error, a full disk or access denied, or no thread could start. No output was cut short, and no run succeeded with a wrong file. That stood in for files that the user may not write, which weren't tried for real.
+- Outputs that are hard links, pipes, dangling links or loops, or have private modes. Also an output as standard input or output, and a folder that's deleted during a run.
+- Up to 256 cores, few open files, a title with every Unicode character, more slips in a tune, and boxes that crawl for over an hour.
+
 ## 2027-01-07, at 397de2d
 One bug, which is small and which the report doesn't hide.
 
