@@ -73,6 +73,12 @@ test "a hole that crosses the seam shows at both ends, and one that only touches
     == [(0, 3), (157.08, 3), (1.309, 9), (155.771, 6), (156.426, 12), (-0.654, 12)]
 }
 
+test "an arrow shows which way up it goes, and a line explains it" {
+  (picture, _) = outputs(tune.parse("C4 E4"), "C4 E4", wide_holes)
+  expect elements(picture, "polygon").size == 1
+  expect elements(picture, "text").count(line => line.contains("arrow")) == 1
+}
+
 fn any_sizes() -> Sizes {
   hole = Millimeters.units(50 + Sim.below(sim.one_of([1, 1000, 9951])))
   spare = Millimeters.units(Sim.below(sim.one_of([1, 2000, 39_000])))
