@@ -120,6 +120,48 @@ test "the template shows exactly the table's holes, each with a cross" (_seed: u
   }
 }
 
+// Returns the arrow's corners, as distances from the outline's lower left corner.
+fn arrow_in(picture: Str) -> List<(Length, Length)> {
+  (outline, arrows) = (outline_of(picture), elements(picture, "polygon"))
+  expect arrows.size == 1
+  attribute(arrows[0], "points").words().map(point => {
+    (x, some(y)) = point.cut(',') else panic("{point} isn't a point")
+    (length(x) - outline.left, outline.bottom - length(y))
+  })
+}
+
+fn expect_way_up(song: Tune, given: Sizes) {
+  (picture, _) = outputs(song, "C4 C#4 C4 E4", given)
+  corners = arrow_in(picture).sorted()
+  (tail, tip) = (corners[0], corners[corners.size - 1])
+  expect 0 < tail.0 <= 0.5 and tip.0 < length("{given.circumference()}")
+
+  // It's clear of the bottom edge, and of the ink of any hole that tooth 1 could have.
+  reach = length("{given.hole}") + number(elements(picture, "g")[0], "stroke-width")
+  for (_, y) in corners {
+    expect y > 0 and y * 2 + reach < length("{given.spacing}") * 2
+  }
+
+  // It's long and thin, with a blunt tail, and a head that narrows to one tip.
+  barb = corners.max_by(((_, y)) => y) else panic("it has corners")
+  expect corners[1].0 == tail.0 and corners[corners.size - 2].0 < tip.0
+  expect barb.0 - tail.0 > tip.0 - barb.0 and tip.0 - tail.0 > (barb.1 - tip.1) * 6
+  for (x, y) in corners { expect corners.has((x, tip.1 * 2 - y)) }
+
+  // It's only tiny if the spacing is.
+  expect (barb.1 - tip.1) * 12 >= min(length("{given.spacing}"), 6)
+}
+
+test "what's cut out shows its way up, at any sizes" (_seed: u64) {
+  expect_way_up(any_tune(), any_sizes())
+}
+
+test "the arrow fits beside the tightest holes, and around the thinnest cylinder" {
+  (diameter, spacing, hole) =
+    each<(sizes.Diameter, sizes.Spacing, sizes.Hole)>((5, 0.1, 0.097), (50, 10.003, 10), (5, 50, 1))
+  expect_way_up(tune.parse("C4"), Sizes { diameter, spacing, hole, wall: 0.001, error: 0.001 })
+}
+
 // These are DejaVu Sans Mono's measures, which is among the largest, with wide glyphs beyond ASCII.
 fn ink_of(element: Str) -> Area {
   (x, y, font) = (number(element, "x"), number(element, "y"), number(element, "font-size"))
