@@ -14,7 +14,7 @@
 8. Every note or tooth that I write before a comment is read, or the file is refused.
 9. The report says that the turn is longer than the tune exactly when it is, and by how much.
 10. Wherever each hole lands within the error, any two have the wall between them, and every tooth has its lift and recovery.
-11. The template shows exactly the table's holes.
+11. The template shows exactly the table's holes, and which way up it goes even once it's cut out.
 12. At the reported smallest diameter, or any larger, size costs me no note.
 13. With divisions, every pin is exactly on one, and what I hear is the cylinder that the table tells me to drill.
 14. Without `--divisions`, every file is as it was before there were divisions.

@@ -89,6 +89,8 @@ pins.csv gains two last columns, in millimeters with halves rounded up. `around`
 
 Print template.svg at 100%, check its 50 mm bar, and cut along the outline. `around` runs right and `along` runs up. Each pin is a circle as wide as its hole, with a cross on its center, and one that crosses the seam shows at both ends. Each tooth's number and pitch are level with its row, and take turns in several columns if the teeth are under 2.5 mm apart.
 
+A solid arrow lies between the bottom edge and tooth 1's holes. It starts near 0°, and points the way that `around` grows. Wrap the template printed side out, with the arrow's edge at tooth 1's end of the cylinder, so that its two ends meet at 0°. As the cylinder turns, the arrow's tail has to pass the comb before its head. If your box turns the other way, list the comb's teeth from the other end, and run it again. A very fine spacing makes the arrow tiny, so find it before you cut, and mark that corner if you need to.
+
 ## A dividing head
 Give `--divisions`, from 2 to 100,000, with or without sizes:
 
@@ -158,7 +160,7 @@ With divisions, all of that holds for the pins as moved, and a run without sizes
 - Reading the sizes, and that the circumference is the nearest 0.001 mm, which is tried for every diameter. With sizes, the choice among duplicate teeth agrees with a plain version. Printing the report's two lines, and the table's `around` and `along`.
 - Reading `--divisions`, and printing the report's line on them. That the files all come from the same pins: the sound, the plays and the dots are those of a tune that's written out from the table. The choice among duplicate teeth agrees with a plain version.
 - Without `--divisions`, the files of two boxes have the checksums that they had before.
-- The template has exactly the table's holes, which is read back from both. Its labels don't overlap and aren't cut off, in a monospace font no larger than DejaVu Sans Mono. A stale template is removed.
+- The template has exactly the table's holes, which is read back from both. Its labels don't overlap and aren't cut off, in a monospace font no larger than DejaVu Sans Mono. Its arrow points the right way, and is inside the outline and clear of the holes. A stale template is removed.
 - Duplicate teeth with the same recovery take as many notes as any choice could, if their pitch has one silence as long as the recovery plus the lift. With sizes, the silence has to be as long as a hole's room. Otherwise, or if their recoveries differ, another choice might place more.
 - The spring, the air brake and the drag of chords agree with a floating-point model.
 - Each tooth sounds at its own pitch for its own ring time, fades by 60 dB in the lift once it's damped, and is heard to its end. The sound is exactly that of a plain version, which steps every audible tooth in every millisecond. It agrees with a floating-point model that drops nothing, to within 70 dB of a pluck.

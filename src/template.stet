@@ -19,6 +19,12 @@ const margin: Length = 6
 const bar_length: Length = 50
 const tick_length: Length = 1.5
 const clearance: Length = 0.5  // around a tick
+const outline_stroke: Length = 0.1
+
+// The arrow is this large, unless the first tooth's holes leave it less room.
+const arrow_length: Length = 10
+const arrow_barb: Length = 1.5   // from its middle line
+const arrow_start: Length = 0.2  // from 0°
 
 const title_font: Length = 4
 const caption_font: Length = 2.8
@@ -61,6 +67,7 @@ fn Layout.new(teeth: Comb, given: Sizes, top: Length) -> Layout {
 }
 
 fn Layout.y(self, along: Millimeters) -> Length { @top + @height - on_page(along) }
+fn Layout.hole_stroke(self) -> Length { min(@hole.div(10, :up), 0.08) }
 
 // Passes the template to `write` a piece at a time, since a long tune's is too large to keep.
 pub fn write_svg<E>(song: Tune, pinned: Cylinder, face: Surface, write: fn(Str) fails E) {
@@ -75,13 +82,13 @@ pub fn write_svg<E>(song: Tune, pinned: Cylinder, face: Surface, write: fn(Str) 
     <rect width="{width}" height="{height}" fill="white"/>
     {above.parts}
     {labels(layout, pinned.comb, face.sizes)}
-    <rect x="{layout.left}" y="{layout.top}" width="{layout.width}" height="{layout.height}" fill="none" stroke="black" stroke-width="0.1"/>
+    <rect x="{layout.left}" y="{layout.top}" width="{layout.width}" height="{layout.height}" fill="none" stroke="black" stroke-width="{outline_stroke}"/>
+    {arrow(layout, face.sizes)}
 
     """
 
   write(background.xml())
-  stroke = min(layout.hole.div(10, :up), 0.08)
-  write("<g fill=\"none\" stroke=\"black\" stroke-width=\"{stroke}\">\n")
+  write("<g fill=\"none\" stroke=\"black\" stroke-width=\"{layout.hole_stroke()}\">\n")
   for pin in pinned.pins { write_hole(layout, face.spot(pin.place, pin.tooth), write) }
 
   write("</g>\n</svg>\n")
@@ -109,6 +116,7 @@ fn heading(title: Str, given: Sizes, teeth: Size) -> Heading {
     "Diameter {given.diameter} mm, spacing {given.spacing} mm",
     "Hole {given.hole} mm, wall {given.wall} mm, error {given.error} mm",
     "{given.circumference()} mm around and {given.length(teeth)} mm long",
+    "The arrow below tooth 1 points from 0° the way that around grows",
     "At true size, this bar is 50 mm long:",
   ] {
     lines.add_line(caption, caption_font)
@@ -138,6 +146,20 @@ fn labels(layout: Layout, teeth: Comb, given: Sizes) -> List<Html> {
   }
 
   parts
+}
+
+// Once the template is cut out, only this shows which way up it goes. It's solid, unlike a hole,
+// and takes the middle of the strip between the outline's ink and that of the first tooth's holes.
+fn arrow(layout: Layout, given: Sizes) -> Html {
+  high = on_page(given.along(0)) - (layout.hole + layout.hole_stroke()).div(2, :up)
+  low = min(outline_stroke.div(2, :up), high.div(3, :down))
+  barb = min((high - low).div(3, :down), arrow_barb)
+  (tail, y) = (layout.left + arrow_start, layout.top + layout.height - (low + high).div(2, :down))
+  tip = tail + min(barb * 16, arrow_length)
+  (neck, shaft) = (tip - barb * 3, barb.div(4, :up))
+  upper = "{tail},{y - shaft} {neck},{y - shaft} {neck},{y - barb}"
+  lower = "{neck},{y + barb} {neck},{y + shaft} {tail},{y + shaft}"
+  "<polygon points=\"{upper} {tip},{y} {lower}\"/>"
 }
 
 // A hole that crosses the seam is drawn again, a turn away.
