@@ -434,6 +434,50 @@ test "a missing or wrong size is named, and nothing is written" with scenarios {
   })
 }
 
+test "a hole that's wider than a fifth of the diameter is refused" with scenarios {
+  with_tool(() => {
+    write_file("tune", "C4:1 C4:4\n")
+    write_file("comb", "C4\n")
+    (diameter, widest) = each(("5", "1.000"), ("14.999", "2.999"))
+    expect run_command("tune comb -o box --spring 5 --diameter {diameter} --spacing 4 --hole 3")
+      == failure(2, "--hole must be at most {widest}, which is a fifth of the diameter")
+    expect not exists("box")
+  })
+}
+
+test "a hole may be exactly a fifth of the diameter" with scenarios {
+  expected = """
+    Notes: 2
+    Pins: 2
+    Unplaceable: 0
+    Cylinder: 47.124 mm around and 8.000 mm long
+    Smallest diameter that fits every pin: 15.0 mm
+    Plays per winding: 1
+      The first takes 2.7 s, at 94% of the written tempo.
+      It stops after 6.2 s, 96% of the way through turn 2.
+
+    """
+  options = "--spring 5 --diameter 15 --spacing 4 --hole 3"
+  expect_report_with("C4:1 C4:4\n", "C4\n", options, expected)
+}
+
+test "the smallest diameter is a step that allows the hole" with scenarios {
+  expected = """
+    Notes: 2
+    Pins: 2
+    Unplaceable: 0
+    Cylinder: 78.540 mm around and 6.000 mm long
+    Smallest diameter that fits every pin: 5.1 mm
+    Plays per winding: 2
+      The first takes 2.1 s, at 95% of the written tempo.
+      The last takes 2.3 s, at 89% of the written tempo.
+      It stops after 6.2 s, 45% of the way through turn 3.
+
+    """
+  options = "--spring 5 --diameter 25 --spacing 2 --hole 1.01"
+  expect_report_with("C4:2 E4:2\n", "C4 E4\n", options, expected)
+}
+
 test "sizes at their limits are accepted" with scenarios {
   with_tool(() => {
     options = each(
