@@ -64,10 +64,11 @@ test "exactly enough room is enough, at any tempo and across the seam" {
     == tune.parse(song).notes.size + 1
 }
 
+// The lift and recovery take nine tenths of the turn, which leaves 1.570 mm for twice the error.
 test "a lone pin needs room from itself" {
-  given = Sizes { diameter: 5, spacing: 50, hole: 10, wall: 5.668, error: 0.02 }
-  expect fitted("C5", "C5", given).pins.size == 1
-  expect fitted("C5", "C5", Sizes { ..given, wall: 5.669 }).pins.is_empty()
+  given = Sizes { diameter: 5, spacing: 50, hole: 1, wall: 10, error: 0.785 }
+  expect fitted("C5", "C5 recovery=370", given).pins.size == 1
+  expect fitted("C5", "C5 recovery=370", Sizes { ..given, error: 0.786 }).pins.is_empty()
 }
 
 test "a note keeps the reason that it has without sizes, or takes the room that another left" {
@@ -87,8 +88,9 @@ test "a note keeps the reason that it has without sizes, or takes the room that 
 // The silences are equal, but for rounding, which starts the sharing from the second note.
 test "a tie between silences goes as it does without sizes" {
   notes = "tempo 90\n- C5:2 C5"
-  expect fitted(notes, "C5 C5", sized(5, 8)).pins == fitted(notes, "C5 C5", sized(50, 8)).pins
-  expect fitted(notes, "C5", sized(5, 8)).pins.map(each_pin => each_pin.note) == [1]
+  tight = Sizes { ..sized(5, 1), wall: 7.1 }
+  expect fitted(notes, "C5 C5", tight).pins == fitted(notes, "C5 C5", sized(50, 8)).pins
+  expect fitted(notes, "C5", tight).pins.map(each_pin => each_pin.note) == [1]
 }
 
 // Returns a crowded tune, its pins without sizes, and sizes that may or may not fit them.
@@ -110,10 +112,12 @@ fn any_box(divisions: Divisions?) -> (Tune, Cylinder, Sizes) {
     comb.Tooth { pitch: 60 + Sim.below(2), recovery: 1 + Sim.below(sim.one_of([5, 500])) }
   })
 
+  hole = 50 + Sim.below(sim.one_of([1000, 9951]))
+  least = max(5000, 5 * hole)
   given = Sizes {
-    diameter: Millimeters.units(5000 + Sim.below(sim.one_of([1000, 50_000, 995_001]))),
+    diameter: Millimeters.units(least + Sim.below(sim.one_of([1000, 50_000, 1_000_001 - least]))),
     spacing: 50,
-    hole: Millimeters.units(50 + Sim.below(sim.one_of([1000, 9951]))),
+    hole: Millimeters.units(hole),
     wall: Millimeters.units(1 + Sim.below(sim.one_of([200, 10_000]))),
     error: Millimeters.units(1 + Sim.below(sim.one_of([30, 1000]))),
   }
@@ -212,8 +216,11 @@ test "the pins are as they are without sizes from the smallest diameter up, and 
   })
 
   least = smallest?.units else 1_000_100
-  expect least % 100 == 0
-  for micrometers in [5000, least - 100, least, least + 1, least + Sim.below(9999), 1_000_000] {
+  thinnest = max(5000, 5 * given.hole.units)
+  expect least % 100 == 0 and least >= thinnest
+  steps = [thinnest.round_up(100), least - 100, least]
+  for micrometers in steps[..] + [least + 1, least + Sim.below(9999), 1_000_000] {
+    if micrometers < thinnest { continue }
     diameter = Diameter.of(Millimeters.units(micrometers)) else continue
     tried = Sizes { ..given, diameter }
     is_large_enough = micrometers >= least
@@ -232,7 +239,8 @@ test "the smallest diameter may be the first or the last that's allowed" {
 
   tight = tune.parse("C5:1 C5:14275/4")
   expect smallest_diameter(pin(tight, comb.parse("C5"), 80), sized(50, 0.74)) == 1000
-  expect smallest_diameter(pin(song, comb.parse("D5"), 80), sized(50, 10)) == 5
+  expect smallest_diameter(pin(song, comb.parse("D5"), 80), sized(50, 1)) == 5
+  expect smallest_diameter(pin(song, comb.parse("D5"), 80), sized(50, 10)) == 50
 }
 
 fn divided(notes: Str, teeth: Str, divisions: Divisions) -> Cylinder {

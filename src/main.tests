@@ -478,6 +478,27 @@ test "the smallest diameter is a step that allows the hole" with scenarios {
   expect_report_with("C4:2 E4:2\n", "C4 E4\n", options, expected)
 }
 
+test "the smallest diameter is accepted, and a step less is refused or costs a note" (_seed: u64)
+    with scenarios {
+  with_tool(() => {
+    write_file("tune", "C5 C5:{1 + Sim.below(sim.one_of([4, 60]))}")
+    write_file("comb", "C5 ring=10")
+    hole = sizes.Millimeters.units(50 + Sim.below(sim.one_of([2000, 9951])))
+    command = "tune comb -o box --spring 1 --spacing 50 --hole {hole} --diameter"
+    line = run_command("{command} 1000").stdout.cut_text("every pin: ").1 else panic("it's there")
+    least = sizes.Millimeters.read(line.cut(' ').0) else panic("one fits")
+    expect least >= hole * 5 and run_command("{command} {least}").stdout.contains("Pins: 2\n")
+
+    less = least - 0.1
+    below = run_command("{command} {less}")
+    if less < 5 or less < hole * 5 {
+      expect below.exit_code == 2
+    } else {
+      expect below.stdout.contains("too small for its hole")
+    }
+  })
+}
+
 test "sizes at their limits are accepted" with scenarios {
   with_tool(() => {
     options = each(
@@ -685,7 +706,8 @@ test "the picture, the sound and the plays are those of the pins that fit" with 
     write_file("comb", "C5 ring=300 load=60")
     write_file("tune", "C5:1/2 C5:7/2")
     write_file("fewer", "C5:4")
-    sized = run_command("tune comb -o box --spring 4 --diameter 5 --spacing 3 --hole 2").stdout
+    small = "--diameter 5 --spacing 3 --hole 1 --wall 1.1"
+    sized = run_command("tune comb -o box --spring 4 {small}").stdout
     plain = run_command("fewer comb -o plain --spring 4").stdout
     expect sized.contains("  C5 on beat 1 1/2 (line 1): the cylinder is too small for its hole\n")
     expect sized.cut_text("Plays").1 == plain.cut_text("Plays").1
@@ -810,7 +832,7 @@ test "a note that the cylinder is too small for doesn't count as moved" with sce
   with_tool(() => {
     write_file("tune", "C5:1/2 C5:7/2")
     write_file("comb", "C5 ring=10")
-    command = "tune comb -o box --spring 1 --divisions 4 --spacing 9 --hole 4 --diameter"
+    command = "tune comb -o box --spring 1 --divisions 4 --spacing 9 --hole 1 --wall 3.1 --diameter"
     expect run_command("{command} 5.3").stdout
       .contains(" 5.3 mm\nDivisions: 4, and no pin moves more than 250 ms")
     expect run_command("{command} 5.2").stdout

@@ -17,7 +17,11 @@ pub data Sizes {
   hole: Hole,        // the drill's diameter
   wall: Wall,        // the least metal between holes
   error: Error,      // how far a hole may land from its exact place
-} where spacing >= least_spacing(hole, wall, error)
+} where spacing >= least_spacing(hole, wall, error) and allows_hole(diameter, hole)
+
+// A wide drill's mouth takes more of the curve than it does of the unrolled surface, where the wall
+// is measured. Within a fifth of the diameter, that's under 0.7% more.
+pub fn allows_hole(diameter: Diameter, hole: Hole) -> Bool { hole.units * 5 <= diameter.units }
 
 // How far apart two holes have to be, if each may land toward the other.
 pub fn least_spacing(hole: Hole, wall: Wall, error: Error) -> Millimeters {

@@ -82,7 +82,8 @@ test "an arrow shows which way up it goes, and a line explains it" {
 fn any_sizes() -> Sizes {
   hole = Millimeters.units(50 + Sim.below(sim.one_of([1, 1000, 9951])))
   spare = Millimeters.units(Sim.below(sim.one_of([1, 2000, 39_000])))
-  diameter = Millimeters.units(5000 + Sim.below(sim.one_of([1, 50_000, 995_001])))
+  least = max(5000, 5 * hole.units)
+  diameter = Millimeters.units(least + Sim.below(sim.one_of([1, 50_000, 1_000_001 - least])))
   Sizes { diameter, spacing: hole + 0.05 + spare, hole, wall: 0.01, error: 0.02 }
 }
 
