@@ -13,9 +13,9 @@
 7. My tune and comb files are never overwritten.
 8. Every note or tooth that I write before a comment is read, or the file is refused.
 9. The report says that the turn is longer than the tune exactly when it is, and by how much.
-10. Wherever each hole lands within the error, any two have the wall between them, and every tooth has its lift and recovery.
+10. Wherever each hole lands within the error, any two have the wall between them on the unrolled surface, and every tooth has its lift and recovery.
 11. The template shows exactly the table's holes, and which way up it goes even once it's cut out.
-12. At the reported smallest diameter, or any larger, size costs me no note.
+12. The reported smallest diameter is accepted with my other sizes. At that or any larger, size costs me no note.
 13. With divisions, every pin is exactly on one, and what I hear is the cylinder that the table tells me to drill.
 14. Without `--divisions`, every file is as it was before there were divisions.
 
@@ -25,7 +25,7 @@
 - Recovery runs from the pluck until the next pin first touches the tooth, at the written tempo. It holds for the angles as they're printed. Only a run with sizes allows for the drill's own error.
 - A pin's angle is where it first touches its tooth, to the nearest 0.0001°. If that rounding would cut into a tooth's recovery, the whole table has as many more decimal places as it takes. The tune's first beat is at 0°.
 - With sizes, distances on the surface are exact fractions of the rounded circumference. `around` is rounded from the exact place, and not from the printed angle, so a pin at the very end of the turn can have the whole circumference.
-- The wall is measured on the surface. Holes that are drilled toward the axis come closer below it.
+- If the hole is too wide for the diameter and for the spacing, one message names both options.
 - A note that's unplaceable without sizes can get a pin with them, in the room that a lost note leaves.
 - With divisions, each note's pin goes on the nearest one that leaves room for its lift before the turn ends, or the later of two. A late note never goes round to division 0. The turn takes the same time.
 - With divisions, the rules on recovery, sharing and room are about the pins as moved, in exact fractions, so exactly enough is enough. A note that's unplaceable without divisions can get a pin with them.

@@ -76,14 +76,16 @@ Give the sizes, in millimeters with up to three decimals, and the pins are fitte
 | `--wall` | The least metal between holes | 0.001 to 10 | 0.1 |
 | `--error` | How far a hole may land from its exact place, including the table's rounding | 0.001 to 1 | 0.02 |
 
-Giving any of them requires the first three, and the spacing must be at least hole + wall + twice the error. The circumference is π times the diameter, to the nearest 0.001 mm. The length is the spacing times one more than the number of teeth.
+Giving any of them requires the first three, the hole may be at most a fifth of the diameter, and the spacing must be at least hole + wall + twice the error. The circumference is π times the diameter, to the nearest 0.001 mm. The length is the spacing times one more than the number of teeth.
 
 Take the distance around the surface between two pins of one tooth, either way, or from a lone pin round to itself. Less twice the error, it must be at least hole + wall, and at least the surface that passes in that tooth's lift and recovery. Exactly enough is enough. The turn takes the same time, and the picture, sound and plays follow the pins that were placed. A note that would have had a pin without sizes is listed with `the cylinder is too small for its hole`, as eight are here. After them, the report says:
 
     Cylinder: 78.540 mm around and 60.000 mm long
     Smallest diameter that fits every pin: 34.0 mm
 
-That's the least diameter, in steps of 0.1, at which the other sizes give exactly the pins that a run without sizes gives. If there's none, the line ends `over 1000 mm`.
+That's the least diameter, in steps of 0.1, that allows the hole and gives exactly the pins that a run without sizes gives. If there's none, the line ends `over 1000 mm`.
+
+The wall is measured on the unrolled surface, so the real one is thinner. On the curve, a hole's mouth is up to 0.7% wider than its drill, which is 0.068 mm for a 10 mm drill in a 50 mm cylinder. Holes that are drilled toward the axis also come closer as they go deeper, and can meet. Allow for both in `--wall`.
 
 pins.csv gains two last columns, in millimeters with halves rounded up. `around` is measured from 0°, and `along` is the tooth's number times the spacing.
 
@@ -142,8 +144,8 @@ Each tooth's tone is worked out in floating point, so two things that these rely
 
 With sizes, and for the circumference that's reported:
 - Every note is still exactly one pin or is listed once, and is only listed if no tooth of its pitch has room for its hole. The cylinder is blamed for just those that have a pin without sizes, and the others keep their reasons.
-- Wherever each hole lands within the error, every tooth has its lift and recovery, and any two holes have the wall between them on the unrolled surface. Nothing is proved about the metal below it, where holes that are drilled toward the axis come closer and can meet.
-- At the smallest diameter that's found, or any larger, the pins are exactly those of a run without sizes. At every smaller step of 0.1 they aren't.
+- Wherever each hole lands within the error, every tooth has its lift and recovery, and any two holes have the wall between them on the unrolled surface. Nothing is proved about the wall on the curve, or below it.
+- At the smallest diameter that's found, or any larger, the hole is within a fifth of the diameter, and the pins are exactly those of a run without sizes. At every smaller step of 0.1, the hole is too wide or the pins differ.
 - A hole's `around` is worked out to the nearest 0.001 mm, with halves rounded up, and its `along` is exact.
 
 With divisions, all of that holds for the pins as moved, and a run without sizes means one with the same divisions. Also:
@@ -157,7 +159,7 @@ With divisions, all of that holds for the pins as moved, and a run without sizes
 - Reading the tune and the comb, where every note or tooth before a comment is read or the file is refused. That the notes are in order is checked on every run.
 - Writing pins.svg, and report.txt with its list of unplaceable notes. Also putting the line about a longer turn in the report, passing the count of plays to it, and timing the first and last play.
 - The pitch, beat and line in pins.csv, and handing its rows to the file.
-- Reading the sizes, and that the circumference is the nearest 0.001 mm, which is tried for every diameter. With sizes, the choice among duplicate teeth agrees with a plain version. Printing the report's two lines, and the table's `around` and `along`.
+- Reading the sizes, refusing a hole that's too wide, and accepting the smallest diameter as it's printed. Also that the circumference is the nearest 0.001 mm, which is tried for every diameter. With sizes, the choice among duplicate teeth agrees with a plain version. Printing the report's two lines, and the table's `around` and `along`.
 - Reading `--divisions`, and printing the report's line on them. That the files all come from the same pins: the sound, the plays and the dots are those of a tune that's written out from the table. The choice among duplicate teeth agrees with a plain version.
 - Without `--divisions`, the files of two boxes have the checksums that they had before.
 - The template has exactly the table's holes, which is read back from both. Its labels don't overlap and aren't cut off, in a monospace font no larger than DejaVu Sans Mono. Its arrow points the right way, and is inside the outline and clear of the holes. A stale template is removed.

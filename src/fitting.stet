@@ -177,10 +177,11 @@ pub fn fit(song: Tune, take unsized: Cylinder, given: Sizes) -> Cylinder {
 }
 
 pub spec fn fits_at(barrel: Cylinder, given: Sizes, diameter: Diameter) -> Bool {
-  has_room(barrel, barrel.surface(Sizes { ..given, diameter }))
+  sizes.allows_hole(diameter, given.hole)
+    and has_room(barrel, barrel.surface(Sizes { ..given, diameter }))
 }
 
-// Returns the least diameter, in steps of 0.1, at which the other sizes leave these pins as they
+// Returns the least diameter, in steps of 0.1, that allows the hole and leaves these pins as they
 // are.
 pub fn smallest_diameter(unsized: Cylinder, given: Sizes) -> Diameter? {
   claim if result is some(least) { least.units % 100 == 0 }
@@ -193,7 +194,7 @@ pub fn smallest_diameter(unsized: Cylinder, given: Sizes) -> Diameter? {
   }
 
   // A larger cylinder never has less room, so the steps can be halved. `high` starts past the last.
-  var low = 50, high = 10_001
+  var low = max(50, (5 * given.hole.units).ceil_div(100)), high = 10_001
   while low < high {
     invariant every diameter: Diameter {
       if diameter.units >= 100 * high { fits_at(unsized, given, diameter) }

@@ -68,12 +68,19 @@ fn Options.given_sizes(self) -> Sizes? {
     else fail Failure { exit_code: 2, message: "the sizes also need {missing.join(" and ")}" }
 
   (wall, error) = (@wall else sizes.usual_wall, @error else sizes.usual_error)
-  least = sizes.least_spacing(hole, wall, error)
-  if spacing < least {
-    message = "--spacing must be at least {least}, which is the hole, the wall and twice the error"
-    fail Failure { exit_code: 2, message }
+  (least, widest) = (sizes.least_spacing(hole, wall, error), sizes.widest_hole(diameter))
+  var wrong = List<Text>()
+  if hole > widest {
+    wrong.push("--hole must be at most {widest}, which is a fifth of the diameter")
   }
 
+  if spacing < least {
+    wrong.push(
+      "--spacing must be at least {least}, which is the hole, the wall and twice the error"
+    )
+  }
+
+  if not wrong.is_empty() { fail Failure { exit_code: 2, message: wrong.join(", and ") } }
   Sizes { diameter, spacing, hole, wall, error }
 }
 

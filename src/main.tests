@@ -414,6 +414,8 @@ test "a missing or wrong size is named, and nothing is written" with scenarios {
       ("--error 0.02", "--diameter and --spacing and --hole"),
       ("--diameter 50 --spacing 0.939 --hole 0.8", "--spacing"),
       ("--diameter 50 --spacing 2 --hole 1 --wall 0.5 --error 0.251", "--spacing"),
+      ("--diameter 5 --spacing 4 --hole 10", "--hole"),
+      ("--diameter 5 --spacing 4 --hole 10", "--spacing"),
       ("--diameter 4.999 --spacing 2 --hole 1", "--diameter"),
       ("--diameter 1000.001 --spacing 2 --hole 1", "--diameter"),
       ("--diameter 50.0001 --spacing 2 --hole 1", "--diameter"),

@@ -36,12 +36,15 @@ pub spec fn is_within_error(face: Surface, placed: Pin, landed: Landing) -> Bool
   -error * face.turn.length <= around <= error * face.turn.length and -error <= along <= error
 }
 
-// At the smallest diameter or any larger, size costs no note. At any smaller step, the pins differ.
+// At the smallest diameter or any larger, size costs no note. At any smaller step, the pins differ
+// or the hole is refused.
 pub proof fn smallest_is_right(song: Tune, unsized: Cylinder, given: Sizes, tried: Diameter) {
   require is_unsized(song, unsized)
 
   claim if smallest_diameter(unsized, given) returns smallest {
-    if fit(song, unsized, Sizes { ..given, diameter: tried }) returns fitted {
+    if not sizes.allows_hole(tried, given.hole) {
+      smallest is none or (smallest is some(least) and tried < least)
+    } else if fit(song, unsized, Sizes { ..given, diameter: tried }) returns fitted {
       if smallest is some(least) and tried >= least {
         fitted == unsized
       } else {
@@ -55,9 +58,9 @@ pub proof fn smallest_is_right(song: Tune, unsized: Cylinder, given: Sizes, trie
 proof fn room_grows(barrel: Cylinder, given: Sizes, small: Diameter, large: Diameter) {
   claim if small <= large and fits_at(barrel, given, small) { fits_at(barrel, given, large) }
 
-  spec narrow = barrel.surface(Sizes { ..given, diameter: small })
-  spec wide = barrel.surface(Sizes { ..given, diameter: large })
-  if small <= large {
+  if small <= large and sizes.allows_hole(small, given.hole) {
+    spec narrow = barrel.surface(Sizes { ..given, diameter: small })
+    spec wide = barrel.surface(Sizes { ..given, diameter: large })
     prove every apart: Int {
       every tooth in barrel.comb {
         if narrow.is_enough(apart, tooth) { wide.is_enough(apart, tooth) }

@@ -23,6 +23,12 @@ pub data Sizes {
 // is measured. Within a fifth of the diameter, that's under 0.7% more.
 pub fn allows_hole(diameter: Diameter, hole: Hole) -> Bool { hole.units * 5 <= diameter.units }
 
+pub fn widest_hole(diameter: Diameter) -> Millimeters {
+  claim every hole: Hole { (hole <= result) == allows_hole(diameter, hole) }
+
+  diameter.div(5, :down)
+}
+
 // How far apart two holes have to be, if each may land toward the other.
 pub fn least_spacing(hole: Hole, wall: Wall, error: Error) -> Millimeters {
   hole + wall + error * 2
