@@ -686,15 +686,106 @@ test "a run with sizes and one without leave the template of whichever came last
   })
 }
 
+// Returns every name in the folder, hidden or not, with the contents that it leads to.
+fn files_in(folder: Path) -> List<(Text, List<u8>?)> {
+  names = scenarios.main_host().run_function(() => io.list_names(folder) catch e { panic("{e}") })
+  names.map(name => (name, contents_of(folder, name)))
+}
+
+fn set_mode(folder: Path, mode: Int) {
+  scenarios.main_host().run_function(() => {
+    file_details.chmod(folder, mode) catch e { panic("{e}") }
+  })
+}
+
+const every_output = ["pins.csv", "pins.svg", "report.txt", "sound.wav", "template.svg"]
+
+// Runs the command, and just before this file operation of its, moves box to kept and fills a new
+// box. Returns its exit code, or none if it had ended by then.
+fn run_while_moving(command: Str, operation: Int) -> Int? {
+  (result, moved) = sim.pause_at_file_operation(
+    operation,
+    1m,
+    () => run_command(command),
+    _ => {
+      scenarios.main_host().run_function(() => io.rename("box", "kept") catch e { panic("{e}") })
+      for name in every_output { write_file("box/{name}", "new") }
+    },
+  )
+
+  if moved is none { none } else { result.exit_code }
+}
+
+fn remove_both_folders() {
+  scenarios.main_host().run_function(() => {
+    for folder in ["box", "kept"] {
+      io.remove_tree("./{folder}") catch e { panic("{e}") }
+    }
+  })
+}
+
+type FolderKind = ordinary | without_locks | with_links | write_only
+
+test "whenever its folder is moved, a run keeps to one folder, and fills it or fails"
+    with scenarios {
+  set_time_limit(120s)
+  (kind, options) = (each(FolderKind.all), each("--spring 1", "--spring 1 {some_sizes}"))
+  with_tool(() => {
+    write_file("comb", "C5 ring=10")
+    expect run_command("tune comb -o plain {options}").exit_code == 0
+    whole = files_in("plain")
+    scenarios.main_host().edit_disk(disk => { disk.has_flock = kind != :without_locks })
+    for operation in 1..10_000 {
+      for name in every_output {
+        write_file(if kind == :with_links { "box/real.{name}" } else { "box/{name}" }, "old")
+        if kind == :with_links { link("real.{name}", "box/{name}") }
+      }
+
+      before = files_in("box")
+      if kind == :write_only { set_mode("box", 0o300) }
+      exit_code = run_while_moving("tune comb -o box {options}", operation) else {
+        expect operation > 50
+        return
+      }
+
+      set_mode("kept", 0o700)
+      (kept, box) = (files_in("kept"), files_in("box"))
+      if box.map(((_, contents)) => contents?.utf8()) != List.filled(5, some("new")) {
+        // It hadn't begun, so it was the new box's run.
+        expect exit_code == 0 and kept == before and box == whole
+      } else if exit_code == 0 {
+        expect kept.filter(((name, _)) => not name.starts_with("real.")) == whole
+      } else {
+        expect exit_code == 3 and (kept == before or kind is :with_links | :write_only)
+      }
+
+      remove_both_folders()
+    }
+
+    panic("it never ended")
+  })
+}
+
+test "an input isn't overwritten by being moved with the folder" with scenarios {
+  with_tool(() => {
+    for operation in 1..10_000 {
+      write_file("box/pins.csv", "C5")
+      _ = run_while_moving("box/pins.csv comb -o box --spring 1", operation) else return
+      expect read_file("kept/pins.csv") == "C5"
+      remove_both_folders()
+    }
+
+    panic("it never ended")
+  })
+}
+
 test "a folder that can't be locked is still written" with scenarios {
   with_tool(() => {
     write_file("box/report.txt", "old")
     write_file("box/template.svg", "old")
     match each("no locks", "write only") {
       "no locks" => scenarios.main_host().edit_disk(disk => { disk.has_flock = false })
-      else => scenarios.main_host().run_function(() => {
-        file_details.chmod("box", 0o300) catch e { panic("{e}") }
-      })
+      else => set_mode("box", 0o300)
     }
 
     result = run_command("tune comb -o box --spring 1")
