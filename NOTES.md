@@ -17,7 +17,8 @@
 11. The template shows exactly the table's holes, and which way up it goes even once it's cut out.
 12. The reported smallest diameter is accepted with my other sizes. At that or any larger, size costs me no note.
 13. With divisions, every pin is exactly on one, and what I hear is the cylinder that the table tells me to drill.
-14. Without `--divisions`, every file is as it was before there were divisions.
+14. A run that exits with 0 has put all its files in one folder, even if that's moved while it runs.
+15. Without `--divisions`, every file is as it was before there were divisions.
 
 ## Other rules
 - Each play is one turn, and the gearing is whatever makes a turn take the tune's length at the written tempo, with any time that's added for the last lift. So the spring is given in seconds and not in turns.

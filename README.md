@@ -32,6 +32,8 @@ That takes about 20 ms, and prints:
 
 It exits with 0 even if some notes are unplaceable, with 1 for a mistake in the tune or the comb, with 2 for a wrong option or an unreadable file, and with 3 if it can't write.
 
+If you move or rename the output folder during a run, the run's files all go with it, and a new folder of the old name is left alone. It exits with 3 instead if the move comes just as it opens the folder or while it waits for another run there, and may do so if an output is a link. Links are followed by the folder's old name, which is checked each time, so a hidden file can show in the new folder for an instant, and moving the folder away and straight back can fool the check. A run that's still reading its tune and comb hasn't chosen its folder yet, and takes whichever has the name by then.
+
 ## A tune
 
     title Scrap
@@ -169,6 +171,7 @@ With divisions, all of that holds for the pins as moved, and a run without sizes
 - Sharing the passages among the cores, taking the highest of their peaks, scaling every sample by it, and putting the bytes in their places in sound.wav. So it's only tested that the whole file never clips, though each sample is checked to fit in 16 bits as it's written.
 - sound.wav is replaced whole or not at all, if the disk fails or the power is cut.
 - Two runs into one folder take turns, and a run doesn't succeed if links have made one output replace another.
+- A run keeps to one folder, which is moved before each of its file operations in turn.
 - The tune and comb files aren't overwritten, which is checked on every run. It's proved that the check comes before any file is written or removed, but not that it knows every output's name.
 
 The spring's curve, the friction and the tone are plausible, but weren't measured from a real box.

@@ -1,7 +1,8 @@
 // musicbox TUNE COMB --out FOLDER
 //
-// Only this module uses files. It exits with 1 for a mistake in the tune or the comb, with 2 for a
-// wrong option or a file that can't be read, and with 3 if its output couldn't be written.
+// Only this module and destination.stet use files. It exits with 1 for a mistake in the tune or the
+// comb, with 2 for a wrong option or a file that can't be read, and with 3 if its output couldn't
+// be written.
 import cli
 import file_changes
 import file_trees
@@ -11,6 +12,7 @@ import tasks
 import ./chart
 import ./comb { Milliseconds }
 import ./cylinder { Cylinder }
+import ./destination { Destination }
 import ./drawing
 import ./drive { Seconds }
 import ./movement { Winding }
@@ -92,48 +94,52 @@ fn read<T: Owned>(file: cli.File, parse: fn(Str) -> T fails Mistake) -> T {
   }
 }
 
-fn refuse_to_overwrite(input: Path, folder: Path) {
+fn refuse_to_overwrite(input: Path, folder: Destination) {
   for name in output_names {
-    output: Path = "{folder}/{name}"
+    output: Path = "{folder.path}/{name}"
     if io.exists(output) and io.is_same_file(input, output) {
       fail Failure { exit_code: 2, message: "writing {name} would overwrite an input" }
     }
   }
+
+  // An input that had moved with the folder would have been missed.
+  folder.check_unmoved()
 }
 
 // Links can make one output replace another. A link may lead nowhere until its target is written,
 // so this has to come last.
-fn check_outputs_differ(folder: Path) {
+fn check_outputs_differ(folder: Destination) {
+  files = output_names.map(name => folder.stat(name))
   for index, name in output_names {
-    for earlier in output_names[..index] {
-      if io.is_same_file("{folder}/{earlier}", "{folder}/{name}") {
-        fail Failure { exit_code: 3, message: "{earlier} and {name} lead to the same file" }
-      }
+    file = files[index] else continue
+    if files[..index].find_where(other => other?.is_same_file(file) == true) is some(earlier) {
+      message = "{output_names[earlier]} and {name} lead to the same file"
+      fail Failure { exit_code: 3, message }
     }
   }
 }
 
 // A run that's killed can leave part of its template, hidden, for the next save of it to remove.
 // A run without sizes makes no such save.
-fn remove_unfinished_templates(folder: Path) {
-  names = io.list_names(folder) catch io.Error { reason: :denied, .. } { return }
+fn remove_unfinished_templates(folder: Destination) {
+  names = folder.opened.list_names() catch io.Error { reason: :denied, .. } { return }
   for name in names {
     if name.starts_with(".template.svg.") and file_trees.is_unfinished(name) {
-      io.remove("{folder}/{name}")
+      folder.opened.remove(name)
     }
   }
 }
 
 // An earlier run's template would show holes that aren't in the new table.
-fn remove_stale_template(folder: Path) {
+fn remove_stale_template(folder: Destination) {
   remove_unfinished_templates(folder)
-  path: Path = "{folder}/template.svg"
-  if not io.exists(path) or io.stat(path)?.kind == :folder { return }
-  io.remove(path)
+  stale = "template.svg"
+  if not folder.opened.exists(stale) or folder.stat(stale)?.kind == :folder { return }
+  folder.opened.remove(stale)
 
   // An output that was a link to it has gone with it.
   for name in usual_outputs {
-    if io.stat("{folder}/{name}") is none {
+    if folder.stat(name) is none {
       fail Failure { exit_code: 3, message: "{name} and template.svg lead to the same file" }
     }
   }
@@ -141,22 +147,14 @@ fn remove_stale_template(folder: Path) {
 
 // Waits for any other run that's writing to the folder, since their files mustn't be mixed. Returns
 // none for a folder that can't be locked, which may still be one that can be written.
-fn take_turn(folder: Path) -> io.Lock? {
-  io.lock("{folder}/") catch io.Error { reason: :unsupported | :denied, .. } { return none }
-}
-
-// Returns the folder, if `name` is free there or is an ordinary file. Anything else, such as a link
-// or a folder that can't be read, is left for an ordinary save to follow or refuse.
-fn open_unless_special(folder: Path, name: Str) -> io.Folder? {
-  opened = io.Folder.open_to_edit(folder) catch _ { return none }
-  found = opened.stat(name) catch _ { return none }
-  if found is some(stat) and stat.kind != :file { none } else { opened }
+fn take_turn(folder: Destination) -> io.Lock? {
+  folder.opened.lock() catch io.Error { reason: :unsupported | :denied, .. } { return none }
 }
 
 // Replaces sound.wav whole and durably, as `io.save` would, but from every core. Once it's all
 // written, `afterward` runs while the disk catches up.
 fn save_sound(
-  folder: Path,
+  folder: Destination,
   pinned: Cylinder,
   spring: Seconds,
   afterward: fn() fails io.Error,
@@ -167,9 +165,8 @@ fn save_sound(
     fail Failure { exit_code: 3, message: "the sound is too long for a WAV file: shorten --spring" }
   }
 
-  path: Path = "{folder}/sound.wav"
-  opened = open_unless_special(folder, "sound.wav") else {
-    io.save_with(path, write => {
+  if folder.is_special("sound.wav") {
+    folder.save_with("{folder.path}/sound.wav", write => {
       write(header)
       sound.write_samples_in_order(pinned, tones, spring, measured.peak, write)
     })
@@ -179,7 +176,7 @@ fn save_sound(
   }
 
   options = file_changes.SaveOptions { mode: 0o666 }
-  file_changes.with_uncommitted_file_in(opened, "sound.wav", options, pending => {
+  file_changes.with_uncommitted_file_in(folder.opened, "sound.wav", options, pending => {
     file = pending.file
     {
       // This only makes the writes quicker, and they report any lack of space themselves.
@@ -199,7 +196,7 @@ fn save_sound(
         },
       )
     } catch reason {
-      fail io.error(path, reason)
+      fail folder.opened.error("sound.wav", reason)
     }
 
     _ = tasks.all(() => afterward(), () => tasks.uncanceled(forever, () => pending.commit()))
@@ -210,28 +207,29 @@ fn save_sound(
 
 spec fn has_checked_inputs(options: Options, folder: Path) -> Bool {
   (any refuse_to_overwrite(input, checked) returned _ {
-    input == options.tune.path() and checked == folder
+    input == options.tune.path() and checked.path == folder
   })
     and any refuse_to_overwrite(input, checked) returned _ {
-      input == options.comb.path() and checked == folder
+      input == options.comb.path() and checked.path == folder
     }
 }
 
 fn run(options: Options) {
   // No file is written or removed until both inputs have been checked against the outputs in that
   // folder.
-  claim before save_sound(folder, _, _, _) { has_checked_inputs(options, folder) }
-  claim before io.save(_, _, _) { has_checked_inputs(options, options.out.path()) }
-  claim before io.save_with(_, _, _) { has_checked_inputs(options, options.out.path()) }
-  claim before io.remove(_, _) { has_checked_inputs(options, options.out.path()) }
+  claim before save_sound(folder, _, _, _) { has_checked_inputs(options, folder.path) }
+  claim before Destination.save_with(folder, _, _) { has_checked_inputs(options, folder.path) }
+  claim before io.Folder.remove(_, _, _) { has_checked_inputs(options, options.out.path()) }
+
+  // They're all written through one Destination, and never by a path that may have moved.
+  claim Destination.new.calls.size <= 1
   claim never uses files except [
     files.read,
-    io.make_folders,
-    io.lock,
+    Destination.new,
+    io.Folder.lock,
     save_sound,
-    io.save,
-    io.save_with,
-    io.remove,
+    Destination.save_with,
+    io.Folder.remove,
   ]
 
   given_sizes = options.given_sizes()
@@ -239,8 +237,7 @@ fn run(options: Options) {
   teeth = read(options.comb, text => comb.parse(text))
 
   // The folder comes first, since a path such as new/.. leads nowhere until it's made.
-  folder = options.out.path()
-  io.make_folders(folder)
+  folder = Destination(options.out.path())
   turn = take_turn(folder)
   refuse_to_overwrite(options.tune.path(), folder)
   refuse_to_overwrite(options.comb.path(), folder)
@@ -260,14 +257,17 @@ fn run(options: Options) {
 
   face = given_sizes.map(given => pinned.surface(given))
   winding = save_sound(folder, pinned, options.spring, () => {
-    io.save_with(
-      "{folder}/pins.csv",
+    folder.save_with(
+      "{folder.path}/pins.csv",
       write => chart.write_csv(song, pinned, face, text => write(text)),
     )
-    io.save_with("{folder}/pins.svg", write => drawing.write_svg(song, pinned, text => write(text)))
+    folder.save_with(
+      "{folder.path}/pins.svg",
+      write => drawing.write_svg(song, pinned, text => write(text)),
+    )
     if face is some(real) {
-      io.save_with(
-        "{folder}/template.svg",
+      folder.save_with(
+        "{folder.path}/template.svg",
         write => template.write_svg(song, pinned, real, text => write(text)),
       )
     }
@@ -278,7 +278,7 @@ fn run(options: Options) {
     + report.dividing(song, pinned)
     + report.lengthening(song, pinned)
     + report.plays(pinned, winding)
-  io.save("{folder}/report.txt", summary)
+  folder.save_with("{folder.path}/report.txt", write => write(summary))
   if face is none { remove_stale_template(folder) }
   check_outputs_differ(folder)
   _ = take turn  // Printing can wait on a pager, which shouldn't hold up the next run.
@@ -290,6 +290,10 @@ fn main() -> u8 {
   run(options) catch e {
     failure = match e {
       Failure(known) => known
+      io.Error(moved) if moved.reason is :changed => Failure {
+        exit_code: 3,
+        message: "the output folder was moved during the run",
+      }
       io.Error(unwritten) => Failure { exit_code: 3, message: "{unwritten}" }
     }
 

@@ -756,7 +756,7 @@ test "whenever its folder is moved, a run keeps to one folder, and fills it or f
       } else if exit_code == 0 {
         expect kept.filter(((name, _)) => not name.starts_with("real.")) == whole
       } else {
-        expect exit_code == 3 and (kept == before or kind is :with_links | :write_only)
+        expect exit_code == 3 and (kept == before or kind == :with_links)
       }
 
       remove_both_folders()
