@@ -85,12 +85,15 @@ test "a note keeps the reason that it has without sizes, or takes the room that 
     == Unplaceable { note: 2, reason: :too_soon }
 }
 
-// The silences are equal, but for rounding, which starts the sharing from the second note.
-test "a tie between silences goes as it does without sizes" {
+// The silences are exactly equal, though they aren't in whole nanoseconds.
+test "of two equal silences, placing starts from the one that ends first, with sizes or without" {
   notes = "tempo 90\n- C5:2 C5"
   tight = Sizes { ..sized(5, 1), wall: 7.1 }
   expect fitted(notes, "C5 C5", tight).pins == fitted(notes, "C5 C5", sized(50, 8)).pins
-  expect fitted(notes, "C5", tight).pins.map(each_pin => each_pin.note) == [1]
+  expect fitted(notes, "C5", tight).pins.map(each_pin => each_pin.note) == [0]
+  (song, slow) = (tune.parse(notes), comb.parse("C5 recovery=2000"))
+  barrel = each(pin(song, slow, 80), pin_on_divisions(song, slow, 80, 4))
+  expect barrel.pins.map(each_pin => each_pin.note) == [0]
 }
 
 // Returns a crowded tune, its pins without sizes, and sizes that may or may not fit them.

@@ -257,6 +257,65 @@ test "each kind of failure has its message and exit code" with scenarios {
   })
 }
 
+const on_time = "tempo 180\n-:1/2 C4:13/4 C4:1/4\n"
+
+test "a repeat that's exactly on time across the seam gets its pin" with scenarios {
+  expected = """
+    Notes: 2
+    Pins: 2
+    Unplaceable: 0
+    Plays per winding: 2
+      The first takes 1.4 s, at 94% of the written tempo.
+      The last takes 1.5 s, at 92% of the written tempo.
+      It stops after 5.0 s, 94% of the way through turn 3.
+
+    """
+  expect_report_with(on_time, "C4 recovery=170\n", "--spring 4", expected)
+}
+
+test "the table has both pins of a repeat that's exactly on time" with scenarios {
+  with_tool(() => {
+    write_file("tune", on_time)
+    write_file("comb", "C4 recovery=170\n")
+    expect run_command("tune comb -o box --spring 1").exit_code == 0
+    expect read_file("box/pins.csv")
+      == "pin,tooth,pitch,degrees,beat,line\n1,1,C4,45.0000,1 1/2,2\n2,1,C4,337.5000,4 3/4,2\n"
+  })
+}
+
+test "a repeat that's a millisecond early across the seam is listed" with scenarios {
+  expected = """
+    Notes: 2
+    Pins: 1
+    Unplaceable: 1
+      C4 on beat 1 1/2 (line 2): no tooth of this pitch would recover in time
+    Plays per winding: 2
+      The first takes 1.4 s, at 94% of the written tempo.
+      The last takes 1.5 s, at 92% of the written tempo.
+      It stops after 5.0 s, 94% of the way through turn 3.
+
+    """
+  expect_report_with(on_time, "C4 recovery=171\n", "--spring 4", expected)
+}
+
+test "the reason and the smallest diameter follow a repeat that's exactly on time" with scenarios {
+  expected = """
+    Notes: 2
+    Pins: 1
+    Unplaceable: 1
+      A5 on beat 1 1/2 (line 2): the cylinder is too small for its hole
+    Cylinder: 78.540 mm around and 4.000 mm long
+    Smallest diameter that fits every pin: over 1000 mm
+    Plays per winding: 4
+      The first takes 1.2 s, at 94% of the written tempo.
+      The last takes 1.6 s, at 72% of the written tempo.
+      It stops after 6.2 s, 20% of the way through turn 5.
+
+    """
+  options = "--spring 5 --diameter 25 --spacing 2 --hole 0.6"
+  expect_report_with("tempo 90\n-:1/2 A5 A5:1/4\n", "A5 recovery=420\n", options, expected)
+}
+
 const some_sizes = "--diameter 50 --spacing 2.5 --hole 0.8"
 
 fn exists(path: Path) -> Bool {
