@@ -117,17 +117,12 @@ pub fn pin(song: Tune, teeth: Comb, lift: Milliseconds) -> Cylinder {
       and each_pin.at == place_of(song.notes[each_pin.note].start, song.tempo)
   }
 
-  // A note is only listed if every tooth of its pitch is busy, and its reason is the true one.
+  // A note is only listed if every tooth of its pitch is busy, in exact time, and its reason is the
+  // true one.
   claim every missed in result.unplaceable {
     missed.note < song.notes.size and every index, tooth in teeth {
       if tooth.pitch == song.notes[missed.note].pitch {
-        is_busy(
-          index,
-          place_of(song.notes[missed.note].start, song.tempo),
-          (lift + tooth.recovery) * top_speed,
-          result.pins,
-          result.circumference,
-        )
+        lacks_room(song, result, missed.note, index, (lift + tooth.recovery) * result.turn.per_ms)
       }
     }
   }

@@ -151,20 +151,29 @@ fn plain_places(song: Tune, lift: Int, divisions: Divisions?) -> Plain {
   Plain { places, turn, ms }
 }
 
-// The tickets' rules. Each pitch goes around from `starts`, and a note gets the most rested tooth
-// that's clear of every pin so far.
+// Returns where the longest silence between these places ends, or the earliest of several.
+fn plain_start(places: [Int], turn: Int) -> Int {
+  places.min_by(end => {
+    silence = places.map(other => turn - (other - end).floor_mod(turn)).min() else turn
+    (-silence, end)
+  }) else 0
+}
+
+// The tickets' rules. Each pitch goes around from the end of its longest silence, and a note gets
+// the most rested tooth that's clear of every pin so far.
 fn plain_fit(
   song: Tune,
   teeth: Comb,
   lift: Int,
   divisions: Divisions?,
   given: Sizes?,
-  starts: [Size?],
 ) -> List<Size?> {
   Plain { places, turn, ms } = plain_places(song, lift, divisions)
   var chosen = List<Size?>.filled(places.size, none), done = List<Int>()
-  order = List.filled_by(places.size, note => note).sorted_by(note => {
-    (places[note] - places[starts[song.notes[note].pitch] else 0]).floor_mod(turn)
+  notes = List.filled_by(places.size, note => note)
+  order = notes.sorted_by(note => {
+    alike = notes.filter(other => song.notes[other].pitch == song.notes[note].pitch)
+    (places[note] - plain_start(alike.map(other => places[other]), turn)).floor_mod(turn)
   })
 
   for note in order {
@@ -194,10 +203,42 @@ fn plain_fit(
   chosen
 }
 
+// Returns a tune and a comb, for a lift of 1 ms. A step of the tune is a few thirds or sevenths of
+// a millisecond, so its notes are often exactly on time and its silences equal, but not once
+// rounded.
+fn any_tight_box() -> (Tune, Comb) {
+  (tempo, step) = sim.one_of([(1800, 2016), (4200, 2016), (6300, 5040)])
+  steps = 2 + Sim.below(sim.one_of([12, 40]))
+  starts = List.filled_by(1 + Sim.below(6), _ => Sim.below(steps)).sorted()
+  notes = starts.map(start => tune.Note { pitch: 60, start: start * step, line: 1 })
+  teeth = List.filled_by(1 + Sim.below(2), _ => {
+    comb.Tooth { pitch: 60, recovery: sim.one_of([9, 19, 49]) }
+  })
+
+  (Tune { tempo, length: steps * step, notes }, teeth)
+}
+
+test "with no time to spare, the pins are those of a plain version in exact fractions" (
+  _seed: u64,
+) {
+  for _ in 0..20 {
+    (song, teeth) = any_tight_box()
+    divisions: Divisions? = sim.one_of([none, some(song.length / 1008), some(any_divisions())])
+    barrel = if divisions is some(count) {
+      pin_on_divisions(song, teeth, 1, count)
+    } else {
+      pin(song, teeth, 1)
+    }
+
+    for note, tooth in plain_fit(song, teeth, 1, divisions, none) {
+      expect barrel.pins.first_where(placed => placed.note == note)?.tooth == tooth
+    }
+  }
+}
+
 test "the pins that fit are those of a plain version, and so are the reasons" (_seed: u64) {
   (song, unsized, given) = any_box(each(none, any_divisions()))
-  starts = sharing.best_starts(requests_of(song, unsized.turn), unsized.circumference)
-  expected = plain_fit(song, unsized.comb, unsized.lift, unsized.turn.divisions, given, starts)
+  expected = plain_fit(song, unsized.comb, unsized.lift, unsized.turn.divisions, given)
   barrel = fit(song, unsized, given)
   expect barrel.circumference == unsized.circumference
   for note, tooth in expected {
@@ -213,7 +254,6 @@ test "the pins are as they are without sizes from the smallest diameter up, and 
 ) {
   (song, unsized, given) = any_box(each(none, any_divisions()))
   smallest = smallest_diameter(unsized, given)
-  starts = sharing.best_starts(requests_of(song, unsized.turn), unsized.circumference)
   teeth = List.filled_by(song.notes.size, note => {
     unsized.pins.first_where(placed => placed.note == note)?.tooth
   })
@@ -228,8 +268,7 @@ test "the pins are as they are without sizes from the smallest diameter up, and 
     tried = Sizes { ..given, diameter }
     is_large_enough = micrometers >= least
     expect (fit(song, unsized, tried).pins == unsized.pins) == is_large_enough
-    expect (plain_fit(song, unsized.comb, unsized.lift, unsized.turn.divisions, tried, starts)
-        == teeth)
+    expect (plain_fit(song, unsized.comb, unsized.lift, unsized.turn.divisions, tried) == teeth)
       == is_large_enough
   }
 }
@@ -289,10 +328,9 @@ test "exactly enough time is enough, at every division and across the seam" {
 test "the pins on divisions are those of a plain version, and so are the reasons" (_seed: u64) {
   divisions = any_divisions()
   (song, barrel, _) = any_box(divisions)
-  starts = sharing.best_starts(requests_of(song, barrel.turn), barrel.circumference)
   Plain { places, turn, ms } = plain_places(song, barrel.lift, divisions)
   var holes = List<(Int, Int, Int)>(), listed = List<Unplaceable>()
-  for note, choice in plain_fit(song, barrel.comb, barrel.lift, divisions, none, starts) {
+  for note, choice in plain_fit(song, barrel.comb, barrel.lift, divisions, none) {
     if choice is some(tooth) {
       holes.push((note, tooth, places[note] / (turn / divisions)))
     } else {
