@@ -6,7 +6,7 @@
 ## Rules that must always hold
 1. No tooth is touched again before its recovery time has passed, even where the tune's end meets its start.
 2. Every note becomes exactly one pin, on a tooth of its pitch, or is listed as unplaceable.
-3. A note is only called unplaceable if no tooth could take it beside the pins on the chart.
+3. A note is only called unplaceable if no tooth could take it beside the pins on the chart, judged in exact time.
 4. Each pin sounds exactly once in each complete turn, however the speed varies.
 5. The box never runs faster than the written tempo. Heavy chords slow it, and it winds down and stops.
 6. The sound is in tune and never clips, and leaving out the teeth that have died away can't be heard.
@@ -18,13 +18,12 @@
 12. The reported smallest diameter is accepted with my other sizes. At that or any larger, size costs me no note.
 13. With divisions, every pin is exactly on one, and what I hear is the cylinder that the table tells me to drill.
 14. A run that exits with 0 has put all its files in one folder, even if that's moved while it runs.
-15. Without `--divisions`, every file is as it was before there were divisions.
 
 ## Other rules
 - Each play is one turn, and the gearing is whatever makes a turn take the tune's length at the written tempo, with any time that's added for the last lift. So the spring is given in seconds and not in turns.
 - A turn that the spring can't finish isn't a play. It's heard, and the report says how far it got.
 - Recovery runs from the pluck until the next pin first touches the tooth, at the written tempo. It holds for the angles as they're printed. Only a run with sizes allows for the drill's own error.
-- A pin's angle is where it first touches its tooth, to the nearest 0.0001°. If that rounding would cut into a tooth's recovery, the whole table has as many more decimal places as it takes. The tune's first beat is at 0°.
+- A pin's angle is where it first touches its tooth, to the nearest 0.0001°. Without divisions it's worked out from whole nanoseconds, unless those would leave a tooth short across the seam. If rounding the angles would cut into a tooth's recovery, the whole table has as many more decimal places as it takes. The tune's first beat is at 0°.
 - With sizes, distances on the surface are exact fractions of the rounded circumference. `around` is rounded from the exact place, and not from the printed angle, so a pin at the very end of the turn can have the whole circumference.
 - If the hole is too wide for the diameter and for the spacing, one message names both options.
 - A note that's unplaceable without sizes can get a pin with them, in the room that a lost note leaves.
@@ -33,7 +32,7 @@
 - With divisions and sizes, a hole's exact place is its division, and "a run without sizes" is one with the same divisions.
 - With divisions, `degrees` and `around` are rounded from the division's exact place, with halves rounded up. An unplaceable note's cross stays where the note was written.
 - The same pitch twice at once, in a chord or in two voices, is two notes, and needs two teeth.
-- Of the duplicate teeth that have room, a note gets the one that has rested longest. Each pitch's notes are placed in order from the end of its longest silence, and of two that clash, the later in that order is listed.
+- Of the duplicate teeth that have room, a note gets the one that has rested longest. Each pitch's notes are placed in order from the end of its longest silence, or of the one that ends earliest in the turn if several are exactly equal. Of two notes that clash, the later in that order is listed.
 - Sharing doesn't search for the best pinning, so it can list a note that another choice would place. README.md gives the limit.
 - A line of a tune or a comb ends with LF, CR LF, CR or one of Unicode's line breaks (U+0085, U+2028 and U+2029).
 - A comment may follow any of Unicode's spaces, such as a no-break space, though only ASCII's spaces separate words. At the start of a line, it may follow zero-width characters too.

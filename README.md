@@ -63,7 +63,7 @@ Teeth are numbered from 1 in the order that they're listed, and there may be up 
 | `ring` | Milliseconds that it takes to fade by 60 dB | 3,000 | 60,000 |
 | `load` | The percentage of a full spring's pull that it takes when it's fully lifted | 10 | 100 |
 
-Two notes on one tooth have to be its recovery plus the lift apart, which is 180 ms by default. For a faster repeat, list the pitch more than once.
+Two notes on one tooth have to be its recovery plus the lift apart, which is 180 ms by default. Exactly that is enough, even from one turn to the next. For a faster repeat, list the pitch more than once.
 
 ## A real cylinder
 Give the sizes, in millimeters with up to three decimals, and the pins are fitted to them:
@@ -125,8 +125,8 @@ These hold for every tune and comb, once they've been read, in any run that does
 
 The pins:
 - Every note becomes exactly one pin, at its time and on a tooth of its pitch, or is listed once as unplaceable.
-- A note is only listed if no tooth of its pitch has room for it beside the pins that were placed, and its reason says truly whether the comb has that pitch. Without divisions, that's proved for times rounded down to the nanosecond. So a repeat that's exactly on time from one turn to the next can still be listed, which is a bug (see REVIEWS.md).
-- Every tooth has its lift and recovery between its pins at the written tempo, including from one turn to the next.
+- A note is only listed if no tooth of its pitch has room for it beside the pins that were placed, and its reason says truly whether the comb has that pitch. That's judged in exact fractions, so exactly enough time is enough.
+- Every tooth has its lift and recovery between its pins at the written tempo, exactly, including from one turn to the next.
 - A turn is as long as the tune, or just long enough for its last note to be lifted. The line about a longer turn is made exactly when it's longer, and gives the difference, rounded up to a whole millisecond.
 - pins.csv has one row for each pin, in order, with its number, its tooth and its angle to the nearest last digit. Holes that are drilled exactly at those angles leave every tooth its lift and recovery, to the nanosecond.
 
@@ -153,7 +153,6 @@ With sizes, and for the circumference that's reported:
 With divisions, all of that holds for the pins as moved, and a run without sizes means one with the same divisions. Also:
 - Every pin is exactly on the division nearest its note, among those that leave room for its lift. A tie goes to the later one.
 - The turn takes the same time as without them, to the nanosecond.
-- Lift and recovery are judged in exact fractions, so exactly enough time is enough.
 - Each pin is played from its division, to the nanosecond. Its row in pins.csv has that division's angle, and ends with its number.
 - The farthest that any pin moves is worked out correctly, and rounded up to a whole millisecond.
 
@@ -163,8 +162,9 @@ With divisions, all of that holds for the pins as moved, and a run without sizes
 - The pitch, beat and line in pins.csv, and handing its rows to the file.
 - Reading the sizes, refusing a hole that's too wide, and accepting the smallest diameter as it's printed. Also that the circumference is the nearest 0.001 mm, which is tried for every diameter. With sizes, the choice among duplicate teeth agrees with a plain version. Printing the report's two lines, and the table's `around` and `along`.
 - Reading `--divisions`, and printing the report's line on them. That the files all come from the same pins: the sound, the plays and the dots are those of a tune that's written out from the table. The choice among duplicate teeth agrees with a plain version.
-- Without `--divisions`, the files of two boxes have the checksums that they had before.
+- The files of two boxes, without sizes or divisions, have known checksums.
 - The template has exactly the table's holes, which is read back from both. Its labels don't overlap and aren't cut off, in a monospace font no larger than DejaVu Sans Mono. Its arrow points the right way, and is inside the outline and clear of the holes. A stale template is removed.
+- Each pitch is placed from the end of its longest silence, or the earliest of several, as in a plain version that works in exact fractions.
 - Duplicate teeth with the same recovery take as many notes as any choice could, if their pitch has one silence as long as the recovery plus the lift. With sizes, the silence has to be as long as a hole's room. Otherwise, or if their recoveries differ, another choice might place more.
 - The spring, the air brake and the drag of chords agree with a floating-point model.
 - Each tooth sounds at its own pitch for its own ring time, fades by 60 dB in the lift once it's damped, and is heard to its end. The sound is exactly that of a plain version, which steps every audible tooth in every millisecond. It agrees with a floating-point model that drops nothing, to within 70 dB of a pluck.

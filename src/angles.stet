@@ -16,9 +16,14 @@ pub spec fn nearest_step(at: Int, circumference: Int, turn: Int) -> Int {
   if circumference <= 0 { 0 } else { (2 * at * turn + circumference) / (2 * circumference) }
 }
 
-// With divisions, a pin's angle is rounded from its division, and not from its nanosecond.
+// Whether the angles are rounded from the pins' exact places, and not from their nanoseconds. They
+// have to be on divisions, and where the nanoseconds have already cut into a tooth's time.
+fn uses_places(barrel: Cylinder) -> Bool {
+  barrel.turn.divisions is not none or barrel.is_rounded_short
+}
+
 pub spec fn step_of(barrel: Cylinder, pin: Pin, turn: Int) -> Int {
-  if barrel.turn.divisions is none {
+  if not uses_places(barrel) {
     nearest_step(pin.at, barrel.circumference, turn)
   } else {
     nearest_step(pin.place, barrel.turn.length, turn)
@@ -62,7 +67,7 @@ pub fn angle_of(barrel: Cylinder, pin: Pin, turn: Int) -> Int {
   require pin.at < barrel.circumference, pin.place < barrel.turn.length, turn > 0
   claim result == step_of(barrel, pin, turn) and 0 <= result <= turn
 
-  (at, whole) = if barrel.turn.divisions is none {
+  (at, whole) = if not uses_places(barrel) {
     (pin.at, barrel.circumference)
   } else {
     (pin.place, barrel.turn.length)
@@ -135,11 +140,11 @@ proof fn fine_steps_leave_time(barrel: Cylinder, turn: Int) {
   require turn >= 2 * barrel.circumference
   claim leaves_time(barrel, turn)
 
-  if barrel.turn.divisions is not none {
+  if uses_places(barrel) {
     prove every j in 0..barrel.pins.size {
       every i in 0..j { are_spaced(barrel, turn, i, j) }
     } by {
-      divisions_stay_spaced(barrel, turn, i, j)
+      places_stay_spaced(barrel, turn, i, j)
     }
 
     prove every pin in barrel.pins {
@@ -149,8 +154,8 @@ proof fn fine_steps_leave_time(barrel: Cylinder, turn: Int) {
   }
 }
 
-proof fn divisions_stay_spaced(barrel: Cylinder, turn: Int, i: Int, j: Int) {
-  require turn >= 2 * barrel.circumference, barrel.turn.divisions is not none
+proof fn places_stay_spaced(barrel: Cylinder, turn: Int, i: Int, j: Int) {
+  require turn >= 2 * barrel.circumference, uses_places(barrel)
   require 0 <= i < j < barrel.pins.size
   claim are_spaced(barrel, turn, i, j)
 

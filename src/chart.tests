@@ -62,6 +62,17 @@ test "holes that are drilled from the printed table leave each tooth its time" (
   }
 }
 
+// A step is a third of 10 ms. The repeat takes three, and may lie anywhere across the seam.
+test "the printed angles leave a repeat its time, if it's exactly on time across the seam" {
+  (steps, first) = (each(7..40), each(0..3))
+  notes = [first, steps + first - 3].map(step => Note { pitch: 60, start: step * 2016, line: 1 })
+  song = Tune { tempo: 1800, length: steps * 2016, notes }
+  [early, late] = rows_of(song, cylinder.pin(song, comb.parse("C4 recovery=9"), 1))
+      .map(row => row[3].to_float() else panic("an angle"))
+    else panic("both have pins")
+  expect (early + 360.0 - late) / 360.0 * F64(steps) * 10.0 / 3.0 > 10.0 - 0.000_001
+}
+
 // The cylinder is 157.080 mm around.
 fn arounds_of(notes: Str) -> List<Text> {
   song = tune.parse(notes)

@@ -30,6 +30,7 @@ pub type Cylinder {
   pub readonly circumference: Distance,
   pub readonly pins: List<Pin>,  // in the order in which they reach the comb
   pub readonly unplaceable: List<Unplaceable>,
+  pub readonly is_rounded_short: Bool,  // whether some tooth lacks a nanosecond across the seam
 }
   // Every pin has a tooth, and lets it go within the turn.
   claim @lift * top_speed <= @circumference
@@ -47,36 +48,30 @@ pub type Cylinder {
   claim every pin in @pins { pin.at == @turn.rounded(pin.place) }
 
   // Even at top speed, a tooth has recovered from one pin before another touches it, whether that
-  // comes later in this turn or in the next. On divisions that's exact, as below, and rounding both
-  // the places and the turn can take a nanosecond off it across the seam.
+  // comes later in this turn or in the next.
   claim every i, a in @pins {
     every j, b in @pins {
       if a.tooth == b.tooth {
-        rounding = Int(@turn.divisions is not none)
-        next_touch = if i < j { b.at } else { b.at + @circumference + rounding }
+        next_touch = if i < j { b.place } else { b.place + @turn.length }
+        next_touch - a.place >= (@lift + @comb[a.tooth].recovery) * @turn.per_ms
+      }
+    }
+  }
+
+  // Rounding both the places and the turn can take a nanosecond off that, but only across the seam.
+  claim every i, a in @pins {
+    every j, b in @pins {
+      if a.tooth == b.tooth {
+        next_touch = if i < j { b.at } else { b.at + @circumference + Int(@is_rounded_short) }
         next_touch - (a.at + @lift * top_speed) >= @comb[a.tooth].recovery * top_speed
       }
     }
   }
 
-  // With divisions, every pin is exactly on one, and its tooth has its lift and recovery there.
+  // With divisions, every pin is exactly on one.
   claim if @turn.divisions is not none {
-    every i, a in @pins {
-      @turn.is_division(a.place) and every j, b in @pins {
-        if a.tooth == b.tooth {
-          next_touch = if i < j { b.place } else { b.place + @turn.length }
-          next_touch - a.place >= (@lift + @comb[a.tooth].recovery) * @turn.per_ms
-        }
-      }
-    }
+    every pin in @pins { @turn.is_division(pin.place) }
   }
-
-// Whether a pin at this place would leave the tooth too little time, before or after one of `pins`.
-pub spec fn is_busy(tooth: Int, at: Int, gap: Int, pins: [Pin], circumference: Int) -> Bool {
-  gap > circumference or any other in pins {
-    other.tooth == tooth and sharing.clash(at, other.at, gap, circumference)
-  }
-}
 
 // Returns where a moment of the tune falls on the cylinder.
 pub fn place_of(time: Ticks, tempo: Tempo) -> Distance {
@@ -135,43 +130,18 @@ pub fn pin(song: Tune, teeth: Comb, lift: Milliseconds) -> Cylinder {
   claim is_unsized(song, result)  // That's the part of all this that fitting relies on.
 
   turn = Turn(song, lift)
-  (requests, circumference) = (requests_of(song, turn), turn.nanoseconds(turn.length))
   proof suits_its_tune(song, lift, none)
   proof lasts_as_written(song, lift, none)
   proof notes_fall_as_written(song, lift)
-
-  // A tooth is lifted, is plucked, and only then starts to recover.
-  tracks =
-    teeth.map(tooth => Track { pitch: tooth.pitch, gap: (lift + tooth.recovery) * top_speed })
-
-  starts = sharing.best_starts(requests, circumference)
-  chosen = sharing.assign(requests, starts, tracks, circumference)
-  (pins, unplaceable) =
-    sort_out(song, turn, chosen, note => unsized_reason(song.notes[note], teeth))
-
-  // Each track that sharing chose has its pin, so a note that was crowded out finds its teeth busy.
-  prove every note, request in requests {
-    if chosen[note] is some(tooth) {
-      any other in pins { other.tooth == tooth and other.at == request.at }
-    }
-  }
-
-  prove every missed in unplaceable {
-    sharing.is_crowded_out(requests[missed.note], chosen, requests, tracks, circumference)
-  }
-
-  Cylinder { comb: teeth, lift, turn, circumference, pins, unplaceable }
+  pin_unsized(song, teeth, turn)
 }
 
-fn requests_of(song: Tune, turn: Turn) -> List<Request> {
-  claim result.size == song.notes.size and every i, note in song.notes {
-    result[i].pitch == note.pitch and result[i].at == turn.rounded(turn.place(note.start))
-  }
+// Without sizes, a tooth only needs the time to be lifted and plucked, and then to recover.
+fn pin_unsized(song: Tune, teeth: Comb, turn: Turn) -> Cylinder {
+  proved require turn.suits(song)
 
-  song.notes.map(note => Request {
-    pitch: note.pitch,
-    at: turn.nanoseconds(turn.place(note.start)),
-  })
+  gaps = teeth.map(tooth => turn.busy(tooth))
+  pin_exactly(song, teeth, turn, gaps, note => unsized_reason(song.notes[note], teeth))
 }
 
 // Shares the notes by their exact places. `gaps` has the fewest parts between each tooth's pins.
@@ -184,7 +154,7 @@ fn pin_exactly(
 ) -> Cylinder {
   proved require turn.suits(song), gaps.size == teeth.size
   proved require every index, tooth in teeth {
-    gaps[index] >= (turn.lift + tooth.recovery) * turn.per_ms + Int(turn.divisions is none)
+    gaps[index] >= (turn.lift + tooth.recovery) * turn.per_ms
   }
 
   claim result.comb == teeth and result.turn == turn
@@ -200,10 +170,8 @@ fn pin_exactly(
       }
   }
 
-  // The silences are compared in nanoseconds, so that a tie goes as it does in `pin`.
-  circumference = turn.nanoseconds(turn.length)
-  starts = sharing.best_starts(requests_of(song, turn), circumference)
   requests = song.notes.map(note => Request { pitch: note.pitch, at: turn.place(note.start) })
+  starts = sharing.best_starts(requests, turn.length)
   tracks =
     List.filled_by(teeth.size, tooth => Track { pitch: teeth[tooth].pitch, gap: gaps[tooth] })
   chosen = sharing.assign(requests, starts, tracks, turn.length)
@@ -228,7 +196,42 @@ fn pin_exactly(
     tracks[index] == Track { pitch: tooth.pitch, gap: gaps[index] }
   }
 
-  Cylinder { comb: teeth, lift: turn.lift, turn, circumference, pins, unplaceable }
+  (lift, circumference) = (turn.lift, turn.nanoseconds(turn.length))
+  is_rounded_short = not clears_seam(pins, teeth, lift, circumference)
+  Cylinder { comb: teeth, lift, turn, circumference, pins, unplaceable, is_rounded_short }
+}
+
+// Whether each tooth has its time from its last pin round to its first, in whole nanoseconds.
+fn clears_seam(pins: [Pin], teeth: Comb, lift: Milliseconds, circumference: Distance) -> Bool {
+  proved require every placed in pins { placed.tooth < teeth.size }
+  claim if result {
+    every i, a in pins {
+      every j, b in pins {
+        if j <= i and a.tooth == b.tooth {
+          b.at + circumference - a.at >= (lift + teeth[a.tooth].recovery) * top_speed
+        }
+      }
+    }
+  }
+
+  var firsts = List.filled(teeth.size, circumference)
+  for done, placed in pins {
+    invariant every i in 0..done { firsts[pins[i].tooth] <= pins[i].at }
+    invariant every i in 0..done {
+      every j in 0..i + 1 {
+        if pins[i].tooth == pins[j].tooth {
+          pins[j].at + circumference - pins[i].at
+            >= (lift + teeth[pins[i].tooth].recovery) * top_speed
+        }
+      }
+    }
+
+    firsts[placed.tooth] = min(firsts[placed.tooth], placed.at)
+    needed = (lift + teeth[placed.tooth].recovery) * top_speed
+    if firsts[placed.tooth] + circumference - placed.at < needed { return false }
+  }
+
+  true
 }
 
 // Any two pins of a tooth are its gap apart, either way around, and so is each from itself.

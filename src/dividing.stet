@@ -33,8 +33,7 @@ pub fn pin_on_divisions(
 
   turn = Turn(song, lift, divisions)
   proof suits_its_tune(song, lift, divisions)
-  gaps = teeth.map(tooth => turn.busy(tooth))
-  pin_exactly(song, teeth, turn, gaps, note => unsized_reason(song.notes[note], teeth))
+  pin_unsized(song, teeth, turn)
 }
 
 // How many parts a pin lies from its note's exact place, early or late.

@@ -92,22 +92,16 @@ pub spec fn is_unsized(song: Tune, barrel: Cylinder) -> Bool {
         and missed.reason != :too_small
         and every index, tooth in barrel.comb {
           if tooth.pitch == song.notes[missed.note].pitch {
-            lacks_time(song, barrel, missed.note, index)
+            lacks_room(
+              song,
+              barrel,
+              missed.note,
+              index,
+              (barrel.lift + tooth.recovery) * barrel.turn.per_ms,
+            )
           }
         }
     }
-}
-
-// Whether a pin for this note would leave the tooth too little time. That's judged in nanoseconds
-// without divisions, and exactly with them.
-spec fn lacks_time(song: Tune, barrel: Cylinder, note: Int, tooth: Int) -> Bool {
-  needed = barrel.lift + (barrel.comb.get(tooth)?.recovery else 0)
-  if barrel.turn.divisions is none {
-    at = place_of(song.notes.get(note)?.start else 0, song.tempo)
-    is_busy(tooth, at, needed * top_speed, barrel.pins, barrel.circumference)
-  } else {
-    lacks_room(song, barrel, note, tooth, needed * barrel.turn.per_ms)
-  }
 }
 
 // Pins the tune again, with room for the holes.
@@ -144,10 +138,7 @@ pub fn fit(song: Tune, take unsized: Cylinder, given: Sizes) -> Cylinder {
   face = unsized.surface(given)
 
   // Sharing would choose the same pins again, since wider gaps only take away its other choices.
-  if check_room(unsized, face) {
-    proof stays_listed(song, unsized, given)
-    return unsized
-  }
+  if check_room(unsized, face) { return unsized }
 
   var reasons = List<Reason>.filled(song.notes.size, :too_small)
   for index, missed in unsized.unplaceable {

@@ -52,7 +52,7 @@ pub type Movement {
   }
 
   // Since a pin sounded, the cylinder hasn't gone further than it could at top speed. It has a
-  // nanosecond to spare, which covers the rounding of pins on divisions.
+  // nanosecond to spare, which covers the rounding across the seam.
   claim every i, pin in @barrel.pins {
     if @heard[i].times > 0 {
       since = @position

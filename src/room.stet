@@ -71,12 +71,11 @@ proof fn room_grows(barrel: Cylinder, given: Sizes, small: Diameter, large: Diam
   }
 }
 
-// Pins that have their teeth's time exactly still have it in nanoseconds.
+// Pins that have their teeth's time exactly still have it in nanoseconds, but for one across the
+// seam.
 proof fn rounding_keeps_pins(teeth: Comb, turn: Turn, gaps: [Distance], pins: [Pin]) {
   require gaps.size == teeth.size, are_apart(pins, gaps, turn)
-  require every index, tooth in teeth {
-    gaps[index] >= (turn.lift + tooth.recovery) * turn.per_ms + Int(turn.divisions is none)
-  }
+  require every index, tooth in teeth { gaps[index] >= (turn.lift + tooth.recovery) * turn.per_ms }
 
   require every a in pins {
     a.at == turn.rounded(a.place) and a.place + turn.lift * turn.per_ms <= turn.length
@@ -94,12 +93,7 @@ proof fn rounding_keeps_pins(teeth: Comb, turn: Turn, gaps: [Distance], pins: [P
   claim every i, a in pins {
     every j, b in pins {
       if a.tooth == b.tooth {
-        next_touch = if i < j {
-          b.at
-        } else {
-          b.at + circumference + Int(turn.divisions is not none)
-        }
-
+        next_touch = if i < j { b.at } else { b.at + circumference + 1 }
         next_touch - a.at >= (turn.lift + teeth[a.tooth].recovery) * top_speed
       }
     }
@@ -131,52 +125,5 @@ proof fn notes_fall_as_written(song: Tune, lift: Milliseconds) {
   } by {
     undivided_is_written(song, lift, note.start)
     rounding_keeps_time(turn, turn.place(note.start), turn.length, lift)
-  }
-}
-
-// A note that had no time without sizes has no room with them.
-proof fn stays_listed(song: Tune, unsized: Cylinder, given: Sizes) {
-  require is_unsized(song, unsized)
-
-  spec face = unsized.surface(given)
-  claim every missed in unsized.unplaceable {
-    missed.note < song.notes.size and every index, tooth in unsized.comb {
-      if tooth.pitch == song.notes[missed.note].pitch {
-        lacks_room(song, unsized, missed.note, index, face.gap(tooth))
-      }
-    }
-  }
-
-  prove every missed in unsized.unplaceable {
-    every index, tooth in unsized.comb {
-      if tooth.pitch == song.notes[missed.note].pitch {
-        lacks_room(song, unsized, missed.note, index, face.gap(tooth))
-      }
-    }
-  } by {
-    busy_lacks_room(song, unsized, given, missed.note, index)
-  }
-}
-
-proof fn busy_lacks_room(song: Tune, barrel: Cylinder, given: Sizes, note: Size, index: Size) {
-  require note < song.notes.size, index < barrel.comb.size
-  require barrel.turn == Turn(song, barrel.lift, barrel.turn.divisions)
-
-  spec (turn, tooth) = (barrel.turn, barrel.comb[index])
-  spec gap = barrel.surface(given).gap(tooth)
-  claim if lacks_time(song, barrel, note, index) { lacks_room(song, barrel, note, index, gap) }
-
-  spec (place, ms) = (turn.place(song.notes[note].start), barrel.lift + tooth.recovery)
-  if turn.divisions is none {
-    undivided_is_written(song, barrel.lift, song.notes[note].start)
-    rounding_keeps_time(turn, place, place, ms)
-    prove every other in barrel.pins {
-      if sharing.clash(turn.rounded(place), other.at, ms * top_speed, barrel.circumference) {
-        sharing.clash(place, other.place, gap, turn.length)
-      }
-    } by {
-      rounding_keeps_time(turn, place, other.place, ms)
-      rounding_keeps_time(turn, other.place, place, ms)
-    }
   }
 }

@@ -242,7 +242,7 @@ fn unroll(requests: [Request], starts: [Size?], circumference: Distance) -> List
   })
 }
 
-// Returns, for each pitch, the request that ends its longest silence.
+// Returns, for each pitch, the request that ends its longest silence, or the earliest of several.
 //
 // If that silence is as long as the gap, the first pins from there can't get in the way of the
 // last, and then tracks with equal gaps take as many pins as any choice could.

@@ -25,7 +25,6 @@ pub type Turn {
   pub readonly length: Parts,
 }
   claim @lift * @per_ms <= @length and @length == (@divisions else 1) * @per_division
-  claim if @divisions is none { 2 * @per_ms <= top_speed }
 
 // A turn is as long as the tune, or as long as its last note needs to be lifted.
 pub fn Turn.new(song: Tune, lift: Milliseconds, divisions: Divisions? = none) -> Turn {
@@ -130,14 +129,13 @@ proof fn keeps_order(turn: Turn, a: Ticks, b: Ticks) {
 }
 
 // Rounding keeps the whole milliseconds between two places in a turn. Across the seam it can take a
-// nanosecond, which is less than a part unless there are divisions.
+// nanosecond.
 pub spec fn Turn.keeps_time(self, from: Int, to: Int, ms: Int) -> Bool {
   (onward, around) =
     (@rounded(to) - @rounded(from), @rounded(to) + @rounded(@length) - @rounded(from))
   (if to >= from { onward >= 0 })
     and (if to - from >= ms * @per_ms { onward >= ms * top_speed })
-    and (if to + @length - from >= ms * @per_ms { around + 1 >= ms * top_speed })
-    and if to + @length - from > ms * @per_ms and @divisions is none { around >= ms * top_speed }
+    and if to + @length - from >= ms * @per_ms { around + 1 >= ms * top_speed }
 }
 
 pub proof fn rounding_keeps_time(turn: Turn, from: Int, to: Int, ms: Int) {
