@@ -611,6 +611,22 @@ test "a comment begins at the start of a word, and a title keeps its other slash
   })
 }
 
+test "a no-break space is ignored before a comment or at the end of a line" with scenarios {
+  expected = """
+    Air
+    Notes: 3
+    Pins: 3
+    Unplaceable: 0
+    Plays per winding: 2
+      The first takes 2.8 s, at 95% of the written tempo.
+      The last takes 3.2 s, at 84% of the written tempo.
+      It stops after 7.5 s, 20% of the way through turn 3.
+
+    """
+  song = "title Air\u{a0}// draft\ntempo 90\u{a0}// slow\nC4 E4 \u{a0}// G4\nG4:2\u{a0}\n"
+  expect_report_with(song, "C4 E4 G4\u{a0}// treble\n", "--spring 6", expected)
+}
+
 // The names come from a real run, so an output that the check doesn't know of would be tried too.
 test "an input is never overwritten" with scenarios {
   with_tool(() => {
