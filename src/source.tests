@@ -23,24 +23,32 @@ test "each line that an editor shows is read by itself, however it ends" (_seed:
 fn any_word() -> Text {
   first = sim.one_of(["C4", "é", "/x", "|"])
   rest = List.filled_by(Sim.below(4), _ => sim.one_of(["/", "//", ":1", "é", "=", "+", "\u{200b}"]))
-  first + rest.join("")
+  first + sim.one_of(["", "\u{a0}x", "\u{3000}x"]) + rest.join("")
+}
+
+// Unicode's white space, apart from what ends a line.
+fn any_space() -> Text {
+  others = "\t\u{b}\u{c}\u{a0}\u{1680}\u{202f}\u{205f}\u{3000}".char_list()
+  typeset = Char.of(u32(0x2000 + Sim.below(11))) else panic("it's a character")
+  "{sim.one_of([' ', typeset, others[Sim.below(others.size)]])}"
 }
 
 test "every word before a comment is read whole, and none after it" (_seed: u64) {
   words = List.filled_by(Sim.below(5), _ => any_word())
   spaces = [" ", "\t", "\u{c}", " \t "]
   var text = sim.one_of(["", " ", "\t"]) + words.join(sim.one_of(spaces))
+  for _ in 0..Sim.below(3) { text.add(any_space()) }
   if Sim.below(2) == 0 {
-    if not words.is_empty() { text.add(sim.one_of(spaces)) }
+    if not words.is_empty() { text.add(any_space()) }
     text.add("//" + sim.one_of(["", "/", "2 D4", " a//b // c"]))
   }
 
-  expect lines(text).map(line => line.words.join(" "))
-    == if words.is_empty() { [] } else { [words.join(" ")] }
+  expect lines(text).map(line => line.words.join("\n"))
+    == if words.is_empty() { [] } else { [words.join("\n")] }
 }
 
 test "a comment may follow any kind of white space, or be all that shows on its line" {
   space = each("\u{a0}", "\u{b}", "\u{2003}", "\u{3000}")
-  expect lines("title Air{space}// draft").map(line => line.words.join("|")) == ["title|Air{space}"]
+  expect lines("title Air{space}// draft").map(line => line.words.join("|")) == ["title|Air"]
   expect lines("\n{each(space, "\u{feff}", " \u{200b}")}// C4").is_empty()
 }
