@@ -35,7 +35,7 @@
 - Of the duplicate teeth that have room, a note gets the one that has rested longest. Each pitch's notes are placed in order from the end of its longest silence, or of the one that ends earliest in the turn if several are exactly equal. Of two notes that clash, the later in that order is listed.
 - Sharing doesn't search for the best pinning, so it can list a note that another choice would place. README.md gives the limit.
 - A line of a tune or a comb ends with LF, CR LF, CR or one of Unicode's line breaks (U+0085, U+2028 and U+2029).
-- A comment may follow any of Unicode's spaces, such as a no-break space, though only ASCII's spaces separate words. At the start of a line, it may follow zero-width characters too.
+- Zero-width characters aren't white space, but a comment at the start of a line may follow them.
 - A tune has one tempo, wherever its line is. A length's divisor, in lowest terms, has to go into 20,160, as 1 to 10, 12, 16, 32 and 64 do.
 - A tune with no notes, or a comb with no teeth, is a mistake. A cylinder with no pins isn't, and is silent.
 - Reports spell black keys with a sharp, however the tune spelled them.

@@ -44,7 +44,7 @@ If you move or rename the output folder during a run, the run's files all go wit
 
 Pitches run from C0 to B9, as in `F#4` or `Bb3`, and C4 is middle C. A length is in beats, and is 1 if it's left out. It only says when the next note comes, since a tooth rings as long as it likes. A `|` is ignored. One turn of the cylinder plays the whole tune, which may have up to a million beats, at a tempo of up to 10,000.
 
-In tunes and combs alike, `//` begins a comment only at the start of a word: first on its line, or after white space. The comment runs to the end of the line. Anywhere else the slashes are part of their word, so `C4:1//2` and `C4// note` are mistakes, and `title Air//Reprise // draft` is `Air//Reprise`.
+In tunes and combs alike, `//` begins a comment only at the start of a word: first on its line, or after white space. The comment runs to the end of the line. Anywhere else the slashes are part of their word, so `C4:1//2` and `C4// note` are mistakes, and `title Air//Reprise // draft` is `Air//Reprise`. White space of any kind, such as a no-break space, is ignored before a comment or at the end of a line, though only ASCII's spaces separate words.
 
 If the last note starts less than a lift before the tune ends, the turn is lengthened to fit that lift, even if the note is unplaceable. The holes move, and the box hesitates at each repeat. The report then gives the difference at the written tempo, rounded up to a whole millisecond, just before the plays per winding:
 

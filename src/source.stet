@@ -1,5 +1,7 @@
 // What tune files and comb files have in common: lines of words, with comments after `//`.
 
+import unicode
+
 pub data Line { number: Size, words: List<Str> }
 
 // What's wrong with a file. It has no line if the fault is in the file as a whole.
@@ -11,7 +13,7 @@ pub fn lines(text: Str) -> List<Line> {
   while not rest.is_empty() {
     (line, after) = cut_line(rest)
     (rest, number) = (after, number + 1)
-    content = before_comment(line)
+    (content, _) = unicode.split_suffix_where(before_comment(line), c => c.is_space())
     if not content.is_blank() { found.push(Line { number, words: content.words().list() }) }
   }
 
