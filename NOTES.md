@@ -1,7 +1,7 @@
 # Notes
 
 ## Open questions about the spec
-- What should happen when the divisions bring two notes too close for their tooth? The ticket doesn't say. Rule 1 holds, so the note goes to a duplicate tooth, or is listed with `no tooth of this pitch would recover in time`. It's never moved to a farther division, and the report doesn't say whether the divisions were the cause.
+None.
 
 ## Rules that must always hold
 1. No tooth is touched again before its recovery time has passed, even where the tune's end meets its start.
@@ -29,6 +29,7 @@
 - A note that's unplaceable without sizes can get a pin with them, in the room that a lost note leaves.
 - With divisions, each note's pin goes on the nearest one that leaves room for its lift before the turn ends, or the later of two. A late note never goes round to division 0. The turn takes the same time.
 - With divisions, the rules on recovery, sharing and room are about the pins as moved, in exact fractions, so exactly enough is enough. A note that's unplaceable without divisions can get a pin with them.
+- A note that the divisions bring too close for its tooth goes to a duplicate, or is listed with `no tooth of this pitch would recover in time`. It never moves to a farther division, and the report doesn't say that the divisions were the cause.
 - With divisions and sizes, a hole's exact place is its division, and "a run without sizes" is one with the same divisions.
 - With divisions, `degrees` and `around` are rounded from the division's exact place, with halves rounded up. An unplaceable note's cross stays where the note was written.
 - The same pitch twice at once, in a chord or in two voices, is two notes, and needs two teeth.
@@ -39,12 +40,12 @@
 - A tune has one tempo, wherever its line is. A length's divisor, in lowest terms, has to go into 20,160, as 1 to 10, 12, 16, 32 and 64 do.
 - A tune with no notes, or a comb with no teeth, is a mistake. A cylinder with no pins isn't, and is silent.
 - Reports spell black keys with a sharp, however the tune spelled them.
-- The box starts from rest, and stops for good once it's under 2% of the written tempo and not gaining. A chord that's heavy enough can stop it on a full spring.
+- The box starts from rest, and stops for good once it's under 2% of the written tempo and not gaining. A chord that's heavy enough can stop it on a full spring. It starts at 0°, so a chord on the first beat can stop a box that would play it later, and the report doesn't name the chord.
 - The load is worked out once a millisecond, so a chord's drag is only rough with a lift of a few milliseconds.
 - A pin damps its tooth as it touches it. Teeth ring on after the box has stopped.
 - Every sound is scaled to the same peak, so two files' loudness can't be compared.
 - A sound that's too long for a WAV file, at about 12 hours, is refused with exit code 3.
-- The files aren't replaced together. Each replaces any old one whole, but a run that fails or is killed can leave a new chart beside an old sound, and only its exit code says so.
+- The files aren't replaced together. Each replaces any old one whole, but a run that fails or is killed can leave a new chart beside an old sound or template, and only its exit code says so.
 - Runs that write to one folder take turns. On a disk that has no locks, or in a folder that can't be read, they don't wait, and may mix their files.
 - A run that's interrupted can leave a hidden file as large as the sound or the template. The next run in that folder removes it.
 - An output may be a link, but one that leads out of the output folder is refused with exit code 3. Two outputs that lead to the same file also give 3, but only once one has replaced the other.

@@ -65,6 +65,8 @@ Teeth are numbered from 1 in the order that they're listed, and there may be up 
 
 Two notes on one tooth have to be its recovery plus the lift apart, which is 180 ms by default. Exactly that is enough, even from one turn to the next. For a faster repeat, list the pitch more than once.
 
+Duplicate teeth have two drawbacks. They're in perfect tune here, so a repeat on one can partly cancel the sound of the other, and come out quieter. And adding one can cost a note, since the sharing doesn't search for the best choice: nine of `C4:1/6` all get pins on three C4 teeth, but on four the last is listed. So listen, and read the report again, after you change the comb.
+
 ## A real cylinder
 Give the sizes, in millimeters with up to three decimals, and the pins are fitted to them:
 

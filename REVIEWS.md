@@ -1,4 +1,5 @@
 # Reviews
+Each review is as it was written. Both bugs below have since been fixed, and the owner has settled all of the questions. README.md and NOTES.md say what holds today.
 
 ## 2027-01-07, a second look, at db5443a
 One new bug, which needs the output folder to be moved during a run. The first review's bug, below, is still there.
