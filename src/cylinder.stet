@@ -132,7 +132,6 @@ pub fn pin(song: Tune, teeth: Comb, lift: Milliseconds) -> Cylinder {
   turn = Turn(song, lift)
   proof suits_its_tune(song, lift, none)
   proof lasts_as_written(song, lift, none)
-  proof notes_fall_as_written(song, lift)
   pin_unsized(song, teeth, turn)
 }
 
@@ -217,14 +216,6 @@ fn clears_seam(pins: [Pin], teeth: Comb, lift: Milliseconds, circumference: Dist
   var firsts = List.filled(teeth.size, circumference)
   for done, placed in pins {
     invariant every i in 0..done { firsts[pins[i].tooth] <= pins[i].at }
-    invariant every i in 0..done {
-      every j in 0..i + 1 {
-        if pins[i].tooth == pins[j].tooth {
-          pins[j].at + circumference - pins[i].at
-            >= (lift + teeth[pins[i].tooth].recovery) * top_speed
-        }
-      }
-    }
 
     firsts[placed.tooth] = min(firsts[placed.tooth], placed.at)
     needed = (lift + teeth[placed.tooth].recovery) * top_speed

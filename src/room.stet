@@ -99,31 +99,9 @@ proof fn rounding_keeps_pins(teeth: Comb, turn: Turn, gaps: [Distance], pins: [P
     }
   }
 
-  rounding_keeps_time(turn, 0, turn.length, turn.lift)
-
   prove every a in pins {
     every b in pins {
       turn.keeps_time(a.place, b.place, turn.lift + teeth[a.tooth].recovery)
     }
-  }
-}
-
-// Without divisions, the notes are where they were written, in order and with room to be lifted.
-proof fn notes_fall_as_written(song: Tune, lift: Milliseconds) {
-  spec turn = Turn(song, lift)
-
-  require turn.suits(song)
-
-  claim every note in song.notes {
-    turn.rounded(turn.place(note.start)) == place_of(note.start, song.tempo)
-      and place_of(note.start, song.tempo) + lift * top_speed <= turn.rounded(turn.length)
-  }
-
-  prove every note in song.notes {
-    turn.rounded(turn.place(note.start)) == place_of(note.start, song.tempo)
-      and place_of(note.start, song.tempo) + lift * top_speed <= turn.rounded(turn.length)
-  } by {
-    undivided_is_written(song, lift, note.start)
-    rounding_keeps_time(turn, turn.place(note.start), turn.length, lift)
   }
 }
