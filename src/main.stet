@@ -221,7 +221,7 @@ fn run(options: Options) {
   claim before Destination.save_with(folder, _, _) { has_checked_inputs(options, folder.path) }
   claim before io.Folder.remove(_, _, _) { has_checked_inputs(options, options.out.path()) }
 
-  // They're all written through one Destination, and never by a path that may have moved.
+  // The folder is opened once, and files are only changed by the calls that keep to it.
   claim Destination.new.calls.size <= 1
   claim never uses files except [
     files.read,
