@@ -5,7 +5,10 @@ import sim
 import server/scenarios { CommandResult, read_file, read_file_bytes, run_command, write_file }
 
 const scrap = "title Scrap\ntempo 240\nC5+F5:1/2 C5:1/2 E5:1/2 E5:3/2\n"
+const some_sizes = "--diameter 50 --spacing 2.5 --hole 0.8"
+const every_output = ["pins.csv", "pins.svg", "report.txt", "sound.wav", "template.svg"]
 
+// The machine starts with the files `tune` and `comb`.
 fn with_tool(scene: fn()) {
   scenarios.run(main, autostart: false, files: [("tune", scrap), ("comb", "C5 C5 E5\n")], scene)
 }
@@ -13,6 +16,45 @@ fn with_tool(scene: fn()) {
 fn failure(exit_code: u8, message: Str) -> CommandResult {
   CommandResult { exit_code, stderr: "musicbox: {message}\n" }
 }
+
+// Expects this report both printed and saved.
+fn expect_report(tune_text: Str, comb_text: Str, options: Str, expected: Str) {
+  with_tool(() => {
+    write_file("tune", tune_text)
+    write_file("comb", comb_text)
+    expect run_command("tune comb --out box {options}") == CommandResult { stdout: expected }
+    expect read_file("box/report.txt") == expected
+  })
+}
+
+// Does a file operation on the machine's disk, where it has to succeed.
+fn on_disk<R>(operation: fn() -> R fails io.Error) -> R {
+  scenarios.main_host().run_function(() => operation() catch e { panic("{e}") })
+}
+
+fn exists(path: Path) -> Bool { on_disk(() => io.exists(path)) }
+
+// Unlike `read_file`, this follows links.
+fn contents_of(folder: Path, name: Str) -> List<u8>? {
+  on_disk(() => io.read("{folder}/{name}") catch io.Error { reason: :missing, .. } { return none })
+}
+
+// Returns every name in the folder, hidden or not, with the contents that it leads to.
+fn files_in(folder: Path) -> List<(Text, List<u8>?)> {
+  on_disk(() => io.list_names(folder)).map(name => (name, contents_of(folder, name)))
+}
+
+fn link(target: Str, at: Path) {
+  on_disk(() => file_details.make_symlink(system.any_path(target), at))
+}
+
+fn set_mode(folder: Path, mode: Int) { on_disk(() => file_details.chmod(folder, mode)) }
+
+fn remove_both_folders() {
+  for folder in ["box", "kept"] { on_disk(() => io.remove_tree("./{folder}")) }
+}
+
+const white_keys = "C4 D4 E4 F4 G4 A4 B4\n"
 
 test "it writes the chart and the report" with scenarios {
   with_tool(() => {
@@ -109,17 +151,6 @@ test "a turn that the spring can't finish isn't a play" with scenarios {
   })
 }
 
-// Expects this report both printed and saved.
-fn expect_report(tune_text: Str, lift: Int, expected: Str) {
-  with_tool(() => {
-    write_file("tune", tune_text)
-    write_file("comb", "C4 D4 E4 F4 G4 A4 B4\n")
-    expect run_command("tune comb -o box --spring 4 --lift {lift}")
-      == CommandResult { stdout: expected }
-    expect read_file("box/report.txt") == expected
-  })
-}
-
 test "the report says how much longer the turn is than the tune" with scenarios {
   expected = """
     Notes: 7
@@ -132,7 +163,12 @@ test "the report says how much longer the turn is than the tune" with scenarios 
       It stops after 5.2 s, 16% of the way through turn 4.
 
     """
-  expect_report("tempo 200\nC4 D4 E4 F4:1/2 G4:1/4 A4:1/8 B4:1/8\n", 80, expected)
+  expect_report(
+    "tempo 200\nC4 D4 E4 F4:1/2 G4:1/4 A4:1/8 B4:1/8\n",
+    white_keys,
+    "--spring 4 --lift 80",
+    expected,
+  )
 }
 
 test "the turn is longer even if its last note is unplaceable" with scenarios {
@@ -148,7 +184,7 @@ test "the turn is longer even if its last note is unplaceable" with scenarios {
       It stops after 5.0 s, 86% of the way through turn 4.
 
     """
-  expect_report("tempo 120\nC4 E4:7/8 C5:1/8\n", 80, expected)
+  expect_report("tempo 120\nC4 E4:7/8 C5:1/8\n", white_keys, "--spring 4 --lift 80", expected)
 }
 
 test "the turn isn't longer if the last lift ends exactly with the tune" with scenarios {
@@ -162,7 +198,7 @@ test "the turn isn't longer if the last lift ends exactly with the tune" with sc
       It stops after 4.9 s, 7% of the way through turn 6.
 
     """
-  expect_report("tempo 90\nC4 D4:3/20\n", 100, expected)
+  expect_report("tempo 90\nC4 D4:3/20\n", white_keys, "--spring 4 --lift 100", expected)
 }
 
 test "the last lift may be in any voice, and a whole millisecond isn't rounded up" with scenarios {
@@ -177,7 +213,12 @@ test "the last lift may be in any voice, and a whole millisecond isn't rounded u
       It stops after 4.7 s, 16% of the way through turn 4.
 
     """
-  expect_report("tempo 120\nC4:2 G4:1/8\nvoice\nE4:9/4\n", 200, expected)
+  expect_report(
+    "tempo 120\nC4:2 G4:1/8\nvoice\nE4:9/4\n",
+    white_keys,
+    "--spring 4 --lift 200",
+    expected,
+  )
 }
 
 test "the turn isn't longer if a rest leaves room for the last lift" with scenarios {
@@ -191,7 +232,7 @@ test "the turn isn't longer if a rest leaves room for the last lift" with scenar
       It stops after 4.9 s, 48% of the way through turn 6.
 
     """
-  expect_report("tempo 200\nC4 D4 E4:1/8 -:1/4\n", 80, expected)
+  expect_report("tempo 200\nC4 D4 E4:1/8 -:1/4\n", white_keys, "--spring 4 --lift 80", expected)
 }
 
 // Returns a tune's voices, and the 420ths of a beat from the start of its last note to its end.
@@ -270,7 +311,7 @@ test "a repeat that's exactly on time across the seam gets its pin" with scenari
       It stops after 5.0 s, 94% of the way through turn 3.
 
     """
-  expect_report_with(on_time, "C4 recovery=170\n", "--spring 4", expected)
+  expect_report(on_time, "C4 recovery=170\n", "--spring 4", expected)
 }
 
 test "the table has both pins of a repeat that's exactly on time" with scenarios {
@@ -295,7 +336,7 @@ test "a repeat that's a millisecond early across the seam is listed" with scenar
       It stops after 5.0 s, 94% of the way through turn 3.
 
     """
-  expect_report_with(on_time, "C4 recovery=171\n", "--spring 4", expected)
+  expect_report(on_time, "C4 recovery=171\n", "--spring 4", expected)
 }
 
 test "the reason and the smallest diameter follow a repeat that's exactly on time" with scenarios {
@@ -313,29 +354,13 @@ test "the reason and the smallest diameter follow a repeat that's exactly on tim
 
     """
   options = "--spring 5 --diameter 25 --spacing 2 --hole 0.6"
-  expect_report_with("tempo 90\n-:1/2 A5 A5:1/4\n", "A5 recovery=420\n", options, expected)
-}
-
-const some_sizes = "--diameter 50 --spacing 2.5 --hole 0.8"
-
-fn exists(path: Path) -> Bool {
-  scenarios.main_host().run_function(() => io.exists(path) catch e { panic("{e}") })
+  expect_report("tempo 90\n-:1/2 A5 A5:1/4\n", "A5 recovery=420\n", options, expected)
 }
 
 test "the report gives the cylinder's size after the unplaceable notes" with scenarios {
   with_tool(() => {
     expect run_command("tune comb -o box --spring 1 {some_sizes}").stdout
       .contains("in time\nCylinder: 157.080 mm around and 10.000 mm long\n")
-  })
-}
-
-// Expects this report both printed and saved.
-fn expect_report_with(tune_text: Str, comb_text: Str, options: Str, expected: Str) {
-  with_tool(() => {
-    write_file("tune", tune_text)
-    write_file("comb", comb_text)
-    expect run_command("tune comb --out box {options}") == CommandResult { stdout: expected }
-    expect read_file("box/report.txt") == expected
   })
 }
 
@@ -353,7 +378,7 @@ test "a cylinder with room to spare keeps every pin" with scenarios {
 
     """
   options = "--spring 5 --diameter 50 --spacing 2.5 --hole 0.8"
-  expect_report_with("C4 E4 G4 E4\n", "C4 E4 G4\n", options, expected)
+  expect_report("C4 E4 G4 E4\n", "C4 E4 G4\n", options, expected)
 }
 
 test "a hole with exactly enough room keeps its pin" with scenarios {
@@ -370,7 +395,7 @@ test "a hole with exactly enough room keeps its pin" with scenarios {
 
     """
   options = "--spring 70 --diameter 50 --spacing 1.309 --hole 1.169"
-  expect_report_with("C5:1/2 C5:119/2\n", "C5\n", options, expected)
+  expect_report("C5:1/2 C5:119/2\n", "C5\n", options, expected)
 }
 
 test "a hole that's a micrometer too large loses its pin" with scenarios {
@@ -388,7 +413,7 @@ test "a hole that's a micrometer too large loses its pin" with scenarios {
 
     """
   options = "--spring 70 --diameter 50 --spacing 2 --hole 1.17"
-  expect_report_with("C5:1/2 C5:119/2\n", "C5\n", options, expected)
+  expect_report("C5:1/2 C5:119/2\n", "C5\n", options, expected)
 }
 
 test "a note that's unplaceable without sizes keeps its reason" with scenarios {
@@ -407,7 +432,7 @@ test "a note that's unplaceable without sizes keeps its reason" with scenarios {
 
     """
   options = "--spring 70 --diameter 20 --spacing 2 --hole 0.6 --wall 0.2 --error 0.05"
-  expect_report_with("A5:1/2 A5:1/2 A5 F4 E4:1/4 E4:227/4\n", "E4 A5 A5\n", options, expected)
+  expect_report("A5:1/2 A5:1/2 A5 F4 E4:1/4 E4:227/4\n", "E4 A5 A5\n", options, expected)
 }
 
 test "holes need room across the seam" with scenarios {
@@ -425,7 +450,7 @@ test "holes need room across the seam" with scenarios {
 
     """
   options = "--spring 70 --diameter 25.4 --spacing 2 --hole 0.6"
-  expect_report_with("C5:59/2 E5:30 C5:1/2\n", "C5 E5\n", options, expected)
+  expect_report("C5:59/2 E5:30 C5:1/2\n", "C5 E5\n", options, expected)
 }
 
 test "no diameter fits a tooth that has no time to spare for the error" with scenarios {
@@ -444,7 +469,7 @@ test "no diameter fits a tooth that has no time to spare for the error" with sce
 
     """
   options = "--spring 4 --diameter 100 --spacing 2 --hole 0.3 --error 0.001"
-  expect_report_with("C5:1/2 C5:11/8 E5:1/8\n", "C5 recovery=170\nE5\n", options, expected)
+  expect_report("C5:1/2 C5:11/8 E5:1/8\n", "C5 recovery=170\nE5\n", options, expected)
 }
 
 test "with sizes, the table gives each hole's place in millimeters" with scenarios {
@@ -519,7 +544,7 @@ test "a hole may be exactly a fifth of the diameter" with scenarios {
 
     """
   options = "--spring 5 --diameter 15 --spacing 4 --hole 3"
-  expect_report_with("C4:1 C4:4\n", "C4\n", options, expected)
+  expect_report("C4:1 C4:4\n", "C4\n", options, expected)
 }
 
 test "the smallest diameter is a step that allows the hole" with scenarios {
@@ -536,7 +561,7 @@ test "the smallest diameter is a step that allows the hole" with scenarios {
 
     """
   options = "--spring 5 --diameter 25 --spacing 2 --hole 1.01"
-  expect_report_with("C4:2 E4:2\n", "C4 E4\n", options, expected)
+  expect_report("C4:2 E4:2\n", "C4 E4\n", options, expected)
 }
 
 test "the smallest diameter is accepted, and a step less is refused or costs a note" (_seed: u64)
@@ -624,14 +649,14 @@ test "a no-break space is ignored before a comment or at the end of a line" with
 
     """
   song = "title Air\u{a0}// draft\ntempo 90\u{a0}// slow\nC4 E4 \u{a0}// G4\nG4:2\u{a0}\n"
-  expect_report_with(song, "C4 E4 G4\u{a0}// treble\n", "--spring 6", expected)
+  expect_report(song, "C4 E4 G4\u{a0}// treble\n", "--spring 6", expected)
 }
 
 // The names come from a real run, so an output that the check doesn't know of would be tried too.
 test "an input is never overwritten" with scenarios {
   with_tool(() => {
     expect run_command("tune comb -o box --spring 1 {some_sizes}").exit_code == 0
-    names = scenarios.main_host().run_function(() => io.list_names("box") catch e { panic("{e}") })
+    names = on_disk(() => io.list_names("box"))
     expect names.size >= 5
     for name in names {
       write_file(name, "C5")
@@ -645,22 +670,6 @@ test "an input is never overwritten" with scenarios {
   })
 }
 
-// Unlike `read_file`, this follows links.
-fn contents_of(folder: Path, name: Str) -> List<u8>? {
-  scenarios.main_host().run_function(() => {
-    io.read("{folder}/{name}") catch e {
-      if e.reason is :missing { return none }
-      panic("{e}")
-    }
-  })
-}
-
-fn link(target: Str, at: Path) {
-  scenarios.main_host().run_function(() => {
-    file_details.make_symlink(system.any_path(target), at) catch e { panic("{e}") }
-  })
-}
-
 test "it succeeds exactly when no link makes it lose an output" (seed: u64) with scenarios {
   with_tool(() => {
     write_file("comb", "C5 ring=10")
@@ -670,7 +679,7 @@ test "it succeeds exactly when no link makes it lose an output" (seed: u64) with
 
     // Each output is an ordinary file, or a link to a later one, an old file or a missing one.
     var rng = random.new(seed)
-    var names = ["pins.csv", "pins.svg", "sound.wav", "report.txt", "template.svg"]
+    var names = every_output
     rng.shuffle(edit names)
     write_file("box/old", "")
     for index, name in names {
@@ -761,20 +770,6 @@ test "a run with sizes and one without leave the template of whichever came last
   })
 }
 
-// Returns every name in the folder, hidden or not, with the contents that it leads to.
-fn files_in(folder: Path) -> List<(Text, List<u8>?)> {
-  names = scenarios.main_host().run_function(() => io.list_names(folder) catch e { panic("{e}") })
-  names.map(name => (name, contents_of(folder, name)))
-}
-
-fn set_mode(folder: Path, mode: Int) {
-  scenarios.main_host().run_function(() => {
-    file_details.chmod(folder, mode) catch e { panic("{e}") }
-  })
-}
-
-const every_output = ["pins.csv", "pins.svg", "report.txt", "sound.wav", "template.svg"]
-
 // Runs the command, and just before this file operation of its, moves box to kept and fills a new
 // box. Returns its exit code, or none if it had ended by then.
 fn run_while_moving(command: Str, operation: Int) -> Int? {
@@ -783,20 +778,12 @@ fn run_while_moving(command: Str, operation: Int) -> Int? {
     1m,
     () => run_command(command),
     _ => {
-      scenarios.main_host().run_function(() => io.rename("box", "kept") catch e { panic("{e}") })
+      on_disk(() => io.rename("box", "kept"))
       for name in every_output { write_file("box/{name}", "new") }
     },
   )
 
   if moved is none { none } else { result.exit_code }
-}
-
-fn remove_both_folders() {
-  scenarios.main_host().run_function(() => {
-    for folder in ["box", "kept"] {
-      io.remove_tree("./{folder}") catch e { panic("{e}") }
-    }
-  })
 }
 
 type FolderKind = ordinary | without_locks | with_links | write_only
@@ -898,7 +885,7 @@ test "the report says how far the divisions move the pins" with scenarios {
 
     """
   options = "--spring 5 --divisions 40"
-  expect_report_with("C4:1/3 E4:1/3 G4:1/3 C5:3\n", "C4 E4 G4 C5\n", options, expected)
+  expect_report("C4:1/3 E4:1/3 G4:1/3 C5:3\n", "C4 E4 G4 C5\n", options, expected)
 }
 
 test "a note that's on a division doesn't move, even if a beat isn't a whole nanosecond"
@@ -915,7 +902,7 @@ test "a note that's on a division doesn't move, even if a beat isn't a whole nan
 
     """
   options = "--spring 6 --divisions 12"
-  expect_report_with("tempo 90\nC4:1/3 E4:1/3 G4:1/3 C5:3\n", "C4 E4 G4 C5\n", options, expected)
+  expect_report("tempo 90\nC4:1/3 E4:1/3 G4:1/3 C5:3\n", "C4 E4 G4 C5\n", options, expected)
 }
 
 test "notes that move onto one division drag as a chord" with scenarios {
@@ -929,7 +916,7 @@ test "notes that move onto one division drag as a chord" with scenarios {
 
     """
   options = "--spring 5 --divisions 4"
-  expect_report_with("C4:1/2 E4:1/2 G4:3\n", "C4\nE4 G4 load=70\n", options, expected)
+  expect_report("C4:1/2 E4:1/2 G4:3\n", "C4\nE4 G4 load=70\n", options, expected)
 }
 
 test "the last note moves back to leave room for its lift" with scenarios {
@@ -945,7 +932,7 @@ test "the last note moves back to leave room for its lift" with scenarios {
 
     """
   options = "--spring 5 --divisions 4"
-  expect_report_with("C4:15/4 E4:1/4\n", "C4 E4\n", options, expected)
+  expect_report("C4:15/4 E4:1/4\n", "C4 E4\n", options, expected)
 }
 
 test "an unplaceable note doesn't count as moved" with scenarios {
@@ -962,7 +949,7 @@ test "an unplaceable note doesn't count as moved" with scenarios {
 
     """
   options = "--spring 5 --divisions 4"
-  expect_report_with("C4:1/2 F4:1/2 E4:3\n", "C4 E4\n", options, expected)
+  expect_report("C4:1/2 F4:1/2 E4:3\n", "C4 E4\n", options, expected)
 }
 
 test "the line on divisions comes after those on size, and before the one on a longer turn"
@@ -984,7 +971,7 @@ test "the line on divisions comes after those on size, and before the one on a l
 
     """
   options = "--spring 5 --divisions 30 --diameter 50 --spacing 2.5 --hole 0.8"
-  expect_report_with("title Scrap\nC4 F4:1/2 E4:19/8 G4:1/8\n", "C4 E4 G4\n", options, expected)
+  expect_report("title Scrap\nC4 F4:1/2 E4:19/8 G4:1/8\n", "C4 E4 G4\n", options, expected)
 }
 
 test "with no pins, none has moved" with scenarios {
