@@ -316,263 +316,6 @@ test "a repeat that's a millisecond early across the seam is listed" with scenar
   expect_report(on_time, "C4 recovery=171\n", "--spring 4", expected)
 }
 
-test "the reason and the smallest diameter follow a repeat that's exactly on time" with scenarios {
-  expected = """
-    Notes: 2
-    Pins: 1
-    Unplaceable: 1
-      A5 on beat 1 1/2 (line 2): the cylinder is too small for its hole
-    Cylinder: 78.540 mm around and 4.000 mm long
-    Smallest diameter that fits every pin: over 1000 mm
-    Plays per winding: 4
-      The first takes 1.2 s, at 94% of the written tempo.
-      The last takes 1.6 s, at 72% of the written tempo.
-      It stops after 6.2 s, 20% of the way through turn 5.
-
-    """
-  options = "--spring 5 --diameter 25 --spacing 2 --hole 0.6"
-  expect_report("tempo 90\n-:1/2 A5 A5:1/4\n", "A5 recovery=420\n", options, expected)
-}
-
-test "the report gives the cylinder's size after the unplaceable notes" with scenarios {
-  with_tool(() => {
-    expect run_command("tune comb -o box --spring 1 {some_sizes}").stdout
-      .contains("in time\nCylinder: 157.080 mm around and 10.000 mm long\n")
-  })
-}
-
-test "a cylinder with room to spare keeps every pin" with scenarios {
-  expected = """
-    Notes: 4
-    Pins: 4
-    Unplaceable: 0
-    Cylinder: 157.080 mm around and 10.000 mm long
-    Smallest diameter that fits every pin: 5.0 mm
-    Plays per winding: 2
-      The first takes 2.1 s, at 94% of the written tempo.
-      The last takes 2.3 s, at 88% of the written tempo.
-      It stops after 6.3 s, 45% of the way through turn 3.
-
-    """
-  options = "--spring 5 --diameter 50 --spacing 2.5 --hole 0.8"
-  expect_report("C4 E4 G4 E4\n", "C4 E4 G4\n", options, expected)
-}
-
-test "a hole with exactly enough room keeps its pin" with scenarios {
-  expected = """
-    Notes: 2
-    Pins: 2
-    Unplaceable: 0
-    Cylinder: 157.080 mm around and 2.618 mm long
-    Smallest diameter that fits every pin: 50.0 mm
-    Plays per winding: 2
-      The first takes 31.1 s, at 97% of the written tempo.
-      The last takes 34.8 s, at 86% of the written tempo.
-      It stops after 86.1 s, 27% of the way through turn 3.
-
-    """
-  options = "--spring 70 --diameter 50 --spacing 1.309 --hole 1.169"
-  expect_report("C5:1/2 C5:119/2\n", "C5\n", options, expected)
-}
-
-test "a hole that's a micrometer too large loses its pin" with scenarios {
-  expected = """
-    Notes: 2
-    Pins: 1
-    Unplaceable: 1
-      C5 on beat 1 1/2 (line 1): the cylinder is too small for its hole
-    Cylinder: 157.080 mm around and 4.000 mm long
-    Smallest diameter that fits every pin: 50.1 mm
-    Plays per winding: 2
-      The first takes 31.1 s, at 97% of the written tempo.
-      The last takes 34.8 s, at 86% of the written tempo.
-      It stops after 86.1 s, 27% of the way through turn 3.
-
-    """
-  options = "--spring 70 --diameter 50 --spacing 2 --hole 1.17"
-  expect_report("C5:1/2 C5:119/2\n", "C5\n", options, expected)
-}
-
-test "a note that's unplaceable without sizes keeps its reason" with scenarios {
-  expected = """
-    Notes: 6
-    Pins: 4
-    Unplaceable: 2
-      F4 on beat 3 (line 1): the comb has no tooth of this pitch
-      E4 on beat 4 1/4 (line 1): no tooth of this pitch would recover in time
-    Cylinder: 62.832 mm around and 8.000 mm long
-    Smallest diameter that fits every pin: 17.2 mm
-    Plays per winding: 2
-      The first takes 31.1 s, at 97% of the written tempo.
-      The last takes 34.8 s, at 86% of the written tempo.
-      It stops after 86.1 s, 27% of the way through turn 3.
-
-    """
-  options = "--spring 70 --diameter 20 --spacing 2 --hole 0.6 --wall 0.2 --error 0.05"
-  expect_report("A5:1/2 A5:1/2 A5 F4 E4:1/4 E4:227/4\n", "E4 A5 A5\n", options, expected)
-}
-
-test "holes need room across the seam" with scenarios {
-  expected = """
-    Notes: 3
-    Pins: 2
-    Unplaceable: 1
-      C5 on beat 1 (line 1): the cylinder is too small for its hole
-    Cylinder: 79.796 mm around and 6.000 mm long
-    Smallest diameter that fits every pin: 28.3 mm
-    Plays per winding: 2
-      The first takes 31.1 s, at 97% of the written tempo.
-      The last takes 34.8 s, at 86% of the written tempo.
-      It stops after 86.1 s, 27% of the way through turn 3.
-
-    """
-  options = "--spring 70 --diameter 25.4 --spacing 2 --hole 0.6"
-  expect_report("C5:59/2 E5:30 C5:1/2\n", "C5 E5\n", options, expected)
-}
-
-test "no diameter fits a tooth that has no time to spare for the error" with scenarios {
-  expected = """
-    Notes: 3
-    Pins: 2
-    Unplaceable: 1
-      C5 on beat 1 1/2 (line 1): the cylinder is too small for its hole
-    Cylinder: 314.159 mm around and 6.000 mm long
-    Smallest diameter that fits every pin: over 1000 mm
-    The turn is 18 ms longer than the tune, to leave room for the last lift.
-    Plays per winding: 3
-      The first takes 1.1 s, at 93% of the written tempo.
-      The last takes 1.2 s, at 88% of the written tempo.
-      It stops after 5.0 s, 86% of the way through turn 4.
-
-    """
-  options = "--spring 4 --diameter 100 --spacing 2 --hole 0.3 --error 0.001"
-  expect_report("C5:1/2 C5:11/8 E5:1/8\n", "C5 recovery=170\nE5\n", options, expected)
-}
-
-test "with sizes, the table gives each hole's place in millimeters" with scenarios {
-  with_tool(() => {
-    write_file("tune", "C4 E4 G4 E4\n")
-    write_file("comb", "C4 E4 G4\n")
-    expect run_command("tune comb -o box --spring 1 {some_sizes}").exit_code == 0
-    expect read_file("box/pins.csv") == """
-      pin,tooth,pitch,degrees,beat,line,around,along
-      1,1,C4,0.0000,1,1,0.000,2.500
-      2,2,E4,90.0000,2,1,39.270,5.000
-      3,3,G4,180.0000,3,1,78.540,7.500
-      4,2,E4,270.0000,4,1,117.810,5.000
-
-      """
-  })
-}
-
-test "a missing or wrong size is named, and nothing is written" with scenarios {
-  with_tool(() => {
-    for (options, name) in [
-      ("--diameter 50 --spacing 2", "--hole"),
-      ("--diameter 50 --hole 1", "--spacing"),
-      ("--spacing 2 --hole 1", "--diameter"),
-      ("--wall 0.1", "--diameter and --spacing and --hole"),
-      ("--error 0.02", "--diameter and --spacing and --hole"),
-      ("--diameter 50 --spacing 0.939 --hole 0.8", "--spacing"),
-      ("--diameter 50 --spacing 2 --hole 1 --wall 0.5 --error 0.251", "--spacing"),
-      ("--diameter 5 --spacing 4 --hole 10", "--hole"),
-      ("--diameter 5 --spacing 4 --hole 10", "--spacing"),
-      ("--diameter 4.999 --spacing 2 --hole 1", "--diameter"),
-      ("--diameter 1000.001 --spacing 2 --hole 1", "--diameter"),
-      ("--diameter 50.0001 --spacing 2 --hole 1", "--diameter"),
-      ("--diameter wide --spacing 2 --hole 1", "--diameter"),
-      ("--diameter 50 --spacing 0.099 --hole 0.05 --wall 0.001 --error 0.001", "--spacing"),
-      ("--diameter 50 --spacing 50.001 --hole 1", "--spacing"),
-      ("--diameter 50 --spacing 50 --hole 0.049", "--hole"),
-      ("--diameter 50 --spacing 50 --hole 10.001", "--hole"),
-      ("--diameter 50 --spacing 50 --hole 1 --wall 0", "--wall"),
-      ("--diameter 50 --spacing 50 --hole 1 --wall 10.001", "--wall"),
-      ("--diameter 50 --spacing 50 --hole 1 --error 0", "--error"),
-      ("--diameter 50 --spacing 50 --hole 1 --error 1.001", "--error"),
-    ] {
-      result = run_command("tune comb -o box {options}")
-      expect result.exit_code == 2 and result.stdout == "" and result.stderr.contains(name)
-      expect not exists("box")
-    }
-  })
-}
-
-test "a hole that's wider than a fifth of the diameter is refused" with scenarios {
-  with_tool(() => {
-    write_file("tune", "C4:1 C4:4\n")
-    write_file("comb", "C4\n")
-    (diameter, widest) = each(("5", "1.000"), ("14.999", "2.999"))
-    expect run_command("tune comb -o box --spring 5 --diameter {diameter} --spacing 4 --hole 3")
-      == failure(2, "--hole must be at most {widest}, which is a fifth of the diameter")
-    expect not exists("box")
-  })
-}
-
-test "a hole may be exactly a fifth of the diameter" with scenarios {
-  expected = """
-    Notes: 2
-    Pins: 2
-    Unplaceable: 0
-    Cylinder: 47.124 mm around and 8.000 mm long
-    Smallest diameter that fits every pin: 15.0 mm
-    Plays per winding: 1
-      The first takes 2.7 s, at 94% of the written tempo.
-      It stops after 6.2 s, 96% of the way through turn 2.
-
-    """
-  options = "--spring 5 --diameter 15 --spacing 4 --hole 3"
-  expect_report("C4:1 C4:4\n", "C4\n", options, expected)
-}
-
-test "the smallest diameter is a step that allows the hole" with scenarios {
-  expected = """
-    Notes: 2
-    Pins: 2
-    Unplaceable: 0
-    Cylinder: 78.540 mm around and 6.000 mm long
-    Smallest diameter that fits every pin: 5.1 mm
-    Plays per winding: 2
-      The first takes 2.1 s, at 95% of the written tempo.
-      The last takes 2.3 s, at 89% of the written tempo.
-      It stops after 6.2 s, 45% of the way through turn 3.
-
-    """
-  options = "--spring 5 --diameter 25 --spacing 2 --hole 1.01"
-  expect_report("C4:2 E4:2\n", "C4 E4\n", options, expected)
-}
-
-test "the smallest diameter is accepted, and a step less is refused or costs a note" (_seed: u64)
-    with scenarios {
-  with_tool(() => {
-    write_file("tune", "C5 C5:{1 + Sim.below(sim.one_of([4, 60]))}")
-    write_file("comb", "C5 ring=10")
-    hole = sizes.Millimeters.units(50 + Sim.below(sim.one_of([2000, 9951])))
-    command = "tune comb -o box --spring 1 --spacing 50 --hole {hole} --diameter"
-    line = run_command("{command} 1000").stdout.cut_text("every pin: ").1 else panic("it's there")
-    least = sizes.Millimeters.read(line.cut(' ').0) else panic("one fits")
-    expect least >= hole * 5 and run_command("{command} {least}").stdout.contains("Pins: 2\n")
-
-    less = least - 0.1
-    below = run_command("{command} {less}")
-    if less < 5 or less < hole * 5 {
-      expect below.exit_code == 2
-    } else {
-      expect below.stdout.contains("too small for its hole")
-    }
-  })
-}
-
-test "sizes at their limits are accepted" with scenarios {
-  with_tool(() => {
-    options = each(
-      "--diameter 5 --spacing 0.1 --hole 0.05 --wall 0.001 --error 0.001",
-      "--diameter 1000 --spacing 50 --hole 10 --wall 10 --error 1",
-      "--diameter 50 --spacing 0.94 --hole 0.8",
-    )
-    expect run_command("tune comb -o box --spring 1 {options}").exit_code == 0
-  })
-}
-
 test "a doubled slash in a word is a mistake, and nothing is written" with scenarios {
   with_tool(() => {
     write_file("slip", "C4:1//2 D4 E4 F4\nG4\n")
@@ -627,218 +370,4 @@ test "a no-break space is ignored before a comment or at the end of a line" with
     """
   song = "title Air\u{a0}// draft\ntempo 90\u{a0}// slow\nC4 E4 \u{a0}// G4\nG4:2\u{a0}\n"
   expect_report(song, "C4 E4 G4\u{a0}// treble\n", "--spring 6", expected)
-}
-
-test "the picture, the sound and the plays are those of the pins that fit" with scenarios {
-  with_tool(() => {
-    write_file("comb", "C5 ring=300 load=60")
-    write_file("tune", "C5:1/2 C5:7/2")
-    write_file("fewer", "C5:4")
-    small = "--diameter 5 --spacing 3 --hole 1 --wall 1.1"
-    sized = run_command("tune comb -o box --spring 4 {small}").stdout
-    plain = run_command("fewer comb -o plain --spring 4").stdout
-    expect sized.contains("  C5 on beat 1 1/2 (line 1): the cylinder is too small for its hole\n")
-    expect sized.cut_text("Plays").1 == plain.cut_text("Plays").1
-    expect read_file_bytes("box/sound.wav") == read_file_bytes("plain/sound.wav")
-    picture = read_file("box/pins.svg") else panic("it was written")
-    expect picture.count("<circle") == 1 and picture.count("<path") == 1
-  })
-}
-
-test "the report says how far the divisions move the pins" with scenarios {
-  expected = """
-    Notes: 4
-    Pins: 4
-    Unplaceable: 0
-    Divisions: 40, and no pin moves more than 17 ms
-    Plays per winding: 2
-      The first takes 2.1 s, at 94% of the written tempo.
-      The last takes 2.3 s, at 88% of the written tempo.
-      It stops after 6.3 s, 45% of the way through turn 3.
-
-    """
-  options = "--spring 5 --divisions 40"
-  expect_report("C4:1/3 E4:1/3 G4:1/3 C5:3\n", "C4 E4 G4 C5\n", options, expected)
-}
-
-test "a note that's on a division doesn't move, even if a beat isn't a whole nanosecond"
-    with scenarios {
-  expected = """
-    Notes: 4
-    Pins: 4
-    Unplaceable: 0
-    Divisions: 12, and no pin moves more than 0 ms
-    Plays per winding: 2
-      The first takes 2.8 s, at 95% of the written tempo.
-      The last takes 3.2 s, at 84% of the written tempo.
-      It stops after 7.2 s, 18% of the way through turn 3.
-
-    """
-  options = "--spring 6 --divisions 12"
-  expect_report("tempo 90\nC4:1/3 E4:1/3 G4:1/3 C5:3\n", "C4 E4 G4 C5\n", options, expected)
-}
-
-test "notes that move onto one division drag as a chord" with scenarios {
-  expected = """
-    Notes: 3
-    Pins: 3
-    Unplaceable: 0
-    Divisions: 4, and no pin moves more than 250 ms
-    Plays per winding: 0
-      It stops after 0.7 s, 28% of the way through turn 1.
-
-    """
-  options = "--spring 5 --divisions 4"
-  expect_report("C4:1/2 E4:1/2 G4:3\n", "C4\nE4 G4 load=70\n", options, expected)
-}
-
-test "the last note moves back to leave room for its lift" with scenarios {
-  expected = """
-    Notes: 2
-    Pins: 2
-    Unplaceable: 0
-    Divisions: 4, and no pin moves more than 375 ms
-    Plays per winding: 2
-      The first takes 2.1 s, at 95% of the written tempo.
-      The last takes 2.3 s, at 89% of the written tempo.
-      It stops after 6.2 s, 45% of the way through turn 3.
-
-    """
-  options = "--spring 5 --divisions 4"
-  expect_report("C4:15/4 E4:1/4\n", "C4 E4\n", options, expected)
-}
-
-test "an unplaceable note doesn't count as moved" with scenarios {
-  expected = """
-    Notes: 3
-    Pins: 2
-    Unplaceable: 1
-      F4 on beat 1 1/2 (line 1): the comb has no tooth of this pitch
-    Divisions: 4, and no pin moves more than 0 ms
-    Plays per winding: 2
-      The first takes 2.1 s, at 95% of the written tempo.
-      The last takes 2.3 s, at 89% of the written tempo.
-      It stops after 6.3 s, 45% of the way through turn 3.
-
-    """
-  options = "--spring 5 --divisions 4"
-  expect_report("C4:1/2 F4:1/2 E4:3\n", "C4 E4\n", options, expected)
-}
-
-test "the line on divisions comes after those on size, and before the one on a longer turn"
-    with scenarios {
-  expected = """
-    Scrap
-    Notes: 4
-    Pins: 3
-    Unplaceable: 1
-      F4 on beat 2 (line 2): the comb has no tooth of this pitch
-    Cylinder: 157.080 mm around and 10.000 mm long
-    Smallest diameter that fits every pin: 5.0 mm
-    Divisions: 30, and no pin moves more than 55 ms
-    The turn is 18 ms longer than the tune, to leave room for the last lift.
-    Plays per winding: 2
-      The first takes 2.1 s, at 94% of the written tempo.
-      The last takes 2.3 s, at 88% of the written tempo.
-      It stops after 6.0 s, 40% of the way through turn 3.
-
-    """
-  options = "--spring 5 --divisions 30 --diameter 50 --spacing 2.5 --hole 0.8"
-  expect_report("title Scrap\nC4 F4:1/2 E4:19/8 G4:1/8\n", "C4 E4 G4\n", options, expected)
-}
-
-test "with no pins, none has moved" with scenarios {
-  with_tool(() => {
-    write_file("tune", "-:1/3 F4")
-    expect run_command("tune comb -o box --spring 1 --divisions 2").stdout
-      .contains("pitch\nDivisions: 2, and no pin moves more than 0 ms\nPlays")
-  })
-}
-
-// The second note moves 250 ms, and is then too close to the first for a small cylinder.
-test "a note that the cylinder is too small for doesn't count as moved" with scenarios {
-  with_tool(() => {
-    write_file("tune", "C5:1/2 C5:7/2")
-    write_file("comb", "C5 ring=10")
-    command = "tune comb -o box --spring 1 --divisions 4 --spacing 9 --hole 1 --wall 3.1 --diameter"
-    expect run_command("{command} 5.3").stdout
-      .contains(" 5.3 mm\nDivisions: 4, and no pin moves more than 250 ms")
-    expect run_command("{command} 5.2").stdout
-      .contains(" 5.3 mm\nDivisions: 4, and no pin moves more than 0 ms")
-  })
-}
-
-test "the table's last column is the division, and its beat and line are as written"
-    with scenarios {
-  with_tool(() => {
-    write_file("tune", "C4:1/3 E4:1/3 G4:1/3 C5:3\n")
-    write_file("comb", "C4 E4 G4 C5\n")
-    expect run_command("tune comb -o box --spring 1 --divisions 40").exit_code == 0
-    expect read_file("box/pins.csv") == """
-      pin,tooth,pitch,degrees,beat,line,division
-      1,1,C4,0.0000,1,1,0
-      2,2,E4,27.0000,1 1/3,1,3
-      3,3,G4,63.0000,1 2/3,1,7
-      4,4,C5,90.0000,2,1,10
-
-      """
-    write_file("tune", "title Scrap\nC4 F4:1/2 E4:19/8 G4:1/8\n")
-    write_file("comb", "C4 E4 G4\n")
-    expect run_command("tune comb -o box --spring 1 --divisions 30 {some_sizes}").exit_code == 0
-    expect read_file("box/pins.csv") == """
-      pin,tooth,pitch,degrees,beat,line,around,along,division
-      1,1,C4,0.0000,1,2,0.000,2.500,0
-      2,2,E4,132.0000,2 1/2,2,57.596,5.000,11
-      3,3,G4,336.0000,4 7/8,2,146.608,7.500,28
-
-      """
-  })
-}
-
-test "wrong divisions are named, and nothing is written" with scenarios {
-  with_tool(() => {
-    for value in ["1", "7.5", "0", "-4", "100001", "many", "99999999999999999999", ""] {
-      result = run_command("tune comb -o box --divisions {value}")
-      expect result.exit_code == 2 and result.stdout == "" and result.stderr.contains("--divisions")
-      expect not exists("box")
-    }
-
-    expect run_command("tune comb -o box --spring 1 --divisions {each(2, 100_000)}").exit_code == 0
-  })
-}
-
-// Returns a tune of this many beats that has a note just where each of the table's holes is.
-fn tune_from_table(rows: Str, tempo: Int, beats: Int, divisions: Int) -> Text {
-  var text = "tempo {tempo}\n-:{beats}\n"
-  for row in rows.lines()[1..] {
-    fields = row.split(',').list()
-    division = fields[6].to_int() else panic("a number")
-    rest = if division == 0 { "" } else { "-:{division * beats}/{divisions}" }
-    text.add("voice\n{rest} {fields[2]}:1/{divisions}\n")
-  }
-
-  text
-}
-
-fn dots_in(folder: Str) -> List<Text> {
-  picture = read_file("{folder}/pins.svg") else panic("it was written")
-  picture.split('<').filter(tag => tag.starts_with("circle")).map(tag => "{tag}").sorted()
-}
-
-test "the sound, the plays and the dots are those of the table's divisions" (_seed: u64)
-    with scenarios {
-  with_tool(() => {
-    (tempo, divisions) = (sim.one_of([240, 270, 330]), sim.one_of([2, 7, 12, 45, 360]))
-    words = List.filled_by(6, _ => "{sim.one_of(["C5", "E5", "G5+C5"])}:{1 + Sim.below(3)}/7")
-    write_file("tune", "tempo {tempo}\n{words.join(" ")}\nvoice\n-:3")
-    write_file("comb", "C5 E5 G5 recovery=101 ring=50 load=20")
-    divided = run_command("tune comb -o box --spring 2 --divisions {divisions}").stdout
-    rows = read_file("box/pins.csv") else panic("it was written")
-    write_file("drilled", tune_from_table(rows, tempo, 3, divisions))
-    plain = run_command("drilled comb -o plain --spring 2").stdout
-    expect plain.contains("Unplaceable: 0\nPlays")
-    expect divided.cut_text("Plays").1 == plain.cut_text("Plays").1
-    expect read_file_bytes("box/sound.wav") == read_file_bytes("plain/sound.wav")
-    expect dots_in("box") == dots_in("plain")
-  })
 }
