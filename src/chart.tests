@@ -105,6 +105,13 @@ test "half a step rounds up, even if a division isn't a whole number of nanoseco
     == [["1", "1", "C4", "1.4063", "1 1/60", "2", "1"]]
 }
 
+// The note is at exactly 1.40625 degrees too, but its nanoseconds fall just short of that.
+test "without divisions, an angle is rounded from whole nanoseconds" {
+  notes = "tempo 90\n-:1/64 C4:255/64"
+  expect degrees_of(notes, "C4") == ["1.4062"]
+  expect divided_rows(notes, "C4", 80, 256).map(row => row[3]) == ["1.4063"]
+}
+
 // The turn takes 6 ms or a little more, so a nanosecond is over half a step.
 test "an angle is its division's, however short the turn" (divisions: Divisions, seventh: u8) {
   before = 1 + seventh % 5

@@ -80,6 +80,37 @@ test "notes that move onto one division drag as a chord" with scenarios {
   expect_report("C4:1/2 E4:1/2 G4:3\n", "C4\nE4 G4 load=70\n", options, expected)
 }
 
+test "of two notes that move onto one division of a tooth, the later is listed" with scenarios {
+  expected = """
+    Notes: 2
+    Pins: 1
+    Unplaceable: 1
+      C4 on beat 2 (line 1): no tooth of this pitch would recover in time
+    Divisions: 4, and no pin moves more than 250 ms
+    Plays per winding: 2
+      The first takes 2.1 s, at 95% of the written tempo.
+      The last takes 2.3 s, at 89% of the written tempo.
+      It stops after 6.2 s, 45% of the way through turn 3.
+
+    """
+  expect_report("-:1/2 C4:1/2 C4:3\n", "C4\n", "--spring 5 --divisions 4", expected)
+}
+
+test "a repeat that the divisions part gets its pin" with scenarios {
+  expected = """
+    Notes: 2
+    Pins: 2
+    Unplaceable: 0
+    Divisions: 4, and no pin moves more than 188 ms
+    Plays per winding: 2
+      The first takes 2.1 s, at 95% of the written tempo.
+      The last takes 2.3 s, at 89% of the written tempo.
+      It stops after 6.3 s, 45% of the way through turn 3.
+
+    """
+  expect_report("-:3/8 C4:1/4 C4:27/8\n", "C4\n", "--spring 5 --divisions 4", expected)
+}
+
 test "the last note moves back to leave room for its lift" with scenarios {
   expected = """
     Notes: 2

@@ -64,6 +64,27 @@ test "an input is never overwritten" with scenarios {
   })
 }
 
+test "a tune in the template's place isn't removed as a stale template" with scenarios {
+  with_tool(() => {
+    write_file("box/template.svg", "C4 E4\n")
+    write_file("comb", "C4 E4\n")
+    expect run_command("box/template.svg comb --out box --spring 4")
+      == failure(2, "writing template.svg would overwrite an input")
+    expect read_file("box/template.svg") == "C4 E4\n"
+  })
+}
+
+test "a file in the folder's place is named, and is left as it was" with scenarios {
+  with_tool(() => {
+    write_file("tune", "C4 E4\n")
+    write_file("comb", "C4 E4\n")
+    write_file("box", "mine\n")
+    result = run_command("tune comb --out box --spring 4")
+    expect result.exit_code == 3 and result.stdout == "" and result.stderr.contains("box")
+    expect read_file("box") == "mine\n"
+  })
+}
+
 test "it succeeds exactly when no link makes it lose an output" (seed: u64) with scenarios {
   with_tool(() => {
     write_file("comb", "C5 ring=10")

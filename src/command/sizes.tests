@@ -152,6 +152,28 @@ test "a note that's unplaceable without sizes keeps its reason" with scenarios {
   expect_report("A5:1/2 A5:1/2 A5 F4 E4:1/4 E4:227/4\n", "E4 A5 A5\n", options, expected)
 }
 
+test "a note that's too soon without sizes takes the room that a lost note leaves" with scenarios {
+  expected = """
+    Notes: 3
+    Pins: 2
+    Unplaceable: 1
+      C5 on beat 1 1/2 (line 1): the cylinder is too small for its hole
+    Cylinder: 157.080 mm around and 4.000 mm long
+    Smallest diameter that fits every pin: 62.7 mm
+    Plays per winding: 2
+      The first takes 31.1 s, at 97% of the written tempo.
+      The last takes 34.8 s, at 86% of the written tempo.
+      It stops after 86.1 s, 27% of the way through turn 3.
+
+    """
+  expect_report(
+    "C5:1/2 C5:1/4 C5:237/4\n",
+    "C5\n",
+    "--spring 70 --diameter 50 --spacing 2 --hole 1.5",
+    expected,
+  )
+}
+
 test "holes need room across the seam" with scenarios {
   expected = """
     Notes: 3
