@@ -49,7 +49,7 @@ test "holes that are drilled from the printed table leave each tooth its time" (
   notes = starts.map(beat => Note { pitch: 60 + Sim.below(2), start: beat * 20_160, line: 1 })
   song = Tune { tempo: 6000, length: beats * 20_160, notes }
   divisions = sim.one_of([min(beats, 100_000), 2 + Sim.below(sim.one_of([50, 99_999]))])
-  pinned = each(cylinder.pin(song, teeth, 5), cylinder.pin_on_divisions(song, teeth, 5, divisions))
+  pinned = cylinder.pin(song, teeth, 5, each(none, divisions))
   rows = rows_of(song, pinned)
   for i, a in rows {
     for j, b in rows {
@@ -96,7 +96,7 @@ test "the last hole of the longest turn rounds to the whole circumference" {
 
 fn divided_rows(notes: Str, teeth: Str, lift: Int, divisions: Divisions) -> List<List<Text>> {
   song = tune.parse(notes)
-  rows_of(song, cylinder.pin_on_divisions(song, comb.parse(teeth), lift, divisions))
+  rows_of(song, cylinder.pin(song, comb.parse(teeth), lift, divisions))
 }
 
 // One of 256 divisions is 1.40625 degrees.

@@ -2,7 +2,7 @@
 //
 // A pin touches its tooth at `at`, lifts it over the length of the lift, and then lets it go, which
 // plucks it. Lengths are measured by how long they take to pass at top speed, in nanoseconds.
-part dividing, fitting, room
+part fitting, room
 
 import ./comb { Comb, Milliseconds }
 import ./sharing { Distance, Request, Track }
@@ -80,10 +80,29 @@ pub fn place_of(time: Ticks, tempo: Tempo) -> Distance {
   Int(i128(time) * (60_000 * top_speed) / (tempo * ticks_per_beat))
 }
 
-pub fn pin(song: Tune, teeth: Comb, lift: Milliseconds) -> Cylinder {
+// Pins a tune for a cylinder of no particular size, where a tooth only needs the time to be lifted
+// and to recover.
+//
+// With divisions, the notes move first and are shared afterward, since moving can bring two of them
+// too close for one tooth, or far enough apart.
+pub fn pin(song: Tune, teeth: Comb, lift: Milliseconds, divisions: Divisions? = none) -> Cylinder {
   require every i in 1..song.notes.size { song.notes[i - 1].start <= song.notes[i].start }
 
-  claim result.comb == teeth and result.lift == lift and result.turn == Turn(song, lift)
+  claim result.comb == teeth and result.lift == lift and result.turn == Turn(song, lift, divisions)
+  claim accounts_for(song, result) and is_unsized(song, result)
+
+  // A listed note's reason is the true one.
+  claim every missed in result.unplaceable {
+    (missed.reason == :too_soon)
+      == any tooth in teeth { tooth.pitch == song.notes[missed.note].pitch }
+  }
+
+  // Without divisions, a pin is at its note's time.
+  claim if divisions is none {
+    every each_pin in result.pins {
+      each_pin.at == place_of(song.notes[each_pin.note].start, song.tempo)
+    }
+  }
 
   // A turn is as long as the tune, and only longer if its last note needs the room to be lifted.
   claim result.circumference >= place_of(song.length, song.tempo)
@@ -97,54 +116,23 @@ pub fn pin(song: Tune, teeth: Comb, lift: Milliseconds) -> Cylinder {
       place_of(note.start, song.tempo) + lift * top_speed == result.circumference
     }
 
-  // Every note is exactly one pin, or is listed once.
-  claim result.pins.size + result.unplaceable.size == song.notes.size
-  claim every note in 0..song.notes.size {
-    result.pins.count(each_pin => each_pin.note == note)
-        + result.unplaceable.count(missed => missed.note == note)
-      == 1
-  }
-
-  // A pin plays its note's pitch, at its note's time.
-  claim every each_pin in result.pins {
-    each_pin.note < song.notes.size
-      and teeth[each_pin.tooth].pitch == song.notes[each_pin.note].pitch
-      and each_pin.at == place_of(song.notes[each_pin.note].start, song.tempo)
-  }
-
-  // A note is only listed if every tooth of its pitch is busy, in exact time, and its reason is the
-  // true one.
-  claim every missed in result.unplaceable {
-    missed.note < song.notes.size and every index, tooth in teeth {
-      if tooth.pitch == song.notes[missed.note].pitch {
-        lacks_room(song, result, missed.note, index, (lift + tooth.recovery) * result.turn.per_ms)
-      }
+  turn = Turn(song, lift, divisions)
+  proof suits_its_tune(song, lift, divisions)
+  proof lasts_as_written(song, lift, divisions)
+  prove every note in song.notes {
+    if divisions is none {
+      turn.rounded(turn.place(note.start)) == place_of(note.start, song.tempo)
     }
+  } by {
+    undivided_is_written(song, lift, note.start)
   }
-
-  claim every missed in result.unplaceable {
-    (missed.reason == :too_soon)
-      == any tooth in teeth { tooth.pitch == song.notes[missed.note].pitch }
-  }
-
-  claim is_unsized(song, result)  // That's the part of all this that fitting relies on.
-
-  turn = Turn(song, lift)
-  proof suits_its_tune(song, lift, none)
-  proof lasts_as_written(song, lift, none)
-  pin_unsized(song, teeth, turn)
-}
-
-// Without sizes, a tooth only needs the time to be lifted and plucked, and then to recover.
-fn pin_unsized(song: Tune, teeth: Comb, turn: Turn) -> Cylinder {
-  proved require turn.suits(song)
 
   gaps = teeth.map(tooth => turn.busy(tooth))
-  pin_exactly(song, teeth, turn, gaps, note => unsized_reason(song.notes[note], teeth))
+  pin_with_gaps(song, teeth, turn, gaps, note => unsized_reason(song.notes[note], teeth))
 }
 
-// Shares the notes by their exact places. `gaps` has the fewest parts between each tooth's pins.
-fn pin_exactly(
+// Shares the notes among the teeth. `gaps` has the fewest parts between each tooth's pins.
+fn pin_with_gaps(
   song: Tune,
   teeth: Comb,
   turn: Turn,
@@ -297,6 +285,27 @@ pub fn Cylinder.surface(self, given: Sizes) -> Surface { Surface { sizes: given,
 // Returns where the pin lets its tooth go.
 pub fn Cylinder.release_of(self, lifting: Pin) -> Int { lifting.at + @lift * top_speed }
 
+// How many parts a pin lies from its note's exact place, early or late.
+pub spec fn move_of(song: Tune, turn: Turn, placed: Pin) -> Int {
+  written = (song.notes.get(placed.note)?.start else 0) * turn.per_tick
+  max(placed.place - written, written - placed.place)
+}
+
+// Returns the farthest that any pin has moved, in milliseconds, rounded up.
+pub fn Cylinder.farthest_move(self, song: Tune) -> Int {
+  claim every placed in @pins { move_of(song, @turn, placed) <= result * @turn.per_ms }
+  claim result == 0
+    or any placed in @pins { move_of(song, @turn, placed) > (result - 1) * @turn.per_ms }
+
+  var farthest = 0
+  for placed in @pins {
+    written = song.notes[placed.note].start * @turn.per_tick
+    farthest = max(farthest, (placed.place - written).abs())
+  }
+
+  farthest.ceil_div(@turn.per_ms)
+}
+
 // Returns how many milliseconds longer a turn is than its tune, rounded up.
 pub fn Cylinder.extra_time(self, song: Tune) -> Int {
   (@circumference - place_of(song.length, song.tempo)).ceil_div(top_speed)
@@ -310,14 +319,21 @@ spec fn whole_ms_between(start: Int, end: Int, tempo: Int) -> Int {
 }
 
 // The extra time is what's left of the last lift when the tune ends, rounded up.
-pub proof fn extra_time_is_exact(song: Tune, teeth: Comb, lift: Milliseconds) {
+pub proof fn extra_time_is_exact(
+  song: Tune,
+  teeth: Comb,
+  lift: Milliseconds,
+  divisions: Divisions?,
+) {
   require song.notes.size > 0
   require every i in 1..song.notes.size { song.notes[i - 1].start <= song.notes[i].start }
 
   spec last = song.notes[song.notes.size - 1].start
-  claim pin(song, teeth, lift).extra_time(song)
-    == max(lift - whole_ms_between(last, song.length, song.tempo), 0)
+  claim if pin(song, teeth, lift, divisions) returns barrel {
+    barrel.extra_time(song) == max(lift - whole_ms_between(last, song.length, song.tempo), 0)
+  }
 
+  lasts_as_written(song, lift, divisions)
   rounding_keeps_whole_ms(last, song.length, song.tempo)
 }
 

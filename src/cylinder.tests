@@ -92,7 +92,7 @@ test "of two equal silences, placing starts from the one that ends first, with s
   expect fitted(notes, "C5 C5", tight).pins == fitted(notes, "C5 C5", sized(50, 8)).pins
   expect fitted(notes, "C5", tight).pins.map(each_pin => each_pin.note) == [0]
   (song, slow) = (tune.parse(notes), comb.parse("C5 recovery=2000"))
-  barrel = each(pin(song, slow, 80), pin_on_divisions(song, slow, 80, 4))
+  barrel = pin(song, slow, 80, each(none, 4))
   expect barrel.pins.map(each_pin => each_pin.note) == [0]
 }
 
@@ -126,8 +126,7 @@ fn any_box(divisions: Divisions?) -> (Tune, Cylinder, Sizes) {
   }
 
   lift = 1 + Sim.below(100)
-  count = divisions else return (song, pin(song, teeth, lift), given)
-  (song, pin_on_divisions(song, teeth, lift, count), given)
+  (song, pin(song, teeth, lift, divisions), given)
 }
 
 fn any_divisions() -> Divisions { 2 + Sim.below(sim.one_of([6, 60, 1000])) }
@@ -224,12 +223,7 @@ test "with no time to spare, the pins are those of a plain version in exact frac
   for _ in 0..20 {
     (song, teeth) = any_tight_box()
     divisions: Divisions? = sim.one_of([none, some(song.length / 1008), some(any_divisions())])
-    barrel = if divisions is some(count) {
-      pin_on_divisions(song, teeth, 1, count)
-    } else {
-      pin(song, teeth, 1)
-    }
-
+    barrel = pin(song, teeth, 1, divisions)
     for note, tooth in plain_fit(song, teeth, 1, divisions, none) {
       expect barrel.pins.first_where(placed => placed.note == note)?.tooth == tooth
     }
@@ -286,7 +280,7 @@ test "the smallest diameter may be the first or the last that's allowed" {
 }
 
 fn divided(notes: Str, teeth: Str, divisions: Divisions) -> Cylinder {
-  pin_on_divisions(tune.parse(notes), comb.parse(teeth), 80, divisions)
+  pin(tune.parse(notes), comb.parse(teeth), 80, divisions)
 }
 
 // Returns each pin's note, tooth and division.
@@ -321,8 +315,8 @@ test "exactly enough time is enough, at every division and across the seam" {
   starts = [first, (first + 3) % 40].sorted()
   notes = starts.map(tenths => tune.Note { pitch: 60, start: tenths * 2016, line: 1 })
   song = Tune { tempo: 90, length: 4 * 20_160, notes }
-  expect pin_on_divisions(song, comb.parse("C4 recovery=150"), 50, 40).pins.size == 2
-  expect pin_on_divisions(song, comb.parse("C4 recovery=151"), 50, 40).pins.size == 1
+  expect pin(song, comb.parse("C4 recovery=150"), 50, 40).pins.size == 2
+  expect pin(song, comb.parse("C4 recovery=151"), 50, 40).pins.size == 1
 }
 
 test "the pins on divisions are those of a plain version, and so are the reasons" (_seed: u64) {
@@ -349,7 +343,7 @@ test "the pins on divisions are those of a plain version, and so are the reasons
 // A division is 1.309 mm, which is just what these holes need. As written, they'd have more.
 test "holes need their room where they've moved to" {
   song = tune.parse("C5:2/3 C5:178/3")
-  unsized = pin_on_divisions(song, comb.parse("C5"), 80, 120)
+  unsized = pin(song, comb.parse("C5"), 80, 120)
   expect fit(song, unsized, sized(50, 1.169)).unplaceable.is_empty()
   expect fit(song, unsized, sized(50, 1.17)).unplaceable
     == [Unplaceable { note: 1, reason: :too_small }]

@@ -82,7 +82,8 @@ spec fn accounts_for(song: Tune, barrel: Cylinder) -> Bool {
     }
 }
 
-// What `pin` or `pin_on_divisions` makes of a tune.
+// What `pin` makes of a tune. A note is only listed if every tooth of its pitch is busy at its
+// place, in exact time.
 pub spec fn is_unsized(song: Tune, barrel: Cylinder) -> Bool {
   (every i in 1..song.notes.size { song.notes[i - 1].start <= song.notes[i].start })
     and barrel.turn == Turn(song, barrel.lift, barrel.turn.divisions)
@@ -164,7 +165,7 @@ pub fn fit(song: Tune, take unsized: Cylinder, given: Sizes) -> Cylinder {
 
   proof suits_its_tune(song, unsized.lift, unsized.turn.divisions)
   gaps = unsized.comb.map(tooth => face.gap(tooth))
-  pin_exactly(song, unsized.comb, unsized.turn, gaps, note => reasons[note])
+  pin_with_gaps(song, unsized.comb, unsized.turn, gaps, note => reasons[note])
 }
 
 pub spec fn fits_at(barrel: Cylinder, given: Sizes, diameter: Diameter) -> Bool {

@@ -242,12 +242,7 @@ fn run(options: Options) {
   refuse_to_overwrite(options.tune.path(), folder)
   refuse_to_overwrite(options.comb.path(), folder)
 
-  var pinned = if options.divisions is some(divisions) {
-    cylinder.pin_on_divisions(song, teeth, options.lift, divisions)
-  } else {
-    cylinder.pin(song, teeth, options.lift)
-  }
-
+  var pinned = cylinder.pin(song, teeth, options.lift, options.divisions)
   var size_lines = ""
   if given_sizes is some(given) {
     smallest = cylinder.smallest_diameter(pinned, given)

@@ -4,12 +4,7 @@ import ./turn { Divisions }
 
 // Returns the template and the table.
 fn outputs(song: Tune, teeth: Str, given: Sizes, divisions: Divisions? = none) -> (Text, Text) {
-  unsized = if divisions is some(count) {
-    cylinder.pin_on_divisions(song, comb.parse(teeth), 80, count)
-  } else {
-    cylinder.pin(song, comb.parse(teeth), 80)
-  }
-
+  unsized = cylinder.pin(song, comb.parse(teeth), 80, divisions)
   pinned = cylinder.fit(song, unsized, given)
   face = pinned.surface(given)
   var picture = "", rows = ""
