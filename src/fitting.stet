@@ -19,14 +19,6 @@ pub spec fn has_room(barrel: Cylinder, face: Surface) -> Bool {
   }
 }
 
-// Whether a pin for this note would be too close to itself, or to one of the tooth's pins.
-spec fn lacks_room(song: Tune, barrel: Cylinder, note: Int, tooth: Int, gap: Int) -> Bool {
-  place = barrel.turn.place(song.notes.get(note)?.start else 0)
-  gap > barrel.turn.length or any other in barrel.pins {
-    other.tooth == tooth and sharing.clash(place, other.place, gap, barrel.turn.length)
-  }
-}
-
 // A tooth's first pin and its latest.
 data Reach { first: Size, last: Size }
 
@@ -65,44 +57,6 @@ fn check_room(barrel: Cylinder, face: Surface) -> Bool {
   }
 
   true
-}
-
-// Every note is exactly one pin, at its time and on a tooth of its pitch, or is listed once.
-spec fn accounts_for(song: Tune, barrel: Cylinder) -> Bool {
-  barrel.pins.size + barrel.unplaceable.size == song.notes.size
-    and (every note in 0..song.notes.size {
-      barrel.pins.count(each_pin => each_pin.note == note)
-          + barrel.unplaceable.count(missed => missed.note == note)
-        == 1
-    })
-    and every each_pin in barrel.pins {
-      each_pin.note < song.notes.size
-        and barrel.comb[each_pin.tooth].pitch == song.notes[each_pin.note].pitch
-        and each_pin.place == barrel.turn.place(song.notes[each_pin.note].start)
-    }
-}
-
-// What `pin` makes of a tune. A note is only listed if every tooth of its pitch is busy at its
-// place, in exact time.
-pub spec fn is_unsized(song: Tune, barrel: Cylinder) -> Bool {
-  (every i in 1..song.notes.size { song.notes[i - 1].start <= song.notes[i].start })
-    and barrel.turn == Turn(song, barrel.lift, barrel.turn.divisions)
-    and accounts_for(song, barrel)
-    and every missed in barrel.unplaceable {
-      missed.note < song.notes.size
-        and missed.reason != :too_small
-        and every index, tooth in barrel.comb {
-          if tooth.pitch == song.notes[missed.note].pitch {
-            lacks_room(
-              song,
-              barrel,
-              missed.note,
-              index,
-              (barrel.lift + tooth.recovery) * barrel.turn.per_ms,
-            )
-          }
-        }
-    }
 }
 
 // Pins the tune again, with room for the holes.

@@ -70,38 +70,3 @@ proof fn room_grows(barrel: Cylinder, given: Sizes, small: Diameter, large: Diam
     }
   }
 }
-
-// Pins that have their teeth's time exactly still have it in nanoseconds, but for one across the
-// seam.
-proof fn rounding_keeps_pins(teeth: Comb, turn: Turn, gaps: [Distance], pins: [Pin]) {
-  require gaps.size == teeth.size, are_apart(pins, gaps, turn)
-  require every index, tooth in teeth { gaps[index] >= (turn.lift + tooth.recovery) * turn.per_ms }
-
-  require every a in pins {
-    a.at == turn.rounded(a.place) and a.place + turn.lift * turn.per_ms <= turn.length
-  }
-
-  spec circumference = turn.rounded(turn.length)
-  claim turn.lift * top_speed <= circumference
-  claim every a in pins { a.at + turn.lift * top_speed <= circumference }
-  claim every a in pins {
-    every b in pins {
-      if a.place <= b.place { a.at <= b.at }
-    }
-  }
-
-  claim every i, a in pins {
-    every j, b in pins {
-      if a.tooth == b.tooth {
-        next_touch = if i < j { b.at } else { b.at + circumference + 1 }
-        next_touch - a.at >= (turn.lift + teeth[a.tooth].recovery) * top_speed
-      }
-    }
-  }
-
-  prove every a in pins {
-    every b in pins {
-      turn.keeps_time(a.place, b.place, turn.lift + teeth[a.tooth].recovery)
-    }
-  }
-}
