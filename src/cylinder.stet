@@ -1,24 +1,26 @@
 // The pinned cylinder.
 //
 // A pin touches its tooth at `at`, lifts it over the length of the lift, and then lets it go, which
-// plucks it. Lengths are measured by how long they take to pass at top speed, in nanoseconds.
+// plucks it. Lengths around the cylinder are times, in the two units that units.stet describes.
 part pinning, fitting, room
 
 import ./comb { Comb, Milliseconds }
-import ./sharing { Distance, Request, Track }
+import ./sharing { Request, Track }
 import ./sizes { Diameter, Millimeters, Sizes }
 import ./surface { Surface }
 import ./tune { Tempo, Ticks, Tune, ticks_per_beat }
 import ./turn {
   Divisions, Turn, lasts_as_written, rounding_keeps_time, suits_its_tune, undivided_is_written,
 }
+import ./units { Nanoseconds, Parts }
 
-// How far the cylinder turns in a millisecond at the written tempo. It never goes faster.
+// How many nanoseconds of the cylinder pass in a millisecond at the written tempo. It never goes
+// faster.
 pub const top_speed = 1_000_000
 
-// `note` is an index into the tune's notes, and `tooth` into the comb. `place` is exact, in the
-// turn's parts, and `at` is the same place in nanoseconds.
-pub data Pin { note: Size, tooth: Size, place: Distance, at: Distance }
+// `note` is an index into the tune's notes, and `tooth` into the comb. `place` is exact, and `at`
+// is the same place rounded down.
+pub data Pin { note: Size, tooth: Size, place: Parts, at: Nanoseconds }
 
 pub type Reason = no_tooth | too_soon | too_small
 pub data Unplaceable { note: Size, reason: Reason }
@@ -27,7 +29,7 @@ pub type Cylinder {
   pub readonly comb: Comb,
   pub readonly lift: Milliseconds,
   pub readonly turn: Turn,
-  pub readonly circumference: Distance,
+  pub readonly circumference: Nanoseconds,
   pub readonly pins: List<Pin>,  // in the order in which they reach the comb
   pub readonly unplaceable: List<Unplaceable>,
   pub readonly is_rounded_short: Bool,  // whether some tooth lacks a nanosecond across the seam
@@ -74,7 +76,7 @@ pub type Cylinder {
   }
 
 // Returns where a moment of the tune falls on the cylinder.
-pub fn place_of(time: Ticks, tempo: Tempo) -> Distance {
+pub fn place_of(time: Ticks, tempo: Tempo) -> Nanoseconds {
   claim result == time * 60_000_000_000 / (tempo * ticks_per_beat)
 
   Int(i128(time) * (60_000 * top_speed) / (tempo * ticks_per_beat))

@@ -1,7 +1,7 @@
 // The spring and the air brake, stepped a millisecond at a time in fixed point.
 //
-// A force is in millionths of a full spring's pull. A speed is the distance that the cylinder turns
-// in one step.
+// A force is in millionths of a full spring's pull. A distance is in nanoseconds of the cylinder
+// (units.stet), and a speed is the distance that it turns in one step.
 
 import ./cylinder { top_speed }
 import ./divisor { Divisor }

@@ -45,13 +45,13 @@ fn check_room(barrel: Cylinder, face: Surface) -> Bool {
       every j in 0..index { are_clear(barrel, face, i, j) }
     }
 
-    (at, gap) = (placed.place, gaps[placed.tooth])
-    if reaches[placed.tooth] is some(ends) and at - barrel.pins[ends.last].place < gap {
+    (place, gap) = (placed.place, gaps[placed.tooth])
+    if reaches[placed.tooth] is some(ends) and place - barrel.pins[ends.last].place < gap {
       return false
     }
 
     first = reaches[placed.tooth]?.first else index
-    if barrel.pins[first].place + face.turn.length - at < gap { return false }
+    if barrel.pins[first].place + face.turn.length - place < gap { return false }
 
     reaches[placed.tooth] = Reach { first, last: index }
   }

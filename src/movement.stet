@@ -20,7 +20,7 @@ pub type Movement {
   load_scale: Divisor,
   pub readonly time: Size = 0,      // milliseconds since it was started
   pub readonly plays: Size = 0,     // complete turns
-  pub readonly position: Size = 0,  // how far it is into the current turn
+  pub readonly position: Size = 0,  // how many nanoseconds it is into the current turn
 
   // How many pins have done each in this turn. Those in between are lifting their teeth.
   plucked: Size = 0,
@@ -348,7 +348,7 @@ pub data Winding {
   last_play: Size = 0,
   turn_began: Size = 0,
   time: Size = 0,
-  stopped_at: Size = 0,  // the position in the turn that wasn't finished
+  stopped_at: Size = 0,  // the position, in nanoseconds, in the turn that wasn't finished
 }
 
 pub spec fn Winding.is_that_of(self, movement: Movement) -> Bool {

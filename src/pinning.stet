@@ -48,7 +48,7 @@ pub spec fn is_unsized(song: Tune, barrel: Cylinder) -> Bool {
 }
 
 // Any two pins of a tooth are its gap apart, either way around, and so is each from itself.
-spec fn are_apart(pins: [Pin], gaps: [Distance], turn: Turn) -> Bool {
+spec fn are_apart(pins: [Pin], gaps: [Parts], turn: Turn) -> Bool {
   every i, a in pins {
     a.tooth < gaps.size and every j, b in pins {
       if a.tooth == b.tooth {
@@ -118,7 +118,7 @@ fn pin_with_gaps(
   song: Tune,
   teeth: Comb,
   turn: Turn,
-  gaps: [Distance],
+  gaps: [Parts],
   reason_for: fn(Size) -> Reason,
 ) -> Cylinder {
   proved require turn.suits(song), gaps.size == teeth.size
@@ -139,21 +139,21 @@ fn pin_with_gaps(
       }
   }
 
-  requests = song.notes.map(note => Request { pitch: note.pitch, at: turn.place(note.start) })
+  requests = song.notes.map(note => Request { pitch: note.pitch, place: turn.place(note.start) })
   starts = sharing.best_starts(requests, turn.length)
   tracks =
     List.filled_by(teeth.size, tooth => Track { pitch: teeth[tooth].pitch, gap: gaps[tooth] })
   chosen = sharing.assign(requests, starts, tracks, turn.length)
   (pins, unplaceable) = sort_out(song, turn, chosen, reason_for)
   prove every each_pin in pins {
-    each_pin.tooth < teeth.size and each_pin.place == requests[each_pin.note].at
+    each_pin.tooth < teeth.size and each_pin.place == requests[each_pin.note].place
   }
 
   prove are_apart(pins, gaps, turn)
   proof rounding_keeps_pins(teeth, turn, gaps, pins)
   prove every note, request in requests {
     if chosen[note] is some(tooth) {
-      any other in pins { other.tooth == tooth and other.place == request.at }
+      any other in pins { other.tooth == tooth and other.place == request.place }
     }
   }
 
@@ -171,7 +171,7 @@ fn pin_with_gaps(
 }
 
 // Whether each tooth has its time from its last pin round to its first, in whole nanoseconds.
-fn clears_seam(pins: [Pin], teeth: Comb, lift: Milliseconds, circumference: Distance) -> Bool {
+fn clears_seam(pins: [Pin], teeth: Comb, lift: Milliseconds, circumference: Nanoseconds) -> Bool {
   proved require every placed in pins { placed.tooth < teeth.size }
   claim if result {
     every i, a in pins {
@@ -249,7 +249,7 @@ fn sort_out(
 
 // Pins that have their teeth's time exactly still have it in nanoseconds, but for one across the
 // seam.
-proof fn rounding_keeps_pins(teeth: Comb, turn: Turn, gaps: [Distance], pins: [Pin]) {
+proof fn rounding_keeps_pins(teeth: Comb, turn: Turn, gaps: [Parts], pins: [Pin]) {
   require gaps.size == teeth.size, are_apart(pins, gaps, turn)
   require every index, tooth in teeth { gaps[index] >= (turn.lift + tooth.recovery) * turn.per_ms }
 

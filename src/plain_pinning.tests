@@ -18,8 +18,8 @@ pub fn plain_places(song: Tune, lift: Int, divisions: Divisions?) -> Plain {
   turn = max(song.length * tick, written[written.size - 1] + lift * ms)
   if divisions is none { return Plain { places: written, turn, ms } }
   stops = List.filled_by(count, n => n * (turn / count)).filter(stop => stop + lift * ms <= turn)
-  places = written.map(at => {
-    stops.min_by(stop => ((stop - at).abs(), -stop)) else panic("division 0 has room")
+  places = written.map(place => {
+    stops.min_by(stop => ((stop - place).abs(), -stop)) else panic("division 0 has room")
   })
 
   Plain { places, turn, ms }

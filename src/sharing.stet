@@ -3,29 +3,27 @@
 // The cylinder is a circle, so a tooth's last pin must also leave room before its first.
 
 import ./pitch { Pitch }
-
-// A length along the cylinder's surface.
-pub type Distance = Int where 0 <= it <= 1 << 60
+import ./units { Parts }
 
 // A note that wants a pin at a place on the cylinder.
-pub data Request { pitch: Pitch, at: Distance }
+pub data Request { pitch: Pitch, place: Parts }
 
 // The ring of the cylinder that passes under one tooth. Its pins must be at least `gap` apart.
-pub data Track { pitch: Pitch, gap: Distance }
+pub data Track { pitch: Pitch, gap: Parts }
 
 // The requests that got the first and the latest pin of a track.
 data Ends { first: Size, last: Size }
 
 pub spec fn is_in_order(requests: [Request]) -> Bool {
   every i in 0..requests.size {
-    every j in i..requests.size { requests[i].at <= requests[j].at }
+    every j in i..requests.size { requests[i].place <= requests[j].place }
   }
 }
 
 // Whether two places are less than `gap` apart, going either way around.
-pub spec fn clash(a: Int, b: Int, gap: Int, circumference: Int) -> Bool {
+pub spec fn clash(a: Int, b: Int, gap: Int, turn_length: Int) -> Bool {
   apart = if a < b { b - a } else { a - b }
-  apart < gap or circumference - apart < gap
+  apart < gap or turn_length - apart < gap
 }
 
 // Each pin is on a track of its pitch, and a gap away from the others there and from itself.
@@ -33,16 +31,16 @@ pub spec fn is_safe(
   chosen: [Size?],
   requests: [Request],
   tracks: [Track],
-  circumference: Int,
+  turn_length: Int,
 ) -> Bool {
   chosen.size == requests.size and every i in 0..requests.size {
     if chosen[i] is some(t) {
       t < tracks.size
         and tracks[t].pitch == requests[i].pitch
-        and tracks[t].gap <= circumference
+        and tracks[t].gap <= turn_length
         and every j in 0..requests.size {
           if j != i and chosen[j] == t {
-            not clash(requests[i].at, requests[j].at, tracks[t].gap, circumference)
+            not clash(requests[i].place, requests[j].place, tracks[t].gap, turn_length)
           }
         }
     }
@@ -55,12 +53,12 @@ pub spec fn is_crowded_out(
   chosen: [Size?],
   requests: [Request],
   tracks: [Track],
-  circumference: Int,
+  turn_length: Int,
 ) -> Bool {
   chosen.size == requests.size and every t, track in tracks {
-    if track.pitch == request.pitch and track.gap <= circumference {
+    if track.pitch == request.pitch and track.gap <= turn_length {
       any j in 0..requests.size {
-        chosen[j] == t and clash(request.at, requests[j].at, track.gap, circumference)
+        chosen[j] == t and clash(request.place, requests[j].place, track.gap, turn_length)
       }
     }
   }
@@ -95,14 +93,14 @@ spec fn are_ends(ends: [Ends?], chosen: [Size?], places: [Int]) -> Bool {
     }
 }
 
-spec fn has_room(track: Track, end: Ends?, place: Int, places: [Int], circumference: Int) -> Bool {
-  track.gap <= circumference
+spec fn has_room(track: Track, end: Ends?, place: Int, places: [Int], turn_length: Int) -> Bool {
+  track.gap <= turn_length
     and if end is some(pinned) {
       pinned.first < places.size
         and pinned.last < places.size
         and places[pinned.last] + track.gap
           <= place
-          <= places[pinned.first] + circumference - track.gap
+          <= places[pinned.first] + turn_length - track.gap
     } else {
       true
     }
@@ -115,49 +113,49 @@ pub fn assign(
   requests: [Request],
   starts: [Size?],
   tracks: [Track],
-  circumference: Distance,
+  turn_length: Parts,
 ) -> List<Size?> {
-  proved require is_in_order(requests), every request in requests { request.at < circumference }
+  proved require is_in_order(requests), every request in requests { request.place < turn_length }
   proved require are_starts(starts, requests.size)
 
   claim result.size == requests.size
-  claim is_safe(result, requests, tracks, circumference)
+  claim is_safe(result, requests, tracks, turn_length)
   claim every i in 0..requests.size {
-    result[i] is not none or is_crowded_out(requests[i], result, requests, tracks, circumference)
+    result[i] is not none or is_crowded_out(requests[i], result, requests, tracks, turn_length)
   }
 
-  places = unroll(requests, starts, circumference)
+  places = unroll(requests, starts, turn_length)
   tuned = List.filled_by(pitch.highest + 1, each_pitch => tracks_of(each_pitch, tracks))
   var chosen = List<Size?>.filled(requests.size, none)
   var ends = List<Ends?>.filled(tracks.size, none)
   for lap in 0..2 {
-    invariant is_safe(chosen, requests, tracks, circumference)
+    invariant is_safe(chosen, requests, tracks, turn_length)
     invariant are_ends(ends, chosen, places)
 
     // A request that was refused stays crowded out, since no pin is ever removed.
     invariant every i in 0..requests.size {
-      if chosen[i] is none and places[i] < lap * circumference {
-        is_crowded_out(requests[i], chosen, requests, tracks, circumference)
+      if chosen[i] is none and places[i] < lap * turn_length {
+        is_crowded_out(requests[i], chosen, requests, tracks, turn_length)
       }
     }
 
     for index, request in requests {
-      invariant is_safe(chosen, requests, tracks, circumference)
+      invariant is_safe(chosen, requests, tracks, turn_length)
       invariant are_ends(ends, chosen, places)
 
       // Every pin so far is behind this request, so it only has to clear a track's two ends.
       invariant every i in 0..requests.size {
-        if chosen[i] is not none { places[i] < (lap + Int(i < index)) * circumference }
+        if chosen[i] is not none { places[i] < (lap + Int(i < index)) * turn_length }
       }
 
       invariant every i in 0..requests.size {
-        if chosen[i] is none and places[i] < (lap + Int(i < index)) * circumference {
-          is_crowded_out(requests[i], chosen, requests, tracks, circumference)
+        if chosen[i] is none and places[i] < (lap + Int(i < index)) * turn_length {
+          is_crowded_out(requests[i], chosen, requests, tracks, turn_length)
         }
       }
 
-      if places[index] != request.at + lap * circumference { continue }
-      track = most_rested(tuned[request.pitch], places[index], tracks, ends, places, circumference)
+      if places[index] != request.place + lap * turn_length { continue }
+      track = most_rested(tuned[request.pitch], places[index], tracks, ends, places, turn_length)
         else continue
       chosen[index] = track
       ends[track] = Ends { first: ends[track]?.first else index, last: index }
@@ -187,29 +185,29 @@ fn most_rested(
   tracks: [Track],
   ends: [Ends?],
   places: [Int],
-  circumference: Distance,
+  turn_length: Parts,
 ) -> Size? {
   require ends.size == tracks.size
 
   claim if result is some(t) {
     t < tracks.size
       and candidates.has(t)
-      and has_room(tracks[t], ends[t], place, places, circumference)
+      and has_room(tracks[t], ends[t], place, places, turn_length)
   }
 
   claim if result is none {
     every t in candidates {
-      t < tracks.size and not has_room(tracks[t], ends[t], place, places, circumference)
+      t < tracks.size and not has_room(tracks[t], ends[t], place, places, turn_length)
     }
   }
 
   var best: Size? = none, best_last = 0
   for index in candidates {
     track = tracks[index]
-    if track.gap > circumference { continue }
+    if track.gap > turn_length { continue }
     pinned = ends[index] else return index
     last = places[pinned.last]
-    fits = last + track.gap <= place <= places[pinned.first] + circumference - track.gap
+    fits = last + track.gap <= place <= places[pinned.first] + turn_length - track.gap
     if fits and (best is none or last < best_last) {
       best = index
       best_last = last
@@ -221,24 +219,24 @@ fn most_rested(
 
 // Returns each request's place, moved to a second lap if it comes before its pitch's starting
 // point.
-fn unroll(requests: [Request], starts: [Size?], circumference: Distance) -> List<Int> {
-  proved require every request in requests { request.at < circumference }
+fn unroll(requests: [Request], starts: [Size?], turn_length: Parts) -> List<Int> {
+  proved require every request in requests { request.place < turn_length }
   proved require are_starts(starts, requests.size)
 
   claim result.size == requests.size
   claim every i, request in requests {
-    result[i] == request.at or result[i] == request.at + circumference
+    result[i] == request.place or result[i] == request.place + turn_length
   }
 
   claim every i, a in requests {
     every j, b in requests {
-      if a.pitch == b.pitch { result[i] - result[j] < circumference }
+      if a.pitch == b.pitch { result[i] - result[j] < turn_length }
     }
   }
 
-  seams = starts.map(start => if start is some(index) { requests[index].at } else { 0 })
+  seams = starts.map(start => if start is some(index) { requests[index].place } else { 0 })
   requests.map(request => {
-    if request.at < seams[request.pitch] { request.at + circumference } else { request.at }
+    if request.place < seams[request.pitch] { request.place + turn_length } else { request.place }
   })
 }
 
@@ -246,28 +244,28 @@ fn unroll(requests: [Request], starts: [Size?], circumference: Distance) -> List
 //
 // If that silence is as long as the gap, the first pins from there can't get in the way of the
 // last, and then tracks with equal gaps take as many pins as any choice could.
-pub fn best_starts(requests: [Request], circumference: Distance) -> List<Size?> {
+pub fn best_starts(requests: [Request], turn_length: Parts) -> List<Size?> {
   claim are_starts(result, requests.size)
 
   List.filled_by(pitch.highest + 1, each_pitch => {
-    end_of_longest_silence(requests, each_pitch, circumference)
+    end_of_longest_silence(requests, each_pitch, turn_length)
   })
 }
 
-fn end_of_longest_silence(requests: [Request], wanted: Int, circumference: Distance) -> Size? {
+fn end_of_longest_silence(requests: [Request], wanted: Int, turn_length: Parts) -> Size? {
   claim if result is some(index) { index < requests.size }
 
   last = try requests.last_where(request => request.pitch == wanted)
-  var previous = last.at - circumference, longest = 0
+  var previous = last.place - turn_length, longest = 0
   var end: Size? = none
   for index, request in requests {
     if request.pitch != wanted { continue }
-    if request.at - previous > longest {
-      longest = request.at - previous
+    if request.place - previous > longest {
+      longest = request.place - previous
       end = index
     }
 
-    previous = request.at
+    previous = request.place
   }
 
   end

@@ -1,10 +1,10 @@
-fn assign_one_pitch(places: [Int], gaps: [Int], circumference: Int) -> List<Size?> {
-  requests = places.map(at => Request { pitch: 60, at })
+fn assign_one_pitch(places: [Int], gaps: [Int], turn_length: Int) -> List<Size?> {
+  requests = places.map(place => Request { pitch: 60, place })
   tracks = gaps.map(gap => Track { pitch: 60, gap })
-  assign(requests, best_starts(requests, circumference), tracks, circumference)
+  assign(requests, best_starts(requests, turn_length), tracks, turn_length)
 }
 
-test "twin teeth take turns at a repeat that's too fast for one" {
+test "twin teeth take turns place a repeat that's too fast for one" {
   expect assign_one_pitch([0, 5, 10, 15], [10], 100) == [0, none, 0, none]
   expect assign_one_pitch([0, 5, 10, 15], [10, 10], 100) == [0, 1, 0, 1]
   expect assign_one_pitch([0, 0, 0], [10, 10], 100) == [0, 1, none]
@@ -38,7 +38,8 @@ test "a request gets a track of its pitch with room, unless there's none" (
   wishes: List<(FewPitches, Place)>,
   teeth: List<(FewPitches, Gap)>,
 ) {
-  requests = wishes.map(((pitch, at)) => Request { pitch, at }).sorted_by(request => request.at)
+  requests =
+    wishes.map(((pitch, place)) => Request { pitch, place }).sorted_by(request => request.place)
   tracks = teeth.map(((pitch, gap)) => Track { pitch, gap })
   chosen = assign(requests, best_starts(requests, 24), tracks, 24)
   for index, request in requests {
@@ -47,7 +48,7 @@ test "a request gets a track of its pitch with room, unless there's none" (
       for other, neighbor in requests {
         if other != index
             and chosen[other] == number
-            and apart(request.at, neighbor.at) < track.gap {
+            and apart(request.place, neighbor.place) < track.gap {
           has_room = false
         }
       }
@@ -60,27 +61,27 @@ test "a request gets a track of its pitch with room, unless there's none" (
 
 // Tries every way to give the places to two tracks.
 fn most_pins(places: [Int], gap: Int, first: [Int], second: [Int]) -> Int {
-  at = places.first() else return first.size + second.size
+  place = places.first() else return first.size + second.size
   var most = most_pins(places[1..], gap, first, second)
-  if first.all(pin => apart(pin, at) >= gap) {
-    most = max(most, most_pins(places[1..], gap, concat_one(first, at), second))
+  if first.all(pin => apart(pin, place) >= gap) {
+    most = max(most, most_pins(places[1..], gap, concat_one(first, place), second))
   }
 
-  if second.all(pin => apart(pin, at) >= gap) {
-    most = max(most, most_pins(places[1..], gap, first, concat_one(second, at)))
+  if second.all(pin => apart(pin, place) >= gap) {
+    most = max(most, most_pins(places[1..], gap, first, concat_one(second, place)))
   }
 
   most
 }
 
-fn concat_one(pins: [Int], at: Int) -> List<Int> { (copy pins) + [at] }
+fn concat_one(pins: [Int], place: Int) -> List<Int> { (copy pins) + [place] }
 
 test "given one silence as long as the gap, twins take as many pins as any choice could" (
   drawn: [Place; 7],
   shift: Place,
 ) {
   // Nothing falls in the five units before `shift`.
-  places = drawn.map(at => (at % 20 + shift) % 24).sorted()
+  places = drawn.map(place => (place % 20 + shift) % 24).sorted()
   expect assign_one_pitch(places, [5, 5], 24).count(track => track is not none)
     == most_pins(places, 5, [], [])
 }

@@ -2,9 +2,9 @@
 // in the turn's parts.
 
 import ./comb { Tooth }
-import ./sharing { Distance }
 import ./sizes { Millimeters, Sizes }
 import ./turn { Turn }
+import ./units { Parts }
 
 pub data Surface { sizes: Sizes, turn: Turn }
 
@@ -18,7 +18,7 @@ pub spec fn Surface.is_enough(self, apart: Int, tooth: Tooth) -> Bool {
 }
 
 // Returns the fewest parts that may lie between two pins of a tooth.
-pub fn Surface.gap(self, tooth: Tooth) -> Distance {
+pub fn Surface.gap(self, tooth: Tooth) -> Parts {
   claim every apart: Int { (apart >= result) == @is_enough(apart, tooth) }
   claim result > (@turn.lift + tooth.recovery) * @turn.per_ms
   claim never panics
@@ -50,7 +50,7 @@ pub proof fn enough_grows(narrow: Surface, wide: Surface, apart: Int, tooth: Too
 pub data Spot { around: Millimeters, along: Millimeters }
 
 // `tooth` is an index into the comb.
-pub fn Surface.spot(self, place: Distance, tooth: Size) -> Spot {
+pub fn Surface.spot(self, place: Parts, tooth: Size) -> Spot {
   // It's the nearest micrometer, with halves rounded up, and so is within even the least error.
   spec off = result.around.units * @turn.length - place * @sizes.circumference().units
   claim -@turn.length < 2 * off <= @turn.length

@@ -1,18 +1,17 @@
 // One turn of the cylinder, and each note's exact place on it.
 //
-// Exactly enough room is enough, so nanoseconds won't do here. Time is counted in parts, of which a
-// tick, a millisecond and a division each have a whole number.
+// Exactly enough room is enough, so nanoseconds won't do here. Time is counted in parts.
 
 import ./comb { Milliseconds, Tooth }
 import ./cylinder { top_speed }
-import ./sharing { Distance }
 import ./tune { Ticks, Tune }
+import ./units { Nanoseconds, Parts }
 
 // How many equally spaced stops a dividing head has.
 pub type Divisions = Int where 2 <= it <= 100_000
 
 // The parts in a turn, a tick and a millisecond. These have room for the most divisions.
-pub type Parts = Int where 1 <= it <= 1 << 59
+pub type TurnParts = Int where 1 <= it <= 1 << 59
 pub type TickParts = Int where 1 <= it <= 1 << 24
 pub type MillisecondParts = Int where 1 <= it <= 1 << 36
 
@@ -21,8 +20,8 @@ pub type Turn {
   pub readonly divisions: Divisions?,
   pub readonly per_tick: TickParts,
   pub readonly per_ms: MillisecondParts,
-  pub readonly per_division: Parts,  // or the whole turn, if it isn't divided
-  pub readonly length: Parts,
+  pub readonly per_division: TurnParts,  // or the whole turn, if it isn't divided
+  pub readonly length: TurnParts,
 }
   claim @lift * @per_ms <= @length and @length == (@divisions else 1) * @per_division
 
@@ -38,7 +37,7 @@ pub fn Turn.new(song: Tune, lift: Milliseconds, divisions: Divisions? = none) ->
 }
 
 // Returns where the pin goes for a note that starts at this time.
-pub fn Turn.place(self, time: Ticks) -> Distance {
+pub fn Turn.place(self, time: Ticks) -> Parts {
   claim never panics
   claim if @divisions is none { result == time * @per_tick } else { @is_division(result) }
   claim if @divisions is not none { result + @lift * @per_ms <= @length }
@@ -54,7 +53,7 @@ pub spec fn Turn.is_division(self, place: Int) -> Bool {
 }
 
 // Returns the nearest of the divisions that leave room for a lift, or the later of two.
-fn Turn.nearest_division(self, written: Distance) -> Size {
+fn Turn.nearest_division(self, written: Parts) -> Size {
   last = (@length - @lift * @per_ms) / @per_division
   min((2 * written + @per_division) / (2 * @per_division), last)
 }
@@ -73,12 +72,12 @@ pub proof fn place_is_nearest(turn: Turn, time: Ticks, division: Size) {
 spec fn distance(a: Int, b: Int) -> Int { max(a - b, b - a) }
 
 // Returns the number of the division that's at a pin's place, if the turn has any.
-pub fn Turn.division_at(self, place: Distance) -> Size? {
+pub fn Turn.division_at(self, place: Parts) -> Size? {
   if @divisions is none { none } else { place / @per_division }
 }
 
 // Returns the parts that pass while a tooth is lifted and recovers.
-pub fn Turn.busy(self, tooth: Tooth) -> Distance { (@lift + tooth.recovery) * @per_ms }
+pub fn Turn.busy(self, tooth: Tooth) -> Parts { (@lift + tooth.recovery) * @per_ms }
 
 // The whole nanoseconds in these parts.
 pub spec fn Turn.rounded(self, parts: Int) -> Int {
@@ -88,7 +87,7 @@ pub spec fn Turn.rounded(self, parts: Int) -> Int {
 }
 
 // Returns how long these parts take at the written tempo, rounded down.
-pub fn Turn.nanoseconds(self, parts: Distance) -> Distance {
+pub fn Turn.nanoseconds(self, parts: Parts) -> Nanoseconds {
   claim result == @rounded(parts)
 
   Int(i128(parts) * top_speed / @per_ms)
