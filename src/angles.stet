@@ -12,8 +12,8 @@ const usual_places = 4
 pub type Precision { pub readonly places: Size, pub readonly per_degree: Int }
   claim @places >= usual_places and @per_degree == pow10(@places)
 
-pub spec fn nearest_step(at: Int, circumference: Int, turn: Int) -> Int {
-  if circumference <= 0 { 0 } else { (2 * at * turn + circumference) / (2 * circumference) }
+pub spec fn nearest_step(at: Int, period: Int, turn: Int) -> Int {
+  if period <= 0 { 0 } else { (2 * at * turn + period) / (2 * period) }
 }
 
 // Whether the angles are rounded from the pins' exact places, and not from their nanoseconds. They
@@ -24,7 +24,7 @@ fn uses_places(barrel: Cylinder) -> Bool {
 
 pub spec fn step_of(barrel: Cylinder, pin: Pin, turn: Int) -> Int {
   if not uses_places(barrel) {
-    nearest_step(pin.at, barrel.circumference, turn)
+    nearest_step(pin.at, barrel.period, turn)
   } else {
     nearest_step(pin.place, barrel.turn.length, turn)
   }
@@ -41,7 +41,7 @@ pub spec fn leaves_time(barrel: Cylinder, turn: Int) -> Bool {
       if a.tooth == b.tooth {
         apart = step_of(barrel, b, turn) + (if i < j { 0 } else { turn }) - step_of(barrel, a, turn)
         needed = (barrel.lift + barrel.comb[a.tooth].recovery) * top_speed
-        apart * barrel.circumference > (needed - 1) * turn
+        apart * barrel.period > (needed - 1) * turn
       }
     }
   }
@@ -52,7 +52,7 @@ pub fn Precision.for_pins(barrel: Cylinder) -> Precision {
   claim leaves_time(barrel, 360 * result.per_degree)
 
   var places: Size = usual_places, per_degree = 10_000
-  while 360 * per_degree < 2 * barrel.circumference {
+  while 360 * per_degree < 2 * barrel.period {
     if check_gaps(barrel, 360 * per_degree) { return Precision { places, per_degree } }
     (places, per_degree) = (places + 1, per_degree * 10)
   }
@@ -64,11 +64,11 @@ pub fn Precision.for_pins(barrel: Cylinder) -> Precision {
 }
 
 pub fn angle_of(barrel: Cylinder, pin: Pin, turn: Int) -> Int {
-  require pin.at < barrel.circumference, pin.place < barrel.turn.length, turn > 0
+  require pin.at < barrel.period, pin.place < barrel.turn.length, turn > 0
   claim result == step_of(barrel, pin, turn) and 0 <= result <= turn
 
   (at, whole) = if not uses_places(barrel) {
-    (pin.at, barrel.circumference)
+    (pin.at, barrel.period)
   } else {
     (pin.place, barrel.turn.length)
   }
@@ -102,10 +102,10 @@ fn check_gaps(barrel: Cylinder, turn: Int) -> Bool {
 
     apart = min(angle - spread.high, spread.low + turn - angle)
     needed = (barrel.lift + barrel.comb[pin.tooth].recovery) * top_speed
-    if i128(apart) * barrel.circumference <= i128(needed - 1) * turn { return false }
+    if i128(apart) * barrel.period <= i128(needed - 1) * turn { return false }
     prove every i in 0..index { are_spaced(barrel, turn, i, index) } by {
-      scaling_keeps_order(apart, angle - angle_at(barrel, turn, i), barrel.circumference)
-      scaling_keeps_order(apart, angle_at(barrel, turn, i) + turn - angle, barrel.circumference)
+      scaling_keeps_order(apart, angle - angle_at(barrel, turn, i), barrel.period)
+      scaling_keeps_order(apart, angle_at(barrel, turn, i) + turn - angle, barrel.period)
     }
 
     spreads[pin.tooth] = Spread { low: min(spread.low, angle), high: max(spread.high, angle) }
@@ -114,7 +114,7 @@ fn check_gaps(barrel: Cylinder, turn: Int) -> Bool {
   // A whole turn is no shorter for being rounded, so a pin still leaves time for itself.
   prove every pin in barrel.pins {
     needed = (barrel.lift + barrel.comb[pin.tooth].recovery) * top_speed
-    turn * barrel.circumference > (needed - 1) * turn
+    turn * barrel.period > (needed - 1) * turn
   }
 
   true
@@ -129,15 +129,15 @@ spec fn are_spaced(barrel: Cylinder, turn: Int, i: Int, j: Int) -> Bool {
   if 0 <= i < j < barrel.pins.size and barrel.pins[i].tooth == barrel.pins[j].tooth {
     needed = (barrel.lift + barrel.comb[barrel.pins[i].tooth].recovery) * top_speed
     apart = angle_at(barrel, turn, j) - angle_at(barrel, turn, i)
-    apart * barrel.circumference > (needed - 1) * turn
-      and (turn - apart) * barrel.circumference > (needed - 1) * turn
+    apart * barrel.period > (needed - 1) * turn
+      and (turn - apart) * barrel.period > (needed - 1) * turn
   } else {
     true
   }
 }
 
 proof fn fine_steps_leave_time(barrel: Cylinder, turn: Int) {
-  require turn >= 2 * barrel.circumference
+  require turn >= 2 * barrel.period
   claim leaves_time(barrel, turn)
 
   if uses_places(barrel) {
@@ -149,13 +149,13 @@ proof fn fine_steps_leave_time(barrel: Cylinder, turn: Int) {
 
     prove every pin in barrel.pins {
       needed = (barrel.lift + barrel.comb[pin.tooth].recovery) * top_speed
-      turn * barrel.circumference > (needed - 1) * turn
+      turn * barrel.period > (needed - 1) * turn
     }
   }
 }
 
 proof fn places_stay_spaced(barrel: Cylinder, turn: Int, i: Int, j: Int) {
-  require turn >= 2 * barrel.circumference, uses_places(barrel)
+  require turn >= 2 * barrel.period, uses_places(barrel)
   require 0 <= i < j < barrel.pins.size
   claim are_spaced(barrel, turn, i, j)
 
@@ -169,9 +169,9 @@ proof fn places_stay_spaced(barrel: Cylinder, turn: Int, i: Int, j: Int) {
     rounds_down(barrel.turn, length)
 
     // Each of the two roundings costs under half a nanosecond.
-    share_rounds(ms, barrel.turn.per_ms, length, barrel.circumference)
-    steps_leave_time(steps, turn, parts, length, ms * top_speed, barrel.circumference)
-    steps_leave_time(turn - steps, turn, parts, length, ms * top_speed, barrel.circumference)
+    share_rounds(ms, barrel.turn.per_ms, length, barrel.period)
+    steps_leave_time(steps, turn, parts, length, ms * top_speed, barrel.period)
+    steps_leave_time(turn - steps, turn, parts, length, ms * top_speed, barrel.period)
   }
 }
 
@@ -182,10 +182,10 @@ proof fn step_is_nearest(at: Int, whole: Int, turn: Int) {
 
 // The turn was rounded down by under a nanosecond, so a gap of at most half of it loses under half
 // of one.
-proof fn share_rounds(ms: Int, per_ms: Int, length: Int, circumference: Int) {
+proof fn share_rounds(ms: Int, per_ms: Int, length: Int, period: Int) {
   require ms > 0, per_ms > 0, 2 * ms * per_ms <= length
-  require length * top_speed < (circumference + 1) * per_ms
-  claim 2 * ms * per_ms * circumference > (2 * ms * top_speed - 1) * length
+  require length * top_speed < (period + 1) * per_ms
+  claim 2 * ms * per_ms * period > (2 * ms * top_speed - 1) * length
 }
 
 // Rounding the angles takes under a step, which is at most the other half.
@@ -195,9 +195,9 @@ proof fn steps_leave_time(
   parts: Int,
   length: Int,
   needed: Int,
-  circumference: Int,
+  period: Int,
 ) {
-  require length > 0, turn >= 2 * circumference > 0, (steps + 1) * length > parts * turn
-  require 2 * parts * circumference > (2 * needed - 1) * length
-  claim steps * circumference > (needed - 1) * turn
+  require length > 0, turn >= 2 * period > 0, (steps + 1) * length > parts * turn
+  require 2 * parts * period > (2 * needed - 1) * length
+  claim steps * period > (needed - 1) * turn
 }

@@ -12,7 +12,7 @@ pub spec data Stage { drive: Progress, plays: Int, position: Int }
 // Where the box is after this many milliseconds.
 pub spec fn stage(barrel: Cylinder, spring: Seconds, time: Int) -> Stage {
   claim result.drive.is_running_down(spring, max(time, 0))
-  claim 0 <= result.position < barrel.circumference and 0 <= result.drive.speed <= top_speed
+  claim 0 <= result.position < barrel.period and 0 <= result.drive.speed <= top_speed
 
   if time <= 0 {
     return Stage { drive: Progress { speed: 0, unwound: 0 }, plays: 0, position: 0 }
@@ -23,10 +23,10 @@ pub spec fn stage(barrel: Cylinder, spring: Seconds, time: Int) -> Stage {
   proof drive.keeps_running_down(before.drive, spring, time - 1, load)
   driven = before.drive.advanced(spring, load)
   position = before.position + driven.speed
-  if position < barrel.circumference {
+  if position < barrel.period {
     Stage { drive: driven, plays: before.plays, position }
   } else {
-    Stage { drive: driven, plays: before.plays + 1, position: position - barrel.circumference }
+    Stage { drive: driven, plays: before.plays + 1, position: position - barrel.period }
   }
 }
 

@@ -29,15 +29,15 @@ pub type Cylinder {
   pub readonly comb: Comb,
   pub readonly lift: Milliseconds,
   pub readonly turn: Turn,
-  pub readonly circumference: Nanoseconds,
-  pub readonly pins: List<Pin>,  // in the order in which they reach the comb
+  pub readonly period: Nanoseconds,  // how long a turn takes at the written tempo
+  pub readonly pins: List<Pin>,      // in the order in which they reach the comb
   pub readonly unplaceable: List<Unplaceable>,
   pub readonly is_rounded_short: Bool,  // whether some tooth lacks a nanosecond across the seam
 }
   // Every pin has a tooth, and lets it go within the turn.
-  claim @lift * top_speed <= @circumference
+  claim @lift * top_speed <= @period
   claim every pin in @pins {
-    pin.tooth < @comb.size and pin.at + @lift * top_speed <= @circumference
+    pin.tooth < @comb.size and pin.at + @lift * top_speed <= @period
   }
   claim every i, a in @pins {
     every j, b in @pins {
@@ -46,7 +46,7 @@ pub type Cylinder {
   }
 
   // The box is played from the exact places, rounded down to the nanosecond.
-  claim @turn.lift == @lift and @circumference == @turn.rounded(@turn.length)
+  claim @turn.lift == @lift and @period == @turn.rounded(@turn.length)
   claim every pin in @pins { pin.at == @turn.rounded(pin.place) }
 
   // Even at top speed, a tooth has recovered from one pin before another touches it, whether that
@@ -64,7 +64,7 @@ pub type Cylinder {
   claim every i, a in @pins {
     every j, b in @pins {
       if a.tooth == b.tooth {
-        next_touch = if i < j { b.at } else { b.at + @circumference + Int(@is_rounded_short) }
+        next_touch = if i < j { b.at } else { b.at + @period + Int(@is_rounded_short) }
         next_touch - (a.at + @lift * top_speed) >= @comb[a.tooth].recovery * top_speed
       }
     }
@@ -75,8 +75,8 @@ pub type Cylinder {
     every pin in @pins { @turn.is_division(pin.place) }
   }
 
-// Returns where a moment of the tune falls on the cylinder.
-pub fn place_of(time: Ticks, tempo: Tempo) -> Nanoseconds {
+// Returns how far into the turn a moment of the tune is written, before any divisions move it.
+pub fn nanoseconds_at(time: Ticks, tempo: Tempo) -> Nanoseconds {
   claim result == time * 60_000_000_000 / (tempo * ticks_per_beat)
 
   Int(i128(time) * (60_000 * top_speed) / (tempo * ticks_per_beat))
@@ -110,7 +110,7 @@ pub fn Cylinder.farthest_move(self, song: Tune) -> Int {
 
 // Returns how many milliseconds longer a turn is than its tune, rounded up.
 pub fn Cylinder.extra_time(self, song: Tune) -> Int {
-  (@circumference - place_of(song.length, song.tempo)).ceil_div(top_speed)
+  (@period - nanoseconds_at(song.length, song.tempo)).ceil_div(top_speed)
 }
 
 // How many whole milliseconds lie between two moments of a tune, by exact fractions.
@@ -143,11 +143,13 @@ pub proof fn extra_time_is_exact(
 // isn't a whole one is at least 1/420,000 ms away from it, even at the fastest tempo.
 proof fn rounding_keeps_whole_ms(start: Ticks, end: Ticks, tempo: Tempo) {
   spec whole = whole_ms_between(start, end, tempo)
-  claim whole * top_speed <= place_of(end, tempo) - place_of(start, tempo) < (whole + 1) * top_speed
+  claim whole * top_speed
+    <= nanoseconds_at(end, tempo) - nanoseconds_at(start, tempo)
+    < (whole + 1) * top_speed
 
   // In lowest terms, a tick lasts 125 / (42 * tempo) ms.
   prove whole * tempo * 42 <= (end - start) * 125 < (whole + 1) * tempo * 42
-  prove place_of(end, tempo) * tempo * 42
+  prove nanoseconds_at(end, tempo) * tempo * 42
     <= end * 125 * top_speed
-    < (place_of(end, tempo) + 1) * tempo * 42
+    < (nanoseconds_at(end, tempo) + 1) * tempo * 42
 }

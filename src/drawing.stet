@@ -5,6 +5,7 @@ import printf
 import ./cylinder { Cylinder, Pin, Unplaceable, top_speed }
 import ./pitch
 import ./tune { Tune }
+import ./units { Nanoseconds }
 
 // These are in pixels.
 const row_height = 16
@@ -13,10 +14,10 @@ const top = 64
 const margin = 30
 
 // Where things go in one cylinder's picture.
-data Layout { width: Int, rows: Int, circumference: Int }
+data Layout { width: Int, rows: Int, period: Nanoseconds }
 
 fn Layout.x(self, at: Int) -> F64 { F64(left) + @length(at) }
-fn Layout.length(self, distance: Int) -> F64 { F64(@width) * F64(distance) / F64(@circumference) }
+fn Layout.length(self, distance: Int) -> F64 { F64(@width) * F64(distance) / F64(@period) }
 fn Layout.bottom(self) -> Int { top + @rows * row_height }
 
 // The first tooth is at the bottom, as low notes are in a score. Row -1 is just below the cylinder.
@@ -28,9 +29,9 @@ fn pixels(length: F64) -> Text { length.to_fixed(1) }
 pub fn write_svg<E>(song: Tune, pinned: Cylinder, write: fn(Str) fails E) {
   // A pixel is 25 ms, unless that would make the picture cramped or too wide to open.
   layout = Layout {
-    width: (pinned.circumference / (25 * top_speed)).clamp(720, 30_000),
+    width: (pinned.period / (25 * top_speed)).clamp(720, 30_000),
     rows: pinned.comb.size,
-    circumference: pinned.circumference,
+    period: pinned.period,
   }
 
   (width, height) = (left + layout.width + margin, layout.bottom() + 2 * margin)
@@ -95,8 +96,8 @@ fn degrees(layout: Layout) -> List<Html> {
 // A tail that runs past the end of the turn carries on from its start.
 fn tails(layout: Layout, pinned: Cylinder, pin: Pin) -> List<Html> {
   end = pinned.release_of(pin) + pinned.comb[pin.tooth].recovery * top_speed
-  var parts: List<Html> = [tail(layout, pin, pin.at, min(end, layout.circumference))]
-  if end > layout.circumference { parts.push(tail(layout, pin, 0, end - layout.circumference)) }
+  var parts: List<Html> = [tail(layout, pin, pin.at, min(end, layout.period))]
+  if end > layout.period { parts.push(tail(layout, pin, 0, end - layout.period)) }
   parts
 }
 
@@ -113,6 +114,6 @@ fn dot(layout: Layout, pin: Pin) -> Html {
 fn cross(layout: Layout, song: Tune, pinned: Cylinder, missed: Unplaceable) -> Html {
   note = song.notes[missed.note]
   row = pinned.comb.find_where(tooth => tooth.pitch == note.pitch) else -1
-  x = pixels(layout.x(cylinder.place_of(note.start, song.tempo)) - 4.0)
+  x = pixels(layout.x(cylinder.nanoseconds_at(note.start, song.tempo)) - 4.0)
   "<path d=\"M{x} {layout.y(row) - 4} l8 8 m0 -8 l-8 8\" stroke=\"#d0281c\" stroke-width=\"2\"/>\n"
 }

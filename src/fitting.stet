@@ -66,7 +66,7 @@ pub fn fit(song: Tune, take unsized: Cylinder, given: Sizes) -> Cylinder {
   spec before = old unsized
   spec real = before.surface(given)
   claim result.comb == before.comb and result.lift == before.lift
-  claim result.turn == before.turn and result.circumference == before.circumference
+  claim result.turn == before.turn and result.period == before.period
   claim has_room(result, real)
   claim if has_room(before, real) { result == before }
 

@@ -81,7 +81,7 @@ test "the pins that fit are those of a plain version, and so are the reasons" (_
   (song, unsized, given) = any_box(each(none, any_divisions()))
   expected = plain_fit(song, unsized.comb, unsized.lift, unsized.turn.divisions, given)
   barrel = fit(song, unsized, given)
-  expect barrel.circumference == unsized.circumference
+  expect barrel.period == unsized.period
   for note, tooth in expected {
     expect barrel.pins.first_where(placed => placed.note == note)?.tooth == tooth
     reason = unsized.unplaceable.first_where(missed => missed.note == note)?.reason else :too_small

@@ -37,8 +37,8 @@ pub type Movement {
   claim @time < longest_run(@power.spring)
 
   // The plays are the complete turns in the distance that the spring has driven the cylinder.
-  claim @position < @barrel.circumference
-  claim @power.unwound == @plays * @barrel.circumference + @position
+  claim @position < @barrel.period
+  claim @power.unwound == @plays * @barrel.period + @position
 
   // Each pin has sounded once for each complete turn, and once more if it's past the comb in this
   // one.
@@ -56,7 +56,7 @@ pub type Movement {
   claim every i, pin in @barrel.pins {
     if @heard[i].times > 0 {
       since = @position
-        + (if i < @plucked { 0 } else { @barrel.circumference })
+        + (if i < @plucked { 0 } else { @barrel.period })
         - (pin.at + @barrel.lift * top_speed)
       since + 1 < (@time - @heard[i].last + 1) * top_speed
     }
@@ -150,10 +150,10 @@ pub fn Movement.step(edit self) -> Span? {
     })
   )
 
-  if position < @barrel.circumference {
+  if position < @barrel.period {
     (@position, @plucked) = (position, plucked)
   } else {
-    (@position, @touched, @plucked) = (position - @barrel.circumference, 0, 0)
+    (@position, @touched, @plucked) = (position - @barrel.period, 0, 0)
     @plays += 1
   }
 
@@ -182,7 +182,7 @@ pub fn Movement.run_quietly(edit self, max_steps: Size) {
   }
 
   pins = @barrel.pins
-  var limit = @barrel.circumference
+  var limit = @barrel.period
   if @touched < pins.size { limit = min(limit, pins[@touched].at) }
   if @plucked < pins.size { limit = min(limit, @barrel.release_of(pins[@plucked])) }
   if limit - @position <= @power.speed { return }
@@ -229,7 +229,7 @@ proof fn ramp_keeps_course(
 ) {
   spec from = stage(barrel, spring, time)
 
-  require time >= 0, steps >= 0, from.position < limit <= barrel.circumference
+  require time >= 0, steps >= 0, from.position < limit <= barrel.period
   require ramp.scale.number == 100 * barrel.lift * top_speed / full_pull
   require every position in from.position..limit {
     total_push(barrel, position) == ramp.total + ramp.slope * (position - from.position)

@@ -78,20 +78,20 @@ pub fn pin(song: Tune, teeth: Comb, lift: Milliseconds, divisions: Divisions? = 
   // Without divisions, a pin is at its note's time.
   claim if divisions is none {
     every each_pin in result.pins {
-      each_pin.at == place_of(song.notes[each_pin.note].start, song.tempo)
+      each_pin.at == nanoseconds_at(song.notes[each_pin.note].start, song.tempo)
     }
   }
 
   // A turn is as long as the tune, and only longer if its last note needs the room to be lifted.
-  claim result.circumference >= place_of(song.length, song.tempo)
+  claim result.period >= nanoseconds_at(song.length, song.tempo)
   claim every note in song.notes {
-    place_of(note.start, song.tempo) + lift * top_speed <= result.circumference
+    nanoseconds_at(note.start, song.tempo) + lift * top_speed <= result.period
   }
 
-  claim result.circumference == place_of(song.length, song.tempo)
+  claim result.period == nanoseconds_at(song.length, song.tempo)
     or song.notes.is_empty()
     or any note in song.notes {
-      place_of(note.start, song.tempo) + lift * top_speed == result.circumference
+      nanoseconds_at(note.start, song.tempo) + lift * top_speed == result.period
     }
 
   turn = Turn(song, lift, divisions)
@@ -99,7 +99,7 @@ pub fn pin(song: Tune, teeth: Comb, lift: Milliseconds, divisions: Divisions? = 
   proof lasts_as_written(song, lift, divisions)
   prove every note in song.notes {
     if divisions is none {
-      turn.rounded(turn.place(note.start)) == place_of(note.start, song.tempo)
+      turn.rounded(turn.place(note.start)) == nanoseconds_at(note.start, song.tempo)
     }
   } by {
     undivided_is_written(song, lift, note.start)
@@ -165,31 +165,31 @@ fn pin_with_gaps(
     tracks[index] == Track { pitch: tooth.pitch, gap: gaps[index] }
   }
 
-  (lift, circumference) = (turn.lift, turn.nanoseconds(turn.length))
-  is_rounded_short = not clears_seam(pins, teeth, lift, circumference)
-  Cylinder { comb: teeth, lift, turn, circumference, pins, unplaceable, is_rounded_short }
+  (lift, period) = (turn.lift, turn.nanoseconds(turn.length))
+  is_rounded_short = not clears_seam(pins, teeth, lift, period)
+  Cylinder { comb: teeth, lift, turn, period, pins, unplaceable, is_rounded_short }
 }
 
 // Whether each tooth has its time from its last pin round to its first, in whole nanoseconds.
-fn clears_seam(pins: [Pin], teeth: Comb, lift: Milliseconds, circumference: Nanoseconds) -> Bool {
+fn clears_seam(pins: [Pin], teeth: Comb, lift: Milliseconds, period: Nanoseconds) -> Bool {
   proved require every placed in pins { placed.tooth < teeth.size }
   claim if result {
     every i, a in pins {
       every j, b in pins {
         if j <= i and a.tooth == b.tooth {
-          b.at + circumference - a.at >= (lift + teeth[a.tooth].recovery) * top_speed
+          b.at + period - a.at >= (lift + teeth[a.tooth].recovery) * top_speed
         }
       }
     }
   }
 
-  var firsts = List.filled(teeth.size, circumference)
+  var firsts = List.filled(teeth.size, period)
   for done, placed in pins {
     invariant every i in 0..done { firsts[pins[i].tooth] <= pins[i].at }
 
     firsts[placed.tooth] = min(firsts[placed.tooth], placed.at)
     needed = (lift + teeth[placed.tooth].recovery) * top_speed
-    if firsts[placed.tooth] + circumference - placed.at < needed { return false }
+    if firsts[placed.tooth] + period - placed.at < needed { return false }
   }
 
   true
@@ -257,9 +257,9 @@ proof fn rounding_keeps_pins(teeth: Comb, turn: Turn, gaps: [Parts], pins: [Pin]
     a.at == turn.rounded(a.place) and a.place + turn.lift * turn.per_ms <= turn.length
   }
 
-  spec circumference = turn.rounded(turn.length)
-  claim turn.lift * top_speed <= circumference
-  claim every a in pins { a.at + turn.lift * top_speed <= circumference }
+  spec period = turn.rounded(turn.length)
+  claim turn.lift * top_speed <= period
+  claim every a in pins { a.at + turn.lift * top_speed <= period }
   claim every a in pins {
     every b in pins {
       if a.place <= b.place { a.at <= b.at }
@@ -269,7 +269,7 @@ proof fn rounding_keeps_pins(teeth: Comb, turn: Turn, gaps: [Parts], pins: [Pin]
   claim every i, a in pins {
     every j, b in pins {
       if a.tooth == b.tooth {
-        next_touch = if i < j { b.at } else { b.at + circumference + 1 }
+        next_touch = if i < j { b.at } else { b.at + period + 1 }
         next_touch - a.at >= (turn.lift + teeth[a.tooth].recovery) * top_speed
       }
     }

@@ -34,7 +34,7 @@ fn any_tight_box() -> (Tune, Comb) {
 
 test "each note is a pin or is listed, with the reason" {
   cylinder = pinned("C4+D4:1/2 C4:1/2 C4+E4:2", "E4 C4 recovery=60")
-  expect cylinder.circumference == 300_000_000
+  expect cylinder.period == 300_000_000
   beat = 100 * cylinder.turn.per_ms
   expect cylinder.pins == [
     Pin { note: 0, tooth: 1, place: 0, at: 0 },
@@ -61,12 +61,12 @@ test "each duplicate keeps its own recovery time" {
 }
 
 test "the turn is lengthened if the last pin wouldn't let go in it" {
-  expect pinned("C4 D4:1/10", "C4 D4").circumference == 140_000_000
+  expect pinned("C4 D4:1/10", "C4 D4").period == 140_000_000
 }
 
 test "the longest tune fits at the slowest tempo" {
   cylinder = pin(tune.parse("tempo 1\n-:999999 C4"), comb.parse("C4"), 60_000)
-  expect cylinder.circumference == 1_000_000 * 60_000 * top_speed and cylinder.pins.size == 1
+  expect cylinder.period == 1_000_000 * 60_000 * top_speed and cylinder.pins.size == 1
 }
 
 test "two notes that move onto one division need two teeth" {
@@ -126,7 +126,7 @@ test "the pins on divisions are those of a plain version, and so are the reasons
   }
 
   expect holes_of(barrel) == holes and barrel.unplaceable == listed
-  expect barrel.circumference == pin(song, barrel.comb, barrel.lift).circumference
+  expect barrel.period == pin(song, barrel.comb, barrel.lift).period
   for placed in barrel.pins {
     expect placed.at == i128(places[placed.note]) * top_speed / ms
   }

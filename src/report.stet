@@ -43,7 +43,7 @@ pub fn dividing(song: Tune, pinned: Cylinder) -> Text {
 
 // Says how much longer the turn is than the tune, if it's longer at all.
 pub fn lengthening(song: Tune, pinned: Cylinder) -> Text {
-  spec beyond = pinned.circumference - cylinder.place_of(song.length, song.tempo)
+  spec beyond = pinned.period - cylinder.nanoseconds_at(song.length, song.tempo)
   claim if beyond >= 0 { result.is_empty() == (beyond == 0) }
   claim if beyond > 0 {
     result
@@ -63,15 +63,14 @@ pub fn plays(pinned: Cylinder, winding: Winding) -> Text {
   }
 
   if winding.plays >= 2 { text.add("  The last {pace(pinned, winding.last_play)}.\n") }
-  done = winding.stopped_at.mul_div(100, pinned.circumference, :floor)
-    else panic("it stops within a turn")
+  done = winding.stopped_at.mul_div(100, pinned.period, :floor) else panic("it stops within a turn")
   text.add("  It stops after {seconds(winding.time)}, ")
   text.add("{done}% of the way through turn {winding.plays + 1}.\n")
   text
 }
 
 fn pace(pinned: Cylinder, milliseconds: Size) -> Text {
-  percent = pinned.circumference.mul_div(100, milliseconds * top_speed, :half_up)
+  percent = pinned.period.mul_div(100, milliseconds * top_speed, :half_up)
     else panic("a play takes some time")
   "takes {seconds(milliseconds)}, at {percent}% of the written tempo"
 }

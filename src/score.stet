@@ -16,6 +16,7 @@ const longest_passage = 128 * stretch
 // A passage ends early once it has this many plucks, so that a dense tune takes no more memory.
 const crowded = 8192
 
+// Its times are in milliseconds since the box was started.
 pub data Pluck {
   tooth: Size,
   at: Size,

@@ -149,7 +149,7 @@ pub proof fn rounds_down(turn: Turn, parts: Int) {
 // Without divisions, a note's place rounds to where it falls on the cylinder.
 pub proof fn undivided_is_written(song: Tune, lift: Milliseconds, time: Ticks) {
   spec turn = Turn(song, lift)
-  claim turn.rounded(turn.place(time)) == cylinder.place_of(time, song.tempo)
+  claim turn.rounded(turn.place(time)) == cylinder.nanoseconds_at(time, song.tempo)
 
   prove turn.per_tick == 125 and turn.per_ms == 42 * song.tempo
   rounds_down(turn, 125 * time)
@@ -160,8 +160,8 @@ pub proof fn lasts_as_written(song: Tune, lift: Milliseconds, divisions: Divisio
   spec turn = Turn(song, lift, divisions)
   spec last = song.notes.last()?.start else 0
   claim turn.rounded(turn.length) == max(
-    cylinder.place_of(song.length, song.tempo),
-    cylinder.place_of(last, song.tempo) + lift * top_speed,
+    cylinder.nanoseconds_at(song.length, song.tempo),
+    cylinder.nanoseconds_at(last, song.tempo) + lift * top_speed,
   )
 
   spec (whole, count) = (Turn(song, lift), divisions else 1)

@@ -8,7 +8,7 @@ test "a note's exact place rounds down to its place in nanoseconds" (
   time: Ticks,
 ) {
   turn = Turn(Tune { tempo, length: time }, 80)
-  expect turn.nanoseconds(turn.place(time)) == cylinder.place_of(time, tempo)
+  expect turn.nanoseconds(turn.place(time)) == cylinder.nanoseconds_at(time, tempo)
 }
 
 fn divisions_of(notes: Str, divisions: Divisions, lift: Milliseconds = 80) -> List<Size> {
