@@ -17,7 +17,7 @@ pub fn write_csv<E>(song: Tune, pinned: Cylinder, face: Surface?, write: fn(Str)
   claim before write_row(_, barrel, _, precision, _, _) {
     barrel == pinned
       and precision == Precision.for_pins(pinned)
-      and angles.leaves_time(pinned, 360 * precision.per_degree)
+      and angles.leaves_time(pinned, precision)
   }
 
   precision = Precision.for_pins(pinned)
@@ -46,8 +46,7 @@ fn row(song: Tune, pinned: Cylinder, index: Size, precision: Precision, face: Su
   claim fields.size > 3
     and fields[0].parse_digits(10) == index + 1
     and fields[1].parse_digits(10) == pinned.pins[index].tooth + 1
-    and steps_in(fields[3], precision)
-      == angles.step_of(pinned, pinned.pins[index], 360 * precision.per_degree)
+    and steps_in(fields[3], precision) == angles.step_of(pinned, pinned.pins[index], precision)
 
   // With divisions, it ends with the number of the one that the pin is on.
   claim if pinned.turn.divisions is not none {
@@ -56,7 +55,7 @@ fn row(song: Tune, pinned: Cylinder, index: Size, precision: Precision, face: Su
 
   pin = pinned.pins[index]
   note = song.notes[pin.note]
-  angle = angles.angle_of(pinned, pin, 360 * precision.per_degree)
+  angle = angles.angle_of(pinned, pin, precision)
   (name, degrees) = (pitch.name(note.pitch), degrees_text(angle, precision))
   beat = tune.beat_name(note.start)
   spot = face.map(real => real.spot(pin.place, pin.tooth))
@@ -80,11 +79,11 @@ proof fn splits_back(a: [u8], b: [u8], c: [u8], d: [u8], rest: [u8]) {
     == [a, b, c, d] + rest.parts(',')
 }
 
-// Reads an angle that has exactly the precision's places, as a number of its steps.
+// Reads an angle that has exactly the precision's decimals, as a number of its steps.
 spec fn steps_in(degrees: [u8], precision: Precision) -> Int? {
   halves = degrees.parts('.')
-  if halves.size != 2 or halves[1].size != precision.places { return none }
-  (try halves[0].parse_digits(10)) * pow10(precision.places) + (try halves[1].parse_digits(10))
+  if halves.size != 2 or halves[1].size != precision.decimals { return none }
+  (try halves[0].parse_digits(10)) * pow10(precision.decimals) + (try halves[1].parse_digits(10))
 }
 
 fn degrees_text(angle: Int, precision: Precision) -> Text {
@@ -92,7 +91,7 @@ fn degrees_text(angle: Int, precision: Precision) -> Text {
   claim steps_in(result, precision) == angle and not result.has(',')
 
   (whole, fraction) = (angle / precision.per_degree, angle % precision.per_degree)
-  proof number_reads_back(fraction, precision.places)
-  proof parts_join(decimal(whole), '.', zero_padded(fraction, precision.places))
-  "{whole}.{fraction.zero_pad(precision.places)}"
+  proof number_reads_back(fraction, precision.decimals)
+  proof parts_join(decimal(whole), '.', zero_padded(fraction, precision.decimals))
+  "{whole}.{fraction.zero_pad(precision.decimals)}"
 }

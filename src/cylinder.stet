@@ -32,7 +32,6 @@ pub type Cylinder {
   pub readonly period: Nanoseconds,  // how long a turn takes at the written tempo
   pub readonly pins: List<Pin>,      // in the order in which they reach the comb
   pub readonly unplaceable: List<Unplaceable>,
-  pub readonly is_rounded_short: Bool,  // whether some tooth lacks a nanosecond across the seam
 }
   // Every pin has a tooth, and lets it go within the turn.
   claim @lift * top_speed <= @period
@@ -64,7 +63,7 @@ pub type Cylinder {
   claim every i, a in @pins {
     every j, b in @pins {
       if a.tooth == b.tooth {
-        next_touch = if i < j { b.at } else { b.at + @period + Int(@is_rounded_short) }
+        next_touch = if i < j { b.at } else { b.at + @period + 1 }
         next_touch - (a.at + @lift * top_speed) >= @comb[a.tooth].recovery * top_speed
       }
     }

@@ -166,33 +166,7 @@ fn pin_with_gaps(
   }
 
   (lift, period) = (turn.lift, turn.nanoseconds(turn.length))
-  is_rounded_short = not clears_seam(pins, teeth, lift, period)
-  Cylinder { comb: teeth, lift, turn, period, pins, unplaceable, is_rounded_short }
-}
-
-// Whether each tooth has its time from its last pin round to its first, in whole nanoseconds.
-fn clears_seam(pins: [Pin], teeth: Comb, lift: Milliseconds, period: Nanoseconds) -> Bool {
-  proved require every placed in pins { placed.tooth < teeth.size }
-  claim if result {
-    every i, a in pins {
-      every j, b in pins {
-        if j <= i and a.tooth == b.tooth {
-          b.at + period - a.at >= (lift + teeth[a.tooth].recovery) * top_speed
-        }
-      }
-    }
-  }
-
-  var firsts = List.filled(teeth.size, period)
-  for done, placed in pins {
-    invariant every i in 0..done { firsts[pins[i].tooth] <= pins[i].at }
-
-    firsts[placed.tooth] = min(firsts[placed.tooth], placed.at)
-    needed = (lift + teeth[placed.tooth].recovery) * top_speed
-    if firsts[placed.tooth] + period - placed.at < needed { return false }
-  }
-
-  true
+  Cylinder { comb: teeth, lift, turn, period, pins, unplaceable }
 }
 
 // Makes a pin of each note that was given a tooth, and lists the others.
