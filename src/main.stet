@@ -1,8 +1,6 @@
 // musicbox TUNE COMB --out FOLDER
 //
-// Only this module and destination.stet use files. It exits with 1 for a mistake in the tune or the
-// comb, with 2 for a wrong option or a file that can't be read, and with 3 if its output couldn't
-// be written.
+// Only this module and destination.stet use files.
 import cli
 import file_changes
 import file_trees
@@ -10,81 +8,23 @@ import io
 import system
 import tasks
 import ./chart
-import ./comb { Milliseconds }
+import ./comb
 import ./cylinder { Cylinder }
 import ./destination { Destination }
 import ./drawing
 import ./drive { Seconds }
+import ./failure { Failure }
 import ./movement { Winding }
+import ./options { Options }
 import ./report
 import ./ringing { Ringing }
-import ./sizes { Sizes }
 import ./sound
 import ./source { Mistake }
 import ./template
 import ./tune
-import ./turn { Divisions }
-
-// Pins a music box's cylinder for a tune, and plays it until the spring runs down.
-data Options {
-  tune: cli.File,
-  comb: cli.File,
-  out: cli.File,              // the folder to write to
-  lift: Milliseconds = 80,    // how long a pin lifts its tooth, at the written tempo
-  spring: Seconds = 180,      // how long one winding would last, at the written tempo
-  diameter: sizes.Diameter?,  // the cylinder's diameter, to fit the pins to it
-  spacing: sizes.Spacing?,    // between neighboring teeth's centers
-  hole: sizes.Hole?,          // the drill's diameter
-  wall: sizes.Wall?,          // the least metal between holes, or 0.1
-  error: sizes.Error?,        // how far a hole may land from its exact place, or 0.02
-  divisions: Divisions?,      // how many stops the dividing head has, to put the pins on them
-}
-
-Options is cli.Cli {
-  tune as "TUNE",
-  comb as "COMB",
-  out as "-o --out FOLDER",
-  lift as "--lift MS",
-  spring as "--spring SECONDS",
-  diameter as "--diameter MM",
-  spacing as "--spacing MM",
-  hole as "--hole MM",
-  wall as "--wall MM",
-  error as "--error MM",
-  divisions as "--divisions N"
-}
-
-data Failure { exit_code: u8, message: Text }
 
 const usual_outputs: List<Text> = ["pins.csv", "pins.svg", "sound.wav", "report.txt"]
 const output_names: List<Text> = usual_outputs + ["template.svg"]
-
-// Returns none if no size was given.
-fn Options.given_sizes(self) -> Sizes? {
-  var missing = List<Text>()
-  if @diameter is none { missing.push("--diameter") }
-  if @spacing is none { missing.push("--spacing") }
-  if @hole is none { missing.push("--hole") }
-  if missing.size == 3 and @wall is none and @error is none { return none }
-  (some(diameter), some(spacing), some(hole)) = (@diameter, @spacing, @hole)
-    else fail Failure { exit_code: 2, message: "the sizes also need {missing.join(" and ")}" }
-
-  (wall, error) = (@wall else sizes.usual_wall, @error else sizes.usual_error)
-  (least, widest) = (sizes.least_spacing(hole, wall, error), sizes.widest_hole(diameter))
-  var wrong = List<Text>()
-  if hole > widest {
-    wrong.push("--hole must be at most {widest}, which is a fifth of the diameter")
-  }
-
-  if spacing < least {
-    wrong.push(
-      "--spacing must be at least {least}, which is the hole, the wall and twice the error"
-    )
-  }
-
-  if not wrong.is_empty() { fail Failure { exit_code: 2, message: wrong.join(", and ") } }
-  Sizes { diameter, spacing, hole, wall, error }
-}
 
 fn read<T: Owned>(file: cli.File, parse: fn(Str) -> T fails Mistake) -> T {
   text = io.read_text(file.path()) catch e { fail Failure { exit_code: 2, message: "{e}" } }
