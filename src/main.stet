@@ -2,8 +2,6 @@
 //
 // Only this module and destination.stet use files.
 import cli
-import file_changes
-import file_trees
 import io
 import system
 import tasks
@@ -23,72 +21,12 @@ import ./source { Mistake }
 import ./template
 import ./tune
 
-const usual_outputs: List<Text> = ["pins.csv", "pins.svg", "sound.wav", "report.txt"]
-const output_names: List<Text> = usual_outputs + ["template.svg"]
-
 fn read<T: Owned>(file: cli.File, parse: fn(Str) -> T fails Mistake) -> T {
   text = io.read_text(file.path()) catch e { fail Failure { exit_code: 2, message: "{e}" } }
   parse(text) catch mistake {
     place = if mistake.line is some(line) { "{file}:{line}" } else { "{file}" }
     fail Failure { exit_code: 1, message: "{place}: {mistake.message}" }
   }
-}
-
-fn refuse_to_overwrite(input: Path, folder: Destination) {
-  for name in output_names {
-    output: Path = "{folder.path}/{name}"
-    if io.exists(output) and io.is_same_file(input, output) {
-      fail Failure { exit_code: 2, message: "writing {name} would overwrite an input" }
-    }
-  }
-
-  // An input that had moved with the folder would have been missed.
-  folder.check_unmoved()
-}
-
-// Links can make one output replace another. A link may lead nowhere until its target is written,
-// so this has to come last.
-fn check_outputs_differ(folder: Destination) {
-  files = output_names.map(name => folder.stat(name))
-  for index, name in output_names {
-    file = files[index] else continue
-    if files[..index].find_where(other => other?.is_same_file(file) == true) is some(earlier) {
-      message = "{output_names[earlier]} and {name} lead to the same file"
-      fail Failure { exit_code: 3, message }
-    }
-  }
-}
-
-// A run that's killed can leave part of its template, hidden, for the next save of it to remove.
-// A run without sizes makes no such save.
-fn remove_unfinished_templates(folder: Destination) {
-  names = folder.opened.list_names() catch io.Error { reason: :denied, .. } { return }
-  for name in names {
-    if name.starts_with(".template.svg.") and file_trees.is_unfinished(name) {
-      folder.opened.remove(name)
-    }
-  }
-}
-
-// An earlier run's template would show holes that aren't in the new table.
-fn remove_stale_template(folder: Destination) {
-  remove_unfinished_templates(folder)
-  stale = "template.svg"
-  if not folder.opened.exists(stale) or folder.stat(stale)?.kind == :folder { return }
-  folder.opened.remove(stale)
-
-  // An output that was a link to it has gone with it.
-  for name in usual_outputs {
-    if folder.stat(name) is none {
-      fail Failure { exit_code: 3, message: "{name} and template.svg lead to the same file" }
-    }
-  }
-}
-
-// Waits for any other run that's writing to the folder, since their files mustn't be mixed. Returns
-// none for a folder that can't be locked, which may still be one that can be written.
-fn take_turn(folder: Destination) -> io.Lock? {
-  folder.opened.lock() catch io.Error { reason: :unsupported | :denied, .. } { return none }
 }
 
 // Replaces sound.wav whole and durably, as `io.save` would, but from every core. Once it's all
@@ -115,41 +53,33 @@ fn save_sound(
     return measured.winding
   }
 
-  options = file_changes.SaveOptions { mode: 0o666 }
-  file_changes.with_uncommitted_file_in(folder.opened, "sound.wav", options, pending => {
-    file = pending.file
-    {
-      // This only makes the writes quicker, and they report any lack of space themselves.
-      _ = Disk.reserve(file, 0, sound.file_size(measured.samples))
-      file.write_at(0, header)
+  folder.save_in_any_order("sound.wav", file => {
+    // This only makes the writes quicker, and they report any lack of space themselves.
+    _ = Disk.reserve(file, 0, sound.file_size(measured.samples))
+    file.write_at(0, header)
 
-      // The disk takes nearly as long as the mixing, so it's kept busy instead of left to the end.
-      sound.write_samples(
-        pinned,
-        tones,
-        spring,
-        measured.peak,
-        (at, bytes) => file.write_at(at, bytes),
-        () => {
-          file.sync()
-          tasks.sleep(1ms) == :woke
-        },
-      )
-    } catch reason {
-      fail folder.opened.error("sound.wav", reason)
-    }
-
-    _ = tasks.all(() => afterward(), () => tasks.uncanceled(forever, () => pending.commit()))
-  })
+    // The disk takes nearly as long as the mixing, so it's kept busy instead of left to the end.
+    sound.write_samples(
+      pinned,
+      tones,
+      spring,
+      measured.peak,
+      (at, bytes) => file.write_at(at, bytes),
+      () => {
+        file.sync()
+        tasks.sleep(1ms) == :woke
+      },
+    )
+  }, afterward)
 
   measured.winding
 }
 
 spec fn has_checked_inputs(options: Options, folder: Path) -> Bool {
-  (any refuse_to_overwrite(input, checked) returned _ {
+  (any Destination.refuse_to_overwrite(checked, input) returned _ {
     input == options.tune.path() and checked.path == folder
   })
-    and any refuse_to_overwrite(input, checked) returned _ {
+    and any Destination.refuse_to_overwrite(checked, input) returned _ {
       input == options.comb.path() and checked.path == folder
     }
 }
@@ -166,7 +96,6 @@ fn run(options: Options) {
   claim never uses files except [
     files.read,
     Destination.new,
-    io.Folder.lock,
     save_sound,
     Destination.save_with,
     io.Folder.remove,
@@ -178,9 +107,8 @@ fn run(options: Options) {
 
   // The folder comes first, since a path such as new/.. leads nowhere until it's made.
   folder = Destination(options.out.path())
-  turn = take_turn(folder)
-  refuse_to_overwrite(options.tune.path(), folder)
-  refuse_to_overwrite(options.comb.path(), folder)
+  folder.refuse_to_overwrite(options.tune.path())
+  folder.refuse_to_overwrite(options.comb.path())
 
   var pinned = cylinder.pin(song, teeth, options.lift, options.divisions)
   var size_lines = ""
@@ -214,9 +142,9 @@ fn run(options: Options) {
     + report.lengthening(song, pinned)
     + report.plays(pinned, winding)
   folder.save_with("{folder.path}/report.txt", write => write(summary))
-  if face is none { remove_stale_template(folder) }
-  check_outputs_differ(folder)
-  _ = take turn  // Printing can wait on a pager, which shouldn't hold up the next run.
+
+  // The folder is given up first, since printing can wait on a pager.
+  folder.finish(has_template: face is not none)
   io.write_stdout(summary)
 }
 
