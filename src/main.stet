@@ -8,6 +8,7 @@ import tasks
 import ./chart
 import ./comb
 import ./cylinder { Cylinder }
+import ./design { Design }
 import ./destination { Destination }
 import ./drawing
 import ./drive { Seconds }
@@ -110,37 +111,26 @@ fn run(options: Options) {
   folder.refuse_to_overwrite(options.tune.path())
   folder.refuse_to_overwrite(options.comb.path())
 
-  var pinned = cylinder.pin(song, teeth, options.lift, options.divisions)
-  var size_lines = ""
-  if given_sizes is some(given) {
-    smallest = cylinder.smallest_diameter(pinned, given)
-    size_lines = report.cylinder_size(given, teeth.size, smallest)
-    pinned = cylinder.fit(song, pinned, given)
-  }
-
-  face = given_sizes.map(given => pinned.surface(given))
-  winding = save_sound(folder, pinned, options.spring, () => {
+  planned = Design(song, teeth, options.lift, options.divisions, given_sizes)
+  face = planned.fit?.face
+  winding = save_sound(folder, planned.pinned, options.spring, () => {
     folder.save_with(
       "{folder.path}/pins.csv",
-      write => chart.write_csv(song, pinned, face, text => write(text)),
+      write => chart.write_csv(planned.song, planned.pinned, face, text => write(text)),
     )
     folder.save_with(
       "{folder.path}/pins.svg",
-      write => drawing.write_svg(song, pinned, text => write(text)),
+      write => drawing.write_svg(planned.song, planned.pinned, text => write(text)),
     )
     if face is some(real) {
       folder.save_with(
         "{folder.path}/template.svg",
-        write => template.write_svg(song, pinned, real, text => write(text)),
+        write => template.write_svg(planned.song, planned.pinned, real, text => write(text)),
       )
     }
   })
 
-  summary = report.pinning(song, pinned)
-    + size_lines
-    + report.dividing(song, pinned)
-    + report.lengthening(song, pinned)
-    + report.plays(pinned, winding)
+  summary = report.summary(planned, winding)
   folder.save_with("{folder.path}/report.txt", write => write(summary))
 
   // The folder is given up first, since printing can wait on a pager.

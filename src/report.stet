@@ -2,19 +2,22 @@
 
 import printf
 import ./cylinder { Cylinder, Reason, top_speed }
+import ./design { Design, Fit }
 import ./movement { Winding }
 import ./pitch
-import ./sizes { Diameter, Sizes }
 import ./tune { Tune }
 
-table explain(reason: Reason) -> Str {
-  :no_tooth  => "the comb has no tooth of this pitch"
-  :too_soon  => "no tooth of this pitch would recover in time"
-  :too_small => "the cylinder is too small for its hole"
+// Returns the whole report, which is both saved and printed.
+pub fn summary(planned: Design, winding: Winding) -> Text {
+  pinning(planned.song, planned.pinned)
+    + sizing(planned.fit, planned.pinned)
+    + dividing(planned.song, planned.pinned)
+    + lengthening(planned.song, planned.pinned)
+    + plays(planned.pinned, winding)
 }
 
 // Counts the notes and pins, and lists every unplaceable note.
-pub fn pinning(song: Tune, pinned: Cylinder) -> Text {
+fn pinning(song: Tune, pinned: Cylinder) -> Text {
   var text = ""
   if song.title is some(title) { text.add("{printf.replace_control_chars(title)}\n") }
   text.add("Notes: {song.notes.size}\nPins: {pinned.pins.size}\n")
@@ -28,21 +31,29 @@ pub fn pinning(song: Tune, pinned: Cylinder) -> Text {
   text
 }
 
-// Says how large the cylinder is, and how small it could be.
-pub fn cylinder_size(given: Sizes, teeth: Size, smallest: Diameter?) -> Text {
+table explain(reason: Reason) -> Str {
+  :no_tooth  => "the comb has no tooth of this pitch"
+  :too_soon  => "no tooth of this pitch would recover in time"
+  :too_small => "the cylinder is too small for its hole"
+}
+
+// Says how large the cylinder is, and how small it could be, if it has sizes.
+fn sizing(fit: Fit?, pinned: Cylinder) -> Text {
+  Fit { face, smallest } = fit else return ""
+  (around, length) = (face.sizes.circumference(), face.sizes.length(pinned.comb.size))
   least = if smallest is some(diameter) { F64(diameter).to_fixed(1) } else { "over 1000" }
-  "Cylinder: {given.circumference()} mm around and {given.length(teeth)} mm long\n"
+  "Cylinder: {around} mm around and {length} mm long\n"
     + "Smallest diameter that fits every pin: {least} mm\n"
 }
 
 // Says how far the divisions have moved the pins, if there are any divisions.
-pub fn dividing(song: Tune, pinned: Cylinder) -> Text {
+fn dividing(song: Tune, pinned: Cylinder) -> Text {
   divisions = pinned.turn.divisions else return ""
   "Divisions: {divisions}, and no pin moves more than {pinned.farthest_move(song)} ms\n"
 }
 
 // Says how much longer the turn is than the tune, if it's longer at all.
-pub fn lengthening(song: Tune, pinned: Cylinder) -> Text {
+fn lengthening(song: Tune, pinned: Cylinder) -> Text {
   spec beyond = pinned.period - cylinder.nanoseconds_at(song.length, song.tempo)
   claim if beyond >= 0 { result.is_empty() == (beyond == 0) }
   claim if beyond > 0 {
@@ -56,7 +67,7 @@ pub fn lengthening(song: Tune, pinned: Cylinder) -> Text {
 }
 
 // Says how many plays a winding gives, and how they slow down.
-pub fn plays(pinned: Cylinder, winding: Winding) -> Text {
+fn plays(pinned: Cylinder, winding: Winding) -> Text {
   var text = "Plays per winding: {winding.plays}\n"
   if winding.plays >= 1 {
     text.add("  The first {pace(pinned, winding.first_play)}.\n")
