@@ -19,6 +19,8 @@ pub spec fn stage(barrel: Cylinder, spring: Seconds, time: Int) -> Stage {
   }
 
   before = stage(barrel, spring, time - 1)
+
+  // A tooth with a load of 100% takes a full spring's pull at the end of its lift.
   load = total_push(barrel, before.position) / (100 * barrel.lift * top_speed / full_pull)
   proof drive.keeps_running_down(before.drive, spring, time - 1, load)
   driven = before.drive.advanced(spring, load)

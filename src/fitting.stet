@@ -127,32 +127,39 @@ pub spec fn fits_at(barrel: Cylinder, given: Sizes, diameter: Diameter) -> Bool 
     and has_room(barrel, barrel.surface(Sizes { ..given, diameter }))
 }
 
+// The smallest diameter is reported in steps of this many micrometers.
+const diameter_step = 100
+
+// It's a whole number of tenths of a millimeter.
+pub spec fn is_whole_step(diameter: Diameter) -> Bool { diameter.units % 100 == 0 }
+
 // Returns the least diameter, in steps of 0.1, that allows the hole and leaves these pins as they
 // are.
 pub fn smallest_diameter(unsized: Cylinder, given: Sizes) -> Diameter? {
-  claim if result is some(least) { least.units % 100 == 0 }
+  claim if result is some(least) { is_whole_step(least) }
   claim every diameter: Diameter {
     if result is some(least) and diameter >= least {
       fits_at(unsized, given, diameter)
     } else {
-      diameter.units % 100 != 0 or not fits_at(unsized, given, diameter)
+      not is_whole_step(diameter) or not fits_at(unsized, given, diameter)
     }
   }
 
   // A larger cylinder never has less room, so the steps can be halved. `high` starts past the last.
-  var low = max(50, (5 * given.hole.units).ceil_div(100)), high = 10_001
+  var low = sizes.narrowest_diameter(given.hole).units.ceil_div(diameter_step)
+  var high = sizes.max_diameter.units / diameter_step + 1
   while low < high {
     invariant every diameter: Diameter {
-      if diameter.units >= 100 * high { fits_at(unsized, given, diameter) }
+      if diameter.units >= diameter_step * high { fits_at(unsized, given, diameter) }
     }
 
     // Every step below `low` is known to be too small.
     invariant every diameter: Diameter {
-      if diameter.units <= 100 * (low - 1) { not fits_at(unsized, given, diameter) }
+      if diameter.units <= diameter_step * (low - 1) { not fits_at(unsized, given, diameter) }
     }
 
     middle = (low + high) / 2
-    tried = Sizes { ..given, diameter: Millimeters.units(100 * middle) }
+    tried = Sizes { ..given, diameter: Millimeters.units(diameter_step * middle) }
     if check_room(unsized, unsized.surface(tried)) {
       prove every diameter: Diameter {
         if diameter >= tried.diameter { fits_at(unsized, given, diameter) }
@@ -172,5 +179,5 @@ pub fn smallest_diameter(unsized: Cylinder, given: Sizes) -> Diameter? {
     }
   }
 
-  Diameter.of(Millimeters.units(100 * low))
+  Diameter.of(Millimeters.units(diameter_step * low))
 }

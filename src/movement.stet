@@ -17,7 +17,7 @@ spec data Heard { times: Int, last: Int }
 pub type Movement {
   pub readonly barrel: Cylinder,
   pub readonly power: Drive,
-  load_scale: Divisor,
+  load_scale: Divisor,              // turns the teeth's push into a force
   pub readonly time: Size = 0,      // milliseconds since it was started
   pub readonly plays: Size = 0,     // complete turns
   pub readonly position: Size = 0,  // how many nanoseconds it is into the current turn
@@ -29,7 +29,7 @@ pub type Movement {
   heard: ProofOnly<List<Heard>>,  // for each pin
 }
   claim @plucked <= @touched <= @barrel.pins.size and @heard.size == @barrel.pins.size
-  claim @load_scale.number == 100 * @barrel.lift * top_speed / full_pull
+  claim @load_scale.number == push_per_force(@barrel)
 
   // It's on the winding's course. The step in which it stalls isn't counted in its time.
   claim Stage { drive: @power.progress(), plays: @plays, position: @position }
@@ -67,7 +67,7 @@ pub fn Movement.new(take barrel: Cylinder, spring: Seconds) -> Movement {
   claim result.plays == 0 and every pin in result.heard { pin.times == 0 }
 
   spec unheard = barrel.pins.map(_ => Heard { times: 0, last: 0 })
-  load_scale = Divisor(100 * barrel.lift * top_speed / full_pull)
+  load_scale = Divisor(push_per_force(barrel))
   touched = count_reached(barrel, 0, 0)
   Movement { barrel, power: Drive(spring), load_scale, touched, heard: proof_only(unheard) }
 }
@@ -230,7 +230,7 @@ proof fn ramp_keeps_course(
   spec from = stage(barrel, spring, time)
 
   require time >= 0, steps >= 0, from.position < limit <= barrel.period
-  require ramp.scale.number == 100 * barrel.lift * top_speed / full_pull
+  require ramp.scale.number == push_per_force(barrel)
   require every position in from.position..limit {
     total_push(barrel, position) == ramp.total + ramp.slope * (position - from.position)
   }
@@ -253,8 +253,16 @@ proof fn ramp_keeps_course(
   }
 }
 
+// A push is a tooth's load, as a percentage, times the nanoseconds of its lift that have passed. So
+// a load of 100 at the end of its lift takes a full spring's pull. Returns the push that makes one
+// of the drive's units of force.
+fn push_per_force(barrel: Cylinder) -> Int {
+  full_push = 100 * barrel.lift * top_speed
+  full_push / full_pull
+}
+
 fn load(barrel: Cylinder, lifting: Span, position: Size) -> Size {
-  total_load(barrel, lifting, position) / (100 * barrel.lift * top_speed / full_pull)
+  total_load(barrel, lifting, position) / push_per_force(barrel)
 }
 
 // A tooth is a spring too, so it pushes back in proportion to how far it has been lifted.

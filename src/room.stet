@@ -48,7 +48,7 @@ pub proof fn smallest_is_right(song: Tune, unsized: Cylinder, given: Sizes, trie
       if smallest is some(least) and tried >= least {
         fitted == unsized
       } else {
-        tried.units % 100 != 0 or fitted.pins != unsized.pins
+        not is_whole_step(tried) or fitted.pins != unsized.pins
       }
     }
   }

@@ -2,7 +2,10 @@
 
 pub type Millimeters = Decimal(3)
 
-pub type Diameter = Millimeters where 5 <= it <= 1000
+pub const min_diameter: Millimeters = 5
+pub const max_diameter: Millimeters = 1000
+
+pub type Diameter = Millimeters where min_diameter <= it <= max_diameter
 pub type Spacing = Millimeters where 0.1 <= it <= 50
 pub type Hole = Millimeters where 0.05 <= it <= 10
 pub type Wall = Millimeters where 0.001 <= it <= 10
@@ -23,10 +26,20 @@ pub data Sizes {
 // is measured. Within a fifth of the diameter, that's under 0.7% more.
 pub fn allows_hole(diameter: Diameter, hole: Hole) -> Bool { hole.units * 5 <= diameter.units }
 
+// How many of the widest hole go across the cylinder. The two functions below are proved against
+// `allows_hole`, so that keeps its own number.
+const holes_across = 5
+
 pub fn widest_hole(diameter: Diameter) -> Millimeters {
   claim every hole: Hole { (hole <= result) == allows_hole(diameter, hole) }
 
-  diameter.div(5, :down)
+  diameter.div(holes_across, :down)
+}
+
+pub fn narrowest_diameter(hole: Hole) -> Millimeters {
+  claim every diameter: Diameter { (diameter >= result) == allows_hole(diameter, hole) }
+
+  max(min_diameter, hole * holes_across)
 }
 
 // How far apart two holes have to be, if each may land toward the other.

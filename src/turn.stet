@@ -25,12 +25,18 @@ pub type Turn {
 }
   claim @lift * @per_ms <= @length and @length == (@divisions else 1) * @per_division
 
+// A tick lasts 60,000 / (20,160 * tempo) ms, which cancels to 125 / (42 * tempo). So a tick of 125
+// parts makes a millisecond a whole number of them too. Both are then multiplied by the number of
+// divisions, so that a division is a whole number of parts as well.
+const tick_numerator = 125
+const tick_denominator = 42
+
 // A turn is as long as the tune, or as long as its last note needs to be lifted.
 pub fn Turn.new(song: Tune, lift: Milliseconds, divisions: Divisions? = none) -> Turn {
   claim result.per_ms * 60_000 == result.per_tick * tune.ticks_per_beat * song.tempo
 
   count = divisions else 1
-  (per_tick, per_ms) = (125 * count, 42 * song.tempo * count)
+  (per_tick, per_ms) = (tick_numerator * count, tick_denominator * song.tempo * count)
   last_pluck = (song.notes.last()?.start else 0) * per_tick + lift * per_ms
   length = max(song.length * per_tick, last_pluck)
   Turn { lift, divisions, per_tick, per_ms, per_division: length / count, length }
@@ -151,8 +157,8 @@ pub proof fn undivided_is_written(song: Tune, lift: Milliseconds, time: Ticks) {
   spec turn = Turn(song, lift)
   claim turn.rounded(turn.place(time)) == cylinder.nanoseconds_at(time, song.tempo)
 
-  prove turn.per_tick == 125 and turn.per_ms == 42 * song.tempo
-  rounds_down(turn, 125 * time)
+  prove turn.per_tick == tick_numerator and turn.per_ms == tick_denominator * song.tempo
+  rounds_down(turn, tick_numerator * time)
 }
 
 // With or without them, it takes the same time.
