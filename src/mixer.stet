@@ -2,7 +2,7 @@
 
 part doubt, peaks, strands, sums
 
-import ./notes { Note, chord, notes_of, sample_of, silence }
+import ./partials { Partial, chord, partials_of, sample_of, silence }
 import ./ringing {
   Motion, Pair, Point, Ringing, Row, State, at_rest, block_size, entry, headroom_bits, lanes,
   point_of, rows, sketch_extra_bits, sketch_size, stretch, taps, whole_error,
@@ -32,7 +32,7 @@ pub type Mixer {
   waiting: [Pluck],
   pub readonly start: Size = 0,
   strands: List<Strand> = [],
-  notes: ProofOnly<List<Note>> = proof_only([]),  // what each strand plays
+  partials: ProofOnly<List<Partial>> = proof_only([]),  // what each strand plays
 
   listed: List<Voice> = [],   // Their states are in the ringing's pairs.
   stepped: List<Voice> = [],  // Theirs are in `scratch`.
@@ -40,21 +40,21 @@ pub type Mixer {
 }
   claim are_in_order(@plucks) and are_in_order(@waiting)
   claim keep_their_levels(@listed, @teeth.pairs) and keep_their_levels(@stepped, @scratch)
-  claim @notes.size == @strands.size
-    and every i, strand in @strands { strand.is_ready(@teeth, @notes[i], @start) }
+  claim @partials.size == @strands.size
+    and every i, strand in @strands { strand.is_ready(@teeth, @partials[i], @start) }
 
   // From here on, the strands and the plucks that are waiting make up the whole sound.
-  claim make_up(@teeth, @notes, @waiting, @plucks, @start)
+  claim make_up(@teeth, @partials, @waiting, @plucks, @start)
 
-spec fn Strand.is_ready(self, teeth: Ringing, note: Note, start: Int) -> Bool {
-  @plays(teeth, note, start)
-    and keeps_level(teeth, note, start, @level)
-    and start < note.pluck.ended
+spec fn Strand.is_ready(self, teeth: Ringing, partial: Partial, start: Int) -> Bool {
+  @plays(teeth, partial, start)
+    and keeps_level(teeth, partial, start, @level)
+    and start < partial.pluck.ended
 }
 
 spec fn make_up(
   teeth: Ringing,
-  playing: [Note],
+  playing: [Partial],
   waiting: [Pluck],
   all: [Pluck],
   start: Int,
@@ -77,7 +77,7 @@ pub spec fn Mixer.is_where(self, before: Mixer) -> Bool {
     and @plucks == before.plucks
     and @start == before.start
     and @waiting == before.waiting
-    and @notes == before.notes
+    and @partials == before.partials
 }
 
 // What the plucks give for this sample of the stretch.
@@ -100,34 +100,35 @@ pub fn Mixer.go_to(edit self, start: Size) {
 
   @start = start
   while @waiting.first() is some(pluck) and pluck.at < start + stretch {
-    invariant are_in_order(@waiting) and all_play(@strands, @notes, @teeth, start)
+    invariant are_in_order(@waiting) and all_play(@strands, @partials, @teeth, start)
 
-    add_strands(edit @strands, @notes, pluck, @teeth, start)
-    @notes = proof_only(@notes + notes_of(@teeth, pluck))
+    add_strands(edit @strands, @partials, pluck, @teeth, start)
+    @partials = proof_only(@partials + partials_of(@teeth, pluck))
     @waiting = @waiting[1..]
   }
 
   for index in reverse 0..@strands.size {
-    invariant index <= @strands.size and all_play(@strands, @notes, @teeth, start)
+    invariant index <= @strands.size and all_play(@strands, @partials, @teeth, start)
     invariant every i in index..@strands.size {
-      keeps_level(@teeth, @notes[i], start, @strands[i].level) and start < @notes[i].pluck.ended
+      keeps_level(@teeth, @partials[i], start, @strands[i].level)
+        and start < @partials[i].pluck.ended
     }
 
-    invariant make_up(@teeth, @notes, @waiting, @plucks, start)
+    invariant make_up(@teeth, @partials, @waiting, @plucks, start)
 
     edit strand = @strands[index]
     if strand.until <= start {
-      proof is_silent_after(@teeth, @notes[index], strand.until, 1 << 60)
-      proof dropping_keeps_sound(@teeth, @notes, index, @waiting, @plucks, start)
+      proof is_silent_after(@teeth, @partials[index], strand.until, 1 << 60)
+      proof dropping_keeps_sound(@teeth, @partials, index, @waiting, @plucks, start)
       _ = @strands.swap_remove(index)
-      @notes = proof_only(@notes.swap_removed(index))
+      @partials = proof_only(@partials.swap_removed(index))
     } else {
-      strand.level = strand.level_at(@teeth, proof_only(@notes[index]), start)
+      strand.level = strand.level_at(@teeth, proof_only(@partials[index]), start)
     }
   }
 }
 
-spec fn all_play(strands: [Strand], playing: [Note], teeth: Ringing, start: Int) -> Bool {
+spec fn all_play(strands: [Strand], playing: [Partial], teeth: Ringing, start: Int) -> Bool {
   playing.size == strands.size
     and every i, strand in strands { strand.plays(teeth, playing[i], start) }
 }
@@ -135,19 +136,19 @@ spec fn all_play(strands: [Strand], playing: [Note], teeth: Ringing, start: Int)
 // Adds a strand for each mode of the pluck's tooth.
 fn add_strands(
   edit strands: List<Strand>,
-  playing: ProofOnly<List<Note>>,
+  playing: ProofOnly<List<Partial>>,
   pluck: Pluck,
   teeth: Ringing,
   start: Size,
 ) {
   proved require all_play(strands, playing, teeth, start)
   proved require pluck.at < min(min(pluck.touched, pluck.ended), start + stretch)
-  claim all_play(strands, playing + notes_of(teeth, pluck), teeth, start)
+  claim all_play(strands, playing + partials_of(teeth, pluck), teeth, start)
 
   for done, index in teeth.modes_of_tooth[pluck.tooth] {
     invariant strands.size == playing.size + done
     invariant every i, strand in strands {
-      strand.plays(teeth, (playing + notes_of(teeth, pluck))[i], start)
+      strand.plays(teeth, (playing + partials_of(teeth, pluck))[i], start)
     }
 
     strands.push(Strand(pluck, index, teeth))
@@ -156,7 +157,7 @@ fn add_strands(
 
 proof fn dropping_keeps_sound(
   teeth: Ringing,
-  playing: [Note],
+  playing: [Partial],
   index: Int,
   waiting: [Pluck],
   all: [Pluck],
@@ -179,10 +180,10 @@ pub fn Mixer.mix(edit self, edit samples: Samples, tiles: Tiles = all_tiles) {
 
   @clear_voices()
   for index in 0..@strands.size {
-    invariant @is_where(old self) and @voices_play(@notes[..index])
+    invariant @is_where(old self) and @voices_play(@partials[..index])
 
     @add_voices(index)
-    prove @notes[..index + 1] == @notes[..index] + [@notes[index]]
+    prove @partials[..index + 1] == @partials[..index] + [@partials[index]]
   }
 
   samples.fill(0)
@@ -192,7 +193,7 @@ pub fn Mixer.mix(edit self, edit samples: Samples, tiles: Tiles = all_tiles) {
     @sample(at) == @voices_tone(at / block_size, at % block_size)
       and -(1 << 31) < @sample(at) < 1 << 31
   } by {
-    notes.samples_fit(@teeth, @plucks, @start + at / block_size, at % block_size)
+    partials.samples_fit(@teeth, @plucks, @start + at / block_size, at % block_size)
     strands_are_the_sound(self, at)
   }
 }
@@ -201,10 +202,10 @@ proof fn strands_are_the_sound(mixing: Mixer, at: Int) {
   require mixing.has_arrived(), 0 <= at < stretch_size
 
   spec time = mixing.start + at / block_size
-  claim mixing.sample(at) == chord(mixing.teeth, mixing.notes, time, at % block_size)
+  claim mixing.sample(at) == chord(mixing.teeth, mixing.partials, time, at % block_size)
 
   prove every pluck in mixing.waiting {
-    chord(mixing.teeth, notes_of(mixing.teeth, pluck), time, at % block_size) == 0
+    chord(mixing.teeth, partials_of(mixing.teeth, pluck), time, at % block_size) == 0
   }
 }
 
@@ -213,7 +214,7 @@ spec fn Mixer.voices_tone(self, block: Int, tap: Int) -> Int {
     + tone_of(@stepped, @teeth.motions, @scratch, block, tap)
 }
 
-spec fn Mixer.voices_play(self, playing: [Note]) -> Bool {
+spec fn Mixer.voices_play(self, playing: [Partial]) -> Bool {
   every block in 0..stretch {
     every tap in 0..taps {
       @voices_tone(block, tap) == chord(@teeth, playing, @start + block, tap)
@@ -229,62 +230,68 @@ fn Mixer.clear_voices(edit self) {
   @scratch.clear()
 }
 
-spec fn Mixer.has_gained(self, before: Mixer, note: Note) -> Bool {
+spec fn Mixer.has_gained(self, before: Mixer, partial: Partial) -> Bool {
   @is_where(before) and every block in 0..stretch {
     every tap in 0..taps {
       @voices_tone(block, tap)
-        == before.voices_tone(block, tap) + note.tone(@teeth, @start + block, tap)
+        == before.voices_tone(block, tap) + partial.tone(@teeth, @start + block, tap)
     }
   }
 }
 
 inline fn Mixer.add_voices(edit self, index: Size) {
   require index < @strands.size
-  claim @has_gained(old self, @notes[index])
+  claim @has_gained(old self, @partials[index])
 
   strand = @strands[index]
   if @start < strand.listed_before {
     first = u32(strand.pairs_offset + @start)
     voice = Voice { motion: strand.motion, first, level: strand.level }
-    proof listed_voice_plays(strand, @teeth, @notes[index], @start, voice)
+    proof listed_voice_plays(strand, @teeth, @partials[index], @start, voice)
     @listed.push(voice)
   } else {
     @add_stepped_voices(index)
   }
 }
 
-proof fn listed_voice_plays(strand: Strand, teeth: Ringing, note: Note, start: Int, voice: Voice) {
-  require strand.is_ready(teeth, note, start), 0 <= start < strand.listed_before
+proof fn listed_voice_plays(
+  strand: Strand,
+  teeth: Ringing,
+  partial: Partial,
+  start: Int,
+  voice: Voice,
+) {
+  require strand.is_ready(teeth, partial, start), 0 <= start < strand.listed_before
   require voice.motion == strand.motion, voice.level == strand.level
   require voice.first == strand.pairs_offset + start
   claim keep_their_levels([voice], teeth.pairs)
   claim every block in 0..stretch {
     every tap in 0..taps {
-      voice.tone(teeth.motions, teeth.pairs, block, tap) == note.tone(teeth, start + block, tap)
+      voice.tone(teeth.motions, teeth.pairs, block, tap) == partial.tone(teeth, start + block, tap)
     }
   }
 
   prove every i in voice.first..voice.first + stretch {
     time = start + i - voice.first
-    point_of(teeth.pairs[i]) == note.state(teeth, time).heard()
-      and (time < note.pluck.touched or not note.state(teeth, time).is_audible())
+    point_of(teeth.pairs[i]) == partial.state(teeth, time).heard()
+      and (time < partial.pluck.touched or not partial.state(teeth, time).is_audible())
   } by {
-    ringing.is_heard_for_life(teeth, note.mode, start + i - voice.first - note.pluck.at)
+    ringing.is_heard_for_life(teeth, partial.mode, start + i - voice.first - partial.pluck.at)
   }
 }
 
 // Adds a voice for the part of the stretch before the strand is touched, and one for the rest.
 fn Mixer.add_stepped_voices(edit self, index: Size) {
   require index < @strands.size
-  claim @has_gained(old self, @notes[index])
+  claim @has_gained(old self, @partials[index])
 
   teeth = @teeth
-  spec note = @notes[index]
+  spec partial = @partials[index]
   edit strand = @strands[index]
   (mode, level) = (teeth.modes[strand.mode], strand.level)
-  free = strand.free_part(teeth, proof_only(note), @start)
-  damped = strand.damped_part(teeth, proof_only(note), @start)
-  proof parts_play(strand, teeth, note, @start, free, damped)
+  free = strand.free_part(teeth, proof_only(partial), @start)
+  damped = strand.damped_part(teeth, proof_only(partial), @start)
+  proof parts_play(strand, teeth, partial, @start, free, damped)
   @add_stepped_voice(mode.free, level, free)
   @add_stepped_voice(mode.damped, level, damped)
 }
@@ -309,26 +316,26 @@ spec fn stays_within(part: Pairs?, level: Int) -> Bool {
 proof fn parts_play(
   strand: Strand,
   teeth: Ringing,
-  note: Note,
+  partial: Partial,
   start: Int,
   free: Pairs?,
   damped: Pairs?,
 ) {
-  require strand.is_ready(teeth, note, start)
-  require are_part(free, teeth, note, start, start, strand.touched)
-  require are_part(damped, teeth, note, start, strand.touched, start + stretch)
+  require strand.is_ready(teeth, partial, start)
+  require are_part(free, teeth, partial, start, start, strand.touched)
+  require are_part(damped, teeth, partial, start, strand.touched, start + stretch)
 
-  spec mode = teeth.modes[note.mode]
+  spec mode = teeth.modes[partial.mode]
   claim stays_within(free, strand.level) and stays_within(damped, strand.level)
   claim every block in 0..stretch {
     every tap in 0..taps {
       part_tone(free, teeth.motions, mode.free, block, tap)
           + part_tone(damped, teeth.motions, mode.damped, block, tap)
-        == note.tone(teeth, start + block, tap)
+        == partial.tone(teeth, start + block, tap)
     }
   }
 
-  is_silent_after(teeth, note, strand.until, start + stretch)
+  is_silent_after(teeth, partial, strand.until, start + stretch)
 }
 
 fn Mixer.add_stepped_voice(edit self, motion: u32, level: u32, part: Pairs?) {

@@ -34,7 +34,7 @@ fn Mixer.tiles_that_might_pass(edit self, known: Size) -> Tiles {
   var sketched = 0, doubt = 0
   proof nothing_is_sketched(self)
   for index in 0..@strands.size {
-    // Each note so far is either in the sketch or allowed for in the doubt.
+    // Each partial so far is either in the sketch or allowed for in the doubt.
     invariant @is_where(old self) and @sketches(index, sketched, doubt)
 
     (level, error) = (Int(@strands[index].level), Int(@strands[index].sketch_error))

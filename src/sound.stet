@@ -10,7 +10,7 @@ import ./cylinder { Cylinder }
 import ./drive { Seconds }
 import ./mixer { Mixer, Samples, stretch_size }
 import ./movement { Winding }
-import ./notes { sample_of }
+import ./partials { sample_of }
 import ./ringing { Ringing, block_size, lanes, sample_rate, stretch }
 import ./score { Passage, Score }
 

@@ -1,4 +1,4 @@
-// One mode of one note, as the mixer follows it from stretch to stretch.
+// One mode of one pluck, as the mixer follows it from stretch to stretch.
 part of mixer
 
 data Moving { time: Size, state: State }
@@ -23,17 +23,17 @@ type Strand {
   reached: Moving? = none,
 }
 
-// Its numbers are this note's, for the stretch that begins at `start`.
-spec fn Strand.plays(self, teeth: Ringing, note: Note, start: Int) -> Bool {
-  mode = teeth.modes.get(note.mode) else return false
-  (dies, touched) = (note.pluck.at + mode.life, min(note.pluck.touched, note.pluck.ended))
-  @mode == note.mode
-    and @plucked == note.pluck.at
+// Its numbers are this partial's, for the stretch that begins at `start`.
+spec fn Strand.plays(self, teeth: Ringing, partial: Partial, start: Int) -> Bool {
+  mode = teeth.modes.get(partial.mode) else return false
+  (dies, touched) = (partial.pluck.at + mode.life, min(partial.pluck.touched, partial.pluck.ended))
+  @mode == partial.mode
+    and @plucked == partial.pluck.at
     and @plucked < min(touched, start + stretch)
     and @touched == min(touched, dies)
-    and @touched <= @until <= note.pluck.ended
+    and @touched <= @until <= partial.pluck.ended
     and (touched < dies or @until == dies)
-    and not note.state(teeth, @until).is_audible()
+    and not partial.state(teeth, @until).is_audible()
     and @first_level == mode.first_checkpoint
     and @motion == mode.free
     and @sketch_error == mode.sketch_error
@@ -59,17 +59,17 @@ spec fn Strand.damped_state(self, teeth: Ringing, time: Int) -> Point {
     .after(teeth.motions[mode.damped].turn, time - @touched)
 }
 
-// The note stays within `level` for the whole of the stretch that begins at `start`.
-spec fn keeps_level(teeth: Ringing, note: Note, start: Int, level: Int) -> Bool {
+// The partial stays within `level` for the whole of the stretch that begins at `start`.
+spec fn keeps_level(teeth: Ringing, partial: Partial, start: Int, level: Int) -> Bool {
   opaque
 
   level <= group_level
-    and every time in start..start + stretch { note.state(teeth, time).heard().is_within(level) }
+    and every time in start..start + stretch { partial.state(teeth, time).heard().is_within(level) }
 }
 
 fn Strand.new(pluck: Pluck, index: Size, teeth: Ringing) -> Strand {
   proved require pluck.at < min(pluck.touched, pluck.ended)
-  claim result.plays(teeth, Note { mode: index, pluck }, pluck.at - stretch + 1)
+  claim result.plays(teeth, Partial { mode: index, pluck }, pluck.at - stretch + 1)
 
   mode = teeth.modes[index]
   (dies, touched) = (pluck.at + mode.life, min(pluck.touched, pluck.ended))
@@ -88,46 +88,50 @@ fn Strand.new(pluck: Pluck, index: Size, teeth: Ringing) -> Strand {
 }
 
 // Returns a limit on its samples from `start` on.
-inline fn Strand.level_at(self, teeth: Ringing, note: ProofOnly<Note>, start: Size) -> u32 {
-  proved require @plays(teeth, note, start)
-  claim keeps_level(teeth, note, start, result)
+inline fn Strand.level_at(self, teeth: Ringing, partial: ProofOnly<Partial>, start: Size) -> u32 {
+  proved require @plays(teeth, partial, start)
+  claim keeps_level(teeth, partial, start, result)
 
   age = max(min(start, @touched - 1) - @plucked, 0)
-  proof checkpoint_limits(teeth, note, start, age / stretch)
+  proof checkpoint_limits(teeth, partial, start, age / stretch)
   teeth.levels[@first_level + age / stretch]
 }
 
-proof fn checkpoint_limits(teeth: Ringing, note: Note, start: Int, stretches: Int) {
-  require 0 <= note.mode < teeth.modes.size
+proof fn checkpoint_limits(teeth: Ringing, partial: Partial, start: Int, stretches: Int) {
+  require 0 <= partial.mode < teeth.modes.size
 
-  spec mode = teeth.modes[note.mode]
-  spec since = note.pluck.at + stretches * stretch
+  spec mode = teeth.modes[partial.mode]
+  spec since = partial.pluck.at + stretches * stretch
 
-  require 0 <= stretches * stretch < mode.life, since <= max(start, note.pluck.at)
-  require since < min(note.pluck.touched, note.pluck.ended)
+  require 0 <= stretches * stretch < mode.life, since <= max(start, partial.pluck.at)
+  require since < min(partial.pluck.touched, partial.pluck.ended)
 
   claim mode.first_checkpoint + stretches < teeth.levels.size
-    and keeps_level(teeth, note, start, teeth.levels[mode.first_checkpoint + stretches])
+    and keeps_level(teeth, partial, start, teeth.levels[mode.first_checkpoint + stretches])
 
   index = mode.first_checkpoint + stretches
-  notes.only_fades(teeth, note, note.pluck.at, since)
+  partials.only_fades(teeth, partial, partial.pluck.at, since)
   product_grows(mode.plucked.re, mode.plucked.re, 1 << 30, 1 << 30)
   prove every time in start..start + stretch {
-    note.state(teeth, time).heard().is_within(teeth.levels[index])
+    partial.state(teeth, time).heard().is_within(teeth.levels[index])
   } by {
-    if time >= since { notes.only_fades(teeth, note, since, time) }
-    ringing.heard_is_within(note.state(teeth, time), note.state(teeth, since), teeth.levels[index])
+    if time >= since { partials.only_fades(teeth, partial, since, time) }
+    ringing.heard_is_within(
+      partial.state(teeth, time),
+      partial.state(teeth, since),
+      teeth.levels[index],
+    )
   }
 }
 
 // A state for each block of a stretch.
 type Pairs = [Pair; stretch]
 
-// They're the note's states from `from` to `to`, and at rest in the rest of the stretch.
+// They're the partial's states from `from` to `to`, and at rest in the rest of the stretch.
 spec fn are_part(
   pairs: Pairs?,
   teeth: Ringing,
-  note: Note,
+  partial: Partial,
   start: Int,
   from: Int,
   to: Int,
@@ -136,7 +140,7 @@ spec fn are_part(
     pair = if pairs is some(listed) { point_of(listed[block]) } else { silence() }
     pair
       == if from <= start + block < to {
-        note.state(teeth, start + block).heard()
+        partial.state(teeth, start + block).heard()
       } else {
         silence()
       }
@@ -144,9 +148,9 @@ spec fn are_part(
 }
 
 // Returns the part of the stretch before it's touched, if there is one.
-fn Strand.free_part(self, teeth: Ringing, note: ProofOnly<Note>, start: Size) -> Pairs? {
-  proved require @plays(teeth, note, start)
-  claim are_part(result, teeth, note, start, start, @touched)
+fn Strand.free_part(self, teeth: Ringing, partial: ProofOnly<Partial>, start: Size) -> Pairs? {
+  proved require @plays(teeth, partial, start)
+  claim are_part(result, teeth, partial, start, start, @touched)
 
   (from, to) = (max(start, @plucked), min(start + stretch, @touched))
   if from >= to { return none }
@@ -170,13 +174,18 @@ fn Strand.free_part(self, teeth: Ringing, note: ProofOnly<Note>, start: Size) ->
 }
 
 // Returns the rest of the stretch, if it can still be heard then.
-fn Strand.damped_part(edit self, teeth: Ringing, note: ProofOnly<Note>, start: Size) -> Pairs? {
-  proved require @plays(teeth, note, start), start < note.pluck.ended
-  claim @plays(teeth, note, start) and @level == old @level and @touched == old @touched
-  claim are_part(result, teeth, note, start, @touched, start + stretch)
+fn Strand.damped_part(
+  edit self,
+  teeth: Ringing,
+  partial: ProofOnly<Partial>,
+  start: Size,
+) -> Pairs? {
+  proved require @plays(teeth, partial, start), start < partial.pluck.ended
+  claim @plays(teeth, partial, start) and @level == old @level and @touched == old @touched
+  claim are_part(result, teeth, partial, start, @touched, start + stretch)
 
   end = min(start + stretch, @until)
-  proof is_silent_after(teeth, note, @until, start + stretch)
+  proof is_silent_after(teeth, partial, @until, start + stretch)
   if @touched >= end { return none }
   mode = teeth.modes[@mode]
   turn = teeth.motions[mode.damped].turn
@@ -189,9 +198,9 @@ fn Strand.damped_part(edit self, teeth: Ringing, note: ProofOnly<Note>, start: S
     moving = Moving { time: moving.time + 1, state: moving.state.turned(turn) }
   }
 
-  prove moving.state.point() == note.state(teeth, moving.time)
+  prove moving.state.point() == partial.state(teeth, moving.time)
   if not moving.state.is_audible() {
-    proof is_silent_after(teeth, note, moving.time, start + stretch)
+    proof is_silent_after(teeth, partial, moving.time, start + stretch)
     @until = moving.time
     return none
   }
@@ -207,17 +216,17 @@ fn Strand.damped_part(edit self, teeth: Ringing, note: ProofOnly<Note>, start: S
   }
 
   prove every block in moving.time - start..end - start {
-    point_of(pairs[block]) == note.state(teeth, start + block).heard()
+    point_of(pairs[block]) == partial.state(teeth, start + block).heard()
   }
 
   @reached = Moving { time: end, state: reached }
   pairs
 }
 
-proof fn is_silent_after(teeth: Ringing, note: Note, from: Int, to: Int) {
-  require note.pluck.at <= from, note.pluck.at < note.pluck.touched
-  require not note.state(teeth, from).is_audible()
-  claim every time in from..to { not note.state(teeth, time).is_audible() }
+proof fn is_silent_after(teeth: Ringing, partial: Partial, from: Int, to: Int) {
+  require partial.pluck.at <= from, partial.pluck.at < partial.pluck.touched
+  require not partial.state(teeth, from).is_audible()
+  claim every time in from..to { not partial.state(teeth, time).is_audible() }
 }
 
 // Fills `pairs` with the states from this one on, for as long as they're audible, and returns the

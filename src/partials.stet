@@ -7,8 +7,8 @@ import ./comb { max_teeth }
 import ./ringing { Mode, Point, Ringing, block_size, headroom_bits, pluck_level }
 import ./score { Pluck, are_in_order }
 
-// One mode of one pluck.
-pub spec data Note { mode: Int, pluck: Pluck }
+// One mode of one pluck. A tooth has several modes, so the note that it plays is a few of these.
+pub spec data Partial { mode: Int, pluck: Pluck }
 
 pub spec fn silence() -> Point {
   claim result.size_squared() == 0
@@ -17,7 +17,7 @@ pub spec fn silence() -> Point {
 }
 
 // It rings freely until a pin touches its tooth, and is damped until that pin plucks it.
-pub spec fn Note.state(self, teeth: Ringing, time: Int) -> Point {
+pub spec fn Partial.state(self, teeth: Ringing, time: Int) -> Point {
   mode = teeth.modes.get(@mode) else return silence()
   if time < @pluck.at or time >= @pluck.ended { return silence() }
   if time < @pluck.touched { return mode.state(teeth.motions, time - @pluck.at) }
@@ -25,7 +25,7 @@ pub spec fn Note.state(self, teeth: Ringing, time: Int) -> Point {
     .after(teeth.motions[mode.damped].turn, time - @pluck.touched)
 }
 
-pub spec fn Note.tone(self, teeth: Ringing, time: Int, tap: Int) -> Int {
+pub spec fn Partial.tone(self, teeth: Ringing, time: Int, tap: Int) -> Int {
   opaque
 
   claim @state(teeth, time).is_audible() or result == 0
@@ -35,26 +35,26 @@ pub spec fn Note.tone(self, teeth: Ringing, time: Int, tap: Int) -> Int {
   teeth.motions[motion].tone(@state(teeth, time).heard(), tap)
 }
 
-pub spec fn notes_of(teeth: Ringing, pluck: Pluck) -> [Note] {
+pub spec fn partials_of(teeth: Ringing, pluck: Pluck) -> [Partial] {
   modes = teeth.modes_of_tooth.get(pluck.tooth) else return []
-  modes.map(mode => Note { mode, pluck })
+  modes.map(mode => Partial { mode, pluck })
 }
 
-pub spec fn chord(teeth: Ringing, notes: [Note], time: Int, tap: Int) -> Int {
-  notes.sum(note => note.tone(teeth, time, tap))
+pub spec fn chord(teeth: Ringing, partials: [Partial], time: Int, tap: Int) -> Int {
+  partials.sum(partial => partial.tone(teeth, time, tap))
 }
 
 // One of the samples in the millisecond that begins at `time`.
 pub spec fn sample_of(teeth: Ringing, plucks: [Pluck], time: Int, tap: Int) -> Int {
-  plucks.sum(pluck => chord(teeth, notes_of(teeth, pluck), time, tap))
+  plucks.sum(pluck => chord(teeth, partials_of(teeth, pluck), time, tap))
 }
 
-pub proof fn only_fades(teeth: Ringing, note: Note, time: Int, later: Int) {
-  require note.pluck.at <= time <= later, note.pluck.at < note.pluck.touched
-  claim note.state(teeth, later).size_squared() <= note.state(teeth, time).size_squared()
+pub proof fn only_fades(teeth: Ringing, partial: Partial, time: Int, later: Int) {
+  require partial.pluck.at <= time <= later, partial.pluck.at < partial.pluck.touched
+  claim partial.state(teeth, later).size_squared() <= partial.state(teeth, time).size_squared()
 
-  if teeth.modes.get(note.mode) is some(mode) {
-    (at, touched) = (note.pluck.at, note.pluck.touched)
+  if teeth.modes.get(partial.mode) is some(mode) {
+    (at, touched) = (partial.pluck.at, partial.pluck.touched)
     (free, damped) = (teeth.motions[mode.free].turn, teeth.motions[mode.damped].turn)
     ringing.never_grows(
       mode.plucked.point(),
@@ -100,28 +100,28 @@ proof fn pluck_is_bounded(teeth: Ringing, pluck: Pluck, time: Int, tap: Int) {
   require 0 <= tap < block_size, pluck.at < pluck.touched
 
   spec limit = if pluck.at <= time < pluck.ended { tooth_level } else { 0 }
-  claim -limit <= chord(teeth, notes_of(teeth, pluck), time, tap) <= limit
+  claim -limit <= chord(teeth, partials_of(teeth, pluck), time, tap) <= limit
 
-  notes = notes_of(teeth, pluck)
+  partials = partials_of(teeth, pluck)
   if pluck.at <= time < pluck.ended {
-    if notes.size > 0 { note_is_bounded(teeth, notes[0], time, tap) }
-    if notes.size > 1 { note_is_bounded(teeth, notes[1], time, tap) }
-    if notes.size > 2 { note_is_bounded(teeth, notes[2], time, tap) }
+    if partials.size > 0 { partial_is_bounded(teeth, partials[0], time, tap) }
+    if partials.size > 1 { partial_is_bounded(teeth, partials[1], time, tap) }
+    if partials.size > 2 { partial_is_bounded(teeth, partials[2], time, tap) }
   } else {
-    prove every note in notes { note.tone(teeth, time, tap) == 0 }
+    prove every partial in partials { partial.tone(teeth, time, tap) == 0 }
   }
 }
 
-proof fn note_is_bounded(teeth: Ringing, note: Note, time: Int, tap: Int) {
-  require 0 <= tap < block_size, 0 <= note.mode < teeth.modes.size
-  require note.pluck.at <= time < note.pluck.ended, note.pluck.at < note.pluck.touched
+proof fn partial_is_bounded(teeth: Ringing, partial: Partial, time: Int, tap: Int) {
+  require 0 <= tap < block_size, 0 <= partial.mode < teeth.modes.size
+  require partial.pluck.at <= time < partial.pluck.ended, partial.pluck.at < partial.pluck.touched
 
-  spec mode = teeth.modes[note.mode]
+  spec mode = teeth.modes[partial.mode]
   spec level = (mode.plucked.re >> headroom_bits) + 48
-  claim -level <= note.tone(teeth, time, tap) <= level
+  claim -level <= partial.tone(teeth, time, tap) <= level
 
-  only_fades(teeth, note, note.pluck.at, time)
-  ringing.heard_is_within(note.state(teeth, time), mode.plucked.point(), level)
-  motion = if time < note.pluck.touched { mode.free } else { mode.damped }
-  ringing.sample_is_bounded(teeth.motions[motion], note.state(teeth, time).heard(), level, tap)
+  only_fades(teeth, partial, partial.pluck.at, time)
+  ringing.heard_is_within(partial.state(teeth, time), mode.plucked.point(), level)
+  motion = if time < partial.pluck.touched { mode.free } else { mode.damped }
+  ringing.sample_is_bounded(teeth.motions[motion], partial.state(teeth, time).heard(), level, tap)
 }
