@@ -2,10 +2,12 @@
 
 Hear a music box's cylinder before you drill it. `musicbox` takes a tune and a comb of tuned teeth, and places the pins, sharing fast repeats among duplicate teeth. Then it winds the spring and lets the box play until it stops. Heavy chords drag the tempo, and the tune winds down.
 
+To build it and play the example, run these from the project's top folder:
+
     stet build -o tmp/musicbox
     tmp/musicbox examples/greensleeves.tune examples/parlor.comb --out tmp/box
 
-That takes about 20 ms, and prints:
+The second command takes about 20 ms, and prints:
 
     Greensleeves
     Notes: 227
@@ -16,6 +18,8 @@ That takes about 20 ms, and prints:
       The last takes 40.0 s, at 86% of the written tempo.
       It stops after 182.2 s, 68% of the way through turn 5.
 
+Play tmp/box/sound.wav to hear the box, and drill by tmp/box/pins.csv.
+
 | It writes | Which is |
 |-|-|
 | pins.csv | The drilling table: each pin's tooth and angle, and its note's beat and line |
@@ -23,16 +27,6 @@ That takes about 20 ms, and prints:
 | sound.wav | One whole winding, in 16 bits at 48 kHz |
 | report.txt | What it printed, which lists each unplaceable note and the reason |
 | template.svg | A template to drill by, if you give the cylinder's sizes. A run without them removes it |
-
-| Option | Means | Default | Up to |
-|-|-|-|-|
-| `--spring SECONDS` | How long a winding would last at the written tempo | 180 | 3,600 |
-| `--lift MS` | How long a pin lifts its tooth before it lets go, at the written tempo | 80 | 60,000 |
-| `--divisions N` | How many stops your dividing head has, to put every pin on one | | 100,000 |
-
-It exits with 0 even if some notes are unplaceable, with 1 for a mistake in the tune or the comb, with 2 for a wrong option or an unreadable file, and with 3 if it can't write.
-
-If you move or rename the output folder during a run, the run's files all go with it, and a new folder of the old name is left alone. It exits with 3 instead if the move comes just as it opens the folder or while it waits for another run there, and may do so if an output is a link. Links are followed by the folder's old name, which is checked each time, so a hidden file can show in the new folder for an instant, and moving the folder away and straight back can fool the check. A run that's still reading its tune and comb hasn't chosen its folder yet, and takes whichever has the name by then.
 
 ## A tune
 
@@ -67,6 +61,18 @@ Two notes on one tooth have to be its recovery plus the lift apart, which is 180
 
 Duplicate teeth have two drawbacks. They're in perfect tune here, so a repeat on one can partly cancel the sound of the other, and come out quieter. And adding one can cost a note, since the sharing doesn't search for the best choice: nine of `C4:1/6` all get pins on three C4 teeth, but on four the last is listed. So listen, and read the report again, after you change the comb.
 
+## Options
+
+| Option | Means | Default | Up to |
+|-|-|-|-|
+| `--spring SECONDS` | How long a winding would last at the written tempo | 180 | 3,600 |
+| `--lift MS` | How long a pin lifts its tooth before it lets go, at the written tempo | 80 | 60,000 |
+| `--divisions N` | How many stops your dividing head has, to put every pin on one | | 100,000 |
+
+The sizes have their own options, in the next section.
+
+The command exits with 0 even if some notes are unplaceable, with 1 for a mistake in the tune or the comb, with 2 for a wrong option or an unreadable file, and with 3 if it can't write.
+
 ## A real cylinder
 Give the sizes, in millimeters with up to three decimals, and the pins are fitted to them:
 
@@ -93,6 +99,7 @@ The wall is measured on the unrolled surface, so the real one is thinner. On the
 
 pins.csv gains two last columns, in millimeters with halves rounded up. `around` is measured from 0°, and `along` is the tooth's number times the spacing.
 
+## The template
 Print template.svg at 100%, check its 50 mm bar, and cut along the outline. `around` runs right and `along` runs up. Each pin is a circle as wide as its hole, with a cross on its center, and one that crosses the seam shows at both ends. Each tooth's number and pitch are level with its row, and take turns in several columns if the teeth are under 2.5 mm apart.
 
 A solid arrow lies between the bottom edge and tooth 1's holes. It starts near 0°, and points the way that `around` grows. Wrap the template printed side out, with the arrow's edge at tooth 1's end of the cylinder, so that its two ends meet at 0°. As the cylinder turns, the arrow's tail has to pass the comb before its head. If your box turns the other way, list the comb's teeth from the other end, and run it again. A very fine spacing makes the arrow tiny, so find it before you cut, and mark that corner if you need to.
@@ -111,6 +118,9 @@ The teeth are shared out after the notes have moved. So a repeat that moves too 
 
 With sizes, the holes need their room on the divisions, and the smallest diameter is the one for these divisions.
 
+## Moving the output folder
+If you move or rename the output folder during a run, the run's files all go with it, and a new folder of the old name is left alone. It exits with 3 instead if the move comes just as it opens the folder or while it waits for another run there, and may do so if an output is a link. Links are followed by the folder's old name, which is checked each time, so a hidden file can show in the new folder for an instant, and moving the folder away and straight back can fool the check. A run that's still reading its tune and comb hasn't chosen its folder yet, and takes whichever has the name by then.
+
 ## Speed
 The sound is mixed on every core, and `STET_CORES` sets how many. The files are the same on any number. On four cores with AVX-512, including the syncs:
 
@@ -122,58 +132,44 @@ The sound is mixed on every core, and `STET_CORES` sets how many. The files are 
 
 Giving sizes or divisions makes little difference to these. The second takes 0.36 s with only AVX2, and 0.67 s on one core. Memory grows with the ring times of the teeth that differ, to about 50 MB for 1,000 different teeth that each ring for a minute. If sound.wav is a link, it's written by one core.
 
-## What's proved
-These hold for every tune and comb, once they've been read, in any run that doesn't panic. They're about what the program works out. That the command takes your options, and writes every file from those same pins, is only tested.
+## What's proved, and what's only tested
+What's called proved holds for every tune and comb, once they've been read, in any run that doesn't panic. It holds with divisions too, for the pins as moved. The proofs are about what the program works out. It's only tested that the command reads your options, writes every file from those same pins, and prints the report. `stet prove --thorough` checks the proofs, and `stet test --thorough --scripts` runs the tests.
 
-The pins:
-- Every note becomes exactly one pin, at its time and on a tooth of its pitch, or is listed once as unplaceable.
-- A note is only listed if no tooth of its pitch has room for it beside the pins that were placed, and its reason says truly whether the comb has that pitch. That's judged in exact fractions, so exactly enough time is enough.
-- Every tooth has its lift and recovery between its pins at the written tempo, exactly, including from one turn to the next.
-- A turn is as long as the tune, or just long enough for its last note to be lifted. The line about a longer turn is made exactly when it's longer, and gives the difference, rounded up to a whole millisecond.
-- pins.csv has one row for each pin, in order, with its number, its tooth and its angle to the nearest last digit. Holes that are drilled exactly at those angles leave every tooth its lift and recovery, to the nanosecond.
+### No note is lost
+It's proved that every note becomes exactly one pin, at its time and on a tooth of its pitch, or is listed once as unplaceable. A note is only listed if no tooth of its pitch has room for it beside the pins that were placed, judged in exact fractions. Its reason says truly whether the comb has that pitch, and the cylinder's size is blamed for just the notes that have a pin without sizes.
 
-The playing:
-- The box never runs faster than the written tempo, and no pin touches a tooth before it has recovered from its last pluck.
-- Each pin plucks exactly once in each complete turn, however the speed varies. The plays that are counted are the turns that the box completes before it stops.
-- At any moment, a heavier load or a weaker spring never makes the box faster. The shortcut that the program takes between pins doesn't change how it runs.
-- The box always stops, within 50 times `--spring` and 21 s more.
+It's only tested that every note or tooth before a comment is read or the file is refused, and that the choice among duplicate teeth agrees with a plain version. So is the promise that duplicates with the same recovery take as many notes as any choice could, if their pitch has one silence as long as the recovery plus the lift, or with sizes as long as a hole's room. Otherwise another choice might place more. That the notes are in order is checked on every run.
 
-The sound, which is mixed in short passages:
-- The passages follow on from each other. They have every pluck of the winding once, on its tooth and in its millisecond, and no other.
-- Every tooth that's plucked is given a sound. It rings freely until a pin reaches it, and is damped from then, even if the box stops there. In the end it dies away.
-- Each sample is the exact sum of all that's still audible, with no overflow, even on the largest comb.
-- Each passage's loudest sample is found, and scaling by that or a louder one keeps the passage at least 1 dB under clipping.
+### The holes are safe to drill
+These are proved:
+- Every tooth has its lift and recovery between its pins at the written tempo, exactly, even from one turn to the next.
+- pins.csv has one row for each pin, in order, with its number, its tooth and its angle to the nearest last digit. Holes that are drilled exactly at those angles leave every tooth its time, to the nanosecond.
+- With sizes, and for the circumference that's reported, every tooth has its time and any two holes have the wall between them, wherever each lands within the error. That's on the unrolled surface, and nothing is proved about the wall on the curve or below it. `around` is worked out to the nearest 0.001 mm, and `along` exactly.
+- The smallest diameter, or any larger, allows the hole and gives exactly the pins of a run without sizes, on the same divisions. At every smaller step of 0.1, the hole is too wide or the pins differ.
+- With divisions, every pin is exactly on the one that "A dividing head" describes, and its row has that division's angle and number. The farthest move is worked out correctly.
 
-Each tooth's tone is worked out in floating point, so two things that these rely on are checked on every run: that it fades, and that it isn't too loud.
+Writing out pins.svg, the template and the table's other columns is only tested. The tests read the template back, and find exactly the table's holes, an arrow that points the right way and is clear of them, and labels that fit in a monospace font no larger than DejaVu Sans Mono. It's also only tested that the circumference is the nearest 0.001 mm, that a hole which is too wide is refused, and that the smallest diameter is accepted as it's printed.
 
-With sizes, and for the circumference that's reported:
-- Every note is still exactly one pin or is listed once, and is only listed if no tooth of its pitch has room for its hole. The cylinder is blamed for just those that have a pin without sizes, and the others keep their reasons.
-- Wherever each hole lands within the error, every tooth has its lift and recovery, and any two holes have the wall between them on the unrolled surface. Nothing is proved about the wall on the curve, or below it.
-- At the smallest diameter that's found, or any larger, the hole is within a fifth of the diameter, and the pins are exactly those of a run without sizes. At every smaller step of 0.1, the hole is too wide or the pins differ.
-- A hole's `around` is worked out to the nearest 0.001 mm, with halves rounded up, and its `along` is exact.
+### The box plays as it's reported to
+These are proved:
+- A turn is as long as the tune, or just long enough to lift its last note. The line about a longer turn is made exactly when it's longer, and gives the difference, rounded up.
+- Each pin is played from its place, to the nanosecond, and plucks exactly once in each complete turn, however the speed varies. The plays that are counted are the turns that the box completes.
+- The box never runs faster than the written tempo, and no pin touches a tooth before it has recovered.
+- At any moment, a heavier load or a weaker spring never makes the box faster. It always stops, within 50 times `--spring` and 21 s more.
 
-With divisions, all of that holds for the pins as moved, and a run without sizes means one with the same divisions. Also:
-- Every pin is exactly on the division nearest its note, among those that leave room for its lift. A tie goes to the later one.
-- The turn takes the same time as without them, to the nanosecond.
-- Each pin is played from its division, to the nanosecond. Its row in pins.csv has that division's angle, and ends with its number.
-- The farthest that any pin moves is worked out correctly, and rounded up to a whole millisecond.
+It's only tested that the spring, the air brake and the drag of chords agree with a floating-point model, and that the first and last play are timed correctly. The spring's curve, the friction and the tone are plausible, but weren't measured from a real box.
 
-## What's only tested
-- Reading the tune and the comb, where every note or tooth before a comment is read or the file is refused. That the notes are in order is checked on every run.
-- Writing pins.svg, and report.txt with its list of unplaceable notes. Also putting the line about a longer turn in the report, passing the count of plays to it, and timing the first and last play.
-- The pitch, beat and line in pins.csv, and handing its rows to the file.
-- Reading the sizes, refusing a hole that's too wide, and accepting the smallest diameter as it's printed. Also that the circumference is the nearest 0.001 mm, which is tried for every diameter. With sizes, the choice among duplicate teeth agrees with a plain version. Printing the report's two lines, and the table's `around` and `along`.
-- Reading `--divisions`, and printing the report's line on them. That the files all come from the same pins: the sound, the plays and the dots are those of a tune that's written out from the table. The choice among duplicate teeth agrees with a plain version.
-- The files of two boxes, without sizes or divisions, have known checksums.
-- The template has exactly the table's holes, which is read back from both. Its labels don't overlap and aren't cut off, in a monospace font no larger than DejaVu Sans Mono. Its arrow points the right way, and is inside the outline and clear of the holes. A stale template is removed.
-- Each pitch is placed from the end of its longest silence, or the earliest of several, as in a plain version that works in exact fractions.
-- Duplicate teeth with the same recovery take as many notes as any choice could, if their pitch has one silence as long as the recovery plus the lift. With sizes, the silence has to be as long as a hole's room. Otherwise, or if their recoveries differ, another choice might place more.
-- The spring, the air brake and the drag of chords agree with a floating-point model.
-- Each tooth sounds at its own pitch for its own ring time, fades by 60 dB in the lift once it's damped, and is heard to its end. The sound is exactly that of a plain version, which steps every audible tooth in every millisecond. It agrees with a floating-point model that drops nothing, to within 70 dB of a pluck.
-- Sharing the passages among the cores, taking the highest of their peaks, scaling every sample by it, and putting the bytes in their places in sound.wav. So it's only tested that the whole file never clips, though each sample is checked to fit in 16 bits as it's written.
-- sound.wav is replaced whole or not at all, if the disk fails or the power is cut.
-- Two runs into one folder take turns, and a run doesn't succeed if links have made one output replace another.
-- A run keeps to one folder, which is moved before each of its file operations in turn.
-- The tune and comb files aren't overwritten, which is checked on every run. It's proved that the check comes before any file is written or removed, but not that it knows every output's name.
+### The sound is that of the cylinder
+The sound is mixed in short passages, and these are proved of them:
+- They follow on from each other, and have every pluck of the winding once, on its tooth and in its millisecond, and no other.
+- A plucked tooth rings freely until a pin reaches it, is damped from then, and in the end dies away.
+- Each sample is the exact sum of all that's still audible, with no overflow. Scaling a passage by its loudest sample, or a louder one, keeps it at least 1 dB under clipping.
 
-The spring's curve, the friction and the tone are plausible, but weren't measured from a real box.
+Those rely on each tooth's tone fading and not being too loud, which is checked on every run, since it's worked out in floating point.
+
+It's only tested that each tooth sounds at its own pitch for its own ring time, and that the sound is within 70 dB of a pluck of a model that drops nothing. Sharing the passages among the cores, scaling them and joining them in sound.wav are only tested too, against a plain version. So it isn't proved that the whole file never clips, though each sample is checked to fit in 16 bits as it's written.
+
+### Your files are safe
+Every run checks that it won't overwrite the tune or the comb. It's proved that this check comes before any file is written or removed, but only tested that it knows every output's name.
+
+The rest is only tested. sound.wav is replaced whole or not at all if the disk fails or the power is cut, and a stale template is removed. Two runs into one folder take turns, a run keeps to one folder if that's moved, and it doesn't succeed if links have made one output replace another.
