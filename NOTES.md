@@ -20,34 +20,34 @@ None.
 14. A run that exits with 0 has put all its files in one folder, even if that's moved while it runs.
 
 ## Other rules
-- Each play is one turn, and the gearing is whatever makes a turn take the tune's length at the written tempo, with any time that's added for the last lift. So the spring is given in seconds and not in turns.
-- A turn that the spring can't finish isn't a play. It's heard, and the report says how far it got.
-- Recovery runs from the pluck until the next pin first touches the tooth, at the written tempo. It holds for the angles as they're printed. Only a run with sizes allows for the drill's own error.
-- A pin's angle is where it first touches its tooth, to the nearest 0.0001°. Without divisions it's worked out from whole nanoseconds, unless those would leave a tooth short across the seam. If rounding the angles would cut into a tooth's recovery, the whole table has as many more decimal places as it takes. The tune's first beat is at 0°.
-- With sizes, distances on the surface are exact fractions of the rounded circumference. `around` is rounded from the exact place, and not from the printed angle, so a pin at the very end of the turn can have the whole circumference.
-- If the hole is too wide for the diameter and for the spacing, one message names both options.
-- A note that's unplaceable without sizes can get a pin with them, in the room that a lost note leaves.
-- With divisions, each note's pin goes on the nearest one that leaves room for its lift before the turn ends, or the later of two. A late note never goes round to division 0. The turn takes the same time.
-- With divisions, the rules on recovery, sharing and room are about the pins as moved, in exact fractions, so exactly enough is enough. A note that's unplaceable without divisions can get a pin with them.
-- A note that the divisions bring too close for its tooth goes to a duplicate, or is listed with `no tooth of this pitch would recover in time`. It never moves to a farther division, and the report doesn't say that the divisions were the cause.
-- With divisions and sizes, a hole's exact place is its division, and "a run without sizes" is one with the same divisions.
-- With divisions, `degrees` and `around` are rounded from the division's exact place, with halves rounded up. An unplaceable note's cross stays where the note was written.
-- The same pitch twice at once, in a chord or in two voices, is two notes, and needs two teeth.
-- Of the duplicate teeth that have room, a note gets the one that has rested longest. Each pitch's notes are placed in order from the end of its longest silence, or of the one that ends earliest in the turn if several are exactly equal. Of two notes that clash, the later in that order is listed.
-- Sharing doesn't search for the best pinning, so it can list a note that another choice would place. README.md gives the limit.
-- A line of a tune or a comb ends with LF, CR LF, CR or one of Unicode's line breaks (U+0085, U+2028 and U+2029).
-- Zero-width characters aren't white space, but a comment at the start of a line may follow them.
+Reading:
+- A line of a tune or a comb ends with LF, CR LF, CR or one of Unicode's line breaks (U+0085, U+2028 and U+2029). Zero-width characters aren't white space, but a comment at the start of a line may follow them.
 - A tune has one tempo, wherever its line is. A length's divisor, in lowest terms, has to go into 20,160, as 1 to 10, 12, 16, 32 and 64 do.
 - A tune with no notes, or a comb with no teeth, is a mistake. A cylinder with no pins isn't, and is silent.
-- Reports spell black keys with a sharp, however the tune spelled them.
-- The box starts from rest, and stops for good once it's under 2% of the written tempo and not gaining. A chord that's heavy enough can stop it on a full spring. It starts at 0°, so a chord on the first beat can stop a box that would play it later, and the report doesn't name the chord.
-- The load is worked out once a millisecond, so a chord's drag is only rough with a lift of a few milliseconds.
-- A pin damps its tooth as it touches it. Teeth ring on after the box has stopped.
-- Every sound is scaled to the same peak, so two files' loudness can't be compared.
-- A sound that's too long for a WAV file, at about 12 hours, is refused with exit code 3.
-- The files aren't replaced together. Each replaces any old one whole, but a run that fails or is killed can leave a new chart beside an old sound or template, and only its exit code says so.
-- Runs that write to one folder take turns. On a disk that has no locks, or in a folder that can't be read, they don't wait, and may mix their files.
-- A run that's interrupted can leave a hidden file as large as the sound or the template. The next run in that folder removes it.
-- An output may be a link, but one that leads out of the output folder is refused with exit code 3. Two outputs that lead to the same file also give 3, but only once one has replaced the other.
-- A run without sizes removes template.svg last, so one that fails earlier leaves it. If it's a link, only the link goes, and a folder of that name is left. If another output was a link to it, that output is lost, and the run exits with 3.
+- If the hole is too wide for the diameter and for the spacing, one message names both options.
+
+Pinning:
+- The same pitch twice at once, in a chord or in two voices, is two notes, and needs two teeth.
+- Of the duplicate teeth that have room, a note gets the one that has rested longest. Each pitch's notes are placed in order from the end of its longest silence, or of the one that ends earliest in the turn if several are exactly equal. Of two notes that clash, the later in that order is listed.
+- A note that's unplaceable without sizes or divisions can get a pin with them, in the room that a lost or moved note leaves.
+- A late note never goes round to division 0, and a crowded one never tries a farther division. The report doesn't say when the divisions are what cost a note.
+
+The charts and the report:
+- A pin's angle is where it first touches its tooth, to the nearest 0.0001° with halves rounded up, and the tune's first beat is at 0°. It's worked out from whole nanoseconds, unless there are divisions or those would leave a tooth short across the seam. If rounding would cut into a tooth's recovery, the whole table has as many more decimals as it takes. Only a run with sizes allows for the drill's own error.
+- Distances on the surface are exact fractions of the rounded circumference. `around` is rounded from the pin's exact place, and not from its printed angle, so a pin at the very end of the turn can have the whole circumference.
+- An unplaceable note's cross is where the note was written, even with divisions.
 - The template's page is as large as its outline and labels need, and isn't split into sheets. A hole that crosses the seam is drawn whole at both ends, and one that only touches it is drawn once.
+- Reports spell black keys with a sharp, however the tune spelled them.
+
+Playing:
+- Each play is one turn, and the gearing is whatever makes a turn take its time at the written tempo. A turn that the spring can't finish isn't a play, though it's heard, and the report says how far it got.
+- The box starts from rest at 0°, and stops for good once it's under 2% of the written tempo and not gaining. A chord that's heavy enough can stop it on a full spring. One on the first beat can stop a box that would play it later, and the report doesn't name the chord.
+- The load is worked out once a millisecond, so a chord's drag is only rough with a lift of a few milliseconds.
+- A pin damps its tooth as it touches it, so that it fades by 60 dB within the lift. Teeth ring on after the box has stopped.
+- Every sound is scaled to the same peak, so two files' loudness can't be compared. One that's too long for a WAV file, at about 12 hours, is refused with exit code 3.
+
+The output folder:
+- Each file replaces any old one whole, but they aren't replaced together, and a stale template is removed last. So a run that fails or is killed can leave a new chart beside an old sound or template, and only its exit code says so. It can also leave a hidden file as large as the sound or the template, which the next run in that folder removes.
+- On a disk that has no locks, or in a folder that can't be read, runs don't take turns, and may mix their files.
+- An output may be a link, but one that leads out of the output folder is refused with exit code 3. Two outputs that lead to the same file also give 3, but only once one has replaced the other.
+- If a stale template is a link, only the link goes, and a folder of that name is left. If another output was a link to it, that output is lost, and the run exits with 3.
