@@ -222,7 +222,6 @@ proof fn places_stay_spaced(barrel: Cylinder, precision: Precision, i: Int, j: I
       (ms * barrel.turn.per_ms, step_of(barrel, b, precision) - step_of(barrel, a, precision))
     prove b.place - a.place >= parts and a.place + length - b.place >= parts
     step_is_nearest(b.place, length, per_turn)
-    rounds_down(barrel.turn, length)
 
     // Each of the two roundings costs under half a nanosecond.
     share_rounds(ms, barrel.turn.per_ms, length, barrel.period)

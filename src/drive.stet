@@ -139,6 +139,8 @@ pub fn Drive.run(edit self, load: Ramp, max_steps: Size, distance: Size) -> Size
   while steps < max_steps {
     invariant 0 < speed < top_speed and total == load.total + load.slope * (unwound - @unwound)
     invariant Progress { speed, unwound } == load.climbed(@progress(), @spring, steps)
+
+    // No step so far has stalled, or reached the distance.
     invariant every earlier in 1..steps + 1 {
       passed = load.climbed(@progress(), @spring, earlier)
       passed.speed > 0 and @unwound < passed.unwound < @unwound + distance

@@ -114,6 +114,7 @@ pub fn Mixer.go_to(edit self, start: Size) {
         and start < @partials[i].pluck.ended
     }
 
+    // Only silent strands are dropped, so the rest still make up the whole sound.
     invariant make_up(@teeth, @partials, @waiting, @plucks, start)
 
     edit strand = @strands[index]

@@ -209,6 +209,7 @@ pub fn Movement.run_quietly(edit self, max_steps: Size) {
       or stage(@barrel, @power.spring, @time + n)
         == Stage { drive: passed, plays: @plays, position: @position + passed.unwound - before }
   } by {
+    // The load was the teeth's all the way, so each step was the course's.
     if steps > 0 {
       ramp_keeps_course(@barrel, @power.spring, @time, lifting, limit, n)
     }

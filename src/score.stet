@@ -246,8 +246,10 @@ fn Ledger.record(edit self, barrel: Cylinder, spring: Seconds, plucked: Span, no
       @plucks[i].at == now and @plucks[i].tooth == barrel.pins[plucked.from + i - first].tooth
     }
 
-    // Two pins of one tooth are too far apart to let go in the same millisecond.
+    // This pin lets go now.
     prove lets_go(barrel, spring, pin, now)
+
+    // Two pins of one tooth are too far apart to let go in the same millisecond.
     prove every i in plucked.from..plucked.from + done {
       lets_go(barrel, spring, barrel.pins[i], now) and barrel.pins[i].tooth != pin.tooth
     }

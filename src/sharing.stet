@@ -129,6 +129,7 @@ pub fn assign(
   var chosen = List<Size?>.filled(requests.size, none)
   var ends = List<Ends?>.filled(tracks.size, none)
   for lap in 0..2 {
+    // The pins so far leave each other room.
     invariant is_safe(chosen, requests, tracks, turn_length)
     invariant are_ends(ends, chosen, places)
 

@@ -111,7 +111,6 @@ proof fn checkpoint_limits(teeth: Ringing, partial: Partial, start: Int, stretch
 
   index = mode.first_checkpoint + stretches
   partials.only_fades(teeth, partial, partial.pluck.at, since)
-  product_grows(mode.plucked.re, mode.plucked.re, 1 << 30, 1 << 30)
   prove every time in start..start + stretch {
     partial.state(teeth, time).heard().is_within(teeth.levels[index])
   } by {
@@ -198,7 +197,6 @@ fn Strand.damped_part(
     moving = Moving { time: moving.time + 1, state: moving.state.turned(turn) }
   }
 
-  prove moving.state.point() == partial.state(teeth, moving.time)
   if not moving.state.is_audible() {
     proof is_silent_after(teeth, partial, moving.time, start + stretch)
     @until = moving.time
@@ -210,9 +208,6 @@ fn Strand.damped_part(
   reached = step(moving.state, turn, edit pairs[moving.time - start..end - start])
   prove every time in moving.time..end + 1 {
     moving.state.point().after(turn, time - moving.time) == @damped_state(teeth, time)
-  } by {
-    untouched = mode.state(teeth.motions, @touched - @plucked)
-    ringing.goes_on_from(untouched, turn, moving.time - @touched, time - moving.time)
   }
 
   prove every block in moving.time - start..end - start {

@@ -114,12 +114,6 @@ pub proof fn suits_its_tune(song: Tune, lift: Milliseconds, divisions: Divisions
   spec turn = Turn(song, lift, divisions)
   claim turn.suits(song)
 
-  prove every i, a in song.notes {
-    every j, b in song.notes {
-      if i <= j { a.start <= b.start }
-    }
-  }
-
   prove every a in song.notes {
     every b in song.notes {
       if a.start <= b.start { turn.place(a.start) <= turn.place(b.start) }
@@ -158,7 +152,6 @@ pub proof fn undivided_is_written(song: Tune, lift: Milliseconds, time: Ticks) {
   claim turn.rounded(turn.place(time)) == cylinder.nanoseconds_at(time, song.tempo)
 
   prove turn.per_tick == tick_numerator and turn.per_ms == tick_denominator * song.tempo
-  rounds_down(turn, tick_numerator * time)
 }
 
 // With or without them, it takes the same time.
