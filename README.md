@@ -40,7 +40,7 @@ Pitches run from C0 to B9, as in `F#4` or `Bb3`, and C4 is middle C. A length is
 
 In tunes and combs alike, `//` begins a comment only at the start of a word: first on its line, or after white space. The comment runs to the end of the line. Anywhere else the slashes are part of their word, so `C4:1//2` and `C4// note` are mistakes, and `title Air//Reprise // draft` is `Air//Reprise`. White space of any kind, such as a no-break space, is ignored before a comment or at the end of a line, though only ASCII's spaces separate words.
 
-If the last note starts less than a lift before the tune ends, the turn is lengthened to fit that lift, even if the note is unplaceable. The holes move, and the box hesitates at each repeat. The report then gives the difference at the written tempo, rounded up to a whole millisecond, just before the plays per winding:
+A pin lifts its tooth before it lets go, which takes 80 ms unless you set `--lift`. If the last note starts less than a lift before the tune ends, the turn is lengthened to fit that lift, even if the note is unplaceable. The holes move, and the box hesitates at each repeat. The report then gives the difference at the written tempo, rounded up to a whole millisecond, just before the plays per winding:
 
     The turn is 43 ms longer than the tune, to leave room for the last lift.
 
@@ -138,7 +138,7 @@ What's called proved holds for every tune and comb, once they've been read, in a
 ### No note is lost
 It's proved that every note becomes exactly one pin, at its time and on a tooth of its pitch, or is listed once as unplaceable. A note is only listed if no tooth of its pitch has room for it beside the pins that were placed, judged in exact fractions. Its reason says truly whether the comb has that pitch, and the cylinder's size is blamed for just the notes that have a pin without sizes.
 
-It's only tested that every note or tooth before a comment is read or the file is refused, and that the choice among duplicate teeth agrees with a plain version. So is the promise that duplicates with the same recovery take as many notes as any choice could, if their pitch has one silence as long as the recovery plus the lift, or with sizes as long as a hole's room. Otherwise another choice might place more. That the notes are in order is checked on every run.
+It's only tested that every note or tooth before a comment is read or the file is refused, and that the choice among duplicate teeth agrees with a plain version. The tests also find that duplicates with the same recovery take as many notes as any choice could, if their pitch has one silence as long as the recovery plus the lift, or with sizes as long as a hole's room. Otherwise, or if their recoveries differ, another choice might place more. That the notes are in order is checked on every run.
 
 ### The holes are safe to drill
 These are proved:
@@ -167,7 +167,7 @@ The sound is mixed in short passages, and these are proved of them:
 
 Those rely on each tooth's tone fading and not being too loud, which is checked on every run, since it's worked out in floating point.
 
-It's only tested that each tooth sounds at its own pitch for its own ring time, and that the sound is within 70 dB of a pluck of a model that drops nothing. Sharing the passages among the cores, scaling them and joining them in sound.wav are only tested too, against a plain version. So it isn't proved that the whole file never clips, though each sample is checked to fit in 16 bits as it's written.
+It's only tested that each tooth sounds at its own pitch for its own ring time, and that leaving out the teeth that have died away changes the sound by no more than 70 dB below a pluck. Sharing the passages among the cores, scaling them and joining them in sound.wav are only tested too, against a plain version. So it isn't proved that the whole file never clips, though each sample is checked to fit in 16 bits as it's written.
 
 ### Your files are safe
 Every run checks that it won't overwrite the tune or the comb. It's proved that this check comes before any file is written or removed, but only tested that it knows every output's name.
