@@ -14,7 +14,11 @@ import ./failure { Failure }
 const usual_outputs: List<Text> = ["pins.csv", "pins.svg", "sound.wav", "report.txt"]
 const output_names: List<Text> = usual_outputs + ["template.svg"]
 
-pub type Destination { pub readonly path: Path, opened: io.Folder, lock: io.Lock? }
+pub type Destination {
+  pub readonly path: Path,
+  opened: io.Folder,
+  lock: io.Lock?,  // Other runs wait until this is dropped.
+}
 
 // Makes the folder, and waits for any other run that's writing to it, since their files mustn't be
 // mixed. A folder that can't be locked may still be one that can be written.
